@@ -1,0 +1,33 @@
+# Notes
+
+## Open questions
+The brief is silent on these. Each says what the app does for now.
+
+- **Which price does a customer pay if the price per pound changes after they order?** The one in force when their bird is confirmed. Until then the page calls it an estimate.
+- **Can a confirmation ever be undone?** A bird can be damaged, or never collected. So a butcher can release one on purpose, with a reason that the customer reads. Nothing else undoes it.
+- **Who goes without when there aren't enough birds?** Whoever ordered last, among those who compete for the same birds.
+- **Which units?** Pounds and US dollars, each to two decimal places. There's no tax and no deposit, and customers pay at the counter.
+- **Does the book start afresh for each holiday?** No. The butcher sets new pickup days and carries on, so a sold bird's tag can't be used again.
+
+## Rules that always hold
+### Who may see and do what
+- A **visitor** sees the shop's name, price, pickup days and directions, and can create an account.
+- A **customer** reserves turkeys, and sees, changes and cancels only their own orders. They see a bird's tag, weight and price once it's confirmed for them. They never see a proposal, or anything about another customer.
+- A **butcher** sees every order, and can take, change or cancel one for a customer. Only a butcher changes the shop's settings, enters birds, confirms or releases them, and marks them collected.
+- An **owner** is a butcher who also gives out roles.
+
+### Matching
+- A proposed bird is always within its customer's range. Both ends count.
+- No bird is proposed to two orders, and no order is proposed two birds.
+- No other matching would fill more orders than the proposal does.
+- Nobody is left over while a bird that suits them is proposed to someone who ordered later.
+
+### Confirmed birds
+- No bird goes to two people, and no order gets two birds.
+- A confirmed bird is within its order's range, and that order isn't canceled.
+- A bird's price is its weight times the price per pound when it was confirmed, to the nearest cent. Half a cent rounds up.
+- A confirmed bird keeps its customer, its weight and its price, whatever is delivered, edited or repriced later.
+- The only way to lose a confirmed bird is for a butcher to release it, before it's collected, with a reason for the customer.
+
+## Other rules that you'd notice
+- Nobody can order until a butcher has set up the shop.
