@@ -1,0 +1,60 @@
+import test_tabs { css, open_tab }
+import time
+import server/scenarios { TestClient }
+import ../share/shop_details { PickupDays }
+import ./account { joined, signed_in }
+import ./main { play }
+
+// A scene starts on Monday, March 1.
+pub fn march(day: Int) -> time.Date { time.Date.of(2027, 3, day) else panic("no such day") }
+
+pub fn sample_shop() -> Shop {
+  Shop {
+    name: "Hartley & Daughters",
+    price_per_pound: 4.25,
+    pickup: PickupDays { first: march(3), last: march(5) },
+    directions: "12 Market Street, 8 am to 5 pm.",
+  }
+}
+
+// Sets up the shop, and returns its butcher.
+pub fn open_shop() -> TestClient {
+  butcher = signed_in("admin")
+  set_shop(butcher, sample_shop())
+  butcher
+}
+
+pub fn set_shop(butcher: TestClient, wanted: Shop) {
+  _ = butcher.send(Server.shop.save(Edit.of(butcher.send(Server.shop.details()), some(wanted))))
+}
+
+test "a butcher sets up the shop, and a visitor sees its details" with scenarios, test_tabs {
+  play(() => {
+    visitor = open_tab("/", browser: "phone")
+    expect visitor.is_visible("The order book isn't open yet.")
+
+    tab = signed_in("admin").open_tab("/shop")
+    tab.type("Shop name", "Hartley's")
+    tab.type("Price per pound ($)", "4.25")
+    tab.type("First pickup day", "2027-03-05")
+    tab.type("Last pickup day", "2027-03-03")
+    tab.click("Save")
+    expect tab.is_visible("Pickup has to last from 1 to 31 days.")
+    tab.type("Last pickup day", "2027-03-06")
+    tab.click("Save")
+
+    visitor.reload()
+    expect visitor.texts(css("h1")) == ["Hartley's"]
+    expect visitor.texts(css("dd")) == ["$4.25 a pound", "Mar 5 to Mar 6"]
+    expect not visitor.is_visible("We've stopped taking orders online.")
+  })
+}
+
+test "a customer can't change the shop, and a butcher can't erase it" with scenarios {
+  play(() => {
+    butcher = open_shop()
+    expect set_shop(joined("ann"), sample_shop()) fails e and e.kind is :forbidden
+    expect butcher.send(Server.shop.save(Edit.of(some(sample_shop()), none))) fails e
+      and e.message == "Fill in the shop's details."
+  })
+}
