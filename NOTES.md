@@ -31,3 +31,7 @@ The brief is silent on these. Each says what the app does for now.
 
 ## Other rules that you'd notice
 - Nobody can order until a butcher has set up the shop.
+- An order is for one bird. A customer can have up to five waiting at once.
+- Changing an order keeps its place in the queue. A canceled order stays in the book, and can't be brought back.
+- With online orders switched off, customers can still change or cancel the ones they have.
+- A new pickup day has to be one of the shop's, and not have passed. The shop has no time zone, so the server counts a day as passed once it has ended everywhere. An order keeps its day if the shop's days change.

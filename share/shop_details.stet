@@ -21,3 +21,8 @@ pub data Shop {
 
 // Every field is sent to visitors, so nothing private belongs in a Shop.
 pub Shop is Json
+
+// The days that an order can still be placed for.
+pub fn PickupDays.left_on(self, today: time.Date) -> List<time.Date> {
+  @first.through(@last).filter(day => day >= today)
+}

@@ -3,6 +3,7 @@ import server/scenarios { anonymous }
 import server/two_worlds
 import ./account { joined, signed_in }
 import ./main { play }
+import ./orders { form_for, OrderForm }
 import ./people { invited }
 import ./shop { open_shop }
 
@@ -34,6 +35,21 @@ test "only staff can tell what a member's email address is" with scenarios {
   })
 }
 
+test "nothing about one customer's order reaches another" with scenarios {
+  set_time_limit(5m)
+  two_worlds.run(play, worlds => {
+    (_, ann, bo) = (open_shop(), joined("ann"), joined("bo"))
+    other = OrderForm { ..form_for("Amy", 18, 20), phone: "555-0199", note: "No giblets" }
+    _ = worlds.secretly_either(
+      owner: ann,
+      outsiders: [bo, anonymous()],
+      () => ann.post_call(Server.orders.reserve(form_for("Ann", 12, 15))),
+      () => ann.post_call(Server.orders.reserve(other)),
+    )
+    _ = bo.send(Server.orders.reserve(form_for("Bo", 12, 15)))
+  })
+}
+
 // List what a lower role may use after `except`, so that a route that's added later is refused too.
 const only_for_admins = """
   /_calls/people/* except /_calls/people/list /_calls/people/invite /_calls/people/withdraw
@@ -47,6 +63,7 @@ fn set_up_users(name: Str) -> Customer {
   expect signed_out.post("/_calls/sign_out", "").status() == 204
   ((clerk, _), (leaver, leaver_id)) =
     (invited("clerk-{name}", :butcher), invited("left-{name}", :butcher))
+  _ = user.send(Server.orders.reserve(form_for(name, 12, 15)))
   Customer {
     people: [user],
     staff: [copy admin, copy clerk],  // They may see every user's data.

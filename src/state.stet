@@ -1,10 +1,14 @@
 // What the server saves, and the rules that it follows. Rows are held in memory, and each change is
 // synced to a log on disk before the reply is sent.
+import calls
 import server/members
+import server/private_rows { Private }
 import server/saved_state
 import server/store
 import ../share/shop_details { Shop }
 import ./roles { Role }
+import ./rows { Contact, Order, OrderIndexes }
+import ./rules
 
 // A form shows the message that follows each `where`.
 pub type UserName = Text
@@ -14,6 +18,10 @@ pub type State {
   // By user id. Show these to others, and not email addresses.
   pub names: store.Table<Text, UserName> = store.Table(),
   pub shop: Shop? = none,  // none until a butcher has set it up
+
+  // Both are by the order's id. Ids sort by age, so this is also the order of the queue.
+  pub orders: store.Table<Text, Order, store.InMemory, OrderIndexes> = store.Table(),
+  pub contacts: store.Table<Text, Private<Contact>> = store.Table(),
 }
 
 pub State is store.Tables
@@ -39,7 +47,7 @@ pub State is saved_state.Stored {
   // This runs after every change, whichever mutation, job or sign-up made it. If a rule is broken,
   // nothing is saved. Each `proved require` shows that no mutation can break its rule.
   fn rules(before: State, after: State, edit tx: saved_state.Tx) {
-    State { names, shop } = after
+    State { names, shop, orders: _, contacts: _ } = after
     is_butcher = tx.role >= Role.butcher.rank()
 
     only_own_name = names.all_changes(before.names, (member_id, _, _) => member_id == tx.user_id)
@@ -47,5 +55,21 @@ pub State is saved_state.Stored {
 
     kept_shop = tx.keeps_rule("only a butcher changes the shop", is_butcher or shop == before.shop)
     proved require kept_shop
+
+    kept_own_orders = tx.keeps_rule(
+      "a customer changes only their own orders",
+      is_butcher or rules.only_changes_orders_of(tx.user_id, before, after),
+    )
+    proved require kept_own_orders
+
+    kept_customers = tx.keeps_rule(
+      "an order stays in the book, with the same customer",
+      rules.orders_keep_their_customers(before, after),
+    )
+    proved require kept_customers
   }
+}
+
+pub fn State.open_shop(self) -> Shop {
+  @shop else fail calls.invalid("The shop's price and pickup days haven't been set yet.")
 }

@@ -1,0 +1,114 @@
+// Reserving a turkey, and changing or canceling an order.
+import calls { Edit, Seen }
+import time
+import server/backend { Tx, User }
+import server/private_rows { Private }
+import ../share/measures { WeightRange }
+import ../share/shop_details { Shop }
+import ./access
+import ./rows { Contact, Note, Order, Phone, PickupName }
+import ./state { State }
+
+const max_waiting_per_customer = 5
+
+// What a customer fills in.
+pub data OrderForm {
+  range: WeightRange,
+  pickup_day: time.Date,
+  name: PickupName,
+  phone: Phone,
+  note: Note = "",
+}
+
+pub type Stage = waiting | canceled
+
+pub data ShownOrder { key id: Text, details: OrderForm, stage: Stage, is_canceled_by_shop: Bool }
+
+fn shown(db: State, user: User, id: Str, order: Order) -> ShownOrder {
+  Contact { name, phone, note } = access.contact(db, user, id)
+  ShownOrder {
+    id,
+    details: OrderForm { range: order.range, pickup_day: order.pickup_day, name, phone, note },
+    stage: if order.canceled_by is none { :waiting } else { :canceled },
+    is_canceled_by_shop: order.canceled_by == :shop,
+  }
+}
+
+fn shown_to_customer(db: State, user: User) -> List<ShownOrder> {
+  access.own_orders(db, user).map(((id, order)) => shown(db, user, id, order))
+}
+
+export query mine(user: User, db: State) -> List<ShownOrder> { shown_to_customer(db, user) }
+
+export mutation reserve(user: User, edit db: State, edit tx: Tx, details: OrderForm) -> Text {
+  if not db.open_shop().is_taking_orders {
+    fail calls.invalid("We've stopped taking orders online. Please call the shop.")
+  }
+
+  if shown_to_customer(db, user).count(order => order.stage == :waiting)
+      >= max_waiting_per_customer {
+    fail calls.invalid(
+      "You have {max_waiting_per_customer} orders waiting. For more, please call the shop."
+    )
+  }
+
+  add_order(edit db, edit tx, user.id, details)
+}
+
+fn add_order(edit db: State, edit tx: Tx, customer_id: Text?, details: OrderForm) -> Text {
+  check_pickup_day(db.open_shop(), details.pickup_day, tx.now)
+  id = tx.new_id()
+  order = Order {
+    customer_id,
+    range: details.range,
+    pickup_day: details.pickup_day,
+    placed_at: tx.now,
+  }
+
+  db.orders.insert(id, order)
+  db.contacts.insert(id, contact_row(order, details))
+  id
+}
+
+export mutation change(
+  user: User,
+  edit db: State,
+  edit tx: Tx,
+  id: Text,
+  edited: Edit<OrderForm>,
+) -> OrderForm {
+  order = access.order(db, user, id)
+  current = shown(db, user, id, order)
+  if current.stage == :canceled { fail calls.invalid("This order has been canceled.") }
+
+  details = edited.over(current.details)
+  if details.pickup_day != order.pickup_day {
+    check_pickup_day(db.open_shop(), details.pickup_day, tx.now)
+  }
+
+  db.orders.put(id, Order { ..order, range: details.range, pickup_day: details.pickup_day })
+  db.contacts.put(id, contact_row(order, details))
+  details
+}
+
+export mutation cancel(user: User, edit db: State, seen: Seen<ShownOrder>) {
+  id = seen.value.id
+  var order = access.order(db, user, id)
+  if order.canceled_by is not none { return }
+  seen.check_unchanged(shown(db, user, id, order))
+  order.canceled_by = if order.customer_id == user.id { :customer } else { :shop }
+  db.orders.put(id, order)
+}
+
+// No account has the id "", so only a butcher can read the contact of an order that has none.
+fn contact_row(order: Order, details: OrderForm) -> Private<Contact> {
+  OrderForm { name, phone, note, .. } = details
+  Private(order.customer_id else "", Contact { name, phone, note })
+}
+
+fn check_pickup_day(shop: Shop, day: time.Date, now: Moment) {
+  // No time zone is more than 12 hours behind UTC, so this never refuses the shop's own today.
+  if not shop.pickup.left_on(time.date(now - 12h)).has(day) {
+    fail calls.invalid("That isn't one of the pickup days that are left. Please choose another.")
+  }
+}

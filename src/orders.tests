@@ -1,0 +1,100 @@
+import server/scenarios { TestClient, anonymous, wait }
+import ../share/measures { Weight }
+import ./account { joined }
+import ./main { play }
+import ./shop { march, open_shop, sample_shop, set_shop }
+
+pub fn between(lightest: Weight, heaviest: Weight) -> WeightRange {
+  WeightRange { lightest, heaviest }
+}
+
+pub fn form_for(name: Str, lightest: Weight, heaviest: Weight) -> OrderForm {
+  OrderForm { range: between(lightest, heaviest), pickup_day: march(4), name, phone: "555-0100" }
+}
+
+// Has someone join and reserve a turkey.
+pub fn customer(name: Str, lightest: Weight, heaviest: Weight) -> TestClient {
+  client = joined(name)
+  _ = client.send(Server.orders.reserve(form_for(name, lightest, heaviest)))
+  client
+}
+
+pub fn order_of(client: TestClient) -> ShownOrder { copy client.send(Server.orders.mine())[0] }
+
+pub fn change_order(client: TestClient, seen: ShownOrder, make_edit: fn(edit OrderForm)) {
+  var wanted = copy seen.details
+  make_edit(edit wanted)
+  _ = client.send(Server.orders.change(seen.id, Edit.of(seen.details, wanted)))
+}
+
+test "only its customer or a butcher can touch an order" with scenarios {
+  play(() => {
+    (butcher, ann, bo) = (open_shop(), customer("Ann", 12, 15), joined("Bo"))
+    seen = order_of(ann)
+    expect bo.send(Server.orders.mine()).is_empty()
+    expect anonymous().send(Server.orders.mine()) fails e and e.kind is :signed_out
+    expect change_order(bo, seen, it => { it.name = "Bo" }) fails e and e.kind is :not_found
+    expect bo.send(Server.orders.cancel(Seen.of(seen))) fails e and e.kind is :not_found
+
+    change_order(butcher, seen, it => { it.range = between(10, 11) })
+    expect order_of(ann).details == form_for("Ann", 10, 11)
+    butcher.send(Server.orders.cancel(Seen.of(order_of(ann))))
+    expect order_of(ann).stage == :canceled and order_of(ann).is_canceled_by_shop
+  })
+}
+
+test "a screen that's out of date can't change or cancel an order" with scenarios {
+  play(() => {
+    (butcher, ann) = (open_shop(), customer("Ann", 12, 15))
+    seen = order_of(ann)
+    change_order(butcher, seen, it => { it.note = "Boned" })
+    expect change_order(ann, seen, it => { it.note = "Whole" }) fails e
+      and e.code == "changed_elsewhere"
+    expect ann.send(Server.orders.cancel(Seen.of(seen))) fails e and e.code == "changed_elsewhere"
+
+    ann.send(Server.orders.cancel(Seen.of(order_of(ann))))
+    expect not order_of(ann).is_canceled_by_shop
+    expect change_order(ann, order_of(ann), it => { it.note = "Whole" }) fails e
+      and e.message == "This order has been canceled."
+  })
+}
+
+test "new orders need a shop that's taking them, but old ones can still change" with scenarios {
+  play(() => {
+    (ann, reserving) = (joined("Ann"), Server.orders.reserve(form_for("Ann", 12, 15)))
+    expect ann.send(reserving) fails e and e.message.contains("haven't been set yet")
+    butcher = open_shop()
+    _ = ann.send(reserving)
+    set_shop(butcher, Shop { ..sample_shop(), is_taking_orders: false })
+    expect ann.send(reserving) fails e and e.message.contains("stopped taking orders")
+    change_order(ann, order_of(ann), it => { it.range = between(12, 16) })
+  })
+}
+
+test "a customer can have five orders waiting, and a canceled one doesn't count" with scenarios {
+  play(() => {
+    (_, ann, reserving) =
+      (open_shop(), joined("Ann"), Server.orders.reserve(form_for("Ann", 12, 15)))
+    for _ in 0..5 { _ = ann.send(reserving) }
+    expect ann.send(reserving) fails e and e.message.contains("You have 5 orders waiting.")
+    ann.send(Server.orders.cancel(Seen.of(order_of(ann))))
+    _ = ann.send(reserving)
+  })
+}
+
+test "a pickup day has to be one of the shop's, and not have passed" with scenarios {
+  play(() => {
+    (_, ann) = (open_shop(), customer("Ann", 12, 15))
+    for day in [2, 6] {
+      expect change_order(ann, order_of(ann), it => { it.pickup_day = march(day) }) fails e
+        and e.message.contains("isn't one of the pickup days")
+    }
+
+    // It's now 02:00 UTC on March 6, which is still the evening of March 5 in America.
+    wait(113h)
+    expect ann.send(Server.orders.reserve(form_for("Ann", 12, 15))) fails e
+      and e.message.contains("isn't one of the pickup days")
+    change_order(ann, order_of(ann), it => { it.note = "Sorry, I'm late" })
+    change_order(ann, order_of(ann), it => { it.pickup_day = march(5) })
+  })
+}

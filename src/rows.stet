@@ -1,0 +1,36 @@
+// The rows that the server saves. A form shows the message that follows each `where`.
+import time
+import server/store
+import ../share/measures { WeightRange }
+
+// ## Orders
+
+pub type Canceler = customer | shop
+
+pub data Order {
+  customer_id: Text?,  // none for an order that a butcher took by phone or at the counter
+  range: WeightRange,
+  pickup_day: time.Date,
+  placed_at: Moment,
+  canceled_by: Canceler? = none,
+}
+
+pub data OrderIndexes { customer: store.Index<Text> }
+
+pub OrderIndexes is store.Indexes<Text, Order> {
+  fn add_keys(edit self, _id: Text, order: Order) {
+    if order.customer_id is some(id) { @customer.add(id) }
+  }
+}
+
+pub type PickupName = Text
+  where not it.is_blank() and it.char_count() <= 100, "Enter a name of up to 100 characters."
+
+pub type Phone = Text
+  where it.char_count() <= 30 and it.bytes.count(byte => byte.is_digit()) >= 7,
+    "Enter a phone number that we can call."
+
+pub type Note = Text where it.char_count() <= 200, "Keep the note to 200 characters."
+
+// The personal part of an order, which is saved apart so that it can be private.
+pub data Contact { name: PickupName, phone: Phone, note: Note }
