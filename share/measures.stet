@@ -15,3 +15,18 @@ pub fn WeightRange.accepts(self, weight: Pounds) -> Bool {
 
   @lightest <= weight <= @heaviest
 }
+
+pub fn price_of(weight: Weight, price_per_pound: PricePerPound) -> Dollars {
+  // This is in ten-thousandths of a dollar. The price is the nearest cent, and a half rounds up.
+  spec exact = weight.units * price_per_pound.units
+  claim exact - 50 < result.units * 100 <= exact + 50
+
+  // The shop never gives a bird away.
+  claim result > 0
+
+  Dollars.units((weight.units * price_per_pound.units + 50) / 100)
+}
+
+expect price_of(14.2, 4.25) == 60.35
+expect price_of(12.34, 4.25) == 52.45  // 52.445
+expect price_of(12.33, 4.25) == 52.40  // 52.4025

@@ -1,3 +1,4 @@
+import test_tabs { css }
 import server/scenarios { TestClient, anonymous, wait }
 import ../share/measures { Weight }
 import ./account { joined }
@@ -96,5 +97,60 @@ test "a pickup day has to be one of the shop's, and not have passed" with scenar
       and e.message.contains("isn't one of the pickup days")
     change_order(ann, order_of(ann), it => { it.note = "Sorry, I'm late" })
     change_order(ann, order_of(ann), it => { it.pickup_day = march(5) })
+  })
+}
+
+// ## Through the page
+
+test "a customer reserves a turkey, changes the range, and cancels" with scenarios, test_tabs {
+  play(() => {
+    (_, tab) = (open_shop(), joined("Ann").open_tab("/"))
+    tab.type("Lightest (lb)", "12.5")
+    tab.type("Maximum", "20")
+    expect tab.value("Lightest (lb)") == "12.5"
+    expect tab.is_visible("Feeds about 10 to 16, for $53.13 to $85.00.")
+    tab.type("Pickup day", "2027-03-04")
+    tab.type("Phone", "555-0100")
+    tab.click("Reserve")
+    expect tab.texts(css(".order dd")) == ["12.5–20 lb", "Thu, Mar 4", "Ann"]
+
+    tab.click("Change")
+    tab.type("Heaviest (lb)", "14")
+    expect tab.value("Maximum") == "14"
+    expect tab.has_text(css(".estimate"), "That's a narrow range")
+    tab.click("Save")
+    expect tab.has_text(css(".order"), "expect $53.13 to $59.50.")
+
+    tab.click("Cancel order")
+    tab.click("Yes, cancel it")
+    expect tab.is_visible("You canceled this order") and not tab.is_visible("Change")
+  })
+}
+
+test "each mistake in the form is explained" with scenarios, test_tabs {
+  play(() => {
+    (_, tab) = (open_shop(), joined("Ann").open_tab("/"))
+    tab.type("Pickup day", "2027-03-04")
+    tab.type("Phone", "ask Bo")
+    tab.type("Heaviest (lb)", "160")
+    tab.click("Reserve")
+    expect tab.is_visible("Enter a phone number that we can call.")
+    expect tab.is_visible("Enter a weight from 2 to 60 lb.")
+    tab.type("Heaviest (lb)", "11")
+    tab.click("Reserve")
+    expect tab.is_visible("The lightest can't be more than the heaviest.")
+  })
+}
+
+test "the form offers only the days that are left, and goes after the last"
+    with scenarios, test_tabs {
+  play(() => {
+    (_, ann) = (open_shop(), joined("Ann"))
+    wait(72h)
+    tab = ann.open_tab("/")
+    expect tab.texts(css("option")) == ["Choose a day", "Thu, Mar 4", "Fri, Mar 5"]
+    tab.close()
+    wait(48h)
+    expect ann.open_tab("/").has_text(css("main"), "The order book has closed.")
   })
 }

@@ -1,11 +1,58 @@
-// The first screen for someone who has signed in.
+// A customer's own orders, and the form that reserves a turkey.
+import ../../share/shop_details { Shop }
+import ../../src/account
+import ../../src/orders
 import ../../src/shop
 import ./layout { Shell }
+import ./order_card { OrderCard }
+import ./order_forms { NewOrderForm, today }
 import ./welcome { ShopFacts }
 
 view HomeScreen() at "/" in Shell {
   live details = await Server.shop.details()
+  live mine = await Server.orders.mine()
+  live name = await Server.account.my_name()
 
   <h1>"Your holiday turkey"</h1>
-  <ShopFacts details={@details}/>
+  <div class="home">
+    if @details is some(details) {
+      <div class="stack">
+        for order in @mine.sorted_by(it => it.stage == :canceled) {
+          <OrderCard order={order} shop={details}/>
+        }
+        <Reserve details={details} name={@name} is_first={@mine.is_empty()}/>
+      </div>
+    }
+    <ShopFacts details={@details}/>
+  </div>
+}
+
+// A newcomer gets the form at once, and anyone else a button that opens it.
+view Reserve(details: Shop, name: Str, is_first: Bool) {
+  var opened_on = today()
+  var is_adding = false
+
+  if not details.is_taking_orders or details.pickup.last < @opened_on {
+    if is_first {
+      <p class="empty">"The order book has closed. Call the shop to ask about a spare bird."</p>
+    }
+  } else if is_first or @is_adding {
+    <div class="card stack">
+      <h2>"What size would suit?"</h2>
+      <NewOrderForm
+        shop={details}
+        name={name}
+        on.reserve={
+          _ = await Server.orders.reserve(value)
+          @is_adding = false
+        }
+      >
+        if @is_adding {
+          <button type="button" on.click={@is_adding = false}>"Not now"</button>
+        }
+      </NewOrderForm>
+    </div>
+  } else {
+    <div><button on.click={@is_adding = true}>"Reserve another turkey"</button></div>
+  }
 }

@@ -1,6 +1,7 @@
-// How the page writes money and days.
+// How the page writes weights, money and days.
 import locale
-import ../../share/measures { Dollars }
+import time
+import ../../share/measures { Dollars, Pounds, WeightRange }
 import ../../share/shop_details { PickupDays }
 
 pub fn money(amount: Dollars) -> Text { locale.money(amount, "USD") }
@@ -10,3 +11,18 @@ pub fn days(pickup: PickupDays) -> Text {
   if pickup.first == pickup.last { return first }
   "{first} to {locale.date(pickup.last, :month_and_day)}"
 }
+
+pub fn day(date: time.Date) -> Text {
+  "{locale.date(date, :short_weekday)}, {locale.date(date, :month_and_day)}"
+}
+
+pub fn range(wanted: WeightRange) -> Text { "{short(wanted.lightest)}–{short(wanted.heaviest)} lb" }
+
+// Leaves off the zeros that end a weight's decimals.
+fn short(pounds: Pounds) -> Text {
+  (whole, hundredths) = (pounds.units / 100, pounds.units % 100)
+  if hundredths == 0 { return "{whole}" }
+  if hundredths % 10 == 0 { "{whole}.{hundredths / 10}" } else { "{pounds}" }
+}
+
+expect short(20) == "20" and short(12.5) == "12.5" and short(12.05) == "12.05"

@@ -1,0 +1,48 @@
+// One of a customer's orders, as they see it.
+import ../../share/shop_details { Shop }
+import ../../src/orders { ShownOrder }
+import ./order_forms { CancelButton, OrderEditor }
+import ./range_fields { estimate }
+import ./wording
+
+pub view OrderCard(order: ShownOrder, shop: Shop) {
+  live details = order.details
+  var is_editing = false
+
+  <article class="card order">
+    <div class="stack">
+      <Progress order={order} shop={shop}/>
+      <dl class="pair">
+        <div><dt>"You asked for"</dt><dd>{wording.range(@details.range)}</dd></div>
+        <div><dt>"Pickup"</dt><dd>{wording.day(@details.pickup_day)}</dd></div>
+        <div><dt>"In the name of"</dt><dd>{@details.name}</dd></div>
+      </dl>
+      if not @details.note.is_blank() { <p class="muted">"Your note: {@details.note}"</p> }
+      if order.stage == :waiting {
+        <div class="row">
+          <button on.click={@is_editing = true}>"Change"</button>
+          <CancelButton order={order} class="ghost"/>
+        </div>
+      }
+    </div>
+  </article>
+  if @is_editing {
+    <OrderEditor order={order} shop={shop} on.close={@is_editing = false}/>
+  }
+}
+
+view Progress(order: ShownOrder, shop: Shop) {
+  <hgroup>
+    match order.stage {
+      :waiting => {
+        <h2>"You're in the book"</h2>
+        <p>
+          "Your tag and exact price will be here once we've confirmed a bird. "
+          "At today's price, expect {estimate(order.details.range, shop.price_per_pound)}."
+        </p>
+      }
+      :canceled if order.is_canceled_by_shop => <h2>"The shop canceled this order"</h2>
+      :canceled => <h2>"You canceled this order"</h2>
+    }
+  </hgroup>
+}
