@@ -2,6 +2,7 @@ import server/access_test { Customer }
 import server/scenarios { anonymous }
 import server/two_worlds
 import ./account { joined, signed_in }
+import ./birds { deliver }
 import ./main { play }
 import ./orders { form_for, OrderForm }
 import ./people { invited }
@@ -64,10 +65,13 @@ fn set_up_users(name: Str) -> Customer {
   ((clerk, _), (leaver, leaver_id)) =
     (invited("clerk-{name}", :butcher), invited("left-{name}", :butcher))
   _ = user.send(Server.orders.reserve(form_for(name, 12, 15)))
+  deliver(admin, "{name} 14")
   Customer {
     people: [user],
     staff: [copy admin, copy clerk],  // They may see every user's data.
-    staff_only: ["/_calls/people/*", "/_calls/shop/settings", "/_calls/shop/save"],
+    staff_only: [
+      "/_calls/birds/*", "/_calls/people/*", "/_calls/shop/settings", "/_calls/shop/save",
+    ],
     refused: [(signed_out, "/_calls/account/my_name"), (clerk, only_for_admins)],
     leavers: [(leaver, admin.new_call(Server.people.set_disabled(leaver_id, true)))],
   }

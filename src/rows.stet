@@ -1,7 +1,7 @@
 // The rows that the server saves. A form shows the message that follows each `where`.
 import time
 import server/store
-import ../share/measures { WeightRange }
+import ../share/measures { Weight, WeightRange }
 
 // ## Orders
 
@@ -34,3 +34,7 @@ pub type Note = Text where it.char_count() <= 200, "Keep the note to 200 charact
 
 // The personal part of an order, which is saved apart so that it can be private.
 pub data Contact { name: PickupName, phone: Phone, note: Note }
+
+// ## Birds
+
+pub data Bird { weight: Weight, arrived_at: Moment }

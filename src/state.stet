@@ -7,7 +7,7 @@ import server/saved_state
 import server/store
 import ../share/shop_details { Shop }
 import ./roles { Role }
-import ./rows { Contact, Order, OrderIndexes }
+import ./rows { Bird, Contact, Order, OrderIndexes }
 import ./rules
 
 // A form shows the message that follows each `where`.
@@ -22,6 +22,8 @@ pub type State {
   // Both are by the order's id. Ids sort by age, so this is also the order of the queue.
   pub orders: store.Table<Text, Order, store.InMemory, OrderIndexes> = store.Table(),
   pub contacts: store.Table<Text, Private<Contact>> = store.Table(),
+
+  pub birds: store.Table<Text, Bird> = store.Table(),  // by tag
 }
 
 pub State is store.Tables
@@ -47,7 +49,7 @@ pub State is saved_state.Stored {
   // This runs after every change, whichever mutation, job or sign-up made it. If a rule is broken,
   // nothing is saved. Each `proved require` shows that no mutation can break its rule.
   fn rules(before: State, after: State, edit tx: saved_state.Tx) {
-    State { names, shop, orders: _, contacts: _ } = after
+    State { names, shop, orders: _, contacts: _, birds } = after
     is_butcher = tx.role >= Role.butcher.rank()
 
     only_own_name = names.all_changes(before.names, (member_id, _, _) => member_id == tx.user_id)
@@ -55,6 +57,12 @@ pub State is saved_state.Stored {
 
     kept_shop = tx.keeps_rule("only a butcher changes the shop", is_butcher or shop == before.shop)
     proved require kept_shop
+
+    kept_birds = tx.keeps_rule(
+      "only a butcher enters or changes a bird",
+      birds.all_changes(before.birds, (_, _, _) => is_butcher),
+    )
+    proved require kept_birds
 
     kept_own_orders = tx.keeps_rule(
       "a customer changes only their own orders",

@@ -1,11 +1,14 @@
 // These tests break each rule on purpose. The mutations never do, so nothing else would notice if
 // a rule were weakened or removed.
+import ../share/measures { Weight }
 import ./orders { between }
 import ./shop { march, sample_shop }
 
 fn order_for(customer_id: Str) -> Order {
   Order { customer_id, range: between(12, 15), pickup_day: march(4), placed_at: Moment.epoch() }
 }
+
+fn spare(weight: Weight) -> Bird { Bird { weight, arrived_at: Moment.epoch() } }
 
 // Ann and Bo each have an order, whose id is their name.
 fn sample_state() -> State {
@@ -48,4 +51,9 @@ test "a customer changes only their own orders" {
 test "an order stays in the book, with the same customer" {
   expect not is_allowed("butcher", db => db.orders.put("bo", order_for("ann")))
   expect not is_allowed("butcher", db => db.orders.remove("bo"))
+}
+
+test "only a butcher enters or changes a bird" {
+  expect is_allowed("butcher", db => db.birds.put("NEW", spare(14)))
+  expect not is_allowed("ann", db => db.birds.put("NEW", spare(14)))
 }

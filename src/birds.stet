@@ -1,0 +1,55 @@
+// The birds that have been delivered.
+import calls { Edit, Seen }
+import server/backend { Staff, Tx }
+import ../share/delivery { Arrival }
+import ../share/measures { Weight }
+import ./rows { Bird }
+import ./state { State }
+
+const max_per_delivery = 500
+
+pub data ListedBird { key tag: Text, weight: Weight, arrived_at: Moment }
+
+export query list(_: Staff, db: State) -> List<ListedBird> {
+  db.birds.all()
+    .to_list()
+    .map(((tag, bird)) => ListedBird { tag, weight: bird.weight, arrived_at: bird.arrived_at })
+}
+
+export mutation receive(_: Staff, edit db: State, edit tx: Tx, arrivals: List<Arrival>) {
+  if not 1 <= arrivals.size <= max_per_delivery {
+    fail calls.invalid("Enter from 1 to {max_per_delivery} birds at a time.")
+  }
+
+  var entered = Set<Text>()
+  for arrival in arrivals {
+    tag = arrival.tag.upper_ascii()
+    if entered.has(tag) {
+      fail calls.invalid("Tag {tag} is listed twice, so nothing was added.")
+    }
+
+    if db.birds.has(tag) {
+      fail calls.invalid("Tag {tag} is already in the book, so nothing was added.")
+    }
+
+    db.birds.insert(tag, Bird { weight: arrival.weight, arrived_at: tx.now })
+    entered.add(tag)
+  }
+}
+
+export mutation reweigh(_: Staff, edit db: State, tag: Text, weight: Edit<Weight>) -> Weight {
+  var bird = unsold(db, tag)
+  bird.weight = weight.over(bird.weight)
+  db.birds.put(tag, bird)
+  bird.weight
+}
+
+export mutation remove(_: Staff, edit db: State, tag: Text, weight: Seen<Weight>) {
+  if not db.birds.has(tag) { return }
+  weight.check_unchanged(unsold(db, tag).weight)
+  db.birds.remove(tag)
+}
+
+pub fn unsold(db: State, tag: Str) -> Bird {
+  db.birds.get(tag) else fail calls.not_found("That bird is no longer in the book.")
+}
