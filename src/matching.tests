@@ -1,0 +1,62 @@
+import ./orders { between }
+
+expect best_matching([], [12]) == [none]
+expect best_matching([between(10, 12)], []) == []
+
+test "both ends of a range count, and nothing beyond them" {
+  expect best_matching([between(10, 12); 4], [9.99, 10, 12, 12.01])
+    == [none, some(0), some(1), none]
+}
+
+test "easygoing orders move up to make room for a fussy one" {
+  ranges = [between(12, 20), between(10, 14), between(10, 11)]
+  expect best_matching(ranges, [10.5, 13, 19]) == [some(2), some(1), some(0)]
+}
+
+test "the last bird goes to the older order, however narrow the newer one is" {
+  expect best_matching([between(10, 20), between(12, 12)], [12]) == [some(0)]
+}
+
+// ## Against a slow model
+// The numbers are small, so that ties and shortages are common.
+
+type Step = Int where 0 <= it <= 5
+type Steps = List<Step> where it.size <= 6
+type Spans = List<(Step, Step)> where it.size <= 6
+
+fn weight_of(step: Step) -> Weight { measures.Pounds.units(1000 + step * 50) }
+
+fn ranges_of(spans: Spans) -> List<WeightRange> {
+  spans.map(((a, b)) => between(weight_of(min(a, b)), weight_of(max(a, b))))
+}
+
+// Tries every matching, and returns which orders the best one fills. That's the one that fills the
+// most, and among those the oldest.
+fn filled_at_best(ranges: [WeightRange], weights: [Weight]) -> List<Bool> {
+  range = ranges.first() else return []
+  var outcomes: List<List<Bool>> = [[false] + filled_at_best(ranges[1..], weights)]
+  for bird, weight in weights {
+    if weight < range.lightest or weight > range.heaviest { continue }
+    outcomes.push([true] + filled_at_best(ranges[1..], weights[..bird] + weights[bird + 1..]))
+  }
+
+  outcomes.max_by(filled => (filled.count(it => it), copy filled)) else never
+}
+
+test "it fills the same orders as trying every matching" (spans: Spans, steps: Steps) {
+  (ranges, weights) = (ranges_of(spans), steps.map(weight_of).sorted())
+  takers = best_matching(ranges, weights)
+  expect List.filled_by(ranges.size, order => takers.has(order)) == filled_at_best(ranges, weights)
+}
+
+test "confirming one pair leaves the others as they were" (spans: Spans, steps: Steps) {
+  (ranges, weights) = (ranges_of(spans), steps.map(weight_of).sorted())
+  takers = best_matching(ranges, weights)
+  for bird, taker in takers {
+    order = taker else continue
+    rest =
+      best_matching(ranges[..order] + ranges[order + 1..], weights[..bird] + weights[bird + 1..])
+    renumbered = rest.map(it => it.map(other => if other < order { other } else { other + 1 }))
+    expect renumbered == takers[..bird] + takers[bird + 1..]
+  }
+}
