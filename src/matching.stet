@@ -1,5 +1,7 @@
 // Matches birds to orders. An order is its place in `ranges`, which has the oldest first, and a
 // bird is its place in `weights`, which has the lightest first.
+part matching_proofs
+
 import ../share/measures { Weight, WeightRange }
 
 // Returns the order that takes each bird, or none for a bird that's spare.
@@ -7,8 +9,37 @@ import ../share/measures { Weight, WeightRange }
 // Orders join one at a time, oldest first. A newcomer may move others to heavier birds, but never
 // leaves one of them without. That fills as many orders as any matching could.
 pub fn best_matching(ranges: [WeightRange], weights: [Weight]) -> List<Int?> {
+  proved require is_lightest_first(weights)
+  claim is_matching(ranges, weights, result)
+
+  // No other matching fills more orders.
+  claim every rival: List<Int?> {
+    if is_matching(ranges, weights, rival) { taken_birds(rival).size <= taken_birds(result).size }
+  } by {
+    no_rival_fills_more(ranges, weights, result, rival)
+  }
+
+  // If an order is left over, every bird that suits it has gone to an older order.
+  claim every order in 0..ranges.size {
+    every bird in 0..weights.size {
+      if not result.has(some(order)) and ranges[order].accepts(weights[bird]) {
+        result[bird] is some(older) and older < order
+      }
+    }
+  }
+
   var takers = List<Int?>.filled(weights.size, none)
   for order in 0..ranges.size {
+    invariant is_settled(ranges, weights, takers)
+    invariant every taker in takers {
+      if taker is some(older) { older < order }
+    }
+
+    invariant every older in 0..order {
+      takers.has(some(older))
+        or any limit: Weight { is_shut_out(ranges, weights, takers, older, limit) }
+    }
+
     if make_room(ranges, weights, takers, order) is some(moved) { takers = moved }
   }
 
@@ -25,8 +56,52 @@ fn make_room(
   takers: [Int?],
   newcomer: Int,
 ) -> List<Int?>? {
+  proved require is_lightest_first(weights) and is_settled(ranges, weights, takers)
+  proved require 0 <= newcomer < ranges.size
+  proved require every taker in takers {
+    if taker is some(older) { older < newcomer }
+  }
+
+  claim if result is none {
+    any limit: Weight { is_shut_out(ranges, weights, takers, newcomer, limit) }
+  }
+
+  claim if result is some(after) { is_settled(ranges, weights, after) }
+  claim if result is some(after) {
+    every order: Int {
+      after.has(some(order)) == (takers.has(some(order)) or order == newcomer)
+    }
+  }
+
+  claim if result is some(after) {
+    every limit: Weight { keeps_full_spans(ranges, weights, takers, after, limit) }
+  }
+
   var moved: List<Int?> = takers, seeker = newcomer
   for bird, weight in weights {
+    invariant 0 <= seeker < ranges.size and ranges[newcomer].heaviest <= ranges[seeker].heaviest
+    invariant is_settled(ranges, weights, moved) and not moved.has(some(seeker))
+    invariant every later in bird..weights.size { moved[later] == takers[later] }
+    invariant every order: Int {
+      (moved.has(some(order)) or order == seeker) == (takers.has(some(order)) or order == newcomer)
+    }
+
+    invariant every passed in 0..bird {
+      if ranges[seeker].accepts(weights[passed]) {
+        is_capped(ranges, moved[passed], ranges[seeker].heaviest)
+      }
+    }
+
+    invariant every passed in 0..bird {
+      if ranges[newcomer].lightest <= weights[passed] <= ranges[seeker].heaviest {
+        is_capped(ranges, takers[passed], ranges[seeker].heaviest)
+      }
+    }
+
+    invariant every limit: Weight {
+      ranges[seeker].heaviest <= limit or keeps_full_spans(ranges, weights, takers, moved, limit)
+    }
+
     if not ranges[seeker].accepts(weight) { continue }
     taker = takers[bird] else {
       moved[bird] = seeker

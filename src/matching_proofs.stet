@@ -1,0 +1,160 @@
+// What the claims in matching.stet mean, and why no matching can beat the one that it finds.
+part of matching
+
+pub spec fn is_lightest_first(weights: [Weight]) -> Bool {
+  every a in 0..weights.size {
+    every b in a..weights.size { weights[a] <= weights[b] }
+  }
+}
+
+// Each bird that's taken is within its order's range, and no order takes two.
+pub spec fn is_matching(ranges: [WeightRange], weights: [Weight], takers: [Int?]) -> Bool {
+  takers.size == weights.size and every bird in 0..takers.size {
+    if takers[bird] is some(order) {
+      0 <= order < ranges.size
+        and ranges[order].lightest <= weights[bird] <= ranges[order].heaviest
+        and every other in 0..takers.size { other == bird or takers[other] != some(order) }
+    }
+  }
+}
+
+spec fn taken_birds(takers: [Int?]) -> [Int] {
+  range_list(0, takers.size).filter(bird => 0 <= bird < takers.size and takers[bird] is not none)
+}
+
+// ## Why an order is left over
+
+// There is a taker, and it wouldn't accept anything over `limit`.
+spec fn is_capped(ranges: [WeightRange], taker: Int?, limit: Weight) -> Bool {
+  taker is some(order) and 0 <= order < ranges.size and ranges[order].heaviest <= limit
+}
+
+// An order only passes over a lighter bird for someone whose limit is no higher than its own.
+spec fn is_settled(ranges: [WeightRange], weights: [Weight], takers: [Int?]) -> Bool {
+  is_matching(ranges, weights, takers) and every bird in 0..takers.size {
+    every lighter in 0..bird {
+      if takers[bird] is some(order) and weights[lighter] >= ranges[order].lightest {
+        is_capped(ranges, takers[lighter], ranges[order].heaviest)
+      }
+    }
+  }
+}
+
+// Every bird from `low` to `limit` is taken, by an order that can't move up out of that span.
+spec fn is_full(
+  ranges: [WeightRange],
+  weights: [Weight],
+  takers: [Int?],
+  low: Weight,
+  limit: Weight,
+) -> Bool {
+  takers.size == weights.size and every bird in 0..weights.size {
+    if low <= weights[bird] <= limit { is_capped(ranges, takers[bird], limit) }
+  }
+}
+
+// No bird has changed hands in any full span that ends at `limit`.
+spec fn keeps_full_spans(
+  ranges: [WeightRange],
+  weights: [Weight],
+  before: [Int?],
+  after: [Int?],
+  limit: Weight,
+) -> Bool {
+  after.size == weights.size and every low: Weight {
+    every bird in 0..weights.size {
+      if is_full(ranges, weights, before, low, limit) and low <= weights[bird] <= limit {
+        after[bird] == before[bird]
+      }
+    }
+  }
+}
+
+// The order's whole range lies in a full span.
+spec fn is_hemmed_in(ranges: [WeightRange], weights: [Weight], takers: [Int?], order: Int) -> Bool {
+  0 <= order < ranges.size and any limit: Weight {
+    ranges[order].heaviest <= limit
+      and is_full(ranges, weights, takers, ranges[order].lightest, limit)
+  }
+}
+
+// The order's whole range lies in a span up to `limit` that older orders have filled.
+spec fn is_shut_out(
+  ranges: [WeightRange],
+  weights: [Weight],
+  takers: [Int?],
+  order: Int,
+  limit: Weight,
+) -> Bool {
+  0 <= order < ranges.size
+    and ranges[order].heaviest <= limit
+    and is_full(ranges, weights, takers, ranges[order].lightest, limit)
+    and every bird in 0..weights.size {
+      if ranges[order].lightest <= weights[bird] <= limit {
+        takers[bird] is some(older) and older < order
+      }
+    }
+}
+
+// ## No rival fills more
+
+// Any bird that suits a hemmed-in order is taken by an order that's hemmed in too.
+proof fn hemming_spreads(
+  ranges: [WeightRange],
+  weights: [Weight],
+  takers: [Int?],
+  order: Int,
+  bird: Int,
+) {
+  require is_lightest_first(weights), is_settled(ranges, weights, takers)
+  require is_hemmed_in(ranges, weights, takers, order)
+  require 0 <= bird < weights.size, ranges[order].accepts(weights[bird])
+  claim takers[bird] is some(taker) and is_hemmed_in(ranges, weights, takers, taker)
+}
+
+// Pairs a bird that the rival hands out with one that `takers` does. That's the same bird if the
+// rival gives it to a hemmed-in order, and otherwise the bird that its order has in `takers`.
+spec fn counterpart(
+  ranges: [WeightRange],
+  weights: [Weight],
+  takers: [Int?],
+  rival: [Int?],
+  bird: Int,
+) -> Int {
+  if 0 <= bird < rival.size
+      and rival[bird] is some(order)
+      and not is_hemmed_in(ranges, weights, takers, order) {
+    takers.find(some(order)) else bird
+  } else {
+    bird
+  }
+}
+
+proof fn no_rival_fills_more(
+  ranges: [WeightRange],
+  weights: [Weight],
+  takers: [Int?],
+  rival: [Int?],
+) {
+  require is_lightest_first(weights), is_settled(ranges, weights, takers)
+  require every order in 0..ranges.size {
+    takers.has(some(order)) or is_hemmed_in(ranges, weights, takers, order)
+  }
+
+  require is_matching(ranges, weights, rival)
+  claim taken_birds(rival).size <= taken_birds(takers).size
+
+  prove every bird in 0..rival.size {
+    if rival[bird] is some(order) and is_hemmed_in(ranges, weights, takers, order) {
+      takers[bird] is some(taker) and is_hemmed_in(ranges, weights, takers, taker)
+    }
+  } by {
+    hemming_spreads(ranges, weights, takers, rival[bird] else 0, bird)
+  }
+
+  pigeonhole(
+    taken_birds(rival),
+    bird => counterpart(ranges, weights, takers, rival, bird),
+    taken_birds(takers),
+  )
+}
