@@ -70,7 +70,7 @@ fn set_up_users(name: Str) -> Customer {
     people: [user],
     staff: [copy admin, copy clerk],  // They may see every user's data.
     staff_only: [
-      "/_calls/birds/*", "/_calls/people/*", "/_calls/shop/settings", "/_calls/shop/save",
+      "/_calls/birds/*", "/_calls/board/*", "/_calls/people/*", "/_calls/shop/settings", "/_calls/shop/save",
     ],
     refused: [(signed_out, "/_calls/account/my_name"), (clerk, only_for_admins)],
     leavers: [(leaver, admin.new_call(Server.people.set_disabled(leaver_id, true)))],

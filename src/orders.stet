@@ -34,6 +34,10 @@ fn shown(db: State, user: User, id: Str, order: Order) -> ShownOrder {
   }
 }
 
+pub fn find(db: State, user: User, id: Str) -> ShownOrder {
+  shown(db, user, id, access.order(db, user, id))
+}
+
 fn shown_to_customer(db: State, user: User) -> List<ShownOrder> {
   access.own_orders(db, user).map(((id, order)) => shown(db, user, id, order))
 }

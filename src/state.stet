@@ -6,6 +6,7 @@ import server/private_rows { Private }
 import server/saved_state
 import server/store
 import ../share/shop_details { Shop }
+import ./proposal { FreeBird, Request }
 import ./roles { Role }
 import ./rows { Bird, Contact, Order, OrderIndexes }
 import ./rules
@@ -80,4 +81,15 @@ pub State is saved_state.Stored {
 
 pub fn State.open_shop(self) -> Shop {
   @shop else fail calls.invalid("The shop's price and pickup days haven't been set yet.")
+}
+
+// The orders that are waiting for a bird, oldest first.
+pub fn State.requests(self) -> List<Request> {
+  @orders.all().to_list().filter_map(((order_id, order)) => {
+    if order.canceled_by is none { Request { order_id, range: order.range } } else { none }
+  })
+}
+
+pub fn State.free_birds(self) -> List<FreeBird> {
+  @birds.all().to_list().map(((tag, bird)) => FreeBird { tag, weight: bird.weight })
 }
