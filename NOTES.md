@@ -37,3 +37,5 @@ The brief is silent on these. Each says what the app does for now.
 - A new pickup day has to be one of the shop's, and not have passed. The shop has no time zone, so the server counts a day as passed once it has ended everywhere. An order keeps its day if the shop's days change.
 - A tag has up to 12 letters, digits and hyphens, and is saved in capitals. Weights run from 2 to 60 lb.
 - A delivery is saved whole or not at all, and has up to 500 birds.
+- The proposal gives each order the lightest bird that it can, and confirming part of it leaves the rest as it was.
+- Once an order has a bird, its pickup day, name, phone and note can change, but not its range, and it can't be canceled.

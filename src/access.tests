@@ -1,11 +1,12 @@
 import server/access_test { Customer }
-import server/scenarios { anonymous }
+import server/scenarios { TestClient, anonymous }
 import server/two_worlds
 import ./account { joined, signed_in }
 import ./birds { deliver }
 import ./main { play }
 import ./orders { form_for, OrderForm }
 import ./people { invited }
+import ./sales { confirming_all }
 import ./shop { open_shop }
 
 // This fails if a user can see or change what's another's, or use what's only for staff. It finds
@@ -64,15 +65,23 @@ fn set_up_users(name: Str) -> Customer {
   expect signed_out.post("/_calls/sign_out", "").status() == 204
   ((clerk, _), (leaver, leaver_id)) =
     (invited("clerk-{name}", :butcher), invited("left-{name}", :butcher))
-  _ = user.send(Server.orders.reserve(form_for(name, 12, 15)))
-  deliver(admin, "{name} 14")
+  fill_book(admin, user, name)
   Customer {
     people: [user],
     staff: [copy admin, copy clerk],  // They may see every user's data.
     staff_only: [
-      "/_calls/birds/*", "/_calls/board/*", "/_calls/people/*", "/_calls/shop/settings", "/_calls/shop/save",
+      "/_calls/birds/*", "/_calls/board/*", "/_calls/people/*", "/_calls/sales/*",
+      "/_calls/shop/settings", "/_calls/shop/save",
     ],
     refused: [(signed_out, "/_calls/account/my_name"), (clerk, only_for_admins)],
     leavers: [(leaver, admin.new_call(Server.people.set_disabled(leaver_id, true)))],
   }
+}
+
+// Gives the user one order that has a bird and one that's waiting, and leaves a bird spare.
+fn fill_book(butcher: TestClient, user: TestClient, name: Str) {
+  _ = user.send(Server.orders.reserve(form_for(name, 12, 15)))
+  _ = user.send(Server.orders.reserve(form_for(name, 8, 9)))
+  deliver(butcher, "{name} 14 / {name}-2 30")
+  butcher.send(confirming_all(butcher))
 }

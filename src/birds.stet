@@ -51,5 +51,10 @@ export mutation remove(_: Staff, edit db: State, tag: Text, weight: Seen<Weight>
 }
 
 pub fn unsold(db: State, tag: Str) -> Bird {
-  db.birds.get(tag) else fail calls.not_found("That bird is no longer in the book.")
+  bird = db.birds.get(tag) else fail calls.not_found("That bird is no longer in the book.")
+  if bird.sale is not none {
+    fail calls.invalid("Bird {tag} has been confirmed for a customer.")
+  }
+
+  bird
 }

@@ -3,7 +3,7 @@ import calls { Edit, Seen }
 import time
 import server/backend { Tx, User }
 import server/private_rows { Private }
-import ../share/measures { WeightRange }
+import ../share/measures { Dollars, Weight, WeightRange }
 import ../share/shop_details { Shop }
 import ./access
 import ./rows { Contact, Note, Order, Phone, PickupName }
@@ -20,18 +20,40 @@ pub data OrderForm {
   note: Note = "",
 }
 
-pub type Stage = waiting | canceled
+pub type Stage = waiting | confirmed | canceled
 
-pub data ShownOrder { key id: Text, details: OrderForm, stage: Stage, is_canceled_by_shop: Bool }
+// What a customer is told of their confirmed bird.
+pub data Ticket { tag: Text, weight: Weight, price_per_pound: Dollars, price: Dollars }
+
+pub data ShownOrder {
+  key id: Text,
+  details: OrderForm,
+  stage: Stage,
+  ticket: Ticket?,
+  is_canceled_by_shop: Bool,
+}
 
 fn shown(db: State, user: User, id: Str, order: Order) -> ShownOrder {
   Contact { name, phone, note } = access.contact(db, user, id)
+  ticket = ticket_for(db, id)
   ShownOrder {
     id,
     details: OrderForm { range: order.range, pickup_day: order.pickup_day, name, phone, note },
-    stage: if order.canceled_by is none { :waiting } else { :canceled },
+    stage: stage_of(order, ticket),
+    ticket,
     is_canceled_by_shop: order.canceled_by == :shop,
   }
+}
+
+fn ticket_for(db: State, order_id: Str) -> Ticket? {
+  (tag, bird) = try db.bird_for(order_id)
+  sale = try bird.sale
+  Ticket { tag, weight: bird.weight, price_per_pound: sale.price_per_pound, price: sale.price }
+}
+
+fn stage_of(order: Order, ticket: Ticket?) -> Stage {
+  if order.canceled_by is not none { return :canceled }
+  if ticket is none { :waiting } else { :confirmed }
 }
 
 pub fn find(db: State, user: User, id: Str) -> ShownOrder {
@@ -86,6 +108,10 @@ export mutation change(
   if current.stage == :canceled { fail calls.invalid("This order has been canceled.") }
 
   details = edited.over(current.details)
+  if details.range != order.range and current.ticket is not none {
+    fail calls.invalid("A bird has been confirmed for this order, so its range can't change.")
+  }
+
   if details.pickup_day != order.pickup_day {
     check_pickup_day(db.open_shop(), details.pickup_day, tx.now)
   }
@@ -99,9 +125,22 @@ export mutation cancel(user: User, edit db: State, seen: Seen<ShownOrder>) {
   id = seen.value.id
   var order = access.order(db, user, id)
   if order.canceled_by is not none { return }
+  if db.bird_for(id) is not none {
+    fail calls.invalid(
+      "A bird has been confirmed for this order. The shop has to release it first."
+    )
+  }
+
   seen.check_unchanged(shown(db, user, id, order))
   order.canceled_by = if order.customer_id == user.id { :customer } else { :shop }
   db.orders.put(id, order)
+}
+
+pub fn waiting(db: State, id: Str) -> Order {
+  order = db.orders.get(id) else fail calls.not_found("There's no such order.")
+  if order.canceled_by is not none { fail calls.invalid("This order has been canceled.") }
+  if db.bird_for(id) is not none { fail calls.invalid("This order already has a bird.") }
+  order
 }
 
 // No account has the id "", so only a butcher can read the contact of an order that has none.

@@ -1,7 +1,7 @@
 // The rows that the server saves. A form shows the message that follows each `where`.
 import time
 import server/store
-import ../share/measures { Weight, WeightRange }
+import ../share/measures { Dollars, price_of, PricePerPound, Weight, WeightRange }
 
 // ## Orders
 
@@ -37,4 +37,17 @@ pub data Contact { name: PickupName, phone: Phone, note: Note }
 
 // ## Birds
 
-pub data Bird { weight: Weight, arrived_at: Moment }
+// A bird gets a sale when it's confirmed.
+pub data Sale { order_id: Text, price_per_pound: PricePerPound, price: Dollars }
+
+// A bird has room for only one sale, so it can't go to two people.
+pub data Bird { weight: Weight, arrived_at: Moment, sale: Sale? = none }
+
+pub data BirdIndexes { order: store.Index<Text> }
+
+// The key is unique, so the store refuses to give an order a second bird.
+pub BirdIndexes is store.Indexes<Text, Bird> {
+  fn add_keys(edit self, _tag: Text, bird: Bird) {
+    if bird.sale is some(sale) { @order.add_unique(sale.order_id) }
+  }
+}

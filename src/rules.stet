@@ -1,5 +1,7 @@
 // The tests behind `State.rules` and `State.invariants`. Each compares the data before a change
 // with the data after it, and reads only the rows that differ.
+import ../share/measures { price_of, Weight }
+import ./rows { Order }
 import ./state { State }
 
 pub fn only_changes_orders_of(user_id: Str, before: State, after: State) -> Bool {
@@ -17,4 +19,42 @@ pub fn orders_keep_their_customers(before: State, after: State) -> Bool {
     earlier = old_order else return true
     new_order is some(later) and later.customer_id == earlier.customer_id
   })
+}
+
+pub fn new_sales_are_priced_right(before: State, after: State) -> Bool {
+  after.birds.all_changes(before.birds, (_, old_bird, new_bird) => {
+    bird = new_bird else return true
+    sale = bird.sale else return true
+    if old_bird?.sale is not none { return true }
+    sale.price_per_pound == before.shop?.price_per_pound
+      and sale.price == price_of(bird.weight, sale.price_per_pound)
+  })
+}
+
+pub fn sales_stand(before: State, after: State) -> Bool {
+  after.birds.all_changes(before.birds, (_, old_bird, new_bird) => {
+    earlier = old_bird else return true
+    promised = earlier.sale else return true
+    new_bird?.weight == earlier.weight and new_bird?.sale == promised
+  })
+}
+
+pub fn sold_birds_suit_their_orders(before: State, after: State) -> Bool {
+  after.birds.all_new_values(
+    before.birds,
+    bird => (bird.sale.map(sale => copy sale.order_id), bird.weight),
+    ((order_id, weight)) => suits(after.orders.get(order_id else return true), weight),
+  )
+}
+
+// The rule above makes a bird suit its order to begin with, and this one keeps it so.
+pub fn orders_suit_their_birds(before: State, after: State) -> Bool {
+  after.orders.all_changes(before.orders, (id, old_order, new_order) => {
+    (_, bird) = after.bird_for(id) else return true
+    suits(new_order, bird.weight) or not suits(old_order, bird.weight)
+  })
+}
+
+fn suits(order: Order?, weight: Weight) -> Bool {
+  order is some(found) and found.canceled_by is none and found.range.accepts(weight)
 }

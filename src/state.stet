@@ -8,7 +8,7 @@ import server/store
 import ../share/shop_details { Shop }
 import ./proposal { FreeBird, Request }
 import ./roles { Role }
-import ./rows { Bird, Contact, Order, OrderIndexes }
+import ./rows { Bird, BirdIndexes, Contact, Order, OrderIndexes }
 import ./rules
 
 // A form shows the message that follows each `where`.
@@ -24,7 +24,7 @@ pub type State {
   pub orders: store.Table<Text, Order, store.InMemory, OrderIndexes> = store.Table(),
   pub contacts: store.Table<Text, Private<Contact>> = store.Table(),
 
-  pub birds: store.Table<Text, Bird> = store.Table(),  // by tag
+  pub birds: store.Table<Text, Bird, store.InMemory, BirdIndexes> = store.Table(),  // by tag
 }
 
 pub State is store.Tables
@@ -76,6 +76,33 @@ pub State is saved_state.Stored {
       rules.orders_keep_their_customers(before, after),
     )
     proved require kept_customers
+
+    kept_pricing = tx.keeps_rule(
+      "a bird is priced by its weight and the day's price per pound",
+      rules.new_sales_are_priced_right(before, after),
+    )
+    proved require kept_pricing
+
+    kept_sales = tx.keeps_rule(
+      "a confirmed bird keeps its customer, weight and price",
+      rules.sales_stand(before, after),
+    )
+    proved require kept_sales
+  }
+
+  // These are also tested on all the saved rows when a new release starts.
+  fn invariants(before: State, after: State, edit checks: saved_state.Checks) {
+    kept_fit = checks.keeps_rule(
+      "a bird is confirmed only for an open order whose range it's in",
+      rules.sold_birds_suit_their_orders(before, after),
+    )
+    proved require kept_fit
+
+    kept_orders = checks.keeps_rule(
+      "an order that has a bird stays open, with that bird in its range",
+      rules.orders_suit_their_birds(before, after),
+    )
+    proved require kept_orders
   }
 }
 
@@ -86,10 +113,18 @@ pub fn State.open_shop(self) -> Shop {
 // The orders that are waiting for a bird, oldest first.
 pub fn State.requests(self) -> List<Request> {
   @orders.all().to_list().filter_map(((order_id, order)) => {
-    if order.canceled_by is none { Request { order_id, range: order.range } } else { none }
+    is_waiting = order.canceled_by is none and @bird_for(order_id) is none
+    if is_waiting { Request { order_id, range: order.range } } else { none }
   })
 }
 
 pub fn State.free_birds(self) -> List<FreeBird> {
-  @birds.all().to_list().map(((tag, bird)) => FreeBird { tag, weight: bird.weight })
+  @birds.all().to_list().filter_map(((tag, bird)) => {
+    if bird.sale is none { FreeBird { tag, weight: bird.weight } } else { none }
+  })
+}
+
+// The bird that's been confirmed for an order, after its tag.
+pub fn State.bird_for(self, order_id: Str) -> (Text, Bird)? {
+  @birds.find(it => it.order, order_id)
 }

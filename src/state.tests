@@ -2,6 +2,7 @@
 // a rule were weakened or removed.
 import ../share/measures { Weight }
 import ./orders { between }
+import ./rows { Sale }
 import ./shop { march, sample_shop }
 
 fn order_for(customer_id: Str) -> Order {
@@ -10,10 +11,16 @@ fn order_for(customer_id: Str) -> Order {
 
 fn spare(weight: Weight) -> Bird { Bird { weight, arrived_at: Moment.epoch() } }
 
-// Ann and Bo each have an order, whose id is their name.
+// A 14 lb bird, at the sample shop's price.
+fn sold_to(order_id: Str) -> Bird {
+  Bird { ..spare(14), sale: Sale { order_id, price_per_pound: 4.25, price: 59.50 } }
+}
+
+// Ann, Bo and Cy each have an order, whose id is their name. Bird A1 is confirmed for Cy.
 fn sample_state() -> State {
   var db = State { shop: sample_shop() }
-  for name in ["ann", "bo"] { db.orders.insert(name, order_for(name)) }
+  for name in ["ann", "bo", "cy"] { db.orders.insert(name, order_for(name)) }
+  db.birds.insert("A1", sold_to("cy"))
   db
 }
 
@@ -56,4 +63,29 @@ test "an order stays in the book, with the same customer" {
 test "only a butcher enters or changes a bird" {
   expect is_allowed("butcher", db => db.birds.put("NEW", spare(14)))
   expect not is_allowed("ann", db => db.birds.put("NEW", spare(14)))
+}
+
+test "a bird is priced by its weight and the day's price per pound" {
+  expect is_allowed("butcher", db => db.birds.put("A2", sold_to("ann")))
+  sale = Sale { order_id: "ann", price_per_pound: each(4.25, 5), price: 70 }
+  expect not is_allowed("butcher", db => db.birds.put("A2", Bird { ..spare(14), sale }))
+}
+
+test "a confirmed bird keeps its customer, weight and price" {
+  dearer = Bird { ..spare(14), sale: Sale { order_id: "cy", price_per_pound: 4.25, price: 59.51 } }
+  changed = each(spare(14), sold_to("ann"), Bird { ..sold_to("cy"), weight: 13 }, dearer)
+  expect not is_allowed("butcher", db => db.birds.put("A1", changed))
+  expect not is_allowed("butcher", db => db.birds.remove("A1"))
+}
+
+test "a bird is confirmed only for an open order whose range it's in" {
+  heavy = Bird { ..spare(20), sale: Sale { order_id: "ann", price_per_pound: 4.25, price: 85 } }
+  expect not is_allowed("butcher", db => db.birds.put("A2", each(heavy, sold_to("nobody"))))
+}
+
+test "an order that has a bird stays open, with that bird in its range" {
+  order = order_for("cy")
+  expect is_allowed("cy", db => db.orders.put("cy", Order { ..order, pickup_day: march(5) }))
+  changed = each(Order { ..order, canceled_by: :customer }, Order { ..order, range: between(8, 9) })
+  expect not is_allowed(each("cy", "butcher"), db => db.orders.put("cy", changed))
 }

@@ -1,6 +1,6 @@
 // One of a customer's orders, as they see it.
 import ../../share/shop_details { Shop }
-import ../../src/orders { ShownOrder }
+import ../../src/orders { ShownOrder, Ticket }
 import ./order_forms { CancelButton, OrderEditor }
 import ./range_fields { estimate }
 import ./wording
@@ -18,13 +18,14 @@ pub view OrderCard(order: ShownOrder, shop: Shop) {
         <div><dt>"In the name of"</dt><dd>{@details.name}</dd></div>
       </dl>
       if not @details.note.is_blank() { <p class="muted">"Your note: {@details.note}"</p> }
-      if order.stage == :waiting {
+      if order.stage is :waiting | :confirmed {
         <div class="row">
           <button on.click={@is_editing = true}>"Change"</button>
-          <CancelButton order={order} class="ghost"/>
+          if order.stage == :waiting { <CancelButton order={order} class="ghost"/> }
         </div>
       }
     </div>
+    if order.ticket is some(ticket) { <BirdTag ticket={ticket}/> }
   </article>
   if @is_editing {
     <OrderEditor order={order} shop={shop} on.close={@is_editing = false}/>
@@ -41,8 +42,25 @@ view Progress(order: ShownOrder, shop: Shop) {
           "At today's price, expect {estimate(order.details.range, shop.price_per_pound)}."
         </p>
       }
+      :confirmed => {
+        <h2>"This one is yours"</h2>
+        <p>
+          "Ask for it by its tag, and pay when you collect. If you can't take it, please call the shop."
+        </p>
+      }
       :canceled if order.is_canceled_by_shop => <h2>"The shop canceled this order"</h2>
       :canceled => <h2>"You canceled this order"</h2>
     }
   </hgroup>
+}
+
+view BirdTag(ticket: Ticket) {
+  <div class="ticket">
+    <small>"Your tag"</small>
+    <strong class="ticket-tag">{ticket.tag}</strong>
+    <span>
+      "{wording.weight(ticket.weight)} at {wording.money(ticket.price_per_pound)} a pound"
+    </span>
+    <strong class="ticket-price">{wording.money(ticket.price)}</strong>
+  </div>
 }

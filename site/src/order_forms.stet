@@ -37,6 +37,13 @@ pub view NewOrderForm(shop: Shop, name: Str = "", on.reserve: OrderForm, childre
 pub view OrderEditor(order: ShownOrder, shop: Shop, on.close) {
   var draft = Draft.of(order.details)
 
+  // A bird may be confirmed while this is open, and a range that was typed can't then be saved.
+  task drop_typed_range {
+    run while order.ticket is not none
+
+    @draft.range.set(order.details.range)
+  }
+
   <dialog.Dialog aria-label="Change this order" on.close={on.close()}>
     <form
       edits={edit @draft}
@@ -47,7 +54,11 @@ pub view OrderEditor(order: ShownOrder, shop: Shop, on.close) {
       }
     >
       <h2>"Change this order"</h2>
-      <RangeFields range={edit @draft.range} price_per_pound={shop.price_per_pound}/>
+      if order.ticket is some(ticket) {
+        <p class="muted">"Bird {ticket.tag} is confirmed, so the weight can't change."</p>
+      } else {
+        <RangeFields range={edit @draft.range} price_per_pound={shop.price_per_pound}/>
+      }
       <PickupFields draft={edit @draft} shop={shop} saved_day={order.details.pickup_day}/>
       <footer>
         <button type="button" on.click={on.close()}>"Close"</button>

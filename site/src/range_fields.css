@@ -1,1 +1,1 @@
-.estimate { display: grid; padding: 0.75rem 1rem; border-radius: var(--radius); background: var(--paper) }
+.estimate { display: grid; max-width: none; padding: 0.75rem 1rem; border-radius: var(--radius); background: var(--paper) }

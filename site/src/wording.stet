@@ -16,6 +16,8 @@ pub fn day(date: time.Date) -> Text {
   "{locale.date(date, :short_weekday)}, {locale.date(date, :month_and_day)}"
 }
 
+pub fn weight(pounds: Pounds) -> Text { "{pounds} lb" }
+
 pub fn range(wanted: WeightRange) -> Text { "{short(wanted.lightest)}–{short(wanted.heaviest)} lb" }
 
 // Leaves off the zeros that end a weight's decimals.
