@@ -27,3 +27,12 @@
 .sign-in-again > .row { order: -1 }
 .sign-in-again::backdrop { background: var(--background) }
 fieldset[name=code] { display: contents }
+
+/* A bird's tag, wherever a butcher sees one. */
+.tag {
+  padding: 0.1rem 0.5rem 0.1rem 0.85rem;
+  font: 600 0.95em ui-monospace, monospace;
+  white-space: nowrap;
+  background: var(--paper);
+  clip-path: polygon(0.5rem 0, 100% 0, 100% 100%, 0.5rem 100%, 0 50%);
+}

@@ -80,8 +80,8 @@ fn set_up_users(name: Str) -> Customer {
 
 // Gives the user one order that has a bird and one that's waiting, and leaves a bird spare.
 fn fill_book(butcher: TestClient, user: TestClient, name: Str) {
-  _ = user.send(Server.orders.reserve(form_for(name, 12, 15)))
   _ = user.send(Server.orders.reserve(form_for(name, 8, 9)))
+  _ = user.send(Server.orders.reserve(form_for(name, 12, 15)))
   deliver(butcher, "{name} 14 / {name}-2 30")
   butcher.send(confirming_all(butcher))
 }

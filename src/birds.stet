@@ -1,19 +1,47 @@
 // The birds that have been delivered.
 import calls { Edit, Seen }
-import server/backend { Staff, Tx }
+import fields
+import server/backend { Staff, Tx, User }
 import ../share/delivery { Arrival }
 import ../share/measures { Weight }
+import ./access
+import ./proposal { propose }
 import ./rows { Bird }
 import ./state { State }
 
 const max_per_delivery = 500
 
-pub data ListedBird { key tag: Text, weight: Weight, arrived_at: Moment }
+pub type BirdStatus = confirmed | proposed | spare
 
-export query list(_: Staff, db: State) -> List<ListedBird> {
-  db.birds.all()
-    .to_list()
-    .map(((tag, bird)) => ListedBird { tag, weight: bird.weight, arrived_at: bird.arrived_at })
+// `customer` is who it's proposed or confirmed for.
+pub data ListedBird {
+  key tag: Text,
+  weight: Weight,
+  arrived_at: Moment,
+  status: BirdStatus,
+  customer: Text?,
+}
+
+pub ListedBird is fields.Fields
+
+export query list(staff: Staff, db: State) -> List<ListedBird> {
+  plan = propose(db.requests(), db.free_birds())
+  proposed_for = Map.of(plan.pairs, ((request, bird)) => (bird.tag, request.order_id))
+  db.birds.all().to_list().map(((tag, bird)) => {
+    order_id: Text? = if bird.sale is some(sale) { sale.order_id } else { proposed_for.get(tag) }
+    ListedBird {
+      tag,
+      weight: bird.weight,
+      arrived_at: bird.arrived_at,
+      status: status_of(bird, is_proposed: proposed_for.has(tag)),
+      customer: order_id.map(id => access.contact(db, User.of_staff(staff), id).name),
+    }
+  })
+}
+
+fn status_of(bird: Bird, is_proposed: Bool) -> BirdStatus {
+  if bird.sale is not none { return :confirmed }
+  if is_proposed { :proposed } else { :spare }
 }
 
 export mutation receive(_: Staff, edit db: State, edit tx: Tx, arrivals: List<Arrival>) {

@@ -57,9 +57,11 @@ view ButcherNav() {
   live section = router.segments().first() else ""
 
   <nav>
+    <a href="/birds" aria-current={if @section == "birds" { "page" }}>
+      <Icon name={icons.truck}/>"Birds"
+    </a>
     <a href="/shop" aria-current={if @section == "shop" { "page" }}>
-      <Icon name={icons.store}/>
-      "Shop"
+      <Icon name={icons.store}/>"Shop"
     </a>
   </nav>
 }

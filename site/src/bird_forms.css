@@ -1,0 +1,7 @@
+.new-bird { display: grid; grid-template-columns: minmax(0, 14rem) minmax(0, 14rem) max-content; gap: 0.75rem; align-items: start }
+
+/* The button lines up with the fields, and stays there if a message appears under one. */
+.new-bird > button { margin-top: calc(1lh + 1.5 * var(--spacing)) }
+.new-bird > button ~ :global(*) { grid-column: 1 / -1 }
+
+textarea { min-height: 10rem; max-height: 40vh; font-family: ui-monospace, monospace }
