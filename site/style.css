@@ -36,3 +36,6 @@ fieldset[name=code] { display: contents }
   background: var(--paper);
   clip-path: polygon(0.5rem 0, 100% 0, 100% 100%, 0.5rem 100%, 0 50%);
 }
+
+.two-lines { display: inline-grid; overflow-wrap: anywhere }
+.two-lines small { font-weight: 400; color: var(--muted-foreground) }

@@ -1,4 +1,5 @@
 // The proposal as a butcher sees it, with names and prices.
+import fields
 import server/backend { Staff, User }
 import ../share/measures { Dollars, price_of, Weight }
 import ./orders { ShownOrder }
@@ -9,9 +10,11 @@ import ./state { State }
 pub data Offer { key tag: Text, weight: Weight, price: Dollars }
 
 pub data Proposed { order: ShownOrder, offer: Offer }
+pub Proposed is fields.Fields
 
 // `lighter` and `heavier` are the nearest birds that are neither confirmed nor proposed.
 pub data LeftOver { order: ShownOrder, lighter: Offer?, heavier: Offer? }
+pub LeftOver is fields.Fields
 
 pub data Board { proposed: List<Proposed> = [], left_over: List<LeftOver> = [], spare_count: Int }
 

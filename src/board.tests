@@ -1,6 +1,8 @@
 import calls { Seen }
-import server/scenarios { TestClient }
-import ./birds { deliver }
+import test_tabs { css }
+import server/scenarios { TestClient, wait }
+import ./account { joined, signed_in }
+import ./birds { column, deliver }
 import ./main { play }
 import ./orders { between, change_order, customer, order_of }
 import ./shop { open_shop }
@@ -38,5 +40,72 @@ test "an order keeps its place when it's changed, and gives it up when it's canc
     expect proposed(butcher) == ["Ann A1"]
     ann.send(Server.orders.cancel(Seen.of(order_of(ann))))
     expect proposed(butcher) == ["Bo A1"] and left_over(butcher).is_empty()
+  })
+}
+
+// ## Through the page
+
+test "a butcher starts at the proposal, which a customer can't open" with scenarios, test_tabs {
+  play(() => {
+    expect signed_in("admin").open_tab("/").address() == "/shop"
+    tab = open_shop().open_tab("/")
+    expect tab.address() == "/matching" and tab.texts(css(".stats dd")) == ["0", "0", "0", "0"]
+    expect not tab.is_visible("Confirm all")
+    expect joined("Ann").open_tab("/matching").is_visible("You don't have permission to do that.")
+  })
+}
+
+test "a butcher reads the proposal, and confirms one bird and then the rest"
+    with scenarios, test_tabs {
+  play(() => {
+    (butcher, ann) = (open_shop(), customer("Ann", 10, 20))
+    _ = (customer("Bo", 10, 12), customer("Cy", 22, 24), customer("Di", 7, 9))
+    deliver(butcher, "A1 11 / A2 16 / A3 8 / A4 21.5 / A5 25")
+    tab = butcher.open_tab("/matching")
+    expect tab.texts(css(".stats dd")) == ["4", "3", "1", "2"]
+    expect tab.texts(css(".customer")) == ["Di", "Bo", "Ann"]
+    expect column(tab, 2) == ["7–9 lb", "10–12 lb", "10–20 lb"]
+    expect column(tab, 3) == ["A3", "A1", "A2"]
+    expect column(tab, 4) == ["8.00 lb", "11.00 lb", "16.00 lb"]
+    expect column(tab, 5) == ["$34.00", "$46.75", "$68.00"]
+
+    tab.click("Confirm A2 for Ann")
+    expect order_of(ann).ticket?.tag == "A2" and column(tab, 3) == ["A3", "A1"]
+    tab.click("Confirm all")
+    expect tab.is_visible("Confirm 2 birds?") and tab.has_text(css("dialog"), "$80.75 in all")
+    tab.click("Yes, confirm")
+
+    expect tab.texts(css(".stats dd")) == ["1", "0", "1", "2"]
+    expect tab.texts(css(".customer")) == ["Cy"]
+    expect column(tab, 3) == ["21.50 lb A4 0.5 lb under"]
+    expect column(tab, 4) == ["25.00 lb A5 1 lb over"]
+  })
+}
+
+test "a range and its bird are drawn to scale" with scenarios, test_tabs {
+  play(() => {
+    (butcher, _, _) = (open_shop(), customer("Ann", 11, 15), customer("Bo", 16, 17))
+    deliver(butcher, "A1 12.5 / A2 19")
+
+    // The scale runs from 10 to 20 lb.
+    tab = butcher.open_tab("/matching")
+    expect tab.attribute(css(".band"), "style") == "left: 10%; width: 40%;"
+    expect tab.attribute(css(".dot"), "style") == "left: 25%;"
+    tab.click("Left over")
+    expect tab.attribute(css(".dot.outside"), "style") == "left: 90%;"
+  })
+}
+
+test "Confirm all doesn't confirm a bird that arrived while it was asking"
+    with scenarios, test_tabs {
+  play(() => {
+    (butcher, _, _) = (open_shop(), customer("Ann", 11, 15), customer("Bo", 16, 17))
+    deliver(butcher, "A1 12")
+    tab = butcher.open_tab("/matching")
+    tab.click("Confirm all")
+    deliver(butcher, "A2 16")
+    wait(15s)
+    tab.click("Yes, confirm")
+    expect tab.is_visible("Confirmed 1 bird.") and proposed(butcher) == ["Bo A2"]
   })
 }

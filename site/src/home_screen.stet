@@ -1,4 +1,5 @@
 // A customer's own orders, and the form that reserves a turkey.
+import router
 import ../../share/shop_details { Shop }
 import ../../src/account
 import ../../src/orders
@@ -12,7 +13,15 @@ view HomeScreen() at "/" in Shell {
   live details = await Server.shop.details()
   live mine = await Server.orders.mine()
   live name = await Server.account.my_name()
+  live is_staff = await Server.account.is_staff()
 
+  task send_butcher_to_work {
+    run while @is_staff
+
+    if @details is none { router.replace("/shop") } else { router.replace("/matching") }
+  }
+
+  if @is_staff { return }
   <h1>"Your holiday turkey"</h1>
   <div class="home">
     if @details is some(details) {

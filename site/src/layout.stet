@@ -57,6 +57,9 @@ view ButcherNav() {
   live section = router.segments().first() else ""
 
   <nav>
+    <a href="/matching" aria-current={if @section == "matching" { "page" }}>
+      <Icon name={icons.scale}/>"Matching"
+    </a>
     <a href="/birds" aria-current={if @section == "birds" { "page" }}>
       <Icon name={icons.truck}/>"Birds"
     </a>
@@ -69,3 +72,6 @@ view ButcherNav() {
 // An input and its label. If what's typed is refused, Stet puts the reason after the label, inside
 // the div.
 pub view Field(label: Str, ...input) {<div><label>{label} <input .../></label></div>}
+
+// One of the figures in a `<dl class="stats">`.
+pub view Stat(label: Str, figure: Str) { <div><dt>{label}</dt><dd>{figure}</dd></div> }

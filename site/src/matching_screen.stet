@@ -1,0 +1,88 @@
+// The proposal, which a butcher confirms a bird at a time or all at once.
+import calls
+import widgets/dialog
+import widgets/tabs
+import widgets/toasts
+import ../../share/measures { Pounds }
+import ../../src/board { Board, Proposed }
+import ../../src/sales
+import ./layout { Shell, Stat }
+import ./matching_tables { LeftOverTable, pairing_of, ProposedTable }
+import ./range_bar { Scale }
+import ./wording
+
+type Part = proposed | left_over
+
+view MatchingScreen() at "/matching" in Shell {
+  live current = await Server.board.current()
+  live scale = scale_of(@current)
+  var chosen: Part? = none
+  live has_only_left_over = @current.proposed.is_empty() and not @current.left_over.is_empty()
+  live shown = @chosen else if @has_only_left_over { Part.left_over } else { Part.proposed }
+
+  <title>"Matching"</title>
+  <header>
+    <hgroup>
+      <h1>"Matching"</h1>
+      <p>
+        "This fills as many orders as the birds allow. If there are too few, older orders come first."
+      </p>
+    </hgroup>
+    <ConfirmAll proposed={@current.proposed}/>
+  </header>
+  <dl class="stats">
+    <Stat label="Orders waiting" figure="{@current.proposed.size + @current.left_over.size}"/>
+    <Stat label="Can be filled" figure="{@current.proposed.size}"/>
+    <Stat label="Without a bird" figure="{@current.left_over.size}"/>
+    <Stat label="Spare birds" figure="{@current.spare_count}"/>
+  </dl>
+  <tabs.Tabs
+    id="parts"
+    aria-label="Orders"
+    items={Part.all}
+    selected={@shown}
+    on.select={@chosen = value}
+  >
+    view label(item) {
+      if item == :proposed { "Proposed" } else { "Left over" }
+    }
+  </tabs.Tabs>
+  <tabs.Panel id="parts">
+    match @shown {
+      :proposed => <ProposedTable rows={@current.proposed} scale={@scale}/>
+      :left_over => <LeftOverTable rows={@current.left_over} scale={@scale}/>
+    }
+  </tabs.Panel>
+}
+
+fn scale_of(current: Board) -> Scale {
+  var weights = List<Pounds>()
+  for order in current.proposed.map(it => it.order) + current.left_over.map(it => it.order) {
+    weights.extend([order.details.range.lightest, order.details.range.heaviest])
+  }
+
+  for row in current.left_over {
+    if row.lighter is some(bird) { weights.push(bird.weight) }
+    if row.heavier is some(bird) { weights.push(bird.weight) }
+  }
+
+  Scale.covering(weights)
+}
+
+view ConfirmAll(proposed: List<Proposed>) {
+  fn confirm_all() {
+    // The answer is about the pairs that were counted in the question, whatever arrives meanwhile.
+    seen = calls.Seen.of(proposed.map(pairing_of))
+    count = proposed.size.with_noun("bird", "birds")
+    total = wording.money(proposed.sum(it => it.offer.price))
+    detail = "Each customer will be told their tag and price. It comes to {total} in all."
+    if await dialog.confirm("Confirm {count}?", detail: detail, accept: "Yes, confirm") {
+      await Server.sales.confirm(seen)
+      toasts.show("Confirmed {count}.", kind: :success)
+    }
+  }
+
+  if not proposed.is_empty() {
+    <button class="primary" on.click={await confirm_all()}>"Confirm all"</button>
+  }
+}

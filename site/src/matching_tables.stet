@@ -1,0 +1,100 @@
+// The matching screen's two tables.
+import calls
+import extra/data_table { column, DataTable }
+import ../../share/measures { WeightRange }
+import ../../src/board { LeftOver, Offer, Proposed }
+import ../../src/sales { Pairing }
+import ./customer_cell { CustomerCell }
+import ./range_bar { RangeBar, Scale }
+import ./wording
+
+pub fn pairing_of(row: Proposed) -> Pairing { Pairing { order_id: row.order.id, offer: row.offer } }
+
+fn customer_column() -> data_table.Column {
+  column("order.details.name", "Customer", cell_class: "wrap", also_shows: [
+    "order.details.phone", "order.details.note",
+  ])
+}
+
+pub view ProposedTable(rows: List<Proposed>, scale: Scale) {
+  live columns = [
+    customer_column(),
+    column("order.details.range", "Asked for", has_data: false),
+    column("offer.tag", "Bird"),
+    column("offer.weight", "Weight"),
+    column("offer.price", "Price"),
+    data_table.actions_column("Actions", width: 176),
+  ]
+  live table = data_table.table(rows, row => row.order.id, @columns)
+
+  <DataTable
+    table={@table}
+    label="Proposed birds"
+    empty="There's nothing to confirm. Birds that suit an order will appear here."
+  >
+    view cell(row, field) {
+      match field {
+        "order.details.name" => <CustomerCell details={row.order.details}/>
+        "order.details.range" => <RangeBar
+          range={row.order.details.range}
+          birds={[row.offer.weight]}
+          scale={scale}
+        />
+        "offer.tag" => <span class="tag">{row.offer.tag}</span>
+        "offer.weight" => "{wording.weight(row.offer.weight)}"
+        "offer.price" => "{wording.money(row.offer.price)}"
+        else => <ConfirmButton row={row}/>
+      }
+    }
+  </DataTable>
+}
+
+view ConfirmButton(row: Proposed) {
+  live pairings: List<Pairing> = [pairing_of(row)]
+  live decision = calls.deciding_on(@pairings)
+
+  <button
+    class="small"
+    aria-label="Confirm {row.offer.tag} for {row.order.details.name}"
+    on.click={await Server.sales.confirm(@decision.seen)}
+  >
+    "Confirm"
+  </button>
+}
+
+pub view LeftOverTable(rows: List<LeftOver>, scale: Scale) {
+  live columns = [
+    customer_column(),
+    column("order.details.range", "Asked for", has_data: false),
+    column("lighter", "Nearest lighter", has_data: false),
+    column("heavier", "Nearest heavier", has_data: false),
+  ]
+  live table = data_table.table(rows, row => row.order.id, @columns)
+
+  <DataTable table={@table} label="Orders left over" empty="Nobody is left over.">
+    view cell(row, field) {
+      range = row.order.details.range
+      match field {
+        "order.details.name" => <CustomerCell details={row.order.details}/>
+        "lighter" => <Nearest offer={row.lighter} range={range}/>
+        "heavier" => <Nearest offer={row.heavier} range={range}/>
+        else => <RangeBar
+          range={range}
+          birds={[row.lighter?.weight, row.heavier?.weight].filter_map(it => it)}
+          scale={scale}
+        />
+      }
+    }
+  </DataTable>
+}
+
+view Nearest(offer: Offer?, range: WeightRange) {
+  if offer is some(bird) {
+    <span class="two-lines">
+      <span>"{wording.weight(bird.weight)} " <span class="tag">{bird.tag}</span></span>
+      <small>" {wording.miss(range, bird.weight)}"</small>
+    </span>
+  } else {
+    <span class="muted">"None spare"</span>
+  }
+}
