@@ -16,6 +16,18 @@ pub fn WeightRange.accepts(self, weight: Pounds) -> Bool {
   @lightest <= weight <= @heaviest
 }
 
+// How far a weight is outside the range, or 0 if it's inside.
+pub fn WeightRange.distance_to(self, weight: Pounds) -> Pounds {
+  max(max(@lightest - weight, weight - @heaviest), 0)
+}
+
+pub fn WeightRange.stretched_to(self, weight: Weight) -> WeightRange {
+  claim result.accepts(weight)
+  claim if @accepts(weight) { result == self }
+
+  WeightRange { lightest: min(@lightest, weight), heaviest: max(@heaviest, weight) }
+}
+
 pub fn price_of(weight: Weight, price_per_pound: PricePerPound) -> Dollars {
   // This is in ten-thousandths of a dollar. The price is the nearest cent, and a half rounds up.
   spec exact = weight.units * price_per_pound.units

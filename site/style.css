@@ -39,3 +39,4 @@ fieldset[name=code] { display: contents }
 
 .two-lines { display: inline-grid; overflow-wrap: anywhere }
 .two-lines small { font-weight: 400; color: var(--muted-foreground) }
+.row-buttons { display: inline-flex; gap: 0.35rem; align-items: center }

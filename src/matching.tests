@@ -49,14 +49,29 @@ test "it fills the same orders as trying every matching" (spans: Spans, steps: S
   expect List.filled_by(ranges.size, order => takers.has(order)) == filled_at_best(ranges, weights)
 }
 
+// Matches what's left once `order` has `bird`. The other orders keep their numbers.
+fn matching_without(ranges: [WeightRange], weights: [Weight], order: Int, bird: Int) -> List<Int?> {
+  rest = best_matching(ranges[..order] + ranges[order + 1..], weights[..bird] + weights[bird + 1..])
+  rest.map(taker => taker.map(other => if other < order { other } else { other + 1 }))
+}
+
 test "confirming one pair leaves the others as they were" (spans: Spans, steps: Steps) {
   (ranges, weights) = (ranges_of(spans), steps.map(weight_of).sorted())
   takers = best_matching(ranges, weights)
   for bird, taker in takers {
     order = taker else continue
-    rest =
-      best_matching(ranges[..order] + ranges[order + 1..], weights[..bird] + weights[bird + 1..])
-    renumbered = rest.map(it => it.map(other => if other < order { other } else { other + 1 }))
-    expect renumbered == takers[..bird] + takers[bird + 1..]
+    expect matching_without(ranges, weights, order, bird) == takers[..bird] + takers[bird + 1..]
+  }
+}
+
+test "giving someone a spare bird costs nobody else theirs" (spans: Spans, steps: Steps) {
+  (ranges, weights) = (ranges_of(spans), steps.map(weight_of).sorted())
+  takers = best_matching(ranges, weights)
+  for bird, taker in takers {
+    if taker is not none { continue }
+    for order in 0..ranges.size {
+      rest = matching_without(ranges, weights, order, bird)
+      expect takers.all(other => other is none or other == order or rest.has(other))
+    }
   }
 }

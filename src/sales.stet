@@ -1,7 +1,7 @@
 // Confirming birds.
 import calls { Seen }
 import server/backend { Staff }
-import ../share/measures { price_of }
+import ../share/measures { price_of, WeightRange }
 import ./birds
 import ./board { Offer, offer }
 import ./orders
@@ -23,7 +23,36 @@ export mutation confirm(_: Staff, edit db: State, seen: Seen<List<Pairing>>) {
   for pairing in seen.value { sell(edit db, pairing.order_id, pairing.offer.tag) }
 }
 
-pub fn sell(edit db: State, order_id: Str, tag: Str) {
+// A spare bird that an order could have, beside the range that it asked for.
+pub data Pick { order_id: Text, range: WeightRange, offer: Offer }
+
+export query picks(_: Staff, db: State, order_id: Text) -> List<Pick> { picks_for(db, order_id) }
+
+// The closest come first. Only spare birds are offered, so a pick never costs anyone else theirs.
+fn picks_for(db: State, order_id: Str) -> List<Pick> {
+  range = db.orders.get(order_id)?.range else fail calls.not_found("There's no such order.")
+  var spare = propose(db.requests(), db.free_birds()).spare
+  spare.sort_by(bird => range.distance_to(bird.weight))
+  spare.map(bird => Pick { order_id, range, offer: offer(db, bird) })
+}
+
+// If the customer has agreed to a bird that's outside their range, the range is stretched to it.
+export mutation confirm_spare(_: Staff, edit db: State, seen: Seen<Pick>, is_agreed: Bool) {
+  (order_id, tag) = (seen.value.order_id, seen.value.offer.tag)
+  var order = orders.waiting(db, order_id)
+  pick = picks_for(db, order_id).first_where(it => it.offer.tag == tag)
+    else fail calls.invalid("That bird is no longer spare.")
+  seen.check_unchanged(pick)
+  if not is_agreed and not order.range.accepts(pick.offer.weight) {
+    fail calls.invalid("That bird is outside their range, so they have to agree to it first.")
+  }
+
+  order.range = order.range.stretched_to(pick.offer.weight)
+  db.orders.put(order_id, order)
+  sell(edit db, order_id, tag)
+}
+
+fn sell(edit db: State, order_id: Str, tag: Str) {
   (order, bird) = (orders.waiting(db, order_id), birds.unsold(db, tag))
   if not order.range.accepts(bird.weight) {
     fail calls.invalid("Bird {tag} is outside this order's range.")

@@ -75,6 +75,56 @@ test "nothing is confirmed from a proposal that has since changed" with scenario
   })
 }
 
+test "a spare bird is confirmed only as it was seen, and while it's spare" with scenarios {
+  play(() => {
+    (butcher, ann) = (open_shop(), customer("Ann", 10, 12))
+    deliver(butcher, "A1 13")
+    picks = butcher.send(Server.sales.picks(order_of(ann).id))
+    confirming = Server.sales.confirm_spare(Seen.of(picks[0]), true)
+    expect ann.send(confirming) fails e and e.kind is :forbidden
+
+    change_order(ann, order_of(ann), it => { it.range = between(8, 9) })
+    expect butcher.send(confirming) fails e and e.code == "changed_elsewhere"
+    _ = customer("Bo", 13, 14)
+    expect butcher.send(confirming) fails e and e.message == "That bird is no longer spare."
+    ann.send(Server.orders.cancel(Seen.of(order_of(ann))))
+    expect butcher.send(confirming) fails e and e.message == "This order has been canceled."
+  })
+}
+
+// ## Through the page
+
+test "someone left over gets the nearest bird once they agree to it" with scenarios, test_tabs {
+  play(() => {
+    (butcher, ann) = (open_shop(), customer("Ann", 10, 12))
+    deliver(butcher, "A1 8 / A2 12.4")
+    tab = butcher.open_tab("/matching")
+    tab.click("8.00 lb A1 2 lb under")
+    expect tab.texts(css("dialog option"))
+      == ["A2: 12.40 lb, $52.70 (0.4 lb over)", "A1: 8.00 lb, $34.00 (2 lb under)"]
+    tab.click("Ann has agreed to 8.00 lb")
+    tab.type("Spare bird", "A2")
+    tab.click("Confirm this bird")
+    expect tab.has_text(css("dialog"), "they have to agree to it first")
+
+    tab.click("Ann has agreed to 12.40 lb")
+    tab.click("Confirm this bird")
+    expect order_of(ann).ticket?.tag == "A2" and order_of(ann).details.range == between(10, 12.4)
+  })
+}
+
+test "a butcher swaps a proposed bird for a spare one" with scenarios, test_tabs {
+  play(() => {
+    (butcher, ann, _) = (open_shop(), customer("Ann", 10, 20), customer("Bo", 14, 15))
+    deliver(butcher, "A1 10 / A2 14 / A3 18")
+    tab = butcher.open_tab("/matching")
+    tab.click("Swap the bird for Ann")
+    expect tab.texts(css("dialog option")) == ["A3: 18.00 lb, $76.50 (in range)"]
+    tab.click("Confirm this bird")
+    expect order_of(ann).ticket?.tag == "A3" and proposed(butcher) == ["Bo A2"]
+  })
+}
+
 test "a customer sees their tag and price once it's confirmed, even in mid-edit"
     with scenarios, test_tabs {
   play(() => {

@@ -8,6 +8,7 @@ import ../../src/board { Board, Proposed }
 import ../../src/sales
 import ./layout { Shell, Stat }
 import ./matching_tables { LeftOverTable, pairing_of, ProposedTable }
+import ./pick_dialog { PickDialog, Picking }
 import ./range_bar { Scale }
 import ./wording
 
@@ -16,6 +17,7 @@ type Part = proposed | left_over
 view MatchingScreen() at "/matching" in Shell {
   live current = await Server.board.current()
   live scale = scale_of(@current)
+  var picking: Picking? = none
   var chosen: Part? = none
   live has_only_left_over = @current.proposed.is_empty() and not @current.left_over.is_empty()
   live shown = @chosen else if @has_only_left_over { Part.left_over } else { Part.proposed }
@@ -49,10 +51,21 @@ view MatchingScreen() at "/matching" in Shell {
   </tabs.Tabs>
   <tabs.Panel id="parts">
     match @shown {
-      :proposed => <ProposedTable rows={@current.proposed} scale={@scale}/>
-      :left_over => <LeftOverTable rows={@current.left_over} scale={@scale}/>
+      :proposed => <ProposedTable
+        rows={@current.proposed}
+        scale={@scale}
+        on.pick={@picking = value}
+      />
+      :left_over => <LeftOverTable
+        rows={@current.left_over}
+        scale={@scale}
+        on.pick={@picking = value}
+      />
     }
   </tabs.Panel>
+  if @picking is some(picking) {
+    <PickDialog picking={picking} on.close={@picking = none}/>
+  }
 }
 
 fn scale_of(current: Board) -> Scale {

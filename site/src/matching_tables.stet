@@ -5,6 +5,7 @@ import ../../share/measures { WeightRange }
 import ../../src/board { LeftOver, Offer, Proposed }
 import ../../src/sales { Pairing }
 import ./customer_cell { CustomerCell }
+import ./pick_dialog { Picking }
 import ./range_bar { RangeBar, Scale }
 import ./wording
 
@@ -16,7 +17,7 @@ fn customer_column() -> data_table.Column {
   ])
 }
 
-pub view ProposedTable(rows: List<Proposed>, scale: Scale) {
+pub view ProposedTable(rows: List<Proposed>, scale: Scale, on.pick: Picking) {
   live columns = [
     customer_column(),
     column("order.details.range", "Asked for", has_data: false),
@@ -43,7 +44,16 @@ pub view ProposedTable(rows: List<Proposed>, scale: Scale) {
         "offer.tag" => <span class="tag">{row.offer.tag}</span>
         "offer.weight" => "{wording.weight(row.offer.weight)}"
         "offer.price" => "{wording.money(row.offer.price)}"
-        else => <ConfirmButton row={row}/>
+        else => <span class="row-buttons">
+          <button
+            class="small ghost"
+            aria-label="Swap the bird for {row.order.details.name}"
+            on.click={on.pick(Picking { order: row.order })}
+          >
+            "Swap"
+          </button>
+          <ConfirmButton row={row}/>
+        </span>
       }
     }
   </DataTable>
@@ -62,7 +72,7 @@ view ConfirmButton(row: Proposed) {
   </button>
 }
 
-pub view LeftOverTable(rows: List<LeftOver>, scale: Scale) {
+pub view LeftOverTable(rows: List<LeftOver>, scale: Scale, on.pick: Picking) {
   live columns = [
     customer_column(),
     column("order.details.range", "Asked for", has_data: false),
@@ -71,13 +81,26 @@ pub view LeftOverTable(rows: List<LeftOver>, scale: Scale) {
   ]
   live table = data_table.table(rows, row => row.order.id, @columns)
 
+  if not rows.is_empty() {
+    <p class="muted hint">
+      "Call each customer about the nearest spare birds, and press the one that they'll take."
+    </p>
+  }
   <DataTable table={@table} label="Orders left over" empty="Nobody is left over.">
     view cell(row, field) {
       range = row.order.details.range
       match field {
         "order.details.name" => <CustomerCell details={row.order.details}/>
-        "lighter" => <Nearest offer={row.lighter} range={range}/>
-        "heavier" => <Nearest offer={row.heavier} range={range}/>
+        "lighter" => <Nearest
+          offer={row.lighter}
+          range={range}
+          on.pick={on.pick(Picking { order: row.order, tag: value })}
+        />
+        "heavier" => <Nearest
+          offer={row.heavier}
+          range={range}
+          on.pick={on.pick(Picking { order: row.order, tag: value })}
+        />
         else => <RangeBar
           range={range}
           birds={[row.lighter?.weight, row.heavier?.weight].filter_map(it => it)}
@@ -88,12 +111,13 @@ pub view LeftOverTable(rows: List<LeftOver>, scale: Scale) {
   </DataTable>
 }
 
-view Nearest(offer: Offer?, range: WeightRange) {
+view Nearest(offer: Offer?, range: WeightRange, on.pick: Text) {
   if offer is some(bird) {
-    <span class="two-lines">
-      <span>"{wording.weight(bird.weight)} " <span class="tag">{bird.tag}</span></span>
+    <button class="nearest" on.click={on.pick(bird.tag)}>
+      "{wording.weight(bird.weight)} "
+      <span class="tag">{bird.tag}</span>
       <small>" {wording.miss(range, bird.weight)}"</small>
-    </span>
+    </button>
   } else {
     <span class="muted">"None spare"</span>
   }

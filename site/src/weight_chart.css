@@ -1,4 +1,4 @@
-figure { margin-inline: 0; min-width: 0 }
+figure { margin: 1.75rem 0; min-width: 0 }
 ul, ol { margin-block: 0; padding: 0; list-style: none }
 
 .legend i { display: inline-block; width: 0.7rem; height: 0.7rem; margin-inline-end: 0.35rem; border-radius: 2px }

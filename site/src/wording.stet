@@ -31,6 +31,6 @@ expect short(20) == "20" and short(12.5) == "12.5" and short(12.05) == "12.05"
 
 // How far a weight is outside a range that doesn't accept it.
 pub fn miss(wanted: WeightRange, pounds: Pounds) -> Text {
-  if pounds < wanted.lightest { return "{short(wanted.lightest - pounds)} lb under" }
-  "{short(pounds - wanted.heaviest)} lb over"
+  side = if pounds < wanted.lightest { "under" } else { "over" }
+  "{short(wanted.distance_to(pounds))} lb {side}"
 }
