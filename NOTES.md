@@ -33,7 +33,8 @@ The brief is silent on these. Each says what the app does for now.
 - Nobody can order until a butcher has set up the shop.
 - An order is for one bird. A customer can have up to five waiting at once.
 - Changing an order keeps its place in the queue. A canceled order stays in the book, and can't be brought back.
-- With online orders switched off, customers can still change or cancel the ones they have.
+- With online orders switched off, customers can still change or cancel the ones they have, and a butcher can still take one.
+- An order that a butcher takes belongs to no account, so only butchers see it.
 - A new pickup day has to be one of the shop's, and not have passed. The shop has no time zone, so the server counts a day as passed once it has ended everywhere. An order keeps its day if the shop's days change.
 - A tag has up to 12 letters, digits and hyphens, and is saved in capitals. Weights run from 2 to 60 lb.
 - A delivery is saved whole or not at all, and has up to 500 birds.

@@ -1,7 +1,8 @@
 // Reserving a turkey, and changing or canceling an order.
 import calls { Edit, Seen }
+import fields
 import time
-import server/backend { Tx, User }
+import server/backend { Staff, Tx, User }
 import server/private_rows { Private }
 import ../share/measures { Dollars, Weight, WeightRange }
 import ../share/shop_details { Shop }
@@ -32,6 +33,8 @@ pub data ShownOrder {
   ticket: Ticket?,
   is_canceled_by_shop: Bool,
 }
+
+pub ShownOrder is fields.Fields
 
 fn shown(db: State, user: User, id: Str, order: Order) -> ShownOrder {
   Contact { name, phone, note } = access.contact(db, user, id)
@@ -66,6 +69,10 @@ fn shown_to_customer(db: State, user: User) -> List<ShownOrder> {
 
 export query mine(user: User, db: State) -> List<ShownOrder> { shown_to_customer(db, user) }
 
+export query book(staff: Staff, db: State) -> List<ShownOrder> {
+  db.orders.all().to_list().map(((id, order)) => shown(db, User.of_staff(staff), id, order))
+}
+
 export mutation reserve(user: User, edit db: State, edit tx: Tx, details: OrderForm) -> Text {
   if not db.open_shop().is_taking_orders {
     fail calls.invalid("We've stopped taking orders online. Please call the shop.")
@@ -79,6 +86,11 @@ export mutation reserve(user: User, edit db: State, edit tx: Tx, details: OrderF
   }
 
   add_order(edit db, edit tx, user.id, details)
+}
+
+// Adds an order for someone who has no account.
+export mutation write_in(_: Staff, edit db: State, edit tx: Tx, details: OrderForm) -> Text {
+  add_order(edit db, edit tx, none, details)
 }
 
 fn add_order(edit db: State, edit tx: Tx, customer_id: Text?, details: OrderForm) -> Text {

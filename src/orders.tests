@@ -2,7 +2,9 @@ import test_tabs { css }
 import server/scenarios { TestClient, anonymous, wait }
 import ../share/measures { Weight }
 import ./account { joined }
+import ./birds { column }
 import ./main { play }
+import ./sales { one_sale }
 import ./shop { march, open_shop, sample_shop, set_shop }
 
 pub fn between(lightest: Weight, heaviest: Weight) -> WeightRange {
@@ -152,5 +154,37 @@ test "the form offers only the days that are left, and goes after the last"
     tab.close()
     wait(48h)
     expect ann.open_tab("/").has_text(css("main"), "The order book has closed.")
+  })
+}
+
+test "a butcher takes an order by phone, changes it and cancels it" with scenarios, test_tabs {
+  play(() => {
+    (butcher, _) = one_sale()
+    set_shop(butcher, Shop { ..sample_shop(), is_taking_orders: false })
+    tab = butcher.open_tab("/orders")
+    tab.click("Take an order")
+    tab.type("Pickup day", "2027-03-05")
+    tab.type("Name for pickup", "Bo")
+    tab.type("Phone", "555-0142")
+    tab.click("Reserve")
+    expect column(tab, 2) == ["Confirmed", "Waiting"]
+    expect column(tab, 3) == ["10–20 lb", "12–16 lb"]
+    expect column(tab, 4) == ["Thu, Mar 4", "Fri, Mar 5"]
+    expect column(tab, 5) == ["A1", ""] and column(tab, 6) == ["$52.45", ""]
+
+    // The next caller's form starts empty.
+    tab.click("Take an order")
+    expect tab.value("Name for pickup") == ""
+    tab.click("Close")
+
+    tab.type("Search", "0142")
+    tab.click("More for Bo")
+    tab.click("Change")
+    tab.type("Heaviest (lb)", "18")
+    tab.click("Save")
+    tab.click("More for Bo")
+    tab.click("Cancel order")
+    tab.click("Yes, cancel it")
+    expect column(tab, 2) == ["Canceled"] and column(tab, 3) == ["12–18 lb"]
   })
 }

@@ -7,6 +7,7 @@ import ./account_screen
 import ./birds_screen
 import ./home_screen
 import ./matching_screen
+import ./orders_screen
 import ./people_screen
 import ./reset_screens
 import ./shop_screen

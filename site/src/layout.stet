@@ -57,11 +57,14 @@ view ButcherNav() {
   live section = router.segments().first() else ""
 
   <nav>
-    <a href="/matching" aria-current={if @section == "matching" { "page" }}>
-      <Icon name={icons.scale}/>"Matching"
+    <a href="/orders" aria-current={if @section == "orders" { "page" }}>
+      <Icon name={icons.book_open}/>"Orders"
     </a>
     <a href="/birds" aria-current={if @section == "birds" { "page" }}>
       <Icon name={icons.truck}/>"Birds"
+    </a>
+    <a href="/matching" aria-current={if @section == "matching" { "page" }}>
+      <Icon name={icons.scale}/>"Matching"
     </a>
     <a href="/shop" aria-current={if @section == "shop" { "page" }}>
       <Icon name={icons.store}/>"Shop"

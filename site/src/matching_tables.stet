@@ -4,7 +4,7 @@ import extra/data_table { column, DataTable }
 import ../../share/measures { WeightRange }
 import ../../src/board { LeftOver, Offer, Proposed }
 import ../../src/sales { Pairing }
-import ./customer_cell { CustomerCell }
+import ./order_cells { CustomerCell }
 import ./pick_dialog { Picking }
 import ./range_bar { RangeBar, Scale }
 import ./wording

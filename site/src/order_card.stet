@@ -1,13 +1,19 @@
 // One of a customer's orders, as they see it.
+import calls
 import ../../share/shop_details { Shop }
 import ../../src/orders { ShownOrder, Ticket }
-import ./order_forms { CancelButton, OrderEditor }
+import ./order_forms { ask_to_cancel, OrderEditor }
 import ./range_fields { estimate }
 import ./wording
 
 pub view OrderCard(order: ShownOrder, shop: Shop) {
   live details = order.details
+  live decision = calls.deciding_on(order)
   var is_editing = false
+
+  fn cancel() {
+    if await ask_to_cancel(order) { await Server.orders.cancel(@decision.seen) }
+  }
 
   <article class="card order">
     <div class="stack">
@@ -21,7 +27,9 @@ pub view OrderCard(order: ShownOrder, shop: Shop) {
       if order.stage is :waiting | :confirmed {
         <div class="row">
           <button on.click={@is_editing = true}>"Change"</button>
-          if order.stage == :waiting { <CancelButton order={order} class="ghost"/> }
+          if order.stage == :waiting {
+            <button class="ghost" on.click={await cancel()}>"Cancel order"</button>
+          }
         </div>
       }
     </div>

@@ -1,5 +1,4 @@
 // The forms that place, change and cancel an order, for customers and butchers alike.
-import calls
 import editing { Draft }
 import locale
 import time
@@ -94,22 +93,12 @@ view PickupFields(edit draft: Draft<OrderForm>, shop: Shop, saved_day: time.Date
 
 pub fn today() -> time.Date { locale.local_date(Clock.now()) else time.date(Clock.now()) }
 
-pub view CancelButton(order: ShownOrder, ...button) {
-  live decision = calls.deciding_on(order)
-
-  <button
-    ...
-    on.click={
-      is_sure = await dialog.confirm(
-        "Cancel the {wording.range(order.details.range)} turkey for {order.details.name}?",
-        detail: "A new order would start at the back of the queue.",
-        accept: "Yes, cancel it",
-        decline: "Keep it",
-        is_destructive: true,
-      )
-      if is_sure { await Server.orders.cancel(@decision.seen) }
-    }
-  >
-    "Cancel order"
-  </button>
+pub fn ask_to_cancel(order: ShownOrder) -> Bool {
+  await dialog.confirm(
+    "Cancel the {wording.range(order.details.range)} turkey for {order.details.name}?",
+    detail: "A new order would start at the back of the queue.",
+    accept: "Yes, cancel it",
+    decline: "Keep it",
+    is_destructive: true,
+  )
 }

@@ -1,0 +1,33 @@
+// The parts of an order, as the butcher's tables show them.
+import ../../src/orders { OrderForm, ShownOrder, Stage }
+import ./wording
+
+pub view OrderCell(order: ShownOrder, field: Str) {
+  match (field, order.ticket) {
+    ("details.name", _) => <CustomerCell details={order.details}/>
+    ("details.range", _) => "{wording.range(order.details.range)}"
+    ("details.pickup_day", _) => "{wording.day(order.details.pickup_day)}"
+    ("stage", _) => <StageBadge stage={order.stage}/>
+    ("ticket.tag", some(ticket)) => <span class="tag">{ticket.tag}</span>
+    ("ticket.price", some(ticket)) => "{wording.money(ticket.price)}"
+    else => ""
+  }
+}
+
+view StageBadge(stage: Stage) {
+  match stage {
+    :waiting => <span class="badge warning">"Waiting"</span>
+    :confirmed => <span class="badge success">"Confirmed"</span>
+    :canceled => <span class="badge danger">"Canceled"</span>
+  }
+}
+
+pub view CustomerCell(details: OrderForm) {
+  <span class="two-lines">
+    <strong class="customer">{details.name}</strong>
+    <small>
+      {details.phone}
+      if not details.note.is_blank() { <em>" · {details.note}"</em> }
+    </small>
+  </span>
+}

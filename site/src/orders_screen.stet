@@ -1,0 +1,103 @@
+// The whole order book, where a butcher also takes orders by phone or at the counter.
+import calls
+import icons { Icon }
+import extra/data_table { column, DataTable }
+import widgets/dialog
+import widgets/menus
+import widgets/toasts
+import ../../share/shop_details { Shop }
+import ../../src/orders { ShownOrder }
+import ../../src/shop
+import ./layout { Shell }
+import ./order_cells { OrderCell }
+import ./order_forms { ask_to_cancel, NewOrderForm, OrderEditor }
+
+view OrdersScreen() at "/orders" in Shell {
+  live book = await Server.orders.book()
+  live details = await Server.shop.details()
+  var is_adding = false
+
+  <title>"Orders"</title>
+  <header>
+    <hgroup><h1>"Orders"</h1><p>"The whole book, in the order it was written."</p></hgroup>
+    if @details is not none {
+      <button class="primary" on.click={@is_adding = true}>"Take an order"</button>
+    }
+  </header>
+  if @details is some(details) {
+    <OrderTable book={@book} details={details}/>
+    if @is_adding {
+      <NewOrderDialog details={details} on.close={@is_adding = false}/>
+    }
+  } else {
+    <p class="empty"><a href="/shop">"Set your price and pickup days to open the book."</a></p>
+  }
+}
+
+view NewOrderDialog(details: Shop, on.close) {
+  <dialog.AlertDialog aria-label="New order" class="stack" on.close={on.close()}>
+    <hgroup>
+      <h2>"New order"</h2>
+      <p>"They won't have an account, so call them with their tag and price."</p>
+    </hgroup>
+    <NewOrderForm
+      shop={details}
+      on.reserve={
+        _ = await Server.orders.write_in(value)
+        toasts.show("{value.name} is in the book.", kind: :success)
+        await on.close()
+      }
+    >
+      <button type="button" on.click={on.close()}>"Close"</button>
+    </NewOrderForm>
+  </dialog.AlertDialog>
+}
+
+view OrderTable(book: List<ShownOrder>, details: Shop) {
+  live columns = [
+    column("details.name", "Customer", cell_class: "wrap", also_shows: [
+      "details.phone", "details.note",
+    ]),
+    column("stage", "Status", filter: true, cell_class: "card-top"),
+    column("details.range", "Asked for", has_data: false),
+    column("details.pickup_day", "Pickup"),
+    column("ticket.tag", "Bird"),
+    column("ticket.price", "Price"),
+    data_table.actions_column("Actions"),
+  ]
+  live table = data_table.table(book, order => order.id, @columns)
+  var editing_id: Text? = none
+
+  <DataTable table={@table} label="Order book" empty="Nobody has ordered yet.">
+    view cell(order, field) {
+      if field == "actions" {
+        <OrderMenu order={order} on.edit={@editing_id = order.id}/>
+      } else {
+        <OrderCell order={order} field={field}/>
+      }
+    }
+  </DataTable>
+  if book.first_where(it => it.id == @editing_id) is some(order) {
+    <OrderEditor key={order.id} order={order} shop={details} on.close={@editing_id = none}/>
+  }
+}
+
+view OrderMenu(order: ShownOrder, on.edit) {
+  live decision = calls.deciding_on(order)
+
+  action cancel() {
+    skip if running
+
+    if await ask_to_cancel(order) { await Server.orders.cancel(@decision.seen) }
+  }
+
+  if order.stage is :waiting | :confirmed {
+    <menus.Menu class="ghost icon" aria-label="More for {order.details.name}">
+      view label() { <Icon name={icons.ellipsis}/> }
+      <menus.MenuItem on.click={on.edit()}>"Change"</menus.MenuItem>
+      if order.stage == :waiting {
+        <menus.MenuItem on.click={cancel()}>"Cancel order"</menus.MenuItem>
+      }
+    </menus.Menu>
+  }
+}
