@@ -11,7 +11,7 @@ import ./state { State }
 
 const max_per_delivery = 500
 
-pub type BirdStatus = confirmed | proposed | spare
+pub type BirdStatus = collected | confirmed | proposed | spare
 
 // `customer` is who it's proposed or confirmed for.
 pub data ListedBird {
@@ -40,6 +40,7 @@ export query list(staff: Staff, db: State) -> List<ListedBird> {
 }
 
 fn status_of(bird: Bird, is_proposed: Bool) -> BirdStatus {
+  if bird.sale?.collected_at is not none { return :collected }
   if bird.sale is not none { return :confirmed }
   if is_proposed { :proposed } else { :spare }
 }

@@ -100,7 +100,7 @@ test "the table and the chart show what has become of each bird" with scenarios,
     expect column(tab, 4) == ["", "Bo", "", "Ann"]
     expect not tab.is_visible("Correct A1")
 
-    expect tab.texts(css(".legend li")) == ["1 confirmed", "1 proposed", "2 spare"]
+    expect tab.texts(css(".legend li")) == ["0 collected", "1 confirmed", "1 proposed", "2 spare"]
     expect tab.texts(css(".pound")) == ["12", "13", "14"]
     expect tab.texts(css(".count")) == ["3", "1"]
     expect tab.attribute(css(".bars .spare"), "aria-label") == "2 spare"

@@ -7,7 +7,7 @@ import server/private_rows { Private }
 import ../share/measures { Dollars, Weight, WeightRange }
 import ../share/shop_details { Shop }
 import ./access
-import ./rows { Contact, Note, Order, Phone, PickupName }
+import ./rows { Contact, Note, Order, Phone, PickupName, Sale }
 import ./state { State }
 
 const max_waiting_per_customer = 5
@@ -21,10 +21,16 @@ pub data OrderForm {
   note: Note = "",
 }
 
-pub type Stage = waiting | confirmed | canceled
+pub type Stage = waiting | confirmed | collected | canceled
 
 // What a customer is told of their confirmed bird.
-pub data Ticket { tag: Text, weight: Weight, price_per_pound: Dollars, price: Dollars }
+pub data Ticket {
+  tag: Text,
+  weight: Weight,
+  price_per_pound: Dollars,
+  price: Dollars,
+  collected_at: Moment? = none,
+}
 
 pub data ShownOrder {
   key id: Text,
@@ -50,13 +56,14 @@ fn shown(db: State, user: User, id: Str, order: Order) -> ShownOrder {
 
 fn ticket_for(db: State, order_id: Str) -> Ticket? {
   (tag, bird) = try db.bird_for(order_id)
-  sale = try bird.sale
-  Ticket { tag, weight: bird.weight, price_per_pound: sale.price_per_pound, price: sale.price }
+  Sale { price_per_pound, price, collected_at, .. } = try bird.sale
+  Ticket { tag, weight: bird.weight, price_per_pound, price, collected_at }
 }
 
 fn stage_of(order: Order, ticket: Ticket?) -> Stage {
   if order.canceled_by is not none { return :canceled }
-  if ticket is none { :waiting } else { :confirmed }
+  bird = ticket else return :waiting
+  if bird.collected_at is none { :confirmed } else { :collected }
 }
 
 pub fn find(db: State, user: User, id: Str) -> ShownOrder {
@@ -117,7 +124,9 @@ export mutation change(
 ) -> OrderForm {
   order = access.order(db, user, id)
   current = shown(db, user, id, order)
-  if current.stage == :canceled { fail calls.invalid("This order has been canceled.") }
+  if current.stage is :canceled | :collected {
+    fail calls.invalid("This order has been {current.stage.name}.")
+  }
 
   details = edited.over(current.details)
   if details.range != order.range and current.ticket is not none {

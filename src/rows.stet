@@ -38,7 +38,12 @@ pub data Contact { name: PickupName, phone: Phone, note: Note }
 // ## Birds
 
 // A bird gets a sale when it's confirmed.
-pub data Sale { order_id: Text, price_per_pound: PricePerPound, price: Dollars }
+pub data Sale {
+  order_id: Text,
+  price_per_pound: PricePerPound,
+  price: Dollars,
+  collected_at: Moment? = none,
+}
 
 // A bird has room for only one sale, so it can't go to two people.
 pub data Bird { weight: Weight, arrived_at: Moment, sale: Sale? = none }

@@ -1,7 +1,7 @@
 // The tests behind `State.rules` and `State.invariants`. Each compares the data before a change
 // with the data after it, and reads only the rows that differ.
 import ../share/measures { price_of, Weight }
-import ./rows { Order }
+import ./rows { Order, Sale }
 import ./state { State }
 
 pub fn only_changes_orders_of(user_id: Str, before: State, after: State) -> Bool {
@@ -35,7 +35,9 @@ pub fn sales_stand(before: State, after: State) -> Bool {
   after.birds.all_changes(before.birds, (_, old_bird, new_bird) => {
     earlier = old_bird else return true
     promised = earlier.sale else return true
-    new_bird?.weight == earlier.weight and new_bird?.sale == promised
+    later = new_bird else return false
+    sale = later.sale else return false
+    later.weight == earlier.weight and sale == Sale { ..promised, collected_at: sale.collected_at }
   })
 }
 

@@ -16,6 +16,12 @@ fn sold_to(order_id: Str) -> Bird {
   Bird { ..spare(14), sale: Sale { order_id, price_per_pound: 4.25, price: 59.50 } }
 }
 
+fn collected_by(order_id: Str) -> Bird {
+  var bird = sold_to(order_id)
+  if edit bird.sale is some(sale) { sale.collected_at = Moment.epoch() }
+  bird
+}
+
 // Ann, Bo and Cy each have an order, whose id is their name. Bird A1 is confirmed for Cy.
 fn sample_state() -> State {
   var db = State { shop: sample_shop() }
@@ -63,6 +69,8 @@ test "an order stays in the book, with the same customer" {
 test "only a butcher enters or changes a bird" {
   expect is_allowed("butcher", db => db.birds.put("NEW", spare(14)))
   expect not is_allowed("ann", db => db.birds.put("NEW", spare(14)))
+  expect is_allowed("butcher", db => db.birds.put("A1", collected_by("cy")))
+  expect not is_allowed("cy", db => db.birds.put("A1", collected_by("cy")))
 }
 
 test "a bird is priced by its weight and the day's price per pound" {

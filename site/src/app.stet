@@ -5,6 +5,7 @@ import site
 import ./layout { Layout }
 import ./account_screen
 import ./birds_screen
+import ./counter_screen
 import ./home_screen
 import ./matching_screen
 import ./orders_screen

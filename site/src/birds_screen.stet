@@ -57,6 +57,7 @@ view BirdTable(stock: List<ListedBird>) {
 }
 
 table tone(status: BirdStatus) -> Literal {
+  :collected => ""
   :confirmed => "success"
   :proposed  => "warning"
   :spare     => "primary"

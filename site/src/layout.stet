@@ -66,6 +66,9 @@ view ButcherNav() {
     <a href="/matching" aria-current={if @section == "matching" { "page" }}>
       <Icon name={icons.scale}/>"Matching"
     </a>
+    <a href="/counter" aria-current={if @section == "counter" { "page" }}>
+      <Icon name={icons.shopping_bag}/>"Counter"
+    </a>
     <a href="/shop" aria-current={if @section == "shop" { "page" }}>
       <Icon name={icons.store}/>"Shop"
     </a>

@@ -56,6 +56,7 @@ view Progress(order: ShownOrder, shop: Shop) {
           "Ask for it by its tag, and pay when you collect. If you can't take it, please call the shop."
         </p>
       }
+      :collected => <h2>"Collected. Happy holidays!"</h2>
       :canceled if order.is_canceled_by_shop => <h2>"The shop canceled this order"</h2>
       :canceled => <h2>"You canceled this order"</h2>
     }

@@ -1,4 +1,5 @@
 // The parts of an order, as the butcher's tables show them.
+import locale
 import ../../src/orders { OrderForm, ShownOrder, Stage }
 import ./wording
 
@@ -10,6 +11,10 @@ pub view OrderCell(order: ShownOrder, field: Str) {
     ("stage", _) => <StageBadge stage={order.stage}/>
     ("ticket.tag", some(ticket)) => <span class="tag">{ticket.tag}</span>
     ("ticket.price", some(ticket)) => "{wording.money(ticket.price)}"
+    ("ticket.weight", some(ticket)) => "{wording.weight(ticket.weight)}"
+    ("ticket.collected_at", some(ticket)) => if ticket.collected_at is some(at) {
+      "{locale.date_time(at)}"
+    }
     else => ""
   }
 }
@@ -18,6 +23,7 @@ view StageBadge(stage: Stage) {
   match stage {
     :waiting => <span class="badge warning">"Waiting"</span>
     :confirmed => <span class="badge success">"Confirmed"</span>
+    :collected => <span class="badge">"Collected"</span>
     :canceled => <span class="badge danger">"Canceled"</span>
   }
 }

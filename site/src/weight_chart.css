@@ -9,6 +9,7 @@ ul, ol { margin-block: 0; padding: 0; list-style: none }
 .pound { margin-top: 2px; padding-top: 2px; border-top: 1px solid var(--border); font-size: 0.8rem }
 .count { color: var(--muted-foreground) }
 
+.collected { background: #a8a29e }
 .confirmed { background: #4d8b5f }
 .proposed { background: #e0a83c }
 .spare { background: #b04a45 }

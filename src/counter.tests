@@ -1,0 +1,64 @@
+import test_tabs { css }
+import server/scenarios { wait }
+import ./birds { column, deliver }
+import ./main { play }
+import ./orders { change_order, customer, order_of }
+import ./sales { confirming_all, one_sale }
+import ./shop { march }
+
+test "only a butcher marks a bird collected, and only once" with scenarios {
+  play(() => {
+    ((butcher, ann), bo) = (one_sale(), customer("Bo", 8, 9))
+    expect butcher.send(Server.counter.collect(Seen.of(order_of(bo)))) fails e
+      and e.message == "This order has no confirmed bird."
+
+    collecting = Server.counter.collect(Seen.of(order_of(ann)))
+    expect ann.send(collecting) fails e and e.kind is :forbidden
+    butcher.send(collecting)
+    expect butcher.send(collecting) fails e and e.message == "Bird A1 has already been collected."
+    expect change_order(ann, order_of(ann), it => { it.name = "Amy" }) fails e
+      and e.message == "This order has been collected."
+  })
+}
+
+test "a late Undo doesn't undo a newer collection" with scenarios {
+  play(() => {
+    (butcher, ann) = one_sale()
+    butcher.send(Server.counter.collect(Seen.of(order_of(ann))))
+    undoing = Server.counter.undo_collect(Seen.of(order_of(ann)))
+    butcher.send(undoing)
+    wait(1m)
+    butcher.send(Server.counter.collect(Seen.of(order_of(ann))))
+    expect butcher.send(undoing) fails e and e.code == "changed_elsewhere"
+  })
+}
+
+// ## Through the page
+
+test "the counter lists confirmed birds by pickup day, and adds up the money"
+    with scenarios, test_tabs {
+  play(() => {
+    (butcher, ann) = one_sale()
+    (_, cy, _) = (customer("Bo", 8, 9), customer("Cy", 20, 22), customer("Di", 30, 31))
+    change_order(cy, order_of(cy), it => { it.pickup_day = march(3) })
+    deliver(butcher, "B1 8 / B2 20")
+    butcher.send(confirming_all(butcher))
+
+    tab = butcher.open_tab("/counter")
+    expect tab.texts(css(".customer")) == ["Cy", "Ann", "Bo"]
+      and column(tab, 2) == ["B2", "A1", "B1"]
+    expect column(tab, 4) == ["20.00 lb", "12.34 lb", "8.00 lb"]
+    expect column(tab, 5) == ["$85.00", "$52.45", "$34.00"]
+    tab.type("Search", "a1")
+    expect tab.texts(css(".customer")) == ["Ann"]
+    tab.click("Mark collected: A1")
+    expect tab.is_visible("Ann has collected A1.")
+    expect tab.texts(css(".stats dd")) == ["2", "$119.00", "1", "$52.45"]
+    expect ann.open_tab("/").is_visible("Collected. Happy holidays!")
+    expect column(butcher.open_tab("/birds"), 3).count(it => it == "Collected") == 1
+
+    tab.click("Collected")
+    tab.click("Undo A1")
+    expect tab.texts(css(".stats dd")) == ["3", "$171.45", "0", "$0.00"]
+  })
+}
