@@ -1,7 +1,9 @@
 // What happens to a bird after it's confirmed.
 import calls { Seen }
 import server/backend { Staff, Tx, User }
+import ../share/releases { Reason }
 import ./orders { ShownOrder, Ticket }
+import ./rows { Release }
 import ./state { State }
 
 export mutation collect(staff: Staff, edit db: State, edit tx: Tx, seen: Seen<ShownOrder>) {
@@ -18,10 +20,29 @@ export mutation undo_collect(staff: Staff, edit db: State, seen: Seen<ShownOrder
   }
 }
 
+// This is the only way that a customer can lose a confirmed bird.
+export mutation release(
+  staff: Staff,
+  edit db: State,
+  edit tx: Tx,
+  seen: Seen<ShownOrder>,
+  reason: Reason,
+) {
+  tag = uncollected_ticket(db, staff, seen).tag
+  var bird = db.birds.get(tag) else panic("a ticket is made from its bird")
+  sale = bird.sale.take() else panic("a ticket is made from its sale")
+  var order = db.orders.get(sale.order_id) else panic("orders are never removed")
+  order.last_release = Release { tag, reason, at: tx.now }
+  if reason == :not_wanted { order.canceled_by = :shop }
+
+  if reason == :unfit { db.birds.remove(tag) } else { db.birds.put(tag, bird) }
+  db.orders.put(sale.order_id, order)
+}
+
 fn uncollected_ticket(db: State, staff: Staff, seen: Seen<ShownOrder>) -> Ticket {
   order = orders.find(db, User.of_staff(staff), seen.value.id)
   ticket = order.ticket else fail calls.invalid("This order has no confirmed bird.")
-  if order.stage == :collected {
+  if ticket.collected_at is not none {
     fail calls.invalid("Bird {ticket.tag} has already been collected.")
   }
 

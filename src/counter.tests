@@ -1,6 +1,7 @@
 import test_tabs { css }
 import server/scenarios { wait }
 import ./birds { column, deliver }
+import ./board { proposed }
 import ./main { play }
 import ./orders { change_order, customer, order_of }
 import ./sales { confirming_all, one_sale }
@@ -33,6 +34,31 @@ test "a late Undo doesn't undo a newer collection" with scenarios {
   })
 }
 
+test "the reason for a release decides what becomes of the bird and the order" with scenarios {
+  play(() => {
+    ((butcher, ann), _) = (one_sale(), customer("Bo", 12, 13))
+    deliver(butcher, "B1 19")
+    (reason, wanted) = each(
+      (Reason.mistake, "Bo A1, Ann B1"),
+      (Reason.unfit, "Ann B1"),
+      (Reason.not_wanted, "Bo A1"),
+    )
+    butcher.send(Server.counter.release(Seen.of(order_of(ann)), reason))
+    expect proposed(butcher).join(", ") == wanted
+    expect order_of(ann).is_canceled_by_shop == (reason == :not_wanted)
+  })
+}
+
+test "a bird can't be released by its customer, or once it's collected" with scenarios {
+  play(() => {
+    (butcher, ann) = one_sale()
+    releasing = Server.counter.release(Seen.of(order_of(ann)), :not_wanted)
+    expect ann.send(releasing) fails e and e.kind is :forbidden
+    butcher.send(Server.counter.collect(Seen.of(order_of(ann))))
+    expect butcher.send(releasing) fails e and e.message == "Bird A1 has already been collected."
+  })
+}
+
 // ## Through the page
 
 test "the counter lists confirmed birds by pickup day, and adds up the money"
@@ -60,5 +86,26 @@ test "the counter lists confirmed birds by pickup day, and adds up the money"
     tab.click("Collected")
     tab.click("Undo A1")
     expect tab.texts(css(".stats dd")) == ["3", "$171.45", "0", "$0.00"]
+  })
+}
+
+test "a customer reads why their bird was released, until they have another"
+    with scenarios, test_tabs {
+  play(() => {
+    (butcher, ann) = one_sale()
+    office = butcher.open_tab("/orders")
+    office.click("More for Ann")
+    office.click("Release the bird")
+    office.type("Reason", "unfit")
+    office.click("Release")
+    expect column(office, 2) == ["Waiting"]
+
+    tab = ann.open_tab("/")
+    expect tab.texts(css(".order .alert"))
+      == ["We're sorry, but bird A1 wasn't fit to sell. You keep your place in the queue."]
+    deliver(butcher, "B1 19")
+    butcher.send(confirming_all(butcher))
+    tab.reload()
+    expect tab.texts(css(".ticket-tag")) == ["B1"] and tab.count(css(".order .alert")) == 0
   })
 }

@@ -5,6 +5,7 @@ import time
 import server/backend { Staff, Tx, User }
 import server/private_rows { Private }
 import ../share/measures { Dollars, Weight, WeightRange }
+import ../share/releases
 import ../share/shop_details { Shop }
 import ./access
 import ./rows { Contact, Note, Order, Phone, PickupName, Sale }
@@ -38,6 +39,7 @@ pub data ShownOrder {
   stage: Stage,
   ticket: Ticket?,
   is_canceled_by_shop: Bool,
+  release_notice: Text?,  // why it has lost its bird, until it gets another
 }
 
 pub ShownOrder is fields.Fields
@@ -51,6 +53,11 @@ fn shown(db: State, user: User, id: Str, order: Order) -> ShownOrder {
     stage: stage_of(order, ticket),
     ticket,
     is_canceled_by_shop: order.canceled_by == :shop,
+    release_notice: if ticket is none and order.last_release is some(last) {
+      releases.explain(last.reason, last.tag)
+    } else {
+      none
+    },
   }
 }
 

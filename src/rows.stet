@@ -2,10 +2,13 @@
 import time
 import server/store
 import ../share/measures { Dollars, price_of, PricePerPound, Weight, WeightRange }
+import ../share/releases { Reason }
 
 // ## Orders
 
 pub type Canceler = customer | shop
+
+pub data Release { tag: Text, reason: Reason, at: Moment }
 
 pub data Order {
   customer_id: Text?,  // none for an order that a butcher took by phone or at the counter
@@ -13,6 +16,7 @@ pub data Order {
   pickup_day: time.Date,
   placed_at: Moment,
   canceled_by: Canceler? = none,
+  last_release: Release? = none,
 }
 
 pub data OrderIndexes { customer: store.Index<Text> }

@@ -31,14 +31,28 @@ pub fn new_sales_are_priced_right(before: State, after: State) -> Bool {
   })
 }
 
-pub fn sales_stand(before: State, after: State) -> Bool {
+pub fn sales_are_fixed(before: State, after: State) -> Bool {
   after.birds.all_changes(before.birds, (_, old_bird, new_bird) => {
-    earlier = old_bird else return true
-    promised = earlier.sale else return true
-    later = new_bird else return false
-    sale = later.sale else return false
+    (some(earlier), some(later)) = (old_bird, new_bird) else return true
+    (some(promised), some(sale)) = (earlier.sale, later.sale) else return true
     later.weight == earlier.weight and sale == Sale { ..promised, collected_at: sale.collected_at }
   })
+}
+
+pub fn sales_end_only_by_release(before: State, after: State, now: Moment) -> Bool {
+  after.birds.all_changes(before.birds, (tag, old_bird, new_bird) => {
+    ended = old_bird?.sale else return true
+    if new_bird?.sale is not none { return true }
+    order = after.orders.get(ended.order_id) else return false
+    release = order.last_release else return false
+    ended.collected_at is none and release.tag == tag and release.at == now
+  })
+}
+
+// This is the harm that the brief names, so it makes no exception for a release.
+pub fn deliveries_leave_sales_alone(before: State, after: State) -> Bool {
+  adds_no_bird = after.birds.all_changes(before.birds, (_, old_bird, _) => old_bird is not none)
+  adds_no_bird or after.birds.all_old_rows(before.birds, bird => bird.sale is none)
 }
 
 pub fn sold_birds_suit_their_orders(before: State, after: State) -> Bool {

@@ -20,7 +20,15 @@ export mutation confirm(_: Staff, edit db: State, seen: Seen<List<Pairing>>) {
     seen.value.filter(pairing => offers.get(pairing.order_id) == pairing.offer),
     message: "The proposal has changed, so nothing was confirmed. Please look at it again.",
   )
-  for pairing in seen.value { sell(edit db, pairing.order_id, pairing.offer.tag) }
+  for pairing in seen.value {
+    invariant every tag: Text {
+      if (old db).birds.row(tag)?.sale is not none {
+        identical(db.birds.row(tag), (old db).birds.row(tag))
+      }
+    }
+
+    sell(edit db, pairing.order_id, pairing.offer.tag)
+  }
 }
 
 // A spare bird that an order could have, beside the range that it asked for.

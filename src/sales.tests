@@ -110,6 +110,7 @@ test "someone left over gets the nearest bird once they agree to it" with scenar
     tab.click("Ann has agreed to 12.40 lb")
     tab.click("Confirm this bird")
     expect order_of(ann).ticket?.tag == "A2" and order_of(ann).details.range == between(10, 12.4)
+    expect tab.is_visible("Confirmed A2 for Ann.") and tab.count(css("dialog")) == 0
   })
 }
 

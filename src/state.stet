@@ -85,9 +85,21 @@ pub State is saved_state.Stored {
 
     kept_sales = tx.keeps_rule(
       "a confirmed bird keeps its customer, weight and price",
-      rules.sales_stand(before, after),
+      rules.sales_are_fixed(before, after),
     )
     proved require kept_sales
+
+    kept_releases = tx.keeps_rule(
+      "a bird stays confirmed unless it's released before it's collected",
+      rules.sales_end_only_by_release(before, after, tx.now),
+    )
+    proved require kept_releases
+
+    kept_deliveries = tx.keeps_rule(
+      "a delivery never touches a confirmed bird",
+      rules.deliveries_leave_sales_alone(before, after),
+    )
+    proved require kept_deliveries
   }
 
   // These are also tested on all the saved rows when a new release starts.

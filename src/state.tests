@@ -2,7 +2,7 @@
 // a rule were weakened or removed.
 import ../share/measures { Weight }
 import ./orders { between }
-import ./rows { Sale }
+import ./rows { Release, Sale }
 import ./shop { march, sample_shop }
 
 fn order_for(customer_id: Str) -> Order {
@@ -22,11 +22,12 @@ fn collected_by(order_id: Str) -> Bird {
   bird
 }
 
-// Ann, Bo and Cy each have an order, whose id is their name. Bird A1 is confirmed for Cy.
+// Each order's id is its customer's name. Bird A1 is confirmed for Cy, and Di has collected hers.
 fn sample_state() -> State {
   var db = State { shop: sample_shop() }
-  for name in ["ann", "bo", "cy"] { db.orders.insert(name, order_for(name)) }
+  for name in ["ann", "bo", "cy", "di"] { db.orders.insert(name, order_for(name)) }
   db.birds.insert("A1", sold_to("cy"))
+  db.birds.insert("GONE", collected_by("di"))
   db
 }
 
@@ -96,4 +97,23 @@ test "an order that has a bird stays open, with that bird in its range" {
   expect is_allowed("cy", db => db.orders.put("cy", Order { ..order, pickup_day: march(5) }))
   changed = each(Order { ..order, canceled_by: :customer }, Order { ..order, range: between(8, 9) })
   expect not is_allowed(each("cy", "butcher"), db => db.orders.put("cy", changed))
+}
+
+fn release(edit db: State, tag: Str, order_id: Str, at: Moment) {
+  db.birds.put(tag, spare(14))
+  last_release = Release { tag, reason: :mistake, at }
+  db.orders.put(order_id, Order { ..order_for(order_id), last_release })
+}
+
+test "a release is recorded on its order, and isn't part of a delivery or after collection" {
+  now = Moment.epoch()
+  expect is_allowed("butcher", db => release(edit db, "A1", "cy", now))
+  expect not is_allowed("cy", db => release(edit db, "A1", "cy", now))
+  expect not is_allowed("butcher", db => release(edit db, "A1", "ann", now))
+  expect not is_allowed("butcher", db => release(edit db, "A1", "cy", now - 1h))
+  expect not is_allowed("butcher", db => release(edit db, "GONE", "di", now))
+  expect not is_allowed("butcher", db => {
+    release(edit db, "A1", "cy", now)
+    db.birds.put("NEW", spare(14))
+  })
 }

@@ -84,7 +84,7 @@ fn scale_of(current: Board) -> Scale {
 
 view ConfirmAll(proposed: List<Proposed>) {
   fn confirm_all() {
-    // The answer is about the pairs that were counted in the question, whatever arrives meanwhile.
+    // allow(unchecked-edit): The answer is about the pairs that were counted in the question, whatever arrives meanwhile.
     seen = calls.Seen.of(proposed.map(pairing_of))
     count = proposed.size.with_noun("bird", "birds")
     total = wording.money(proposed.sum(it => it.offer.price))

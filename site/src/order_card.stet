@@ -18,6 +18,7 @@ pub view OrderCard(order: ShownOrder, shop: Shop) {
   <article class="card order">
     <div class="stack">
       <Progress order={order} shop={shop}/>
+      if order.release_notice is some(notice) { <p class="alert warning">{notice}</p> }
       <dl class="pair">
         <div><dt>"You asked for"</dt><dd>{wording.range(@details.range)}</dd></div>
         <div><dt>"Pickup"</dt><dd>{wording.day(@details.pickup_day)}</dd></div>

@@ -11,6 +11,7 @@ import ../../src/shop
 import ./layout { Shell }
 import ./order_cells { OrderCell }
 import ./order_forms { ask_to_cancel, NewOrderForm, OrderEditor }
+import ./release_dialog { ReleaseDialog }
 
 view OrdersScreen() at "/orders" in Shell {
   live book = await Server.orders.book()
@@ -66,12 +67,13 @@ view OrderTable(book: List<ShownOrder>, details: Shop) {
     data_table.actions_column("Actions"),
   ]
   live table = data_table.table(book, order => order.id, @columns)
+  var releasing: ShownOrder? = none
   var editing_id: Text? = none
 
   <DataTable table={@table} label="Order book" empty="Nobody has ordered yet.">
     view cell(order, field) {
       if field == "actions" {
-        <OrderMenu order={order} on.edit={@editing_id = order.id}/>
+        <OrderMenu order={order} on.edit={@editing_id = order.id} on.release={@releasing = order}/>
       } else {
         <OrderCell order={order} field={field}/>
       }
@@ -80,9 +82,12 @@ view OrderTable(book: List<ShownOrder>, details: Shop) {
   if book.first_where(it => it.id == @editing_id) is some(order) {
     <OrderEditor key={order.id} order={order} shop={details} on.close={@editing_id = none}/>
   }
+  if @releasing is some(order) {
+    <ReleaseDialog order={order} on.close={@releasing = none}/>
+  }
 }
 
-view OrderMenu(order: ShownOrder, on.edit) {
+view OrderMenu(order: ShownOrder, on.edit, on.release) {
   live decision = calls.deciding_on(order)
 
   action cancel() {
@@ -97,6 +102,8 @@ view OrderMenu(order: ShownOrder, on.edit) {
       <menus.MenuItem on.click={on.edit()}>"Change"</menus.MenuItem>
       if order.stage == :waiting {
         <menus.MenuItem on.click={cancel()}>"Cancel order"</menus.MenuItem>
+      } else {
+        <menus.MenuItem on.click={on.release()}>"Release the bird"</menus.MenuItem>
       }
     </menus.Menu>
   }

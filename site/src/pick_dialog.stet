@@ -20,7 +20,7 @@ pub view PickDialog(picking: Picking, on.close) {
     </hgroup>
     if @loaded is some(picks) {
       if picks.first() is some(closest) {
-        <PickForm
+        <Chooser
           name={@details.name}
           picks={picks}
           first_tag={picking.tag else closest.offer.tag}
@@ -34,35 +34,39 @@ pub view PickDialog(picking: Picking, on.close) {
   </dialog.Dialog>
 }
 
-view PickForm(name: Str, picks: List<Pick>, first_tag: Text, on.close) {
+view Chooser(name: Str, picks: List<Pick>, first_tag: Text, on.close) {
   var tag = first_tag
+
+  <label>
+    "Spare bird"
+    <select data-never-store="" value={edit @tag}>
+      for pick in picks key pick.offer.tag {
+        <option value={pick.offer.tag}>{describe(pick)}</option>
+      }
+    </select>
+  </label>
+  if picks.first_where(it => it.offer.tag == @tag) is some(pick) {
+    // A customer agrees to one bird, so the form starts over for another.
+    <PickForm key={pick.offer.tag} name={name} pick={pick} on.close={on.close()}/>
+  } else {
+    <p class="danger">"That bird is no longer spare."</p>
+    <button on.click={on.close()}>"Close"</button>
+  }
+}
+
+view PickForm(name: Str, pick: Pick, on.close) {
+  live decision = calls.deciding_on(pick)
   var is_agreed = false
-  live chosen = picks.first_where(pick => pick.offer.tag == @tag)
 
-  fn confirm() {
-    pick = copy (@chosen else fail calls.invalid("That bird is no longer spare."))
-    await Server.sales.confirm_spare(calls.Seen.of(pick), @is_agreed)
-    toasts.show("Confirmed {pick.offer.tag} for {name}.", kind: :success)
-    await on.close()
-  }
-
-  // A customer agrees to one bird at one price.
-  task forget_agreement {
-    restart on @chosen
-
-    @is_agreed = false
-  }
-
-  <form data-never-store="" on.submit={await confirm()}>
-    <label>
-      "Spare bird"
-      <select value={edit @tag}>
-        for pick in picks key pick.offer.tag {
-          <option value={pick.offer.tag}>{describe(pick)}</option>
-        }
-      </select>
-    </label>
-    if @chosen is some(pick) and not pick.range.accepts(pick.offer.weight) {
+  <form
+    data-never-store=""
+    on.submit={
+      await Server.sales.confirm_spare(@decision.seen, @is_agreed)
+      toasts.show("Confirmed {pick.offer.tag} for {name}.", kind: :success)
+      await on.close()
+    }
+  >
+    if not pick.range.accepts(pick.offer.weight) {
       <label>
         <input type="checkbox" checked={edit @is_agreed}/>
         "{name} has agreed to {wording.weight(pick.offer.weight)}"
