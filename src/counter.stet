@@ -2,6 +2,7 @@
 import calls { Seen }
 import server/backend { Staff, Tx, User }
 import ../share/releases { Reason }
+import ./order_mail
 import ./orders { ShownOrder, Ticket }
 import ./rows { Release }
 import ./state { State }
@@ -37,6 +38,7 @@ export mutation release(
 
   if reason == :unfit { db.birds.remove(tag) } else { db.birds.put(tag, bird) }
   db.orders.put(sale.order_id, order)
+  order_mail.queue(edit tx, sale.order_id)
 }
 
 fn uncollected_ticket(db: State, staff: Staff, seen: Seen<ShownOrder>) -> Ticket {

@@ -8,6 +8,7 @@ import ../share/measures { Dollars, Weight, WeightRange }
 import ../share/releases
 import ../share/shop_details { Shop }
 import ./access
+import ./order_mail
 import ./rows { Contact, Note, Order, Phone, PickupName, Sale }
 import ./state { State }
 
@@ -149,7 +150,7 @@ export mutation change(
   details
 }
 
-export mutation cancel(user: User, edit db: State, seen: Seen<ShownOrder>) {
+export mutation cancel(user: User, edit db: State, edit tx: Tx, seen: Seen<ShownOrder>) {
   id = seen.value.id
   var order = access.order(db, user, id)
   if order.canceled_by is not none { return }
@@ -162,6 +163,7 @@ export mutation cancel(user: User, edit db: State, seen: Seen<ShownOrder>) {
   seen.check_unchanged(shown(db, user, id, order))
   order.canceled_by = if order.customer_id == user.id { :customer } else { :shop }
   db.orders.put(id, order)
+  if order.canceled_by == :shop { order_mail.queue(edit tx, id) }
 }
 
 pub fn waiting(db: State, id: Str) -> Order {

@@ -1,9 +1,10 @@
 // Confirming birds.
 import calls { Seen }
-import server/backend { Staff }
+import server/backend { Staff, Tx }
 import ../share/measures { price_of, WeightRange }
 import ./birds
 import ./board { Offer, offer }
+import ./order_mail
 import ./orders
 import ./proposal { propose }
 import ./rows { Bird, Sale }
@@ -13,7 +14,7 @@ pub data Pairing { order_id: Text, offer: Offer }
 
 // Confirms some or all of the proposal. Each pair has to be in it still, at the price that the
 // butcher saw, since a pair from an old proposal could leave someone without who needn't be.
-export mutation confirm(_: Staff, edit db: State, seen: Seen<List<Pairing>>) {
+export mutation confirm(_: Staff, edit db: State, edit tx: Tx, seen: Seen<List<Pairing>>) {
   plan = propose(db.requests(), db.free_birds())
   offers = Map.of(plan.pairs, ((request, bird)) => (request.order_id, offer(db, bird)))
   seen.check_unchanged(
@@ -27,7 +28,7 @@ export mutation confirm(_: Staff, edit db: State, seen: Seen<List<Pairing>>) {
       }
     }
 
-    sell(edit db, pairing.order_id, pairing.offer.tag)
+    sell(edit db, edit tx, pairing.order_id, pairing.offer.tag)
   }
 }
 
@@ -45,7 +46,13 @@ fn picks_for(db: State, order_id: Str) -> List<Pick> {
 }
 
 // If the customer has agreed to a bird that's outside their range, the range is stretched to it.
-export mutation confirm_spare(_: Staff, edit db: State, seen: Seen<Pick>, is_agreed: Bool) {
+export mutation confirm_spare(
+  _: Staff,
+  edit db: State,
+  edit tx: Tx,
+  seen: Seen<Pick>,
+  is_agreed: Bool,
+) {
   (order_id, tag) = (seen.value.order_id, seen.value.offer.tag)
   var order = orders.waiting(db, order_id)
   pick = picks_for(db, order_id).first_where(it => it.offer.tag == tag)
@@ -57,10 +64,10 @@ export mutation confirm_spare(_: Staff, edit db: State, seen: Seen<Pick>, is_agr
 
   order.range = order.range.stretched_to(pick.offer.weight)
   db.orders.put(order_id, order)
-  sell(edit db, order_id, tag)
+  sell(edit db, edit tx, order_id, tag)
 }
 
-fn sell(edit db: State, order_id: Str, tag: Str) {
+fn sell(edit db: State, edit tx: Tx, order_id: Str, tag: Str) {
   (order, bird) = (orders.waiting(db, order_id), birds.unsold(db, tag))
   if not order.range.accepts(bird.weight) {
     fail calls.invalid("Bird {tag} is outside this order's range.")
@@ -69,4 +76,5 @@ fn sell(edit db: State, order_id: Str, tag: Str) {
   price_per_pound = db.open_shop().price_per_pound
   price = price_of(bird.weight, price_per_pound)
   db.birds.put(tag, Bird { ..bird, sale: Sale { order_id, price_per_pound, price } })
+  order_mail.queue(edit tx, order_id)
 }
