@@ -63,6 +63,7 @@ test "a butcher reads the proposal, and confirms one bird and then the rest"
     deliver(butcher, "A1 11 / A2 16 / A3 8 / A4 21.5 / A5 25")
     tab = butcher.open_tab("/matching")
     expect tab.texts(css(".stats dd")) == ["4", "3", "1", "2"]
+    expect tab.texts(css("[role=tab]")) == ["Proposed (3)", "Left over (1)"]
     expect tab.texts(css(".customer")) == ["Di", "Bo", "Ann"]
     expect column(tab, 2) == ["7–9 lb", "10–12 lb", "10–20 lb"]
     expect column(tab, 3) == ["A3", "A1", "A2"]
@@ -91,7 +92,7 @@ test "a range and its bird are drawn to scale" with scenarios, test_tabs {
     tab = butcher.open_tab("/matching")
     expect tab.attribute(css(".band"), "style") == "left: 10%; width: 40%;"
     expect tab.attribute(css(".dot"), "style") == "left: 25%;"
-    tab.click("Left over")
+    tab.click("Left over (1)")
     expect tab.attribute(css(".dot.outside"), "style") == "left: 90%;"
   })
 }

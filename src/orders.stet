@@ -39,6 +39,7 @@ pub data ShownOrder {
   details: OrderForm,
   stage: Stage,
   ticket: Ticket?,
+  has_account: Bool,
   is_canceled_by_shop: Bool,
   release_notice: Text?,  // why it has lost its bird, until it gets another
 }
@@ -53,6 +54,7 @@ fn shown(db: State, user: User, id: Str, order: Order) -> ShownOrder {
     details: OrderForm { range: order.range, pickup_day: order.pickup_day, name, phone, note },
     stage: stage_of(order, ticket),
     ticket,
+    has_account: order.customer_id is not none,
     is_canceled_by_shop: order.canceled_by == :shop,
     release_notice: if ticket is none and order.last_release is some(last) {
       releases.explain(last.reason, last.tag)

@@ -167,6 +167,7 @@ test "a butcher takes an order by phone, changes it and cancels it" with scenari
     tab.type("Name for pickup", "Bo")
     tab.type("Phone", "555-0142")
     tab.click("Reserve")
+    expect tab.texts(css("tbody small")) == ["555-0100", "555-0142 (phone only)"]
     expect column(tab, 2) == ["Confirmed", "Waiting"]
     expect column(tab, 3) == ["10–20 lb", "12–16 lb"]
     expect column(tab, 4) == ["Thu, Mar 4", "Fri, Mar 5"]

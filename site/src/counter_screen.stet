@@ -18,7 +18,7 @@ view CounterScreen() at "/counter" in Shell {
   <title>"Counter"</title>
   <header><hgroup><h1>"Counter"</h1><p>"Search by name, phone or tag."</p></hgroup></header>
   <dl class="stats">
-    <Stat label="In the cooler" figure="{@ready.size}"/>
+    <Stat label="Set aside" figure="{@ready.size}"/>
     <Stat label="Still to be paid" figure={total(@ready)}/>
     <Stat label="Gone home" figure="{@collected.size}"/>
     <Stat label="Taken so far" figure={total(@collected)}/>

@@ -46,7 +46,11 @@ view MatchingScreen() at "/matching" in Shell {
     on.select={@chosen = value}
   >
     view label(item) {
-      if item == :proposed { "Proposed" } else { "Left over" }
+      if item == :proposed {
+        "Proposed ({@current.proposed.size})"
+      } else {
+        "Left over ({@current.left_over.size})"
+      }
     }
   </tabs.Tabs>
   <tabs.Panel id="parts">

@@ -35,7 +35,7 @@ pub view ProposedTable(rows: List<Proposed>, scale: Scale, on.pick: Picking) {
   >
     view cell(row, field) {
       match field {
-        "order.details.name" => <CustomerCell details={row.order.details}/>
+        "order.details.name" => <CustomerCell order={row.order}/>
         "order.details.range" => <RangeBar
           range={row.order.details.range}
           birds={[row.offer.weight]}
@@ -90,7 +90,7 @@ pub view LeftOverTable(rows: List<LeftOver>, scale: Scale, on.pick: Picking) {
     view cell(row, field) {
       range = row.order.details.range
       match field {
-        "order.details.name" => <CustomerCell details={row.order.details}/>
+        "order.details.name" => <CustomerCell order={row.order}/>
         "lighter" => <Nearest
           offer={row.lighter}
           range={range}

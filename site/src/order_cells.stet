@@ -1,11 +1,11 @@
 // The parts of an order, as the butcher's tables show them.
 import locale
-import ../../src/orders { OrderForm, ShownOrder, Stage }
+import ../../src/orders { ShownOrder, Stage }
 import ./wording
 
 pub view OrderCell(order: ShownOrder, field: Str) {
   match (field, order.ticket) {
-    ("details.name", _) => <CustomerCell details={order.details}/>
+    ("details.name", _) => <CustomerCell order={order}/>
     ("details.range", _) => "{wording.range(order.details.range)}"
     ("details.pickup_day", _) => "{wording.day(order.details.pickup_day)}"
     ("stage", _) => <StageBadge stage={order.stage}/>
@@ -28,11 +28,14 @@ view StageBadge(stage: Stage) {
   }
 }
 
-pub view CustomerCell(details: OrderForm) {
+pub view CustomerCell(order: ShownOrder) {
+  details = order.details
+
   <span class="two-lines">
     <strong class="customer">{details.name}</strong>
     <small>
       {details.phone}
+      if not order.has_account { " (phone only)" }
       if not details.note.is_blank() { <em>" · {details.note}"</em> }
     </small>
   </span>
