@@ -1,13 +1,15 @@
+import calls { Seen }
 import server/access_test { Customer }
 import server/scenarios { TestClient, anonymous }
 import server/two_worlds
 import ./account { joined, signed_in }
 import ./birds { deliver }
 import ./main { play }
-import ./orders { form_for, OrderForm }
+import ./orders { between, change_order, form_for, order_of, OrderForm }
 import ./people { invited }
 import ./sales { confirming_all }
 import ./shop { open_shop }
+import ./counter
 
 // This fails if a user can see or change what's another's, or use what's only for staff. It finds
 // each export by itself, so keep it when you replace the example. If the app is meant to share
@@ -49,6 +51,8 @@ test "nothing about one customer's order reaches another" with scenarios {
       () => ann.post_call(Server.orders.reserve(other)),
     )
     _ = bo.send(Server.orders.reserve(form_for("Bo", 12, 15)))
+    change_order(bo, order_of(bo), it => { it.phone = "555-0199" })
+    bo.send(Server.orders.cancel(Seen.of(order_of(bo))))
   })
 }
 
@@ -79,10 +83,18 @@ fn set_up_users(name: Str) -> Customer {
   }
 }
 
-// Gives the user one order that has a bird and one that's waiting, and leaves a bird spare.
+// Takes an order through each stage, so that the tests above have a working request for each route.
+// It leaves the user with one order that's waiting, and one that has a bird.
 fn fill_book(butcher: TestClient, user: TestClient, name: Str) {
   _ = user.send(Server.orders.reserve(form_for(name, 8, 9)))
   _ = user.send(Server.orders.reserve(form_for(name, 12, 15)))
-  deliver(butcher, "{name} 14 / {name}-2 30")
+  deliver(butcher, "{name} 14 / {name}-2 30 / {name}-3 31")
   butcher.send(confirming_all(butcher))
+
+  picks = butcher.send(Server.sales.picks(order_of(user).id))
+  butcher.send(Server.sales.confirm_spare(Seen.of(picks[0]), true))
+  butcher.send(Server.counter.collect(Seen.of(order_of(user))))
+  butcher.send(Server.counter.undo_collect(Seen.of(order_of(user))))
+  butcher.send(Server.counter.release(Seen.of(order_of(user)), :unfit))
+  change_order(user, order_of(user), it => { it.range = between(8, 9) })
 }

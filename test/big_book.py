@@ -1,0 +1,87 @@
+#!/usr/bin/env python3
+"""Runs a book of 2,000 orders and 2,000 birds through the built server, and confirms it in one call."""
+import datetime
+import http.client
+import json
+import os
+import random
+import subprocess
+import tempfile
+import time
+import uuid
+
+SIZE = 2000
+LOGIN = {"email": "owner@example.com", "password": "a-long-test-password"}
+headers = {"Content-Type": "application/json", "Origin": os.environ["URL"]}
+
+
+def call(export, **arguments):
+    connection = http.client.HTTPConnection("127.0.0.1", int(os.environ["PORT"]), timeout=60)
+    keyed = {**headers, "Idempotency-Key": str(uuid.uuid4())}
+    connection.request("POST", f"/_calls/{export}", json.dumps(arguments), keyed)
+    reply = connection.getresponse()
+    body = reply.read()
+    assert reply.status == 200, (export, reply.status, body)
+    if reply.getheader("Set-Cookie"):
+        headers["Cookie"] = reply.getheader("Set-Cookie").split(";")[0]
+    return json.loads(body or "null")
+
+
+def sign_in_once_started():
+    for _ in range(300):
+        try:
+            return call("account/sign_in", **LOGIN)
+        except ConnectionRefusedError:
+            time.sleep(0.1)
+    raise SystemExit("The server didn't start.")
+
+
+def fill_book(ranges, weights):
+    day = str(datetime.date.today() + datetime.timedelta(days=7))
+    shop = {"name": "Big", "price_per_pound": 4.25, "pickup": {"first": day, "last": day}}
+    call("shop/save", change={"now": shop})
+    for lightest, heaviest in ranges:
+        wanted = {"lightest": lightest, "heaviest": heaviest}
+        details = {"range": wanted, "pickup_day": day, "name": "Ann", "phone": "555-0100"}
+        call("orders/write_in", details=details)
+    birds = [{"tag": f"T{i}", "weight": weight} for i, weight in enumerate(weights)]
+    for start in range(0, SIZE, 500):
+        call("birds/receive", arrivals=birds[start : start + 500])
+
+
+def most_that_can_be_filled(ranges, weights):
+    """Uses the textbook rule, in which the order with the lowest limit takes the lightest bird."""
+    free = sorted(weights)
+    for lightest, heaviest in sorted(ranges, key=lambda wanted: wanted[1]):
+        weight = next((it for it in free if lightest <= it <= heaviest), None)
+        if weight:
+            free.remove(weight)
+    return len(weights) - len(free)
+
+
+def check():
+    draw = random.Random(1)
+    ranges = [(low, low + draw.randint(1, 6)) for low in draw.choices(range(8, 22), k=SIZE)]
+    weights = [draw.randint(1000, 2800) / 100 for _ in range(SIZE)]
+    sign_in_once_started()
+    fill_book(ranges, weights)
+
+    started = time.monotonic()
+    proposed = call("board/current")["proposed"]
+    print(f"Proposed {len(proposed)} birds in {time.monotonic() - started:.2f} s.")
+    assert len(proposed) == most_that_can_be_filled(ranges, weights)
+
+    pairings = [{"order_id": it["order"]["id"], "offer": it["offer"]} for it in proposed]
+    call("sales/confirm", seen=pairings)
+    tags = {order["ticket"]["tag"] for order in call("orders/book") if order.get("ticket")}
+    assert len(tags) == len(proposed)
+
+
+with tempfile.TemporaryDirectory() as data:
+    settings = {"DATA": data, "ADMIN_EMAIL": LOGIN["email"], "ADMIN_PASSWORD": LOGIN["password"]}
+    server = subprocess.Popen([os.environ["PROGRAM"]], env={**os.environ, **settings})
+    try:
+        check()
+    finally:
+        server.kill()
+        server.wait()
