@@ -15,6 +15,10 @@ pub data Proposal {
 // `requests` has the oldest order first.
 pub fn propose(requests: [Request], free: [FreeBird]) -> Proposal {
   claim every pair in result.pairs { pair.0.range.accepts(pair.1.weight) }
+  claim if free.all_distinct(bird => bird.tag) { result.pairs.all_distinct(pair => pair.1.tag) }
+  claim if requests.all_distinct(request => request.order_id) {
+    result.pairs.all_distinct(pair => pair.0.order_id)
+  }
 
   birds = free.sorted_by(bird => bird.weight)
   takers = matching.best_matching(requests.map(it => it.range), birds.map(it => it.weight))
