@@ -1,4 +1,5 @@
 // The staff's list of accounts. For anyone else the query is refused, and they get the error page.
+import extra/data_table { column, DataTable }
 import ../../src/account
 import ../../src/people { Person }
 import ../../src/roles { Role }
@@ -10,9 +11,7 @@ view PeopleScreen() at "/people" in Shell {
 
   <title>"People"</title>
   <h1>"People"</h1>
-  <ul class="list">
-    for person in @everyone { <PersonRow person={person} is_admin={@is_admin}/> }
-  </ul>
+  <PeopleTable everyone={@everyone} is_admin={@is_admin}/>
   <h2>"Invite someone"</h2>
   <form
     class="card short-form"
@@ -38,18 +37,32 @@ view PeopleScreen() at "/people" in Shell {
   </form>
 }
 
-view PersonRow(person: Person, is_admin: Bool) {
-  <li tabindex="-1">
-    <div>
-      "{person.name} ({person.email})"
-      <small>
-        {person.role.name}
-        if person.is_invited { ", invited" }
-      </small>
-    </div>
+view PeopleTable(everyone: List<Person>, is_admin: Bool) {
+  live columns = [
+    column("name", "Name", cell_class: "wrap"),
+    column("email", "Email"),
+    column("role", "Role", filter: true, cell_class: "card-top"),
+    column("changes", "Change", has_data: false),
+  ]
+  live table = data_table.table(everyone, person => person.id, @columns, default_sort: "-role")
+
+  <DataTable table={@table} label="Accounts">
+    view cell(person, field) {
+      match field {
+        "changes" => <PersonButtons person={person} is_admin={is_admin}/>
+        "role" if person.is_invited => "{@table.cell_text(person, field)}, invited"
+        else => "{@table.cell_text(person, field)}"
+      }
+    }
+  </DataTable>
+}
+
+view PersonButtons(person: Person, is_admin: Bool) {
+  <div class="row" tabindex="-1">
     if person.may_change {
       for role in Role.all.filter(it => is_admin and it != person.role) key role {
         <button
+          class="small"
           aria-label="Make {person.email} {role.name}"
           on.click={await Server.people.set_role(person.id, role)}
         >
@@ -58,6 +71,7 @@ view PersonRow(person: Person, is_admin: Bool) {
       }
       verb = if person.is_disabled { "Enable" } else { "Disable" }
       <button
+        class="small"
         aria-label="{verb} {person.email}"
         on.click={await Server.people.set_disabled(person.id, not person.is_disabled)}
       >
@@ -65,6 +79,7 @@ view PersonRow(person: Person, is_admin: Bool) {
       </button>
       if person.is_invited {
         <button
+          class="small"
           aria-label="Delete {person.email}"
           on.click={await Server.people.withdraw(person.id)}
         >
@@ -72,5 +87,5 @@ view PersonRow(person: Person, is_admin: Bool) {
         </button>
       }
     }
-  </li>
+  </div>
 }
