@@ -16,7 +16,20 @@
     radial-gradient(circle at top, #000 1.48rem, #0000 1.52rem) left bottom / 3rem 1.55rem repeat-x;
 }
 
-.brand { font-family: var(--font-heading); font-size: 1.15rem }
+.brand { min-width: 0; font-family: var(--font-heading); font-size: 1.15rem }
+.brand span, .user-name { overflow: hidden; text-overflow: ellipsis; white-space: nowrap }
+.user-name { max-width: 10rem }
+
+/* On a tablet, the butcher's five links need the room. */
+@media (width < 64rem) {
+  .user-name { display: none }
+}
+
+@media (48rem <= width < 58rem) {
+  header:has(nav) .brand span { display: none }
+}
+
+form > p { margin-block: 0 }
 .short-form { max-width: 38rem }
 .pair { display: grid; grid-template-columns: repeat(auto-fit, minmax(8.5rem, 1fr)); gap: 1rem; align-items: start }
 

@@ -1,4 +1,4 @@
-.new-bird { display: grid; grid-template-columns: minmax(0, 14rem) minmax(0, 14rem) max-content; gap: 0.75rem; align-items: start }
+.new-bird { display: grid; grid-template-columns: 1fr 1fr auto; gap: 0.75rem; align-items: start }
 
 /* The button lines up with the fields, and stays there if a message appears under one. */
 .new-bird > button { margin-top: calc(1lh + 1.5 * var(--spacing)) }

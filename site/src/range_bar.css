@@ -6,7 +6,7 @@
 .dot { width: 0.65rem; height: 0.65rem; translate: -50% -50%; border: 2px solid var(--primary-text); background: var(--primary-text) }
 .dot.outside { background: var(--background) }
 
-@media (width < 56rem) {
+@media (width < 64rem) {
   .words { min-width: 0 }
   .track { display: none }
 }
