@@ -40,7 +40,7 @@ The brief is silent on these. Each says what the app does for now.
 - A delivery is saved whole or not at all, and has up to 500 birds.
 - The proposal gives each order the lightest bird that it can, and confirming part of it leaves the rest as it was.
 - Once an order has a bird, its pickup day, name, phone and note can change, but not its range, and it can't be canceled.
-- A butcher can confirm any spare bird for a waiting order, but not one that's proposed to someone else. If it's outside the range, they have to say that the customer agreed, and the range is stretched to reach it.
+- A butcher can confirm any spare bird for a waiting order, but not one that's proposed to someone else. If it's outside the range, they have to say that the customer agreed, and the range is stretched to reach it. It goes back if that bird is released.
 - A confirmed bird can be collected on any day. A butcher can undo the mark, and the bird stays its customer's.
 - Releasing a bird that won't be collected cancels its order. Releasing one that's unfit removes it from the book. Otherwise both go back into the matching, and the order keeps its place.
 - A customer is mailed when the shop confirms or releases their bird, or cancels their order. The mail tells how things stand when it's sent.

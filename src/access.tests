@@ -96,5 +96,5 @@ fn fill_book(butcher: TestClient, user: TestClient, name: Str) {
   butcher.send(Server.counter.collect(Seen.of(order_of(user))))
   butcher.send(Server.counter.undo_collect(Seen.of(order_of(user))))
   butcher.send(Server.counter.release(Seen.of(order_of(user)), :unfit))
-  change_order(user, order_of(user), it => { it.range = between(8, 9) })
+  change_order(user, order_of(user), it => { it.range = between(7, 9) })
 }

@@ -36,6 +36,9 @@ export mutation release(
   order.last_release = Release { tag, reason, at: tx.now }
   if reason == :not_wanted { order.canceled_by = :shop }
 
+  // If the range was stretched, the customer only agreed to this one bird.
+  if order.unstretched_range.take() is some(asked) { order.range = asked }
+
   if reason == :unfit { db.birds.remove(tag) } else { db.birds.put(tag, bird) }
   db.orders.put(sale.order_id, order)
   order_mail.queue(edit tx, sale.order_id)

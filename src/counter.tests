@@ -3,9 +3,9 @@ import server/scenarios { wait }
 import ./birds { column, deliver }
 import ./board { proposed }
 import ./main { play }
-import ./orders { change_order, customer, order_of }
+import ./orders { between, change_order, customer, order_of }
 import ./sales { confirming_all, one_sale }
-import ./shop { march }
+import ./shop { march, open_shop }
 
 test "only a butcher marks a bird collected, and only once" with scenarios {
   play(() => {
@@ -56,6 +56,20 @@ test "a bird can't be released by its customer, or once it's collected" with sce
     expect ann.send(releasing) fails e and e.kind is :forbidden
     butcher.send(Server.counter.collect(Seen.of(order_of(ann))))
     expect butcher.send(releasing) fails e and e.message == "Bird A1 has already been collected."
+  })
+}
+
+test "a release undoes a stretched range, and its notice goes if the order is canceled"
+    with scenarios {
+  play(() => {
+    (butcher, ann) = (open_shop(), customer("Ann", 10, 12))
+    deliver(butcher, "A1 20")
+    picks = butcher.send(Server.sales.picks(order_of(ann).id))
+    butcher.send(Server.sales.confirm_spare(Seen.of(picks[0]), true))
+    butcher.send(Server.counter.release(Seen.of(order_of(ann)), :mistake))
+    expect order_of(ann).details.range == between(10, 12) and proposed(butcher).is_empty()
+    ann.send(Server.orders.cancel(Seen.of(order_of(ann))))
+    expect order_of(ann).release_notice is none
   })
 }
 

@@ -56,12 +56,16 @@ fn shown(db: State, user: User, id: Str, order: Order) -> ShownOrder {
     ticket,
     has_account: order.customer_id is not none,
     is_canceled_by_shop: order.canceled_by == :shop,
-    release_notice: if ticket is none and order.last_release is some(last) {
-      releases.explain(last.reason, last.tag)
-    } else {
-      none
-    },
+    release_notice: if ticket is none { release_notice(order) } else { none },
   }
+}
+
+fn release_notice(order: Order) -> Text? {
+  last = try order.last_release
+
+  // The other reasons say that the order keeps its place, which isn't so once it's canceled.
+  if order.canceled_by is not none and last.reason != :not_wanted { return none }
+  releases.explain(last.reason, last.tag)
 }
 
 fn ticket_for(db: State, order_id: Str) -> Ticket? {

@@ -16,6 +16,7 @@ pub data Order {
   pickup_day: time.Date,
   placed_at: Moment,
   canceled_by: Canceler? = none,
+  unstretched_range: WeightRange? = none,  // what `range` was before a bird was picked by hand
   last_release: Release? = none,
 }
 

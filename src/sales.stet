@@ -62,6 +62,7 @@ export mutation confirm_spare(
     fail calls.invalid("That bird is outside their range, so they have to agree to it first.")
   }
 
+  order.unstretched_range = order.range
   order.range = order.range.stretched_to(pick.offer.weight)
   db.orders.put(order_id, order)
   sell(edit db, edit tx, order_id, tag)
