@@ -31,7 +31,7 @@ The brief is silent on these. Each says what the app does for now.
 
 ## Other rules that you'd notice
 - Nobody can order until a butcher has set up the shop.
-- An order is for one bird. A customer can have up to five waiting at once.
+- An order is for one bird. A customer can have up to five waiting at once, and place up to 20 in 24 hours.
 - Changing an order keeps its place in the queue. A canceled order stays in the book, and can't be brought back.
 - With online orders switched off, customers can still change or cancel the ones they have, and a butcher can still take one.
 - An order that a butcher takes belongs to no account, so only butchers see it.

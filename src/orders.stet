@@ -14,6 +14,9 @@ import ./state { State }
 
 const max_waiting_per_customer = 5
 
+// Canceled orders stay in the book, so without this one customer could bury it in them.
+const max_placed_per_day = 20
+
 // What a customer fills in.
 pub data OrderForm {
   range: WeightRange,
@@ -99,14 +102,20 @@ export mutation reserve(user: User, edit db: State, edit tx: Tx, details: OrderF
     fail calls.invalid("We've stopped taking orders online. Please call the shop.")
   }
 
-  if shown_to_customer(db, user).count(order => order.stage == :waiting)
-      >= max_waiting_per_customer {
-    fail calls.invalid(
-      "You have {max_waiting_per_customer} orders waiting. For more, please call the shop."
-    )
+  check_limits(db, user, tx.now)
+  add_order(edit db, edit tx, user.id, details)
+}
+
+fn check_limits(db: State, user: User, now: Moment) {
+  waiting_count = shown_to_customer(db, user).count(order => order.stage == :waiting)
+  if waiting_count >= max_waiting_per_customer {
+    fail calls.invalid("You have {waiting_count} orders waiting. For more, please call the shop.")
   }
 
-  add_order(edit db, edit tx, user.id, details)
+  recent_count = access.own_orders(db, user).count(((_, order)) => now - order.placed_at < 24h)
+  if recent_count >= max_placed_per_day {
+    fail calls.invalid("That's too many orders for one day. Please call the shop.")
+  }
 }
 
 // Adds an order for someone who has no account.

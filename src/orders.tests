@@ -85,6 +85,21 @@ test "a customer can have five orders waiting, and a canceled one doesn't count"
   })
 }
 
+test "a customer can't fill the book with canceled orders" with scenarios {
+  play(() => {
+    (_, ann) = (open_shop(), joined("Ann"))
+    reserving = Server.orders.reserve(form_for("Ann", 12, 15))
+    for i in 0..20 {
+      _ = ann.send(reserving)
+      ann.send(Server.orders.cancel(Seen.of(ann.send(Server.orders.mine())[i])))
+    }
+
+    expect ann.send(reserving) fails e and e.message.contains("too many orders for one day")
+    wait(24h)
+    _ = ann.send(reserving)
+  })
+}
+
 test "a pickup day has to be one of the shop's, and not have passed" with scenarios {
   play(() => {
     (_, ann) = (open_shop(), customer("Ann", 12, 15))
