@@ -104,5 +104,7 @@ test "the table and the chart show what has become of each bird" with scenarios,
     expect tab.texts(css(".pound")) == ["12", "13", "14"]
     expect tab.texts(css(".count")) == ["3", "1"]
     expect tab.attribute(css(".bars .spare"), "aria-label") == "2 spare"
+    expect tab.attribute(css(".bars .spare"), "style") == "height: 4rem;"
+    expect tab.attribute(css(".bars .proposed"), "style") == "height: 2rem;"
   })
 }

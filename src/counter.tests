@@ -97,7 +97,12 @@ test "the counter lists confirmed birds by pickup day, and adds up the money"
     expect ann.open_tab("/").is_visible("Collected. Happy holidays!")
     expect column(butcher.open_tab("/birds"), 3).count(it => it == "Collected") == 1
 
+    wait(1m)
+    tab.type("Search", "")
+    tab.click("Mark collected: B1")
     tab.click("Collected")
+    expect column(tab, 2) == ["B1", "A1"]
+    tab.click("Undo B1")
     tab.click("Undo A1")
     expect tab.texts(css(".stats dd")) == ["3", "$171.45", "0", "$0.00"]
   })

@@ -14,7 +14,7 @@ fn mail_to(name: Str, since: Checkpoint) -> List<Text> {
 
 test "each customer is mailed about their own order alone" with scenarios {
   play(() => {
-    (butcher, _, bo) = (open_shop(), customer("Ann", 10, 20), customer("Bo", 8, 9))
+    (butcher, ann, bo) = (open_shop(), customer("Ann", 10, 20), customer("Bo", 8, 9))
     _ = butcher.send(Server.orders.write_in(form_for("Cy", 25, 30)))
     since = checkpoint()
     deliver(butcher, "A1 12.34 / A2 26")
@@ -26,6 +26,12 @@ test "each customer is mailed about their own order alone" with scenarios {
     expect mail_to("Bo", since)
       == ["We've canceled your order. If that's a surprise, please call us."]
     expect since.outgoing_calls("MAIL").size == 2
+
+    later = checkpoint()
+    butcher.send(Server.counter.release(Seen.of(order_of(ann)), :mistake))
+    wait(1m)
+    expect mail_to("Ann", later)
+      == ["We're sorry, but we confirmed bird A1 by mistake. You keep your place in the queue."]
   })
 }
 

@@ -204,3 +204,27 @@ test "a butcher takes an order by phone, changes it and cancels it" with scenari
     expect column(tab, 2) == ["Canceled"] and column(tab, 3) == ["12–18 lb"]
   })
 }
+
+test "a customer orders again, and can still edit after the shop's settings change"
+    with scenarios, test_tabs {
+  play(() => {
+    (butcher, ann) = (open_shop(), customer("Ann", 8, 9))
+    ann.send(Server.orders.cancel(Seen.of(order_of(ann))))
+    tab = ann.open_tab("/")
+    tab.click("Reserve another turkey")
+    tab.type("Pickup day", "2027-03-03")
+    tab.type("Phone", "555-0100")
+    tab.click("Reserve")
+    expect tab.texts(css("h2")) == ["You're in the book", "You canceled this order"]
+
+    var closed = Shop { ..sample_shop(), is_taking_orders: false }
+    closed.pickup.first = march(4)
+    set_shop(butcher, closed)
+    tab.reload()
+    expect not tab.is_visible("Reserve another turkey")
+    tab.click("Change")
+    tab.type("Note for the butcher (optional)", "Boned")
+    tab.click("Save")
+    expect tab.is_visible("Your note: Boned") and tab.is_visible("Wed, Mar 3")
+  })
+}
