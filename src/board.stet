@@ -19,7 +19,7 @@ pub LeftOver is fields.Fields
 pub data Board { proposed: List<Proposed> = [], left_over: List<LeftOver> = [], spare_count: Int }
 
 pub fn offer(db: State, bird: FreeBird) -> Offer {
-  price = price_of(bird.weight, db.open_shop().price_per_pound)
+  price = price_of(bird.weight, db.required_shop().price_per_pound)
   Offer { tag: bird.tag, weight: bird.weight, price }
 }
 

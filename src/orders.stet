@@ -98,7 +98,7 @@ export query book(staff: Staff, db: State) -> List<ShownOrder> {
 }
 
 export mutation reserve(user: User, edit db: State, edit tx: Tx, details: OrderForm) -> Text {
-  if not db.open_shop().is_taking_orders {
+  if not db.required_shop().is_taking_orders {
     fail calls.invalid("We've stopped taking orders online. Please call the shop.")
   }
 
@@ -124,7 +124,7 @@ export mutation write_in(_: Staff, edit db: State, edit tx: Tx, details: OrderFo
 }
 
 fn add_order(edit db: State, edit tx: Tx, customer_id: Text?, details: OrderForm) -> Text {
-  check_pickup_day(db.open_shop(), details.pickup_day, tx.now)
+  check_pickup_day(db.required_shop(), details.pickup_day, tx.now)
   id = tx.new_id()
   order = Order {
     customer_id,
@@ -157,7 +157,7 @@ export mutation change(
   }
 
   if details.pickup_day != order.pickup_day {
-    check_pickup_day(db.open_shop(), details.pickup_day, tx.now)
+    check_pickup_day(db.required_shop(), details.pickup_day, tx.now)
   }
 
   db.orders.put(id, Order { ..order, range: details.range, pickup_day: details.pickup_day })

@@ -74,7 +74,7 @@ fn sell(edit db: State, edit tx: Tx, order_id: Str, tag: Str) {
     fail calls.invalid("Bird {tag} is outside this order's range.")
   }
 
-  price_per_pound = db.open_shop().price_per_pound
+  price_per_pound = db.required_shop().price_per_pound
   price = price_of(bird.weight, price_per_pound)
   db.birds.put(tag, Bird { ..bird, sale: Sale { order_id, price_per_pound, price } })
   order_mail.queue(edit tx, order_id)

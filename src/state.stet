@@ -118,7 +118,7 @@ pub State is saved_state.Stored {
   }
 }
 
-pub fn State.open_shop(self) -> Shop {
+pub fn State.required_shop(self) -> Shop {
   @shop else fail calls.invalid("The shop's price and pickup days haven't been set yet.")
 }
 
