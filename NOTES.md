@@ -44,3 +44,4 @@ The brief is silent on these. Each says what the app does for now.
 - A confirmed bird can be collected on any day. A butcher can undo the mark, and the bird stays its customer's.
 - Releasing a bird that won't be collected cancels its order. Releasing one that's unfit removes it from the book. Otherwise both go back into the matching, and the order keeps its place.
 - A customer is mailed when the shop confirms or releases their bird, or cancels their order. The mail tells how things stand when it's sent.
+- An order doesn't expire. It waits, even past its pickup day or if its customer's account is disabled, until someone cancels it.
