@@ -3,13 +3,13 @@
 import calls { Edit, Seen }
 import tasks
 import test_tabs { css }
-import server/scenarios { TestClient, kill, start, wait }
+import server/scenarios { TestClient, kill, move_clock, power_loss, start, wait }
 import ../share/measures { Pounds, Weight }
 import ../share/releases { Reason }
 import ../share/shop_details { Shop }
 import ./account { joined }
 import ./birds { deliver }
-import ./board
+import ./board { left_over, proposed }
 import ./counter
 import ./orders { between, change_order, customer, form_for, order_of, ShownOrder }
 import ./people { invited }
@@ -115,6 +115,28 @@ test "a restart keeps each confirmed bird, and everyone's place in the queue" wi
     butcher.send(confirming_all(butcher))
     expect order_of(ann).ticket == ticket
     expect order_of(bo).ticket?.tag == "B1" and order_of(cy).ticket is none
+  })
+}
+
+type Outage = no_stop | crash | power_cut
+
+// The proofs take the order with the lower id to be the older one, and only this checks that.
+test "nobody jumps the queue when the clock is set back, even over a restart" with scenarios {
+  (outage, step_back) = (each(Outage.no_stop, :crash, :power_cut), each(5s, 72h))
+  play(() => {
+    (butcher, customers) = (open_shop(), ["Ann", "Bo", "Cy"].map(name => (name, joined(name))))
+    for (name, client) in customers {
+      _ = client.send(Server.orders.reserve(form_for(name, 10, 20)))
+      _ = butcher.send(Server.orders.write_in(form_for("{name}'s aunt", 10, 20)))
+      if outage == :crash { kill() }
+      if outage == :power_cut { power_loss() }
+      move_clock(-step_back)
+      if outage != :no_stop { start([]) }
+    }
+
+    deliver(butcher, "A1 11 / A2 12 / A3 13")
+    expect proposed(butcher) == ["Ann A1", "Ann's aunt A2", "Bo A3"]
+    expect left_over(butcher) == ["- Bo's aunt -", "- Cy -", "- Cy's aunt -"]
   })
 }
 

@@ -12,6 +12,13 @@ pub data Proposal {
   spare: List<FreeBird> = [],
 }
 
+// An older order has a lower id.
+pub spec fn is_oldest_first(requests: [Request]) -> Bool {
+  every later in 0..requests.size {
+    every earlier in 0..later { requests[earlier].order_id < requests[later].order_id }
+  }
+}
+
 // `requests` has the oldest order first.
 pub fn propose(requests: [Request], free: [FreeBird]) -> Proposal {
   claim every pair in result.pairs { pair.0.range.accepts(pair.1.weight) }

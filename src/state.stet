@@ -6,7 +6,7 @@ import server/private_rows { Private }
 import server/saved_state
 import server/store
 import ../share/shop_details { Shop }
-import ./proposal { FreeBird, Request }
+import ./proposal { FreeBird, is_oldest_first, Request }
 import ./roles { Role }
 import ./rows { Bird, BirdIndexes, Contact, Order, OrderIndexes }
 import ./rules
@@ -122,8 +122,35 @@ pub fn State.required_shop(self) -> Shop {
   @shop else fail calls.invalid("The shop's price and pickup days haven't been set yet.")
 }
 
-// The orders that are waiting for a bird, oldest first.
+// ## What the claims mean
+// These read the rows themselves, and not the index that the code uses.
+
+// The order that a bird is confirmed for.
+pub spec fn State.buyer_of(self, tag: Str) -> Text? { @birds.row(tag)?.sale?.order_id }
+
+pub spec fn State.has_bird(self, order_id: Str) -> Bool {
+  any tag: Text { @buyer_of(tag) == order_id }
+}
+
+// The book has this order, with this range, and it's neither canceled nor filled.
+pub spec fn State.is_waiting(self, request: Request) -> Bool {
+  @orders.row(request.order_id) is some(order)
+    and order.range == request.range
+    and order.canceled_by is none
+    and not @has_bird(request.order_id)
+}
+
+// The book has this bird, at this weight, and it isn't confirmed for anyone.
+pub spec fn State.is_free(self, bird: FreeBird) -> Bool {
+  @birds.row(bird.tag) is some(saved) and saved.weight == bird.weight and saved.sale is none
+}
+
+// ## What goes into the proposal
+
 pub fn State.requests(self) -> List<Request> {
+  claim every request: Request { result.has(request) == @is_waiting(request) }
+  claim is_oldest_first(result)
+
   @orders.all().to_list().filter_map(((order_id, order)) => {
     is_waiting = order.canceled_by is none and @bird_for(order_id) is none
     if is_waiting { Request { order_id, range: order.range } } else { none }
@@ -131,6 +158,9 @@ pub fn State.requests(self) -> List<Request> {
 }
 
 pub fn State.free_birds(self) -> List<FreeBird> {
+  claim every bird: FreeBird { result.has(bird) == @is_free(bird) }
+  claim result.all_distinct(bird => bird.tag)
+
   @birds.all().to_list().filter_map(((tag, bird)) => {
     if bird.sale is none { FreeBird { tag, weight: bird.weight } } else { none }
   })
@@ -138,5 +168,10 @@ pub fn State.free_birds(self) -> List<FreeBird> {
 
 // The bird that's been confirmed for an order, after its tag.
 pub fn State.bird_for(self, order_id: Str) -> (Text, Bird)? {
+  claim (result is not none) == @has_bird(order_id)
+  claim if result is some((tag, bird)) {
+    @birds.row(tag) == bird and @buyer_of(tag) == order_id
+  }
+
   @birds.find(it => it.order, order_id)
 }
