@@ -28,6 +28,15 @@ pub fn best_matching(ranges: [WeightRange], weights: [Weight]) -> List<Int?> {
     }
   }
 
+  // No order passes over a lighter bird that suits it and ends up spare.
+  claim every bird in 0..weights.size {
+    every lighter in 0..bird {
+      if result[bird] is some(order) and result[lighter] is none {
+        not ranges[order].accepts(weights[lighter])
+      }
+    }
+  }
+
   var takers = List<Int?>.filled(weights.size, none)
   for order in 0..ranges.size {
     invariant is_settled(ranges, weights, takers)

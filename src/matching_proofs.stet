@@ -18,7 +18,7 @@ pub spec fn is_matching(ranges: [WeightRange], weights: [Weight], takers: [Int?]
   }
 }
 
-spec fn taken_birds(takers: [Int?]) -> [Int] {
+pub spec fn taken_birds(takers: [Int?]) -> [Int] {
   range_list(0, takers.size).filter(bird => 0 <= bird < takers.size and takers[bird] is not none)
 }
 

@@ -1,5 +1,7 @@
 // The proposal: who would get which bird, and who would be left over. It's worked out afresh
 // whenever it's needed and never saved, so it can't fall behind the book.
+part proposal_proofs
+
 import ../share/measures { Weight, WeightRange }
 import ./matching
 
@@ -12,6 +14,29 @@ pub data Proposal {
   spare: List<FreeBird> = [],
 }
 
+pub spec fn Proposal.fills(self, order_id: Str) -> Bool {
+  any pair in @pairs { pair.0.order_id == order_id }
+}
+
+pub spec fn Proposal.hands_out(self, tag: Str) -> Bool {
+  any pair in @pairs { pair.1.tag == tag }
+}
+
+// Each bird is within its order's range, and no bird or order is used twice.
+pub spec fn is_possible(
+  pairs: [(Request, FreeBird)],
+  requests: [Request],
+  free: [FreeBird],
+) -> Bool {
+  pairs.all_distinct(pair => pair.0.order_id)
+    and pairs.all_distinct(pair => pair.1.tag)
+    and every (request, bird) in pairs {
+      requests.has(request)
+        and free.has(bird)
+        and request.range.lightest <= bird.weight <= request.range.heaviest
+    }
+}
+
 // An older order has a lower id.
 pub spec fn is_oldest_first(requests: [Request]) -> Bool {
   every later in 0..requests.size {
@@ -19,16 +44,76 @@ pub spec fn is_oldest_first(requests: [Request]) -> Bool {
   }
 }
 
-// `requests` has the oldest order first.
 pub fn propose(requests: [Request], free: [FreeBird]) -> Proposal {
-  claim every pair in result.pairs { pair.0.range.accepts(pair.1.weight) }
-  claim if free.all_distinct(bird => bird.tag) { result.pairs.all_distinct(pair => pair.1.tag) }
-  claim if requests.all_distinct(request => request.order_id) {
-    result.pairs.all_distinct(pair => pair.0.order_id)
+  proved require is_oldest_first(requests) and free.all_distinct(bird => bird.tag)
+  claim is_possible(result.pairs, requests, free)
+
+  // No other matching fills more orders.
+  claim every rival: List<(Request, FreeBird)> {
+    if is_possible(rival, requests, free) { rival.size <= result.pairs.size }
+  }
+
+  // The orders that are left over are exactly those that got no bird, and each is listed once.
+  claim every request in requests {
+    result.fills(request.order_id) or result.left_over.has(request)
+  }
+
+  claim every left in result.left_over { requests.has(left) and not result.fills(left.order_id) }
+  claim is_oldest_first(result.left_over)
+
+  // The spare birds are exactly those that nobody was given, and each is listed once.
+  claim every bird in free { result.hands_out(bird.tag) or result.spare.has(bird) }
+  claim every bird in result.spare { free.has(bird) and not result.hands_out(bird.tag) }
+  claim result.pairs.size + result.spare.size == free.size
+
+  // If an order is left over, every bird that suits it has gone to an older order.
+  claim every left in result.left_over {
+    every bird in result.spare { not left.range.accepts(bird.weight) }
+  }
+
+  claim every left in result.left_over {
+    every (request, bird) in result.pairs {
+      if left.range.accepts(bird.weight) { request.order_id < left.order_id }
+    }
+  }
+
+  // Nobody is proposed a heavier bird, which costs more, while a lighter one that suits is spare.
+  claim every (request, bird) in result.pairs {
+    every other in result.spare {
+      if request.range.accepts(other.weight) { bird.weight <= other.weight }
+    }
   }
 
   birds = free.sorted_by(bird => bird.weight)
-  takers = matching.best_matching(requests.map(it => it.range), birds.map(it => it.weight))
+  (ranges, weights) = (requests.map(it => it.range), birds.map(it => it.weight))
+  takers = matching.best_matching(ranges, weights)
+  proof count_taken(takers)
+  prove birds.all_distinct(bird => bird.tag)
+  prove requests.all_distinct(request => request.order_id)
+  prove every rival: List<(Request, FreeBird)> {
+    if is_possible(rival, requests, free) { rival.size <= matching.taken_birds(takers).size }
+  } by {
+    rival_has_takers(rival, requests, birds, ranges, weights)
+  }
+
+  list_out(requests, birds, takers)
+}
+
+// `takers` has the place in `requests` of the order that takes each bird.
+fn list_out(requests: [Request], birds: [FreeBird], takers: [Int?]) -> Proposal {
+  proved require is_oldest_first(requests) and birds.all_distinct(bird => bird.tag)
+  proved require matching.is_matching(
+    requests.map(it => it.range),
+    birds.map(it => it.weight),
+    takers,
+  )
+  claim lists_birds(result, requests, birds, takers)
+  claim lists_left_over(result, requests, takers) and is_oldest_first(result.left_over)
+  claim result.pairs.all_distinct(pair => pair.0.order_id)
+  claim result.pairs.all_distinct(pair => pair.1.tag)
+  claim result.pairs.size == takers.count(taker => taker is not none)
+  claim result.pairs.size + result.spare.size == birds.size
+
   var proposal = Proposal {}
   for index, bird in birds {
     match takers[index] {

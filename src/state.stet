@@ -169,9 +169,7 @@ pub fn State.free_birds(self) -> List<FreeBird> {
 // The bird that's been confirmed for an order, after its tag.
 pub fn State.bird_for(self, order_id: Str) -> (Text, Bird)? {
   claim (result is not none) == @has_bird(order_id)
-  claim if result is some((tag, bird)) {
-    @birds.row(tag) == bird and @buyer_of(tag) == order_id
-  }
+  claim if result is some((tag, bird)) { @birds.row(tag) == bird and @buyer_of(tag) == order_id }
 
   @birds.find(it => it.order, order_id)
 }

@@ -1,0 +1,82 @@
+// Carries the claims of matching.stet, which are about places in lists, over to orders and birds.
+part of proposal
+
+// Each bird is paired or spare as `takers` says, and the two lists have nothing else.
+spec fn lists_birds(
+  plan: Proposal,
+  requests: [Request],
+  birds: [FreeBird],
+  takers: [Int?],
+) -> Bool {
+  require takers.size == birds.size
+  require every taker in takers {
+    if taker is some(order) { 0 <= order < requests.size }
+  }
+
+  has_each = every index, bird in birds {
+    if takers[index] is some(order) {
+      plan.pairs.has((requests[order], bird))
+    } else {
+      plan.spare.has(bird)
+    }
+  }
+
+  has_no_other_pair = every pair in plan.pairs {
+    any index, bird in birds {
+      takers[index] is some(order) and pair == (requests[order], bird)
+    }
+  }
+
+  has_no_other_spare = every spare in plan.spare {
+    any index, bird in birds { takers[index] is none and spare == bird }
+  }
+
+  has_each and has_no_other_pair and has_no_other_spare
+}
+
+// `left_over` has the orders that aren't among `takers`, and nothing else.
+spec fn lists_left_over(plan: Proposal, requests: [Request], takers: [Int?]) -> Bool {
+  has_each = every order, request in requests {
+    takers.has(some(order)) or plan.left_over.has(request)
+  }
+
+  has_each and every left in plan.left_over {
+    any order, request in requests { not takers.has(some(order)) and left == request }
+  }
+}
+
+proof fn count_taken(takers: [Int?]) {
+  claim matching.taken_birds(takers).size == takers.count(taker => taker is not none)
+
+  prove every n in 0..=takers.size {
+    range_list(0, n).count(bird => 0 <= bird < takers.size and takers[bird] is not none)
+      == takers[..n].count(taker => taker is not none)
+  }
+}
+
+// The place of the order that `pairs` gives this bird to.
+spec fn taker_of(pairs: [(Request, FreeBird)], requests: [Request], bird: FreeBird) -> Int? {
+  pair = try pairs.first_where(it => it.1 == bird)
+  requests.find(pair.0)
+}
+
+// Any rival can be written as `best_matching` writes its answer, and fills no fewer orders that
+// way.
+proof fn rival_has_takers(
+  rival: [(Request, FreeBird)],
+  requests: [Request],
+  birds: [FreeBird],
+  ranges: [WeightRange],
+  weights: [Weight],
+) {
+  require ranges == requests.map(it => it.range), weights == birds.map(it => it.weight)
+  require is_possible(rival, requests, birds), birds.all_distinct(bird => bird.tag)
+  claim any takers: List<Int?> {
+    matching.is_matching(ranges, weights, takers)
+      and rival.size <= matching.taken_birds(takers).size
+  }
+
+  takers = birds.map(bird => taker_of(rival, requests, bird))
+  prove matching.is_matching(ranges, weights, takers)
+  pigeonhole(rival, pair => birds.find(pair.1) else 0, matching.taken_birds(takers))
+}
