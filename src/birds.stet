@@ -5,7 +5,6 @@ import server/backend { Staff, Tx, User }
 import ../share/delivery { Arrival }
 import ../share/measures { Weight }
 import ./access
-import ./proposal { propose }
 import ./rows { Bird }
 import ./state { State }
 
@@ -25,7 +24,7 @@ pub data ListedBird {
 pub ListedBird is fields.Fields
 
 export query list(staff: Staff, db: State) -> List<ListedBird> {
-  plan = propose(db.requests(), db.free_birds())
+  plan = db.proposal()
   proposed_for = Map.of(plan.pairs, ((request, bird)) => (bird.tag, request.order_id))
   db.birds.all().to_list().map(((tag, bird)) => {
     order_id: Text? = if bird.sale is some(sale) { sale.order_id } else { proposed_for.get(tag) }

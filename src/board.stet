@@ -3,7 +3,7 @@ import fields
 import server/backend { Staff, User }
 import ../share/measures { Dollars, price_of, Weight }
 import ./orders { ShownOrder }
-import ./proposal { FreeBird, nearest_above, nearest_below, propose }
+import ./proposal { FreeBird, nearest_above, nearest_below, Request }
 import ./state { State }
 
 // A bird, and what it would cost if it were confirmed now.
@@ -19,12 +19,56 @@ pub LeftOver is fields.Fields
 pub data Board { proposed: List<Proposed> = [], left_over: List<LeftOver> = [], spare_count: Int }
 
 pub fn offer(db: State, bird: FreeBird) -> Offer {
+  claim succeeds == (db.shop is not none)
+  claim if succeeds {
+    result.bird() == bird
+      and db.shop is some(shop)
+      and result.price == price_of(bird.weight, shop.price_per_pound)
+  }
+
   price = price_of(bird.weight, db.required_shop().price_per_pound)
   Offer { tag: bird.tag, weight: bird.weight, price }
 }
 
 export query current(staff: Staff, db: State) -> Board {
-  (user, plan) = (User.of_staff(staff), propose(db.requests(), db.free_birds()))
+  // What's proposed could all be confirmed, and no other matching fills more orders.
+  claim if succeeds { db.could_confirm(result.pairs()) }
+  claim if succeeds {
+    every rival: List<(Request, FreeBird)> {
+      if db.could_confirm(rival) { rival.size <= result.proposed.size }
+    }
+  }
+
+  // Each waiting order is either proposed a bird or left over, and no other order is left over.
+  claim if succeeds {
+    every request: Request {
+      result.left_over_requests().has(request)
+        == (db.is_waiting(request) and not result.fills(request.order_id))
+    }
+  }
+
+  // If an order is left over, every free bird that suits it is proposed to an older order.
+  claim if succeeds {
+    every left in result.left_over_requests() {
+      every bird: FreeBird {
+        if db.is_free(bird) and left.range.accepts(bird.weight) {
+          any (request, given) in result.pairs() {
+            given == bird and request.order_id < left.order_id
+          }
+        }
+      }
+    }
+  }
+
+  // Beside each order that's left over are the spare birds nearest to either end of its range.
+  claim if succeeds {
+    every left in result.left_over {
+      is_nearest_below(db, result, left.lighter, left.order.details.range.lightest)
+        and is_nearest_above(db, result, left.heavier, left.order.details.range.heaviest)
+    }
+  }
+
+  (user, plan) = (User.of_staff(staff), db.proposal())
   var board = Board { spare_count: plan.spare.size }
   for (request, bird) in plan.pairs {
     order = orders.find(db, user, request.order_id)
@@ -32,6 +76,13 @@ export query current(staff: Staff, db: State) -> Board {
   }
 
   for request in plan.left_over {
+    invariant every left in board.left_over {
+      left.lighter.map(it => it.bird())
+          == nearest_below(plan.spare, left.order.details.range.lightest)
+        and left.heavier.map(it => it.bird())
+          == nearest_above(plan.spare, left.order.details.range.heaviest)
+    }
+
     board.left_over.push(LeftOver {
       order: orders.find(db, user, request.order_id),
       lighter: nearest_below(plan.spare, request.range.lightest).map(bird => offer(db, bird)),
@@ -39,5 +90,56 @@ export query current(staff: Staff, db: State) -> Board {
     })
   }
 
+  prove board.proposed.size == plan.pairs.size
+  prove every i, row in board.proposed {
+    request_of(row.order) == plan.pairs[i].0 and row.offer.bird() == plan.pairs[i].1
+  }
+
+  prove identical(board.pairs(), plan.pairs)
+  prove identical(board.left_over_requests(), plan.left_over)
+  prove every bird: FreeBird { is_spare(db, board, bird) == plan.spare.has(bird) }
   board
+}
+
+// ## What the claims mean
+
+spec fn request_of(order: ShownOrder) -> Request {
+  Request { order_id: order.id, range: order.details.range }
+}
+
+spec fn Offer.bird(self) -> FreeBird { FreeBird { tag: @tag, weight: @weight } }
+
+spec fn Board.pairs(self) -> [(Request, FreeBird)] {
+  @proposed.map(it => (request_of(it.order), it.offer.bird()))
+}
+
+spec fn Board.left_over_requests(self) -> [Request] { @left_over.map(it => request_of(it.order)) }
+
+spec fn Board.fills(self, order_id: Str) -> Bool {
+  any (request, _) in @pairs() { request.order_id == order_id }
+}
+
+// The bird is in the book, and is neither confirmed nor proposed.
+spec fn is_spare(db: State, board: Board, bird: FreeBird) -> Bool {
+  db.is_free(bird) and every (_, given) in board.pairs() { given.tag != bird.tag }
+}
+
+// `found` is the heaviest spare bird under `limit`, and is none only if there isn't one.
+spec fn is_nearest_below(db: State, board: Board, found: Offer?, limit: Weight) -> Bool {
+  is_below = if found is some(it) { is_spare(db, board, it.bird()) and it.weight < limit }
+  is_below and every bird: FreeBird {
+    if is_spare(db, board, bird) and bird.weight < limit {
+      found is some(it) and it.weight >= bird.weight
+    }
+  }
+}
+
+// `found` is the lightest spare bird over `limit`, and is none only if there isn't one.
+spec fn is_nearest_above(db: State, board: Board, found: Offer?, limit: Weight) -> Bool {
+  is_above = if found is some(it) { is_spare(db, board, it.bird()) and it.weight > limit }
+  is_above and every bird: FreeBird {
+    if is_spare(db, board, bird) and bird.weight > limit {
+      found is some(it) and it.weight <= bird.weight
+    }
+  }
 }

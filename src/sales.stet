@@ -6,7 +6,6 @@ import ./birds
 import ./board { Offer, offer }
 import ./order_mail
 import ./orders
-import ./proposal { propose }
 import ./rows { Bird, Sale }
 import ./state { State }
 
@@ -15,7 +14,7 @@ pub data Pairing { order_id: Text, offer: Offer }
 // Confirms some or all of the proposal. Each pair has to be in it still, at the price that the
 // butcher saw, since a pair from an old proposal could leave someone without who needn't be.
 export mutation confirm(_: Staff, edit db: State, edit tx: Tx, seen: Seen<List<Pairing>>) {
-  plan = propose(db.requests(), db.free_birds())
+  plan = db.proposal()
   offers = Map.of(plan.pairs, ((request, bird)) => (request.order_id, offer(db, bird)))
   seen.check_unchanged(
     seen.value.filter(pairing => offers.get(pairing.order_id) == pairing.offer),
@@ -40,7 +39,7 @@ export query picks(_: Staff, db: State, order_id: Text) -> List<Pick> { picks_fo
 // The closest come first. Only spare birds are offered, so a pick never costs anyone else theirs.
 fn picks_for(db: State, order_id: Str) -> List<Pick> {
   range = db.orders.get(order_id)?.range else fail calls.not_found("There's no such order.")
-  var spare = propose(db.requests(), db.free_birds()).spare
+  var spare = db.proposal().spare
   spare.sort_by(bird => range.distance_to(bird.weight))
   spare.map(bird => Pick { order_id, range, offer: offer(db, bird) })
 }

@@ -6,7 +6,7 @@ import server/private_rows { Private }
 import server/saved_state
 import server/store
 import ../share/shop_details { Shop }
-import ./proposal { FreeBird, is_oldest_first, Request }
+import ./proposal { FreeBird, is_oldest_first, Proposal, propose, Request }
 import ./roles { Role }
 import ./rows { Bird, BirdIndexes, Contact, Order, OrderIndexes }
 import ./rules
@@ -145,9 +145,29 @@ pub spec fn State.is_free(self, bird: FreeBird) -> Bool {
   @birds.row(bird.tag) is some(saved) and saved.weight == bird.weight and saved.sale is none
 }
 
-// ## What goes into the proposal
+// These pairs could all be confirmed. Each has a waiting order and a free bird in its range, and no
+// bird or order is used twice.
+pub spec fn State.could_confirm(self, pairs: [(Request, FreeBird)]) -> Bool {
+  pairs.all_distinct(pair => pair.0.order_id)
+    and pairs.all_distinct(pair => pair.1.tag)
+    and every (request, bird) in pairs {
+      @is_waiting(request) and @is_free(bird) and request.range.accepts(bird.weight)
+    }
+}
 
-pub fn State.requests(self) -> List<Request> {
+// ## The proposal
+
+pub fn State.proposal(self) -> Proposal {
+  claim @could_confirm(result.pairs)
+
+  // A confirmed bird is never offered again, in a pair or as a spare.
+  claim every (_, bird) in result.pairs { @buyer_of(bird.tag) is none }
+  claim every bird in result.spare { @buyer_of(bird.tag) is none }
+
+  propose(@requests(), @free_birds())
+}
+
+fn State.requests(self) -> List<Request> {
   claim every request: Request { result.has(request) == @is_waiting(request) }
   claim is_oldest_first(result)
 
@@ -157,7 +177,7 @@ pub fn State.requests(self) -> List<Request> {
   })
 }
 
-pub fn State.free_birds(self) -> List<FreeBird> {
+fn State.free_birds(self) -> List<FreeBird> {
   claim every bird: FreeBird { result.has(bird) == @is_free(bird) }
   claim result.all_distinct(bird => bird.tag)
 
