@@ -49,7 +49,36 @@ pub data ShownOrder {
 
 pub ShownOrder is fields.Fields
 
+// There's a ticket just when a bird is confirmed for the order, and it tells of that bird and sale.
+spec fn is_ticket_for(db: State, order_id: Str, ticket: Ticket?) -> Bool {
+  (ticket is not none) == db.has_bird(order_id) and every tag: Text {
+    if db.birds.row(tag) is some(bird) and bird.sale is some(sale) and sale.order_id == order_id {
+      ticket is some(told)
+        and told.tag == tag
+        and told.weight == bird.weight
+        and told.price_per_pound == sale.price_per_pound
+        and told.price == sale.price
+        and told.collected_at == sale.collected_at
+    }
+  }
+}
+
+// The range, the stage and the ticket are those that are saved.
+spec fn ShownOrder.is_true_to(self, db: State) -> Bool {
+  saved = db.orders.row(@id) else return false
+  is_open = saved.canceled_by is none
+  @details.range == saved.range and is_ticket_for(db, @id, @ticket) and match @stage {
+    :waiting => is_open and @ticket is none
+    :confirmed => is_open and @ticket is some(ticket) and ticket.collected_at is none
+    :collected => is_open and @ticket?.collected_at is not none
+    :canceled => not is_open
+  }
+}
+
 fn shown(db: State, user: User, id: Str, order: Order) -> ShownOrder {
+  proved require db.orders.row(id) == order
+  claim if succeeds { result.id == id and result.is_true_to(db) }
+
   Contact { name, phone, note } = access.contact(db, user, id)
   ticket = ticket_for(db, id)
   ShownOrder {
@@ -72,6 +101,8 @@ fn release_notice(order: Order) -> Text? {
 }
 
 fn ticket_for(db: State, order_id: Str) -> Ticket? {
+  claim is_ticket_for(db, order_id, result)
+
   (tag, bird) = try db.bird_for(order_id)
   Sale { price_per_pound, price, collected_at, .. } = try bird.sale
   Ticket { tag, weight: bird.weight, price_per_pound, price, collected_at }
@@ -91,9 +122,33 @@ fn shown_to_customer(db: State, user: User) -> List<ShownOrder> {
   access.own_orders(db, user).map(((id, order)) => shown(db, user, id, order))
 }
 
-export query mine(user: User, db: State) -> List<ShownOrder> { shown_to_customer(db, user) }
+export query mine(user: User, db: State) -> List<ShownOrder> {
+  claim if succeeds {
+    every order in result { order.is_true_to(db) }
+  }
+
+  // A customer is sent all of their own orders, and nobody else's.
+  claim if succeeds {
+    every id: Text {
+      result.any(order => order.id == id) == (db.orders.row(id)?.customer_id == user.id)
+    }
+  }
+
+  shown_to_customer(db, user)
+}
 
 export query book(staff: Staff, db: State) -> List<ShownOrder> {
+  // So the counter asks for the price that the customer was told.
+  claim if succeeds {
+    every order in result { order.is_true_to(db) }
+  }
+
+  claim if succeeds {
+    every id: Text {
+      result.any(order => order.id == id) == (db.orders.row(id) is not none)
+    }
+  }
+
   db.orders.all().to_list().map(((id, order)) => shown(db, User.of_staff(staff), id, order))
 }
 
