@@ -11,16 +11,41 @@ import ./state { State }
 
 pub data Pairing { order_id: Text, offer: Offer }
 
+// The book has the bird at that weight, and that's what it would cost today.
+spec fn is_on_offer(db: State, offered: Offer) -> Bool {
+  db.birds.row(offered.tag)?.weight == offered.weight
+    and db.shop is some(shop)
+    and offered.price == price_of(offered.weight, shop.price_per_pound)
+}
+
+// The bird is confirmed for this order, at the weight and price that were offered.
+spec fn is_sold_as_offered(db: State, order_id: Str, offered: Offer) -> Bool {
+  db.birds.row(offered.tag) is some(bird)
+    and bird.weight == offered.weight
+    and bird.sale is some(sale)
+    and sale.order_id == order_id
+    and sale.price == offered.price
+}
+
 // Confirms some or all of the proposal. Each pair has to be in it still, at the price that the
 // butcher saw, since a pair from an old proposal could leave someone without who needn't be.
 export mutation confirm(_: Staff, edit db: State, edit tx: Tx, seen: Seen<List<Pairing>>) {
+  claim if succeeds {
+    every pairing in seen.value { is_sold_as_offered(db, pairing.order_id, pairing.offer) }
+  }
+
   plan = db.proposal()
   offers = Map.of(plan.pairs, ((request, bird)) => (request.order_id, offer(db, bird)))
   seen.check_unchanged(
     seen.value.filter(pairing => offers.get(pairing.order_id) == pairing.offer),
     message: "The proposal has changed, so nothing was confirmed. Please look at it again.",
   )
-  for pairing in seen.value {
+  prove every pairing in seen.value { offers.get(pairing.order_id) == pairing.offer }
+  prove every pairing in seen.value { is_on_offer(db, pairing.offer) }
+  for done, pairing in seen.value {
+    invariant db.shop == (old db).shop
+    invariant every tag: Text { db.birds.row(tag)?.weight == (old db).birds.row(tag)?.weight }
+    invariant every sold in seen.value[..done] { is_sold_as_offered(db, sold.order_id, sold.offer) }
     invariant every tag: Text {
       if (old db).birds.row(tag)?.sale is not none {
         identical(db.birds.row(tag), (old db).birds.row(tag))
@@ -52,6 +77,10 @@ export mutation confirm_spare(
   seen: Seen<Pick>,
   is_agreed: Bool,
 ) {
+  claim if succeeds {
+    is_sold_as_offered(db, seen.value.order_id, seen.value.offer)
+  }
+
   (order_id, tag) = (seen.value.order_id, seen.value.offer.tag)
   var order = orders.waiting(db, order_id)
   pick = picks_for(db, order_id).first_where(it => it.offer.tag == tag)
