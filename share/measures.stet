@@ -25,6 +25,11 @@ pub fn WeightRange.stretched_to(self, weight: Weight) -> WeightRange {
   claim result.accepts(weight)
   claim if @accepts(weight) { result == self }
 
+  // It loses nothing, and goes no further than it has to.
+  claim result.lightest <= @lightest and result.heaviest >= @heaviest
+  claim result.lightest == @lightest or result.lightest == weight
+  claim result.heaviest == @heaviest or result.heaviest == weight
+
   WeightRange { lightest: min(@lightest, weight), heaviest: max(@heaviest, weight) }
 }
 

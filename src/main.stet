@@ -12,13 +12,22 @@ import server/earlier_pages
 import server/http
 import server/private_rows
 import server/saved_state
+import ../share/measures
 import ./access
 import ./people
 import ./routes
+import ./rules
+import ./sales
 import ./state { database }
 
 // Only access.read_private can look at a customer's name, phone number or note.
 claim never uses private_rows.read_as except [access.read_private]
+
+// Only sales.confirm_spare stretches a range, and it asks whether the customer agreed.
+claim never uses measures.WeightRange.stretched_to except [
+  sales.confirm_spare,
+  rules.ranges_stretch_only_to_new_birds,
+]
 
 fn main() {
   system.private_file_modes()  // so that this machine's other users can't read what it saves

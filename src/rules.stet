@@ -21,6 +21,38 @@ pub fn orders_keep_their_customers(before: State, after: State) -> Bool {
   })
 }
 
+pub fn cancellations_are_final(before: State, after: State) -> Bool {
+  after.orders.all_changes(before.orders, (_, old_order, new_order) => {
+    old_order?.canceled_by is none or new_order?.canceled_by is not none
+  })
+}
+
+// An order with no bird may be given any range. One that has a bird keeps its range, except that it
+// may be stretched just far enough as that bird is confirmed.
+pub fn ranges_stretch_only_to_new_birds(before: State, after: State) -> Bool {
+  after.orders.all_changes(before.orders, (id, old_order, new_order) => {
+    later = new_order else return true
+    is_record_kept = later.unstretched_range == old_order?.unstretched_range
+    (_, bird) = after.bird_for(id) else return is_record_kept or later.unstretched_range is none
+    earlier = old_order else return is_record_kept
+    if is_record_kept and later.range == earlier.range { return true }
+    before.bird_for(id) is none
+      and later.unstretched_range == earlier.range
+      and later.range == earlier.range.stretched_to(bird.weight)
+  })
+}
+
+pub fn releases_put_ranges_back(before: State, after: State) -> Bool {
+  after.birds.all_changes(before.birds, (_, old_bird, new_bird) => {
+    ended = old_bird?.sale else return true
+    if new_bird?.sale is not none { return true }
+    earlier = before.orders.get(ended.order_id) else return true
+    later = after.orders.get(ended.order_id) else return true
+    later.unstretched_range is none
+      and later.range == (earlier.unstretched_range else earlier.range)
+  })
+}
+
 pub fn new_sales_are_priced_right(before: State, after: State) -> Bool {
   after.birds.all_changes(before.birds, (_, old_bird, new_bird) => {
     bird = new_bird else return true

@@ -34,6 +34,9 @@ export mutation confirm(_: Staff, edit db: State, edit tx: Tx, seen: Seen<List<P
     every pairing in seen.value { is_sold_as_offered(db, pairing.order_id, pairing.offer) }
   }
 
+  // Nobody has been asked to agree to anything, so no range is stretched.
+  claim every id: Text { db.orders.row(id)?.range == (old db).orders.row(id)?.range }
+
   plan = db.proposal()
   offers = Map.of(plan.pairs, ((request, bird)) => (request.order_id, offer(db, bird)))
   seen.check_unchanged(

@@ -77,6 +77,24 @@ pub State is saved_state.Stored {
     )
     proved require kept_customers
 
+    kept_cancellations = tx.keeps_rule(
+      "a canceled order can't be brought back",
+      rules.cancellations_are_final(before, after),
+    )
+    proved require kept_cancellations
+
+    kept_ranges = tx.keeps_rule(
+      "an order with a bird keeps its range, which is only stretched to reach that bird",
+      rules.ranges_stretch_only_to_new_birds(before, after),
+    )
+    proved require kept_ranges
+
+    kept_asked_ranges = tx.keeps_rule(
+      "a release puts a stretched range back",
+      rules.releases_put_ranges_back(before, after),
+    )
+    proved require kept_asked_ranges
+
     kept_pricing = tx.keeps_rule(
       "a bird is priced by its weight and the day's price per pound",
       rules.new_sales_are_priced_right(before, after),

@@ -1,6 +1,6 @@
 // These tests break each rule on purpose. The mutations never do, so nothing else would notice if
 // a rule were weakened or removed.
-import ../share/measures { Weight }
+import ../share/measures { Weight, WeightRange }
 import ./orders { between }
 import ./rows { Release, Sale }
 import ./shop { march, sample_shop }
@@ -22,12 +22,23 @@ fn collected_by(order_id: Str) -> Bird {
   bird
 }
 
+// An order that asked for 10 to 12 lb, and now has this range.
+fn stretched(customer_id: Str, range: WeightRange) -> Order {
+  Order { ..order_for(customer_id), range, unstretched_range: between(10, 12) }
+}
+
 // Each order's id is its customer's name. Bird A1 is confirmed for Cy, and Di has collected hers.
+// Ed has canceled, and Flo's range was stretched to reach bird BIG. Gus wants a small one.
 fn sample_state() -> State {
   var db = State { shop: sample_shop() }
   for name in ["ann", "bo", "cy", "di"] { db.orders.insert(name, order_for(name)) }
+  db.contacts.insert("cy", Private("cy", Contact { name: "Cy", phone: "555-0100", note: "" }))
   db.birds.insert("A1", sold_to("cy"))
   db.birds.insert("GONE", collected_by("di"))
+  db.orders.insert("ed", Order { ..order_for("ed"), canceled_by: :customer })
+  db.orders.insert("flo", stretched("flo", between(10, 14)))
+  db.birds.insert("BIG", sold_to("flo"))
+  db.orders.insert("gus", Order { ..order_for("gus"), range: between(10, 12) })
   db
 }
 
@@ -60,6 +71,7 @@ test "a customer changes only their own orders" {
   contact = Private("bo", Contact { name: "Bo", phone: "555-0100", note: "" })
   expect is_allowed("bo", db => db.contacts.put("bo", contact))
   expect not is_allowed("ann", db => db.contacts.put("bo", contact))
+  expect not is_allowed("bo", db => db.contacts.put("cy", contact))
 }
 
 test "an order stays in the book, with the same customer" {
@@ -116,4 +128,56 @@ test "a release is recorded on its order, and isn't part of a delivery or after 
     release(edit db, "A1", "cy", now)
     db.birds.put("NEW", spare(14))
   })
+}
+
+test "a canceled order can't be brought back, or given a bird" {
+  expect is_allowed("bo", db => db.orders.put("bo", Order {
+    ..order_for("bo"),
+    canceled_by: :customer,
+  }))
+
+  expect not is_allowed(each("ed", "butcher"), db => db.orders.put("ed", order_for("ed")))
+  expect not is_allowed("butcher", db => db.birds.put("A2", sold_to("ed")))
+}
+
+// Gives Gus a 14 lb bird, and saves his order like this.
+fn sell_to_gus(edit db: State, order: Order) {
+  db.birds.put("A2", sold_to("gus"))
+  db.orders.put("gus", order)
+}
+
+test "a range is stretched only as its bird is confirmed, just far enough, and on record" {
+  right = stretched("gus", between(10, 14))
+  expect is_allowed("butcher", db => sell_to_gus(edit db, right))
+  expect not is_allowed("butcher", db => db.orders.put("gus", right))
+
+  wrong = each(
+    Order { ..right, range: between(10, 14.01) },
+    Order { ..right, range: between(11, 14) },
+    Order { ..right, unstretched_range: none },
+    Order { ..right, unstretched_range: between(10, 14) },
+  )
+  expect not is_allowed("butcher", db => sell_to_gus(edit db, wrong))
+}
+
+test "an order that has a bird keeps its range, even if another would suit the bird" {
+  (id, changed) = each(
+    ("cy", Order { ..order_for("cy"), range: between(10, 20) }),
+    ("flo", stretched("flo", between(10, 20))),
+    ("flo", Order { ..order_for("flo"), range: between(10, 14) }),
+  )
+  expect not is_allowed(each(id, "butcher"), db => db.orders.put(id, changed))
+}
+
+fn release_from_flo(edit db: State, range: WeightRange, unstretched_range: WeightRange?) {
+  db.birds.put("BIG", spare(14))
+  last_release = Release { tag: "BIG", reason: :mistake, at: Moment.epoch() }
+  db.orders.put("flo", Order { ..order_for("flo"), range, unstretched_range, last_release })
+}
+
+test "a release puts a stretched range back" {
+  (asked, wider) = (between(10, 12), between(10, 14))
+  expect is_allowed("butcher", db => release_from_flo(edit db, asked, none))
+  expect not is_allowed("butcher", db => release_from_flo(edit db, wider, none))
+  expect not is_allowed("butcher", db => release_from_flo(edit db, each(asked, wider), asked))
 }
