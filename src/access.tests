@@ -1,13 +1,18 @@
-import calls { Seen }
+import calls { Edit, Seen }
 import server/access_test { Customer }
-import server/scenarios { TestClient, anonymous }
+import server/scenarios { Call, TestClient, anonymous }
 import server/two_worlds
+import ../share/delivery { Arrival }
+import ../share/measures { Weight }
 import ./account { joined, signed_in }
 import ./birds { deliver }
+import ./board { Offer }
 import ./main { play }
-import ./orders { between, change_order, form_for, order_of, OrderForm }
+import ./orders {
+  between, change_order, form_for, customer, order_of, OrderForm, ShownOrder, Ticket,
+}
 import ./people { invited }
-import ./sales { confirming_all }
+import ./sales { confirming_all, Pairing, Pick }
 import ./shop { open_shop }
 import ./counter
 
@@ -55,6 +60,81 @@ test "nothing about one customer's order reaches another" with scenarios {
     bo.send(Server.orders.cancel(Seen.of(order_of(bo))))
   })
 }
+
+// ## What's proposed, and what's confirmed for someone else
+// In each scene Ann and then Bo have ordered, and bird A1 suits them both.
+
+type Secret = delivered | reweighed | edited | canceled | confirmed | picked | collected | released
+
+fn offer_of_a1() -> Offer { Offer { tag: "A1", weight: 14, price: 59.50 } }
+
+// Sets the scene for a secret, and returns the call that makes it happen. Each of those changes who
+// A1 is proposed to, or what has become of it.
+fn prepare(secret: Secret, butcher: TestClient, ann: TestClient) -> Call {
+  if secret != :delivered { deliver(butcher, "A1 14") }
+  if secret == :picked { deliver(butcher, "A2 30") }
+  if secret is :collected | :released { butcher.send(confirming_all(butcher)) }
+  order = order_of(ann)
+  match secret {
+    :delivered => butcher.new_call(Server.birds.receive([Arrival { tag: "A1", weight: 14 }]))
+    :reweighed => butcher.new_call(Server.birds.reweigh("A1", Edit<Weight>.of(14, 16)))
+    :edited =>
+      ann.new_call(Server.orders.change(order.id, Edit.of(order.details, form_for("Ann", 8, 9))))
+    :canceled => ann.new_call(Server.orders.cancel(Seen.of(order)))
+    :confirmed => butcher.new_call(confirming_all(butcher))
+    :picked => {
+      picks = butcher.send(Server.sales.picks(order.id))
+      butcher.new_call(Server.sales.confirm_spare(Seen.of(picks[0]), true))
+    }
+    :collected => butcher.new_call(Server.counter.collect(Seen.of(order)))
+    :released => butcher.new_call(Server.counter.release(Seen.of(order), :not_wanted))
+  }
+}
+
+// Tries every write that's about A1 or this order, knowing all about both. two_worlds can't make up
+// such arguments, and a refusal could give the secret away.
+fn pry(outsider: TestClient, order: ShownOrder) {
+  (order_id, offer, seen) = (order.id, offer_of_a1(), Seen.of(order))
+  pick = Pick { order_id, range: order.details.range, offer }
+  _ = outsider.post_call(Server.birds.receive([Arrival { tag: "A1", weight: 14 }]))
+  _ = outsider.post_call(Server.birds.reweigh("A1", Edit<Weight>.of(14, 15)))
+  _ = outsider.post_call(Server.birds.remove("A1", Seen<Weight>.of(14)))
+  _ = outsider.post_call(Server.sales.confirm(Seen<List<Pairing>>.of([
+    Pairing { order_id, offer },
+  ])))
+  _ = outsider.post_call(Server.sales.confirm_spare(Seen.of(pick), true))
+  _ = outsider.post_call(Server.counter.collect(seen))
+  _ = outsider.post_call(Server.counter.undo_collect(seen))
+  _ = outsider.post_call(Server.counter.release(seen, :mistake))
+  _ = outsider.post_call(Server.orders.write_in(form_for("Cy", 14, 14)))
+  _ = outsider.post_call(Server.orders.reserve(form_for("Cy", 14, 14)))
+
+  moved = ShownOrder { ..order, details: OrderForm { ..order.details, range: between(20, 21) } }
+  _ = outsider.post_call(Server.orders.mine())
+  _ = outsider.post_call(Server.orders.change(order_id, Edit.of(order.details, moved.details)))
+  _ = outsider.post_call(Server.orders.change(order_id, Edit.of(moved.details, order.details)))
+  _ = outsider.post_call(Server.orders.cancel(seen))
+}
+
+test "a customer can't tell what's proposed for anyone, or confirmed for another" with scenarios {
+  set_time_limit(5m)
+  secret = Secret.all[each(0..Secret.all.size)]
+  two_worlds.run(play, worlds => {
+    (butcher, ann, bo) = (open_shop(), customer("Ann", 12, 15), customer("Bo", 13, 17))
+    making_secret = prepare(secret, butcher, ann)
+    known_orders = [order_of(ann), order_of(bo)]
+    var outsiders: List<TestClient> = [anonymous(), bo]
+
+    // Ann isn't told of a proposal either, even one that's for her.
+    if secret is :delivered | :reweighed { outsiders.push(ann) }
+    _ = worlds.secretly(owner: butcher, outsiders, () => making_secret.send())
+    for outsider in outsiders {
+      for order in known_orders { pry(outsider, order) }
+    }
+  })
+}
+
+// ## The set-up for the first test
 
 // List what a lower role may use after `except`, so that a route that's added later is refused too.
 const only_for_admins = """
