@@ -131,6 +131,10 @@ test "a customer can't tell what's proposed for anyone, or confirmed for another
     for outsider in outsiders {
       for order in known_orders { pry(outsider, order) }
     }
+
+    // Bo's own writes went through, so the two worlds didn't just agree by refusing everything.
+    expect bo.send(Server.orders.mine()).map(it => it.stage.name).join(" ")
+      == "canceled waiting waiting"
   })
 }
 

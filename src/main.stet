@@ -15,6 +15,7 @@ import server/saved_state
 import ../share/measures
 import ./access
 import ./people
+import ./privacy
 import ./routes
 import ./rules
 import ./sales

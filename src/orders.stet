@@ -63,16 +63,25 @@ spec fn is_ticket_for(db: State, order_id: Str, ticket: Ticket?) -> Bool {
   }
 }
 
-// The range, the stage and the ticket are those that are saved.
+// Every field tells what's saved.
 spec fn ShownOrder.is_true_to(self, db: State) -> Bool {
-  saved = db.orders.row(@id) else return false
+  (some(saved), some(contact)) = (db.orders.row(@id), db.contacts.row(@id)) else return false
+  OrderForm { range, pickup_day, name, phone, note } = @details
   is_open = saved.canceled_by is none
-  @details.range == saved.range and is_ticket_for(db, @id, @ticket) and match @stage {
+  is_right_stage = match @stage {
     :waiting => is_open and @ticket is none
     :confirmed => is_open and @ticket is some(ticket) and ticket.collected_at is none
     :collected => is_open and @ticket?.collected_at is not none
     :canceled => not is_open
   }
+
+  is_ticket_for(db, @id, @ticket)
+    and is_right_stage
+    and (range, pickup_day) == (saved.range, saved.pickup_day)
+    and contact == Private(contact.owner, Contact { name, phone, note })
+    and @has_account == (saved.customer_id is not none)
+    and @is_canceled_by_shop == (saved.canceled_by == :shop)
+    and @release_notice == if @ticket is none { release_notice(saved) } else { none }
 }
 
 fn shown(db: State, user: User, id: Str, order: Order) -> ShownOrder {
@@ -118,7 +127,27 @@ pub fn find(db: State, user: User, id: Str) -> ShownOrder {
   shown(db, user, id, access.order(db, user, id))
 }
 
+pub spec fn count_waiting(db: State, orders: [(Text, Order)]) -> Int {
+  orders.count(((id, order)) => order.canceled_by is none and not db.has_bird(id))
+}
+
 fn shown_to_customer(db: State, user: User) -> List<ShownOrder> {
+  // These say all that it does, so that privacy.stet can compare two calls.
+  spec own = access.own_orders(db, user)
+  claim succeeds == every (id, _) in own { access.contact(db, user, id) returns _ }
+  claim if fails refusal {
+    identical(refusal, calls.not_found("There's no such order."))
+  }
+
+  claim if succeeds {
+    result.size == own.size
+      and every i, order in result { order.id == own[i].0 and order.is_true_to(db) }
+  }
+
+  claim if succeeds {
+    result.count(order => order.stage == :waiting) == count_waiting(db, own)
+  }
+
   access.own_orders(db, user).map(((id, order)) => shown(db, user, id, order))
 }
 
