@@ -3,18 +3,14 @@
 import calls { Edit, Seen }
 import tasks
 import test_tabs { css }
-import server/scenarios { TestClient, kill, move_clock, power_loss, start, wait }
-import ../share/measures { Pounds, Weight }
-import ../share/releases { Reason }
-import ../share/shop_details { Shop }
+import server/scenarios { kill, move_clock, power_loss, start, wait }
 import ./account { joined }
 import ./birds { deliver }
 import ./board { left_over, proposed }
-import ./counter
-import ./orders { between, change_order, customer, form_for, order_of, ShownOrder }
+import ./orders { customer, form_for, order_of }
 import ./people { invited }
 import ./sales { confirming_all, one_sale }
-import ./shop { open_shop, sample_shop, set_shop }
+import ./shop { open_shop }
 
 // Starts the server and runs a scene. Put any settings that the server needs here, as in "LIMIT=5".
 pub fn play(scene: fn()) {
@@ -137,66 +133,5 @@ test "nobody jumps the queue when the clock is set back, even over a restart" wi
     deliver(butcher, "A1 11 / A2 12 / A3 13")
     expect proposed(butcher) == ["Ann A1", "Ann's aunt A2", "Bo A3"]
     expect left_over(butcher) == ["- Bo's aunt -", "- Cy -", "- Cy's aunt -"]
-  })
-}
-
-// ## A generated day in the shop
-
-type Small = Int where 0 <= it <= 4
-type Deed = order | deliver | confirm | pick | move | cancel | reprice | collect | release(Reason)
-type Day = List<(Deed, Small)> where it.size <= 25
-
-fn pounds(extra: Int) -> Weight { Pounds.units(1000 + extra * 100) }
-
-fn act(butcher: TestClient, deed: Deed, size: Small, order: ShownOrder, new_tag: Str) {
-  match deed {
-    :order =>
-      _ = butcher.send(Server.orders.write_in(form_for("Bo", pounds(size), pounds(size + 1))))
-    :deliver => deliver(butcher, "{new_tag} {pounds(size)}")
-    :confirm => butcher.send(confirming_all(butcher))
-    :pick => for pick in butcher.send(Server.sales.picks(order.id)) {
-      butcher.send(Server.sales.confirm_spare(Seen.of(pick), true))
-    }
-    :move => change_order(butcher, order, it => { it.range = between(pounds(size), pounds(size)) })
-    :cancel => butcher.send(Server.orders.cancel(Seen.of(order)))
-    :reprice => set_shop(butcher, Shop {
-      ..sample_shop(),
-      price_per_pound: measures.Dollars.units(500 + size),
-    })
-    :collect => butcher.send(Server.counter.collect(Seen.of(order)))
-    :release(reason) => butcher.send(Server.counter.release(Seen.of(order), reason))
-  }
-}
-
-// Each order and each bird is in exactly one place.
-fn expect_all_accounted_for(butcher: TestClient, book: [ShownOrder]) {
-  shown = butcher.send(Server.board.current())
-  listed = shown.proposed.map(it => it.order.id) + shown.left_over.map(it => it.order.id)
-  expect listed.sorted() == book.filter(it => it.stage == :waiting).map(it => it.id)
-
-  tags = shown.proposed.map(it => it.offer.tag) + book.filter_map(it => it.ticket).map(it => it.tag)
-  expect Set.of(tags).size == tags.size
-  expect tags.size + shown.spare_count == butcher.send(Server.birds.list()).size
-}
-
-test "whatever happens, no bird is shared, and only a release takes one away" (day: Day)
-    with scenarios {
-  set_time_limit(2m)
-  play(() => {
-    (butcher, _) = one_sale()
-    var book = butcher.send(Server.orders.book())
-    for step, (deed, size) in day {
-      order = copy book[size % book.size]
-      act(butcher, deed, size, order, "T{step}") catch refusal { expect refusal.kind is :invalid }
-      later = butcher.send(Server.orders.book())
-      for i, earlier in book {
-        if earlier.ticket is none or (deed is :release(_) and earlier.id == order.id) { continue }
-        expect later[i].ticket?.tag == earlier.ticket?.tag
-        expect later[i].ticket?.price == earlier.ticket?.price
-      }
-
-      expect_all_accounted_for(butcher, later)
-      book = later
-    }
   })
 }

@@ -1,0 +1,251 @@
+// Days in the shop, in which a butcher and two customers take turns. Each deed has to be accepted
+// or refused just as plain_book.tests says, and then everyone's screens have to agree with that
+// book.
+import calls { Edit, ExportCall, Seen }
+import server/scenarios { TestClient, kill, start }
+import ../share/delivery { Arrival }
+import ../share/measures { Dollars, Pounds, Weight, WeightRange }
+import ../share/shop_details { Shop }
+import ./account { joined }
+import ./birds
+import ./board { Board, Offer }
+import ./counter
+import ./main { play }
+import ./orders { between, change_order, form_for, ShownOrder }
+import ./plain_book {
+  cents_per_pound_of, Deed, Held, Person, PlainBook, Small, Span, span_of, tag_of, weight_of,
+}
+import ./sales { confirming_all, Pairing, Pick }
+import ./shop { open_shop, sample_shop }
+
+// `book` and `board` are the butcher's screens, as they were after the last deed.
+type Day { clients: List<TestClient>, model: PlainBook, book: List<ShownOrder> = [], board: Board }
+
+fn Day.client(self, who: Person) -> TestClient { @clients[Int(who)] }
+
+fn pounds(hundredths: Int) -> Weight { Pounds.units(hundredths) }
+
+fn range_of(span: Span) -> WeightRange { between(pounds(span.low), pounds(span.high)) }
+
+// ## Doing a deed
+
+fn Day.act(edit self, deed: Deed) {
+  var got = "accepted", wanted = "accepted"
+  @send(deed) catch refusal { got = refusal.message }
+  proposed = Map.of(@board.proposed, it => (it.offer.tag, @place_of(it.order)))
+  @model.apply(deed, proposed) catch refusal { wanted = refusal.message }
+  expect got == wanted
+
+  later = @client(:butcher).send(Server.orders.book())
+  @expect_no_bird_taken_away(deed, later)
+  @book = later
+  @board = @client(:butcher).send(Server.board.current())
+  @expect_all_accounted_for()
+  @expect_right_orders()
+  @expect_right_proposal()
+}
+
+fn Day.send(self, deed: Deed) {
+  match deed {
+    :order(who, from, to) => {
+      range = range_of(span_of(from, to))
+      details = form_for(who.name, range.lightest, range.heaviest)
+      if who == :butcher { return @send_as_butcher(Server.orders.write_in(details)) }
+      _ = @client(who).send(Server.orders.reserve(details))
+    }
+    :move(who, order, from, to) =>
+      change_order(@client(who), @order(order), it => { it.range = range_of(span_of(from, to)) })
+    :add_note(who, order) => change_order(@client(who), @order(order), it => { it.note = who.name })
+    :cancel(who, order) => @client(who).send(Server.orders.cancel(Seen.of(@order(order))))
+    :deliver(bird, size) => @send_as_butcher(Server.birds.receive([
+      Arrival { tag: tag_of(bird), weight: pounds(weight_of(size)) },
+    ]))
+    :reweigh(bird, size) => {
+      weights = Edit<Weight>.of(@offer(tag_of(bird)).weight, pounds(weight_of(size)))
+      @send_as_butcher(Server.birds.reweigh(tag_of(bird), weights))
+    }
+    :remove(bird) => @send_as_butcher(
+      Server.birds.remove(tag_of(bird), Seen<Weight>.of(@offer(tag_of(bird)).weight))
+    )
+    :reprice(level) => @save_shop(cents_per_pound_of(level), @model.is_online)
+    :switch_online_orders => @save_shop(@model.cents_per_pound, not @model.is_online)
+    :confirm_all => @send_as_butcher(confirming_all(@client(:butcher)))
+    :confirm_one(order, bird) => {
+      pairing = Pairing { order_id: @order(order).id, offer: @offer(tag_of(bird)) }
+      @send_as_butcher(Server.sales.confirm(Seen<List<Pairing>>.of([pairing])))
+    }
+    :pick(order, bird, is_agreed) => {
+      shown = @order(order)
+      pick = Pick { order_id: shown.id, range: shown.details.range, offer: @offer(tag_of(bird)) }
+      @send_as_butcher(Server.sales.confirm_spare(Seen.of(pick), is_agreed))
+    }
+    :collect(order) => @send_as_butcher(Server.counter.collect(Seen.of(@order(order))))
+    :undo_collect(order) => @send_as_butcher(Server.counter.undo_collect(Seen.of(@order(order))))
+    :release(order, reason) =>
+      @send_as_butcher(Server.counter.release(Seen.of(@order(order)), reason))
+    :restart => {
+      kill()
+      start([])
+    }
+  }
+}
+
+// A customer tries the very same call first.
+fn Day.send_as_butcher<T: Owned>(self, call: ExportCall<T>) {
+  expect @client(:ann).post_call(call).status() == 403
+  _ = @client(:butcher).send(call)
+}
+
+fn Day.save_shop(self, cents_per_pound: Int, is_taking_orders: Bool) {
+  current = @client(:butcher).send(Server.shop.details())
+  wanted = Shop {
+    ..sample_shop(),
+    price_per_pound: Dollars.units(cents_per_pound),
+    is_taking_orders,
+  }
+
+  @send_as_butcher(Server.shop.save(Edit.of(current, some(wanted))))
+}
+
+fn Day.order(self, order: Small) -> ShownOrder { @book[@model.place_of(order)] }
+
+fn Day.place_of(self, order: ShownOrder) -> Int {
+  @book.find_where(it => it.id == order.id) else panic("the book has every order")
+}
+
+// This has a bird's true weight even if it's sold, so that only its being sold can get a call
+// refused.
+fn Day.offer(self, tag: Str) -> Offer {
+  sold = @model.orders.filter_map(it => it.held).first_where(it => it.tag == tag)
+  weight = @model.free.get(tag) else sold?.weight else weight_of(0)
+  Offer { tag, weight: pounds(weight), price: Dollars.units(@model.price_of(weight)) }
+}
+
+// ## What has to be true afterwards
+// The first two don't use the model, so they would notice a mistake that it shared with the server.
+
+fn Day.expect_no_bird_taken_away(self, deed: Deed, later: [ShownOrder]) {
+  for i, earlier in @book {
+    if earlier.ticket is none { continue }
+    if deed is :release(order, _) and @order(order).id == earlier.id { continue }
+    expect later[i].ticket?.tag == earlier.ticket?.tag
+    expect later[i].ticket?.weight == earlier.ticket?.weight
+    expect later[i].ticket?.price == earlier.ticket?.price
+  }
+}
+
+// Each order and each bird is in exactly one place.
+fn Day.expect_all_accounted_for(self) {
+  listed = @board.proposed.map(it => it.order.id) + @board.left_over.map(it => it.order.id)
+  expect listed.sorted() == @book.filter(it => it.stage == :waiting).map(it => it.id)
+
+  tags =
+    @board.proposed.map(it => it.offer.tag) + @book.filter_map(it => it.ticket).map(it => it.tag)
+  expect Set.of(tags).size == tags.size
+  expect tags.size + @board.spare_count == @client(:butcher).send(Server.birds.list()).size
+}
+
+fn Day.expect_right_orders(self) {
+  expect @book.size == @model.orders.size
+  for place, wanted in @model.orders {
+    shown = @book[place]
+    expect shown.stage.name == wanted.stage()
+    expect shown.details.range == range_of(wanted.range()) and shown.details.note == wanted.note
+    held = shown.ticket.map(it => Held {
+      tag: it.tag,
+      weight: it.weight.units,
+      cents_per_pound: it.price_per_pound.units,
+      price: it.price.units,
+      is_collected: it.collected_at is not none,
+    })
+
+    expect held == wanted.held
+  }
+
+  for who in [Person.ann, :bo] {
+    own = @book.filter(it => @model.orders[@place_of(it)].placed_by == who)
+    expect @client(who).send(Server.orders.mine()) == own
+  }
+}
+
+fn Day.expect_right_proposal(self) {
+  expect @board.proposed.map(it => @place_of(it.order)).sorted() == @model.fillable()
+  var spare = copy @model.free
+  for pair in @board.proposed {
+    expect pair.offer == @offer(pair.offer.tag)
+    weight = spare.swap_remove(pair.offer.tag)
+    expect weight is some(free) and @model.orders[@place_of(pair.order)].asked.has(free)
+  }
+
+  for left in @board.left_over {
+    asked = @model.orders[@place_of(left.order)].asked
+    expect left.lighter?.weight.units == spare.values().filter(it => it < asked.low).max()
+    expect left.heavier?.weight.units == spare.values().filter(it => it > asked.high).min()
+    for nearest in [left.lighter, left.heavier] {
+      if nearest is some(offer) { expect spare.has(offer.tag) and offer == @offer(offer.tag) }
+    }
+  }
+}
+
+// ## The days
+
+// Returns a day that already has an order at each stage. Counting back from the newest:
+// - 0 is a phone order that's left over, and 1 is Bo's, which is proposed bird 3.
+// - 2 is Ann's, and canceled.
+// - 3 is Ann's, and was stretched to reach bird 2.
+// - 4 is Bo's, who has collected bird 1.
+// - 5 is Ann's, and has bird 0.
+// Bird 4 is spare, and there's no bird 5.
+fn morning() -> Day {
+  clients: List<TestClient> = [open_shop(), joined("Ann"), joined("Bo")]
+  var day = Day { clients, model: PlainBook {}, board: Board { spare_count: 0 } }
+  deeds: List<Deed> = [
+    :order(:ann, 0, 2), :order(:bo, 2, 4), :deliver(0, 1), :deliver(1, 3), :confirm_all,
+    :collect(0),
+    :order(:ann, 0, 1), :deliver(2, 4), :pick(0, 2, true),
+    :order(:ann, 0, 5), :cancel(:ann, 0),
+    :order(:bo, 2, 5), :order(:butcher, 0, 1), :deliver(3, 2), :deliver(4, 5), :reprice(1),
+  ]
+
+  for deed in deeds { day.act(deed) }
+  expect day.book.map(it => it.stage.name).join(" ")
+    == "confirmed collected confirmed canceled waiting waiting"
+  day
+}
+
+type Deeds = List<Deed> where it.size <= 25
+
+test "whatever anyone does, the server agrees with a plain book" (deeds: Deeds) with scenarios {
+  set_time_limit(2m)
+  play(() => {
+    var day = morning()
+    for deed in deeds { day.act(deed) }
+  })
+}
+
+// A generated day might miss one of these.
+test "each deed is tried on an order at each stage, and on each kind of bird" with scenarios {
+  set_time_limit(2m)
+  which: Small = each(0..=5)
+  deeds: List<List<Deed>> = [
+    [
+      :add_note(:ann, which),
+      :add_note(:bo, which),
+      :move(:ann, which, 1, 1),
+      :move(:bo, which, 1, 1),
+      :move(:butcher, which, 0, 4),
+    ],
+    [:cancel(:ann, which), :cancel(:bo, which), :cancel(:butcher, which), :pick(which, 4, true)],
+    [:reweigh(which, 0), :deliver(which, 1), :remove(which), :confirm_all],
+    [:confirm_one(which, 4), :confirm_one(0, which), :confirm_one(which, 3)],
+    [:pick(which, 4, false), :pick(which, 4, true), :release(which, :mistake), :confirm_all],
+    [:pick(0, which, true), :release(which, :not_wanted), :confirm_all],
+    [:collect(which), :restart, :undo_collect(which), :release(which, :unfit)],
+  ]
+
+  chosen = deeds[each(0..deeds.size)]
+  play(() => {
+    var day = morning()
+    for deed in chosen { day.act(deed) }
+  })
+}

@@ -1,0 +1,244 @@
+// A slow, plain model of the shop, which day.tests compares the server with. It's written from
+// NOTES.md, and calls none of the server's code. Weights are in hundredths of a pound, and money is
+// in cents.
+import ../share/releases { Reason }
+
+pub type Person = butcher | ann | bo
+
+// The numbers are small, so that deeds often meet the same order, bird or weight.
+pub type Small = Int where 0 <= it <= 5
+
+// `order` counts back from the newest in the book, and `bird` is the number on a tag.
+pub type Deed =
+  | order(who: Person, from: Small, to: Small)
+  | move(who: Person, order: Small, from: Small, to: Small)
+  | add_note(who: Person, order: Small)
+  | cancel(who: Person, order: Small)
+  | deliver(bird: Small, size: Small)
+  | reweigh(bird: Small, size: Small)
+  | remove(bird: Small)
+  | reprice(Small)
+  | switch_online_orders
+  | confirm_all
+  | confirm_one(order: Small, bird: Small)
+  | pick(order: Small, bird: Small, is_agreed: Bool)
+  | collect(order: Small)
+  | undo_collect(order: Small)
+  | release(order: Small, reason: Reason)
+  | restart
+
+pub data Span { low: Int, high: Int }
+
+pub fn Span.has(self, weight: Int) -> Bool { @low <= weight <= @high }
+
+pub fn weight_of(size: Small) -> Int { 1000 + size * 110 }
+
+pub fn span_of(from: Small, to: Small) -> Span {
+  Span { low: weight_of(min(from, to)), high: weight_of(max(from, to)) }
+}
+
+pub fn tag_of(bird: Small) -> Text { "T{bird}" }
+
+pub fn cents_per_pound_of(level: Small) -> Int { 425 + level * 37 }
+
+pub data Held {
+  tag: Text,
+  weight: Int,
+  cents_per_pound: Int,
+  price: Int,
+  is_collected: Bool = false,
+}
+
+pub data PlainOrder {
+  placed_by: Person,
+  asked: Span,
+  note: Text = "",
+  is_canceled: Bool = false,
+  held: Held? = none,
+}
+
+pub fn PlainOrder.stage(self) -> Text {
+  if @is_canceled { return "canceled" }
+  bird = @held else return "waiting"
+  if bird.is_collected { "collected" } else { "confirmed" }
+}
+
+// It's stretched for only as long as the order holds a bird that's outside it.
+pub fn PlainOrder.range(self) -> Span {
+  weight = @held?.weight else return @asked
+  Span { low: min(@asked.low, weight), high: max(@asked.high, weight) }
+}
+
+pub data PlainBook {
+  orders: List<PlainOrder> = [],  // oldest first
+  free: Map<Text, Int> = Map(),   // the weight of each bird that no order holds, by tag
+  cents_per_pound: Int = 425,
+  is_online: Bool = true,
+}
+
+pub data Refused { message: Text }
+
+fn refuse_if(is_wrong: Bool, message: Str) {
+  if is_wrong { fail Refused { message } }
+}
+
+pub fn PlainBook.place_of(self, order: Small) -> Int { @orders.size - 1 - order % @orders.size }
+
+pub fn PlainBook.price_of(self, weight: Int) -> Int {
+  exact = weight * @cents_per_pound
+  exact / 100 + if exact % 100 >= 50 { 1 } else { 0 }
+}
+
+// Several proposals can be equally right, so the model is told the server's, as the place of each
+// tag's order. day.tests has checked it by then.
+pub fn PlainBook.apply(edit self, deed: Deed, proposed: Map<Text, Int>) {
+  match deed {
+    :order(who, from, to) => @add_order(who, span_of(from, to))
+    :move(who, order, from, to) => {
+      place = @editable(who, order)
+      if @orders[place].held is none { @orders[place].asked = span_of(from, to) }
+      refuse_if(
+        @orders[place].range() != span_of(from, to),
+        "A bird has been confirmed for this order, so its range can't change.",
+      )
+    }
+    :add_note(who, order) => {
+      place = @editable(who, order)
+      @orders[place].note = who.name
+    }
+    :cancel(who, order) => {
+      place = @visible(who, order)
+      refuse_if(
+        @orders[place].held is not none,
+        "A bird has been confirmed for this order. The shop has to release it first.",
+      )
+      @orders[place].is_canceled = true
+    }
+    :deliver(bird, size) => {
+      tag = tag_of(bird)
+      refuse_if(
+        @free.has(tag) or @is_held(tag),
+        "Tag {tag} is already in the book, so nothing was added.",
+      )
+      @free[tag] = weight_of(size)
+    }
+    :reweigh(bird, size) => {
+      tag = @unheld(bird)
+      refuse_if(not @free.has(tag), "That bird is no longer in the book.")
+      @free[tag] = weight_of(size)
+    }
+    :remove(bird) => {
+      tag = @unheld(bird)
+      _ = @free.swap_remove(tag)
+    }
+    :reprice(level) => @cents_per_pound = cents_per_pound_of(level)
+    :switch_online_orders => @is_online = not @is_online
+    :confirm_all => for tag, place in proposed { @hand_over(place, tag) }
+    :confirm_one(order, bird) => {
+      refuse_if(
+        proposed.get(tag_of(bird)) != @place_of(order),
+        "The proposal has changed, so nothing was confirmed. Please look at it again.",
+      )
+      @hand_over(@place_of(order), tag_of(bird))
+    }
+    :pick(order, bird, is_agreed) => @pick(@place_of(order), tag_of(bird), is_agreed, proposed)
+    :collect(order) => {
+      place = @place_of(order)
+      @orders[place].held = Held { ..@uncollected(place), is_collected: true }
+    }
+    :undo_collect(order) => {
+      place = @place_of(order)
+      if edit @orders[place].held is some(bird) { bird.is_collected = false }
+    }
+    :release(order, reason) => {
+      place = @place_of(order)
+      bird = @uncollected(place)
+      @orders[place].held = none
+      @orders[place].is_canceled = reason == :not_wanted
+      if reason != :unfit { @free[bird.tag] = bird.weight }
+    }
+    :restart => {}
+  }
+}
+
+fn PlainBook.add_order(edit self, who: Person, asked: Span) {
+  if who != :butcher {
+    own = @orders.filter(it => it.placed_by == who)
+    refuse_if(not @is_online, "We've stopped taking orders online. Please call the shop.")
+    refuse_if(
+      own.count(it => it.stage() == "waiting") >= 5,
+      "You have {own.count(it => it.stage() == "waiting")} orders waiting. For more, please call the shop.",
+    )
+    refuse_if(own.size >= 20, "That's too many orders for one day. Please call the shop.")
+  }
+
+  @orders.push(PlainOrder { placed_by: who, asked })
+}
+
+fn PlainBook.pick(edit self, place: Int, tag: Str, is_agreed: Bool, proposed: Map<Text, Int>) {
+  order = @orders[place]
+  refuse_if(order.is_canceled, "This order has been canceled.")
+  refuse_if(order.held is not none, "This order already has a bird.")
+  refuse_if(not @free.has(tag) or proposed.has(tag), "That bird is no longer spare.")
+  refuse_if(
+    not is_agreed and not order.asked.has(@free[tag]),
+    "That bird is outside their range, so they have to agree to it first.",
+  )
+  @hand_over(place, tag)
+}
+
+fn PlainBook.hand_over(edit self, place: Int, tag: Str) {
+  weight = @free.swap_remove(tag) else panic("only a free bird is handed over")
+  @orders[place].held = Held {
+    tag,
+    weight,
+    cents_per_pound: @cents_per_pound,
+    price: @price_of(weight),
+  }
+}
+
+fn PlainBook.visible(self, who: Person, order: Small) -> Int {
+  place = @place_of(order)
+  refuse_if(who != :butcher and @orders[place].placed_by != who, "There's no such order.")
+  place
+}
+
+fn PlainBook.editable(self, who: Person, order: Small) -> Int {
+  place = @visible(who, order)
+  stage = @orders[place].stage()
+  refuse_if(stage is "canceled" | "collected", "This order has been {stage}.")
+  place
+}
+
+fn PlainBook.is_held(self, tag: Str) -> Bool { @orders.any(it => it.held?.tag == tag) }
+
+fn PlainBook.unheld(self, bird: Small) -> Text {
+  tag = tag_of(bird)
+  refuse_if(@is_held(tag), "Bird {tag} has been confirmed for a customer.")
+  tag
+}
+
+fn PlainBook.uncollected(self, place: Int) -> Held {
+  bird = @orders[place].held else fail Refused { message: "This order has no confirmed bird." }
+  refuse_if(bird.is_collected, "Bird {bird.tag} has already been collected.")
+  bird
+}
+
+// The places of the orders that a proposal has to fill. Oldest first, each is let in unless some
+// span of weights would then have more orders than birds, which is Hall's test for a matching.
+pub fn PlainBook.fillable(self) -> List<Int> {
+  var filled = List<Int>()
+  for place, order in @orders {
+    if order.stage() != "waiting" { continue }
+    wanted = (filled + [place]).map(it => @orders[it].asked)
+    has_room = wanted.all(first => wanted.all(last => {
+      span = Span { low: first.low, high: last.high }
+      wanted.count(it => span.has(it.low) and span.has(it.high))
+        <= @free.count((_, weight) => span.has(weight))
+    }))
+
+    if has_room { filled.push(place) }
+  }
+
+  filled
+}
