@@ -4,13 +4,15 @@ import calls { Edit, Seen }
 import tasks
 import test_tabs { css }
 import server/scenarios { kill, move_clock, power_loss, start, wait }
+import ../share/delivery { Arrival }
+import ../share/shop_details { Shop }
 import ./account { joined }
 import ./birds { deliver }
 import ./board { left_over, proposed }
-import ./orders { customer, form_for, order_of }
+import ./orders { customer, form_for, order_of, Ticket }
 import ./people { invited }
 import ./sales { confirming_all, one_sale }
-import ./shop { open_shop }
+import ./shop { open_shop, sample_shop }
 
 // Starts the server and runs a scene. Put any settings that the server needs here, as in "LIMIT=5".
 pub fn play(scene: fn()) {
@@ -56,6 +58,34 @@ test "if a customer edits or cancels just as the butcher confirms, only one of t
     simulate(only: [], () => {
       statuses = tasks.map_index(2, i => racing[i].send().status())
       expect statuses == if order_of(ann).ticket is none { [400, 200] } else { [200, 400] }
+    })
+  })
+}
+
+test "a confirmation that races another's edit, a delivery or a new price is as it was seen, or is refused"
+    with scenarios {
+  play(() => {
+    (butcher, bo, ann) = (open_shop(), customer("Bo", 8, 9), customer("Ann", 10, 14))
+    deliver(butcher, "A1 12")
+    (older, dearer) = (order_of(bo), Shop { ..sample_shop(), price_per_pound: 9 })
+
+    // If it comes first, each of these changes what's proposed for Ann.
+    rivals = [
+      bo.new_call(Server.orders.change(older.id, Edit.of(older.details, form_for("Bo", 12, 13)))),
+      butcher.new_call(Server.birds.receive([Arrival { tag: "B1", weight: 11 }])),
+      butcher.new_call(Server.shop.save(Edit.of(some(sample_shop()), some(dearer)))),
+    ]
+
+    racing = [butcher.new_call(confirming_all(butcher)), rivals[each(0..3)]]
+    simulate(only: [], () => {
+      replies = tasks.map_index(2, i => racing[i].send())
+      expect replies[1].status() == 200
+      if replies[0].status() == 200 {
+        expect order_of(ann).ticket
+          == Ticket { tag: "A1", weight: 12, price_per_pound: 4.25, price: 51 }
+      } else {
+        expect replies[0].contains("The proposal has changed") and order_of(ann).ticket is none
+      }
     })
   })
 }
