@@ -180,5 +180,12 @@ fn fill_book(butcher: TestClient, user: TestClient, name: Str) {
   butcher.send(Server.counter.collect(Seen.of(order_of(user))))
   butcher.send(Server.counter.undo_collect(Seen.of(order_of(user))))
   butcher.send(Server.counter.release(Seen.of(order_of(user)), :unfit))
+
+  // A spare bird that's in range needs no agreement.
+  change_order(user, order_of(user), it => { it.range = between(30, 33) })
+  deliver(butcher, "{name}-4 32")
+  in_range = butcher.send(Server.sales.picks(order_of(user).id))
+  butcher.send(Server.sales.confirm_spare(Seen.of(in_range[0]), false))
+  butcher.send(Server.counter.release(Seen.of(order_of(user)), :unfit))
   change_order(user, order_of(user), it => { it.range = between(7, 9) })
 }
