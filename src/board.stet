@@ -90,6 +90,7 @@ export query current(staff: Staff, db: State) -> Board {
     })
   }
 
+  // The board lists just what the proposal does, so the proposal's claims carry over.
   prove board.proposed.size == plan.pairs.size
   prove every i, row in board.proposed {
     request_of(row.order) == plan.pairs[i].0 and row.offer.bird() == plan.pairs[i].1

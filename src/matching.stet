@@ -39,6 +39,7 @@ pub fn best_matching(ranges: [WeightRange], weights: [Weight]) -> List<Int?> {
 
   var takers = List<Int?>.filled(weights.size, none)
   for order in 0..ranges.size {
+    // This is why one pass up the weights is enough to place a newcomer.
     invariant is_settled(ranges, weights, takers)
     invariant every taker in takers {
       if taker is some(older) { older < order }
@@ -90,6 +91,8 @@ fn make_room(
   for bird, weight in weights {
     invariant 0 <= seeker < ranges.size and ranges[newcomer].heaviest <= ranges[seeker].heaviest
     invariant is_settled(ranges, weights, moved) and not moved.has(some(seeker))
+
+    // The birds that the seeker hasn't reached are as they were.
     invariant every later in bird..weights.size { moved[later] == takers[later] }
     invariant every order: Int {
       (moved.has(some(order)) or order == seeker) == (takers.has(some(order)) or order == newcomer)

@@ -149,6 +149,7 @@ proof fn no_rival_fills_more(
       takers[bird] is some(taker) and is_hemmed_in(ranges, weights, takers, taker)
     }
   } by {
+    // Hemmed-in orders compete only with each other.
     hemming_spreads(ranges, weights, takers, rival[bird] else 0, bird)
   }
 

@@ -46,19 +46,12 @@ pub fn hidden_bird_changes_no_list(
   }
 
   prove identical(access.own_orders(db, user), access.own_orders(earlier, user))
-  prove every id: Text {
-    (access.contact(db, user, id) returns _) == (access.contact(earlier, user, id) returns _)
-  }
 
   after = outcome(() => orders.mine(user, db))
-  prove (before is :replied(_)) == (after is :replied(_))
-  prove if before is :refused(a) and after is :refused(b) { identical(a, b) }
-  prove if before is :replied(a) and after is :replied(b) { a.size == b.size }
   prove if before is :replied(a) and after is :replied(b) {
     every i in 0..a.size { identical(a[i], b[i]) }
   }
 
-  prove if before is :replied(a) and after is :replied(b) { identical(a, b) }
   proof_only(identical(before, after))
 }
 
@@ -105,6 +98,7 @@ pub fn hidden_bird_changes_no_refusal(
     (access.contact(db, user, id) returns _) == (access.contact(earlier, user, id) returns _)
   }
 
+  // The limit on waiting orders counts only their own.
   spec own = access.own_orders(db, user)
   prove every (id, _) in own { db.has_bird(id) == earlier.has_bird(id) }
   prove orders.count_waiting(db, own) == orders.count_waiting(earlier, own)

@@ -87,9 +87,6 @@ pub fn propose(requests: [Request], free: [FreeBird]) -> Proposal {
   birds = free.sorted_by(bird => bird.weight)
   (ranges, weights) = (requests.map(it => it.range), birds.map(it => it.weight))
   takers = matching.best_matching(ranges, weights)
-  proof count_taken(takers)
-  prove birds.all_distinct(bird => bird.tag)
-  prove requests.all_distinct(request => request.order_id)
   prove every rival: List<(Request, FreeBird)> {
     if is_possible(rival, requests, free) { rival.size <= matching.taken_birds(takers).size }
   } by {

@@ -45,15 +45,6 @@ spec fn lists_left_over(plan: Proposal, requests: [Request], takers: [Int?]) -> 
   }
 }
 
-proof fn count_taken(takers: [Int?]) {
-  claim matching.taken_birds(takers).size == takers.count(taker => taker is not none)
-
-  prove every n in 0..=takers.size {
-    range_list(0, n).count(bird => 0 <= bird < takers.size and takers[bird] is not none)
-      == takers[..n].count(taker => taker is not none)
-  }
-}
-
 // The place of the order that `pairs` gives this bird to.
 spec fn taker_of(pairs: [(Request, FreeBird)], requests: [Request], bird: FreeBird) -> Int? {
   pair = try pairs.first_where(it => it.1 == bird)
