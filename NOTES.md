@@ -5,6 +5,7 @@ The brief is silent on these. Each says what the app does for now.
 
 - **Which price does a customer pay if the price per pound changes after they order?** The one in force when their bird is confirmed. Until then the page calls it an estimate.
 - **Can a confirmation ever be undone?** A bird can be damaged, or never collected. So a butcher can release one on purpose, with a reason that the customer reads. Nothing else undoes it.
+- **Should a butcher need the customer's agreement to edit a waiting order's range?** They aren't asked for it, since such an edit is taken to be at the customer's request. They're only asked when they pick a bird outside the range, and the app takes their word.
 - **Who goes without when there aren't enough birds?** Whoever ordered last, among those who compete for the same birds.
 - **Which units?** Pounds and US dollars, each to two decimal places. There's no tax and no deposit, and customers pay at the counter.
 - **Does the book start afresh for each holiday?** No. The butcher sets new pickup days and carries on, so a sold bird's tag can't be used again.
@@ -16,7 +17,13 @@ The brief is silent on these. Each says what the app does for now.
 - A **butcher** sees every order, and can take, change or cancel one for a customer. Only a butcher changes the shop's settings, enters birds, confirms or releases them, and marks them collected.
 - An **owner** is a butcher who also gives out roles.
 
+### Orders
+- An order stays in the book with the same customer, and a canceled one can't be brought back.
+- An order that has a bird keeps its range.
+- A range is stretched only if the butcher says that the customer agreed, and only as far as the bird that's being confirmed. It goes back if that bird is released.
+
 ### Matching
+- Only waiting orders and unconfirmed birds are in the proposal. Each such order is proposed a bird or left over, and each such bird is proposed or spare.
 - A proposed bird is always within its customer's range. Both ends count.
 - No bird is proposed to two orders, and no order is proposed two birds.
 - No other matching would fill more orders than the proposal does.
@@ -32,7 +39,7 @@ The brief is silent on these. Each says what the app does for now.
 ## Other rules that you'd notice
 - Nobody can order until a butcher has set up the shop.
 - An order is for one bird. A customer can have up to five waiting at once, and place up to 20 in 24 hours.
-- Changing an order keeps its place in the queue. A canceled order stays in the book, and can't be brought back.
+- Changing an order keeps its place in the queue.
 - With online orders switched off, customers can still change or cancel the ones they have, and a butcher can still take one.
 - An order that a butcher takes belongs to no account, so only butchers see it.
 - A new pickup day has to be one of the shop's, and not have passed. The shop has no time zone, so the server counts a day as passed once it has ended everywhere. An order keeps its day if the shop's days change.
@@ -40,7 +47,7 @@ The brief is silent on these. Each says what the app does for now.
 - A delivery is saved whole or not at all, and has up to 500 birds.
 - The proposal gives each order the lightest bird that it can, and confirming part of it leaves the rest as it was.
 - Once an order has a bird, its pickup day, name, phone and note can change, but not its range, and it can't be canceled.
-- A butcher can confirm any spare bird for a waiting order, but not one that's proposed to someone else. If it's outside the range, they have to say that the customer agreed, and the range is stretched to reach it. It goes back if that bird is released.
+- A butcher can confirm any spare bird for a waiting order, but not one that's proposed to someone else. If it's outside the range, that has to be stretched to reach it.
 - A confirmed bird can be collected on any day. A butcher can undo the mark, and the bird stays its customer's.
 - Releasing a bird that won't be collected cancels its order. Releasing one that's unfit removes it from the book. Otherwise both go back into the matching, and the order keeps its place.
 - A customer is mailed when the shop confirms or releases their bird, or cancels their order. The mail tells how things stand when it's sent.
