@@ -1,6 +1,6 @@
 import calls { Edit, ExportCall }
 import test_tabs { css }
-import server/scenarios { TestClient, becomes_true }
+import server/scenarios { TestClient, becomes_true, wait }
 import ../share/measures { Weight }
 import ../share/shop_details { Shop }
 import ./birds { deliver }
@@ -111,6 +111,20 @@ test "someone left over gets the nearest bird once they agree to it" with scenar
     tab.click("Confirm this bird")
     expect order_of(ann).ticket?.tag == "A2" and order_of(ann).details.range == between(10, 12.4)
     expect tab.is_visible("Confirmed A2 for Ann.") and tab.count(css("dialog")) == 0
+  })
+}
+
+test "agreeing to a bird isn't agreeing to what it weighs once it's corrected"
+    with scenarios, test_tabs {
+  play(() => {
+    (butcher, _) = (open_shop(), customer("Ann", 10, 12))
+    deliver(butcher, "A1 12.4")
+    tab = butcher.open_tab("/matching")
+    tab.click("12.40 lb A1 0.4 lb over")
+    tab.click("Ann has agreed to 12.40 lb")
+    _ = butcher.send(Server.birds.reweigh("A1", Edit<Weight>.of(12.4, 21.4)))
+    wait(15s)
+    expect not tab.is_checked("Ann has agreed to 21.40 lb")
   })
 }
 
