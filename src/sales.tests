@@ -1,7 +1,8 @@
 import calls { Edit, ExportCall }
 import test_tabs { css }
 import server/scenarios { TestClient, becomes_true, wait }
-import ../share/measures { Weight }
+import ../share/delivery { Arrival }
+import ../share/measures { Pounds, Weight }
 import ../share/shop_details { Shop }
 import ./birds { deliver }
 import ./board { left_over, proposed }
@@ -161,5 +162,69 @@ test "a customer sees their tag and price once it's confirmed, even in mid-edit"
       == ["Your tag", "A1", "12.34 lb at $4.25 a pound", "$52.45"]
     expect tab.texts(css(".order dd")) == ["10–20 lb", "Fri, Mar 5", "Ann"]
     expect not tab.is_visible("Cancel order")
+  })
+}
+
+// ## While a spare bird is being picked
+
+type WholePounds = Int where 10 <= it <= 14
+
+fn exactly(pounds: WholePounds) -> Weight { Pounds.units(pounds * 100) }
+
+// The butcher does the first two in the dialog, and other people do the rest.
+type Meanwhile =
+  | toggle_agreement
+  | choose_other_bird
+  | reweigh(WholePounds)
+  | set_heaviest(WholePounds)
+  | set_phone(u8)
+
+type Meanwhiles = List<Meanwhile> where it.size <= 6
+
+test "whatever changes under it, the dialog says what's so, and what was really agreed" (
+  events: Meanwhiles,
+) with scenarios, test_tabs {
+  set_time_limit(2m)
+  play(() => {
+    (butcher, ann) = (open_shop(), customer("Ann", 10, 12))
+
+    // Ann is always proposed the lightest of these, so the other two stay spare.
+    deliver(butcher, "A0 10 / A1 13 / A2 13")
+    tab = butcher.open_tab("/matching")
+    tab.click("Swap the bird for Ann")
+    tab.click("Ann has agreed to 13.00 lb")
+
+    var chosen = Arrival { tag: "A1", weight: 13 }, other = Arrival { tag: "A2", weight: 13 }
+    var is_agreed = true
+    for event in events {
+      match event {
+        :toggle_agreement => if tab.count(css("dialog input")) == 1 {
+          tab.click("Ann has agreed to {chosen.weight} lb")
+          is_agreed = not is_agreed
+        }
+        :choose_other_bird => {
+          other = replace(edit chosen, other)
+          tab.type("Spare bird", chosen.tag)
+          is_agreed = false
+        }
+        :reweigh(pounds) => if exactly(pounds) != chosen.weight {
+          reweighing = Server.birds.reweigh(chosen.tag, Edit.of(chosen.weight, exactly(pounds)))
+          chosen.weight = butcher.send(reweighing)
+          is_agreed = false
+        }
+        :set_heaviest(pounds) =>
+          change_order(ann, order_of(ann), it => { it.range = between(10, exactly(pounds)) })
+        :set_phone(number) =>
+          change_order(ann, order_of(ann), it => { it.phone = "555-{number.zero_pad(4)}" })
+      }
+
+      wait(2s)
+      details = order_of(ann).details
+      heaviest = details.range.heaviest.to_int(:down)
+      expect tab.is_visible("Asked for 10–{heaviest} lb · {details.phone}")
+      if chosen.weight > details.range.heaviest {
+        expect tab.is_checked("Ann has agreed to {chosen.weight} lb") == is_agreed
+      }
+    }
   })
 }
