@@ -5,6 +5,7 @@ import widgets/tabs
 import widgets/toasts
 import ../../share/measures { Pounds }
 import ../../src/board { Board, Proposed }
+import ../../src/orders { ShownOrder }
 import ../../src/sales
 import ./layout { Shell, Stat }
 import ./matching_tables { LeftOverTable, pairing_of, ProposedTable }
@@ -68,13 +69,19 @@ view MatchingScreen() at "/matching" in Shell {
     }
   </tabs.Panel>
   if @picking is some(picking) {
-    <PickDialog picking={picking} on.close={@picking = none}/>
+    // Once the order has left the board, the dialog goes by its copy, and the server refuses a pick.
+    order = waiting_orders(@current).first_where(it => it.id == picking.order.id) else picking.order
+    <PickDialog picking={Picking { ..picking, order }} on.close={@picking = none}/>
   }
+}
+
+fn waiting_orders(current: Board) -> List<ShownOrder> {
+  current.proposed.map(it => it.order) + current.left_over.map(it => it.order)
 }
 
 fn scale_of(current: Board) -> Scale {
   var weights = List<Pounds>()
-  for order in current.proposed.map(it => it.order) + current.left_over.map(it => it.order) {
+  for order in waiting_orders(current) {
     weights.extend([order.details.range.lightest, order.details.range.heaviest])
   }
 
