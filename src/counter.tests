@@ -128,3 +128,28 @@ test "a customer reads why their bird was released, until they have another"
     expect tab.texts(css(".ticket-tag")) == ["B1"] and tab.count(css(".order .alert")) == 0
   })
 }
+
+test "a release is stopped once if the order changes meanwhile, and for good if its bird does"
+    with scenarios, test_tabs {
+  is_bird_replaced = each(false, true)
+  play(() => {
+    (butcher, ann) = one_sale()
+    office = butcher.open_tab("/orders")
+    office.click("More for Ann")
+    office.click("Release the bird")
+    change_order(ann, order_of(ann), it => { it.name = "Amy" })
+    if is_bird_replaced {
+      butcher.send(Server.counter.release(Seen.of(order_of(ann)), :unfit))
+      deliver(butcher, "B1 19")
+      butcher.send(confirming_all(butcher))
+    }
+
+    wait(2s)
+    office.click("Release")
+    expect order_of(ann).ticket is not none
+    wait(2s)
+    office.click("Release")
+    expect (order_of(ann).ticket is not none) == is_bird_replaced
+    expect office.count(css("dialog")) == if is_bird_replaced { 1 } else { 0 }
+  })
+}
