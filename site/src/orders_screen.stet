@@ -82,7 +82,9 @@ view OrderTable(book: List<ShownOrder>, details: Shop) {
   if book.first_where(it => it.id == @editing_id) is some(order) {
     <OrderEditor key={order.id} order={order} shop={details} on.close={@editing_id = none}/>
   }
-  if @releasing is some(order) {
+  if @releasing is some(opened) {
+    // The dialog follows the order only while it has that bird, so it can't release another.
+    order = book.first_where(it => it.id == opened.id and it.ticket == opened.ticket) else opened
     <ReleaseDialog order={order} on.close={@releasing = none}/>
   }
 }

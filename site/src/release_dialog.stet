@@ -18,6 +18,7 @@ table outcome(reason: Reason) -> Str {
 }
 
 pub view ReleaseDialog(order: ShownOrder, on.close) {
+  live decision = calls.deciding_on(order)
   var reason = Reason.mistake
 
   tag = order.ticket?.tag else return
@@ -26,8 +27,7 @@ pub view ReleaseDialog(order: ShownOrder, on.close) {
     <form
       data-never-store=""
       on.submit={
-        // allow(unchecked-edit): `order` is a copy from when the dialog opened.
-        await Server.counter.release(calls.Seen.of(order), @reason)
+        await Server.counter.release(@decision.seen, @reason)
         on.close()
       }
     >
