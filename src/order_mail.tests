@@ -4,7 +4,7 @@ import ./birds { deliver }
 import ./counter
 import ./main { play }
 import ./orders { customer, form_for, order_of }
-import ./sales { confirming_all }
+import ./sales { confirming_all, one_sale }
 import ./shop { open_shop }
 
 // The first line of each mail to them.
@@ -48,5 +48,24 @@ test "a mail that's held up doesn't promise a bird that has been released" with 
     wait(15m)
     sent = mail_to("Ann", since)
     expect not sent.is_empty() and sent.all(line => line.contains("bird A1 wasn't fit to sell"))
+  })
+}
+
+test "a customer is told why they lost a bird, even if they have another by then" with scenarios {
+  play(() => {
+    (butcher, ann) = one_sale()
+    wait(1m)
+    set_peer("smtp", :down)
+    butcher.send(Server.counter.release(Seen.of(order_of(ann)), :unfit))
+    deliver(butcher, "B1 19")
+    butcher.send(confirming_all(butcher))
+    wait(1m)
+    since = checkpoint()
+    set_peer("smtp", :ok)
+    wait(15m)
+    expect mail_to("Ann", since).sorted() == [
+      "We're sorry, but bird A1 wasn't fit to sell.",
+      "Your turkey is tagged B1. It weighs 19.00 lb and costs $80.75.",
+    ]
   })
 }
