@@ -1,9 +1,10 @@
 import calls { Seen }
 import server/scenarios { Checkpoint, checkpoint, set_peer, wait }
+import ../share/releases { Reason }
 import ./birds { deliver }
 import ./counter
 import ./main { play }
-import ./orders { customer, form_for, order_of }
+import ./orders { customer, form_for, order_of, ShownOrder }
 import ./sales { confirming_all, one_sale }
 import ./shop { open_shop }
 
@@ -67,5 +68,75 @@ test "a customer is told why they lost a bird, even if they have another by then
       "We're sorry, but bird A1 wasn't fit to sell.",
       "Your turkey is tagged B1. It weighs 19.00 lb and costs $80.75.",
     ]
+  })
+}
+
+// ## Whatever becomes of an order
+
+// Each round confirms a bird for the order and releases it, and the relay is down meanwhile or not.
+data Round { is_held_up: Bool, reason: Reason }
+type Rounds = List<Round> where it.size <= 4
+type Ending = left_waiting | confirmed | collected | canceled_by_shop | canceled_by_customer
+
+table words_for(reason: Reason, tag: Str) -> Text {
+  :not_wanted | _ => "won't be collecting bird {tag}"
+  :unfit      | _ => "bird {tag} wasn't fit to sell"
+  :mistake    | _ => "bird {tag} by mistake"
+}
+
+// Lets any mail through that's held up. What it says of the order has to be so now.
+fn read_held_mail(order: ShownOrder) -> List<Text> {
+  wait(1m)
+  since = checkpoint()
+  set_peer("smtp", :ok)
+  wait(15m)
+  set_peer("smtp", :down)
+  mails = since.outgoing_calls("MAIL Ann").map(sent => sent.body)
+  for text in mails {
+    if text.contains("You keep your place") { expect order.stage == :waiting }
+    if text.contains("canceled") { expect order.stage == :canceled }
+    expect text.contains("is tagged") == (order.stage == :confirmed)
+    if order.stage == :confirmed and order.ticket is some(it) {
+      expect text.contains("tagged {it.tag}. It weighs {it.weight} lb and costs ${it.price}.")
+    }
+
+    // She has another order, so she has to be able to tell which is meant.
+    expect text.contains("10.00 to 20.00 lb")
+  }
+
+  if order.stage == :confirmed or order.is_canceled_by_shop { expect not mails.is_empty() }
+  mails
+}
+
+test "each release is explained, and no mail is out of date or could mean another order" (
+  rounds: Rounds,
+  ending: Ending,
+) with scenarios {
+  set_time_limit(2m)
+  play(() => {
+    (butcher, ann) = (open_shop(), customer("Ann", 10, 20))
+    _ = ann.send(Server.orders.reserve(form_for("Ann", 30, 31)))
+    deliver(butcher, "A1 11 / A2 12 / A3 13 / A4 14 / A5 15")
+    set_peer("smtp", :down)
+    var mails = List<Text>(), owed = List<Text>()
+    for round in rounds {
+      butcher.send(confirming_all(butcher))
+      if not round.is_held_up { mails += read_held_mail(order_of(ann)) }
+      owed.push(words_for(round.reason, order_of(ann).ticket?.tag else panic("it has a bird")))
+      butcher.send(Server.counter.release(Seen.of(order_of(ann)), round.reason))
+      if round.reason == :not_wanted { break }
+      if not round.is_held_up { mails += read_held_mail(order_of(ann)) }
+    }
+
+    if order_of(ann).stage == :waiting {
+      if ending is :confirmed | :collected { butcher.send(confirming_all(butcher)) }
+      seen = Seen.of(order_of(ann))
+      if ending == :collected { butcher.send(Server.counter.collect(seen)) }
+      if ending == :canceled_by_shop { butcher.send(Server.orders.cancel(seen)) }
+      if ending == :canceled_by_customer { ann.send(Server.orders.cancel(seen)) }
+    }
+
+    mails += read_held_mail(order_of(ann))
+    expect owed.filter(words => not mails.any(text => text.contains(words))) == []
   })
 }
