@@ -41,7 +41,7 @@ export mutation release(
 
   if reason == :unfit { db.birds.remove(tag) } else { db.birds.put(tag, bird) }
   db.orders.put(sale.order_id, order)
-  order_mail.queue(edit tx, sale.order_id)
+  order_mail.queue_release(edit tx, sale.order_id, tag, reason)
 }
 
 fn uncollected_ticket(db: State, staff: Staff, seen: Seen<ShownOrder>) -> Ticket {

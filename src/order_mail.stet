@@ -1,35 +1,65 @@
 // Tells a customer by mail when the shop confirms or releases their bird, or cancels their order.
 import error
+import json { Json }
 import smtp
 import server/backend { Tx }
 import server/jobs
 import server/mail
-import ../share/releases
+import ../share/releases { Reason }
 import ./mail_settings
+import ./orders { Ticket }
 import ./rows { Order }
-import ./state { database, State }
+import ./state { database }
 
 data Updates {}
 Updates is jobs.Queue { name = "order_updates" }
 
+// An order keeps only its last release, so each one's job has to hold what's to be said of it.
+data Released { order_id: Text, tag: Text, reason: Reason }
+Released is Json { is_saved = true }
+
+data Releases {}
+
+Releases is jobs.Queue {
+  name = "order_releases"
+  Value = Released
+}
+
 data News { subject: Text, text: Text }
+
+const canceled_subject = "Your turkey order is canceled"
 
 // A job holds only the order's id, so a mail that's been held up never tells of a bird that has
 // since been released.
 pub fn queue(edit tx: Tx, order_id: Str) { Updates {}.add(edit tx, "shop", order_id) }
 
-// Runs until the server stops.
-pub fn send_queued() {
-  Updates {}.run_calls(database, :one_peer, job => send(job.value))
+pub fn queue_release(edit tx: Tx, order_id: Str, tag: Str, reason: Reason) {
+  Releases {}.add(edit tx, "shop", Released { order_id, tag, reason })
 }
 
-fn send(order_id: Str) {
+// Both run until the server stops.
+pub fn send_updates() {
+  Updates {}.run_calls(database, :one_peer, job => send(job.value, none))
+}
+
+pub fn send_releases() {
+  Releases {}.run_calls(database, :one_peer, job => send(job.value.order_id, job.value))
+}
+
+fn send(order_id: Str, released: Released?) {
   db = database.state()
-  order = db.orders.get(order_id) else return
+  order = db.orders.get(order_id) else panic("orders are never removed")
   account = database.members().get(order.customer_id else return) else return
-  news = news_of(db, order_id, order) else return
   if account.disabled { return }
 
+  ticket = orders.ticket_for(db, order_id)
+  news = match released {
+    some(lost) => news_of_release(lost, order, ticket)
+    none => news_of(order, ticket) else return
+  }
+
+  about = "This is about your order for {order.range.lightest} to {order.range.heaviest} lb."
+  signature = "{db.shop?.name else ""}\n{db.shop?.directions else ""}\n{mail_settings.site_url()}"
   mailer = mail_settings.mailer()
   address = smtp.Address.parse_international(account.name)
     else fail jobs.give_up(error.other("bad address"))
@@ -37,28 +67,39 @@ fn send(order_id: Str) {
     sender: smtp.Mailbox { name: "", address: mailer.sender },
     to: [smtp.Mailbox { name: "", address }],
     subject: news.subject,
-    text: "{news.text}\n\n{db.shop?.name else ""}\n{db.shop?.directions else ""}\n{mail_settings.site_url()}\n",
+    text: "{news.text}\n\n{about}\n\n{signature}\n",
   }
 
   with mail.Transport = mailer.relay { jobs.require_sent(mail.try_send("", message)) }
 }
 
-fn news_of(db: State, order_id: Str, order: Order) -> News? {
-  if db.bird_for(order_id) is some((tag, bird)) and bird.sale is some(sale) {
-    if sale.collected_at is not none { return none }
-    text = "Your turkey is tagged {tag}. It weighs {bird.weight} lb and costs ${sale.price}.\n"
+// Mails can arrive in any order, so this also says if the order has a bird again.
+fn news_of_release(lost: Released, order: Order, ticket: Ticket?) -> News {
+  subject = if lost.reason == :not_wanted { canceled_subject } else { "A change to your turkey" }
+  if ticket is none and order.canceled_by is none {
+    return News { subject, text: releases.explain(lost.reason, lost.tag) }
+  }
+
+  var text = releases.what_happened(lost.reason, lost.tag)
+  if ticket is not none and news_of(order, ticket) is some(since) {
+    text += "\nWe've confirmed a bird for you since then.\n\n{since.text}"
+  }
+
+  News { subject, text }
+}
+
+// An order that's waiting again has no news, since its release has a mail of its own.
+fn news_of(order: Order, ticket: Ticket?) -> News? {
+  if ticket is some(bird) {
+    if bird.collected_at is not none { return none }
+    text = "Your turkey is tagged {bird.tag}. It weighs {bird.weight} lb and costs ${bird.price}.\n"
       + "Please pay when you collect it, on {order.pickup_day}."
     return News { subject: "Your turkey is confirmed", text }
   }
 
-  if order.canceled_by == :customer { return none }
-  if order.canceled_by == :shop {
-    return News {
-      subject: "Your turkey order is canceled",
-      text: "We've canceled your order. If that's a surprise, please call us.",
-    }
+  if order.canceled_by != :shop { return none }
+  News {
+    subject: canceled_subject,
+    text: "We've canceled your order. If that's a surprise, please call us.",
   }
-
-  release = try order.last_release
-  News { subject: "A change to your turkey", text: releases.explain(release.reason, release.tag) }
 }

@@ -109,7 +109,7 @@ fn release_notice(order: Order) -> Text? {
   releases.explain(last.reason, last.tag)
 }
 
-fn ticket_for(db: State, order_id: Str) -> Ticket? {
+pub fn ticket_for(db: State, order_id: Str) -> Ticket? {
   claim is_ticket_for(db, order_id, result)
 
   (tag, bird) = try db.bird_for(order_id)

@@ -35,7 +35,8 @@ pub fn add(edit router: backend.Router) {
   backend.add_sign_out(edit router, database)
   router.background(() => account_mail.send_codes(database))
   router.background(() => account_mail.send_links(database))
-  router.background(() => order_mail.send_queued())
+  router.background(() => order_mail.send_updates())
+  router.background(() => order_mail.send_releases())
 }
 
 // Says who sent each request.
