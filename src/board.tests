@@ -4,7 +4,8 @@ import server/scenarios { TestClient, wait }
 import ./account { joined, signed_in }
 import ./birds { column, deliver }
 import ./main { play }
-import ./orders { between, change_order, customer, order_of }
+import ./orders { between, change_order, customer, form_for, order_of }
+import ./people { invited }
 import ./shop { open_shop }
 
 // Each proposed pair, as in "Ann A1".
@@ -108,5 +109,20 @@ test "Confirm all doesn't confirm a bird that arrived while it was asking"
     wait(15s)
     tab.click("Yes, confirm")
     expect tab.is_visible("Confirmed 1 bird.") and proposed(butcher) == ["Bo A2"]
+  })
+}
+
+// ## Who has to be called
+
+test "Confirm all doesn't promise to tell someone who can't be mailed" with scenarios, test_tabs {
+  play(() => {
+    (butcher, (ann, ann_id)) = (open_shop(), invited("ann"))
+    _ = ann.send(Server.orders.reserve(form_for("Ann", 10, 20)))
+    butcher.send(Server.people.set_disabled(ann_id, true))
+    deliver(butcher, "A1 12")
+    tab = butcher.open_tab("/matching")
+    tab.click("Confirm all")
+    expect not tab.has_text(css("dialog"), "Each customer will be told")
+    expect tab.texts(css("tbody small")) == ["555-0100 (phone only: account disabled)"]
   })
 }
