@@ -1,6 +1,6 @@
 import calls { Seen }
-import test_tabs { css }
-import server/scenarios { TestClient, wait }
+import test_tabs { BrowserTab, css }
+import server/scenarios { TestClient, checkpoint, wait }
 import ./account { joined, signed_in }
 import ./birds { column, deliver }
 import ./main { play }
@@ -125,4 +125,52 @@ test "Confirm all doesn't promise to tell someone who can't be mailed" with scen
     expect not tab.has_text(css("dialog"), "Each customer will be told")
     expect tab.texts(css("tbody small")) == ["555-0100 (phone only: account disabled)"]
   })
+}
+
+type Account = active | disabled | enabled_again | absent
+type Accounts = List<Account> where 1 <= it.size <= 3
+
+test "a butcher is asked to call exactly those who then get no mail" (accounts: Accounts)
+    with scenarios, test_tabs {
+  set_time_limit(2m)
+  play(() => {
+    butcher = open_shop()
+    tab = butcher.open_tab("/matching")
+    for i, kind in accounts {
+      deliver(butcher, "A{i} 12")
+      details = form_for("c{i}", 10, 20)
+      if kind == :absent {
+        _ = butcher.send(Server.orders.write_in(details))
+        continue
+      }
+
+      (client, id) = invited(details.name)
+      _ = client.send(Server.orders.reserve(details))
+      if kind != :active { butcher.send(Server.people.set_disabled(id, true)) }
+      if kind == :enabled_again { butcher.send(Server.people.set_disabled(id, false)) }
+    }
+
+    wait(5s)
+    (marked, since) = (marked_phone_only(tab), checkpoint())
+    tab.click("Confirm all")
+    question = tab.texts(css("dialog")).join("")
+    tab.click("Yes, confirm")
+    wait(10s)
+
+    unmailed = List.filled_by(accounts.size, i => since.outgoing_calls("MAIL c{i}").is_empty())
+    count = unmailed.count(it => it)
+    expect marked == unmailed
+    expect question.contains("Each customer will be told") == (count == 0)
+    expect question.contains("call the {count} marked") == (count > 0)
+
+    // They can still be found once they've left the proposal.
+    for screen in ["Orders", "Counter"] {
+      tab.click(screen)
+      expect marked_phone_only(tab) == unmailed
+    }
+  })
+}
+
+fn marked_phone_only(tab: BrowserTab) -> List<Bool> {
+  column(tab, 1).map(cell => cell.contains("phone only"))
 }
