@@ -10,7 +10,7 @@ import ../share/shop_details { Shop }
 import ./access
 import ./order_mail
 import ./rows { Contact, Note, Order, Phone, PickupName, Sale }
-import ./state { State }
+import ./state { database, State }
 
 const max_waiting_per_customer = 5
 
@@ -179,6 +179,13 @@ export query book(staff: Staff, db: State) -> List<ShownOrder> {
   }
 
   db.orders.all().to_list().map(((id, order)) => shown(db, User.of_staff(staff), id, order))
+}
+
+// The ids of the orders whose customer is disabled, and so can neither sign in nor be mailed.
+export query locked_out(_: Staff) -> List<Text> {
+  db = database.state()
+  disabled = database.members().list().items.filter(member => member.disabled)
+  disabled.flat_map(member => db.orders.all_with_key(it => it.customer, member.id).keys())
 }
 
 export mutation reserve(user: User, edit db: State, edit tx: Tx, details: OrderForm) -> Text {

@@ -17,6 +17,7 @@ type Part = proposed | left_over
 
 view MatchingScreen() at "/matching" in Shell {
   live current = await Server.board.current()
+  live locked_out = await Server.orders.locked_out()
   live scale = scale_of(@current)
   var picking: Picking? = none
   var chosen: Part? = none
@@ -31,7 +32,7 @@ view MatchingScreen() at "/matching" in Shell {
         "This fills as many orders as the birds allow. If there are too few, older orders come first."
       </p>
     </hgroup>
-    <ConfirmAll proposed={@current.proposed}/>
+    <ConfirmAll proposed={@current.proposed} locked_out={@locked_out}/>
   </header>
   <dl class="stats">
     <Stat label="Orders waiting" figure="{@current.proposed.size + @current.left_over.size}"/>
@@ -93,13 +94,20 @@ fn scale_of(current: Board) -> Scale {
   Scale.covering(weights)
 }
 
-view ConfirmAll(proposed: List<Proposed>) {
+view ConfirmAll(proposed: List<Proposed>, locked_out: List<Text>) {
   fn confirm_all() {
     // allow(unchecked-edit): The answer is about the pairs that were counted in the question, whatever arrives meanwhile.
     seen = calls.Seen.of(proposed.map(pairing_of))
     count = proposed.size.with_noun("bird", "birds")
     total = wording.money(proposed.sum(it => it.offer.price))
-    detail = "Each customer will be told their tag and price. It comes to {total} in all."
+    to_call = proposed.count(it => not it.order.has_account or locked_out.has(it.order.id))
+    telling = if to_call == 0 {
+      "Each customer will be told their tag and price."
+    } else {
+      "You'll have to call the {to_call} marked “phone only” with their tag and price."
+    }
+
+    detail = "{telling} It comes to {total} in all."
     if await dialog.confirm("Confirm {count}?", detail: detail, accept: "Yes, confirm") {
       await Server.sales.confirm(seen)
       toasts.show("Confirmed {count}.", kind: :success)

@@ -29,6 +29,8 @@ view StageBadge(stage: Stage) {
 }
 
 pub view CustomerCell(order: ShownOrder) {
+  live locked_out = Server.orders.locked_out()
+
   details = order.details
 
   <span class="two-lines">
@@ -36,6 +38,7 @@ pub view CustomerCell(order: ShownOrder) {
     <small>
       {details.phone}
       if not order.has_account { " (phone only)" }
+      if @locked_out?.has(order.id) == true { " (phone only: account disabled)" }
       if not details.note.is_blank() { <em>" · {details.note}"</em> }
     </small>
   </span>
