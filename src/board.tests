@@ -1,12 +1,14 @@
 import calls { Seen }
 import test_tabs { BrowserTab, css }
 import server/scenarios { TestClient, checkpoint, wait }
+import ../share/shop_details { PickupDays }
 import ./account { joined, signed_in }
 import ./birds { column, deliver }
 import ./main { play }
 import ./orders { between, change_order, customer, form_for, order_of }
 import ./people { invited }
-import ./shop { open_shop }
+import ./sales { confirming_all }
+import ./shop { march, open_shop, sample_shop, set_shop }
 
 // Each proposed pair, as in "Ann A1".
 pub fn proposed(butcher: TestClient) -> List<Text> {
@@ -173,4 +175,22 @@ test "a butcher is asked to call exactly those who then get no mail" (accounts: 
 
 fn marked_phone_only(tab: BrowserTab) -> List<Bool> {
   column(tab, 1).map(cell => cell.contains("phone only"))
+}
+
+// ## Orders that are past their day
+
+test "an order from the last holiday isn't passed off as a current one" with scenarios, test_tabs {
+  play(() => {
+    (butcher, _) = (open_shop(), customer("Ann", 10, 20))
+    wait(240h)
+    var next_holiday = sample_shop()
+    next_holiday.pickup = PickupDays { first: march(25), last: march(27) }
+    set_shop(butcher, next_holiday)
+    deliver(butcher, "A1 12")
+    (screen, since) = (butcher.open_tab("/matching").screen(), checkpoint())
+    butcher.send(confirming_all(butcher))
+    wait(10s)
+    expect not since.outgoing_calls("MAIL Ann")[0].contains("collect it, on 2027-03-04")
+    expect screen.contains("Was due Thu, Mar 4")
+  })
 }
