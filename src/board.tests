@@ -5,7 +5,7 @@ import ../share/shop_details { PickupDays }
 import ./account { joined, signed_in }
 import ./birds { column, deliver }
 import ./main { play }
-import ./orders { between, change_order, customer, form_for, order_of }
+import ./orders { between, change_order, customer, form_for, order_of, OrderForm }
 import ./people { invited }
 import ./sales { confirming_all }
 import ./shop { march, open_shop, sample_shop, set_shop }
@@ -192,5 +192,47 @@ test "an order from the last holiday isn't passed off as a current one" with sce
     wait(10s)
     expect not since.outgoing_calls("MAIL Ann")[0].contains("collect it, on 2027-03-04")
     expect screen.contains("Was due Thu, Mar 4")
+  })
+}
+
+type Hours = Int where 0 <= it <= 168
+
+test "at any hour, just the orders whose day has passed are flagged, and not sent that day" (
+  hours: Hours,
+) with scenarios, test_tabs {
+  set_time_limit(2m)
+  play(() => {
+    (butcher, ann, days) = (open_shop(), joined("Ann"), [3, 4, 5])
+
+    // For each day, one order will be filled and one left over.
+    for day in days {
+      deliver(butcher, "A{day} 12")
+      for details in [form_for("Ann", 10, 20), form_for("Bo", 30, 31)] {
+        dated = OrderForm { ..details, pickup_day: march(day) }
+        _ = (if details.name == "Ann" { ann } else { butcher }).send(Server.orders.reserve(dated))
+      }
+    }
+
+    // The scene began at 09:00 on March 1. A day ends everywhere 12 hours after it does here.
+    wait(1h * hours)
+    (today, earliest_today) = (1 + (9 + hours) / 24, 1 + (9 + hours - 12).floor_div(24))
+    is_late = days.map(day => day < today)
+
+    (tab, since) = (butcher.open_tab("/matching"), checkpoint())
+    for part in ["Proposed (3)", "Left over (3)"] {
+      tab.click(part)
+      expect column(tab, 1).map(cell => cell.contains("Was due")) == is_late
+    }
+
+    tab.click("Confirm all")
+    expect tab.has_text(css("dialog"), "has passed for {is_late.count(it => it)} of them")
+      == is_late.has(true)
+    tab.click("Yes, confirm")
+    wait(10s)
+    for day in days {
+      sent = since.outgoing_calls("MAIL Ann").filter(it => it.contains("tagged A{day}"))
+      expect sent[0].contains("collect it, on {march(day)}") == (day >= earliest_today)
+      expect sent[0].contains("pickup day has passed") == (day < earliest_today)
+    }
   })
 }
