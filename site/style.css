@@ -52,4 +52,5 @@ fieldset[name=code] { display: contents }
 
 .two-lines { display: inline-grid; overflow-wrap: anywhere }
 .two-lines small { font-weight: 400; color: var(--muted-foreground) }
+.two-lines .badge { justify-self: start }
 .row-buttons { display: inline-flex; gap: 0.35rem; align-items: center }

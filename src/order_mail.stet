@@ -92,8 +92,14 @@ fn news_of_release(lost: Released, order: Order, ticket: Ticket?) -> News {
 fn news_of(order: Order, ticket: Ticket?) -> News? {
   if ticket is some(bird) {
     if bird.collected_at is not none { return none }
+    pickup = if order.pickup_day < orders.earliest_today(Clock.now()) {
+      "Your pickup day has passed, so please call us to arrange another, or if you don't want it."
+    } else {
+      "Please pay when you collect it, on {order.pickup_day}."
+    }
+
     text = "Your turkey is tagged {bird.tag}. It weighs {bird.weight} lb and costs ${bird.price}.\n"
-      + "Please pay when you collect it, on {order.pickup_day}."
+      + pickup
     return News { subject: "Your turkey is confirmed", text }
   }
 

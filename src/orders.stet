@@ -286,8 +286,10 @@ fn contact_row(order: Order, details: OrderForm) -> Private<Contact> {
 }
 
 fn check_pickup_day(shop: Shop, day: time.Date, now: Moment) {
-  // No time zone is more than 12 hours behind UTC, so this never refuses the shop's own today.
-  if not shop.pickup.left_on(time.date(now - 12h)).has(day) {
+  if not shop.pickup.left_on(earliest_today(now)).has(day) {
     fail calls.invalid("That isn't one of the pickup days that are left. Please choose another.")
   }
 }
+
+// No time zone is more than 12 hours behind UTC, so the shop's own today is never before this.
+pub fn earliest_today(now: Moment) -> time.Date { time.date(now - 12h) }

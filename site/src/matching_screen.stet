@@ -1,5 +1,6 @@
 // The proposal, which a butcher confirms a bird at a time or all at once.
 import calls
+import time
 import widgets/dialog
 import widgets/tabs
 import widgets/toasts
@@ -9,6 +10,7 @@ import ../../src/orders { ShownOrder }
 import ../../src/sales
 import ./layout { Shell, Stat }
 import ./matching_tables { LeftOverTable, pairing_of, ProposedTable }
+import ./order_forms { today }
 import ./pick_dialog { PickDialog, Picking }
 import ./range_bar { Scale }
 import ./wording
@@ -99,15 +101,7 @@ view ConfirmAll(proposed: List<Proposed>, locked_out: List<Text>) {
     // allow(unchecked-edit): The answer is about the pairs that were counted in the question, whatever arrives meanwhile.
     seen = calls.Seen.of(proposed.map(pairing_of))
     count = proposed.size.with_noun("bird", "birds")
-    total = wording.money(proposed.sum(it => it.offer.price))
-    to_call = proposed.count(it => not it.order.has_account or locked_out.has(it.order.id))
-    telling = if to_call == 0 {
-      "Each customer will be told their tag and price."
-    } else {
-      "You'll have to call the {to_call} marked “phone only” with their tag and price."
-    }
-
-    detail = "{telling} It comes to {total} in all."
+    detail = consequences(proposed, locked_out, today())
     if await dialog.confirm("Confirm {count}?", detail: detail, accept: "Yes, confirm") {
       await Server.sales.confirm(seen)
       toasts.show("Confirmed {count}.", kind: :success)
@@ -117,4 +111,17 @@ view ConfirmAll(proposed: List<Proposed>, locked_out: List<Text>) {
   if not proposed.is_empty() {
     <button class="primary" on.click={await confirm_all()}>"Confirm all"</button>
   }
+}
+
+fn consequences(proposed: [Proposed], locked_out: [Text], day: time.Date) -> Text {
+  to_call = proposed.count(it => not it.order.has_account or locked_out.has(it.order.id))
+  telling = if to_call == 0 {
+    "Each customer will be told their tag and price."
+  } else {
+    "You'll have to call the {to_call} marked “phone only” with their tag and price."
+  }
+
+  late = proposed.count(it => it.order.details.pickup_day < day)
+  warning = if late > 0 { "The pickup day has passed for {late} of them. " } else { "" }
+  "{warning}{telling} It comes to {wording.money(proposed.sum(it => it.offer.price))} in all."
 }

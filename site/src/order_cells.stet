@@ -1,6 +1,7 @@
 // The parts of an order, as the butcher's tables show them.
 import locale
 import ../../src/orders { ShownOrder, Stage }
+import ./order_forms { today }
 import ./wording
 
 pub view OrderCell(order: ShownOrder, field: Str) {
@@ -30,6 +31,7 @@ view StageBadge(stage: Stage) {
 
 pub view CustomerCell(order: ShownOrder) {
   live locked_out = Server.orders.locked_out()
+  var drawn_on = today()
 
   details = order.details
 
@@ -41,5 +43,8 @@ pub view CustomerCell(order: ShownOrder) {
       if @locked_out?.has(order.id) == true { " (phone only: account disabled)" }
       if not details.note.is_blank() { <em>" · {details.note}"</em> }
     </small>
+    if order.stage == :waiting and details.pickup_day < @drawn_on {
+      <span class="badge warning">"Was due {wording.day(details.pickup_day)}"</span>
+    }
   </span>
 }
