@@ -84,6 +84,12 @@ export mutation confirm_spare(
     is_sold_as_offered(db, seen.value.order_id, seen.value.offer)
   }
 
+  // No range is stretched but this order's, and that only if the customer has agreed.
+  claim every id: Text {
+    db.orders.row(id)?.range == (old db).orders.row(id)?.range
+      or (is_agreed and id == seen.value.order_id)
+  }
+
   (order_id, tag) = (seen.value.order_id, seen.value.offer.tag)
   var order = orders.waiting(db, order_id)
   pick = picks_for(db, order_id).first_where(it => it.offer.tag == tag)
