@@ -159,8 +159,8 @@ fn set_up_users(name: Str) -> Customer {
     staff: [copy admin, copy clerk],  // They may see every user's data.
     staff_only: [
       "/_calls/birds/*", "/_calls/board/*", "/_calls/counter/*", "/_calls/orders/book",
-      "/_calls/orders/locked_out", "/_calls/orders/write_in", "/_calls/people/*", "/_calls/sales/*", "/_calls/shop/settings",
-      "/_calls/shop/save",
+      "/_calls/orders/locked_out", "/_calls/orders/write_in", "/_calls/people/*", "/_calls/sales/*",
+      "/_calls/shop/settings", "/_calls/shop/save",
     ],
     refused: [(signed_out, "/_calls/account/my_name"), (clerk, only_for_admins)],
     leavers: [(leaver, admin.new_call(Server.people.set_disabled(leaver_id, true)))],

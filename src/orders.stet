@@ -188,7 +188,32 @@ export query locked_out(_: Staff) -> List<Text> {
   disabled.flat_map(member => db.orders.all_with_key(it => it.customer, member.id).keys())
 }
 
+// The order has these details, and the private ones are saved under its own customer.
+spec fn has_details(db: State, id: Str, details: OrderForm) -> Bool {
+  OrderForm { range, pickup_day, name, phone, note } = details
+  db.orders.row(id) is some(saved)
+    and (saved.range, saved.pickup_day) == (range, pickup_day)
+    and db.contacts.row(id) == Private(saved.customer_id else "", Contact { name, phone, note })
+}
+
+// No bird has changed, and no order but this one.
+spec fn changes_only(id: Str, before: State, after: State) -> Bool {
+  identical(after.birds, before.birds)
+    and after.orders.differs_only_at(before.orders, id)
+    and after.contacts.differs_only_at(before.contacts, id)
+}
+
 export mutation reserve(user: User, edit db: State, edit tx: Tx, details: OrderForm) -> Text {
+  claim if succeeds {
+    has_details(db, result, details) and changes_only(result, old db, db)
+  }
+
+  claim if succeeds {
+    db.orders.row(result) is some(saved)
+      and saved.customer_id == user.id
+      and saved.canceled_by is none
+  }
+
   if not db.required_shop().is_taking_orders {
     fail calls.invalid("We've stopped taking orders online. Please call the shop.")
   }
@@ -211,6 +236,14 @@ fn check_limits(db: State, user: User, now: Moment) {
 
 // Adds an order for someone who has no account.
 export mutation write_in(_: Staff, edit db: State, edit tx: Tx, details: OrderForm) -> Text {
+  claim if succeeds {
+    has_details(db, result, details) and changes_only(result, old db, db)
+  }
+
+  claim if succeeds {
+    db.orders.row(result) is some(saved) and saved.customer_id is none and saved.canceled_by is none
+  }
+
   add_order(edit db, edit tx, none, details)
 }
 
@@ -236,6 +269,15 @@ export mutation change(
   id: Text,
   edited: Edit<OrderForm>,
 ) -> OrderForm {
+  claim changes_only(id, old db, db)
+  claim db.orders.row(id)?.canceled_by == (old db).orders.row(id)?.canceled_by
+
+  // What's saved is what was typed.
+  claim if succeeds { has_details(db, id, result) }
+  claim if succeeds {
+    any earlier: OrderForm { edited.over(earlier) returns typed and typed == result }
+  }
+
   order = access.order(db, user, id)
   current = shown(db, user, id, order)
   if current.stage is :canceled | :collected {
@@ -257,6 +299,9 @@ export mutation change(
 }
 
 export mutation cancel(user: User, edit db: State, edit tx: Tx, seen: Seen<ShownOrder>) {
+  claim changes_only(seen.value.id, old db, db)
+  claim if succeeds { db.orders.row(seen.value.id)?.canceled_by is not none }
+
   id = seen.value.id
   var order = access.order(db, user, id)
   if order.canceled_by is not none { return }

@@ -72,7 +72,8 @@ view MatchingScreen() at "/matching" in Shell {
     }
   </tabs.Panel>
   if @picking is some(picking) {
-    // Once the order has left the board, the dialog goes by its copy, and the server refuses a pick.
+    // Once the order has left the board, the dialog goes by its copy, and the server refuses a
+    // pick.
     order = waiting_orders(@current).first_where(it => it.id == picking.order.id) else picking.order
     <PickDialog picking={Picking { ..picking, order }} on.close={@picking = none}/>
   }

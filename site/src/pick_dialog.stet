@@ -47,7 +47,12 @@ view Chooser(name: Str, picks: List<Pick>, first_tag: Text, on.close) {
   </label>
   if picks.first_where(it => it.offer.tag == @tag) is some(pick) {
     // A customer agrees to one bird at one weight, so the form starts over if either changes.
-    <PickForm key="{pick.offer.tag} {pick.offer.weight}" name={name} pick={pick} on.close={on.close()}/>
+    <PickForm
+      key="{pick.offer.tag} {pick.offer.weight}"
+      name={name}
+      pick={pick}
+      on.close={on.close()}
+    />
   } else {
     <p class="danger">"That bird is no longer spare."</p>
     <button on.click={on.close()}>"Close"</button>
