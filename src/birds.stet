@@ -45,6 +45,17 @@ fn status_of(bird: Bird, is_proposed: Bool) -> BirdStatus {
 }
 
 export mutation receive(_: Staff, edit db: State, edit tx: Tx, arrivals: List<Arrival>) {
+  // Each bird is saved at its own weight, which is what its price comes from.
+  claim if succeeds {
+    every it in arrivals { db.birds.row(it.tag.upper_ascii())?.weight == it.weight }
+  }
+
+  // It changes no order, and no bird that was already in the book.
+  claim identical(db.orders, old db.orders)
+  claim every tag: Text {
+    if (old db).birds.row(tag) is some(earlier) { db.birds.row(tag) == earlier }
+  }
+
   if not 1 <= arrivals.size <= max_per_delivery {
     fail calls.invalid("Enter from 1 to {max_per_delivery} birds at a time.")
   }
@@ -66,6 +77,13 @@ export mutation receive(_: Staff, edit db: State, edit tx: Tx, arrivals: List<Ar
 }
 
 export mutation reweigh(_: Staff, edit db: State, tag: Text, weight: Edit<Weight>) -> Weight {
+  claim identical(db.orders, old db.orders) and db.birds.differs_only_at(old db.birds, tag)
+  claim if succeeds {
+    (old db).birds.row(tag) is some(earlier)
+      and weight.over(earlier.weight) returns typed
+      and db.birds.row(tag) == Bird { ..earlier, weight: typed }
+  }
+
   var bird = unsold(db, tag)
   bird.weight = weight.over(bird.weight)
   db.birds.put(tag, bird)
@@ -73,6 +91,9 @@ export mutation reweigh(_: Staff, edit db: State, tag: Text, weight: Edit<Weight
 }
 
 export mutation remove(_: Staff, edit db: State, tag: Text, weight: Seen<Weight>) {
+  claim identical(db.orders, old db.orders) and db.birds.differs_only_at(old db.birds, tag)
+  claim if succeeds { db.birds.row(tag) is none }
+
   if not db.birds.has(tag) { return }
   weight.check_unchanged(unsold(db, tag).weight)
   db.birds.remove(tag)

@@ -7,13 +7,28 @@ import ./orders { ShownOrder, Ticket }
 import ./rows { Release }
 import ./state { State }
 
+// No other order has changed, and no bird but this order's.
+spec fn changes_only(order_id: Str, before: State, after: State) -> Bool {
+  after.orders.differs_only_at(before.orders, order_id) and every tag: Text {
+    before.buyer_of(tag) == order_id or after.birds.row(tag) == before.birds.row(tag)
+  }
+}
+
 export mutation collect(staff: Staff, edit db: State, edit tx: Tx, seen: Seen<ShownOrder>) {
+  claim changes_only(seen.value.id, old db, db)
+  claim if succeeds {
+    seen.value.ticket is some(shown) and db.birds.row(shown.tag)?.sale?.collected_at is not none
+  }
+
   ticket = uncollected_ticket(db, staff, seen)
   set_collected(edit db, ticket.tag, tx.now)
 }
 
 // For a bird that was marked by mistake. It stays its customer's, at the same price.
 export mutation undo_collect(staff: Staff, edit db: State, seen: Seen<ShownOrder>) {
+  claim changes_only(seen.value.id, old db, db)
+  claim every tag: Text { db.buyer_of(tag) == (old db).buyer_of(tag) }
+
   order = orders.find(db, User.of_staff(staff), seen.value.id)
   if order.ticket is some(ticket) and order.stage == :collected {
     seen.check_unchanged(order)
@@ -29,6 +44,20 @@ export mutation release(
   seen: Seen<ShownOrder>,
   reason: Reason,
 ) {
+  claim changes_only(seen.value.id, old db, db)
+
+  // Someone who's told that they keep their place does, and an unfit bird can't be sold again.
+  claim if succeeds {
+    (db.orders.row(seen.value.id)?.canceled_by is none)
+      == ((old db).orders.row(seen.value.id)?.canceled_by is none and reason != :not_wanted)
+  }
+
+  claim if succeeds {
+    seen.value.ticket is some(shown)
+      and db.buyer_of(shown.tag) is none
+      and (db.birds.row(shown.tag) is none) == (reason == :unfit)
+  }
+
   tag = uncollected_ticket(db, staff, seen).tag
   var bird = db.birds.get(tag) else panic("a ticket is made from its bird")
   sale = bird.sale.take() else panic("a ticket is made from its sale")
