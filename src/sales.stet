@@ -34,6 +34,11 @@ export mutation confirm(_: Staff, edit db: State, edit tx: Tx, seen: Seen<List<P
     every pairing in seen.value { is_sold_as_offered(db, pairing.order_id, pairing.offer) }
   }
 
+  // A bird that the butcher didn't send isn't confirmed.
+  claim every tag: Text {
+    db.buyer_of(tag) == (old db).buyer_of(tag) or seen.value.any(it => it.offer.tag == tag)
+  }
+
   // Nobody has been asked to agree to anything, so no range is stretched.
   claim every id: Text { db.orders.row(id)?.range == (old db).orders.row(id)?.range }
 
@@ -83,6 +88,8 @@ export mutation confirm_spare(
   claim if succeeds {
     is_sold_as_offered(db, seen.value.order_id, seen.value.offer)
   }
+
+  claim db.birds.differs_only_at(old db.birds, seen.value.offer.tag)
 
   // No range is stretched but this order's, and that only if the customer has agreed.
   claim every id: Text {
