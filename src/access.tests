@@ -4,6 +4,7 @@ import server/scenarios { Call, TestClient, anonymous }
 import server/two_worlds
 import ../share/delivery { Arrival }
 import ../share/measures { Weight }
+import ../share/shop_details { Shop }
 import ./account { joined, signed_in }
 import ./birds { deliver }
 import ./board { Offer }
@@ -13,7 +14,7 @@ import ./orders {
 }
 import ./people { invited }
 import ./sales { confirming_all, Pairing, Pick }
-import ./shop { open_shop }
+import ./shop { open_shop, sample_shop, set_shop }
 import ./counter
 
 // This fails if a user can see or change what's another's, or use what's only for staff. It finds
@@ -34,13 +35,16 @@ test "each route keeps users apart" with scenarios {
 test "only staff can tell what a member's email address is" with scenarios {
   set_time_limit(5m)
   two_worlds.run(play, worlds => {
-    (admin, (bo, _)) = (signed_in("admin"), invited("bo"))
+    (admin, (bo, _)) = (open_shop(), invited("bo"))
+    _ = bo.send(Server.orders.reserve(form_for("Bo", 13, 17)))
     _ = worlds.secretly_either(
       owner: admin,
       outsiders: [bo, anonymous()],
       () => admin.post_call(Server.people.invite("Ann", "ann@example.com", :customer)),
       () => admin.post_call(Server.people.invite("Ann", "amy@example.com", :customer)),
     )
+    order = order_of(bo)
+    for outsider in [anonymous(), bo] { pry(outsider, order) }
   })
 }
 
@@ -58,8 +62,12 @@ test "nothing about one customer's order reaches another" with scenarios {
     _ = bo.send(Server.orders.reserve(form_for("Bo", 12, 15)))
     change_order(bo, order_of(bo), it => { it.phone = "555-0199" })
     bo.send(Server.orders.cancel(Seen.of(order_of(bo))))
+    use_mailed_link()
   })
 }
+
+// Has a visitor set a password, since two_worlds can't make up a link that works.
+fn use_mailed_link() { _ = invited("di") }
 
 // ## What's proposed, and what's confirmed for someone else
 // In each scene Ann and then Bo have ordered, and bird A1 suits them both.
@@ -132,6 +140,8 @@ test "a customer can't tell what's proposed for anyone, or confirmed for another
       for order in known_orders { pry(outsider, order) }
     }
 
+    use_mailed_link()
+
     // Bo's own writes went through, so the two worlds didn't just agree by refusing everything.
     expect bo.send(Server.orders.mine()).map(it => it.stage.name).join(" ")
       == "canceled waiting waiting"
@@ -149,10 +159,11 @@ const only_for_admins = """
 // This is called for each of two users, on one server. If the test can't make an export work, it
 // prints a line to add here, and a release waits for that.
 fn set_up_users(name: Str) -> Customer {
-  (user, signed_out, admin) = (joined(name), joined("old-{name}"), open_shop())
+  (user, signed_out, admin) = (joined(name), joined("old-{name}"), signed_in("admin"))
   expect signed_out.post("/_calls/sign_out", "").status() == 204
   ((clerk, _), (leaver, leaver_id)) =
     (invited("clerk-{name}", :butcher), invited("left-{name}", :butcher))
+  set_shop(admin, Shop { ..sample_shop(), directions: "Ask for {name}." })
   fill_book(admin, user, name)
   Customer {
     people: [user],
