@@ -3,12 +3,14 @@
 ## Open questions
 The brief is silent on these. Each says what the app does for now.
 
-- **Which price does a customer pay if the price per pound changes after they order?** The one in force when their bird is confirmed. Until then the page calls it an estimate.
-- **Can a confirmation ever be undone?** A bird can be damaged, or never collected. So a butcher can release one on purpose, with a reason that the customer reads. Nothing else undoes it.
-- **Should a butcher need the customer's agreement to edit a waiting order's range?** They aren't asked for it, since such an edit is taken to be at the customer's request. They're only asked when they pick a bird outside the range, and the app takes their word.
+- **Should an order still be matched once its pickup day has passed, or its account is disabled?** It is, and it keeps its place. So one that's left from the last holiday, or from a prankster, takes a bird ahead of a real customer until a butcher cancels it. The butcher's screens mark both kinds. They could be left out instead, but a delivery that's a day late would then skip the people who were waiting for it.
+- **Which price does a customer pay if the price per pound changes after they order?** The one in force when their bird is confirmed. Until then the page calls it an estimate. They aren't told of a rise, and have to call the shop to cancel once the bird is confirmed. The alternative is the price on the day that they ordered.
+- **Can a confirmation ever be undone?** A bird can be damaged, or never collected. So a butcher can release one on purpose, with a reason that the customer reads. Nothing else undoes it. That also lets a butcher raise a promised price, by releasing a bird and confirming it again, or put a collected bird back on sale, by undoing the mark first. Releases could be kept for owners instead.
+- **Should a butcher need the customer's agreement to edit a waiting order's range?** They aren't asked for it, since such an edit is taken to be at the customer's request. They're only asked when they pick a bird outside the range, and the app takes their word and keeps no record of it. So a butcher can change 10–12 lb to 10–30 and confirm a 28 lb bird, and the customer isn't mailed about the edit. The alternative is to ask each time, and save who said so.
 - **Who goes without when there aren't enough birds?** Whoever ordered last, among those who compete for the same birds.
 - **Which units?** Pounds and US dollars, each to two decimal places. There's no tax and no deposit, and customers pay at the counter.
-- **Does the book start afresh for each holiday?** No. The butcher sets new pickup days and carries on, so a sold bird's tag can't be used again.
+- **Does the book start afresh for each holiday?** No. The butcher sets new pickup days and carries on, so a sold bird's tag can't be used again. If the farm's tags start from 1 each time, the next holiday's delivery is refused until they're given a prefix. The alternative is to close each holiday's book.
+- **Should one person be stopped from reserving a whole delivery?** The limits are for each account, and anyone with more email addresses can have more accounts. A deposit, or joining by invitation, would stop that.
 
 ## Rules that always hold
 ### Who may see and do what
@@ -47,8 +49,10 @@ The brief is silent on these. Each says what the app does for now.
 - A delivery is saved whole or not at all, and has up to 500 birds.
 - The proposal gives each order the lightest bird that it can, and confirming part of it leaves the rest as it was.
 - Once an order has a bird, its pickup day, name, phone and note can change, but not its range, and it can't be canceled.
-- A butcher can confirm any spare bird for a waiting order, but not one that's proposed to someone else. If it's outside the range, that has to be stretched to reach it.
+- A butcher can confirm any spare bird for a waiting order, but not one that's proposed to someone else. If it's outside the range, that has to be stretched to reach it. If the bird is reweighed meanwhile, they're asked for the customer's agreement again.
 - A confirmed bird can be collected on any day. A butcher can undo the mark, and the bird stays its customer's.
 - Releasing a bird that won't be collected cancels its order. Releasing one that's unfit removes it from the book. Otherwise both go back into the matching, and the order keeps its place.
-- A customer is mailed when the shop confirms or releases their bird, or cancels their order. The mail tells how things stand when it's sent.
-- An order doesn't expire. It waits, even past its pickup day or if its customer's account is disabled, until someone cancels it.
+- A customer is mailed when the shop confirms or releases their bird, or cancels their order. The mail names the order by its range, and tells how things stand when it's sent. If the pickup day has passed, it asks them to call. It's given up if it can't be sent for three days.
+- Each release is explained by mail, even if the order has another bird or is canceled by then.
+- A customer with no account, or a disabled one, isn't mailed. The butcher's tables mark them "phone only", and Confirm all says how many need a call.
+- The butcher's tables mark a waiting order whose pickup day has passed, by the date on their device, and Confirm all counts those.
