@@ -3,14 +3,7 @@
 ## Open questions
 The brief is silent on these. Each says what the app does for now.
 
-- **Should an order still be matched once its pickup day has passed, or its account is disabled?** It is, and it keeps its place. So one that's left from the last holiday, or from a prankster, takes a bird ahead of a real customer until a butcher cancels it. The butcher's screens mark both kinds. They could be left out instead, but a delivery that's a day late would then skip the people who were waiting for it.
-- **Which price does a customer pay if the price per pound changes after they order?** The one in force when their bird is confirmed. Until then the page calls it an estimate. They aren't told of a rise, and have to call the shop to cancel once the bird is confirmed. The alternative is the price on the day that they ordered.
-- **Can a confirmation ever be undone?** A bird can be damaged, or never collected. So a butcher can release one on purpose, with a reason that the customer reads. Nothing else undoes it. That also lets a butcher raise a promised price, by releasing a bird and confirming it again, or put a collected bird back on sale, by undoing the mark first. Releases could be kept for owners instead.
-- **Should a butcher need the customer's agreement to edit a waiting order's range?** They aren't asked for it, since such an edit is taken to be at the customer's request. They're only asked when they pick a bird outside the range, and the app takes their word and keeps no record of it. So a butcher can change 10–12 lb to 10–30 and confirm a 28 lb bird, and the customer isn't mailed about the edit. The alternative is to ask each time, and save who said so.
-- **Who goes without when there aren't enough birds?** Whoever ordered last, among those who compete for the same birds.
-- **Which units?** Pounds and US dollars, each to two decimal places. There's no tax and no deposit, and customers pay at the counter.
 - **Does the book start afresh for each holiday?** No. The butcher sets new pickup days and carries on, so a sold bird's tag can't be used again. If the farm's tags start from 1 each time, the next holiday's delivery is refused until they're given a prefix. The alternative is to close each holiday's book.
-- **Should one person be stopped from reserving a whole delivery?** The limits are for each account, and anyone with more email addresses can have more accounts. A deposit, or joining by invitation, would stop that.
 
 ## Rules that always hold
 ### Who may see and do what
@@ -40,8 +33,12 @@ The brief is silent on these. Each says what the app does for now.
 
 ## Other rules that you'd notice
 - Nobody can order until a butcher has set up the shop.
-- An order is for one bird. A customer can have up to five waiting at once, and place up to 20 in 24 hours.
-- Changing an order keeps its place in the queue.
+- An order is for one bird. A customer can have up to five waiting at once, and place up to 20 in 24 hours. The limits are for each account.
+- Weights are in pounds and prices in US dollars, each to two decimal places. There's no tax and no deposit, and customers pay at the counter.
+- An order's first bird has the shop's price per pound when it's confirmed. Until then the page gives an estimate, and a rise isn't mailed.
+- Changing an order keeps its place in the queue. If there are too few birds, whoever ordered last goes without.
+- Any butcher may edit a waiting order's range, with no tick for the customer's agreement.
+- An order that's past its pickup day is still matched. So is a disabled account's.
 - With online orders switched off, customers can still change or cancel the ones they have, and a butcher can still take one.
 - An order that a butcher takes belongs to no account, so only butchers see it.
 - A new pickup day has to be one of the shop's, and not have passed. The shop has no time zone, so the server counts a day as passed once it has ended everywhere. An order keeps its day if the shop's days change.
@@ -51,7 +48,7 @@ The brief is silent on these. Each says what the app does for now.
 - Once an order has a bird, its pickup day, name, phone and note can change, but not its range, and it can't be canceled.
 - A butcher can confirm any spare bird for a waiting order, but not one that's proposed to someone else. If it's outside the range, that has to be stretched to reach it. If the bird is reweighed meanwhile, they're asked for the customer's agreement again.
 - A confirmed bird can be collected on any day. A butcher can undo the mark, and the bird stays its customer's.
-- Releasing a bird that won't be collected cancels its order. Releasing one that's unfit removes it from the book. Otherwise both go back into the matching, and the order keeps its place.
+- Any butcher may release a bird. Releasing one that won't be collected cancels its order. Releasing one that's unfit removes it from the book. Otherwise both go back into the matching, and the order keeps its place.
 - A customer is mailed when the shop confirms or releases their bird, or cancels their order. The mail names the order by its range, and tells how things stand when it's sent. If the pickup day has passed, it asks them to call. It's given up if it can't be sent for three days.
 - Each release is explained by mail, even if the order has another bird or is canceled by then.
 - A customer with no account, or a disabled one, isn't mailed. The butcher's tables mark them "phone only", and Confirm all says how many need a call.
