@@ -2,13 +2,15 @@ import calls { Edit, ExportCall }
 import test_tabs { css }
 import server/scenarios { TestClient, becomes_true, wait }
 import ../share/delivery { Arrival }
-import ../share/measures { Pounds, Weight }
+import ../share/measures { Pounds, PricePerPound, Weight }
+import ../share/releases { Reason }
 import ../share/shop_details { Shop }
 import ./birds { deliver }
 import ./board { left_over, proposed }
+import ./counter
 import ./main { play }
 import ./orders { between, change_order, customer, order_of, Ticket }
-import ./shop { march, open_shop, sample_shop, set_shop }
+import ./shop { march, open_shop, sample_shop, set_price, set_shop }
 
 // The call that confirms the whole proposal, as it stands now.
 pub fn confirming_all(butcher: TestClient) -> ExportCall<()> {
@@ -90,6 +92,67 @@ test "a spare bird is confirmed only as it was seen, and while it's spare" with 
     expect butcher.send(confirming) fails e and e.message == "That bird is no longer spare."
     ann.send(Server.orders.cancel(Seen.of(order_of(ann))))
     expect butcher.send(confirming) fails e and e.message == "This order has been canceled."
+  })
+}
+
+// ## The price after a release
+
+pub fn release_from(client: TestClient, butcher: TestClient, reason: Reason) {
+  butcher.send(Server.counter.release(Seen.of(order_of(client)), reason))
+}
+
+// The bird on a customer's first order, as in "A1 12.34 lb $52.45".
+pub fn bird_of(client: TestClient) -> Text {
+  ticket = order_of(client).ticket else return "no bird"
+  "{ticket.tag} {ticket.weight} lb ${ticket.price}"
+}
+
+test "an order keeps its price through each release, and others pay the shop's" with scenarios {
+  play(() => {
+    (butcher, ann, bo) = (open_shop(), customer("Ann", 10, 14), customer("Bo", 14, 16))
+    deliver(butcher, "A1 12.34")
+    butcher.send(confirming_all(butcher))
+    set_price(butcher, 9)
+    release_from(ann, butcher, :mistake)
+    expect butcher.send(Server.board.current()).proposed[0].offer.price == 52.45
+    butcher.send(confirming_all(butcher))
+    expect bird_of(ann) == "A1 12.34 lb $52.45"
+
+    release_from(ann, butcher, :unfit)
+    deliver(butcher, "A2 13 / A3 15")
+    butcher.send(confirming_all(butcher))
+    expect bird_of(ann) == "A2 13.00 lb $55.25" and bird_of(bo) == "A3 15.00 lb $135.00"
+  })
+}
+
+test "a released order gets a price that has fallen, and then keeps that one" with scenarios {
+  play(() => {
+    (butcher, ann) = one_sale()
+    prices: List<PricePerPound> = [4, 9]
+    for price in prices {
+      set_price(butcher, price)
+      release_from(ann, butcher, :mistake)
+      butcher.send(confirming_all(butcher))
+      expect bird_of(ann) == "A1 12.34 lb $49.36"
+    }
+  })
+}
+
+test "the price goes with the order through an edit, and not with the bird" with scenarios {
+  play(() => {
+    ((butcher, ann), ed) = (one_sale(), customer("Ed", 12, 13))
+    set_price(butcher, 9)
+    release_from(ann, butcher, :mistake)
+    change_order(ann, order_of(ann), it => { it.range = between(16, 18) })
+    butcher.send(confirming_all(butcher))
+    expect bird_of(ed) == "A1 12.34 lb $111.06"
+
+    deliver(butcher, "A4 18.5")
+    expect butcher.send(Server.board.current()).left_over[0].heavier?.price == 78.63
+    picks = butcher.send(Server.sales.picks(order_of(ann).id))
+    expect picks[0].offer.price == 78.63
+    butcher.send(Server.sales.confirm_spare(Seen.of(picks[0]), true))
+    expect bird_of(ann) == "A4 18.50 lb $78.63"
   })
 }
 

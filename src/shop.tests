@@ -1,6 +1,7 @@
 import test_tabs { css, open_tab }
 import time
 import server/scenarios { TestClient }
+import ../share/measures { PricePerPound }
 import ../share/shop_details { PickupDays }
 import ./account { joined, signed_in }
 import ./main { play }
@@ -26,6 +27,10 @@ pub fn open_shop() -> TestClient {
 
 pub fn set_shop(butcher: TestClient, wanted: Shop) {
   _ = butcher.send(Server.shop.save(Edit.of(butcher.send(Server.shop.details()), some(wanted))))
+}
+
+pub fn set_price(butcher: TestClient, price_per_pound: PricePerPound) {
+  set_shop(butcher, Shop { ..sample_shop(), price_per_pound })
 }
 
 test "a butcher sets up the shop, and a visitor sees its details" with scenarios, test_tabs {
