@@ -8,7 +8,12 @@ import ../share/releases { Reason }
 
 pub type Canceler = customer | shop
 
-pub data Release { tag: Text, reason: Reason, at: Moment }
+pub data Release {
+  tag: Text,
+  reason: Reason,
+  at: Moment,
+  price_per_pound: PricePerPound? = none,  // the bird's, or none if it's from before that was saved
+}
 
 pub data Order {
   customer_id: Text?,  // none for an order that a butcher took by phone or at the counter
@@ -19,6 +24,9 @@ pub data Order {
   unstretched_range: WeightRange? = none,  // what `range` was before a bird was picked by hand
   last_release: Release? = none,
 }
+
+// The most that its next bird may cost for each pound.
+pub fn Order.promised_per_pound(self) -> PricePerPound? { @last_release?.price_per_pound }
 
 pub data OrderIndexes { customer: store.Index<Text> }
 

@@ -63,6 +63,40 @@ pub fn new_sales_are_priced_right(before: State, after: State) -> Bool {
   })
 }
 
+// A promise passes from a sale to its release, and from that to the order's next sale. So however
+// many birds an order has in turn, none costs more for each pound than the one before.
+pub fn promised_prices_are_kept(before: State, after: State) -> Bool {
+  releases_record_their_prices(before, after)
+    and only_a_release_changes_a_promise(before, after)
+    and new_sales_keep_to_promises(before, after)
+}
+
+fn releases_record_their_prices(before: State, after: State) -> Bool {
+  after.birds.all_changes(before.birds, (_, old_bird, new_bird) => {
+    ended = old_bird?.sale else return true
+    if new_bird?.sale is not none { return true }
+    after.orders.get(ended.order_id)?.last_release?.price_per_pound == ended.price_per_pound
+  })
+}
+
+fn only_a_release_changes_a_promise(before: State, after: State) -> Bool {
+  after.orders.all_changes(before.orders, (id, old_order, new_order) => {
+    if new_order?.last_release == old_order?.last_release { return true }
+    release = new_order?.last_release else return false
+    ended = before.birds.get(release.tag)?.sale else return false
+    ended.order_id == id and release.price_per_pound == ended.price_per_pound
+  })
+}
+
+fn new_sales_keep_to_promises(before: State, after: State) -> Bool {
+  after.birds.all_changes(before.birds, (_, old_bird, new_bird) => {
+    sale = new_bird?.sale else return true
+    if old_bird?.sale is not none { return true }
+    promised = after.orders.get(sale.order_id)?.last_release?.price_per_pound else return true
+    sale.price_per_pound <= promised
+  })
+}
+
 pub fn sales_are_fixed(before: State, after: State) -> Bool {
   after.birds.all_changes(before.birds, (_, old_bird, new_bird) => {
     (some(earlier), some(later)) = (old_bird, new_bird) else return true

@@ -101,6 +101,12 @@ pub State is saved_state.Stored {
     )
     proved require kept_pricing
 
+    kept_promises = tx.keeps_rule(
+      "after a release, an order never pays more per pound than it was promised",
+      rules.promised_prices_are_kept(before, after),
+    )
+    proved require kept_promises
+
     kept_sales = tx.keeps_rule(
       "a confirmed bird keeps its customer, weight and price",
       rules.sales_are_fixed(before, after),

@@ -1,6 +1,6 @@
 // These tests break each rule on purpose. The mutations never do, so nothing else would notice if
 // a rule were weakened or removed.
-import ../share/measures { Weight, WeightRange }
+import ../share/measures { Dollars, PricePerPound, Weight, WeightRange }
 import ./orders { between }
 import ./rows { Release, Sale }
 import ./shop { march, sample_shop }
@@ -27,8 +27,15 @@ fn stretched(customer_id: Str, range: WeightRange) -> Order {
   Order { ..order_for(customer_id), range, unstretched_range: between(10, 12) }
 }
 
+// An order that has lost bird A1, which had this price.
+fn promised(customer_id: Str, price_per_pound: PricePerPound?) -> Order {
+  last_release = Release { tag: "A1", reason: :mistake, at: Moment.epoch(), price_per_pound }
+  Order { ..order_for(customer_id), last_release }
+}
+
 // Each order's id is its customer's name. Bird A1 is confirmed for Cy, and Di has collected hers.
 // Ed has canceled, and Flo's range was stretched to reach bird BIG. Gus wants a small one.
+// Hal has lost a bird that was $4 a pound.
 fn sample_state() -> State {
   var db = State { shop: sample_shop() }
   for name in ["ann", "bo", "cy", "di"] { db.orders.insert(name, order_for(name)) }
@@ -39,6 +46,7 @@ fn sample_state() -> State {
   db.orders.insert("flo", stretched("flo", between(10, 14)))
   db.birds.insert("BIG", sold_to("flo"))
   db.orders.insert("gus", Order { ..order_for("gus"), range: between(10, 12) })
+  db.orders.insert("hal", promised("hal", 4))
   db
 }
 
@@ -113,7 +121,7 @@ test "an order that has a bird stays open, with that bird in its range" {
 
 fn release(edit db: State, tag: Str, order_id: Str, at: Moment) {
   db.birds.put(tag, spare(14))
-  last_release = Release { tag, reason: :mistake, at }
+  last_release = Release { tag, reason: :mistake, at, price_per_pound: 4.25 }
   db.orders.put(order_id, Order { ..order_for(order_id), last_release })
 }
 
@@ -171,7 +179,7 @@ test "an order that has a bird keeps its range, even if another would suit the b
 
 fn release_from_flo(edit db: State, range: WeightRange, unstretched_range: WeightRange?) {
   db.birds.put("BIG", spare(14))
-  last_release = Release { tag: "BIG", reason: :mistake, at: Moment.epoch() }
+  last_release = Release { tag: "BIG", reason: :mistake, at: Moment.epoch(), price_per_pound: 4.25 }
   db.orders.put("flo", Order { ..order_for("flo"), range, unstretched_range, last_release })
 }
 
@@ -180,4 +188,27 @@ test "a release puts a stretched range back" {
   expect is_allowed("butcher", db => release_from_flo(edit db, asked, none))
   expect not is_allowed("butcher", db => release_from_flo(edit db, wider, none))
   expect not is_allowed("butcher", db => release_from_flo(edit db, each(asked, wider), asked))
+}
+
+// Confirms a new 14 lb bird.
+fn sell_at(edit db: State, order_id: Str, price_per_pound: PricePerPound) {
+  price: Dollars = price_per_pound * 14
+  db.birds.put("A2", Bird { ..spare(14), sale: Sale { order_id, price_per_pound, price } })
+}
+
+test "a release records its bird's price" {
+  recorded: PricePerPound? = each(none, some(4.25), some(4.26))
+  is_accepted = is_allowed("butcher", db => {
+    db.birds.put("A1", spare(14))
+    db.orders.put("cy", promised("cy", recorded))
+  })
+
+  expect is_accepted == (recorded == 4.25)
+}
+
+test "a promised price can't be exceeded, lost, raised or made up" {
+  expect not is_allowed("butcher", db => sell_at(edit db, "hal", 4.25))
+  changed = each(order_for("hal"), promised("hal", none), promised("hal", 4.25))
+  expect not is_allowed(each("hal", "butcher"), db => db.orders.put("hal", changed))
+  expect not is_allowed("ann", db => db.orders.put("ann", promised("ann", 4.25)))
 }
