@@ -27,7 +27,8 @@ The brief is silent on these. Each says what the app does for now.
 ### Confirmed birds
 - No bird goes to two people, and no order gets two birds.
 - A confirmed bird is within its order's range, and that order isn't canceled.
-- A bird's price is its weight times the price per pound when it was confirmed, to the nearest cent. Half a cent rounds up.
+- A bird's price is its weight times its order's price per pound when it was confirmed, to the nearest cent. Half a cent rounds up.
+- After a release, an order never pays more per pound than it was promised. Its next bird has the lower of the shop's price and the released bird's, however the order is edited. Other orders pay the shop's price, also for the released bird.
 - A confirmed bird keeps its customer, its weight and its price, whatever is delivered, edited or repriced later.
 - The only way to lose a confirmed bird is for a butcher to release it, before it's collected, with a reason for the customer.
 
@@ -49,6 +50,7 @@ The brief is silent on these. Each says what the app does for now.
 - A butcher can confirm any spare bird for a waiting order, but not one that's proposed to someone else. If it's outside the range, that has to be stretched to reach it. If the bird is reweighed meanwhile, they're asked for the customer's agreement again.
 - A confirmed bird can be collected on any day. A butcher can undo the mark, and the bird stays its customer's.
 - Any butcher may release a bird. Releasing one that won't be collected cancels its order. Releasing one that's unfit removes it from the book. Otherwise both go back into the matching, and the order keeps its place.
+- A release from before prices were saved with them promises nothing, so the shop's price applies.
 - A customer is mailed when the shop confirms or releases their bird, or cancels their order. The mail names the order by its range, and tells how things stand when it's sent. If the pickup day has passed, it asks them to call. It's given up if it can't be sent for three days.
 - Each release is explained by mail, even if the order has another bird or is canceled by then.
 - A customer with no account, or a disabled one, isn't mailed. The butcher's tables mark them "phone only", and Confirm all says how many need a call.

@@ -47,3 +47,11 @@ pub fn price_of(weight: Weight, price_per_pound: PricePerPound) -> Dollars {
 expect price_of(14.2, 4.25) == 60.35
 expect price_of(12.34, 4.25) == 52.45  // 52.445
 expect price_of(12.33, 4.25) == 52.40  // 52.4025
+
+// What an order pays for each pound of its next bird. It's `promised` a price by a release.
+pub fn next_price_per_pound(in_shop: PricePerPound, promised: PricePerPound?) -> PricePerPound {
+  claim result == in_shop or result == promised
+  claim result <= in_shop and if promised is some(most) { result <= most }
+
+  min(in_shop, promised else return in_shop)
+}

@@ -1,12 +1,12 @@
 // The proposal as a butcher sees it, with names and prices.
 import fields
 import server/backend { Staff, User }
-import ../share/measures { Dollars, price_of, Weight }
+import ../share/measures { Dollars, next_price_per_pound, price_of, Weight }
 import ./orders { ShownOrder }
 import ./proposal { FreeBird, nearest_above, nearest_below, Request }
 import ./state { State }
 
-// A bird, and what it would cost if it were confirmed now.
+// A bird, and what it would cost one order if it were confirmed now.
 pub data Offer { key tag: Text, weight: Weight, price: Dollars }
 
 pub data Proposed { order: ShownOrder, offer: Offer }
@@ -18,15 +18,11 @@ pub LeftOver is fields.Fields
 
 pub data Board { proposed: List<Proposed> = [], left_over: List<LeftOver> = [], spare_count: Int }
 
-pub fn offer(db: State, bird: FreeBird) -> Offer {
+pub fn offer(db: State, order_id: Str, bird: FreeBird) -> Offer {
   claim succeeds == (db.shop is not none)
-  claim if succeeds {
-    result.bird() == bird
-      and db.shop is some(shop)
-      and result.price == price_of(bird.weight, shop.price_per_pound)
-  }
+  claim if succeeds { result.bird() == bird and result.is_priced_for(db, order_id) }
 
-  price = price_of(bird.weight, db.required_shop().price_per_pound)
+  price = price_of(bird.weight, db.price_per_pound_for(order_id))
   Offer { tag: bird.tag, weight: bird.weight, price }
 }
 
@@ -68,11 +64,23 @@ export query current(staff: Staff, db: State) -> Board {
     }
   }
 
+  // Each bird is priced for the order that it's shown beside.
+  claim if succeeds {
+    every row in result.proposed { row.offer.is_priced_for(db, row.order.id) }
+  }
+
+  claim if succeeds {
+    every left in result.left_over {
+      (if left.lighter is some(it) { it.is_priced_for(db, left.order.id) })
+        and if left.heavier is some(it) { it.is_priced_for(db, left.order.id) }
+    }
+  }
+
   (user, plan) = (User.of_staff(staff), db.proposal())
   var board = Board { spare_count: plan.spare.size }
   for (request, bird) in plan.pairs {
     order = orders.find(db, user, request.order_id)
-    board.proposed.push(Proposed { order, offer: offer(db, bird) })
+    board.proposed.push(Proposed { order, offer: offer(db, request.order_id, bird) })
   }
 
   for request in plan.left_over {
@@ -83,10 +91,11 @@ export query current(staff: Staff, db: State) -> Board {
           == nearest_above(plan.spare, left.order.details.range.heaviest)
     }
 
+    id = request.order_id
     board.left_over.push(LeftOver {
-      order: orders.find(db, user, request.order_id),
-      lighter: nearest_below(plan.spare, request.range.lightest).map(bird => offer(db, bird)),
-      heavier: nearest_above(plan.spare, request.range.heaviest).map(bird => offer(db, bird)),
+      order: orders.find(db, user, id),
+      lighter: nearest_below(plan.spare, request.range.lightest).map(bird => offer(db, id, bird)),
+      heavier: nearest_above(plan.spare, request.range.heaviest).map(bird => offer(db, id, bird)),
     })
   }
 
@@ -109,6 +118,12 @@ spec fn request_of(order: ShownOrder) -> Request {
 }
 
 spec fn Offer.bird(self) -> FreeBird { FreeBird { tag: @tag, weight: @weight } }
+
+pub spec fn Offer.is_priced_for(self, db: State, order_id: Str) -> Bool {
+  promised = db.orders.row(order_id)?.last_release?.price_per_pound
+  db.shop is some(shop)
+    and @price == price_of(@weight, next_price_per_pound(shop.price_per_pound, promised))
+}
 
 spec fn Board.pairs(self) -> [(Request, FreeBird)] {
   @proposed.map(it => (request_of(it.order), it.offer.bird()))

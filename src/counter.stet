@@ -62,7 +62,7 @@ export mutation release(
   var bird = db.birds.get(tag) else panic("a ticket is made from its bird")
   sale = bird.sale.take() else panic("a ticket is made from its sale")
   var order = db.orders.get(sale.order_id) else panic("orders are never removed")
-  order.last_release = Release { tag, reason, at: tx.now }
+  order.last_release = Release { tag, reason, at: tx.now, price_per_pound: sale.price_per_pound }
   if reason == :not_wanted { order.canceled_by = :shop }
 
   // If the range was stretched, the customer only agreed to this one bird.

@@ -61,22 +61,23 @@ fn Day.send(self, deed: Deed) {
       Arrival { tag: tag_of(bird), weight: pounds(weight_of(size)) },
     ]))
     :reweigh(bird, size) => {
-      weights = Edit<Weight>.of(@offer(tag_of(bird)).weight, pounds(weight_of(size)))
+      weights = Edit<Weight>.of(@weight(tag_of(bird)), pounds(weight_of(size)))
       @send_as_butcher(Server.birds.reweigh(tag_of(bird), weights))
     }
-    :remove(bird) => @send_as_butcher(
-      Server.birds.remove(tag_of(bird), Seen<Weight>.of(@offer(tag_of(bird)).weight))
-    )
+    :remove(bird) =>
+      @send_as_butcher(Server.birds.remove(tag_of(bird), Seen<Weight>.of(@weight(tag_of(bird)))))
     :reprice(level) => @save_shop(cents_per_pound_of(level), @model.is_online)
     :switch_online_orders => @save_shop(@model.cents_per_pound, not @model.is_online)
     :confirm_all => @send_as_butcher(confirming_all(@client(:butcher)))
     :confirm_one(order, bird) => {
-      pairing = Pairing { order_id: @order(order).id, offer: @offer(tag_of(bird)) }
+      shown = @order(order)
+      pairing = Pairing { order_id: shown.id, offer: @offer(shown, tag_of(bird)) }
       @send_as_butcher(Server.sales.confirm(Seen<List<Pairing>>.of([pairing])))
     }
     :pick(order, bird, is_agreed) => {
       shown = @order(order)
-      pick = Pick { order_id: shown.id, range: shown.details.range, offer: @offer(tag_of(bird)) }
+      offer = @offer(shown, tag_of(bird))
+      pick = Pick { order_id: shown.id, range: shown.details.range, offer }
       @send_as_butcher(Server.sales.confirm_spare(Seen.of(pick), is_agreed))
     }
     :collect(order) => @send_as_butcher(Server.counter.collect(Seen.of(@order(order))))
@@ -115,10 +116,14 @@ fn Day.place_of(self, order: ShownOrder) -> Int {
 
 // This has a bird's true weight even if it's sold, so that only its being sold can get a call
 // refused.
-fn Day.offer(self, tag: Str) -> Offer {
+fn Day.weight(self, tag: Str) -> Weight {
   sold = @model.orders.filter_map(it => it.held).first_where(it => it.tag == tag)
-  weight = @model.free.get(tag) else sold?.weight else weight_of(0)
-  Offer { tag, weight: pounds(weight), price: Dollars.units(@model.price_of(weight)) }
+  pounds(@model.free.get(tag) else sold?.weight else weight_of(0))
+}
+
+fn Day.offer(self, order: ShownOrder, tag: Str) -> Offer {
+  weight = @weight(tag)
+  Offer { tag, weight, price: Dollars.units(@model.price_for(@place_of(order), weight.units)) }
 }
 
 // ## What has to be true afterwards
@@ -172,7 +177,7 @@ fn Day.expect_right_proposal(self) {
   expect @board.proposed.map(it => @place_of(it.order)).sorted() == @model.fillable()
   var spare = copy @model.free
   for pair in @board.proposed {
-    expect pair.offer == @offer(pair.offer.tag)
+    expect pair.offer == @offer(pair.order, pair.offer.tag)
     weight = spare.swap_remove(pair.offer.tag)
     expect weight is some(free) and @model.orders[@place_of(pair.order)].asked.has(free)
   }
@@ -182,7 +187,9 @@ fn Day.expect_right_proposal(self) {
     expect left.lighter?.weight.units == spare.values().filter(it => it < asked.low).max()
     expect left.heavier?.weight.units == spare.values().filter(it => it > asked.high).min()
     for nearest in [left.lighter, left.heavier] {
-      if nearest is some(offer) { expect spare.has(offer.tag) and offer == @offer(offer.tag) }
+      if nearest is some(offer) {
+        expect spare.has(offer.tag) and offer == @offer(left.order, offer.tag)
+      }
     }
   }
 }

@@ -55,6 +55,7 @@ pub data PlainOrder {
   note: Text = "",
   is_canceled: Bool = false,
   held: Held? = none,
+  released_at_prices: List<Int> = [],  // the cents per pound of each bird that it has lost
 }
 
 pub fn PlainOrder.stage(self) -> Text {
@@ -84,8 +85,14 @@ fn refuse_if(is_wrong: Bool, message: Str) {
 
 pub fn PlainBook.place_of(self, order: Small) -> Int { @orders.size - 1 - order % @orders.size }
 
-pub fn PlainBook.price_of(self, weight: Int) -> Int {
-  exact = weight * @cents_per_pound
+fn PlainBook.cents_per_pound_for(self, place: Int) -> Int {
+  var lowest = @cents_per_pound
+  for promised in @orders[place].released_at_prices { lowest = min(lowest, promised) }
+  lowest
+}
+
+pub fn PlainBook.price_for(self, place: Int, weight: Int) -> Int {
+  exact = weight * @cents_per_pound_for(place)
   exact / 100 + if exact % 100 >= 50 { 1 } else { 0 }
 }
 
@@ -154,6 +161,7 @@ pub fn PlainBook.apply(edit self, deed: Deed, proposed: Map<Text, Int>) {
       place = @place_of(order)
       bird = @uncollected(place)
       @orders[place].held = none
+      @orders[place].released_at_prices.push(bird.cents_per_pound)
       @orders[place].is_canceled = reason == :not_wanted
       if reason != :unfit { @free[bird.tag] = bird.weight }
     }
@@ -192,8 +200,8 @@ fn PlainBook.hand_over(edit self, place: Int, tag: Str) {
   @orders[place].held = Held {
     tag,
     weight,
-    cents_per_pound: @cents_per_pound,
-    price: @price_of(weight),
+    cents_per_pound: @cents_per_pound_for(place),
+    price: @price_for(place, weight),
   }
 }
 

@@ -1,6 +1,6 @@
 // The tests behind `State.rules` and `State.invariants`. Each compares the data before a change
 // with the data after it, and reads only the rows that differ.
-import ../share/measures { price_of, Weight }
+import ../share/measures { next_price_per_pound, price_of, Weight }
 import ./rows { Order, Sale }
 import ./state { State }
 
@@ -58,7 +58,9 @@ pub fn new_sales_are_priced_right(before: State, after: State) -> Bool {
     bird = new_bird else return true
     sale = bird.sale else return true
     if old_bird?.sale is not none { return true }
-    sale.price_per_pound == before.shop?.price_per_pound
+    shop = before.shop else return false
+    promised = before.orders.get(sale.order_id)?.promised_per_pound()
+    sale.price_per_pound == next_price_per_pound(shop.price_per_pound, promised)
       and sale.price == price_of(bird.weight, sale.price_per_pound)
   })
 }

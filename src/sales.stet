@@ -11,11 +11,9 @@ import ./state { State }
 
 pub data Pairing { order_id: Text, offer: Offer }
 
-// The book has the bird at that weight, and that's what it would cost today.
-spec fn is_on_offer(db: State, offered: Offer) -> Bool {
-  db.birds.row(offered.tag)?.weight == offered.weight
-    and db.shop is some(shop)
-    and offered.price == price_of(offered.weight, shop.price_per_pound)
+// The book has the bird at that weight, and that's what it would cost this order today.
+spec fn is_on_offer(db: State, order_id: Str, offered: Offer) -> Bool {
+  db.birds.row(offered.tag)?.weight == offered.weight and offered.is_priced_for(db, order_id)
 }
 
 // The bird is confirmed for this order, at the weight and price that were offered.
@@ -43,13 +41,16 @@ export mutation confirm(_: Staff, edit db: State, edit tx: Tx, seen: Seen<List<P
   claim every id: Text { db.orders.row(id)?.range == (old db).orders.row(id)?.range }
 
   plan = db.proposal()
-  offers = Map.of(plan.pairs, ((request, bird)) => (request.order_id, offer(db, bird)))
+  offers = Map.of(plan.pairs, ((request, bird)) => {
+    (request.order_id, offer(db, request.order_id, bird))
+  })
+
   seen.check_unchanged(
     seen.value.filter(pairing => offers.get(pairing.order_id) == pairing.offer),
     message: "The proposal has changed, so nothing was confirmed. Please look at it again.",
   )
   prove every pairing in seen.value { offers.get(pairing.order_id) == pairing.offer }
-  prove every pairing in seen.value { is_on_offer(db, pairing.offer) }
+  prove every pairing in seen.value { is_on_offer(db, pairing.order_id, pairing.offer) }
   for done, pairing in seen.value {
     invariant db.shop == (old db).shop
     invariant every tag: Text { db.birds.row(tag)?.weight == (old db).birds.row(tag)?.weight }
@@ -74,7 +75,7 @@ fn picks_for(db: State, order_id: Str) -> List<Pick> {
   range = db.orders.get(order_id)?.range else fail calls.not_found("There's no such order.")
   var spare = db.proposal().spare
   spare.sort_by(bird => range.distance_to(bird.weight))
-  spare.map(bird => Pick { order_id, range, offer: offer(db, bird) })
+  spare.map(bird => Pick { order_id, range, offer: offer(db, order_id, bird) })
 }
 
 // If the customer has agreed to a bird that's outside their range, the range is stretched to it.
@@ -118,7 +119,7 @@ fn sell(edit db: State, edit tx: Tx, order_id: Str, tag: Str) {
     fail calls.invalid("Bird {tag} is outside this order's range.")
   }
 
-  price_per_pound = db.required_shop().price_per_pound
+  price_per_pound = db.price_per_pound_for(order_id)
   price = price_of(bird.weight, price_per_pound)
   db.birds.put(tag, Bird { ..bird, sale: Sale { order_id, price_per_pound, price } })
   order_mail.queue(edit tx, order_id)

@@ -5,6 +5,7 @@ import server/members
 import server/private_rows { Private }
 import server/saved_state
 import server/store
+import ../share/measures { next_price_per_pound, PricePerPound }
 import ../share/shop_details { Shop }
 import ./proposal { FreeBird, is_oldest_first, Proposal, propose, Request }
 import ./roles { Role }
@@ -96,7 +97,7 @@ pub State is saved_state.Stored {
     proved require kept_asked_ranges
 
     kept_pricing = tx.keeps_rule(
-      "a bird is priced by its weight and the day's price per pound",
+      "a bird is priced by its weight and the day's price per pound, or a lower one that was promised",
       rules.new_sales_are_priced_right(before, after),
     )
     proved require kept_pricing
@@ -144,6 +145,12 @@ pub State is saved_state.Stored {
 
 pub fn State.required_shop(self) -> Shop {
   @shop else fail calls.invalid("The shop's price and pickup days haven't been set yet.")
+}
+
+// What this order would pay for each pound of a bird that was confirmed now.
+pub fn State.price_per_pound_for(self, order_id: Str) -> PricePerPound {
+  promised = @orders.get(order_id)?.promised_per_pound()
+  next_price_per_pound(@required_shop().price_per_pound, promised)
 }
 
 // ## What the claims mean

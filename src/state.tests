@@ -207,7 +207,9 @@ test "a release records its bird's price" {
 }
 
 test "a promised price can't be exceeded, lost, raised or made up" {
-  expect not is_allowed("butcher", db => sell_at(edit db, "hal", 4.25))
+  expect is_allowed("butcher", db => sell_at(edit db, "hal", 4))
+  expect not is_allowed("butcher", db => sell_at(edit db, "hal", each(3.99, 4.25)))
+  expect not is_allowed("butcher", db => sell_at(edit db, "ann", 4))
   changed = each(order_for("hal"), promised("hal", none), promised("hal", 4.25))
   expect not is_allowed(each("hal", "butcher"), db => db.orders.put("hal", changed))
   expect not is_allowed("ann", db => db.orders.put("ann", promised("ann", 4.25)))
