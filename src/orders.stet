@@ -4,7 +4,7 @@ import fields
 import time
 import server/backend { Staff, Tx, User }
 import server/private_rows { Private }
-import ../share/measures { Dollars, Weight, WeightRange }
+import ../share/measures { Dollars, PricePerPound, Weight, WeightRange }
 import ../share/releases
 import ../share/shop_details { Shop }
 import ./access
@@ -45,6 +45,7 @@ pub data ShownOrder {
   has_account: Bool,
   is_canceled_by_shop: Bool,
   release_notice: Text?,  // why it has lost its bird, until it gets another
+  promised_per_pound: PricePerPound?,
 }
 
 pub ShownOrder is fields.Fields
@@ -81,6 +82,7 @@ spec fn ShownOrder.is_true_to(self, db: State) -> Bool {
     and contact == Private(contact.owner, Contact { name, phone, note })
     and @has_account == (saved.customer_id is not none)
     and @is_canceled_by_shop == (saved.canceled_by == :shop)
+    and @promised_per_pound == saved.last_release?.price_per_pound
     and @release_notice == if @ticket is none { release_notice(saved) } else { none }
 }
 
@@ -98,6 +100,7 @@ fn shown(db: State, user: User, id: Str, order: Order) -> ShownOrder {
     has_account: order.customer_id is not none,
     is_canceled_by_shop: order.canceled_by == :shop,
     release_notice: if ticket is none { release_notice(order) } else { none },
+    promised_per_pound: order.promised_per_pound(),
   }
 }
 

@@ -1,15 +1,15 @@
 import calls { Edit, ExportCall }
 import test_tabs { css }
-import server/scenarios { TestClient, becomes_true, wait }
+import server/scenarios { TestClient, becomes_true, checkpoint, wait }
 import ../share/delivery { Arrival }
 import ../share/measures { Pounds, PricePerPound, Weight }
 import ../share/releases { Reason }
 import ../share/shop_details { Shop }
-import ./birds { deliver }
+import ./birds { column, deliver }
 import ./board { left_over, proposed }
 import ./counter
 import ./main { play }
-import ./orders { between, change_order, customer, order_of, Ticket }
+import ./orders { between, change_order, customer, form_for, order_of, Ticket }
 import ./shop { march, open_shop, sample_shop, set_price, set_shop }
 
 // The call that confirms the whole proposal, as it stands now.
@@ -153,6 +153,29 @@ test "the price goes with the order through an edit, and not with the bird" with
     expect picks[0].offer.price == 78.63
     butcher.send(Server.sales.confirm_spare(Seen.of(picks[0]), true))
     expect bird_of(ann) == "A4 18.50 lb $78.63"
+  })
+}
+
+test "each screen and the mail give a released order's own price" with scenarios, test_tabs {
+  play(() => {
+    (butcher, ann) = one_sale()
+    _ = ann.send(Server.orders.reserve(form_for("Ann", 30, 31)))
+    set_price(butcher, 9)
+    release_from(ann, butcher, :mistake)
+
+    tab = ann.open_tab("/")
+    estimates = tab.texts(css(".order hgroup p"))
+    expect estimates[0].ends_with("At the $4.25 a pound that we promised, expect $42.50 to $85.00.")
+    expect estimates[1].ends_with("At today's price, expect $270.00 to $279.00.")
+    tab.click(css(".order:first-child button", text: "Change"))
+    expect tab.has_text(css(".estimate"), "$42.50 to $85.00")
+
+    wait(1m)
+    (office, since) = (butcher.open_tab("/matching"), checkpoint())
+    expect column(office, 5) == ["$52.45"]
+    office.click("Confirm A1 for Ann")
+    wait(1m)
+    expect since.outgoing_calls("MAIL Ann")[0].contains("costs $52.45")
   })
 }
 

@@ -1,5 +1,6 @@
 // One of a customer's orders, as they see it.
 import calls
+import ../../share/measures { next_price_per_pound }
 import ../../share/shop_details { Shop }
 import ../../src/orders { ShownOrder, Ticket }
 import ./order_forms { ask_to_cancel, OrderEditor }
@@ -45,10 +46,16 @@ view Progress(order: ShownOrder, shop: Shop) {
   <hgroup>
     match order.stage {
       :waiting => {
+        per_pound = next_price_per_pound(shop.price_per_pound, order.promised_per_pound)
         <h2>"You're in the book"</h2>
         <p>
           "Your tag and exact price will be here once we've confirmed a bird. "
-          "At today's price, expect {estimate(order.details.range, shop.price_per_pound)}."
+          if per_pound < shop.price_per_pound {
+            "At the {wording.money(per_pound)} a pound that we promised, "
+          } else {
+            "At today's price, "
+          }
+          "expect {estimate(order.details.range, per_pound)}."
         </p>
       }
       :confirmed => {

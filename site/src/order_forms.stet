@@ -3,7 +3,7 @@ import editing { Draft }
 import locale
 import time
 import widgets/dialog
-import ../../share/measures { WeightRange }
+import ../../share/measures { next_price_per_pound, WeightRange }
 import ../../share/shop_details { Shop }
 import ../../src/orders { OrderForm, ShownOrder }
 import ./layout { Field }
@@ -56,7 +56,8 @@ pub view OrderEditor(order: ShownOrder, shop: Shop, on.close) {
       if order.ticket is some(ticket) {
         <p class="muted">"Bird {ticket.tag} is confirmed, so the weight can't change."</p>
       } else {
-        <RangeFields range={edit @draft.range} price_per_pound={shop.price_per_pound}/>
+        per_pound = next_price_per_pound(shop.price_per_pound, order.promised_per_pound)
+        <RangeFields range={edit @draft.range} price_per_pound={per_pound}/>
       }
       <PickupFields draft={edit @draft} shop={shop} saved_day={order.details.pickup_day}/>
       <footer>

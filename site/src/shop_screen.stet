@@ -29,7 +29,10 @@ view ShopScreen() at "/shop" in Shell {
       value={edit @draft.price_per_pound}
       required
     />
-    <small class="muted">"A new price doesn't change any bird that's already confirmed."</small>
+    <small class="muted">
+      "A new price doesn't change any bird that's already confirmed, "
+      "and a rise doesn't apply to an order whose bird was released."
+    </small>
     <div class="pair">
       <Field label="First pickup day" type="date" value={edit @draft.pickup.first} required/>
       <Field label="Last pickup day" type="date" value={edit @draft.pickup.last} required/>
