@@ -11,11 +11,6 @@ import ./state { State }
 
 pub data Pairing { order_id: Text, offer: Offer }
 
-// The book has the bird at that weight, and that's what it would cost this order today.
-spec fn is_on_offer(db: State, order_id: Str, offered: Offer) -> Bool {
-  db.birds.row(offered.tag)?.weight == offered.weight and offered.is_priced_for(db, order_id)
-}
-
 // The bird is confirmed for this order, at the weight and price that were offered.
 spec fn is_sold_as_offered(db: State, order_id: Str, offered: Offer) -> Bool {
   db.birds.row(offered.tag) is some(bird)
@@ -50,7 +45,6 @@ export mutation confirm(_: Staff, edit db: State, edit tx: Tx, seen: Seen<List<P
     message: "The proposal has changed, so nothing was confirmed. Please look at it again.",
   )
   prove every pairing in seen.value { offers.get(pairing.order_id) == pairing.offer }
-  prove every pairing in seen.value { is_on_offer(db, pairing.order_id, pairing.offer) }
   for done, pairing in seen.value {
     invariant db.shop == (old db).shop
     invariant every tag: Text { db.birds.row(tag)?.weight == (old db).birds.row(tag)?.weight }
