@@ -1,11 +1,15 @@
 import test_tabs { css }
-import server/scenarios { wait }
+import server/scenarios { TestClient, wait }
 import ./birds { column, deliver }
 import ./board { proposed }
 import ./main { play }
 import ./orders { between, change_order, customer, order_of }
 import ./sales { confirming_all, one_sale }
 import ./shop { march, open_shop }
+
+pub fn collect_for(client: TestClient, butcher: TestClient) {
+  butcher.send(Server.counter.collect(Seen.of(order_of(client))))
+}
 
 test "only a butcher marks a bird collected, and only once" with scenarios {
   play(() => {
