@@ -2,13 +2,14 @@
 // or refused just as plain_book.tests says, and then everyone's screens have to agree with that
 // book.
 import calls { Edit, ExportCall, Seen }
-import server/scenarios { TestClient, kill, start }
+import server/scenarios { TestClient, kill, move_clock, start }
 import ../share/delivery { Arrival }
 import ../share/measures { Dollars, Pounds, Weight, WeightRange }
 import ../share/shop_details { Shop }
 import ./account { joined }
 import ./birds
 import ./board { Board, Offer }
+import ./closing { end_holiday }
 import ./counter
 import ./main { play }
 import ./orders { between, change_order, form_for, ShownOrder }
@@ -227,6 +228,32 @@ test "whatever anyone does, the server agrees with a plain book" (deeds: Deeds) 
   play(() => {
     var day = morning()
     for deed in deeds { day.act(deed) }
+  })
+}
+
+test "however a holiday went, the next inherits only the birds that are still to be collected" (
+  deeds: Deeds,
+) with scenarios {
+  set_time_limit(2m)
+  play(() => {
+    var day = morning()
+    for deed in deeds { day.act(deed) }
+    butcher = day.client(:butcher)
+    move_clock(240h)
+    end_holiday(butcher)
+
+    // Nothing competes with the next holiday's orders and birds, and nobody has lost a ticket.
+    expect butcher.send(Server.board.current()) == Board { spare_count: 0 }
+    for bird in 0..=5 {
+      tag = tag_of(bird)
+      is_held = day.book.any(it => it.stage == :confirmed and it.ticket?.tag == tag)
+      reply = butcher.post_call(Server.birds.receive([Arrival { tag, weight: 30 }]))
+      expect reply.status() == if is_held { 400 } else { 200 }
+    }
+
+    later = butcher.send(Server.orders.book())
+    expect later.map(it => it.ticket) == day.book.map(it => it.ticket)
+    expect not later.any(it => it.stage == :collected)
   })
 }
 
