@@ -6,13 +6,24 @@ import ../share/releases { Reason }
 
 // ## Orders
 
-pub type Canceler = customer | shop
+// A closing cancels an order in the shop's name, but its customer isn't mailed.
+pub type Canceler = customer | shop | closing
 
 pub data Release {
   tag: Text,
   reason: Reason,
   at: Moment,
   price_per_pound: PricePerPound? = none,  // the bird's, or none if it's from before that was saved
+}
+
+// What an order keeps of its collected bird once their holiday is closed. The bird has left the
+// book by then, so another may have this tag.
+pub data PastSale {
+  tag: Text,
+  weight: Weight,
+  price_per_pound: PricePerPound,
+  price: Dollars,
+  collected_at: Moment,
 }
 
 pub data Order {
@@ -23,7 +34,11 @@ pub data Order {
   canceled_by: Canceler? = none,
   unstretched_range: WeightRange? = none,  // what `range` was before a bird was picked by hand
   last_release: Release? = none,
+  past_sale: PastSale? = none,
 }
+
+// An open order is either waiting, or has a bird that's in the book.
+pub fn Order.is_open(self) -> Bool { @canceled_by is none and @past_sale is none }
 
 // The most that its next bird may cost for each pound.
 pub fn Order.promised_per_pound(self) -> PricePerPound? { @last_release?.price_per_pound }

@@ -1,7 +1,8 @@
 // The tests behind `State.rules` and `State.invariants`. Each compares the data before a change
 // with the data after it, and reads only the rows that differ.
 import ../share/measures { next_price_per_pound, price_of, Weight }
-import ./rows { Order, Sale }
+import ./orders { earliest_today }
+import ./rows { Bird, Order, PastSale, Sale }
 import ./state { State }
 
 pub fn only_changes_orders_of(user_id: Str, before: State, after: State) -> Bool {
@@ -45,7 +46,7 @@ pub fn ranges_stretch_only_to_new_birds(before: State, after: State) -> Bool {
 pub fn releases_put_ranges_back(before: State, after: State) -> Bool {
   after.birds.all_changes(before.birds, (_, old_bird, new_bird) => {
     ended = old_bird?.sale else return true
-    if new_bird?.sale is not none { return true }
+    if new_bird?.sale is not none or ended.collected_at is not none { return true }
     earlier = before.orders.get(ended.order_id) else return true
     later = after.orders.get(ended.order_id) else return true
     later.unstretched_range is none
@@ -76,7 +77,7 @@ pub fn promised_prices_are_kept(before: State, after: State) -> Bool {
 fn releases_record_their_prices(before: State, after: State) -> Bool {
   after.birds.all_changes(before.birds, (_, old_bird, new_bird) => {
     ended = old_bird?.sale else return true
-    if new_bird?.sale is not none { return true }
+    if new_bird?.sale is not none or ended.collected_at is not none { return true }
     after.orders.get(ended.order_id)?.last_release?.price_per_pound == ended.price_per_pound
   })
 }
@@ -107,14 +108,58 @@ pub fn sales_are_fixed(before: State, after: State) -> Bool {
   })
 }
 
-pub fn sales_end_only_by_release(before: State, after: State, now: Moment) -> Bool {
+pub fn sales_end_only_by_release_or_closing(before: State, after: State, now: Moment) -> Bool {
   after.birds.all_changes(before.birds, (tag, old_bird, new_bird) => {
     ended = old_bird?.sale else return true
     if new_bird?.sale is not none { return true }
     order = after.orders.get(ended.order_id) else return false
+    if ended.collected_at is not none {
+      return new_bird is none and is_record_of(order.past_sale, tag, old_bird)
+    }
+
     release = order.last_release else return false
-    ended.collected_at is none and release.tag == tag and release.at == now
+    release.tag == tag and release.at == now
   })
+}
+
+pub fn is_record_of(past_sale: PastSale?, tag: Str, sold: Bird?) -> Bool {
+  (some(past), some(bird)) = (past_sale, sold) else return false
+  bird.sale is some(sale)
+    and past.tag == tag
+    and past.weight == bird.weight
+    and past.price_per_pound == sale.price_per_pound
+    and past.price == sale.price
+    and past.collected_at == sale.collected_at
+}
+
+pub fn closes_no_order(before: State, after: State) -> Bool {
+  after.orders.all_new_values(before.orders, it => it.past_sale is none, is_current => is_current)
+    and after.orders.all_new_values(before.orders, it => it.canceled_by, who => who != :closing)
+}
+
+pub fn closings_cancel_only_overdue_orders(before: State, after: State, now: Moment) -> Bool {
+  after.orders.all_changes(before.orders, (_, old_order, new_order) => {
+    if new_order?.canceled_by != :closing or old_order?.canceled_by == :closing { return true }
+    old_order is some(earlier) and earlier.pickup_day < earliest_today(now)
+  })
+}
+
+pub fn past_sales_come_from_collected_birds(before: State, after: State) -> Bool {
+  after.orders.all_changes(before.orders, (id, old_order, new_order) => {
+    past_sale = new_order?.past_sale else return true
+    earlier = old_order else return false
+    bird = before.birds.get(past_sale.tag)
+    bird?.sale?.order_id == id
+      and is_record_of(past_sale, past_sale.tag, bird)
+      and new_order == Order { ..earlier, past_sale }
+  })
+}
+
+pub fn past_sales_are_fixed(before: State, after: State) -> Bool {
+  after.orders.all_old_rows(before.orders, order => order.past_sale is none)
+    and after.contacts.all_changes(before.contacts, (id, _, _) => {
+      before.orders.get(id)?.past_sale is none
+    })
 }
 
 // This is the harm that the brief names, so it makes no exception for a release.
@@ -140,5 +185,5 @@ pub fn orders_suit_their_birds(before: State, after: State) -> Bool {
 }
 
 fn suits(order: Order?, weight: Weight) -> Bool {
-  order is some(found) and found.canceled_by is none and found.range.accepts(weight)
+  order is some(found) and found.canceled_by is none and found.past_sale is none and found.range.accepts(weight)
 }

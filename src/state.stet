@@ -115,8 +115,8 @@ pub State is saved_state.Stored {
     proved require kept_sales
 
     kept_releases = tx.keeps_rule(
-      "a bird stays confirmed unless it's released before it's collected",
-      rules.sales_end_only_by_release(before, after, tx.now),
+      "a bird stays confirmed until it's released uncollected, or becomes a past sale",
+      rules.sales_end_only_by_release_or_closing(before, after, tx.now),
     )
     proved require kept_releases
 
@@ -125,6 +125,30 @@ pub State is saved_state.Stored {
       rules.deliveries_leave_sales_alone(before, after),
     )
     proved require kept_deliveries
+
+    kept_closers = tx.keeps_rule(
+      "only an owner closes a holiday",
+      tx.role >= Role.owner.rank() or rules.closes_no_order(before, after),
+    )
+    proved require kept_closers
+
+    kept_current_orders = tx.keeps_rule(
+      "a closing cancels no order whose pickup day hasn't passed",
+      rules.closings_cancel_only_overdue_orders(before, after, tx.now),
+    )
+    proved require kept_current_orders
+
+    kept_closed_sales = tx.keeps_rule(
+      "a past sale is made from its order's collected bird",
+      rules.past_sales_come_from_collected_birds(before, after),
+    )
+    proved require kept_closed_sales
+
+    kept_past_sales = tx.keeps_rule(
+      "a past sale and its order never change",
+      rules.past_sales_are_fixed(before, after),
+    )
+    proved require kept_past_sales
   }
 
   // These are also tested on all the saved rows when a new release starts.
@@ -168,6 +192,7 @@ pub spec fn State.is_waiting(self, request: Request) -> Bool {
   @orders.row(request.order_id) is some(order)
     and order.range == request.range
     and order.canceled_by is none
+    and order.past_sale is none
     and not @has_bird(request.order_id)
 }
 
@@ -203,7 +228,7 @@ fn State.requests(self) -> List<Request> {
   claim is_oldest_first(result)
 
   @orders.all().to_list().filter_map(((order_id, order)) => {
-    is_waiting = order.canceled_by is none and @bird_for(order_id) is none
+    is_waiting = order.is_open() and @bird_for(order_id) is none
     if is_waiting { Request { order_id, range: order.range } } else { none }
   })
 }

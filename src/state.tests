@@ -1,8 +1,9 @@
 // These tests break each rule on purpose. The mutations never do, so nothing else would notice if
 // a rule were weakened or removed.
+import time
 import ../share/measures { Dollars, PricePerPound, Weight, WeightRange }
 import ./orders { between }
-import ./rows { Release, Sale }
+import ./rows { PastSale, Release, Sale }
 import ./shop { march, sample_shop }
 
 fn order_for(customer_id: Str) -> Order {
@@ -33,9 +34,18 @@ fn promised(customer_id: Str, price_per_pound: PricePerPound?) -> Order {
   Order { ..order_for(customer_id), last_release }
 }
 
+// The bird of `collected_by`, once its holiday is closed.
+fn past_sale_of(tag: Str) -> PastSale {
+  PastSale { tag, weight: 14, price_per_pound: 4.25, price: 59.50, collected_at: Moment.epoch() }
+}
+
+fn closed(customer_id: Str, past_sale: PastSale) -> Order {
+  Order { ..order_for(customer_id), past_sale }
+}
+
 // Each order's id is its customer's name. Bird A1 is confirmed for Cy, and Di has collected hers.
 // Ed has canceled, and Flo's range was stretched to reach bird BIG. Gus wants a small one.
-// Hal has lost a bird that was $4 a pound.
+// Hal has lost a bird that was $4 a pound, and Ivy's is a past sale.
 fn sample_state() -> State {
   var db = State { shop: sample_shop() }
   for name in ["ann", "bo", "cy", "di"] { db.orders.insert(name, order_for(name)) }
@@ -47,14 +57,19 @@ fn sample_state() -> State {
   db.birds.insert("BIG", sold_to("flo"))
   db.orders.insert("gus", Order { ..order_for("gus"), range: between(10, 12) })
   db.orders.insert("hal", promised("hal", 4))
+  db.orders.insert("ivy", closed("ivy", past_sale_of("A1")))
   db
 }
 
-// Returns whether the rules let `user_id` make this edit. Only "butcher" is on the staff.
+// Returns whether the rules let `user_id` make this edit. Only "butcher" and "owner" are staff.
 fn is_allowed(user_id: Str, make_edit: fn(edit State)) -> Bool {
-  role = if user_id == "butcher" { Role.butcher } else { Role.customer }
+  is_allowed_at(Moment.epoch(), user_id, make_edit)
+}
+
+fn is_allowed_at(now: Moment, user_id: Str, make_edit: fn(edit State)) -> Bool {
+  role = Role.from_name(user_id) else Role.customer
   before = sample_state()
-  var after = copy before, tx = saved_state.fake_tx(user_id, Moment.epoch(), role.rank())
+  var after = copy before, tx = saved_state.fake_tx(user_id, now, role.rank())
   make_edit(edit after)
   saved_state.run_rules(before, after, edit tx)
   tx.broken_rule is none
@@ -213,4 +228,53 @@ test "a promised price can't be exceeded, lost, raised or made up" {
   changed = each(order_for("hal"), promised("hal", none), promised("hal", 4.25))
   expect not is_allowed(each("hal", "butcher"), db => db.orders.put("hal", changed))
   expect not is_allowed("ann", db => db.orders.put("ann", promised("ann", 4.25)))
+}
+
+// ## Closing a holiday
+
+fn close_sale(edit db: State, order: Order, tag: Str) {
+  db.birds.remove(tag)
+  db.orders.put(order.customer_id else "", order)
+}
+
+test "only an owner makes a past sale, and only by moving a collected bird to its own order" {
+  right = past_sale_of("GONE")
+  expect is_allowed("owner", db => close_sale(edit db, closed("di", right), "GONE"))
+  expect not is_allowed("butcher", db => close_sale(edit db, closed("di", right), "GONE"))
+  expect not is_allowed("owner", db => db.birds.remove("GONE"))
+  expect not is_allowed("owner", db => db.orders.put("di", closed("di", right)))
+  expect not is_allowed("owner", db => db.orders.put("ann", closed("ann", right)))
+  expect not is_allowed("owner", db => close_sale(edit db, closed("cy", past_sale_of("A1")), "A1"))
+
+  wrong = each(
+    closed("ann", right),
+    closed("di", past_sale_of("A1")),
+    closed("di", PastSale { ..right, weight: 13 }),
+    closed("di", PastSale { ..right, price: 59.51 }),
+    Order { ..closed("di", right), range: between(10, 20) },
+  )
+  expect not is_allowed("owner", db => close_sale(edit db, wrong, "GONE"))
+}
+
+test "a past sale and its order never change, and it gets no second bird" {
+  past_sale = past_sale_of("A1")
+  changed = each(
+    order_for("ivy"),
+    closed("ivy", PastSale { ..past_sale, price: 60 }),
+    Order { ..closed("ivy", past_sale), pickup_day: march(5) },
+    Order { ..closed("ivy", past_sale), canceled_by: :shop },
+  )
+  expect not is_allowed("owner", db => db.orders.put("ivy", changed))
+  expect not is_allowed("owner", db => db.birds.put("A2", sold_to("ivy")))
+
+  contact = Private("ivy", Contact { name: "Eve", phone: "555-0100", note: "" })
+  expect not is_allowed("owner", db => db.contacts.put("ivy", contact))
+}
+
+test "a closing cancels an order only once its day has ended everywhere, and only for an owner" {
+  day_end = time.parse("2027-03-05T12:00:00Z") else panic("it's a time")
+  canceled = Order { ..order_for("bo"), canceled_by: :closing }
+  expect is_allowed_at(day_end, "owner", db => db.orders.put("bo", canceled))
+  expect not is_allowed_at(day_end - 1ms, "owner", db => db.orders.put("bo", canceled))
+  expect not is_allowed_at(day_end, each("bo", "butcher"), db => db.orders.put("bo", canceled))
 }
