@@ -1,16 +1,14 @@
 # Notes
 
 ## Open questions
-The brief is silent on these. Each says what the app does for now.
-
-- **Does the book start afresh for each holiday?** No. The butcher sets new pickup days and carries on, so a sold bird's tag can't be used again. If the farm's tags start from 1 each time, the next holiday's delivery is refused until they're given a prefix. The alternative is to close each holiday's book.
+None.
 
 ## Rules that always hold
 ### Who may see and do what
 - A **visitor** sees the shop's name, price, pickup days and directions, and can create an account.
 - A **customer** reserves turkeys, and sees, changes and cancels only their own orders. They see a bird's tag, weight and price once it's confirmed for them. They never see a proposal, or anything about another customer.
 - A **butcher** sees every order, and can take, change or cancel one for a customer. Only a butcher changes the shop's settings, enters birds, confirms or releases them, and marks them collected.
-- An **owner** is a butcher who also gives out roles.
+- An **owner** is a butcher who also gives out roles, and closes holidays.
 
 ### Orders
 - An order stays in the book with the same customer, and a canceled one can't be brought back.
@@ -32,6 +30,13 @@ The brief is silent on these. Each says what the app does for now.
 - A confirmed bird keeps its customer, its weight and its price, whatever is delivered, edited or repriced later.
 - The only way to lose a confirmed bird is for a butcher to release it, before it's collected, with a reason for the customer.
 
+### Closing a holiday
+- Only an owner closes a holiday, and nothing closes by itself. A closing is saved whole or not at all, and can't be undone.
+- No closing takes a confirmed bird from its customer. One that isn't collected stays just as it is, and its tag stays taken.
+- Every collected bird becomes a past sale, which keeps its customer, tag, weight and price for good. Its order can't be changed, and its collection can't be undone.
+- A past sale's tag is free for a new bird. Nothing done to the one touches the other, even from a screen that's out of date.
+- A closing cancels every waiting order whose pickup day has passed, and no other. The rest keep their places.
+
 ## Other rules that you'd notice
 - Nobody can order until a butcher has set up the shop.
 - An order is for one bird. A customer can have up to five waiting at once, and place up to 20 in 24 hours. The limits are for each account.
@@ -39,7 +44,7 @@ The brief is silent on these. Each says what the app does for now.
 - An order's first bird has the shop's price per pound when it's confirmed. Until then the page gives an estimate, and a rise isn't mailed.
 - Changing an order keeps its place in the queue. If there are too few birds, whoever ordered last goes without.
 - Any butcher may edit a waiting order's range, with no tick for the customer's agreement.
-- An order that's past its pickup day is still matched. So is a disabled account's.
+- An order that's past its pickup day is still matched until a closing cancels it. So is a disabled account's.
 - With online orders switched off, customers can still change or cancel the ones they have, and a butcher can still take one.
 - An order that a butcher takes belongs to no account, so only butchers see it.
 - A new pickup day has to be one of the shop's, and not have passed. The shop has no time zone, so the server counts a day as passed once it has ended everywhere. An order keeps its day if the shop's days change.
@@ -55,3 +60,7 @@ The brief is silent on these. Each says what the app does for now.
 - Each release is explained by mail, even if the order has another bird or is canceled by then.
 - A customer with no account, or a disabled one, isn't mailed. The butcher's tables mark them "phone only", and Confirm all says how many need a call.
 - The butcher's tables mark a waiting order whose pickup day has passed, by the date on their device, and Confirm all counts those.
+- Before a closing, the owner is shown the number and total price of the sales to be closed, and the numbers of orders to be canceled, of unconfirmed birds and of birds still to be collected. If any of those five is out of date when they go ahead, nothing is closed.
+- A closing removes all the unconfirmed birds if the owner ticks a box, which starts unticked, and otherwise none. The shop's settings and people stay.
+- An order that a closing cancels shows as canceled by the shop, and that isn't mailed.
+- A past sale is on its customer's page and under Orders. It isn't under Birds, or in Counter's lists and totals.

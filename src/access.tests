@@ -152,7 +152,7 @@ test "a customer can't tell what's proposed for anyone, or confirmed for another
 
 // List what a lower role may use after `except`, so that a route that's added later is refused too.
 const only_for_admins = """
-  /_calls/people/* except /_calls/people/list /_calls/people/invite /_calls/people/withdraw
+  /_calls/closing/* /_calls/people/* except /_calls/people/list /_calls/people/invite /_calls/people/withdraw
   /_calls/people/set_disabled
   """
 
@@ -169,9 +169,9 @@ fn set_up_users(name: Str) -> Customer {
     people: [user],
     staff: [copy admin, copy clerk],  // They may see every user's data.
     staff_only: [
-      "/_calls/birds/*", "/_calls/board/*", "/_calls/counter/*", "/_calls/orders/book",
-      "/_calls/orders/locked_out", "/_calls/orders/write_in", "/_calls/people/*", "/_calls/sales/*",
-      "/_calls/shop/settings", "/_calls/shop/save",
+      "/_calls/birds/*", "/_calls/board/*", "/_calls/closing/*", "/_calls/counter/*",
+      "/_calls/orders/book", "/_calls/orders/locked_out", "/_calls/orders/write_in",
+      "/_calls/people/*", "/_calls/sales/*", "/_calls/shop/settings", "/_calls/shop/save",
     ],
     refused: [(signed_out, "/_calls/account/my_name"), (clerk, only_for_admins)],
     leavers: [(leaver, admin.new_call(Server.people.set_disabled(leaver_id, true)))],

@@ -13,7 +13,7 @@ pub fn deliver(butcher: TestClient, birds: Str) {
   butcher.send(Server.birds.receive(pasted.arrivals))
 }
 
-fn stock(butcher: TestClient) -> List<Text> {
+pub fn stock(butcher: TestClient) -> List<Text> {
   butcher.send(Server.birds.list()).map(bird => "{bird.tag} {bird.weight}")
 }
 

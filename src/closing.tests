@@ -1,13 +1,15 @@
+import calls { ExportCall }
+import test_tabs { css }
 import time
-import server/scenarios { TestClient, move_clock }
-import ../share/measures { Weight }
+import server/scenarios { TestClient, anonymous, checkpoint, kill, move_clock, start, wait }
 import ../share/shop_details { PickupDays, Shop }
 import ./account { joined, signed_in }
-import ./birds { deliver }
+import ./birds { deliver, ListedBird, stock }
 import ./board { proposed }
 import ./counter { collect_for }
 import ./main { play }
-import ./orders { form_for, OrderForm }
+import ./orders { change_order, form_for, order_of, OrderForm, ShownOrder }
+import ./people { invited }
 import ./sales { bird_of, confirming_all }
 import ./shop { sample_shop, set_shop }
 
@@ -50,15 +52,117 @@ fn run_first_holiday(owner: TestClient) -> (TestClient, TestClient, TestClient) 
   (ann, bo, customer_for(december(23), "Cy", 20, 22))
 }
 
-// Does all that an owner can to put a holiday behind them, which so far is nothing.
-pub fn end_holiday(_owner: TestClient) {}
+// The call that closes the holiday, with the figures as they stand now.
+pub fn closing_now(owner: TestClient, removes_unconfirmed: Bool = true) -> ExportCall<()> {
+  Server.closing.close(Seen.of(owner.send(Server.closing.figures())), removes_unconfirmed)
+}
+
+fn whole_book(butcher: TestClient) -> (List<ShownOrder>, List<ListedBird>) {
+  (butcher.send(Server.orders.book()), butcher.send(Server.birds.list()))
+}
 
 test "the last holiday doesn't spoil the next" with scenarios {
   play(() => {
     owner = open_in_november()
-    (ann, _, _) = run_first_holiday(owner)
-    end_holiday(owner)
+    (ann, bo, _) = run_first_holiday(owner)
+    expect owner.send(Server.closing.figures()) == Figures {
+      sale_count: 1,
+      sales_total: 46.75,
+      overdue_count: 1,
+      unconfirmed_count: 1,
+      uncollected_count: 0,
+    }
+
+    (since, settings) = (checkpoint(), owner.send(Server.shop.settings()))
+    owner.send(closing_now(owner))
+    wait(1m)
+    expect order_of(bo).is_canceled_by_shop and since.outgoing_calls("MAIL").is_empty()
+    expect stock(owner).is_empty() and owner.send(Server.shop.settings()) == settings
+
     deliver(owner, "1 21 / 2 13")
     expect proposed(owner) == ["Cy 1"] and bird_of(ann) == "1 11.00 lb $46.75"
+    expect owner.send(Server.board.current()).proposed[0].offer.price == 89.25
+  })
+}
+
+test "unconfirmed birds stay unless the owner asks, and their tags stay taken" with scenarios {
+  play(() => {
+    owner = open_in_november()
+    _ = run_first_holiday(owner)
+    owner.send(closing_now(owner, removes_unconfirmed: false))
+    expect deliver(owner, "1 21 / 2 13") fails e and e.message.starts_with("Tag 2 is already")
+    expect stock(owner) == ["2 15.00"]
+    deliver(owner, "1 21")
+  })
+}
+
+// Returns Di, who has bird 3 confirmed for November 24.
+fn slow_customer(owner: TestClient) -> TestClient {
+  di = customer_for(november(24), "Di", 13, 14)
+  deliver(owner, "3 14")
+  owner.send(confirming_all(owner))
+  di
+}
+
+test "a bird that's still to be collected stays its customer's" with scenarios, test_tabs {
+  play(() => {
+    owner = open_in_november()
+    (di, _) = (slow_customer(owner), run_first_holiday(owner))
+    owner.send(closing_now(owner))
+    expect order_of(di).stage == :confirmed and bird_of(di) == "3 14.00 lb $59.50"
+    expect deliver(owner, "3 20") fails e and e.message.starts_with("Tag 3 is already")
+    collect_for(di, owner)
+    expect owner.open_tab("/counter").texts(css(".stats dd")) == ["0", "$0.00", "1", "$59.50"]
+  })
+}
+
+test "past sales with one tag outlast old screens, another closing and a restart" with scenarios {
+  play(() => {
+    owner = open_in_november()
+    (ann, _, cy) = run_first_holiday(owner)
+    before_closing = order_of(ann)
+    owner.send(closing_now(owner))
+    deliver(owner, "1 21 / 2 13")
+    owner.send(confirming_all(owner))
+    collect_for(cy, owner)
+
+    (book, shown) = (whole_book(owner), each(before_closing, order_of(ann)))
+    (seen, closed) =
+      (Seen.of(shown), "This sale's holiday has been closed, so it can't be changed.")
+    spare = Seen.of(owner.send(Server.sales.picks(shown.id))[0])
+    expect owner.send(Server.counter.undo_collect(seen)) fails e and e.message == closed
+    expect ann.send(Server.orders.cancel(seen)) fails e and e.message == closed
+    expect change_order(owner, shown, it => { it.name = "Amy" }) fails e and e.message == closed
+    expect owner.send(Server.sales.confirm_spare(spare, true)) fails e and e.message == closed
+    for call in [Server.counter.collect(seen), Server.counter.release(seen, :unfit)] {
+      expect owner.send(call) fails e and e.message == "Bird 1 has already been collected."
+    }
+
+    expect whole_book(owner) == book
+
+    owner.send(closing_now(owner))
+    kill()
+    start([])
+    deliver(owner, "1 30")
+    expect bird_of(ann) == "1 11.00 lb $46.75" and bird_of(cy) == "1 21.00 lb $89.25"
+  })
+}
+
+test "only an owner closes a holiday, and only with figures that are up to date" with scenarios {
+  play(() => {
+    owner = open_in_november()
+    (di, _) = (slow_customer(owner), run_first_holiday(owner))
+    (closing, book) = (closing_now(owner), whole_book(owner))
+    for (other, status) in [(invited("ed", :butcher).0, 403), (di, 403), (anonymous(), 401)] {
+      expect other.post_call(closing).status() == status
+      expect other.post_call(Server.closing.figures()).status() == status
+    }
+
+    expect whole_book(owner) == book
+
+    collect_for(di, owner)
+    later_book = whole_book(owner)
+    expect owner.send(closing) fails e and e.message.starts_with("The figures have changed")
+    expect whole_book(owner) == later_book
   })
 }

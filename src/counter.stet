@@ -2,6 +2,7 @@
 import calls { Seen }
 import server/backend { Staff, Tx, User }
 import ../share/releases { Reason }
+import ./access
 import ./order_mail
 import ./orders { ShownOrder, Ticket }
 import ./rows { Release }
@@ -29,7 +30,9 @@ export mutation undo_collect(staff: Staff, edit db: State, seen: Seen<ShownOrder
   claim changes_only(seen.value.id, old db, db)
   claim every tag: Text { db.buyer_of(tag) == (old db).buyer_of(tag) }
 
-  order = orders.find(db, User.of_staff(staff), seen.value.id)
+  (user, id) = (User.of_staff(staff), seen.value.id)
+  orders.check_not_past_sale(access.order(db, user, id))
+  order = orders.find(db, user, id)
   if order.ticket is some(ticket) and order.stage == :collected {
     seen.check_unchanged(order)
     set_collected(edit db, ticket.tag, none)

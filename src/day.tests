@@ -9,7 +9,7 @@ import ../share/shop_details { Shop }
 import ./account { joined }
 import ./birds
 import ./board { Board, Offer }
-import ./closing { end_holiday }
+import ./closing { closing_now }
 import ./counter
 import ./main { play }
 import ./orders { between, change_order, form_for, ShownOrder }
@@ -240,7 +240,7 @@ test "however a holiday went, the next inherits only the birds that are still to
     for deed in deeds { day.act(deed) }
     butcher = day.client(:butcher)
     move_clock(240h)
-    end_holiday(butcher)
+    butcher.send(closing_now(butcher))
 
     // Nothing competes with the next holiday's orders and birds, and nobody has lost a ticket.
     expect butcher.send(Server.board.current()) == Board { spare_count: 0 }

@@ -9,7 +9,7 @@ import ../share/releases
 import ../share/shop_details { Shop }
 import ./access
 import ./order_mail
-import ./rows { Contact, Note, Order, Phone, PickupName, Sale }
+import ./rows { Contact, Note, Order, PastSale, Phone, PickupName, Sale }
 import ./state { database, State }
 
 const max_waiting_per_customer = 5
@@ -26,7 +26,7 @@ pub data OrderForm {
   note: Note = "",
 }
 
-pub type Stage = waiting | confirmed | collected | canceled
+pub type Stage = waiting | confirmed | collected | past_sale | canceled
 
 // What a customer is told of their confirmed bird.
 pub data Ticket {
@@ -50,8 +50,15 @@ pub data ShownOrder {
 
 pub ShownOrder is fields.Fields
 
-// There's a ticket just when a bird is confirmed for the order, and it tells of that bird and sale.
+// There's a ticket just when the order has a past sale or a confirmed bird, and it tells of that.
 spec fn is_ticket_for(db: State, order_id: Str, ticket: Ticket?) -> Bool {
+  if db.orders.row(order_id)?.past_sale is some(past) {
+    return ticket is some(told)
+      and (told.tag, told.weight, told.price) == (past.tag, past.weight, past.price)
+      and told.price_per_pound == past.price_per_pound
+      and told.collected_at == past.collected_at
+  }
+
   (ticket is not none) == db.has_bird(order_id) and every tag: Text {
     if db.birds.row(tag) is some(bird) and bird.sale is some(sale) and sale.order_id == order_id {
       ticket is some(told)
@@ -68,12 +75,13 @@ spec fn is_ticket_for(db: State, order_id: Str, ticket: Ticket?) -> Bool {
 spec fn ShownOrder.is_true_to(self, db: State) -> Bool {
   (some(saved), some(contact)) = (db.orders.row(@id), db.contacts.row(@id)) else return false
   OrderForm { range, pickup_day, name, phone, note } = @details
-  is_open = saved.canceled_by is none
+  is_open = saved.canceled_by is none and saved.past_sale is none
   is_right_stage = match @stage {
     :waiting => is_open and @ticket is none
     :confirmed => is_open and @ticket is some(ticket) and ticket.collected_at is none
     :collected => is_open and @ticket?.collected_at is not none
-    :canceled => not is_open
+    :past_sale => saved.past_sale is not none
+    :canceled => saved.past_sale is none and not is_open
   }
 
   is_ticket_for(db, @id, @ticket)
@@ -81,7 +89,7 @@ spec fn ShownOrder.is_true_to(self, db: State) -> Bool {
     and (range, pickup_day) == (saved.range, saved.pickup_day)
     and contact == Private(contact.owner, Contact { name, phone, note })
     and @has_account == (saved.customer_id is not none)
-    and @is_canceled_by_shop == (saved.canceled_by == :shop)
+    and @is_canceled_by_shop == (saved.canceled_by is some(who) and who != :customer)
     and @promised_per_pound == saved.last_release?.price_per_pound
     and @release_notice == if @ticket is none { release_notice(saved) } else { none }
 }
@@ -98,7 +106,7 @@ fn shown(db: State, user: User, id: Str, order: Order) -> ShownOrder {
     stage: stage_of(order, ticket),
     ticket,
     has_account: order.customer_id is not none,
-    is_canceled_by_shop: order.canceled_by == :shop,
+    is_canceled_by_shop: order.canceled_by is some(:shop | :closing),
     release_notice: if ticket is none { release_notice(order) } else { none },
     promised_per_pound: order.promised_per_pound(),
   }
@@ -115,12 +123,18 @@ fn release_notice(order: Order) -> Text? {
 pub fn ticket_for(db: State, order_id: Str) -> Ticket? {
   claim is_ticket_for(db, order_id, result)
 
+  if db.orders.get(order_id)?.past_sale is some(past) {
+    PastSale { tag, weight, price_per_pound, price, collected_at } = past
+    return Ticket { tag, weight, price_per_pound, price, collected_at }
+  }
+
   (tag, bird) = try db.bird_for(order_id)
   Sale { price_per_pound, price, collected_at, .. } = try bird.sale
   Ticket { tag, weight: bird.weight, price_per_pound, price, collected_at }
 }
 
 fn stage_of(order: Order, ticket: Ticket?) -> Stage {
+  if order.past_sale is not none { return :past_sale }
   if order.canceled_by is not none { return :canceled }
   bird = ticket else return :waiting
   if bird.collected_at is none { :confirmed } else { :collected }
@@ -131,7 +145,7 @@ pub fn find(db: State, user: User, id: Str) -> ShownOrder {
 }
 
 pub spec fn count_waiting(db: State, orders: [(Text, Order)]) -> Int {
-  orders.count(((id, order)) => order.canceled_by is none and not db.has_bird(id))
+  orders.count(((id, order)) => order.is_open() and not db.has_bird(id))
 }
 
 fn shown_to_customer(db: State, user: User) -> List<ShownOrder> {
@@ -282,6 +296,7 @@ export mutation change(
   }
 
   order = access.order(db, user, id)
+  check_not_past_sale(order)
   current = shown(db, user, id, order)
   if current.stage is :canceled | :collected {
     fail calls.invalid("This order has been {current.stage.name}.")
@@ -307,6 +322,7 @@ export mutation cancel(user: User, edit db: State, edit tx: Tx, seen: Seen<Shown
 
   id = seen.value.id
   var order = access.order(db, user, id)
+  check_not_past_sale(order)
   if order.canceled_by is not none { return }
   if db.bird_for(id) is not none {
     fail calls.invalid(
@@ -322,9 +338,16 @@ export mutation cancel(user: User, edit db: State, edit tx: Tx, seen: Seen<Shown
 
 pub fn waiting(db: State, id: Str) -> Order {
   order = db.orders.get(id) else fail calls.not_found("There's no such order.")
+  check_not_past_sale(order)
   if order.canceled_by is not none { fail calls.invalid("This order has been canceled.") }
   if db.bird_for(id) is not none { fail calls.invalid("This order already has a bird.") }
   order
+}
+
+pub fn check_not_past_sale(order: Order) {
+  if order.past_sale is not none {
+    fail calls.invalid("This sale's holiday has been closed, so it can't be changed.")
+  }
 }
 
 // No account has the id "", so only a butcher can read the contact of an order that has none.

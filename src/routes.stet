@@ -5,6 +5,7 @@ import ./account
 import ./account_mail
 import ./birds
 import ./board
+import ./closing
 import ./counter
 import ./order_mail
 import ./orders
@@ -26,6 +27,7 @@ pub fn add(edit router: backend.Router) {
   account.add_routes(edit router)
   birds.add_routes(edit router)
   board.add_routes(edit router)
+  closing.add_routes(edit router)
   counter.add_routes(edit router)
   orders.add_routes(edit router)
   people.add_routes(edit router)

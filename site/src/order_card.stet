@@ -65,6 +65,7 @@ view Progress(order: ShownOrder, shop: Shop) {
         </p>
       }
       :collected => <h2>"Collected. Happy holidays!"</h2>
+      :past_sale => <h2>"Collected for a past holiday"</h2>
       :canceled if order.is_canceled_by_shop => <h2>"The shop canceled this order"</h2>
       :canceled => <h2>"You canceled this order"</h2>
     }

@@ -25,6 +25,7 @@ view StageBadge(stage: Stage) {
     :waiting => <span class="badge warning">"Waiting"</span>
     :confirmed => <span class="badge success">"Confirmed"</span>
     :collected => <span class="badge">"Collected"</span>
+    :past_sale => <span class="badge">"Past sale"</span>
     :canceled => <span class="badge danger">"Canceled"</span>
   }
 }
