@@ -5,7 +5,7 @@ import server/scenarios { TestClient, anonymous, checkpoint, kill, move_clock, s
 import ../share/shop_details { PickupDays, Shop }
 import ./account { joined, signed_in }
 import ./birds { deliver, ListedBird, stock }
-import ./board { proposed }
+import ./board { left_over, proposed }
 import ./counter { collect_for }
 import ./main { play }
 import ./orders { change_order, form_for, order_of, OrderForm, ShownOrder }
@@ -164,5 +164,25 @@ test "only an owner closes a holiday, and only with figures that are up to date"
     later_book = whole_book(owner)
     expect owner.send(closing) fails e and e.message.starts_with("The figures have changed")
     expect whole_book(owner) == later_book
+  })
+}
+
+test "an order is canceled only once its day has ended everywhere, and the rest keep their places"
+    with scenarios {
+  play(() => {
+    owner = open_in_november()
+    for (name, day) in [("Ann", 24), ("Bo", 22), ("Cy", 23)] {
+      _ = customer_for(november(day), name, 10, 12)
+    }
+
+    move_clock(74h + 59m)  // to 11:59 UTC on November 23
+    owner.send(closing_now(owner))
+    expect left_over(owner) == ["- Ann -", "- Bo -", "- Cy -"]
+
+    closing = closing_now(owner)
+    move_clock(1m)
+    expect owner.send(closing) fails e and e.message.starts_with("The figures have changed")
+    owner.send(closing_now(owner))
+    expect left_over(owner) == ["- Ann -", "- Cy -"]
   })
 }

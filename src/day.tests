@@ -2,22 +2,23 @@
 // or refused just as plain_book.tests says, and then everyone's screens have to agree with that
 // book.
 import calls { Edit, ExportCall, Seen }
+import time
 import server/scenarios { TestClient, kill, move_clock, start }
 import ../share/delivery { Arrival }
 import ../share/measures { Dollars, Pounds, Weight, WeightRange }
-import ../share/shop_details { Shop }
-import ./account { joined }
+import ../share/shop_details { PickupDays, Shop }
+import ./account { joined, signed_in }
 import ./birds
 import ./board { Board, Offer }
-import ./closing { closing_now }
+import ./closing { closing_now, Figures }
 import ./counter
 import ./main { play }
-import ./orders { between, change_order, form_for, ShownOrder }
+import ./orders { between, change_order, form_for, OrderForm, ShownOrder }
 import ./plain_book {
   cents_per_pound_of, Deed, Held, Person, PlainBook, Small, Span, span_of, tag_of, weight_of,
 }
 import ./sales { confirming_all, Pairing, Pick }
-import ./shop { open_shop, sample_shop }
+import ./shop { march, open_shop, sample_shop }
 
 // `book` and `board` are the butcher's screens, as they were after the last deed.
 type Day { clients: List<TestClient>, model: PlainBook, book: List<ShownOrder> = [], board: Board }
@@ -27,6 +28,13 @@ fn Day.client(self, who: Person) -> TestClient { @clients[Int(who)] }
 fn pounds(hundredths: Int) -> Weight { Pounds.units(hundredths) }
 
 fn range_of(span: Span) -> WeightRange { between(pounds(span.low), pounds(span.high)) }
+
+const days_between_holidays = 5
+
+// The first holiday's pickup days are March 3 to 5.
+fn day_in(holiday: Int, day_in_first: Int) -> time.Date {
+  march(day_in_first).plus_days(holiday * days_between_holidays) else panic("no such day")
+}
 
 // ## Doing a deed
 
@@ -46,11 +54,15 @@ fn Day.act(edit self, deed: Deed) {
   @expect_right_proposal()
 }
 
-fn Day.send(self, deed: Deed) {
+fn Day.send(edit self, deed: Deed) {
   match deed {
     :order(who, from, to) => {
       range = range_of(span_of(from, to))
-      details = form_for(who.name, range.lightest, range.heaviest)
+      details = OrderForm {
+        ..form_for(who.name, range.lightest, range.heaviest),
+        pickup_day: day_in(@model.holiday, 4),
+      }
+
       if who == :butcher { return @send_as_butcher(Server.orders.write_in(details)) }
       _ = @client(who).send(Server.orders.reserve(details))
     }
@@ -67,8 +79,10 @@ fn Day.send(self, deed: Deed) {
     }
     :remove(bird) =>
       @send_as_butcher(Server.birds.remove(tag_of(bird), Seen<Weight>.of(@weight(tag_of(bird)))))
-    :reprice(level) => @save_shop(cents_per_pound_of(level), @model.is_online)
-    :switch_online_orders => @save_shop(@model.cents_per_pound, not @model.is_online)
+    :reprice(level) => @change_shop(it => {
+      it.price_per_pound = Dollars.units(cents_per_pound_of(level))
+    })
+    :switch_online_orders => @change_shop(it => { it.is_taking_orders = not @model.is_online })
     :confirm_all => @send_as_butcher(confirming_all(@client(:butcher)))
     :confirm_one(order, bird) => {
       shown = @order(order)
@@ -89,6 +103,15 @@ fn Day.send(self, deed: Deed) {
       kill()
       start([])
     }
+    :await_next_holiday => {
+      @pass_pickup_days()
+      next = @model.holiday + 1
+      @change_shop(it => {
+        it.pickup = PickupDays { first: day_in(next, 3), last: day_in(next, 5) }
+      })
+    }
+    :close(removes_unconfirmed) =>
+      @send_as_butcher(Server.closing.close(Seen.of(@figures()), removes_unconfirmed))
   }
 }
 
@@ -98,14 +121,30 @@ fn Day.send_as_butcher<T: Owned>(self, call: ExportCall<T>) {
   _ = @client(:butcher).send(call)
 }
 
-fn Day.save_shop(self, cents_per_pound: Int, is_taking_orders: Bool) {
-  current = @client(:butcher).send(Server.shop.details())
-  wanted = Shop {
-    ..sample_shop(),
-    price_per_pound: Dollars.units(cents_per_pound),
-    is_taking_orders,
-  }
+// Everyone signs in again, or their sessions would run out after a few holidays.
+fn Day.pass_pickup_days(edit self) {
+  move_clock(24h * days_between_holidays)
+  @clients = ["admin", "Ann", "Bo"].map(name => signed_in(name))
+}
 
+// These are the model's, so a closing is refused unless the server's agree.
+fn Day.figures(self) -> Figures {
+  sold = @model.orders.filter(it => it.stage() == "collected").filter_map(it => it.held)
+  Figures {
+    sale_count: sold.size,
+    sales_total: Dollars.units(sold.sum(it => it.price)),
+    overdue_count: @model.orders.count(
+      it => it.stage() == "waiting" and it.holiday < @model.holiday
+    ),
+    unconfirmed_count: @model.free.size,
+    uncollected_count: @model.orders.count(it => it.stage() == "confirmed"),
+  }
+}
+
+fn Day.change_shop(self, make_edit: fn(edit Shop)) {
+  current = @client(:butcher).send(Server.shop.details())
+  var wanted = current else panic("the shop is set up")
+  make_edit(edit wanted)
   @send_as_butcher(Server.shop.save(Edit.of(current, some(wanted))))
 }
 
@@ -118,7 +157,8 @@ fn Day.place_of(self, order: ShownOrder) -> Int {
 // This has a bird's true weight even if it's sold, so that only its being sold can get a call
 // refused.
 fn Day.weight(self, tag: Str) -> Weight {
-  sold = @model.orders.filter_map(it => it.held).first_where(it => it.tag == tag)
+  current = @model.orders.filter(it => not it.is_past_sale)
+  sold = current.filter_map(it => it.held).first_where(it => it.tag == tag)
   pounds(@model.free.get(tag) else sold?.weight else weight_of(0))
 }
 
@@ -145,8 +185,8 @@ fn Day.expect_all_accounted_for(self) {
   listed = @board.proposed.map(it => it.order.id) + @board.left_over.map(it => it.order.id)
   expect listed.sorted() == @book.filter(it => it.stage == :waiting).map(it => it.id)
 
-  tags =
-    @board.proposed.map(it => it.offer.tag) + @book.filter_map(it => it.ticket).map(it => it.tag)
+  tickets = @book.filter(it => it.stage != :past_sale).filter_map(it => it.ticket)
+  tags = @board.proposed.map(it => it.offer.tag) + tickets.map(it => it.tag)
   expect Set.of(tags).size == tags.size
   expect tags.size + @board.spare_count == @client(:butcher).send(Server.birds.list()).size
 }
@@ -238,8 +278,8 @@ test "however a holiday went, the next inherits only the birds that are still to
   play(() => {
     var day = morning()
     for deed in deeds { day.act(deed) }
+    day.pass_pickup_days()
     butcher = day.client(:butcher)
-    move_clock(240h)
     butcher.send(closing_now(butcher))
 
     // Nothing competes with the next holiday's orders and birds, and nobody has lost a ticket.
@@ -275,6 +315,14 @@ test "each deed is tried on an order at each stage, and on each kind of bird" wi
     [:pick(which, 4, false), :pick(which, 4, true), :release(which, :mistake), :confirm_all],
     [:pick(0, which, true), :release(which, :not_wanted), :confirm_all],
     [:collect(which), :restart, :undo_collect(which), :release(which, :unfit)],
+    [:close(false), :undo_collect(which), :add_note(:bo, which), :deliver(which, 1), :confirm_all],
+    [
+      :await_next_holiday,
+      :release(which, :mistake),
+      :order(:bo, 0, 5),
+      :close(true),
+      :deliver(which, 1),
+    ],
   ]
 
   chosen = deeds[each(0..deeds.size)]

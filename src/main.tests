@@ -7,11 +7,13 @@ import server/scenarios { kill, move_clock, power_loss, start, wait }
 import ../share/delivery { Arrival }
 import ../share/shop_details { Shop }
 import ./account { joined }
-import ./birds { deliver }
+import ./birds { deliver, stock }
 import ./board { left_over, proposed }
+import ./closing { closing_now }
+import ./counter { collect_for }
 import ./orders { customer, form_for, order_of, Ticket }
 import ./people { invited }
-import ./sales { confirming_all, one_sale }
+import ./sales { bird_of, confirming_all, one_sale }
 import ./shop { open_shop, sample_shop }
 
 // Starts the server and runs a scene. Put any settings that the server needs here, as in "LIMIT=5".
@@ -127,6 +129,46 @@ test "a proposal is confirmed whole or not at all, even in a crash" with scenari
     expect order_of(ann).stage == order_of(bo).stage
     retrying.send(confirming)
     expect order_of(ann).ticket?.tag == "A1" and order_of(bo).ticket?.tag == "A2"
+  })
+}
+
+test "a holiday is closed whole or not at all, even in a crash" with scenarios {
+  set_time_limit(2m)
+  play(() => {
+    ((owner, ann), bo) = (one_sale(), customer("Bo", 8, 9))
+    collect_for(ann, owner)
+    deliver(owner, "A2 16")
+    move_clock(240h)
+    (retrying, closing) = (owner.with_header("idempotency-key", "close"), closing_now(owner))
+    _ = simulate(() => retrying.post_call(closing))
+    outcome = (order_of(ann).stage, order_of(bo).stage, stock(owner).size)
+    expect outcome is (:collected, :waiting, 2) | (:past_sale, :canceled, 0)
+    retrying.send(closing)
+    expect stock(owner).is_empty() and bird_of(ann) == "A1 12.34 lb $52.45"
+  })
+}
+
+test "of a closing and an undo, a confirmation or another closing, only one succeeds"
+    with scenarios {
+  play(() => {
+    ((owner, ann), bo) = (one_sale(), customer("Bo", 8, 9))
+    collect_for(ann, owner)
+    deliver(owner, "A2 8")
+    move_clock(240h)
+    rivals = [
+      Server.counter.undo_collect(Seen.of(order_of(ann))),
+      confirming_all(owner),
+      closing_now(owner),
+    ]
+
+    racing = [owner.new_call(closing_now(owner)), owner.new_call(rivals[each(0..3)])]
+    simulate(only: [], () => {
+      is_accepted = tasks.map_index(2, i => racing[i].send().status() == 200)
+      expect is_accepted[0] != is_accepted[1] and bird_of(ann) == "A1 12.34 lb $52.45"
+      if is_accepted[0] {
+        expect order_of(ann).stage == :past_sale and order_of(bo).stage == :canceled
+      }
+    })
   })
 }
 

@@ -103,6 +103,7 @@ fn news_of(order: Order, ticket: Ticket?) -> News? {
     return News { subject: "Your turkey is confirmed", text }
   }
 
+  // A job from before a closing mustn't tell of what that canceled.
   if order.canceled_by != :shop { return none }
   News {
     subject: canceled_subject,

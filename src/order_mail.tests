@@ -1,11 +1,12 @@
 import calls { Seen }
-import server/scenarios { Checkpoint, checkpoint, set_peer, wait }
+import server/scenarios { Checkpoint, checkpoint, move_clock, set_peer, wait }
 import ../share/releases { Reason }
 import ./birds { deliver }
+import ./closing { closing_now }
 import ./counter
 import ./main { play }
 import ./orders { customer, form_for, order_of, ShownOrder }
-import ./sales { confirming_all, one_sale }
+import ./sales { confirming_all, one_sale, release_from }
 import ./shop { open_shop }
 
 // The first line of each mail to them.
@@ -71,12 +72,37 @@ test "a customer is told why they lost a bird, even if they have another by then
   })
 }
 
+test "a mail that's held up over a closing doesn't tell of its cancellation" with scenarios {
+  play(() => {
+    (butcher, ann) = (open_shop(), customer("Ann", 10, 20))
+    move_clock(240h)
+    set_peer("smtp", :down)
+    deliver(butcher, "A1 12.34")
+    butcher.send(confirming_all(butcher))
+    release_from(ann, butcher, :unfit)
+    butcher.send(closing_now(butcher))
+    wait(1m)
+    since = checkpoint()
+    set_peer("smtp", :ok)
+    wait(15m)
+    expect order_of(ann).is_canceled_by_shop
+    expect mail_to("Ann", since) == ["We're sorry, but bird A1 wasn't fit to sell."]
+  })
+}
+
 // ## Whatever becomes of an order
 
 // Each round confirms a bird for the order and releases it, and the relay is down meanwhile or not.
 data Round { is_held_up: Bool, reason: Reason }
 type Rounds = List<Round> where it.size <= 4
-type Ending = left_waiting | confirmed | collected | canceled_by_shop | canceled_by_customer
+
+type Ending =
+  | left_waiting
+  | confirmed
+  | collected
+  | past_sale
+  | canceled_by_shop
+  | canceled_by_customer
 
 table words_for(reason: Reason, tag: Str) -> Text {
   :not_wanted | _ => "won't be collecting bird {tag}"
@@ -129,9 +155,10 @@ test "each release is explained, and no mail is out of date or could mean anothe
     }
 
     if order_of(ann).stage == :waiting {
-      if ending is :confirmed | :collected { butcher.send(confirming_all(butcher)) }
+      if ending is :confirmed | :collected | :past_sale { butcher.send(confirming_all(butcher)) }
       seen = Seen.of(order_of(ann))
-      if ending == :collected { butcher.send(Server.counter.collect(seen)) }
+      if ending is :collected | :past_sale { butcher.send(Server.counter.collect(seen)) }
+      if ending == :past_sale { butcher.send(closing_now(butcher)) }
       if ending == :canceled_by_shop { butcher.send(Server.orders.cancel(seen)) }
       if ending == :canceled_by_customer { ann.send(Server.orders.cancel(seen)) }
     }

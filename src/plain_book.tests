@@ -26,6 +26,8 @@ pub type Deed =
   | undo_collect(order: Small)
   | release(order: Small, reason: Reason)
   | restart
+  | await_next_holiday  // Every pickup day passes, and the shop sets new ones.
+  | close(removes_unconfirmed: Bool)
 
 pub data Span { low: Int, high: Int }
 
@@ -51,15 +53,18 @@ pub data Held {
 
 pub data PlainOrder {
   placed_by: Person,
+  holiday: Int,
   asked: Span,
   note: Text = "",
   is_canceled: Bool = false,
+  is_past_sale: Bool = false,
   held: Held? = none,
   released_at_prices: List<Int> = [],  // the cents per pound of each bird that it has lost
 }
 
 pub fn PlainOrder.stage(self) -> Text {
   if @is_canceled { return "canceled" }
+  if @is_past_sale { return "past_sale" }
   bird = @held else return "waiting"
   if bird.is_collected { "collected" } else { "confirmed" }
 }
@@ -75,6 +80,7 @@ pub data PlainBook {
   free: Map<Text, Int> = Map(),   // the weight of each bird that no order holds, by tag
   cents_per_pound: Int = 425,
   is_online: Bool = true,
+  holiday: Int = 0,  // how many have gone by, whether or not they were closed
 }
 
 pub data Refused { message: Text }
@@ -114,7 +120,7 @@ pub fn PlainBook.apply(edit self, deed: Deed, proposed: Map<Text, Int>) {
       @orders[place].note = who.name
     }
     :cancel(who, order) => {
-      place = @visible(who, order)
+      place = @unclosed(@visible(who, order))
       refuse_if(
         @orders[place].held is not none,
         "A bird has been confirmed for this order. The shop has to release it first.",
@@ -148,13 +154,13 @@ pub fn PlainBook.apply(edit self, deed: Deed, proposed: Map<Text, Int>) {
       )
       @hand_over(@place_of(order), tag_of(bird))
     }
-    :pick(order, bird, is_agreed) => @pick(@place_of(order), tag_of(bird), is_agreed, proposed)
+    :pick(order, bird, is_agreed) => @pick(@unclosed(@place_of(order)), tag_of(bird), is_agreed, proposed)
     :collect(order) => {
       place = @place_of(order)
       @orders[place].held = Held { ..@uncollected(place), is_collected: true }
     }
     :undo_collect(order) => {
-      place = @place_of(order)
+      place = @unclosed(@place_of(order))
       if edit @orders[place].held is some(bird) { bird.is_collected = false }
     }
     :release(order, reason) => {
@@ -166,6 +172,15 @@ pub fn PlainBook.apply(edit self, deed: Deed, proposed: Map<Text, Int>) {
       if reason != :unfit { @free[bird.tag] = bird.weight }
     }
     :restart => {}
+    :await_next_holiday => @holiday += 1
+    :close(removes_unconfirmed) => {
+      for edit order in @orders {
+        if order.stage() == "collected" { order.is_past_sale = true }
+        if order.stage() == "waiting" and order.holiday < @holiday { order.is_canceled = true }
+      }
+
+      if removes_unconfirmed { @free = Map() }
+    }
   }
 }
 
@@ -177,10 +192,10 @@ fn PlainBook.add_order(edit self, who: Person, asked: Span) {
       own.count(it => it.stage() == "waiting") >= 5,
       "You have {own.count(it => it.stage() == "waiting")} orders waiting. For more, please call the shop.",
     )
-    refuse_if(own.size >= 20, "That's too many orders for one day. Please call the shop.")
+    refuse_if(own.count(it => it.holiday == @holiday) >= 20, "That's too many orders for one day. Please call the shop.")
   }
 
-  @orders.push(PlainOrder { placed_by: who, asked })
+  @orders.push(PlainOrder { placed_by: who, holiday: @holiday, asked })
 }
 
 fn PlainBook.pick(edit self, place: Int, tag: Str, is_agreed: Bool, proposed: Map<Text, Int>) {
@@ -211,14 +226,19 @@ fn PlainBook.visible(self, who: Person, order: Small) -> Int {
   place
 }
 
+fn PlainBook.unclosed(self, place: Int) -> Int {
+  refuse_if(@orders[place].is_past_sale, "This sale's holiday has been closed, so it can't be changed.")
+  place
+}
+
 fn PlainBook.editable(self, who: Person, order: Small) -> Int {
-  place = @visible(who, order)
+  place = @unclosed(@visible(who, order))
   stage = @orders[place].stage()
   refuse_if(stage is "canceled" | "collected", "This order has been {stage}.")
   place
 }
 
-fn PlainBook.is_held(self, tag: Str) -> Bool { @orders.any(it => it.held?.tag == tag) }
+fn PlainBook.is_held(self, tag: Str) -> Bool { @orders.any(it => it.held?.tag == tag and not it.is_past_sale) }
 
 fn PlainBook.unheld(self, bird: Small) -> Text {
   tag = tag_of(bird)
