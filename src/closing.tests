@@ -8,10 +8,10 @@ import ./birds { deliver, ListedBird, stock }
 import ./board { left_over, proposed }
 import ./counter { collect_for }
 import ./main { play }
-import ./orders { change_order, form_for, order_of, OrderForm, ShownOrder }
+import ./orders { between, change_order, customer, form_for, order_of, OrderForm, ShownOrder }
 import ./people { invited }
 import ./sales { bird_of, confirming_all }
-import ./shop { sample_shop, set_shop }
+import ./shop { open_shop, sample_shop, set_shop }
 
 fn november(day: Int) -> time.Date { time.Date.of(2027, 11, day) else panic("no such day") }
 fn december(day: Int) -> time.Date { time.Date.of(2027, 12, day) else panic("no such day") }
@@ -184,5 +184,67 @@ test "an order is canceled only once its day has ended everywhere, and the rest 
     expect owner.send(closing) fails e and e.message.starts_with("The figures have changed")
     owner.send(closing_now(owner))
     expect left_over(owner) == ["- Ann -", "- Cy -"]
+  })
+}
+
+// ## Screens that still show a past sale's bird as unconfirmed
+
+// Ann collects bird 1, the holiday is closed, and a bird with the same tag and weight arrives.
+fn replace_bird_1(owner: TestClient, ann: TestClient) {
+  change_order(ann, order_of(ann), it => { it.range = between(10, 12) })
+  owner.send(confirming_all(owner))
+  collect_for(ann, owner)
+  owner.send(closing_now(owner))
+  deliver(owner, "1 11")
+}
+
+type Use = reweigh | remove | confirm | pick
+
+test "what's meant for a past sale's bird isn't done to a new one that looks the same"
+    with scenarios, test_tabs {
+  meant = Use.all[each(0..Use.all.size)]
+  play(() => {
+    (owner, ann) = (open_shop(), customer("Ann", 8, 9))
+    _ = customer("Bo", if meant == :confirm { 10 } else { 12 }, 14)
+    deliver(owner, "1 11")
+    tab = owner.open_tab(if meant is :reweigh | :remove { "/birds" } else { "/matching" })
+    if meant is :reweigh | :remove { tab.click("Correct 1") }
+    if meant == :reweigh { tab.type("Right weight (lb)", "15") }
+    if meant == :pick {
+      tab.click("11.00 lb 1 1 lb under")
+      tab.click("Bo has agreed to 11.00 lb")
+    }
+
+    tab.set_network(:late_request(5s))
+    tab.click(match meant {
+      :reweigh => "Save"
+      :remove => "Remove this bird"
+      :confirm => "Confirm 1 for Bo"
+      :pick => "Confirm this bird"
+    })
+
+    replace_bird_1(owner, ann)
+    book = whole_book(owner)
+    wait(1m)
+    expect bird_of(ann) == "1 11.00 lb $46.75" and whole_book(owner) == book
+  })
+}
+
+test "a dialog that was open for a past sale's bird doesn't carry over to the new one"
+    with scenarios, test_tabs {
+  play(() => {
+    (owner, ann, _) = (open_shop(), customer("Ann", 8, 9), customer("Bo", 12, 14))
+    deliver(owner, "1 11")
+    (scale, office) = (owner.open_tab("/birds"), owner.open_tab("/matching"))
+    scale.click("Correct 1")
+    scale.type("Right weight (lb)", "15")
+    office.click("11.00 lb 1 1 lb under")
+    office.click("Bo has agreed to 11.00 lb")
+    replace_bird_1(owner, ann)
+    wait(15s)
+    expect not office.is_checked("Bo has agreed to 11.00 lb")
+    expect scale.count(css("dialog")) == 0
+    scale.click("Correct 1")
+    expect scale.value("Right weight (lb)") == "11.00"
   })
 }
