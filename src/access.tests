@@ -6,7 +6,7 @@ import ../share/delivery { Arrival }
 import ../share/measures { Weight }
 import ../share/shop_details { Shop }
 import ./account { joined, signed_in }
-import ./birds { deliver }
+import ./birds { deliver, delivery_of }
 import ./board { Offer }
 import ./main { play }
 import ./orders {
@@ -44,7 +44,7 @@ test "only staff can tell what a member's email address is" with scenarios {
       () => admin.post_call(Server.people.invite("Ann", "amy@example.com", :customer)),
     )
     order = order_of(bo)
-    for outsider in [anonymous(), bo] { pry(outsider, order) }
+    for outsider in [anonymous(), bo] { pry(outsider, order, "") }
   })
 }
 
@@ -74,8 +74,6 @@ fn use_mailed_link() { _ = invited("di") }
 
 type Secret = delivered | reweighed | edited | canceled | confirmed | picked | collected | released
 
-fn offer_of_a1() -> Offer { Offer { tag: "A1", weight: 14, price: 59.50 } }
-
 // Sets the scene for a secret, and returns the call that makes it happen. Each of those changes who
 // A1 is proposed to, or what has become of it.
 fn prepare(secret: Secret, butcher: TestClient, ann: TestClient) -> Call {
@@ -85,7 +83,9 @@ fn prepare(secret: Secret, butcher: TestClient, ann: TestClient) -> Call {
   order = order_of(ann)
   match secret {
     :delivered => butcher.new_call(Server.birds.receive([Arrival { tag: "A1", weight: 14 }]))
-    :reweighed => butcher.new_call(Server.birds.reweigh("A1", Edit<Weight>.of(14, 16)))
+    :reweighed => butcher.new_call(
+      Server.birds.reweigh("A1", delivery_of(butcher, "A1"), Edit<Weight>.of(14, 16))
+    )
     :edited =>
       ann.new_call(Server.orders.change(order.id, Edit.of(order.details, form_for("Ann", 8, 9))))
     :canceled => ann.new_call(Server.orders.cancel(Seen.of(order)))
@@ -101,12 +101,13 @@ fn prepare(secret: Secret, butcher: TestClient, ann: TestClient) -> Call {
 
 // Tries every write that's about A1 or this order, knowing all about both. two_worlds can't make up
 // such arguments, and a refusal could give the secret away.
-fn pry(outsider: TestClient, order: ShownOrder) {
-  (order_id, offer, seen) = (order.id, offer_of_a1(), Seen.of(order))
+fn pry(outsider: TestClient, order: ShownOrder, delivery_id: Str) {
+  (order_id, seen) = (order.id, Seen.of(order))
+  offer = Offer { tag: "A1", delivery_id, weight: 14, price: 59.50 }
   pick = Pick { order_id, range: order.details.range, offer }
   _ = outsider.post_call(Server.birds.receive([Arrival { tag: "A1", weight: 14 }]))
-  _ = outsider.post_call(Server.birds.reweigh("A1", Edit<Weight>.of(14, 15)))
-  _ = outsider.post_call(Server.birds.remove("A1", Seen<Weight>.of(14)))
+  _ = outsider.post_call(Server.birds.reweigh("A1", delivery_id, Edit<Weight>.of(14, 15)))
+  _ = outsider.post_call(Server.birds.remove("A1", delivery_id, Seen<Weight>.of(14)))
   _ = outsider.post_call(Server.sales.confirm(Seen<List<Pairing>>.of([
     Pairing { order_id, offer },
   ])))
@@ -131,13 +132,14 @@ test "a customer can't tell what's proposed for anyone, or confirmed for another
     (butcher, ann, bo) = (open_shop(), customer("Ann", 12, 15), customer("Bo", 13, 17))
     making_secret = prepare(secret, butcher, ann)
     known_orders = [order_of(ann), order_of(bo)]
+    delivery_id = delivery_of(butcher, "A1")
     var outsiders: List<TestClient> = [anonymous(), bo]
 
     // Ann isn't told of a proposal either, even one that's for her.
     if secret is :delivered | :reweighed { outsiders.push(ann) }
     _ = worlds.secretly(owner: butcher, outsiders, () => making_secret.send())
     for outsider in outsiders {
-      for order in known_orders { pry(outsider, order) }
+      for order in known_orders { pry(outsider, order, delivery_id) }
     }
 
     use_mailed_link()

@@ -15,6 +15,7 @@ pub type BirdStatus = collected | confirmed | proposed | spare
 // `customer` is who it's proposed or confirmed for.
 pub data ListedBird {
   key tag: Text,
+  delivery_id: Text,
   weight: Weight,
   arrived_at: Moment,
   status: BirdStatus,
@@ -30,6 +31,7 @@ export query list(staff: Staff, db: State) -> List<ListedBird> {
     order_id: Text? = if bird.sale is some(sale) { sale.order_id } else { proposed_for.get(tag) }
     ListedBird {
       tag,
+      delivery_id: bird.delivery_id,
       weight: bird.weight,
       arrived_at: bird.arrived_at,
       status: status_of(bird, is_proposed: proposed_for.has(tag)),
@@ -60,6 +62,7 @@ export mutation receive(_: Staff, edit db: State, edit tx: Tx, arrivals: List<Ar
     fail calls.invalid("Enter from 1 to {max_per_delivery} birds at a time.")
   }
 
+  delivery_id = tx.new_id()
   var entered = Set<Text>()
   for arrival in arrivals {
     tag = arrival.tag.upper_ascii()
@@ -71,36 +74,55 @@ export mutation receive(_: Staff, edit db: State, edit tx: Tx, arrivals: List<Ar
       fail calls.invalid("Tag {tag} is already in the book, so nothing was added.")
     }
 
-    db.birds.insert(tag, Bird { weight: arrival.weight, arrived_at: tx.now })
+    db.birds.insert(tag, Bird { weight: arrival.weight, arrived_at: tx.now, delivery_id })
     entered.add(tag)
   }
 }
 
-export mutation reweigh(_: Staff, edit db: State, tag: Text, weight: Edit<Weight>) -> Weight {
+export mutation reweigh(
+  _: Staff,
+  edit db: State,
+  tag: Text,
+  delivery_id: Text,
+  weight: Edit<Weight>,
+) -> Weight {
   claim identical(db.orders, old db.orders) and db.birds.differs_only_at(old db.birds, tag)
   claim if succeeds {
     (old db).birds.row(tag) is some(earlier)
+      and earlier.delivery_id == delivery_id
       and weight.over(earlier.weight) returns typed
       and db.birds.row(tag) == Bird { ..earlier, weight: typed }
   }
 
-  var bird = unsold(db, tag)
+  var bird = unsold(db, tag, delivery_id)
   bird.weight = weight.over(bird.weight)
   db.birds.put(tag, bird)
   bird.weight
 }
 
-export mutation remove(_: Staff, edit db: State, tag: Text, weight: Seen<Weight>) {
+export mutation remove(
+  _: Staff,
+  edit db: State,
+  tag: Text,
+  delivery_id: Text,
+  weight: Seen<Weight>,
+) {
   claim identical(db.orders, old db.orders) and db.birds.differs_only_at(old db.birds, tag)
   claim if succeeds { db.birds.row(tag) is none }
+  claim if succeeds and (old db).birds.row(tag) is some(earlier) {
+    earlier.delivery_id == delivery_id
+  }
 
   if not db.birds.has(tag) { return }
-  weight.check_unchanged(unsold(db, tag).weight)
+  weight.check_unchanged(unsold(db, tag, delivery_id).weight)
   db.birds.remove(tag)
 }
 
-pub fn unsold(db: State, tag: Str) -> Bird {
-  bird = db.birds.get(tag) else fail calls.not_found("That bird is no longer in the book.")
+// A tag isn't enough to go by, since a new bird may have been given it since a screen was drawn.
+pub fn unsold(db: State, tag: Str, delivery_id: Str) -> Bird {
+  gone = calls.not_found("That bird is no longer in the book.")
+  bird = db.birds.get(tag) else fail gone
+  if bird.delivery_id != delivery_id { fail gone }
   if bird.sale is not none {
     fail calls.invalid("Bird {tag} has been confirmed for a customer.")
   }

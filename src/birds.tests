@@ -13,6 +13,11 @@ pub fn deliver(butcher: TestClient, birds: Str) {
   butcher.send(Server.birds.receive(pasted.arrivals))
 }
 
+pub fn delivery_of(butcher: TestClient, tag: Str) -> Text {
+  butcher.send(Server.birds.list()).first_where(it => it.tag == tag)?.delivery_id
+    else "no such bird"
+}
+
 pub fn stock(butcher: TestClient) -> List<Text> {
   butcher.send(Server.birds.list()).map(bird => "{bird.tag} {bird.weight}")
 }
@@ -34,14 +39,15 @@ test "a bird is reweighed or removed only by a butcher who has seen its weight" 
   play(() => {
     (butcher, ann) = (open_shop(), joined("Ann"))
     deliver(butcher, "A1 41.2 / A2 9")
-    reweighing = Server.birds.reweigh("A1", Edit<Weight>.of(41.2, 14.2))
+    delivery_id = delivery_of(butcher, "A1")
+    reweighing = Server.birds.reweigh("A1", delivery_id, Edit<Weight>.of(41.2, 14.2))
     expect ann.send(reweighing) fails e and e.kind is :forbidden
     expect deliver(ann, "A3 9") fails e and e.kind is :forbidden
 
     _ = butcher.send(reweighing)
-    expect butcher.send(Server.birds.remove("A1", Seen<Weight>.of(41.2))) fails e
+    expect butcher.send(Server.birds.remove("A1", delivery_id, Seen<Weight>.of(41.2))) fails e
       and e.code == "changed_elsewhere"
-    butcher.send(Server.birds.remove("A2", Seen<Weight>.of(9)))
+    butcher.send(Server.birds.remove("A2", delivery_id, Seen<Weight>.of(9)))
     expect stock(butcher) == ["A1 14.20"]
   })
 }

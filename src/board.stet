@@ -7,7 +7,7 @@ import ./proposal { FreeBird, nearest_above, nearest_below, Request }
 import ./state { State }
 
 // A bird, and what it would cost one order if it were confirmed now.
-pub data Offer { key tag: Text, weight: Weight, price: Dollars }
+pub data Offer { key tag: Text, delivery_id: Text, weight: Weight, price: Dollars }
 
 pub data Proposed { order: ShownOrder, offer: Offer }
 pub Proposed is fields.Fields
@@ -23,7 +23,8 @@ pub fn offer(db: State, order_id: Str, bird: FreeBird) -> Offer {
   claim if succeeds { result.bird() == bird and result.is_priced_for(db, order_id) }
 
   price = price_of(bird.weight, db.price_per_pound_for(order_id))
-  Offer { tag: bird.tag, weight: bird.weight, price }
+  delivery_id = db.birds.get(bird.tag)?.delivery_id else panic("a free bird is in the book")
+  Offer { tag: bird.tag, delivery_id, weight: bird.weight, price }
 }
 
 export query current(staff: Staff, db: State) -> Board {

@@ -8,7 +8,7 @@ import ../share/delivery { Arrival }
 import ../share/measures { Dollars, Pounds, Weight, WeightRange }
 import ../share/shop_details { PickupDays, Shop }
 import ./account { joined, signed_in }
-import ./birds
+import ./birds { ListedBird }
 import ./board { Board, Offer }
 import ./closing { closing_now, Figures }
 import ./counter
@@ -20,8 +20,14 @@ import ./plain_book {
 import ./sales { confirming_all, Pairing, Pick }
 import ./shop { march, open_shop, sample_shop }
 
-// `book` and `board` are the butcher's screens, as they were after the last deed.
-type Day { clients: List<TestClient>, model: PlainBook, book: List<ShownOrder> = [], board: Board }
+// `book`, `stock` and `board` are the butcher's screens, as they were after the last deed.
+type Day {
+  clients: List<TestClient>,
+  model: PlainBook,
+  book: List<ShownOrder> = [],
+  stock: List<ListedBird> = [],
+  board: Board,
+}
 
 fn Day.client(self, who: Person) -> TestClient { @clients[Int(who)] }
 
@@ -48,6 +54,7 @@ fn Day.act(edit self, deed: Deed) {
   later = @client(:butcher).send(Server.orders.book())
   @expect_no_bird_taken_away(deed, later)
   @book = later
+  @stock = @client(:butcher).send(Server.birds.list())
   @board = @client(:butcher).send(Server.board.current())
   @expect_all_accounted_for()
   @expect_right_orders()
@@ -74,11 +81,14 @@ fn Day.send(edit self, deed: Deed) {
       Arrival { tag: tag_of(bird), weight: pounds(weight_of(size)) },
     ]))
     :reweigh(bird, size) => {
-      weights = Edit<Weight>.of(@weight(tag_of(bird)), pounds(weight_of(size)))
-      @send_as_butcher(Server.birds.reweigh(tag_of(bird), weights))
+      tag = tag_of(bird)
+      weights = Edit<Weight>.of(@weight(tag), pounds(weight_of(size)))
+      @send_as_butcher(Server.birds.reweigh(tag, @delivery_id(tag), weights))
     }
-    :remove(bird) =>
-      @send_as_butcher(Server.birds.remove(tag_of(bird), Seen<Weight>.of(@weight(tag_of(bird)))))
+    :remove(bird) => {
+      tag = tag_of(bird)
+      @send_as_butcher(Server.birds.remove(tag, @delivery_id(tag), Seen<Weight>.of(@weight(tag))))
+    }
     :reprice(level) => @change_shop(it => {
       it.price_per_pound = Dollars.units(cents_per_pound_of(level))
     })
@@ -162,9 +172,14 @@ fn Day.weight(self, tag: Str) -> Weight {
   pounds(@model.free.get(tag) else sold?.weight else weight_of(0))
 }
 
+fn Day.delivery_id(self, tag: Str) -> Text {
+  @stock.first_where(it => it.tag == tag)?.delivery_id else "no such bird"
+}
+
 fn Day.offer(self, order: ShownOrder, tag: Str) -> Offer {
   weight = @weight(tag)
-  Offer { tag, weight, price: Dollars.units(@model.price_for(@place_of(order), weight.units)) }
+  price = Dollars.units(@model.price_for(@place_of(order), weight.units))
+  Offer { tag, delivery_id: @delivery_id(tag), weight, price }
 }
 
 // ## What has to be true afterwards
@@ -188,7 +203,7 @@ fn Day.expect_all_accounted_for(self) {
   tickets = @book.filter(it => it.stage != :past_sale).filter_map(it => it.ticket)
   tags = @board.proposed.map(it => it.offer.tag) + tickets.map(it => it.tag)
   expect Set.of(tags).size == tags.size
-  expect tags.size + @board.spare_count == @client(:butcher).send(Server.birds.list()).size
+  expect tags.size + @board.spare_count == @stock.size
 }
 
 fn Day.expect_right_orders(self) {

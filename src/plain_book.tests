@@ -154,7 +154,8 @@ pub fn PlainBook.apply(edit self, deed: Deed, proposed: Map<Text, Int>) {
       )
       @hand_over(@place_of(order), tag_of(bird))
     }
-    :pick(order, bird, is_agreed) => @pick(@unclosed(@place_of(order)), tag_of(bird), is_agreed, proposed)
+    :pick(order, bird, is_agreed) =>
+      @pick(@unclosed(@place_of(order)), tag_of(bird), is_agreed, proposed)
     :collect(order) => {
       place = @place_of(order)
       @orders[place].held = Held { ..@uncollected(place), is_collected: true }
@@ -192,7 +193,10 @@ fn PlainBook.add_order(edit self, who: Person, asked: Span) {
       own.count(it => it.stage() == "waiting") >= 5,
       "You have {own.count(it => it.stage() == "waiting")} orders waiting. For more, please call the shop.",
     )
-    refuse_if(own.count(it => it.holiday == @holiday) >= 20, "That's too many orders for one day. Please call the shop.")
+    refuse_if(
+      own.count(it => it.holiday == @holiday) >= 20,
+      "That's too many orders for one day. Please call the shop.",
+    )
   }
 
   @orders.push(PlainOrder { placed_by: who, holiday: @holiday, asked })
@@ -227,7 +231,10 @@ fn PlainBook.visible(self, who: Person, order: Small) -> Int {
 }
 
 fn PlainBook.unclosed(self, place: Int) -> Int {
-  refuse_if(@orders[place].is_past_sale, "This sale's holiday has been closed, so it can't be changed.")
+  refuse_if(
+    @orders[place].is_past_sale,
+    "This sale's holiday has been closed, so it can't be changed.",
+  )
   place
 }
 
@@ -238,7 +245,9 @@ fn PlainBook.editable(self, who: Person, order: Small) -> Int {
   place
 }
 
-fn PlainBook.is_held(self, tag: Str) -> Bool { @orders.any(it => it.held?.tag == tag and not it.is_past_sale) }
+fn PlainBook.is_held(self, tag: Str) -> Bool {
+  @orders.any(it => it.held?.tag == tag and not it.is_past_sale)
+}
 
 fn PlainBook.unheld(self, bird: Small) -> Text {
   tag = tag_of(bird)

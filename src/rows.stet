@@ -74,7 +74,14 @@ pub data Sale {
 }
 
 // A bird has room for only one sale, so it can't go to two people.
-pub data Bird { weight: Weight, arrived_at: Moment, sale: Sale? = none }
+pub data Bird {
+  weight: Weight,
+  arrived_at: Moment,
+  sale: Sale? = none,
+  // This tells it from any other bird that has had its tag. It's "" if it came before that was
+  // saved.
+  delivery_id: Text = "",
+}
 
 pub data BirdIndexes { order: store.Index<Text> }
 

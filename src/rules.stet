@@ -185,5 +185,8 @@ pub fn orders_suit_their_birds(before: State, after: State) -> Bool {
 }
 
 fn suits(order: Order?, weight: Weight) -> Bool {
-  order is some(found) and found.canceled_by is none and found.past_sale is none and found.range.accepts(weight)
+  order is some(found)
+    and found.canceled_by is none
+    and found.past_sale is none
+    and found.range.accepts(weight)
 }

@@ -14,6 +14,7 @@ pub data Pairing { order_id: Text, offer: Offer }
 // The bird is confirmed for this order, at the weight and price that were offered.
 spec fn is_sold_as_offered(db: State, order_id: Str, offered: Offer) -> Bool {
   db.birds.row(offered.tag) is some(bird)
+    and bird.delivery_id == offered.delivery_id
     and bird.weight == offered.weight
     and bird.sale is some(sale)
     and sale.order_id == order_id
@@ -55,7 +56,7 @@ export mutation confirm(_: Staff, edit db: State, edit tx: Tx, seen: Seen<List<P
       }
     }
 
-    sell(edit db, edit tx, pairing.order_id, pairing.offer.tag)
+    sell(edit db, edit tx, pairing.order_id, pairing.offer)
   }
 }
 
@@ -104,11 +105,12 @@ export mutation confirm_spare(
   order.unstretched_range = order.range
   order.range = order.range.stretched_to(pick.offer.weight)
   db.orders.put(order_id, order)
-  sell(edit db, edit tx, order_id, tag)
+  sell(edit db, edit tx, order_id, pick.offer)
 }
 
-fn sell(edit db: State, edit tx: Tx, order_id: Str, tag: Str) {
-  (order, bird) = (orders.waiting(db, order_id), birds.unsold(db, tag))
+fn sell(edit db: State, edit tx: Tx, order_id: Str, offered: Offer) {
+  tag = offered.tag
+  (order, bird) = (orders.waiting(db, order_id), birds.unsold(db, tag, offered.delivery_id))
   if not order.range.accepts(bird.weight) {
     fail calls.invalid("Bird {tag} is outside this order's range.")
   }

@@ -5,7 +5,7 @@ import ../share/delivery { Arrival }
 import ../share/measures { Pounds, PricePerPound, Weight }
 import ../share/releases { Reason }
 import ../share/shop_details { Shop }
-import ./birds { column, deliver }
+import ./birds { column, deliver, delivery_of }
 import ./board { left_over, proposed }
 import ./counter
 import ./main { play }
@@ -44,9 +44,10 @@ test "a confirmed bird outlasts a delivery, another's edit and a new price" with
 test "nobody can change a confirmed bird, or its order's range" with scenarios {
   play(() => {
     ((butcher, ann), taken) = (one_sale(), "Bird A1 has been confirmed for a customer.")
-    expect butcher.send(Server.birds.reweigh("A1", Edit<Weight>.of(12.34, 15))) fails e
+    delivery_id = delivery_of(butcher, "A1")
+    expect butcher.send(Server.birds.reweigh("A1", delivery_id, Edit<Weight>.of(12.34, 15))) fails e
       and e.message == taken
-    expect butcher.send(Server.birds.remove("A1", Seen<Weight>.of(12.34))) fails e
+    expect butcher.send(Server.birds.remove("A1", delivery_id, Seen<Weight>.of(12.34))) fails e
       and e.message == taken
     expect deliver(butcher, "A1 15") fails e and e.message.contains("already in the book")
 
@@ -64,12 +65,12 @@ test "nothing is confirmed from a proposal that has since changed" with scenario
   play(() => {
     (butcher, ann, bo) = (open_shop(), customer("Ann", 10, 20), customer("Bo", 8, 9))
     deliver(butcher, "A1 8.5 / A2 12 / A3 19")
-    stale = confirming_all(butcher)
+    (stale, delivery_id) = (confirming_all(butcher), delivery_of(butcher, "A2"))
     match each(0..5) {
       0 => set_shop(butcher, Shop { ..sample_shop(), price_per_pound: 9 })
       1 => change_order(ann, order_of(ann), it => { it.range = between(15, 20) })
       2 => ann.send(Server.orders.cancel(Seen.of(order_of(ann))))
-      3 => _ = butcher.send(Server.birds.reweigh("A2", Edit<Weight>.of(12, 13)))
+      3 => _ = butcher.send(Server.birds.reweigh("A2", delivery_id, Edit<Weight>.of(12, 13)))
       else => _ = customer("Cy", 12, 13)
     }
 
@@ -209,7 +210,8 @@ test "agreeing to a bird isn't agreeing to what it weighs once it's corrected"
     tab = butcher.open_tab("/matching")
     tab.click("12.40 lb A1 0.4 lb over")
     tab.click("Ann has agreed to 12.40 lb")
-    _ = butcher.send(Server.birds.reweigh("A1", Edit<Weight>.of(12.4, 21.4)))
+    delivery_id = delivery_of(butcher, "A1")
+    _ = butcher.send(Server.birds.reweigh("A1", delivery_id, Edit<Weight>.of(12.4, 21.4)))
     wait(15s)
     expect not tab.is_checked("Ann has agreed to 21.40 lb")
   })
@@ -294,7 +296,8 @@ test "whatever changes under it, the dialog says what's so, and what was really 
           is_agreed = false
         }
         :reweigh(pounds) => if exactly(pounds) != chosen.weight {
-          reweighing = Server.birds.reweigh(chosen.tag, Edit.of(chosen.weight, exactly(pounds)))
+          weights = Edit.of(chosen.weight, exactly(pounds))
+          reweighing = Server.birds.reweigh(chosen.tag, delivery_of(butcher, chosen.tag), weights)
           chosen.weight = butcher.send(reweighing)
           is_agreed = false
         }

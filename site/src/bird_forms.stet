@@ -69,9 +69,9 @@ pub view BirdEditor(bird: ListedBird, on.close) {
   <dialog.Dialog aria-label="Correct a bird" on.close={on.close()}>
     <form
       edits={edit @draft}
-      key={bird.tag}
+      key="{bird.tag} {bird.delivery_id}"
       on.submit={
-        await Server.birds.reweigh(bird.tag, form)
+        await Server.birds.reweigh(bird.tag, bird.delivery_id, form)
         on.close()
       }
     >
@@ -83,7 +83,7 @@ pub view BirdEditor(bird: ListedBird, on.close) {
           type="button"
           class="ghost danger"
           on.click={
-            await Server.birds.remove(bird.tag, @decision.seen)
+            await Server.birds.remove(bird.tag, bird.delivery_id, @decision.seen)
             await on.close()
           }
         >

@@ -30,7 +30,7 @@ view BirdTable(stock: List<ListedBird>) {
     data_table.actions_column("Actions", width: 96),
   ]
   live table = data_table.table(stock, bird => bird.tag, @columns, default_sort: "-arrived_at")
-  var editing_tag: Text? = none
+  var editing: ListedBird? = none
 
   <DataTable table={@table} label="Birds" empty="No birds have arrived yet.">
     view cell(bird, field) {
@@ -39,11 +39,7 @@ view BirdTable(stock: List<ListedBird>) {
         "weight" => "{bird.weight} lb"
         "status" => <span class="badge {tone(bird.status)}">{@table.cell_text(bird, field)}</span>
         "actions" => if bird.status is :proposed | :spare {
-          <button
-            class="small ghost"
-            aria-label="Correct {bird.tag}"
-            on.click={@editing_tag = bird.tag}
-          >
+          <button class="small ghost" aria-label="Correct {bird.tag}" on.click={@editing = bird}>
             "Correct"
           </button>
         }
@@ -51,8 +47,9 @@ view BirdTable(stock: List<ListedBird>) {
       }
     }
   </DataTable>
-  if stock.first_where(it => it.tag == @editing_tag) is some(bird) {
-    <BirdEditor bird={bird} on.close={@editing_tag = none}/>
+  if stock.first_where(it => it.tag == @editing?.tag and it.delivery_id == @editing?.delivery_id)
+      is some(bird) {
+    <BirdEditor bird={bird} on.close={@editing = none}/>
   }
 }
 

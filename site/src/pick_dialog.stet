@@ -48,7 +48,7 @@ view Chooser(name: Str, picks: List<Pick>, first_tag: Text, on.close) {
   if picks.first_where(it => it.offer.tag == @tag) is some(pick) {
     // A customer agrees to one bird at one weight, so the form starts over if either changes.
     <PickForm
-      key="{pick.offer.tag} {pick.offer.weight}"
+      key="{pick.offer.tag} {pick.offer.delivery_id} {pick.offer.weight}"
       name={name}
       pick={pick}
       on.close={on.close()}
