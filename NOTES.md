@@ -63,4 +63,4 @@ None.
 - Before a closing, the owner is shown the number and total price of the sales to be closed, and the numbers of orders to be canceled, of unconfirmed birds and of birds still to be collected. If any of those five is out of date when they go ahead, nothing is closed.
 - A closing removes all the unconfirmed birds if the owner ticks a box, which starts unticked, and otherwise none. The shop's settings and people stay.
 - An order that a closing cancels shows as canceled by the shop, and that isn't mailed. A release's mail that's still unsent goes as usual, and says nothing of the cancellation.
-- A past sale is on its customer's page and under Orders. It isn't under Birds, or in Counter's lists and totals.
+- A past sale is on its customer's page, below their current orders, and under Orders. It isn't under Birds, or in Counter's lists and totals.

@@ -1,16 +1,16 @@
 import calls { ExportCall }
-import test_tabs { css }
+import test_tabs { BrowserTab, css }
 import time
 import server/scenarios { TestClient, anonymous, checkpoint, kill, move_clock, start, wait }
 import ../share/shop_details { PickupDays, Shop }
 import ./account { joined, signed_in }
-import ./birds { deliver, ListedBird, stock }
+import ./birds { column, deliver, ListedBird, stock }
 import ./board { left_over, proposed }
 import ./counter { collect_for }
 import ./main { play }
 import ./orders { between, change_order, customer, form_for, order_of, OrderForm, ShownOrder }
 import ./people { invited }
-import ./sales { bird_of, confirming_all }
+import ./sales { bird_of, confirming_all, one_sale }
 import ./shop { open_shop, sample_shop, set_shop }
 
 fn november(day: Int) -> time.Date { time.Date.of(2027, 11, day) else panic("no such day") }
@@ -184,6 +184,79 @@ test "an order is canceled only once its day has ended everywhere, and the rest 
     expect owner.send(closing) fails e and e.message.starts_with("The figures have changed")
     owner.send(closing_now(owner))
     expect left_over(owner) == ["- Ann -", "- Cy -"]
+  })
+}
+
+// ## Through the page
+
+fn figures_in(tab: BrowserTab) -> Text { tab.texts(css("dialog strong")).join(" / ") }
+
+test "an owner closes a holiday, and its sale stays only under Orders and on its customer's page"
+    with scenarios, test_tabs {
+  play(() => {
+    owner = open_in_november()
+    (ann, bo, _) = run_first_holiday(owner)
+    expect not invited("ed", :butcher).0.open_tab("/shop").is_visible("Close this holiday")
+
+    tab = owner.open_tab("/shop")
+    for answer in ["Not now", "Yes, close it"] {
+      tab.click("Close this holiday")
+      expect figures_in(tab)
+        == "1 sale to close, for $46.75 / 1 order to cancel / 0 birds still to be collected / 1 unconfirmed bird"
+      expect not tab.is_checked("Remove all unconfirmed birds")
+      tab.click("Remove all unconfirmed birds")
+      tab.click(answer)
+    }
+
+    expect tab.is_visible("The holiday is closed.") and tab.count(css("dialog")) == 0
+    tab.visit("/birds")
+    expect tab.is_visible("No birds have arrived yet.")
+    tab.visit("/counter")
+    tab.click("Collected")
+    expect tab.texts(css(".stats dd")) == ["0", "$0.00", "0", "$0.00"]
+    expect tab.is_visible("Nothing has been collected yet.")
+    tab.visit("/orders")
+    expect column(tab, 2) == ["Past sale", "Canceled", "Waiting"]
+    tab.type("Search", "Ann")
+    expect column(tab, 5) + column(tab, 6) + column(tab, 7) == ["1", "11.00 lb", "$46.75"]
+    expect not tab.is_visible("More for Ann")
+
+    expect bo.open_tab("/").is_visible("The shop canceled this order")
+    _ = ann.send(Server.orders.reserve(OrderForm {
+      ..form_for("Ann", 8, 9),
+      pickup_day: december(23),
+    }))
+
+    home = ann.open_tab("/")
+    expect home.texts(css(".order h2")) == ["You're in the book", "Collected for a past holiday"]
+    expect home.texts(css(".ticket > *"))
+      == ["Your tag", "1", "11.00 lb at $4.25 a pound", "$46.75"]
+    expect home.count(css("button", text: "Change")) == 1
+  })
+}
+
+// An open page hears of a collection, but only the server notices that a day has passed.
+test "if the figures change under the dialog, the owner is stopped and shown the new ones"
+    with scenarios, test_tabs {
+  (has_day_passed, new_figure) = each((false, "1 sale to close"), (true, "1 order to cancel"))
+  play(() => {
+    ((owner, ann), _) = (one_sale(), customer("Bo", 8, 9))
+    deliver(owner, "A2 30 / A3 31")
+    tab = owner.open_tab("/shop")
+    tab.click("Close this holiday")
+    expect figures_in(tab)
+      == "0 sales to close, for $0.00 / 0 orders to cancel / 1 bird still to be collected / 2 unconfirmed birds"
+    if has_day_passed { move_clock(120h) } else { collect_for(ann, owner) }
+    wait(2s)
+    book = whole_book(owner)
+    tab.click("Yes, close it")
+    expect whole_book(owner) == book
+    expect tab.has_text(css("dialog"), "changed") and figures_in(tab).contains(new_figure)
+
+    wait(2s)
+    tab.click("Yes, close it")
+    expect tab.is_visible("The holiday is closed.")
+    expect stock(owner).filter(it => it != "A1 12.34") == ["A2 30.00", "A3 31.00"]
   })
 }
 

@@ -186,7 +186,8 @@ test "a butcher takes an order by phone, changes it and cancels it" with scenari
     expect column(tab, 2) == ["Confirmed", "Waiting"]
     expect column(tab, 3) == ["10–20 lb", "12–16 lb"]
     expect column(tab, 4) == ["Thu, Mar 4", "Fri, Mar 5"]
-    expect column(tab, 5) == ["A1", ""] and column(tab, 6) == ["$52.45", ""]
+    expect column(tab, 5) == ["A1", ""] and column(tab, 6) == ["12.34 lb", ""]
+    expect column(tab, 7) == ["$52.45", ""]
 
     // The next caller's form starts empty.
     tab.click("Take an order")

@@ -26,7 +26,7 @@ view HomeScreen() at "/" in Shell {
   <div class="home">
     if @details is some(details) {
       <div class="stack">
-        for order in @mine.sorted_by(it => it.stage == :canceled) {
+        for order in @mine.sorted_by(it => (it.stage == :canceled, it.stage == :past_sale)) {
           <OrderCard order={order} shop={details}/>
         }
         <Reserve details={details} name={@name} is_first={@mine.is_empty()}/>

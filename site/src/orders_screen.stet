@@ -63,6 +63,7 @@ view OrderTable(book: List<ShownOrder>, details: Shop) {
     column("details.range", "Asked for", has_data: false),
     column("details.pickup_day", "Pickup"),
     column("ticket.tag", "Bird"),
+    column("ticket.weight", "Weight"),
     column("ticket.price", "Price"),
     data_table.actions_column("Actions"),
   ]

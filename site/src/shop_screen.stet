@@ -1,11 +1,14 @@
 // Where a butcher sets the price and the pickup days.
 import editing { Draft }
 import widgets/toasts
+import ../../src/account
 import ../../src/shop
+import ./closing_dialog { ClosingDialog }
 import ./layout { Field, Shell }
 
 view ShopScreen() at "/shop" in Shell {
   live details = await Server.shop.settings()
+  live is_owner = await Server.account.is_admin()
   var draft = Draft.of(@details)
 
   <title>"Shop"</title>
@@ -46,4 +49,18 @@ view ShopScreen() at "/shop" in Shell {
     </label>
     <footer><button class="primary">"Save"</button></footer>
   </form>
+  if @is_owner and @details is not none { <EndOfHoliday/> }
+}
+
+view EndOfHoliday() {
+  var is_asking = false
+
+  <section class="card short-form stack">
+    <hgroup>
+      <h2>"When a holiday is over"</h2>
+      <p>"Close it to free its tags, and to cancel the orders that are past their day."</p>
+    </hgroup>
+    <div><button on.click={@is_asking = true}>"Close this holiday"</button></div>
+  </section>
+  if @is_asking { <ClosingDialog on.close={@is_asking = false}/> }
 }
