@@ -1,5 +1,5 @@
 #!/usr/bin/env python3
-"""Runs a book of 2,000 orders and 2,000 birds through the built server, and confirms it in one call."""
+"""Runs a book of 2,000 orders and 2,000 birds through the built server, confirms it and closes it."""
 import datetime
 import http.client
 import json
@@ -44,6 +44,10 @@ def fill_book(ranges, weights):
         wanted = {"lightest": lightest, "heaviest": heaviest}
         details = {"range": wanted, "pickup_day": day, "name": "Ann", "phone": "555-0100"}
         call("orders/write_in", details=details)
+    deliver(weights)
+
+
+def deliver(weights):
     birds = [{"tag": f"T{i}", "weight": weight} for i, weight in enumerate(weights)]
     for start in range(0, SIZE, 500):
         call("birds/receive", arrivals=birds[start : start + 500])
@@ -75,6 +79,17 @@ def check():
     call("sales/confirm", seen=pairings)
     tags = {order["ticket"]["tag"] for order in call("orders/book") if order.get("ticket")}
     assert len(tags) == len(proposed)
+
+    for order in call("orders/book"):
+        if order.get("ticket"):
+            call("counter/collect", seen=order)
+    figures = call("closing/figures")
+    assert (figures["sale_count"], figures["unconfirmed_count"]) == (len(tags), SIZE - len(tags))
+    started = time.monotonic()
+    call("closing/close", seen=figures, removes_unconfirmed=True)
+    print(f"Closed {len(tags)} sales in {time.monotonic() - started:.2f} s.")
+    deliver(weights)
+    assert {it["ticket"]["tag"] for it in call("orders/book") if it["stage"] == "past_sale"} == tags
 
 
 with tempfile.TemporaryDirectory() as data:
