@@ -2,6 +2,7 @@ import calls { ExportCall }
 import test_tabs { BrowserTab, css }
 import time
 import server/scenarios { TestClient, anonymous, checkpoint, kill, move_clock, start, wait }
+import ../share/measures { Weight }
 import ../share/shop_details { PickupDays, Shop }
 import ./account { joined, signed_in }
 import ./birds { column, deliver, ListedBird, stock }
