@@ -1,7 +1,7 @@
 // Confirming birds.
 import calls { Seen }
 import server/backend { Staff, Tx }
-import ../share/measures { price_of, WeightRange }
+import ../share/measures { next_price_per_pound, price_of, WeightRange }
 import ./birds
 import ./board { Offer, offer }
 import ./order_mail
@@ -21,12 +21,33 @@ spec fn is_sold_as_offered(db: State, order_id: Str, offered: Offer) -> Bool {
     and sale.price == offered.price
 }
 
+// Any bird that has changed was unconfirmed. It has only gained a sale, to an open order that it
+// suits, at that order's price.
+spec fn only_sells(before: State, after: State) -> Bool {
+  every tag: Text {
+    after.birds.row(tag) == before.birds.row(tag)
+      or (before.birds.row(tag) is some(bird)
+        and bird.sale is none
+        and after.birds.row(tag)?.sale is some(sale)
+        and after.birds.row(tag) == Bird { ..bird, sale }
+        and before.orders.row(sale.order_id) is some(order)
+        and order.is_open()
+        and order.range.accepts(bird.weight)
+        and before.shop is some(shop)
+        and sale.price_per_pound
+          == next_price_per_pound(shop.price_per_pound, order.promised_per_pound())
+        and sale.price == price_of(bird.weight, sale.price_per_pound))
+  }
+}
+
 // Confirms some or all of the proposal. Each pair has to be in it still, at the price that the
 // butcher saw, since a pair from an old proposal could leave someone without who needn't be.
 export mutation confirm(_: Staff, edit db: State, edit tx: Tx, seen: Seen<List<Pairing>>) {
   claim if succeeds {
     every pairing in seen.value { is_sold_as_offered(db, pairing.order_id, pairing.offer) }
   }
+
+  claim only_sells(old db, db) and identical(db, State { ..old db, birds: db.birds })
 
   // A bird that the butcher didn't send isn't confirmed.
   claim every tag: Text {
@@ -47,6 +68,7 @@ export mutation confirm(_: Staff, edit db: State, edit tx: Tx, seen: Seen<List<P
   )
   prove every pairing in seen.value { offers.get(pairing.order_id) == pairing.offer }
   for done, pairing in seen.value {
+    invariant only_sells(old db, db)
     invariant db.shop == (old db).shop
     invariant every tag: Text { db.birds.row(tag)?.weight == (old db).birds.row(tag)?.weight }
     invariant every sold in seen.value[..done] { is_sold_as_offered(db, sold.order_id, sold.offer) }
