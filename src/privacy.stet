@@ -93,16 +93,13 @@ pub fn hidden_bird_changes_no_refusal(
     if db.orders.row(id)?.customer_id == user.id { db.has_bird(id) == earlier.has_bird(id) }
   }
 
-  prove identical(access.own_orders(db, user), access.own_orders(earlier, user))
-  prove every id: Text {
-    (access.contact(db, user, id) returns _) == (access.contact(earlier, user, id) returns _)
-  }
-
   // The limit on waiting orders counts only their own.
   spec own = access.own_orders(db, user)
   prove every (id, _) in own { db.has_bird(id) == earlier.has_bird(id) }
   prove orders.count_waiting(db, own) == orders.count_waiting(earlier, own)
   after = outcome(() => attempt(db, tx, user, write))
+
+  // Each kind of write is taken in turn.
   prove if write is :cancel(_) { identical(before, after) }
   prove if write is :change(_, _) { identical(before, after) }
   prove if write is :reserve(_) { identical(before, after) }
