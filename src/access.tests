@@ -8,6 +8,8 @@ import ../share/shop_details { Shop }
 import ./account { joined, signed_in }
 import ./birds { deliver, delivery_of }
 import ./board { Offer }
+import ./closing { closing_now, Figures }
+import ./counter { collect_for }
 import ./main { play }
 import ./orders {
   between, change_order, form_for, customer, order_of, OrderForm, ShownOrder, Ticket,
@@ -15,7 +17,6 @@ import ./orders {
 import ./people { invited }
 import ./sales { confirming_all, Pairing, Pick }
 import ./shop { open_shop, sample_shop, set_shop }
-import ./counter
 
 // This fails if a user can see or change what's another's, or use what's only for staff. It finds
 // each export by itself, so keep it when you replace the example. If the app is meant to share
@@ -72,14 +73,24 @@ fn use_mailed_link() { _ = invited("di") }
 // ## What's proposed, and what's confirmed for someone else
 // In each scene Ann and then Bo have ordered, and bird A1 suits them both.
 
-type Secret = delivered | reweighed | edited | canceled | confirmed | picked | collected | released
+type Secret =
+  | delivered
+  | reweighed
+  | edited
+  | canceled
+  | confirmed
+  | picked
+  | collected
+  | released
+  | closed
 
 // Sets the scene for a secret, and returns the call that makes it happen. Each of those changes who
 // A1 is proposed to, or what has become of it.
 fn prepare(secret: Secret, butcher: TestClient, ann: TestClient) -> Call {
   if secret != :delivered { deliver(butcher, "A1 14") }
   if secret == :picked { deliver(butcher, "A2 30") }
-  if secret is :collected | :released { butcher.send(confirming_all(butcher)) }
+  if secret is :collected | :released | :closed { butcher.send(confirming_all(butcher)) }
+  if secret == :closed { collect_for(ann, butcher) }
   order = order_of(ann)
   match secret {
     :delivered => butcher.new_call(Server.birds.receive([Arrival { tag: "A1", weight: 14 }]))
@@ -96,7 +107,17 @@ fn prepare(secret: Secret, butcher: TestClient, ann: TestClient) -> Call {
     }
     :collected => butcher.new_call(Server.counter.collect(Seen.of(order)))
     :released => butcher.new_call(Server.counter.release(Seen.of(order), :not_wanted))
+    :closed => butcher.new_call(closing_now(butcher))
   }
+}
+
+// What an owner is shown once Ann has collected A1.
+const figures_with_a1 = Figures {
+  sale_count: 1,
+  sales_total: 59.50,
+  overdue_count: 0,
+  unconfirmed_count: 0,
+  uncollected_count: 0,
 }
 
 // Tries every write that's about A1 or this order, knowing all about both. two_worlds can't make up
@@ -115,6 +136,7 @@ fn pry(outsider: TestClient, order: ShownOrder, delivery_id: Str) {
   _ = outsider.post_call(Server.counter.collect(seen))
   _ = outsider.post_call(Server.counter.undo_collect(seen))
   _ = outsider.post_call(Server.counter.release(seen, :mistake))
+  _ = outsider.post_call(Server.closing.close(Seen.of(figures_with_a1), true))
   _ = outsider.post_call(Server.orders.write_in(form_for("Cy", 14, 14)))
   _ = outsider.post_call(Server.orders.reserve(form_for("Cy", 14, 14)))
 
