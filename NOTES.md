@@ -1,7 +1,7 @@
 # Notes
 
 ## Open questions
-None.
+- **Should a customer whose order a closing cancels still get a release's mail that was held up?** They do, since each release is explained by mail. It names the released bird, and says nothing of the cancellation. The alternative is to drop it, so that they get no mail at all.
 
 ## Rules that always hold
 ### Who may see and do what
@@ -53,7 +53,7 @@ None.
 - The proposal gives each order the lightest bird that it can, and confirming part of it leaves the rest as it was.
 - Once an order has a bird, its pickup day, name, phone and note can change, but not its range, and it can't be canceled.
 - A butcher can confirm any spare bird for a waiting order, but not one that's proposed to someone else. If it's outside the range, that has to be stretched to reach it. If the bird is reweighed meanwhile, they're asked for the customer's agreement again.
-- A confirmed bird can be collected on any day. A butcher can undo the mark, and the bird stays its customer's.
+- A confirmed bird can be collected on any day. Until its holiday is closed, a butcher can undo the mark, and the bird stays its customer's.
 - Any butcher may release a bird. Releasing one that won't be collected cancels its order. Releasing one that's unfit removes it from the book. Otherwise both go back into the matching, and the order keeps its place.
 - A release from before prices were saved with them promises nothing, so the shop's price applies.
 - A customer is mailed when the shop confirms or releases their bird, or cancels their order. The mail names the order by its range, and tells how things stand when it's sent. If the pickup day has passed, it asks them to call. It's given up if it can't be sent for three days.
@@ -62,5 +62,5 @@ None.
 - The butcher's tables mark a waiting order whose pickup day has passed, by the date on their device, and Confirm all counts those.
 - Before a closing, the owner is shown the number and total price of the sales to be closed, and the numbers of orders to be canceled, of unconfirmed birds and of birds still to be collected. If any of those five is out of date when they go ahead, nothing is closed.
 - A closing removes all the unconfirmed birds if the owner ticks a box, which starts unticked, and otherwise none. The shop's settings and people stay.
-- An order that a closing cancels shows as canceled by the shop, and that isn't mailed. A release's mail that's still unsent goes as usual, and says nothing of the cancellation.
+- An order that a closing cancels shows as canceled by the shop, and that isn't mailed.
 - A past sale is on its customer's page, below their current orders, and under Orders. It isn't under Birds, or in Counter's lists and totals.
