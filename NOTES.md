@@ -1,13 +1,14 @@
 # Notes
 
 ## Open questions
-- **Should a customer whose order a closing cancels still get a release's mail that was held up?** They do, since each release is explained by mail. It names the released bird, and says nothing of the cancellation. The alternative is to drop it, so that they get no mail at all.
+- **Is a list of whom to ask out of date if only its totals have changed?** It is, since the butcher decided by them too. So a new order that would be left over makes them look again. The alternative is to go by the names and ranges alone.
+- **Does "left over now" count the open questions as a yes?** It doesn't, so it agrees with Matching's total, and "now proposed a bird" goes by Matching too. "After every yes" does count them.
 
 ## Rules that always hold
 ### Who may see and do what
 - A **visitor** sees the shop's name, price, pickup days and directions, and can create an account.
-- A **customer** reserves turkeys, and sees, changes and cancels only their own orders. They see a bird's tag, weight and price once it's confirmed for them. They never see a proposal, or anything about another customer.
-- A **butcher** sees every order, and can take, change or cancel one for a customer. Only a butcher changes the shop's settings, enters birds, confirms or releases them, and marks them collected.
+- A **customer** reserves turkeys, and sees, changes, cancels and answers for only their own orders. They see a bird's tag, weight and price once it's confirmed for them. They never see a proposal, or anything about another customer.
+- A **butcher** sees every order, and can take, change or cancel one for a customer. Only a butcher changes the shop's settings, enters birds, confirms or releases them, marks them collected, and asks for more room.
 - An **owner** is a butcher who also gives out roles, and closes holidays.
 
 ### Orders
@@ -21,6 +22,15 @@
 - No bird is proposed to two orders, and no order is proposed two birds.
 - No other matching would fill more orders than the proposal does.
 - Nobody is left over while a bird that suits them is proposed to someone who ordered later.
+
+### Asking for more room
+- No order is asked twice, or for a yes that isn't needed when it's asked. A yes is needed if fewer orders could be filled without it, when every other open question is counted as a yes.
+- Only a waiting order is asked, and not once its pickup day has passed.
+- A question changes a range only on a yes, from that customer or a butcher while it's open, and only to the range that was asked. A release doesn't undo that.
+- No question or answer touches a confirmed bird, or its order's range. Either answer keeps the order's place and any promised price, and a no changes nothing else.
+- An open question holds no bird, and doesn't change the proposal.
+- A question ends for good when it's answered, the range changes, a bird is confirmed, or the order is canceled, also by a closing. Nothing else ends it.
+- A question tells its customer nothing of any bird, proposal or other customer.
 
 ### Confirmed birds
 - No bird goes to two people, and no order gets two birds.
@@ -53,14 +63,24 @@
 - The proposal gives each order the lightest bird that it can, and confirming part of it leaves the rest as it was.
 - Once an order has a bird, its pickup day, name, phone and note can change, but not its range, and it can't be canceled.
 - A butcher can confirm any spare bird for a waiting order, but not one that's proposed to someone else. If it's outside the range, that has to be stretched to reach it. If the bird is reweighed meanwhile, they're asked for the customer's agreement again.
+- A butcher asks for heavier or lighter, by 0.5 to 4 lb in half pounds. That end of a range moves so far, stopping at 2 or 60 lb.
+- To find whom to ask, suppose that all who may be asked say yes. Then leave them out one at a time, whenever just as many orders could be filled without that yes: first those now proposed a bird, oldest first, and then those left over, newest first.
+- The butcher is first shown that list, with each wider range, who needs a call, and how many are left over now and after every yes. It takes under two seconds for 2,000 orders and birds. The questions are all saved, or none is if the orders on the list, their ranges or either total has changed.
+- A question gives the customer their range, the wider one, and what its heaviest bird would cost at their order's price when it's shown or mailed. It says that neither answer promises a bird.
+- A customer can answer with online orders off, and a butcher can record either answer for anyone. An answer to a question that has ended is refused, with what ended it.
+- A yes is like any change of range, so an older order may take a bird that was proposed to a newer one.
+- Matching lists the open questions, and Confirm all says how many of its orders have yet to answer. Orders shows what each order was asked, its answer, and whether the customer or the shop gave it.
 - A confirmed bird can be collected on any day. Until its holiday is closed, a butcher can undo the mark, and the bird stays its customer's.
 - Any butcher may release a bird. Releasing one that won't be collected cancels its order. Releasing one that's unfit removes it from the book. Otherwise both go back into the matching, and the order keeps its place.
 - A release from before prices were saved with them promises nothing, so the shop's price applies.
 - A customer is mailed when the shop confirms or releases their bird, or cancels their order. The mail names the order by its range, and tells how things stand when it's sent. If the pickup day has passed, it asks them to call. It's given up if it can't be sent for three days.
-- Each release is explained by mail, even if the order has another bird or is canceled by then.
+- A question is mailed too, unless it has ended by the time that the mail can be sent.
+- A mail writes a day as the page does in English, as in "Thu, Mar 4".
+- Each release is explained by mail, even if the order has another bird or is canceled by then, also by a closing.
 - A customer with no account, or a disabled one, isn't mailed. The butcher's tables mark them "phone only", and Confirm all says how many need a call.
 - The butcher's tables mark a waiting order whose pickup day has passed, by the date on their device, and Confirm all counts those.
 - Before a closing, the owner is shown the number and total price of the sales to be closed, and the numbers of orders to be canceled, of unconfirmed birds and of birds still to be collected. If any of those five is out of date when they go ahead, nothing is closed.
 - A closing removes all the unconfirmed birds if the owner ticks a box, which starts unticked, and otherwise none. The shop's settings and people stay.
 - An order that a closing cancels shows as canceled by the shop, and that isn't mailed.
-- A past sale is on its customer's page, below their current orders, and under Orders. It isn't under Birds, or in Counter's lists and totals.
+- Orders has the current orders first, then the past sales, and then the canceled orders. Each group is oldest first.
+- A past sale is on its customer's page, below their current orders, and under Orders. Both give its pickup day with the year. It isn't under Birds, or in Counter's lists and totals.
