@@ -190,7 +190,7 @@ test "an order from the last holiday isn't passed off as a current one" with sce
     (screen, since) = (butcher.open_tab("/matching").screen(), checkpoint())
     butcher.send(confirming_all(butcher))
     wait(10s)
-    expect not since.outgoing_calls("MAIL Ann")[0].contains("collect it, on 2027-03-04")
+    expect not since.outgoing_calls("MAIL Ann")[0].contains("collect it, on")
     expect screen.contains("Was due Thu, Mar 4")
   })
 }
@@ -231,7 +231,8 @@ test "at any hour, just the orders whose day has passed are flagged, and not sen
     wait(10s)
     for day in days {
       sent = since.outgoing_calls("MAIL Ann").filter(it => it.contains("tagged A{day}"))
-      expect sent[0].contains("collect it, on {march(day)}") == (day >= earliest_today)
+      written = ["Wed, Mar 3", "Thu, Mar 4", "Fri, Mar 5"][day - 3]
+      expect sent[0].contains("collect it, on {written}.") == (day >= earliest_today)
       expect sent[0].contains("pickup day has passed") == (day < earliest_today)
     }
   })

@@ -1,11 +1,14 @@
 // Tells a customer by mail when the shop confirms or releases their bird, or cancels their order.
 import error
 import json { Json }
+import messages
 import smtp
+import time
 import server/backend { Tx }
 import server/jobs
 import server/mail
 import ../share/releases { Reason }
+import ../share/wording
 import ./mail_settings
 import ./orders { Ticket }
 import ./rows { Order }
@@ -95,7 +98,7 @@ fn news_of(order: Order, ticket: Ticket?) -> News? {
     pickup = if order.pickup_day < orders.earliest_today(Clock.now()) {
       "Your pickup day has passed, so please call us to arrange another, or if you don't want it."
     } else {
-      "Please pay when you collect it, on {order.pickup_day}."
+      "Please pay when you collect it, on {day_in_english(order.pickup_day)}."
     }
 
     text = "Your turkey is tagged {bird.tag}. It weighs {bird.weight} lb and costs ${bird.price}.\n"
@@ -109,4 +112,8 @@ fn news_of(order: Order, ticket: Ticket?) -> News? {
     subject: canceled_subject,
     text: "We've canceled your order. If that's a surprise, please call us.",
   }
+}
+
+fn day_in_english(day: time.Date) -> Text {
+  with Intl = messages.English {} { wording.day(day) }
 }

@@ -4,9 +4,9 @@ import editing { Draft }
 import widgets/dialog
 import widgets/toasts
 import ../../share/delivery { Arrival, read_list }
+import ../../share/wording
 import ../../src/birds { ListedBird }
 import ./layout { Field }
-import ./wording
 
 pub view NewBirdForm() {
   fn add(arrival: Arrival) { await Server.birds.receive([arrival]) }

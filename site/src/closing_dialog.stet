@@ -2,8 +2,8 @@
 import calls
 import widgets/dialog
 import widgets/toasts
+import ../../share/wording
 import ../../src/closing { Figures }
-import ./wording
 
 pub view ClosingDialog(on.close) {
   live loaded = Server.closing.figures()

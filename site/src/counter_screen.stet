@@ -3,11 +3,11 @@ import calls
 import extra/data_table { column, DataTable }
 import widgets/tabs
 import widgets/toasts
+import ../../share/wording
 import ../../src/counter
 import ../../src/orders { ShownOrder, Stage }
 import ./layout { Shell, Stat }
 import ./order_cells { OrderCell }
-import ./wording
 
 view CounterScreen() at "/counter" in Shell {
   live book = await Server.orders.book()

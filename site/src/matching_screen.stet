@@ -5,6 +5,7 @@ import widgets/dialog
 import widgets/tabs
 import widgets/toasts
 import ../../share/measures { Pounds }
+import ../../share/wording
 import ../../src/board { Board, Proposed }
 import ../../src/orders { ShownOrder }
 import ../../src/sales
@@ -13,7 +14,6 @@ import ./matching_tables { LeftOverTable, pairing_of, ProposedTable }
 import ./order_forms { today }
 import ./pick_dialog { PickDialog, Picking }
 import ./range_bar { Scale }
-import ./wording
 
 type Part = proposed | left_over
 

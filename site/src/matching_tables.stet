@@ -2,12 +2,12 @@
 import calls
 import extra/data_table { column, DataTable }
 import ../../share/measures { WeightRange }
+import ../../share/wording
 import ../../src/board { LeftOver, Offer, Proposed }
 import ../../src/sales { Pairing }
 import ./order_cells { CustomerCell }
 import ./pick_dialog { Picking }
 import ./range_bar { RangeBar, Scale }
-import ./wording
 
 pub fn pairing_of(row: Proposed) -> Pairing { Pairing { order_id: row.order.id, offer: row.offer } }
 

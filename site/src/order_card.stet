@@ -2,10 +2,10 @@
 import calls
 import ../../share/measures { next_price_per_pound }
 import ../../share/shop_details { Shop }
+import ../../share/wording
 import ../../src/orders { ShownOrder, Ticket }
 import ./order_forms { ask_to_cancel, OrderEditor }
 import ./range_fields { estimate }
-import ./wording
 
 pub view OrderCard(order: ShownOrder, shop: Shop) {
   live details = order.details

@@ -1,8 +1,8 @@
 // The parts of an order, as the butcher's tables show them.
 import locale
+import ../../share/wording
 import ../../src/orders { ShownOrder, Stage }
 import ./order_forms { today }
-import ./wording
 
 pub view OrderCell(order: ShownOrder, field: Str) {
   match (field, order.ticket) {

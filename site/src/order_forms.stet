@@ -5,10 +5,10 @@ import time
 import widgets/dialog
 import ../../share/measures { next_price_per_pound, WeightRange }
 import ../../share/shop_details { Shop }
+import ../../share/wording
 import ../../src/orders { OrderForm, ShownOrder }
 import ./layout { Field }
 import ./range_fields { RangeFields }
-import ./wording
 
 const usual_range = WeightRange { lightest: 12, heaviest: 16 }
 

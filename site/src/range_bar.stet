@@ -1,6 +1,6 @@
 // Draws an order's range as a band, and birds as dots, on a scale that all the rows share.
 import ../../share/measures { Pounds, WeightRange }
-import ./wording
+import ../../share/wording
 
 pub data Scale { from: Pounds, to: Pounds } where from < to
 

@@ -2,8 +2,8 @@
 import editing { Draft }
 import widgets/range_slider
 import ../../share/measures { Pounds, price_of, PricePerPound, Weight, WeightRange }
+import ../../share/wording
 import ./layout { Field }
-import ./wording
 
 // The slider covers the usual sizes, in whole pounds. Any other weight can be typed.
 const slider_min = 6

@@ -1,8 +1,8 @@
 // The shop's front window, where a visitor signs in.
 import ../../share/shop_details { Shop }
+import ../../share/wording
 import ../../src/shop
 import ./sign_in { SignInForm }
-import ./wording
 
 pub view Welcome() {
   live loaded = Server.shop.details()

@@ -1,8 +1,8 @@
-// How the page writes weights, money and days.
+// How the page and the mail write weights, money and days.
 import locale
 import time
-import ../../share/measures { Dollars, Pounds, WeightRange }
-import ../../share/shop_details { PickupDays }
+import ./measures { Dollars, Pounds, WeightRange }
+import ./shop_details { PickupDays }
 
 pub fn money(amount: Dollars) -> Text { locale.money(amount, "USD") }
 
