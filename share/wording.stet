@@ -16,6 +16,11 @@ pub fn day(date: time.Date) -> Text {
   "{locale.date(date, :short_weekday)}, {locale.date(date, :month_and_day)}"
 }
 
+// Past sales pile up from year to year, so theirs is given too.
+pub fn pickup_day(date: time.Date, is_past_sale: Bool) -> Text {
+  if is_past_sale { "{locale.date(date, :short_weekday)}, {locale.date(date)}" } else { day(date) }
+}
+
 pub fn weight(pounds: Pounds) -> Text { "{pounds} lb" }
 
 pub fn range(wanted: WeightRange) -> Text { "{short(wanted.lightest)}–{short(wanted.heaviest)} lb" }

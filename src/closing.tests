@@ -217,7 +217,8 @@ test "an owner closes a holiday, and its sale stays only under Orders and on its
     expect tab.texts(css(".stats dd")) == ["0", "$0.00", "0", "$0.00"]
     expect tab.is_visible("Nothing has been collected yet.")
     tab.visit("/orders")
-    expect column(tab, 2) == ["Past sale", "Canceled", "Waiting"]
+    expect column(tab, 2) == ["Waiting", "Past sale", "Canceled"]
+    expect column(tab, 4) == ["Thu, Dec 23", "Wed, Nov 24, 2027", "Wed, Nov 24"]
     tab.type("Search", "Ann")
     expect column(tab, 5) + column(tab, 6) + column(tab, 7) == ["1", "11.00 lb", "$46.75"]
     expect not tab.is_visible("More for Ann")
@@ -230,6 +231,8 @@ test "an owner closes a holiday, and its sale stays only under Orders and on its
 
     home = ann.open_tab("/")
     expect home.texts(css(".order h2")) == ["You're in the book", "Collected for a past holiday"]
+    expect home.texts(css(".order dd"))
+      == ["8–9 lb", "Thu, Dec 23", "Ann", "10–12 lb", "Wed, Nov 24, 2027", "Ann"]
     expect home.texts(css(".ticket > *"))
       == ["Your tag", "1", "11.00 lb at $4.25 a pound", "$46.75"]
     expect home.count(css("button", text: "Change")) == 1

@@ -8,7 +8,7 @@ pub view OrderCell(order: ShownOrder, field: Str) {
   match (field, order.ticket) {
     ("details.name", _) => <CustomerCell order={order}/>
     ("details.range", _) => "{wording.range(order.details.range)}"
-    ("details.pickup_day", _) => "{wording.day(order.details.pickup_day)}"
+    ("details.pickup_day", _) => "{wording.pickup_day(order.details.pickup_day, order.stage == :past_sale)}"
     ("stage", _) => <StageBadge stage={order.stage}/>
     ("ticket.tag", some(ticket)) => <span class="tag">{ticket.tag}</span>
     ("ticket.price", some(ticket)) => "{wording.money(ticket.price)}"

@@ -20,7 +20,7 @@ view OrdersScreen() at "/orders" in Shell {
 
   <title>"Orders"</title>
   <header>
-    <hgroup><h1>"Orders"</h1><p>"The whole book, in the order it was written."</p></hgroup>
+    <hgroup><h1>"Orders"</h1><p>"The whole book, oldest first. Past sales and canceled orders come last."</p></hgroup>
     if @details is not none {
       <button class="primary" on.click={@is_adding = true}>"Take an order"</button>
     }
@@ -67,7 +67,8 @@ view OrderTable(book: List<ShownOrder>, details: Shop) {
     column("ticket.price", "Price"),
     data_table.actions_column("Actions"),
   ]
-  live table = data_table.table(book, order => order.id, @columns)
+  live rows = book.sorted_by(it => (it.stage == :canceled, it.stage == :past_sale))
+  live table = data_table.table(@rows, order => order.id, @columns)
   var releasing: ShownOrder? = none
   var editing_id: Text? = none
 
