@@ -134,3 +134,34 @@ fn chooses_first(ranges: [WeightRange], order: Int, other: Int) -> Bool {
   (limit, other_limit) = (ranges[order].heaviest, ranges[other].heaviest)
   limit < other_limit or (limit == other_limit and order < other)
 }
+
+// Returns how many orders `best_matching` would fill. It's much quicker, since it needn't care
+// which. The order with the lowest limit goes first, and takes the lightest free bird that suits
+// it.
+pub fn most_filled(ranges: [WeightRange], weights: [Weight]) -> Int {
+  var takers = List<Int?>.filled(weights.size, none)
+  var skips = List.filled_by(weights.size + 1, bird => bird)
+  turns = List.filled_by(ranges.size, order => order).sorted_by(order => ranges[order].heaviest)
+  for order in turns {
+    lightest = weights.partition_point(weight => weight < ranges[order].lightest)
+    bird = first_free(edit skips, lightest)
+    if bird < weights.size and weights[bird] <= ranges[order].heaviest {
+      takers[bird] = order
+      skips[bird] = bird + 1
+    }
+  }
+
+  takers.count(taker => taker is not none)
+}
+
+// A free bird's skip is its own place, and a taken one's leads past some birds that are all taken.
+// Each search lengthens the skips that it follows.
+fn first_free(edit skips: List<Int>, from: Int) -> Int {
+  var bird = from
+  while skips[bird] != bird {
+    skips[bird] = skips[skips[bird]]
+    bird = skips[bird]
+  }
+
+  bird
+}

@@ -49,6 +49,11 @@ test "it fills the same orders as trying every matching" (spans: Spans, steps: S
   expect List.filled_by(ranges.size, order => takers.has(order)) == filled_at_best(ranges, weights)
 }
 
+test "the quick count is that of trying every matching" (spans: Spans, steps: Steps) {
+  (ranges, weights) = (ranges_of(spans), steps.map(weight_of).sorted())
+  expect most_filled(ranges, weights) == filled_at_best(ranges, weights).count(it => it)
+}
+
 // Matches what's left once `order` has `bird`. The other orders keep their numbers.
 fn matching_without(ranges: [WeightRange], weights: [Weight], order: Int, bird: Int) -> List<Int?> {
   rest = best_matching(ranges[..order] + ranges[order + 1..], weights[..bird] + weights[bird + 1..])
