@@ -223,7 +223,7 @@ pub fn State.proposal(self) -> Proposal {
   propose(@requests(), @free_birds())
 }
 
-fn State.requests(self) -> List<Request> {
+pub fn State.requests(self) -> List<Request> {
   claim every request: Request { result.has(request) == @is_waiting(request) }
   claim is_oldest_first(result)
 
@@ -233,7 +233,7 @@ fn State.requests(self) -> List<Request> {
   })
 }
 
-fn State.free_birds(self) -> List<FreeBird> {
+pub fn State.free_birds(self) -> List<FreeBird> {
   claim every bird: FreeBird { result.has(bird) == @is_free(bird) }
   claim result.all_distinct(bird => bird.tag)
 
