@@ -15,3 +15,13 @@ pub fn Room.widen(self, range: WeightRange) -> WeightRange {
     :lighter => WeightRange { ..range, lightest: max(range.lightest - @amount, 2) }
   }
 }
+
+pub type Answerer = customer | shop
+pub type Ending = yes(Answerer) | no(Answerer) | range_changed | bird_confirmed | canceled
+
+// Whether an order that had `range` would take `wider`. It's open until it has an ending.
+//
+// Every field is sent to the customer, so nothing of a bird or of anyone else belongs here.
+pub data Question { range: WeightRange, wider: WeightRange, ending: Ending? = none }
+
+pub fn is_open(question: Question?) -> Bool { question is some(it) and it.ending is none }

@@ -193,7 +193,7 @@ fn set_up_users(name: Str) -> Customer {
     people: [user],
     staff: [copy admin, copy clerk],  // They may see every user's data.
     staff_only: [
-      "/_calls/asking/*", "/_calls/birds/*", "/_calls/board/*", "/_calls/closing/*", "/_calls/counter/*",
+      "/_calls/asking/preview", "/_calls/asking/send", "/_calls/birds/*", "/_calls/board/*", "/_calls/closing/*", "/_calls/counter/*",
       "/_calls/orders/book", "/_calls/orders/locked_out", "/_calls/orders/write_in",
       "/_calls/people/*", "/_calls/sales/*", "/_calls/shop/settings", "/_calls/shop/save",
     ],

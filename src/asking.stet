@@ -1,8 +1,10 @@
-// Choosing whom to ask for more room.
+// Asking customers for more room, and taking their answers.
+import calls { Seen }
 import fields
-import server/backend { Now, Staff, User }
+import server/backend { Now, Staff, Tx, User }
 import ../share/measures { WeightRange }
-import ../share/room { Room }
+import ../share/room { Answerer, Ending, Question, Room }
+import ./access
 import ./needed { needed_yeses }
 import ./orders { earliest_today, ShownOrder }
 import ./proposal { Request }
@@ -28,11 +30,26 @@ export query preview(staff: Staff, db: State, now: Now, room: Room) -> Preview {
   Preview { plan, listed }
 }
 
+export mutation send(_: Staff, edit db: State, edit tx: Tx, seen: Seen<Plan>) {
+  plan = plan_for(db, seen.value.room, tx.now)
+  seen.check_unchanged(
+    plan,
+    message: "The list has changed, so nobody was asked. Please look at it again.",
+  )
+
+  for ask in plan.asks {
+    question = Question { range: ask.range, wider: ask.wider }
+    _ = db.orders.update(ask.order_id, order => { order.question = question })
+  }
+}
+
 fn plan_for(db: State, room: Room, now: Moment) -> Plan {
   (waiting, left_over) = (db.requests(), db.proposal().left_over)
-  own = waiting.map(it => it.range)
-  wider = waiting.map(it => {
-    if may_be_asked(db, it.order_id, now) { room.widen(it.range) } else { it.range }
+
+  // Every open question is counted as a yes.
+  own = waiting.map(it => db.orders.get(it.order_id)?.open_question()?.wider else it.range)
+  wider = List.filled_by(waiting.size, order => {
+    if may_be_asked(db, waiting[order].order_id, now) { room.widen(own[order]) } else { own[order] }
   })
 
   weights = db.free_birds().map(bird => bird.weight).sorted()
@@ -45,7 +62,9 @@ fn plan_for(db: State, room: Room, now: Moment) -> Plan {
 }
 
 fn may_be_asked(db: State, order_id: Str, now: Moment) -> Bool {
-  db.orders.get(order_id) is some(order) and order.pickup_day >= earliest_today(now)
+  db.orders.get(order_id) is some(order)
+    and order.question is none
+    and order.pickup_day >= earliest_today(now)
 }
 
 // The places in `waiting`, in the order that they're left out. Those who are proposed a bird go
@@ -55,4 +74,26 @@ fn turns(waiting: [Request], left_over: [Request]) -> List<Int> {
   List.filled_by(waiting.size, order => order).sorted_by(order => {
     if left_over_ids.has(waiting[order].order_id) { (1, -order) } else { (0, order) }
   })
+}
+
+// ## Answers
+
+// An order is only ever asked once, so its id says which question is meant.
+export mutation answer(user: User, edit db: State, order_id: Text, is_yes: Bool) {
+  var order = access.order(db, user, order_id)
+  question = order.question else fail calls.invalid("This order hasn't been asked anything.")
+  if question.ending is some(ending) { fail calls.invalid(why_too_late(ending)) }
+
+  answerer: Answerer = if order.customer_id == user.id { :customer } else { :shop }
+  order.end_question(if is_yes { :yes(answerer) } else { :no(answerer) })
+  if is_yes { order.range = question.wider }
+  db.orders.put(order_id, order)
+}
+
+table why_too_late(ending: Ending) -> Str {
+  :yes(_)         => "This question has already been answered yes."
+  :no(_)          => "This question has already been answered no."
+  :range_changed  => "This question ended when the order's range was changed."
+  :bird_confirmed => "This question ended when a bird was confirmed for the order."
+  :canceled       => "This question ended when the order was canceled."
 }

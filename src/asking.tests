@@ -1,12 +1,16 @@
-import server/scenarios { TestClient, anonymous, move_clock }
+import calls { ExportCall }
+import server/scenarios { TestClient, anonymous, kill, move_clock, start }
 import ../share/measures { Pounds }
 import ../share/room { Amount }
+import ../share/shop_details { Shop }
 import ../share/wording
 import ./birds { deliver }
-import ./board { proposed }
+import ./board { left_over, proposed }
+import ./closing { closing_now }
 import ./main { play }
-import ./orders { between, customer, form_for }
-import ./shop { open_shop }
+import ./orders { between, change_order, customer, form_for, order_of }
+import ./sales { bird_of, confirming_all, release_from }
+import ./shop { march, open_shop, sample_shop, set_price, set_shop }
 
 pub fn heavier(amount: Amount) -> Room { Room { direction: :heavier, amount } }
 pub fn lighter(amount: Amount) -> Room { Room { direction: :lighter, amount } }
@@ -80,5 +84,185 @@ test "only a butcher sees a list, and only for 0.5 to 4 lb in half pounds" with 
       body = `{"room": {"direction": "heavier", "amount": ` + amount + "}}"
       expect butcher.post("/_calls/asking/preview", body).status() == status
     }
+  })
+}
+
+// ## Questions and answers
+
+// The call that sends the list, as it stands now.
+pub fn asking_for(butcher: TestClient, room: Room) -> ExportCall<()> {
+  Server.asking.send(Seen.of(butcher.send(Server.asking.preview(room)).plan))
+}
+
+// The usual book, once Ann has been asked for 10–13 lb and Bo for 12–15 lb.
+pub fn asked_book() -> (TestClient, TestClient, TestClient, TestClient) {
+  (butcher, ann, bo, cy) = usual_book()
+  butcher.send(asking_for(butcher, heavier(1)))
+  (butcher, ann, bo, cy)
+}
+
+pub fn say(client: TestClient, is_yes: Bool) {
+  client.send(Server.asking.answer(order_of(client).id, is_yes))
+}
+
+fn range_of(client: TestClient) -> Text { wording.range(order_of(client).details.range) }
+
+test "a question changes no proposal, and counts as a yes in the next list" with scenarios {
+  play(() => {
+    (butcher, ann, bo, cy) = usual_book()
+    cy_before = order_of(cy)
+    butcher.send(asking_for(butcher, heavier(1)))
+    expect order_of(ann).question == Question { range: between(10, 12), wider: between(10, 13) }
+    expect order_of(bo).question == Question { range: between(12, 14), wider: between(12, 15) }
+    expect order_of(cy) == cy_before
+    expect proposed(butcher) == ["Bo A", "Cy C"] and left_over(butcher) == ["- Ann B"]
+    expect listed(butcher, heavier(1)) == [] and left_over_counts(butcher, heavier(1)) == (1, 0)
+  })
+}
+
+test "each yes widens a range, even with online orders off, and a release doesn't undo it"
+    with scenarios {
+  play(() => {
+    (butcher, ann, bo, cy) = asked_book()
+    set_shop(butcher, Shop { ..sample_shop(), is_taking_orders: false })
+    say(bo, is_yes: true)
+    expect proposed(butcher) == ["Bo A", "Cy C"]
+    kill()
+    start([])
+    say(ann, is_yes: true)
+    butcher.send(confirming_all(butcher))
+    expect [ann, bo, cy].map(bird_of)
+      == ["A 12.50 lb $53.13", "B 14.80 lb $62.90", "C 21.00 lb $89.25"]
+    release_from(bo, butcher, :mistake)
+    expect range_of(bo) == "12–15 lb" and order_of(bo).question?.ending == :yes(:customer)
+  })
+}
+
+test "a no is final and keeps the order's place, but an older yes may take its bird"
+    with scenarios {
+  play(() => {
+    (butcher, ann, bo, _) = asked_book()
+    say(ann, is_yes: true)
+    say(bo, is_yes: false)
+    expect proposed(butcher) == ["Ann A", "Cy C"] and left_over(butcher) == ["- Bo B"]
+    expect say(bo, is_yes: true) fails e and e.message.contains("already been answered no")
+    expect say(ann, is_yes: false) fails e and e.message.contains("already been answered yes")
+    expect range_of(bo) == "12–14 lb" and listed(butcher, heavier(1)) == []
+    deliver(butcher, "D 13")
+    expect proposed(butcher) == ["Ann A", "Bo D", "Cy C"]
+    expect butcher.send(Server.board.current()).proposed[1].offer.price == 55.25
+  })
+}
+
+test "a new range or a confirmed bird ends a question for good, and other edits don't"
+    with scenarios {
+  play(() => {
+    (butcher, ann, bo, _) = asked_book()
+    change_order(bo, order_of(bo), it => { it.note = "Boned" })
+    change_order(bo, order_of(bo), it => { it.pickup_day = march(5) })
+    expect room.is_open(order_of(bo).question)
+
+    change_order(ann, order_of(ann), it => { it.range = between(9, 12) })
+    change_order(ann, order_of(ann), it => { it.range = between(10, 12) })
+    expect say(ann, is_yes: true) fails e and e.message.contains("range was changed")
+
+    butcher.send(confirming_all(butcher))
+    expect bird_of(bo) == "A 12.50 lb $53.13"
+    expect say(bo, is_yes: true) fails e and e.message.contains("a bird was confirmed")
+    release_from(bo, butcher, :mistake)
+    expect say(bo, is_yes: true) fails e and e.message.contains("a bird was confirmed")
+    expect range_of(bo) == "12–14 lb" and listed(butcher, heavier(1)) == []
+  })
+}
+
+test "after a no the next in line is asked, and a butcher records her yes" with scenarios {
+  play(() => {
+    (butcher, _, ed) = (open_shop(), customer("Di", 14, 16), customer("Ed", 14, 16))
+    flo_id = butcher.send(Server.orders.write_in(form_for("Flo", 14, 16)))
+    deliver(butcher, "E 15 / F 13.5")
+    expect listed(butcher, lighter(1)) == ["Ed 13–16 lb"]
+    expect left_over_counts(butcher, lighter(1)) == (2, 1)
+    butcher.send(asking_for(butcher, lighter(1)))
+    say(ed, is_yes: false)
+
+    expect listed(butcher, lighter(1)) == ["Flo 13–16 lb"]
+    butcher.send(asking_for(butcher, lighter(1)))
+    butcher.send(Server.asking.answer(flo_id, true))
+    expect butcher.send(Server.orders.book()).map(it => it.question?.ending)
+      == [none, some(:no(:customer)), some(:yes(:shop))]
+    expect proposed(butcher) == ["Flo F", "Di E"]
+    expect butcher.send(Server.board.current()).proposed.map(it => it.offer.price) == [57.38, 63.75]
+  })
+}
+
+test "a list that's out of date, made up or not a butcher's asks nobody" with scenarios {
+  play(() => {
+    (butcher, ann, _, _) = usual_book()
+    (sending, plan) =
+      (asking_for(butcher, heavier(1)), butcher.send(Server.asking.preview(heavier(1))).plan)
+    expect ann.post_call(sending).status() == 403 and anonymous().post_call(sending).status() == 401
+
+    first_only = Server.asking.send(Seen.of(Plan { ..plan, asks: plan.asks[..1] }))
+    expect butcher.send(first_only) fails e and e.message.starts_with("The list has changed")
+    deliver(butcher, "D 11")
+    expect butcher.send(sending) fails e and e.message.starts_with("The list has changed")
+    expect butcher.send(Server.orders.book()).all(it => it.question is none)
+  })
+}
+
+test "an answer for someone else's order is refused as if it didn't exist" with scenarios {
+  play(() => {
+    (_, ann, _, cy) = asked_book()
+    [real, made_up] = [order_of(ann).id, "none"].map(id => {
+      cy.post_call(Server.asking.answer(id, true))
+    }) else never
+
+    expect real.status() == 404 and made_up.status() == 404 and real.body == made_up.body
+    expect room.is_open(order_of(ann).question)
+    expect say(cy, is_yes: true) fails e and e.message == "This order hasn't been asked anything."
+  })
+}
+
+// Returns the butcher and Gus, who was promised $4.25 a pound. It's now $9, and bird G is 60 lb.
+pub fn promised_book() -> (TestClient, TestClient) {
+  (butcher, gus) = (open_shop(), customer("Gus", 57, 59))
+  deliver(butcher, "F 58")
+  butcher.send(confirming_all(butcher))
+  set_price(butcher, 9)
+  release_from(gus, butcher, :unfit)
+  deliver(butcher, "G 60")
+  (butcher, gus)
+}
+
+test "a yes keeps a promised price" with scenarios {
+  play(() => {
+    (butcher, gus) = promised_book()
+    expect listed(butcher, heavier(4)) == ["Gus 57–60 lb"]
+    butcher.send(asking_for(butcher, heavier(4)))
+    say(gus, is_yes: true)
+    butcher.send(confirming_all(butcher))
+    expect bird_of(gus) == "G 60.00 lb $255.00"
+  })
+}
+
+test "a question outlasts its pickup day, but not a closing" with scenarios {
+  play(() => {
+    (owner, ann, bo, _) = asked_book()
+    move_clock(240h)
+    expect [ann, bo].all(it => room.is_open(order_of(it).question))
+    owner.send(closing_now(owner))
+    for client in [ann, bo] {
+      expect say(client, is_yes: true) fails e and e.message.contains("the order was canceled")
+    }
+  })
+}
+
+test "a customer can cancel from a screen that was drawn before they were asked" with scenarios {
+  play(() => {
+    (butcher, ann, _, _) = usual_book()
+    seen = Seen.of(order_of(ann))
+    butcher.send(asking_for(butcher, heavier(1)))
+    ann.send(Server.orders.cancel(seen))
+    expect say(ann, is_yes: true) fails e and e.message.contains("the order was canceled")
   })
 }

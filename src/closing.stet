@@ -127,7 +127,10 @@ fn cancel_unmailed(edit db: State, ids: [Text]) {
       db.orders.row(it) == canceled_if(ids[..done].has(it), (old db).orders.row(it))
     }
 
-    _ = db.orders.update(id, order => { order.canceled_by = :closing })
+    _ = db.orders.update(id, order => {
+      order.canceled_by = :closing
+      order.end_question(:canceled)
+    })
   }
 }
 

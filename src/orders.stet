@@ -6,6 +6,7 @@ import server/backend { Staff, Tx, User }
 import server/private_rows { Private }
 import ../share/measures { Dollars, PricePerPound, Weight, WeightRange }
 import ../share/releases
+import ../share/room { Question }
 import ../share/shop_details { Shop }
 import ./access
 import ./order_mail
@@ -46,6 +47,7 @@ pub data ShownOrder {
   is_canceled_by_shop: Bool,
   release_notice: Text?,  // why it has lost its bird, until it gets another
   promised_per_pound: PricePerPound?,
+  question: Question?,
 }
 
 pub ShownOrder is fields.Fields
@@ -91,6 +93,7 @@ spec fn ShownOrder.is_true_to(self, db: State) -> Bool {
     and @has_account == (saved.customer_id is not none)
     and @is_canceled_by_shop == (saved.canceled_by is some(who) and who != :customer)
     and @promised_per_pound == saved.last_release?.price_per_pound
+    and @question == saved.question
     and @release_notice == if @ticket is none { release_notice(saved) } else { none }
 }
 
@@ -109,6 +112,7 @@ fn shown(db: State, user: User, id: Str, order: Order) -> ShownOrder {
     is_canceled_by_shop: order.canceled_by is some(:shop | :closing),
     release_notice: if ticket is none { release_notice(order) } else { none },
     promised_per_pound: order.promised_per_pound(),
+    question: order.question,
   }
 }
 
@@ -311,7 +315,9 @@ export mutation change(
     check_pickup_day(db.required_shop(), details.pickup_day, tx.now)
   }
 
-  db.orders.put(id, Order { ..order, range: details.range, pickup_day: details.pickup_day })
+  var changed = Order { ..order, range: details.range, pickup_day: details.pickup_day }
+  if details.range != order.range { changed.end_question(:range_changed) }
+  db.orders.put(id, changed)
   db.contacts.put(id, contact_row(order, details))
   details
 }
@@ -330,8 +336,10 @@ export mutation cancel(user: User, edit db: State, edit tx: Tx, seen: Seen<Shown
     )
   }
 
-  seen.check_unchanged(shown(db, user, id, order))
+  // A question that has come since the screen was drawn is no reason to stop them.
+  seen.check_unchanged(ShownOrder { ..shown(db, user, id, order), question: seen.value.question })
   order.canceled_by = if order.customer_id == user.id { :customer } else { :shop }
+  order.end_question(:canceled)
   db.orders.put(id, order)
   if order.canceled_by == :shop { order_mail.queue(edit tx, id) }
 }

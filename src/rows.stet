@@ -3,6 +3,7 @@ import time
 import server/store
 import ../share/measures { Dollars, price_of, PricePerPound, Weight, WeightRange }
 import ../share/releases { Reason }
+import ../share/room { Ending, Question }
 
 // ## Orders
 
@@ -35,6 +36,7 @@ pub data Order {
   unstretched_range: WeightRange? = none,  // what `range` was before a bird was picked by hand
   last_release: Release? = none,
   past_sale: PastSale? = none,
+  question: Question? = none,  // It stays once it has ended, so that no order is asked twice.
 }
 
 // An open order is either waiting, or has a bird that's in the book.
@@ -42,6 +44,15 @@ pub fn Order.is_open(self) -> Bool { @canceled_by is none and @past_sale is none
 
 // The most that its next bird may cost for each pound.
 pub fn Order.promised_per_pound(self) -> PricePerPound? { @last_release?.price_per_pound }
+
+pub fn Order.open_question(self) -> Question? {
+  if room.is_open(@question) { @question } else { none }
+}
+
+// A question that has already ended keeps the ending that it has.
+pub fn Order.end_question(edit self, ending: Ending) {
+  if edit @question is some(question) and question.ending is none { question.ending = ending }
+}
 
 pub data OrderIndexes { customer: store.Index<Text> }
 

@@ -132,7 +132,8 @@ export mutation confirm_spare(
 
 fn sell(edit db: State, edit tx: Tx, order_id: Str, offered: Offer) {
   tag = offered.tag
-  (order, bird) = (orders.waiting(db, order_id), birds.unsold(db, tag, offered.delivery_id))
+  var order = orders.waiting(db, order_id)
+  bird = birds.unsold(db, tag, offered.delivery_id)
   if not order.range.accepts(bird.weight) {
     fail calls.invalid("Bird {tag} is outside this order's range.")
   }
@@ -140,5 +141,7 @@ fn sell(edit db: State, edit tx: Tx, order_id: Str, offered: Offer) {
   price_per_pound = db.price_per_pound_for(order_id)
   price = price_of(bird.weight, price_per_pound)
   db.birds.put(tag, Bird { ..bird, sale: Sale { order_id, price_per_pound, price } })
+  order.end_question(:bird_confirmed)
+  db.orders.put(order_id, order)
   order_mail.queue(edit tx, order_id)
 }
