@@ -80,10 +80,11 @@ fn turns(waiting: [Request], left_over: [Request]) -> List<Int> {
 
 // An order is only ever asked once, so its id says which question is meant.
 export mutation answer(user: User, edit db: State, order_id: Text, is_yes: Bool) {
-  var order = access.order(db, user, order_id)
-  question = order.question else fail calls.invalid("This order hasn't been asked anything.")
+  question = access.order(db, user, order_id).question
+    else fail calls.invalid("This order hasn't been asked anything.")
   if question.ending is some(ending) { fail calls.invalid(why_too_late(ending)) }
 
+  var order = orders.waiting(db, order_id)
   answerer: Answerer = if order.customer_id == user.id { :customer } else { :shop }
   order.end_question(if is_yes { :yes(answerer) } else { :no(answerer) })
   if is_yes { order.range = question.wider }

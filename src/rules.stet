@@ -1,6 +1,7 @@
 // The tests behind `State.rules` and `State.invariants`. Each compares the data before a change
 // with the data after it, and reads only the rows that differ.
 import ../share/measures { next_price_per_pound, price_of, Weight }
+import ../share/room { Answerer, Question }
 import ./orders { earliest_today }
 import ./rows { Bird, Order, PastSale, Sale }
 import ./state { State }
@@ -189,4 +190,84 @@ fn suits(order: Order?, weight: Weight) -> Bool {
     and found.canceled_by is none
     and found.past_sale is none
     and found.range.accepts(weight)
+}
+
+// ## Asking for more room
+
+pub fn questions_are_asked_once(before: State, after: State) -> Bool {
+  after.orders.all_changes(before.orders, (_, old_order, new_order) => {
+    earlier = old_order?.question else return true
+    later = new_order?.question else return false
+    later == Question { ..earlier, ending: earlier.ending else later.ending }
+  })
+}
+
+pub fn questions_begin_on_waiting_orders(
+  before: State,
+  after: State,
+  is_butcher: Bool,
+  now: Moment,
+) -> Bool {
+  after.orders.all_changes(before.orders, (_, old_order, new_order) => {
+    if old_order?.question is not none { return true }
+    wider = new_order?.question?.wider else return true
+    earlier = old_order else return false
+    is_butcher
+      and earlier.is_open()
+      and earlier.pickup_day >= earliest_today(now)
+      and new_order == Order { ..earlier, question: Question { range: earlier.range, wider } }
+  })
+}
+
+pub fn answers_change_only_what_was_asked(
+  before: State,
+  after: State,
+  user_id: Str,
+  is_butcher: Bool,
+) -> Bool {
+  after.orders.all_changes(before.orders, (_, old_order, new_order) => {
+    (some(earlier), some(later)) = (old_order, new_order) else return true
+    answerer = new_answerer(old_order, new_order) else return true
+    asked = earlier.question else return false
+    range = if later.question?.ending is some(:yes(_)) { asked.wider } else { earlier.range }
+    is_theirs = earlier.customer_id == user_id
+    asked.ending is none
+      and (is_theirs or is_butcher)
+      and is_theirs == (answerer == :customer)
+      and later == Order { ..earlier, range, question: later.question }
+  })
+}
+
+// Who gave the order's answer, if this change is the one that saves it.
+fn new_answerer(old_order: Order?, new_order: Order?) -> Answerer? {
+  if new_order?.question == old_order?.question { return none }
+  if new_order?.question?.ending is some(:yes(who) | :no(who)) { who } else { none }
+}
+
+pub fn questions_end_when_overtaken(before: State, after: State) -> Bool {
+  are_endings_true = after.orders.all_changes(before.orders, (id, old_order, new_order) => {
+    (some(earlier), some(later)) = (old_order, new_order) else return true
+    if not room.is_open(earlier.question) or before.bird_for(id) is not none { return true }
+    match later.question?.ending {
+      none => later.range == earlier.range and later.canceled_by == earlier.canceled_by
+      some(:yes(_) | :no(_)) => true
+      some(:range_changed) => later.range != earlier.range
+      some(:bird_confirmed) => after.bird_for(id) is not none
+      some(:canceled) => later.canceled_by is not none
+    }
+  })
+
+  are_endings_true and after.birds.all_changes(before.birds, (_, old_bird, new_bird) => {
+    sale = new_bird?.sale else return true
+    old_bird?.sale is not none or not room.is_open(after.orders.get(sale.order_id)?.question)
+  })
+}
+
+pub fn questions_leave_birds_alone(before: State, after: State) -> Bool {
+  changes_no_bird = after.birds.all_changes(before.birds, (_, _, _) => false)
+  after.orders.all_changes(before.orders, (id, old_order, new_order) => {
+    is_asked = old_order?.question is none and new_order?.question is not none
+    if not is_asked and new_answerer(old_order, new_order) is none { return true }
+    changes_no_bird and before.bird_for(id) is none
+  })
 }

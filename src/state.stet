@@ -149,6 +149,36 @@ pub State is saved_state.Stored {
       rules.past_sales_are_fixed(before, after),
     )
     proved require kept_past_sales
+
+    kept_questions = tx.keeps_rule(
+      "no order is asked twice, and a question that has ended never changes",
+      rules.questions_are_asked_once(before, after),
+    )
+    proved require kept_questions
+
+    kept_asking = tx.keeps_rule(
+      "only a butcher asks, of a waiting order that isn't past its day, and that's all that changes",
+      rules.questions_begin_on_waiting_orders(before, after, is_butcher, tx.now),
+    )
+    proved require kept_asking
+
+    kept_answers = tx.keeps_rule(
+      "a yes gives the range that was asked, and an answer changes nothing else",
+      rules.answers_change_only_what_was_asked(before, after, tx.user_id, is_butcher),
+    )
+    proved require kept_answers
+
+    kept_endings = tx.keeps_rule(
+      "an unanswered question ends just when the range changes, or the order is filled or canceled",
+      rules.questions_end_when_overtaken(before, after),
+    )
+    proved require kept_endings
+
+    kept_filled_orders = tx.keeps_rule(
+      "no question or answer touches a bird, or an order that has one",
+      rules.questions_leave_birds_alone(before, after),
+    )
+    proved require kept_filled_orders
   }
 
   // These are also tested on all the saved rows when a new release starts.

@@ -2,6 +2,7 @@
 // a rule were weakened or removed.
 import time
 import ../share/measures { Dollars, PricePerPound, Weight, WeightRange }
+import ../share/room { Ending, Question }
 import ./orders { between }
 import ./rows { PastSale, Release, Sale }
 import ./shop { march, sample_shop }
@@ -43,9 +44,16 @@ fn closed(customer_id: Str, past_sale: PastSale) -> Order {
   Order { ..order_for(customer_id), past_sale }
 }
 
+// An order that was asked to go from 12–15 lb to 12–16 lb.
+fn asked(customer_id: Str, ending: Ending?) -> Order {
+  question = Question { range: between(12, 15), wider: between(12, 16), ending }
+  Order { ..order_for(customer_id), question }
+}
+
 // Each order's id is its customer's name. Bird A1 is confirmed for Cy, and Di has collected hers.
 // Ed has canceled, and Flo's range was stretched to reach bird BIG. Gus wants a small one.
 // Hal has lost a bird that was $4 a pound, and Ivy's is a past sale.
+// Jo has yet to answer a question, and Kit has said no to one.
 fn sample_state() -> State {
   var db = State { shop: sample_shop() }
   for name in ["ann", "bo", "cy", "di"] { db.orders.insert(name, order_for(name)) }
@@ -58,6 +66,8 @@ fn sample_state() -> State {
   db.orders.insert("gus", Order { ..order_for("gus"), range: between(10, 12) })
   db.orders.insert("hal", promised("hal", 4))
   db.orders.insert("ivy", closed("ivy", past_sale_of("A1")))
+  db.orders.insert("jo", asked("jo", none))
+  db.orders.insert("kit", asked("kit", :no(:customer)))
   db
 }
 
@@ -199,10 +209,10 @@ fn release_from_flo(edit db: State, range: WeightRange, unstretched_range: Weigh
 }
 
 test "a release puts a stretched range back" {
-  (asked, wider) = (between(10, 12), between(10, 14))
-  expect is_allowed("butcher", db => release_from_flo(edit db, asked, none))
+  (own, wider) = (between(10, 12), between(10, 14))
+  expect is_allowed("butcher", db => release_from_flo(edit db, own, none))
   expect not is_allowed("butcher", db => release_from_flo(edit db, wider, none))
-  expect not is_allowed("butcher", db => release_from_flo(edit db, each(asked, wider), asked))
+  expect not is_allowed("butcher", db => release_from_flo(edit db, each(own, wider), own))
 }
 
 // Confirms a new 14 lb bird.
@@ -277,4 +287,80 @@ test "a closing cancels an order only once its day has ended everywhere, and onl
   expect is_allowed_at(day_end, "owner", db => db.orders.put("bo", canceled))
   expect not is_allowed_at(day_end - 1ms, "owner", db => db.orders.put("bo", canceled))
   expect not is_allowed_at(day_end, each("bo", "butcher"), db => db.orders.put("bo", canceled))
+}
+
+// ## Asking for more room
+
+fn with_wider_range(order: Order) -> Order { Order { ..order, range: between(12, 16) } }
+
+test "only a butcher asks, of a waiting order that isn't past its day, and nothing else changes" {
+  day_end = time.parse("2027-03-05T12:00:00Z") else panic("it's a time")
+  expect is_allowed_at(day_end - 1ms, "butcher", db => db.orders.put("bo", asked("bo", none)))
+  expect not is_allowed_at(day_end, "butcher", db => db.orders.put("bo", asked("bo", none)))
+  expect not is_allowed("bo", db => db.orders.put("bo", asked("bo", none)))
+
+  (id, wrong) = each(
+    ("bo", with_wider_range(asked("bo", none))),
+    ("bo", asked("bo", :range_changed)),
+    ("cy", asked("cy", none)),
+    ("ed", Order { ..asked("ed", none), canceled_by: :customer }),
+    ("new", asked("new", none)),
+  )
+  expect not is_allowed("butcher", db => db.orders.put(id, wrong))
+}
+
+test "no order is asked twice, and a question that has ended never changes" {
+  other = Question { range: between(12, 15), wider: between(11, 15) }
+  (id, wrong) = each(
+    ("jo", order_for("jo")),
+    ("jo", Order { ..order_for("jo"), question: other }),
+    ("kit", order_for("kit")),
+    ("kit", asked("kit", none)),
+    ("kit", with_wider_range(asked("kit", :yes(:shop)))),
+  )
+  expect not is_allowed("butcher", db => db.orders.put(id, wrong))
+}
+
+test "a yes gives just the range that was asked, and an answer says truly who gave it" {
+  (user_id, ending) = each(("jo", Ending.yes(:customer)), ("butcher", Ending.yes(:shop)))
+  right = with_wider_range(asked("jo", ending))
+  expect is_allowed(user_id, db => db.orders.put("jo", right))
+  for other in ["jo", "bo", "butcher"] {
+    expect is_allowed(other, db => db.orders.put("jo", right)) == (other == user_id)
+  }
+
+  expect is_allowed("jo", db => db.orders.put("jo", asked("jo", :no(:customer))))
+  wrong = each(
+    asked("jo", :yes(:customer)),
+    Order { ..asked("jo", :yes(:customer)), range: between(12, 17) },
+    with_wider_range(asked("jo", :no(:customer))),
+    Order { ..asked("jo", :no(:customer)), canceled_by: :customer },
+  )
+  expect not is_allowed("jo", db => db.orders.put("jo", wrong))
+}
+
+test "a question ends just when the range changes, a bird is confirmed or the order is canceled" {
+  ending: Ending? = each(none, some(:range_changed), some(:bird_confirmed), some(:canceled))
+  order = asked("jo", ending)
+  (moved, canceled) =
+    (Order { ..order, pickup_day: march(5) }, Order { ..order, canceled_by: :customer })
+  expect is_allowed("jo", db => db.orders.put("jo", moved)) == (ending is none)
+  expect is_allowed("jo", db => db.orders.put("jo", canceled)) == (ending == :canceled)
+  expect is_allowed("jo", db => db.orders.put("jo", with_wider_range(order)))
+    == (ending == :range_changed)
+  is_sold = is_allowed("butcher", db => {
+    db.orders.put("jo", order)
+    db.birds.put("A2", sold_to("jo"))
+  })
+
+  expect is_sold == (ending == :bird_confirmed)
+}
+
+test "no question or answer comes with a change to a bird" {
+  (id, order) = each(("bo", asked("bo", none)), ("jo", asked("jo", :no(:shop))))
+  expect is_allowed("butcher", db => db.orders.put(id, order))
+  expect not is_allowed("butcher", db => {
+    db.orders.put(id, order)
+    db.birds.put("A1", collected_by("cy"))
+  })
 }
