@@ -1,5 +1,6 @@
 // Asking a customer for a little more room.
-import ./measures { Pounds, WeightRange }
+import ./measures { Pounds, price_of, PricePerPound, WeightRange }
+import ./wording
 
 pub type Direction = heavier | lighter
 
@@ -25,3 +26,12 @@ pub type Ending = yes(Answerer) | no(Answerer) | range_changed | bird_confirmed 
 pub data Question { range: WeightRange, wider: WeightRange, ending: Ending? = none }
 
 pub fn is_open(question: Question?) -> Bool { question is some(it) and it.ending is none }
+
+// What the customer reads, on their page and in their mail. `per_pound` is their order's price.
+pub fn Question.paragraphs(self, per_pound: PricePerPound) -> List<Text> {
+  most = wording.money(price_of(@wider.heaviest, per_pound))
+  [
+    "You asked for {wording.range(@range)}. Could you take {wording.range(@wider)}? At your price today, that would cost up to {most}.",
+    "Neither answer promises you a bird, and you keep your place in the queue either way.",
+  ]
+}

@@ -6,6 +6,7 @@ import ../share/measures { WeightRange }
 import ../share/room { Answerer, Ending, Question, Room }
 import ./access
 import ./needed { needed_yeses }
+import ./order_mail
 import ./orders { earliest_today, ShownOrder }
 import ./proposal { Request }
 import ./state { State }
@@ -40,6 +41,7 @@ export mutation send(_: Staff, edit db: State, edit tx: Tx, seen: Seen<Plan>) {
   for ask in plan.asks {
     question = Question { range: ask.range, wider: ask.wider }
     _ = db.orders.update(ask.order_id, order => { order.question = question })
+    order_mail.queue_question(edit tx, ask.order_id)
   }
 }
 

@@ -1,9 +1,9 @@
-// Tells a customer by mail when the shop confirms or releases their bird, or cancels their order.
+// Tells a customer by mail when the shop confirms or releases their bird, cancels their order, or
+// asks them for more room.
 import error
 import json { Json }
 import messages
 import smtp
-import time
 import server/backend { Tx }
 import server/jobs
 import server/mail
@@ -12,7 +12,7 @@ import ../share/wording
 import ./mail_settings
 import ./orders { Ticket }
 import ./rows { Order }
-import ./state { database }
+import ./state { database, State }
 
 data Updates {}
 Updates is jobs.Queue { name = "order_updates" }
@@ -28,6 +28,11 @@ Releases is jobs.Queue {
   Value = Released
 }
 
+data Questions {}
+Questions is jobs.Queue { name = "order_questions" }
+
+type Topic = update | release(Released) | question
+
 data News { subject: Text, text: Text }
 
 const canceled_subject = "Your turkey order is canceled"
@@ -40,25 +45,34 @@ pub fn queue_release(edit tx: Tx, order_id: Str, tag: Str, reason: Reason) {
   Releases {}.add(edit tx, "shop", Released { order_id, tag, reason })
 }
 
-// Both run until the server stops.
+pub fn queue_question(edit tx: Tx, order_id: Str) { Questions {}.add(edit tx, "shop", order_id) }
+
+// These run until the server stops.
 pub fn send_updates() {
-  Updates {}.run_calls(database, :one_peer, job => send(job.value, none))
+  Updates {}.run_calls(database, :one_peer, job => send(job.value, :update))
 }
 
 pub fn send_releases() {
-  Releases {}.run_calls(database, :one_peer, job => send(job.value.order_id, job.value))
+  Releases {}.run_calls(database, :one_peer, job => send(job.value.order_id, :release(job.value)))
 }
 
-fn send(order_id: Str, released: Released?) {
+pub fn send_questions() {
+  Questions {}.run_calls(database, :one_peer, job => send(job.value, :question))
+}
+
+fn send(order_id: Str, topic: Topic) {
   db = database.state()
   order = db.orders.get(order_id) else panic("orders are never removed")
   account = database.members().get(order.customer_id else return) else return
   if account.disabled { return }
 
   ticket = orders.ticket_for(db, order_id)
-  news = match released {
-    some(lost) => news_of_release(lost, order, ticket)
-    none => news_of(order, ticket) else return
+  news = with Intl = messages.English {} {
+    match topic {
+      :update => news_of(order, ticket) else return
+      :release(lost) => news_of_release(lost, order, ticket)
+      :question => news_of_question(db, order_id, order) else return
+    }
   }
 
   about = "This is about your order for {order.range.lightest} to {order.range.heaviest} lb."
@@ -98,7 +112,7 @@ fn news_of(order: Order, ticket: Ticket?) -> News? {
     pickup = if order.pickup_day < orders.earliest_today(Clock.now()) {
       "Your pickup day has passed, so please call us to arrange another, or if you don't want it."
     } else {
-      "Please pay when you collect it, on {day_in_english(order.pickup_day)}."
+      "Please pay when you collect it, on {wording.day(order.pickup_day)}."
     }
 
     text = "Your turkey is tagged {bird.tag}. It weighs {bird.weight} lb and costs ${bird.price}.\n"
@@ -114,6 +128,12 @@ fn news_of(order: Order, ticket: Ticket?) -> News? {
   }
 }
 
-fn day_in_english(day: time.Date) -> Text {
-  with Intl = messages.English {} { wording.day(day) }
+fn news_of_question(db: State, order_id: Str, order: Order) -> News? {
+  question = try order.open_question()
+  per_pound = db.price_per_pound_for(order_id) catch _ { panic("a shop with orders is set up") }
+  text = question.paragraphs(per_pound).join("\n")
+  News {
+    subject: "A question about your turkey",
+    text: "{text}\nPlease answer yes or no on your page, at the link below, or call us.",
+  }
 }

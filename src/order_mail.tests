@@ -1,11 +1,12 @@
 import calls { Seen }
 import server/scenarios { Checkpoint, checkpoint, move_clock, set_peer, wait }
 import ../share/releases { Reason }
+import ./asking { asking_for, heavier, promised_book, say, usual_book }
 import ./birds { deliver }
 import ./closing { closing_now }
 import ./counter
 import ./main { play }
-import ./orders { customer, form_for, order_of, ShownOrder }
+import ./orders { between, change_order, customer, form_for, order_of, ShownOrder }
 import ./sales { confirming_all, one_sale, release_from }
 import ./shop { open_shop }
 
@@ -87,6 +88,72 @@ test "a mail that's held up over a closing doesn't tell of its cancellation" wit
     wait(15m)
     expect order_of(ann).is_canceled_by_shop
     expect mail_to("Ann", since) == ["We're sorry, but bird A1 wasn't fit to sell."]
+  })
+}
+
+// ## Questions
+
+test "each customer who's asked gets one mail, which tells only of their own order" with scenarios {
+  play(() => {
+    (butcher, _, _, _) = usual_book()
+    since = checkpoint()
+    butcher.send(asking_for(butcher, heavier(1)))
+    wait(15m)
+    expect since.outgoing_calls("MAIL").size == 2
+    expect since.outgoing_calls("MAIL Ann")[0].body.lines()[..5].join("\n") == """
+      You asked for 10–12 lb. Could you take 10–13 lb? At your price today, that would cost up to $55.25.
+      Neither answer promises you a bird, and you keep your place in the queue either way.
+      Please answer yes or no on your page, at the link below, or call us.
+
+      This is about your order for 10.00 to 12.00 lb.
+      """
+    expect mail_to("Bo", since) == [
+      "You asked for 12–14 lb. Could you take 12–15 lb? At your price today, that would cost up to $63.75.",
+    ]
+  })
+}
+
+test "a question's mail has the price that its order was promised" with scenarios {
+  play(() => {
+    (butcher, _) = promised_book()
+    wait(1m)
+    since = checkpoint()
+    butcher.send(asking_for(butcher, heavier(4)))
+    wait(1m)
+    expect mail_to("Gus", since) == [
+      "You asked for 57–59 lb. Could you take 57–60 lb? At your price today, that would cost up to $255.00.",
+    ]
+  })
+}
+
+test "a list that's refused mails nobody" with scenarios {
+  play(() => {
+    (butcher, _, _, _) = usual_book()
+    (sending, since) = (asking_for(butcher, heavier(1)), checkpoint())
+    deliver(butcher, "D 11")
+    expect butcher.post_call(sending).status() == 400
+    wait(1m)
+    expect since.outgoing_calls("MAIL").is_empty()
+  })
+}
+
+test "a question that ends while its mail is held up isn't mailed" with scenarios {
+  what_ann_does = each("cancels", "answers", "changes her range")
+  play(() => {
+    (butcher, ann, _, _) = usual_book()
+    set_peer("smtp", :down)
+    butcher.send(asking_for(butcher, heavier(1)))
+    match what_ann_does {
+      "cancels" => ann.send(Server.orders.cancel(Seen.of(order_of(ann))))
+      "answers" => say(ann, is_yes: false)
+      else => change_order(ann, order_of(ann), it => { it.range = between(9, 12) })
+    }
+
+    wait(1m)
+    since = checkpoint()
+    set_peer("smtp", :ok)
+    wait(15m)
+    expect mail_to("Bo", since).size == 1 and since.outgoing_calls("MAIL").size == 1
   })
 }
 

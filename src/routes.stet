@@ -41,6 +41,7 @@ pub fn add(edit router: backend.Router) {
   router.background(() => account_mail.send_links(database))
   router.background(() => order_mail.send_updates())
   router.background(() => order_mail.send_releases())
+  router.background(() => order_mail.send_questions())
 }
 
 // Says who sent each request.
