@@ -1,5 +1,8 @@
 #!/usr/bin/env python3
-"""Runs a book of 2,000 orders and 2,000 birds through the built server, confirms it and closes it."""
+"""Runs a book of 2,000 orders and 2,000 birds through the built server.
+
+It asks for more room, confirms the birds and closes the holiday.
+"""
 import datetime
 import http.client
 import json
@@ -63,6 +66,31 @@ def most_that_can_be_filled(ranges, weights):
     return len(weights) - len(free)
 
 
+def ask_for_room(room, weights):
+    """Sends the list, says yes for everyone on it, and returns the proposal that follows."""
+    started = time.monotonic()
+    plan = call("asking/preview", room=room)["plan"]
+    seconds = time.monotonic() - started
+    print(f"Listed {len(plan['asks'])} orders to ask in {seconds:.2f} s.")
+    assert plan["asks"] and seconds < 2
+
+    call("asking/send", seen=plan)
+    for ask in plan["asks"]:
+        call("asking/answer", order_id=ask["order_id"], is_yes=True)
+    proposed = call("board/current")["proposed"]
+    ranges = {it["id"]: ends_of(it["details"]["range"]) for it in call("orders/book")}
+    assert len(proposed) == SIZE - plan["left_over_after"]
+    assert len(proposed) == most_that_can_be_filled(ranges.values(), weights)
+    for ask in plan["asks"][::50]:
+        after_no = {**ranges, ask["order_id"]: ends_of(ask["range"])}
+        assert most_that_can_be_filled(after_no.values(), weights) < len(proposed)
+    return proposed
+
+
+def ends_of(wanted):
+    return float(wanted["lightest"]), float(wanted["heaviest"])
+
+
 def check():
     draw = random.Random(1)
     ranges = [(low, low + draw.randint(1, 6)) for low in draw.choices(range(8, 22), k=SIZE)]
@@ -74,6 +102,7 @@ def check():
     proposed = call("board/current")["proposed"]
     print(f"Proposed {len(proposed)} birds in {time.monotonic() - started:.2f} s.")
     assert len(proposed) == most_that_can_be_filled(ranges, weights)
+    proposed = ask_for_room({"direction": "heavier", "amount": 2}, weights)
 
     pairings = [{"order_id": it["order"]["id"], "offer": it["offer"]} for it in proposed]
     call("sales/confirm", seen=pairings)
