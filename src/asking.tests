@@ -1,5 +1,6 @@
 import calls { ExportCall }
-import server/scenarios { TestClient, anonymous, kill, move_clock, start }
+import test_tabs { css }
+import server/scenarios { TestClient, anonymous, kill, move_clock, start, wait }
 import ../share/measures { Pounds }
 import ../share/room { Amount }
 import ../share/shop_details { Shop }
@@ -264,5 +265,63 @@ test "a customer can cancel from a screen that was drawn before they were asked"
     butcher.send(asking_for(butcher, heavier(1)))
     ann.send(Server.orders.cancel(seen))
     expect say(ann, is_yes: true) fails e and e.message.contains("the order was canceled")
+  })
+}
+
+// ## Through the customer's page
+
+test "those who are asked read the question and answer it, and nobody else sees one"
+    with scenarios, test_tabs {
+  play(() => {
+    (butcher, ann, bo, cy) = usual_book()
+    cy_before = cy.open_tab("/").screen()
+    butcher.send(asking_for(butcher, heavier(1)))
+    set_shop(butcher, Shop { ..sample_shop(), is_taking_orders: false })
+    tab = ann.open_tab("/")
+    expect tab.texts(css(".question p")) == [
+      "You asked for 10–12 lb. Could you take 10–13 lb? At your price today, that would cost up to $55.25.",
+      "Neither answer promises you a bird, and you keep your place in the queue either way.",
+    ]
+
+    tab.click("Yes, make it 10–13 lb")
+    expect tab.is_visible("Thank you. Your order is for 10–13 lb.")
+    expect tab.count(css(".question")) == 0 and tab.texts(css(".order dd"))[0] == "10–13 lb"
+
+    other = bo.open_tab("/")
+    expect other.has_text(css(".question"), "up to $63.75.")
+    other.click("No, keep 12–14 lb")
+    expect other.count(css(".question")) == 0 and order_of(bo).question?.ending == :no(:customer)
+
+    set_shop(butcher, sample_shop())
+    expect cy.open_tab("/").screen() == cy_before
+  })
+}
+
+test "a question gives its order's price as it is today" with scenarios, test_tabs {
+  play(() => {
+    (butcher, gus) = promised_book()
+    butcher.send(asking_for(butcher, heavier(4)))
+    tab = gus.open_tab("/")
+    expect tab.has_text(
+      css(".question"),
+      "57–60 lb? At your price today, that would cost up to $255.00.",
+    )
+    set_price(butcher, 4)
+    tab.reload()
+    expect tab.has_text(css(".question"), "up to $240.00.")
+  })
+}
+
+test "a yes that arrives after its question has ended is refused, with the reason"
+    with scenarios, test_tabs {
+  play(() => {
+    (butcher, _, bo, _) = asked_book()
+    tab = bo.open_tab("/")
+    tab.set_network(:late_request(5s))
+    tab.click("Yes, make it 12–15 lb")
+    butcher.send(confirming_all(butcher))
+    wait(7s)
+    expect tab.screen().contains("This question ended when a bird was confirmed for the order.")
+    expect range_of(bo) == "12–14 lb"
   })
 }

@@ -1,8 +1,11 @@
 // One of a customer's orders, as they see it.
 import calls
+import widgets/toasts
 import ../../share/measures { next_price_per_pound }
+import ../../share/room { Question }
 import ../../share/shop_details { Shop }
 import ../../share/wording
+import ../../src/asking
 import ../../src/orders { ShownOrder, Ticket }
 import ./order_forms { ask_to_cancel, OrderEditor }
 import ./range_fields { estimate }
@@ -20,6 +23,9 @@ pub view OrderCard(order: ShownOrder, shop: Shop) {
     <div class="stack">
       <Progress order={order} shop={shop}/>
       if order.release_notice is some(notice) { <p class="alert warning">{notice}</p> }
+      if order.question is some(question) and question.ending is none {
+        <QuestionBox order={order} question={question} shop={shop}/>
+      }
       <dl class="pair">
         <div><dt>"You asked for"</dt><dd>{wording.range(@details.range)}</dd></div>
         <div><dt>"Pickup"</dt><dd>{wording.pickup_day(@details.pickup_day, order.stage == :past_sale)}</dd></div>
@@ -70,6 +76,25 @@ view Progress(order: ShownOrder, shop: Shop) {
       :canceled => <h2>"You canceled this order"</h2>
     }
   </hgroup>
+}
+
+view QuestionBox(order: ShownOrder, question: Question, shop: Shop) {
+  live per_pound = next_price_per_pound(shop.price_per_pound, order.promised_per_pound)
+
+  fn answer(is_yes: Bool) {
+    range = wording.range(if is_yes { question.wider } else { question.range })
+    await Server.asking.answer(order.id, is_yes)
+    toasts.show("Thank you. Your order is for {range}.", kind: :success)
+  }
+
+  <div class="question stack">
+    <h3>"Could you give us a little more room?"</h3>
+    for paragraph in question.paragraphs(@per_pound) { <p>{paragraph}</p> }
+    <div class="row">
+      <button on.click={await answer(true)}>"Yes, make it {wording.range(question.wider)}"</button>
+      <button on.click={await answer(false)}>"No, keep {wording.range(question.range)}"</button>
+    </div>
+  </div>
 }
 
 view BirdTag(ticket: Ticket) {
