@@ -26,7 +26,7 @@ pub fn weight(pounds: Pounds) -> Text { "{pounds} lb" }
 pub fn range(wanted: WeightRange) -> Text { "{short(wanted.lightest)}–{short(wanted.heaviest)} lb" }
 
 // Leaves off the zeros that end a weight's decimals.
-fn short(pounds: Pounds) -> Text {
+pub fn short(pounds: Pounds) -> Text {
   (whole, hundredths) = (pounds.units / 100, pounds.units % 100)
   if hundredths == 0 { return "{whole}" }
   if hundredths % 10 == 0 { "{whole}.{hundredths / 10}" } else { "{pounds}" }

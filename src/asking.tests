@@ -5,11 +5,12 @@ import ../share/measures { Pounds }
 import ../share/room { Amount }
 import ../share/shop_details { Shop }
 import ../share/wording
-import ./birds { deliver }
+import ./birds { column, deliver }
 import ./board { left_over, proposed }
 import ./closing { closing_now }
 import ./main { play }
-import ./orders { between, change_order, customer, form_for, order_of }
+import ./orders { between, change_order, customer, form_for, order_of, OrderForm }
+import ./people { invited }
 import ./sales { bird_of, confirming_all, release_from }
 import ./shop { march, open_shop, sample_shop, set_price, set_shop }
 
@@ -323,5 +324,85 @@ test "a yes that arrives after its question has ended is refused, with the reaso
     wait(7s)
     expect tab.screen().contains("This question ended when a bird was confirmed for the order.")
     expect range_of(bo) == "12–14 lb"
+  })
+}
+
+// ## Through the butcher's page
+
+test "a butcher tries some amounts, reads the list and sends it" with scenarios, test_tabs {
+  play(() => {
+    (butcher, ann, _, _) = usual_book()
+    tab = butcher.open_tab("/matching")
+    tab.click("Ask for more room")
+    tab.type("By up to", "0.5 lb")
+    expect tab.texts(css(".outlook > *"))
+      == ["Asking for that would help nobody.", "Left over: 1 now, and 1 after every yes."]
+    tab.type("By up to", "3 lb")
+    expect tab.texts(css("dialog .customer")) == ["Ann"] and tab.is_visible("Send 1 question")
+
+    tab.type("By up to", "1 lb")
+    expect tab.texts(css(".outlook > *")) == ["Left over: 1 now, and 0 after every yes."]
+    expect tab.texts(css("dialog .customer")) == ["Ann", "Bo"]
+    expect tab.texts(css("dialog td:nth-child(2)")) == ["10–12 lb", "12–14 lb"]
+    expect tab.texts(css("dialog td:nth-child(3)")) == ["10–13 lb", "12–15 lb"]
+    expect tab.has_text(css(".telling"), "Each customer will be asked on their page and by mail.")
+    expect order_of(ann).question is none
+    tab.click("Send 2 questions")
+    expect tab.is_visible("Sent 2 questions.") and tab.count(css("dialog")) == 0
+    expect order_of(ann).question?.wider == between(10, 13)
+
+    tab.click("Ask for more room")
+    expect tab.texts(css(".outlook > *")) == [
+      "Asking for that would help nobody.",
+      "Left over: 1 now, and 0 after every yes.",
+      "That counts a yes to 2 open questions.",
+    ]
+  })
+}
+
+// Returns the butcher. Di, Ed and Flo are each left over, and would each have a bird if they took
+// 1 lb less. Ed's account is disabled, and Flo has none.
+fn book_with_calls() -> TestClient {
+  (butcher, _, (ed, ed_id)) = (open_shop(), customer("Di", 14, 16), invited("ed"))
+  _ = ed.send(Server.orders.reserve(form_for("Ed", 14, 17)))
+  butcher.send(Server.people.set_disabled(ed_id, true))
+  _ = butcher.send(Server.orders.write_in(OrderForm {
+    ..form_for("Flo", 14, 18),
+    phone: "555-0142",
+  }))
+
+  deliver(butcher, "A 13 / B 13.2 / C 13.5")
+  butcher
+}
+
+const phones_with_calls: List<Text> = [
+  "555-0100",
+  "555-0100 (phone only: account disabled)",
+  "555-0142 (phone only)",
+]
+
+test "the list says who needs a call" with scenarios, test_tabs {
+  play(() => {
+    tab = book_with_calls().open_tab("/matching")
+    tab.click("Ask for more room")
+    tab.type("Ask them to go", "lighter")
+    expect tab.texts(css("dialog tbody small")) == phones_with_calls
+    expect tab.has_text(css(".telling"), "You'll have to call the 2 marked “phone only”.")
+  })
+}
+
+test "if the list changes under the dialog, the butcher is stopped and shown the new one"
+    with scenarios, test_tabs {
+  play(() => {
+    (butcher, ann, bo, _) = usual_book()
+    tab = butcher.open_tab("/matching")
+    tab.click("Ask for more room")
+    change_order(bo, order_of(bo), it => { it.range = between(12, 15) })
+    wait(2s)
+    tab.click("Send 1 question")
+    expect tab.screen().contains("changed") and order_of(ann).question is none
+    wait(2s)
+    tab.click("Send 1 question")
+    expect room.is_open(order_of(ann).question) and order_of(bo).question is none
   })
 }

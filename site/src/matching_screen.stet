@@ -5,12 +5,15 @@ import widgets/dialog
 import widgets/tabs
 import widgets/toasts
 import ../../share/measures { Pounds }
+import ../../share/room
 import ../../share/wording
 import ../../src/board { Board, Proposed }
 import ../../src/orders { ShownOrder }
 import ../../src/sales
+import ./ask_dialog { AskDialog }
 import ./layout { Shell, Stat }
 import ./matching_tables { LeftOverTable, pairing_of, ProposedTable }
+import ./order_cells { needs_call }
 import ./order_forms { today }
 import ./pick_dialog { PickDialog, Picking }
 import ./range_bar { Scale }
@@ -21,6 +24,8 @@ view MatchingScreen() at "/matching" in Shell {
   live current = await Server.board.current()
   live locked_out = await Server.orders.locked_out()
   live scale = scale_of(@current)
+  live unanswered = waiting_orders(@current).filter(it => room.is_open(it.question))
+  var is_asking = false
   var picking: Picking? = none
   var chosen: Part? = none
   live has_only_left_over = @current.proposed.is_empty() and not @current.left_over.is_empty()
@@ -34,7 +39,10 @@ view MatchingScreen() at "/matching" in Shell {
         "This fills as many orders as the birds allow. If there are too few, older orders come first."
       </p>
     </hgroup>
-    <ConfirmAll proposed={@current.proposed} locked_out={@locked_out}/>
+    <div class="row">
+      <button on.click={@is_asking = true}>"Ask for more room"</button>
+      <ConfirmAll proposed={@current.proposed} locked_out={@locked_out}/>
+    </div>
   </header>
   <dl class="stats">
     <Stat label="Orders waiting" figure="{@current.proposed.size + @current.left_over.size}"/>
@@ -71,6 +79,9 @@ view MatchingScreen() at "/matching" in Shell {
       />
     }
   </tabs.Panel>
+  if @is_asking {
+    <AskDialog open_count={@unanswered.size} locked_out={@locked_out} on.close={@is_asking = false}/>
+  }
   if @picking is some(picking) {
     // Once the order has left the board, the dialog goes by its copy, and the server refuses a
     // pick.
@@ -115,7 +126,7 @@ view ConfirmAll(proposed: List<Proposed>, locked_out: List<Text>) {
 }
 
 fn consequences(proposed: [Proposed], locked_out: [Text], day: time.Date) -> Text {
-  to_call = proposed.count(it => not it.order.has_account or locked_out.has(it.order.id))
+  to_call = proposed.count(it => needs_call(it.order, locked_out))
   telling = if to_call == 0 {
     "Each customer will be told their tag and price."
   } else {

@@ -5,17 +5,11 @@ import ../../share/measures { WeightRange }
 import ../../share/wording
 import ../../src/board { LeftOver, Offer, Proposed }
 import ../../src/sales { Pairing }
-import ./order_cells { CustomerCell }
+import ./order_cells { customer_column, CustomerCell }
 import ./pick_dialog { Picking }
 import ./range_bar { RangeBar, Scale }
 
 pub fn pairing_of(row: Proposed) -> Pairing { Pairing { order_id: row.order.id, offer: row.offer } }
-
-fn customer_column() -> data_table.Column {
-  column("order.details.name", "Customer", cell_class: "wrap", also_shows: [
-    "order.details.phone", "order.details.note",
-  ])
-}
 
 pub view ProposedTable(rows: List<Proposed>, scale: Scale, on.pick: Picking) {
   live columns = [

@@ -1,5 +1,6 @@
 // The parts of an order, as the butcher's tables show them.
 import locale
+import extra/data_table { column }
 import ../../share/wording
 import ../../src/orders { ShownOrder, Stage }
 import ./order_forms { today }
@@ -28,6 +29,17 @@ view StageBadge(stage: Stage) {
     :past_sale => <span class="badge">"Past sale"</span>
     :canceled => <span class="badge danger">"Canceled"</span>
   }
+}
+
+// For a row that has an `order`.
+pub fn customer_column() -> data_table.Column {
+  column("order.details.name", "Customer", cell_class: "wrap", also_shows: [
+    "order.details.phone", "order.details.note",
+  ])
+}
+
+pub fn needs_call(order: ShownOrder, locked_out: [Text]) -> Bool {
+  not order.has_account or locked_out.has(order.id)
 }
 
 pub view CustomerCell(order: ShownOrder) {

@@ -1,0 +1,1 @@
+.asking { width: 44rem }
