@@ -193,9 +193,10 @@ fn set_up_users(name: Str) -> Customer {
     people: [user],
     staff: [copy admin, copy clerk],  // They may see every user's data.
     staff_only: [
-      "/_calls/asking/preview", "/_calls/asking/send", "/_calls/birds/*", "/_calls/board/*", "/_calls/closing/*", "/_calls/counter/*",
-      "/_calls/orders/book", "/_calls/orders/locked_out", "/_calls/orders/write_in",
-      "/_calls/people/*", "/_calls/sales/*", "/_calls/shop/settings", "/_calls/shop/save",
+      "/_calls/asking/preview", "/_calls/asking/send", "/_calls/birds/*", "/_calls/board/*",
+      "/_calls/closing/*", "/_calls/counter/*", "/_calls/orders/book", "/_calls/orders/locked_out",
+      "/_calls/orders/write_in", "/_calls/people/*", "/_calls/sales/*", "/_calls/shop/settings",
+      "/_calls/shop/save",
     ],
     refused: [(signed_out, "/_calls/account/my_name"), (clerk, only_for_admins)],
     leavers: [(leaver, admin.new_call(Server.people.set_disabled(leaver_id, true)))],

@@ -5,6 +5,7 @@ import ../share/measures { Pounds }
 import ../share/room { Amount }
 import ../share/shop_details { Shop }
 import ../share/wording
+import ./account { signed_in }
 import ./birds { column, deliver }
 import ./board { left_over, proposed }
 import ./closing { closing_now }
@@ -404,5 +405,52 @@ test "if the list changes under the dialog, the butcher is stopped and shown the
     wait(2s)
     tab.click("Send 1 question")
     expect room.is_open(order_of(ann).question) and order_of(bo).question is none
+  })
+}
+
+test "Matching lists the open questions, and Orders shows who gave each answer"
+    with scenarios, test_tabs {
+  play(() => {
+    butcher = book_with_calls()
+    butcher.send(asking_for(butcher, lighter(1)))
+    tab = butcher.open_tab("/matching")
+    tab.click("Asked (3)")
+    expect tab.texts(css("tbody small")) == phones_with_calls
+    expect column(tab, 2) == ["14–16 lb", "14–17 lb", "14–18 lb"]
+    expect column(tab, 3) == ["13–16 lb", "13–17 lb", "13–18 lb"]
+    expect column(tab, 4) == ["$68.00", "$72.25", "$76.50"]
+
+    say(signed_in("Di"), is_yes: true)
+    tab.click("Flo said yes")
+    expect tab.is_visible("Flo said yes to 13–18 lb?")
+    tab.click("Record it")
+    wait(2s)
+    tab.click("Ed said no")
+    tab.click("Record it")
+    expect tab.is_visible("Asked (0)") and tab.is_visible("No questions are open.")
+    expect proposed(butcher) == ["Di A", "Flo B"]
+
+    tab.visit("/orders")
+    expect tab.texts(css(".asked"))[1] == "Asked to go from 14–17 lb to 13–17 lb"
+    expect tab.texts(css(".answer"))
+      == ["Yes, given by the customer", "No, given by the shop", "Yes, given by the shop"]
+  })
+}
+
+test "Confirm all counts just its own orders that have yet to answer" with scenarios, test_tabs {
+  play(() => {
+    (butcher, ann, _, _) = asked_book()
+    tab = butcher.open_tab("/matching")
+    tab.click("Confirm all")
+    expect tab.has_text(css("dialog"), "1 of these orders has yet to answer")
+    tab.click("Yes, confirm")
+    tab.visit("/orders")
+    expect tab.texts(css(".answer")) == ["No answer yet", "Unanswered: a bird was confirmed"]
+
+    say(ann, is_yes: false)
+    deliver(butcher, "D 11")
+    tab.visit("/matching")
+    tab.click("Confirm all")
+    expect not tab.has_text(css("dialog"), "yet to answer")
   })
 }

@@ -66,7 +66,7 @@ test "a butcher reads the proposal, and confirms one bird and then the rest"
     deliver(butcher, "A1 11 / A2 16 / A3 8 / A4 21.5 / A5 25")
     tab = butcher.open_tab("/matching")
     expect tab.texts(css(".stats dd")) == ["4", "3", "1", "2"]
-    expect tab.texts(css("[role=tab]")) == ["Proposed (3)", "Left over (1)"]
+    expect tab.texts(css("[role=tab]")) == ["Proposed (3)", "Left over (1)", "Asked (0)"]
     expect tab.texts(css(".customer")) == ["Di", "Bo", "Ann"]
     expect column(tab, 2) == ["7–9 lb", "10–12 lb", "10–20 lb"]
     expect column(tab, 3) == ["A3", "A1", "A2"]

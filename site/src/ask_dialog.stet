@@ -54,7 +54,9 @@ view Outlook(preview: Preview, open_count: Int) {
       "Left over: {preview.plan.left_over_now} now, and {preview.plan.left_over_after} after every yes."
     </strong>
     if open_count > 0 {
-      <small>"That counts a yes to {open_count.with_noun("open question", "open questions")}."</small>
+      <small>
+        "That counts a yes to {open_count.with_noun("open question", "open questions")}."
+      </small>
     }
   </p>
 }

@@ -7,24 +7,28 @@ import widgets/toasts
 import ../../share/measures { Pounds }
 import ../../share/room
 import ../../share/wording
+import ../../src/asking { Listed }
 import ../../src/board { Board, Proposed }
 import ../../src/orders { ShownOrder }
 import ../../src/sales
+import ../../src/shop
 import ./ask_dialog { AskDialog }
 import ./layout { Shell, Stat }
 import ./matching_tables { LeftOverTable, pairing_of, ProposedTable }
 import ./order_cells { needs_call }
 import ./order_forms { today }
 import ./pick_dialog { PickDialog, Picking }
+import ./question_table { QuestionTable }
 import ./range_bar { Scale }
 
-type Part = proposed | left_over
+type Part = proposed | left_over | asked
 
 view MatchingScreen() at "/matching" in Shell {
   live current = await Server.board.current()
   live locked_out = await Server.orders.locked_out()
+  live details = await Server.shop.details()
   live scale = scale_of(@current)
-  live unanswered = waiting_orders(@current).filter(it => room.is_open(it.question))
+  live unanswered = open_questions(@current)
   var is_asking = false
   var picking: Picking? = none
   var chosen: Part? = none
@@ -58,10 +62,10 @@ view MatchingScreen() at "/matching" in Shell {
     on.select={@chosen = value}
   >
     view label(item) {
-      if item == :proposed {
-        "Proposed ({@current.proposed.size})"
-      } else {
-        "Left over ({@current.left_over.size})"
+      match item {
+        :proposed => "Proposed ({@current.proposed.size})"
+        :left_over => "Left over ({@current.left_over.size})"
+        :asked => "Asked ({@unanswered.size})"
       }
     }
   </tabs.Tabs>
@@ -77,10 +81,15 @@ view MatchingScreen() at "/matching" in Shell {
         scale={@scale}
         on.pick={@picking = value}
       />
+      :asked => <QuestionTable rows={@unanswered} shop={@details}/>
     }
   </tabs.Panel>
   if @is_asking {
-    <AskDialog open_count={@unanswered.size} locked_out={@locked_out} on.close={@is_asking = false}/>
+    <AskDialog
+      open_count={@unanswered.size}
+      locked_out={@locked_out}
+      on.close={@is_asking = false}
+    />
   }
   if @picking is some(picking) {
     // Once the order has left the board, the dialog goes by its copy, and the server refuses a
@@ -92,6 +101,12 @@ view MatchingScreen() at "/matching" in Shell {
 
 fn waiting_orders(current: Board) -> List<ShownOrder> {
   current.proposed.map(it => it.order) + current.left_over.map(it => it.order)
+}
+
+// The oldest order comes first.
+fn open_questions(current: Board) -> List<Listed> {
+  asked = waiting_orders(current).filter(it => room.is_open(it.question)).sorted_by(it => it.id[..])
+  asked.filter_map(order => order.question.map(it => Listed { order, wider: it.wider }))
 }
 
 fn scale_of(current: Board) -> Scale {
@@ -134,6 +149,12 @@ fn consequences(proposed: [Proposed], locked_out: [Text], day: time.Date) -> Tex
   }
 
   late = proposed.count(it => it.order.details.pickup_day < day)
-  warning = if late > 0 { "The pickup day has passed for {late} of them. " } else { "" }
+  var warning = if late > 0 { "The pickup day has passed for {late} of them. " } else { "" }
+  unanswered = proposed.count(it => room.is_open(it.order.question))
+  if unanswered > 0 {
+    who = unanswered.with_noun("of these orders has", "of these orders have")
+    warning += "{who} yet to answer, and confirming ends their question. "
+  }
+
   "{warning}{telling} It comes to {wording.money(proposed.sum(it => it.offer.price))} in all."
 }

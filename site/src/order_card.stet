@@ -28,7 +28,10 @@ pub view OrderCard(order: ShownOrder, shop: Shop) {
       }
       <dl class="pair">
         <div><dt>"You asked for"</dt><dd>{wording.range(@details.range)}</dd></div>
-        <div><dt>"Pickup"</dt><dd>{wording.pickup_day(@details.pickup_day, order.stage == :past_sale)}</dd></div>
+        <div>
+          <dt>"Pickup"</dt>
+          <dd>{wording.pickup_day(@details.pickup_day, order.stage == :past_sale)}</dd>
+        </div>
         <div><dt>"In the name of"</dt><dd>{@details.name}</dd></div>
       </dl>
       if not @details.note.is_blank() { <p class="muted">"Your note: {@details.note}"</p> }

@@ -1,6 +1,7 @@
 // The parts of an order, as the butcher's tables show them.
 import locale
 import extra/data_table { column }
+import ../../share/room { Ending, Question }
 import ../../share/wording
 import ../../src/orders { ShownOrder, Stage }
 import ./order_forms { today }
@@ -8,8 +9,14 @@ import ./order_forms { today }
 pub view OrderCell(order: ShownOrder, field: Str) {
   match (field, order.ticket) {
     ("details.name", _) => <CustomerCell order={order}/>
-    ("details.range", _) => "{wording.range(order.details.range)}"
-    ("details.pickup_day", _) => "{wording.pickup_day(order.details.pickup_day, order.stage == :past_sale)}"
+    ("details.range", _) => <span class="two-lines">
+      "{wording.range(order.details.range)}"
+      if order.question is some(question) { <QuestionNote question={question}/> }
+    </span>
+    (
+      "details.pickup_day",
+      _,
+    ) => "{wording.pickup_day(order.details.pickup_day, order.stage == :past_sale)}"
     ("stage", _) => <StageBadge stage={order.stage}/>
     ("ticket.tag", some(ticket)) => <span class="tag">{ticket.tag}</span>
     ("ticket.price", some(ticket)) => "{wording.money(ticket.price)}"
@@ -18,6 +25,23 @@ pub view OrderCell(order: ShownOrder, field: Str) {
       "{locale.date_time(at)}"
     }
     else => ""
+  }
+}
+
+view QuestionNote(question: Question) {
+  <small class="asked">
+    "Asked to go from {wording.range(question.range)} to {wording.range(question.wider)}"
+  </small>
+  <small class="answer">{outcome(question.ending)}</small>
+}
+
+fn outcome(ending: Ending?) -> Text {
+  match ending else return "No answer yet" {
+    :yes(who) => "Yes, given by the {who.name}"
+    :no(who) => "No, given by the {who.name}"
+    :range_changed => "Unanswered: the range was changed"
+    :bird_confirmed => "Unanswered: a bird was confirmed"
+    :canceled => "Unanswered: the order was canceled"
   }
 }
 

@@ -20,7 +20,10 @@ view OrdersScreen() at "/orders" in Shell {
 
   <title>"Orders"</title>
   <header>
-    <hgroup><h1>"Orders"</h1><p>"The whole book, oldest first. Past sales and canceled orders come last."</p></hgroup>
+    <hgroup>
+      <h1>"Orders"</h1>
+      <p>"The whole book, oldest first. Past sales and canceled orders come last."</p>
+    </hgroup>
     if @details is not none {
       <button class="primary" on.click={@is_adding = true}>"Take an order"</button>
     }

@@ -1,0 +1,57 @@
+// The open questions, where a butcher records the answers that come by phone.
+import extra/data_table { column, DataTable }
+import widgets/dialog
+import widgets/toasts
+import ../../share/measures { next_price_per_pound, price_of }
+import ../../share/shop_details { Shop }
+import ../../share/wording
+import ../../src/asking { Listed }
+import ./order_cells { customer_column, CustomerCell }
+
+pub view QuestionTable(rows: List<Listed>, shop: Shop?) {
+  live columns = [
+    customer_column(),
+    column("order.details.range", "Asked for", has_data: false),
+    column("wider", "Wider range", has_data: false),
+    column("price", "Up to", numeric: true, has_data: false),
+    data_table.actions_column("Answer", width: 176),
+  ]
+  live table = data_table.table(rows, row => row.order.id, @columns)
+
+  <DataTable table={@table} label="Open questions" empty="No questions are open.">
+    view cell(row, field) {
+      match field {
+        "order.details.name" => <CustomerCell order={row.order}/>
+        "order.details.range" => "{wording.range(row.order.details.range)}"
+        "wider" => <strong>{wording.range(row.wider)}</strong>
+        "price" => if shop is some(details) {
+          per_pound = next_price_per_pound(details.price_per_pound, row.order.promised_per_pound)
+          "{wording.money(price_of(row.wider.heaviest, per_pound))}"
+        }
+        else => <span class="row-buttons">
+          <AnswerButton row={row} is_yes={true}/>
+          <AnswerButton row={row} is_yes={false}/>
+        </span>
+      }
+    }
+  </DataTable>
+}
+
+view AnswerButton(row: Listed, is_yes: Bool) {
+  live word = if is_yes { "yes" } else { "no" }
+  live said = "{row.order.details.name} said {@word}"
+
+  fn record() {
+    answer = "{@said} to {wording.range(row.wider)}"
+    if await dialog.confirm(
+      "{answer}?",
+      detail: "An answer can't be changed.",
+      accept: "Record it",
+    ) {
+      await Server.asking.answer(row.order.id, is_yes)
+      toasts.show("{answer}.", kind: :success)
+    }
+  }
+
+  <button class="small" aria-label={@said} on.click={await record()}>"Said {@word}"</button>
+}
