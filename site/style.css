@@ -29,6 +29,14 @@
   header:has(nav) .brand span { display: none }
 }
 
+/* On a phone, these totals take one short row, which leaves the screen to the list below them. */
+@media (width < 48rem) {
+  .stats.brief { display: flex; flex-wrap: wrap; justify-content: space-between; gap: 0.25rem 0.5rem }
+  .stats.brief > div { gap: 0; padding: 0; border: 0 }
+  .stats.brief dt { font-size: 0.75rem }
+  .stats.brief dd { font-size: 1.15rem }
+}
+
 form > p { margin-block: 0 }
 .short-form { max-width: 38rem }
 .pair { display: grid; grid-template-columns: repeat(auto-fit, minmax(8.5rem, 1fr)); gap: 1rem; align-items: start }

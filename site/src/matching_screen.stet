@@ -39,7 +39,7 @@ view MatchingScreen() at "/matching" in Shell {
   <header>
     <hgroup>
       <h1>"Matching"</h1>
-      <p>
+      <p class="wide-only">
         "This fills as many orders as the birds allow. If there are too few, older orders come first."
       </p>
     </hgroup>
@@ -48,7 +48,7 @@ view MatchingScreen() at "/matching" in Shell {
       <ConfirmAll proposed={@current.proposed} locked_out={@locked_out}/>
     </div>
   </header>
-  <dl class="stats">
+  <dl class="stats brief">
     <Stat label="Orders waiting" figure="{@current.proposed.size + @current.left_over.size}"/>
     <Stat label="Can be filled" figure="{@current.proposed.size}"/>
     <Stat label="Without a bird" figure="{@current.left_over.size}"/>
