@@ -1,6 +1,6 @@
 // Where a butcher chooses how much more room to ask for, sees who would be asked, and asks them.
 import calls
-import extra/data_table { column, DataTable }
+import extra/data_table { column }
 import widgets/dialog
 import widgets/toasts
 import ../../share/room { Amount, Direction, Room }
@@ -79,7 +79,8 @@ view AskList(preview: Preview, locked_out: List<Text>, on.close) {
     await on.close()
   }
 
-  <DataTable table={@table} label="Orders to ask">
+  // There's no search box, which might suggest that only the rows it found would be asked.
+  <data_table.Table table={@table} label="Orders to ask">
     view cell(row, field) {
       match field {
         "order.details.name" => <CustomerCell order={row.order}/>
@@ -87,7 +88,8 @@ view AskList(preview: Preview, locked_out: List<Text>, on.close) {
         else => "{wording.range(row.order.details.range)}"
       }
     }
-  </DataTable>
+  </data_table.Table>
+  <data_table.Footer table={@table}/>
   <p class="telling">
     if @to_call == 0 {
       "Each customer will be asked on their page and by mail. "

@@ -4,6 +4,7 @@ h2 { font: 600 1.4rem var(--font-heading) }
 dt { font-size: 0.85rem; color: var(--muted-foreground) }
 dd { margin: 0; font-weight: 600 }
 .question { --gap: 0.75rem; padding: 1rem 1.25rem; background: var(--paper); border-radius: var(--radius) }
+.question button { border: 1px solid var(--primary); background: var(--card) }
 
 /* A paper tag, with clipped corners and a hole for its string. */
 .ticket {
