@@ -12,6 +12,10 @@ import ./closing { closing_now }
 import ./main { play }
 import ./orders { between, change_order, customer, form_for, order_of, OrderForm }
 import ./people { invited }
+import ./plain_book {
+  amount_of, PlainBook, PlainOrder, PlainQuestion, Small, Span, span_of, weight_of,
+}
+import ./rows { Bird, Order }
 import ./sales { bird_of, confirming_all, release_from }
 import ./shop { march, open_shop, sample_shop, set_price, set_shop }
 
@@ -88,6 +92,68 @@ test "only a butcher sees a list, and only for 0.5 to 4 lb in half pounds" with 
       expect butcher.post("/_calls/asking/preview", body).status() == status
     }
   })
+}
+
+// ## Against the plain book
+// These books are fuller than day.tests can afford, so they have longer chains and more ties.
+
+type History = not_asked | past_its_day | yet_to_answer | said_no
+data Drawn { from: Small, to: Small, history: History }
+type DrawnOrders = List<Drawn> where it.size <= 9
+type DrawnBirds = List<Small> where it.size <= 9
+
+fn range_for(span: Span) -> WeightRange { between(Pounds.units(span.low), Pounds.units(span.high)) }
+
+// Adds the same order to both books.
+fn add_drawn(edit db: State, edit model: PlainBook, drawn: Drawn) {
+  from = span_of(drawn.from, drawn.to)
+  var plain = PlainOrder { placed_by: :butcher, holiday: 0, asked: from }
+  var order = Order {
+    customer_id: none,
+    range: range_for(from),
+    pickup_day: march(4),
+    placed_at: Moment.epoch(),
+  }
+
+  if drawn.history == :past_its_day { (plain.holiday, order.pickup_day) = (-1, march(1)) }
+  if drawn.history is :yet_to_answer | :said_no {
+    (to, is_open) = (Span { ..from, high: from.high + 150 }, drawn.history == :yet_to_answer)
+    plain.question = PlainQuestion {
+      from,
+      to,
+      outcome: if is_open { "open" } else { "no by shop" },
+    }
+
+    order.question = Question { range: order.range, wider: range_for(to) }
+    if not is_open { order.end_question(:no(:shop)) }
+  }
+
+  db.orders.insert("{model.orders.size}", order)
+  model.orders.push(plain)
+}
+
+test "the list is the one that a plain book would give" (
+  drawn: DrawnOrders,
+  sizes: DrawnBirds,
+  is_heavier: Bool,
+  level: Small,
+) {
+  var db = State {}, model = PlainBook {}
+  for order in drawn { add_drawn(edit db, edit model, order) }
+  for tag, size in sizes {
+    // The birds spread beyond the orders at both ends.
+    weight = weight_of(size) + (size - 2) * 55
+    db.birds.insert("{tag}", Bird { weight: Pounds.units(weight), arrived_at: Moment.epoch() })
+    model.free["{tag}"] = weight
+  }
+
+  amount: Amount = Pounds.units(amount_of(level))
+  room = if is_heavier { heavier(amount) } else { lighter(amount) }
+  (plan, wanted) = (plan_for(db, room, march(3).start_of_day()), model.plan(is_heavier, level))
+  expect plan.asks.map(it => (it.order_id, it.wider))
+    == wanted.asks.map(((place, to)) => ("{place}", range_for(to)))
+  expect (plan.left_over_now, plan.left_over_after)
+    == (wanted.left_over_now, wanted.left_over_after)
 }
 
 // ## Questions and answers

@@ -6,8 +6,10 @@ import time
 import server/scenarios { TestClient, kill, move_clock, start }
 import ../share/delivery { Arrival }
 import ../share/measures { Dollars, Pounds, Weight, WeightRange }
+import ../share/room { Ending, Room }
 import ../share/shop_details { PickupDays, Shop }
 import ./account { joined, signed_in }
+import ./asking { Ask, Plan }
 import ./birds { ListedBird }
 import ./board { Board, Offer }
 import ./closing { closing_now, Figures }
@@ -15,7 +17,8 @@ import ./counter
 import ./main { play }
 import ./orders { between, change_order, form_for, OrderForm, ShownOrder }
 import ./plain_book {
-  cents_per_pound_of, Deed, Held, Person, PlainBook, Small, Span, span_of, tag_of, weight_of,
+  amount_of, cents_per_pound_of, Deed, Held, Person, PlainBook, Small, Span, span_of, tag_of,
+  weight_of,
 }
 import ./sales { confirming_all, Pairing, Pick }
 import ./shop { march, open_shop, sample_shop }
@@ -109,6 +112,12 @@ fn Day.send(edit self, deed: Deed) {
     :undo_collect(order) => @send_as_butcher(Server.counter.undo_collect(Seen.of(@order(order))))
     :release(order, reason) =>
       @send_as_butcher(Server.counter.release(Seen.of(@order(order)), reason))
+    :ask(is_heavier, amount) => {
+      plan = @plan(is_heavier, amount)
+      expect @client(:butcher).send(Server.asking.preview(plan.room)).plan == plan
+      @send_as_butcher(Server.asking.send(Seen.of(plan)))
+    }
+    :answer(who, order, is_yes) => @client(who).send(Server.asking.answer(@order(order).id, is_yes))
     :restart => {
       kill()
       start([])
@@ -148,6 +157,25 @@ fn Day.figures(self) -> Figures {
     ),
     unconfirmed_count: @model.free.size,
     uncollected_count: @model.orders.count(it => it.stage() == "confirmed"),
+  }
+}
+
+fn Day.plan(self, is_heavier: Bool, amount: Small) -> Plan {
+  plain = @model.plan(is_heavier, amount)
+  Plan {
+    room: Room {
+      direction: if is_heavier { :heavier } else { :lighter },
+      amount: Pounds.units(amount_of(amount)),
+    },
+    asks: plain.asks.map(((place, to)) => {
+      Ask {
+        order_id: @book[place].id,
+        range: range_of(@model.orders[place].asked),
+        wider: range_of(to),
+      }
+    }),
+    left_over_now: plain.left_over_now,
+    left_over_after: plain.left_over_after,
   }
 }
 
@@ -221,11 +249,23 @@ fn Day.expect_right_orders(self) {
     })
 
     expect held == wanted.held
+    expect shown.question.map(it => (it.range, it.wider, outcome_of(it.ending)))
+      == wanted.question.map(it => (range_of(it.from), range_of(it.to), copy it.outcome))
   }
 
   for who in [Person.ann, :bo] {
     own = @book.filter(it => @model.orders[@place_of(it)].placed_by == who)
     expect @client(who).send(Server.orders.mine()) == own
+  }
+}
+
+fn outcome_of(ending: Ending?) -> Text {
+  match ending else return "open" {
+    :yes(who) => "yes by {who.name}"
+    :no(who) => "no by {who.name}"
+    :range_changed => "the order's range was changed"
+    :bird_confirmed => "a bird was confirmed for the order"
+    :canceled => "the order was canceled"
   }
 }
 
@@ -276,6 +316,20 @@ fn morning() -> Day {
   day
 }
 
+// The morning goes on until Ann (0), Bo (1) and the phone order (2) each have an open question.
+// Bo is proposed bird 3, and the other two are left over.
+fn morning_with_questions() -> Day {
+  var day = morning()
+  deeds: List<Deed> = [
+    :cancel(:bo, 1), :order(:bo, 2, 2), :order(:ann, 1, 1), :deliver(5, 3), :reweigh(4, 4),
+    :ask(true, 3),
+  ]
+
+  for deed in deeds { day.act(deed) }
+  expect day.book.count(it => room.is_open(it.question)) == 3
+  day
+}
+
 type Deeds = List<Deed> where it.size <= 25
 
 test "whatever anyone does, the server agrees with a plain book" (deeds: Deeds) with scenarios {
@@ -283,6 +337,18 @@ test "whatever anyone does, the server agrees with a plain book" (deeds: Deeds) 
   play(() => {
     var day = morning()
     for deed in deeds { day.act(deed) }
+  })
+}
+
+test "whatever follows some questions, the server agrees with a plain book" (deeds: Deeds)
+    with scenarios {
+  set_time_limit(2m)
+  play(() => {
+    var day = morning_with_questions()
+    for deed in deeds { day.act(deed) }
+
+    // By now each question is either open or has ended for good.
+    for order in 0..=5 { day.act(:answer(:butcher, order, true)) }
   })
 }
 
@@ -330,6 +396,8 @@ test "each deed is tried on an order at each stage, and on each kind of bird" wi
     [:pick(which, 4, false), :pick(which, 4, true), :release(which, :mistake), :confirm_all],
     [:pick(0, which, true), :release(which, :not_wanted), :confirm_all],
     [:collect(which), :restart, :undo_collect(which), :release(which, :unfit)],
+    [:ask(true, 2), :answer(:ann, which, true), :answer(:butcher, which, true), :confirm_all],
+    [:ask(true, 2), :pick(which, 4, true), :release(which, :mistake), :answer(:butcher, 0, true)],
     [:close(false), :undo_collect(which), :add_note(:bo, which), :deliver(which, 1), :confirm_all],
     [
       :await_next_holiday,

@@ -25,6 +25,8 @@ pub type Deed =
   | collect(order: Small)
   | undo_collect(order: Small)
   | release(order: Small, reason: Reason)
+  | ask(is_heavier: Bool, amount: Small)
+  | answer(who: Person, order: Small, is_yes: Bool)
   | restart
   | await_next_holiday  // Every pickup day passes, and the shop sets new ones.
   | close(removes_unconfirmed: Bool)
@@ -43,6 +45,8 @@ pub fn tag_of(bird: Small) -> Text { "T{bird}" }
 
 pub fn cents_per_pound_of(level: Small) -> Int { 425 + level * 37 }
 
+pub fn amount_of(level: Small) -> Int { [50, 100, 150, 250, 350, 400][level] }
+
 pub data Held {
   tag: Text,
   weight: Int,
@@ -50,6 +54,9 @@ pub data Held {
   price: Int,
   is_collected: Bool = false,
 }
+
+// `outcome` is "open", or says how it ended.
+pub data PlainQuestion { from: Span, to: Span, outcome: Text = "open" }
 
 pub data PlainOrder {
   placed_by: Person,
@@ -60,6 +67,7 @@ pub data PlainOrder {
   is_past_sale: Bool = false,
   held: Held? = none,
   released_at_prices: List<Int> = [],  // the cents per pound of each bird that it has lost
+  question: PlainQuestion? = none,
 }
 
 pub fn PlainOrder.stage(self) -> Text {
@@ -105,6 +113,19 @@ pub fn PlainBook.price_for(self, place: Int, weight: Int) -> Int {
 // Several proposals can be equally right, so the model is told the server's, as the place of each
 // tag's order. day.tests has checked it by then.
 pub fn PlainBook.apply(edit self, deed: Deed, proposed: Map<Text, Int>) {
+  @carry_out(deed, proposed)
+
+  // Whichever deed it was, a question doesn't outlast what it was about.
+  for edit order in @orders {
+    if edit order.question is some(question) and question.outcome == "open" {
+      if order.asked != question.from { question.outcome = "the order's range was changed" }
+      if order.held is not none { question.outcome = "a bird was confirmed for the order" }
+      if order.is_canceled { question.outcome = "the order was canceled" }
+    }
+  }
+}
+
+fn PlainBook.carry_out(edit self, deed: Deed, proposed: Map<Text, Int>) {
   match deed {
     :order(who, from, to) => @add_order(who, span_of(from, to))
     :move(who, order, from, to) => {
@@ -172,6 +193,10 @@ pub fn PlainBook.apply(edit self, deed: Deed, proposed: Map<Text, Int>) {
       @orders[place].is_canceled = reason == :not_wanted
       if reason != :unfit { @free[bird.tag] = bird.weight }
     }
+    :ask(is_heavier, amount) => for (place, to) in @plan(is_heavier, amount).asks {
+      @orders[place].question = PlainQuestion { from: @orders[place].asked, to }
+    }
+    :answer(who, order, is_yes) => @answer(who, @visible(who, order), is_yes)
     :restart => {}
     :await_next_holiday => @holiday += 1
     :close(removes_unconfirmed) => {
@@ -212,6 +237,19 @@ fn PlainBook.pick(edit self, place: Int, tag: Str, is_agreed: Bool, proposed: Ma
     "That bird is outside their range, so they have to agree to it first.",
   )
   @hand_over(place, tag)
+}
+
+fn PlainBook.answer(edit self, who: Person, place: Int, is_yes: Bool) {
+  question = copy @orders[place].question
+    else fail Refused { message: "This order hasn't been asked anything." }
+  for word in ["yes", "no"] {
+    refuse_if(question.outcome.starts_with(word), "This question has already been answered {word}.")
+  }
+
+  refuse_if(question.outcome != "open", "This question ended when {question.outcome}.")
+  outcome = "{if is_yes { "yes" } else { "no" }} by {if who == :butcher { "shop" } else { "customer" }}"
+  @orders[place].question = PlainQuestion { ..question, outcome }
+  if is_yes { @orders[place].asked = question.to }
 }
 
 fn PlainBook.hand_over(edit self, place: Int, tag: Str) {
@@ -278,4 +316,43 @@ pub fn PlainBook.fillable(self) -> List<Int> {
   }
 
   filled
+}
+
+// `asks` has the place of each order that's asked, and its wider span.
+pub data PlainPlan { asks: List<(Int, Span)>, left_over_now: Int, left_over_after: Int }
+
+// This follows NOTES.md a sentence at a time, in a copy of the book where people have said yes.
+pub fn PlainBook.plan(self, is_heavier: Bool, amount: Small) -> PlainPlan {
+  waiting = List.filled_by(@orders.size, it => it).filter(it => @orders[it].stage() == "waiting")
+  may_be_asked = waiting.filter(it => @orders[it].question is none and @orders[it].holiday == @holiday)
+  var supposed = copy self
+  for place in waiting {
+    edit order = supposed.orders[place]
+    if order.question is some(question) and question.outcome == "open" { order.asked = question.to }
+    if not may_be_asked.has(place) { continue }
+    if is_heavier {
+      order.asked.high = min(order.asked.high + amount_of(amount), 6000)
+    } else {
+      order.asked.low = max(order.asked.low - amount_of(amount), 200)
+    }
+  }
+
+  (proposed, most) = (@fillable(), supposed.fillable().size)
+  left_over = waiting.filter(it => not proposed.has(it))
+  var remaining = copy may_be_asked
+  for place in proposed + left_over.reversed() {
+    if not may_be_asked.has(place) { continue }
+    var without = copy supposed
+    without.orders[place].asked = @orders[place].asked
+    if without.fillable().size == most {
+      supposed = without
+      remaining.retain(it => it != place)
+    }
+  }
+
+  PlainPlan {
+    asks: remaining.map(it => (it, supposed.orders[it].asked)),
+    left_over_now: left_over.size,
+    left_over_after: waiting.size - most,
+  }
 }
