@@ -6,6 +6,7 @@ import ../share/delivery { Arrival }
 import ../share/measures { Weight }
 import ../share/shop_details { Shop }
 import ./account { joined, signed_in }
+import ./asking { asking_for, heavier, say }
 import ./birds { deliver, delivery_of }
 import ./board { Offer }
 import ./closing { closing_now, Figures }
@@ -62,8 +63,34 @@ test "nothing about one customer's order reaches another" with scenarios {
     )
     _ = bo.send(Server.orders.reserve(form_for("Bo", 12, 15)))
     change_order(bo, order_of(bo), it => { it.phone = "555-0199" })
+    _ = bo.post_call(Server.asking.answer(order_of(ann).id, true))
     bo.send(Server.orders.cancel(Seen.of(order_of(bo))))
     use_mailed_link()
+  })
+}
+
+test "a customer who's asked can't tell how another has answered" with scenarios {
+  set_time_limit(5m)
+  two_worlds.run(play, worlds => {
+    (butcher, ann, bo) = (open_shop(), customer("Ann", 10, 12), customer("Bo", 12, 14))
+    deliver(butcher, "A1 12.5 / A2 14.8")
+    (sending, known_orders) = (asking_for(butcher, heavier(1)), [order_of(ann), order_of(bo)])
+    butcher.send(sending)
+
+    // Her yes would take the bird that's proposed to him.
+    _ = worlds.secretly_either(
+      owner: ann,
+      outsiders: [bo, anonymous()],
+      () => ann.post_call(Server.asking.answer(known_orders[0].id, true)),
+      () => ann.post_call(Server.asking.answer(known_orders[0].id, false)),
+    )
+    for outsider in [anonymous(), bo] {
+      _ = outsider.post_call(sending)
+      for order in known_orders { pry(outsider, order, delivery_of(butcher, "A1")) }
+    }
+
+    use_mailed_link()
+    expect order_of(bo).question?.ending == :no(:customer)
   })
 }
 
@@ -137,6 +164,7 @@ fn pry(outsider: TestClient, order: ShownOrder, delivery_id: Str) {
   _ = outsider.post_call(Server.counter.undo_collect(seen))
   _ = outsider.post_call(Server.counter.release(seen, :mistake))
   _ = outsider.post_call(Server.closing.close(Seen.of(figures_with_a1), true))
+  _ = outsider.post_call(Server.asking.answer(order_id, false))
   _ = outsider.post_call(Server.orders.write_in(form_for("Cy", 14, 14)))
   _ = outsider.post_call(Server.orders.reserve(form_for("Cy", 14, 14)))
 
@@ -223,5 +251,13 @@ fn fill_book(butcher: TestClient, user: TestClient, name: Str) {
   in_range = butcher.send(Server.sales.picks(order_of(user).id))
   butcher.send(Server.sales.confirm_spare(Seen.of(in_range[0]), false))
   butcher.send(Server.counter.release(Seen.of(order_of(user)), :unfit))
+
+  // No other order is near this size, so this one is asked.
+  change_order(user, order_of(user), it => { it.range = between(40, 41) })
+  tag = "{name}-5".upper_ascii()
+  deliver(butcher, "{tag} 41.5")
+  butcher.send(asking_for(butcher, heavier(0.5)))
+  say(user, is_yes: false)
+  butcher.send(Server.birds.remove(tag, delivery_of(butcher, tag), Seen<Weight>.of(41.5)))
   change_order(user, order_of(user), it => { it.range = between(7, 9) })
 }

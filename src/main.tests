@@ -3,15 +3,16 @@
 import calls { Edit, Seen }
 import tasks
 import test_tabs { css }
-import server/scenarios { kill, move_clock, power_loss, start, wait }
+import server/scenarios { checkpoint, kill, move_clock, power_loss, start, wait }
 import ../share/delivery { Arrival }
 import ../share/shop_details { Shop }
 import ./account { joined }
+import ./asking { asked_book, asking_for, heavier, usual_book }
 import ./birds { deliver, stock }
 import ./board { left_over, proposed }
 import ./closing { closing_now }
 import ./counter { collect_for }
-import ./orders { customer, form_for, order_of, Ticket }
+import ./orders { between, customer, form_for, order_of, Ticket }
 import ./people { invited }
 import ./sales { bird_of, confirming_all, one_sale }
 import ./shop { open_shop, sample_shop }
@@ -168,6 +169,60 @@ test "of a closing and an undo, a confirmation or another closing, only one succ
       if is_accepted[0] {
         expect order_of(ann).stage == :past_sale and order_of(bo).stage == :canceled
       }
+    })
+  })
+}
+
+test "the questions are saved all together or not at all, even in a crash" with scenarios {
+  set_time_limit(2m)
+  play(() => {
+    (butcher, ann, bo, _) = usual_book()
+    (retrying, sending) =
+      (butcher.with_header("idempotency-key", "ask"), asking_for(butcher, heavier(1)))
+    _ = simulate(() => retrying.post_call(sending))
+    expect (order_of(ann).question is none) == (order_of(bo).question is none)
+    retrying.send(sending)
+    expect order_of(ann).question?.wider == between(10, 13)
+    expect order_of(bo).question?.wider == between(12, 15)
+  })
+}
+
+test "of two lists that are sent at once, only one asks or mails anyone" with scenarios {
+  play(() => {
+    (butcher, ann, _, _) = usual_book()
+    racing = [heavier(1), heavier(3)].map(room => butcher.new_call(asking_for(butcher, room)))
+    since = checkpoint()
+    simulate(only: [], () => {
+      is_accepted = tasks.map_index(2, i => racing[i].send().status() == 200)
+      expect is_accepted[0] != is_accepted[1]
+      expect order_of(ann).question?.wider == between(10, if is_accepted[0] { 13 } else { 15 })
+      wait(10s)
+      expect since.outgoing_calls("MAIL").size == if is_accepted[0] { 2 } else { 1 }
+    })
+  })
+}
+
+test "a yes that races a no, an edit or a confirmation changes the range only if it's first"
+    with scenarios {
+  play(() => {
+    (butcher, _, bo, _) = asked_book()
+    (seen, which) = (order_of(bo), each(0..3))
+    rivals = [
+      butcher.new_call(Server.asking.answer(seen.id, false)),
+      butcher.new_call(
+        Server.orders.change(seen.id, Edit.of(seen.details, form_for("Bo", 12, 13)))
+      ),
+      butcher.new_call(confirming_all(butcher)),
+    ]
+
+    racing = [bo.new_call(Server.asking.answer(seen.id, true)), rivals[which]]
+    simulate(only: [], () => {
+      is_accepted = tasks.map_index(2, i => racing[i].send().status() == 200)
+
+      // Bo is still proposed A after his yes, so only the confirmation can follow it.
+      expect is_accepted[1] == (which == 2 or not is_accepted[0])
+      expect order_of(bo).details.range
+        == between(12, if is_accepted[0] { 15 } else if which == 1 { 13 } else { 14 })
     })
   })
 }
