@@ -139,10 +139,31 @@ fn chooses_first(ranges: [WeightRange], order: Int, other: Int) -> Bool {
 // which. The order with the lowest limit goes first, and takes the lightest free bird that suits
 // it.
 pub fn most_filled(ranges: [WeightRange], weights: [Weight]) -> Int {
+  proved require is_lightest_first(weights)
+  claim any takers: List<Int?> {
+    is_matching(ranges, weights, takers) and taken_birds(takers).size == result
+  }
+
+  claim every rival: List<Int?> {
+    if is_matching(ranges, weights, rival) { taken_birds(rival).size <= result }
+  }
+
   var takers = List<Int?>.filled(weights.size, none)
   var skips = List.filled_by(weights.size + 1, bird => bird)
   turns = List.filled_by(ranges.size, order => order).sorted_by(order => ranges[order].heaviest)
-  for order in turns {
+  for done, order in turns {
+    invariant is_settled(ranges, weights, takers) and are_skips(skips)
+    invariant skips.size == takers.size + 1
+    invariant every bird in 0..takers.size { (skips[bird] == bird) == (takers[bird] is none) }
+    invariant every taker in takers {
+      if taker is some(earlier) { turns[..done].has(earlier) }
+    }
+
+    invariant every earlier in turns[..done] {
+      takers.has(some(earlier))
+        or is_full(ranges, weights, takers, ranges[earlier].lightest, ranges[earlier].heaviest)
+    }
+
     lightest = weights.partition_point(weight => weight < ranges[order].lightest)
     bird = first_free(edit skips, lightest)
     if bird < weights.size and weights[bird] <= ranges[order].heaviest {
@@ -151,14 +172,30 @@ pub fn most_filled(ranges: [WeightRange], weights: [Weight]) -> Int {
     }
   }
 
+  prove every rival: List<Int?> {
+    if is_matching(ranges, weights, rival) { taken_birds(rival).size <= taken_birds(takers).size }
+  } by {
+    no_rival_fills_more(ranges, weights, takers, rival)
+  }
+
   takers.count(taker => taker is not none)
 }
 
 // A free bird's skip is its own place, and a taken one's leads past some birds that are all taken.
 // Each search lengthens the skips that it follows.
 fn first_free(edit skips: List<Int>, from: Int) -> Int {
+  proved require are_skips(skips) and 0 <= from < skips.size
+  claim are_skips(skips) and skips.size == (old skips).size
+  claim every bird in 0..skips.size { (skips[bird] == bird) == ((old skips)[bird] == bird) }
+  claim from <= result < skips.size and skips[result] == result
+  claim every passed in from..result { skips[passed] != passed }
+
   var bird = from
   while skips[bird] != bird {
+    invariant are_skips(skips) and skips.size == (old skips).size and from <= bird < skips.size
+    invariant every it in 0..skips.size { (skips[it] == it) == ((old skips)[it] == it) }
+    invariant every passed in from..bird { skips[passed] != passed }
+
     skips[bird] = skips[skips[bird]]
     bird = skips[bird]
   }
