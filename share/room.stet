@@ -11,6 +11,16 @@ pub type Amount = Pounds
 pub data Room { direction: Direction, amount: Amount }
 
 pub fn Room.widen(self, range: WeightRange) -> WeightRange {
+  // It loses nothing, and moves one end by the whole amount unless that would pass 2 or 60 lb.
+  claim result.lightest <= range.lightest and result.heaviest >= range.heaviest
+  spec down = range.lightest - result.lightest
+  spec up = result.heaviest - range.heaviest
+  claim if @direction == :heavier {
+    down == 0 and up <= @amount and (up == @amount or result.heaviest == 60)
+  } else {
+    up == 0 and down <= @amount and (down == @amount or result.lightest == 2)
+  }
+
   match @direction {
     :heavier => WeightRange { ..range, heaviest: min(range.heaviest + @amount, 60) }
     :lighter => WeightRange { ..range, lightest: max(range.lightest - @amount, 2) }

@@ -84,20 +84,16 @@ export mutation close(
     }
   }
 
-  // Just the overdue orders are canceled. Apart from that and the past sales, no order changes.
+  // Just the overdue orders are canceled, which ends their open questions. Apart from that and the
+  // past sales, no order changes.
   claim if succeeds {
     every id: Text {
       if (old db).orders.row(id) is some(earlier) {
         db.orders.row(id) is some(later)
-          and later == Order {
+          and later == canceled_if(is_overdue(old db, id, tx.now), Order {
             ..earlier,
-            canceled_by: if is_overdue(old db, id, tx.now) {
-              :closing
-            } else {
-              earlier.canceled_by
-            },
             past_sale: later.past_sale,
-          }
+          })
       }
     }
   }
@@ -135,7 +131,8 @@ fn cancel_unmailed(edit db: State, ids: [Text]) {
 }
 
 spec fn canceled_if(is_canceled: Bool, order: Order?) -> Order? {
-  if is_canceled { Order { ..try order, canceled_by: :closing } } else { order }
+  if not is_canceled { return order }
+  Order { ..try order, canceled_by: :closing }.with_question_ended(:canceled)
 }
 
 fn close_sales(edit db: State) {

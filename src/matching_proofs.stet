@@ -165,6 +165,7 @@ proof fn no_rival_fills_more(
 // No skip leads back, off the end, or past a free bird.
 spec fn are_skips(skips: [Int]) -> Bool {
   every bird in 0..skips.size {
-    bird <= skips[bird] < skips.size and every passed in bird..skips[bird] { skips[passed] != passed }
+    bird <= skips[bird] < skips.size
+      and every passed in bird..skips[bird] { skips[passed] != passed }
   }
 }

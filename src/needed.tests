@@ -1,17 +1,17 @@
 import ../share/measures { Pounds }
 import ./orders { between }
 
-expect needed_yeses([], [], [], [12]) == Needed { orders: [], filled: 0 }
+expect needed_yeses([], [], [], [12]) == Needed { ranges: [], filled: 0 }
 
 test "a whole chain of yeses is needed, so that everyone can move up a bird" {
   (own, wider) = ([between(10, 12), between(12, 14)], [between(10, 13), between(12, 15)])
-  expect needed_yeses(own, wider, [1, 0], [12.5, 14.8]) == Needed { orders: [1, 0], filled: 2 }
+  expect needed_yeses(own, wider, [1, 0], [12.5, 14.8]) == Needed { ranges: wider, filled: 2 }
 }
 
 test "of two yeses that would each do, the one whose turn is first is left out" {
   (own, wider) = ([between(14, 16); 2], [between(13, 16); 2])
-  expect needed_yeses(own, wider, [0, 1], [13.5]).orders == [1]
-  expect needed_yeses(own, wider, [1, 0], [13.5]).orders == [0]
+  expect needed_yeses(own, wider, [0, 1], [13.5]).ranges == [own[0], wider[1]]
+  expect needed_yeses(own, wider, [1, 0], [13.5]).ranges == [wider[0], own[1]]
 }
 
 // The numbers are small, so that ties and shortages are common.
@@ -38,11 +38,11 @@ test "the yeses that are kept fill as many as all would, and each is needed for 
 
   turns = List.filled_by(wishes.size, order => order).sorted_by(order => wishes[order].turn)
   found = needed_yeses(own, wider, turns, weights)
-  agreed = List.filled_by(own.size, it => if found.orders.has(it) { wider[it] } else { own[it] })
   expect found.filled == proposed_count(wider, weights)
-  expect found.filled == proposed_count(agreed, weights)
-  for order in found.orders {
-    var after_no = copy agreed
+  expect found.filled == proposed_count(found.ranges, weights)
+  for order, range in found.ranges {
+    if range == own[order] { continue }
+    var after_no = copy found.ranges
     after_no[order] = own[order]
     expect proposed_count(after_no, weights) < found.filled
   }

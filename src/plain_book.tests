@@ -247,7 +247,8 @@ fn PlainBook.answer(edit self, who: Person, place: Int, is_yes: Bool) {
   }
 
   refuse_if(question.outcome != "open", "This question ended when {question.outcome}.")
-  outcome = "{if is_yes { "yes" } else { "no" }} by {if who == :butcher { "shop" } else { "customer" }}"
+  outcome =
+    "{if is_yes { "yes" } else { "no" }} by {if who == :butcher { "shop" } else { "customer" }}"
   @orders[place].question = PlainQuestion { ..question, outcome }
   if is_yes { @orders[place].asked = question.to }
 }
@@ -324,7 +325,8 @@ pub data PlainPlan { asks: List<(Int, Span)>, left_over_now: Int, left_over_afte
 // This follows NOTES.md a sentence at a time, in a copy of the book where people have said yes.
 pub fn PlainBook.plan(self, is_heavier: Bool, amount: Small) -> PlainPlan {
   waiting = List.filled_by(@orders.size, it => it).filter(it => @orders[it].stage() == "waiting")
-  may_be_asked = waiting.filter(it => @orders[it].question is none and @orders[it].holiday == @holiday)
+  may_be_asked =
+    waiting.filter(it => @orders[it].question is none and @orders[it].holiday == @holiday)
   var supposed = copy self
   for place in waiting {
     edit order = supposed.orders[place]

@@ -3,6 +3,7 @@
 import calls { Edit, Seen }
 import server/backend { Tx, User }
 import ./access
+import ./asking
 import ./orders { OrderForm, ShownOrder }
 import ./roles { Role }
 import ./rows { Bird }
@@ -60,6 +61,7 @@ pub type Write =
   | reserve(OrderForm)
   | change(id: Text, edited: Edit<OrderForm>)
   | cancel(Seen<ShownOrder>)
+  | answer(id: Text, is_yes: Bool)
 
 // allow(lost-edit): This only finds out whether the write is refused.
 fn attempt(db: State, tx: Tx, user: User, write: Write) {
@@ -68,6 +70,7 @@ fn attempt(db: State, tx: Tx, user: User, write: Write) {
     :reserve(details) => _ = orders.reserve(user, edit own_db, edit own_tx, details)
     :change(id, edited) => _ = orders.change(user, edit own_db, edit own_tx, id, edited)
     :cancel(seen) => orders.cancel(user, edit own_db, edit own_tx, seen)
+    :answer(id, is_yes) => asking.answer(user, edit own_db, id, is_yes)
   }
 }
 
@@ -101,6 +104,7 @@ pub fn hidden_bird_changes_no_refusal(
 
   // Each kind of write is taken in turn.
   prove if write is :cancel(_) { identical(before, after) }
+  prove if write is :answer(_, _) { identical(before, after) }
   prove if write is :change(_, _) { identical(before, after) }
   prove if write is :reserve(_) { identical(before, after) }
   proof_only(identical(before, after))

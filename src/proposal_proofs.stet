@@ -53,7 +53,7 @@ spec fn taker_of(pairs: [(Request, FreeBird)], requests: [Request], bird: FreeBi
 
 // Any rival can be written as `best_matching` writes its answer, and fills no fewer orders that
 // way.
-proof fn rival_has_takers(
+pub proof fn rival_has_takers(
   rival: [(Request, FreeBird)],
   requests: [Request],
   birds: [FreeBird],
@@ -70,4 +70,16 @@ proof fn rival_has_takers(
   takers = birds.map(bird => taker_of(rival, requests, bird))
   prove matching.is_matching(ranges, weights, takers)
   pigeonhole(rival, pair => birds.find(pair.1) else 0, matching.taken_birds(takers))
+}
+
+// And the other way round, any such answer can be written as pairs.
+pub proof fn takers_have_pairs(takers: [Int?], requests: [Request], birds: [FreeBird]) {
+  require requests.all_distinct(it => it.order_id), birds.all_distinct(bird => bird.tag)
+  require matching.is_matching(requests.map(it => it.range), birds.map(it => it.weight), takers)
+  claim any pairs: List<(Request, FreeBird)> {
+    is_possible(pairs, requests, birds) and pairs.size == matching.taken_birds(takers).size
+  }
+
+  pairs = matching.taken_birds(takers).map(bird => (requests[takers[bird] else 0], birds[bird]))
+  prove is_possible(pairs, requests, birds)
 }

@@ -49,6 +49,11 @@ pub fn Order.open_question(self) -> Question? {
   if room.is_open(@question) { @question } else { none }
 }
 
+// What the claims mean by an order whose question, if it's open, has been given this ending.
+pub spec fn Order.with_question_ended(self, ending: Ending) -> Order {
+  Order { ..self, question: @question.map(it => Question { ..it, ending: it.ending else ending }) }
+}
+
 // A question that has already ended keeps the ending that it has.
 pub fn Order.end_question(edit self, ending: Ending) {
   if edit @question is some(question) and question.ending is none { question.ending = ending }

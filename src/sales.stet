@@ -40,6 +40,19 @@ spec fn only_sells(before: State, after: State) -> Bool {
   }
 }
 
+// No order has changed, except that each which has gained a bird has had any open question ended.
+spec fn only_ends_questions(before: State, after: State) -> Bool {
+  every id: Text {
+    order = before.orders.row(id)
+    after.orders.row(id)
+      == if after.has_bird(id) and not before.has_bird(id) {
+        order.map(it => it.with_question_ended(:bird_confirmed))
+      } else {
+        order
+      }
+  }
+}
+
 // Confirms some or all of the proposal. Each pair has to be in it still, at the price that the
 // butcher saw, since a pair from an old proposal could leave someone without who needn't be.
 export mutation confirm(_: Staff, edit db: State, edit tx: Tx, seen: Seen<List<Pairing>>) {
@@ -47,7 +60,8 @@ export mutation confirm(_: Staff, edit db: State, edit tx: Tx, seen: Seen<List<P
     every pairing in seen.value { is_sold_as_offered(db, pairing.order_id, pairing.offer) }
   }
 
-  claim only_sells(old db, db) and identical(db, State { ..old db, birds: db.birds })
+  claim only_sells(old db, db) and only_ends_questions(old db, db)
+  claim identical(db, State { ..old db, orders: db.orders, birds: db.birds })
 
   // A bird that the butcher didn't send isn't confirmed.
   claim every tag: Text {
@@ -68,7 +82,7 @@ export mutation confirm(_: Staff, edit db: State, edit tx: Tx, seen: Seen<List<P
   )
   prove every pairing in seen.value { offers.get(pairing.order_id) == pairing.offer }
   for done, pairing in seen.value {
-    invariant only_sells(old db, db)
+    invariant only_sells(old db, db) and only_ends_questions(old db, db)
     invariant db.shop == (old db).shop
     invariant every tag: Text { db.birds.row(tag)?.weight == (old db).birds.row(tag)?.weight }
     invariant every sold in seen.value[..done] { is_sold_as_offered(db, sold.order_id, sold.offer) }
