@@ -1,8 +1,8 @@
 # Notes
 
 ## Open questions
-- **Is a list of whom to ask out of date if only its totals have changed?** It is, since the butcher decided by them too. So a new order that would be left over makes them look again. The alternative is to go by the names and ranges alone.
-- **Does "left over now" count the open questions as a yes?** It doesn't, so it agrees with Matching's total, and "now proposed a bird" goes by Matching too. "After every yes" does count them.
+- **May a first range change who goes without?** It doesn't. Say that Ed could have Jo's only bird, and a newer order could then have his. Just as many would be filled, but Jo would lose her turn, so Ed keeps the bird in his extra room. The alternative is to put first ranges before the queue.
+- **Does one older order's first range come before those of two newer ones?** It does, as it would if they wanted the same bird. The alternative is to give as many orders their first range as possible, whatever their age.
 
 ## Rules that always hold
 ### Who may see and do what
@@ -22,6 +22,8 @@
 - No bird is proposed to two orders, and no order is proposed two birds.
 - No other matching would fill more orders than the proposal does.
 - Nobody is left over while a bird that suits them is proposed to someone who ordered later.
+- No order is proposed a bird in its extra room while one in its first range is spare.
+- Preferring a first range changes no order's range or answer.
 
 ### Asking for more room
 - No order is asked twice, or for a yes that isn't needed when it's asked. A yes is needed if fewer orders could be filled without it, when every other open question is counted as a yes.
@@ -60,13 +62,17 @@
 - A new pickup day has to be one of the shop's, and not have passed. The shop has no time zone, so the server counts a day as passed once it has ended everywhere. An order keeps its day if the shop's days change.
 - A tag has up to 12 letters, digits and hyphens, and is saved in capitals. Weights run from 2 to 60 lb.
 - A delivery is saved whole or not at all, and has up to 500 birds.
-- The proposal gives each order the lightest bird that it can, and confirming part of it leaves the rest as it was.
+- An order's first range is the one that it had when it was asked, with both ends, and the rest of its range is its extra room. It has one only while its range is the one that it said yes to, whoever gave the yes and whenever. An edit never makes one.
+- An order is proposed a bird in its first range wherever the same orders can still be filled, even one that would have gone to another order. If two can't both have that, the older does.
+- After that, the proposal gives each order the lightest bird that it can. Confirming part of it leaves the rest as it was.
+- Matching marks a proposed bird that's outside its order's first range "extra room", and shows that range beside it. A customer is shown neither.
+- Matching opens within about a second for 2,000 orders and birds, 500 of them with a yes.
 - Once an order has a bird, its pickup day, name, phone and note can change, but not its range, and it can't be canceled.
-- A butcher can confirm any spare bird for a waiting order, but not one that's proposed to someone else. If it's outside the range, that has to be stretched to reach it. If the bird is reweighed meanwhile, they're asked for the customer's agreement again.
+- A butcher can confirm any spare bird for a waiting order, but not one that's proposed to someone else. If it's outside the range, that has to be stretched to reach it. If the bird is reweighed meanwhile, they're asked for the customer's agreement again. A bird in an order's extra room needs no agreement.
 - A butcher asks for heavier or lighter, by 0.5 to 4 lb in half pounds. That end of a range moves so far, stopping at 2 or 60 lb.
 - To find whom to ask, suppose that all who may be asked say yes. Then leave them out one at a time, whenever just as many orders could be filled without that yes: first those now proposed a bird, oldest first, and then those left over, newest first.
-- The butcher is first shown that list, with each wider range, who needs a call, and how many are left over now and after every yes. It takes under two seconds for 2,000 orders and birds. The questions are all saved, or none is if the orders on the list, their ranges or either total has changed.
-- A question gives the customer their range, the wider one, and what its heaviest bird would cost at their order's price when it's shown or mailed. It says that neither answer promises a bird.
+- The butcher is first shown that list, with each wider range, who needs a call, and how many are left over now and after every yes. The first total is Matching's own, and only the second counts the open questions. It takes under two seconds for 2,000 orders and birds. The questions are all saved, or none is if the orders on the list, their ranges or either total has changed.
+- A question gives the customer their range, the wider one, and what its heaviest bird would cost at their order's price when it's shown or mailed. It says that neither answer promises a bird. Their page keeps each range on one line.
 - A customer can answer with online orders off, and a butcher can record either answer for anyone. An answer to a question that has ended is refused, with what ended it.
 - A yes is like any change of range, so an older order may take a bird that was proposed to a newer one.
 - Matching lists the open questions, and Confirm all says how many of its orders have yet to answer. Orders shows what each order was asked, its answer, and whether the customer or the shop gave it.
