@@ -37,11 +37,20 @@ pub data Question { range: WeightRange, wider: WeightRange, ending: Ending? = no
 
 pub fn is_open(question: Question?) -> Bool { question is some(it) and it.ending is none }
 
+// A range is a piece of its own, so that the page can keep it on one line.
+pub data Piece { text: Text, is_range: Bool = false }
+
 // What the customer reads, on their page and in their mail. `per_pound` is their order's price.
-pub fn Question.paragraphs(self, per_pound: PricePerPound) -> List<Text> {
+pub fn Question.paragraphs(self, per_pound: PricePerPound) -> List<List<Piece>> {
   most = wording.money(price_of(@wider.heaviest, per_pound))
-  [
-    "You asked for {wording.range(@range)}. Could you take {wording.range(@wider)}? At your price today, that would cost up to {most}.",
-    "Neither answer promises you a bird, and you keep your place in the queue either way.",
+  asking: List<Piece> = [
+    Piece { text: "You asked for " },
+    Piece { text: wording.range(@range), is_range: true },
+    Piece { text: ". Could you take " },
+    Piece { text: wording.range(@wider), is_range: true },
+    Piece { text: "? At your price today, that would cost up to {most}." },
   ]
+
+  caution = "Neither answer promises you a bird, and you keep your place in the queue either way."
+  [asking, [Piece { text: caution }]]
 }

@@ -58,6 +58,7 @@ fieldset[name=code] { display: contents }
   clip-path: polygon(0.5rem 0, 100% 0, 100% 100%, 0.5rem 100%, 0 50%);
 }
 
+.one-line { white-space: nowrap }
 .two-lines { display: inline-grid; overflow-wrap: anywhere }
 .two-lines small { font-weight: 400; color: var(--muted-foreground) }
 .two-lines .badge { justify-self: start }

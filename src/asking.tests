@@ -351,6 +351,7 @@ test "those who are asked read the question and answer it, and nobody else sees 
       "Neither answer promises you a bird, and you keep your place in the queue either way.",
     ]
 
+    expect tab.texts(css(".question .one-line")) == ["10–12 lb", "10–13 lb"]
     tab.click("Yes, make it 10–13 lb")
     expect tab.is_visible("Thank you. Your order is for 10–13 lb.")
     expect tab.count(css(".question")) == 0 and tab.texts(css(".order dd"))[0] == "10–13 lb"

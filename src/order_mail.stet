@@ -131,7 +131,7 @@ fn news_of(order: Order, ticket: Ticket?) -> News? {
 fn news_of_question(db: State, order_id: Str, order: Order) -> News? {
   question = try order.open_question()
   per_pound = db.price_per_pound_for(order_id) catch _ { panic("a shop with orders is set up") }
-  text = question.paragraphs(per_pound).join("\n")
+  text = question.paragraphs(per_pound).map(pieces => pieces.map(it => it.text).join("")).join("\n")
   News {
     subject: "A question about your turkey",
     text: "{text}\nPlease answer yes or no on your page, at the link below, or call us.",

@@ -92,7 +92,11 @@ view QuestionBox(order: ShownOrder, question: Question, shop: Shop) {
 
   <div class="question stack">
     <h3>"Could you give us a little more room?"</h3>
-    for paragraph in question.paragraphs(@per_pound) { <p>{paragraph}</p> }
+    for i, pieces in question.paragraphs(@per_pound) key i {
+      <p>
+        for j, piece in pieces key j { <span class.one-line={piece.is_range}>{piece.text}</span> }
+      </p>
+    }
     <div class="row">
       <button on.click={await answer(true)}>"Yes, make it {wording.range(question.wider)}"</button>
       <button on.click={await answer(false)}>"No, keep {wording.range(question.range)}"</button>
