@@ -37,6 +37,12 @@ pub data Question { range: WeightRange, wider: WeightRange, ending: Ending? = no
 
 pub fn is_open(question: Question?) -> Bool { question is some(it) and it.ending is none }
 
+// What an order had when it was asked, for as long as its `range` is the one that it said yes to.
+pub fn first_range(range: WeightRange, question: Question?) -> WeightRange? {
+  asked = try question
+  if asked.ending is some(:yes(_)) and asked.wider == range { asked.range } else { none }
+}
+
 // A range is a piece of its own, so that the page can keep it on one line.
 pub data Piece { text: Text, is_range: Bool = false }
 

@@ -2,6 +2,7 @@
 import fields
 import server/backend { Staff, User }
 import ../share/measures { Dollars, next_price_per_pound, price_of, Weight }
+import ../share/room
 import ./orders { ShownOrder }
 import ./proposal { FreeBird, nearest_above, nearest_below, Request }
 import ./state { State }
@@ -115,7 +116,8 @@ export query current(staff: Staff, db: State) -> Board {
 // ## What the claims mean
 
 spec fn request_of(order: ShownOrder) -> Request {
-  Request { order_id: order.id, range: order.details.range }
+  range = order.details.range
+  Request { order_id: order.id, range, first_range: room.first_range(range, order.question) }
 }
 
 spec fn Offer.bird(self) -> FreeBird { FreeBird { tag: @tag, weight: @weight } }

@@ -4,8 +4,14 @@ part proposal_proofs
 
 import ../share/measures { Weight, WeightRange }
 import ./matching
+import ./preferring
 
-pub data Request { order_id: Text, range: WeightRange }
+// An order that has said yes to more room would still rather have a bird in its `first_range`.
+pub data Request { order_id: Text, range: WeightRange, first_range: WeightRange? = none }
+
+// What the order would rather have.
+pub fn Request.preferred(self) -> WeightRange { @first_range else @range }
+
 pub data FreeBird { tag: Text, weight: Weight }
 
 pub data Proposal {
@@ -77,16 +83,19 @@ pub fn propose(requests: [Request], free: [FreeBird]) -> Proposal {
     }
   }
 
-  // Nobody is proposed a heavier bird, which costs more, while a lighter one that suits is spare.
+  // Nobody is proposed a heavier bird, which costs more, while a lighter one that suits is spare,
+  // unless the lighter one would take them out of their first range.
   claim every (request, bird) in result.pairs {
     every other in result.spare {
-      if request.range.accepts(other.weight) { bird.weight <= other.weight }
+      if request.range.accepts(other.weight) and other.weight < bird.weight {
+        request.first_range is some(first) and first.accepts(bird.weight) and not first.accepts(other.weight)
+      }
     }
   }
 
   birds = free.sorted_by(bird => bird.weight)
   (ranges, weights) = (requests.map(it => it.range), birds.map(it => it.weight))
-  takers = matching.best_matching(ranges, weights)
+  takers = preferring.preferred_matching(ranges, requests.map(it => it.preferred()), weights)
   prove every rival: List<(Request, FreeBird)> {
     if is_possible(rival, requests, free) { rival.size <= matching.taken_birds(takers).size }
   } by {

@@ -6,6 +6,7 @@ import server/private_rows { Private }
 import server/saved_state
 import server/store
 import ../share/measures { next_price_per_pound, PricePerPound }
+import ../share/room
 import ../share/shop_details { Shop }
 import ./proposal { FreeBird, is_oldest_first, Proposal, propose, Request }
 import ./roles { Role }
@@ -217,10 +218,11 @@ pub spec fn State.has_bird(self, order_id: Str) -> Bool {
   any tag: Text { @buyer_of(tag) == order_id }
 }
 
-// The book has this order, with this range, and it's neither canceled nor filled.
+// The book has this order, with these ranges, and it's neither canceled nor filled.
 pub spec fn State.is_waiting(self, request: Request) -> Bool {
   @orders.row(request.order_id) is some(order)
     and order.range == request.range
+    and room.first_range(order.range, order.question) == request.first_range
     and order.canceled_by is none
     and order.past_sale is none
     and not @has_bird(request.order_id)
@@ -259,7 +261,8 @@ pub fn State.requests(self) -> List<Request> {
 
   @orders.all().to_list().filter_map(((order_id, order)) => {
     is_waiting = order.is_open() and @bird_for(order_id) is none
-    if is_waiting { Request { order_id, range: order.range } } else { none }
+    first_range = room.first_range(order.range, order.question)
+    if is_waiting { Request { order_id, range: order.range, first_range } } else { none }
   })
 }
 
