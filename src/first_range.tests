@@ -1,8 +1,9 @@
 // What's proposed after a yes to more room. The price is $4.25 a pound.
 import calls { Seen }
-import server/scenarios { TestClient, kill, start }
+import test_tabs { css }
+import server/scenarios { TestClient, kill, start, wait }
 import ./asking { asking_for, heavier, lighter, say }
-import ./birds { deliver }
+import ./birds { column, deliver }
 import ./main { play }
 import ./orders { between, change_order, customer, order_of }
 import ./sales { bird_of, confirming_all, Pairing, release_from }
@@ -86,7 +87,7 @@ test "a first range takes a bird from another order, and either can be confirmed
 }
 
 // Returns the butcher. Ed and Flo have both gone from 14–16 lb to 13–16 lb, and then G has come.
-fn two_want_one_bird() -> TestClient {
+pub fn two_want_one_bird() -> TestClient {
   (butcher, ed, flo) = (open_shop(), customer("Ed", 14, 16), customer("Flo", 14, 16))
   deliver(butcher, "F 13.5 / K 13.2")
   butcher.send(asking_for(butcher, lighter(1)))
@@ -157,5 +158,58 @@ test "a first range outlasts a release, and so does the promised price" with sce
     set_price(butcher, 5)
     deliver(butcher, "G 15")
     expect offers(butcher) == ["Ed G $63.75"] and order_of(ed).details.range == between(13, 16)
+  })
+}
+
+// ## Through the page
+
+const mark = "extra room first range 14–16 lb"
+
+test "Matching marks a bird in the extra room, and Ed sees nothing of it"
+    with scenarios, test_tabs {
+  play(() => {
+    (butcher, ed) = eds_book()
+    (tab, eds_screen) = (butcher.open_tab("/matching"), ed.open_tab("/").screen())
+    expect column(tab, 2) == ["13–16 lb"] and column(tab, 3) == ["F {mark}"]
+    deliver(butcher, "G 15 / H 14")
+    wait(5s)
+    expect column(tab, 3) == ["H"] and column(tab, 5) == ["$59.50"]
+    expect ed.open_tab("/").screen() == eds_screen and not eds_screen.contains("14–16")
+
+    change_order(ed, order_of(ed), it => { it.range = between(13, 17) })
+    wait(5s)
+    expect column(tab, 3) == ["F"]
+  })
+}
+
+test "only an order that's outside its own first range is marked" with scenarios, test_tabs {
+  play(() => {
+    butcher = two_want_one_bird()
+    _ = customer("Jo", 13, 16)
+    tab = butcher.open_tab("/matching")
+    expect tab.texts(css(".customer")) == ["Flo", "Jo", "Ed"]
+    expect column(tab, 3) == ["K {mark}", "F", "G"]
+  })
+}
+
+test "a bird over a first range is marked too" with scenarios, test_tabs {
+  play(() => {
+    (butcher, ann) = (open_shop(), customer("Ann", 10, 12))
+    deliver(butcher, "A 12.5")
+    butcher.send(asking_for(butcher, heavier(1)))
+    say(ann, is_yes: true)
+    expect column(butcher.open_tab("/matching"), 3) == ["A extra room first range 10–12 lb"]
+  })
+}
+
+test "a butcher swaps to a bird in the extra room with no tick" with scenarios, test_tabs {
+  play(() => {
+    (butcher, ed) = eds_book()
+    deliver(butcher, "G 15")
+    tab = butcher.open_tab("/matching")
+    tab.click("Swap the bird for Ed")
+    expect tab.count(css("dialog input[type=checkbox]")) == 0
+    tab.click("Confirm this bird")
+    expect bird_of(ed) == "F 13.50 lb $57.38"
   })
 }

@@ -2,6 +2,7 @@
 import calls
 import extra/data_table { column, DataTable }
 import ../../share/measures { WeightRange }
+import ../../share/room
 import ../../share/wording
 import ../../src/board { LeftOver, Offer, Proposed }
 import ../../src/sales { Pairing }
@@ -35,7 +36,7 @@ pub view ProposedTable(rows: List<Proposed>, scale: Scale, on.pick: Picking) {
           birds={[row.offer.weight]}
           scale={scale}
         />
-        "offer.tag" => <span class="tag">{row.offer.tag}</span>
+        "offer.tag" => <ProposedBird row={row}/>
         "offer.weight" => "{wording.weight(row.offer.weight)}"
         "offer.price" => "{wording.money(row.offer.price)}"
         else => <span class="row-buttons">
@@ -51,6 +52,18 @@ pub view ProposedTable(rows: List<Proposed>, scale: Scale, on.pick: Picking) {
       }
     }
   </DataTable>
+}
+
+view ProposedBird(row: Proposed) {
+  first_range = room.first_range(row.order.details.range, row.order.question)
+
+  <span class="tag">{row.offer.tag}</span>
+  if first_range is some(first) and not first.accepts(row.offer.weight) {
+    <small class="extra-room">
+      <span class="badge warning">"extra room"</span>
+      <span class="muted one-line">" first range {wording.range(first)}"</span>
+    </small>
+  }
 }
 
 view ConfirmButton(row: Proposed) {
