@@ -278,6 +278,19 @@ fn Day.expect_right_proposal(self) {
     expect weight is some(free) and @model.orders[@place_of(pair.order)].asked.has(free)
   }
 
+  var given_first_range = List<Int>()
+  for pair in @board.proposed {
+    (place, weight) = (@place_of(pair.order), pair.offer.weight.units)
+    var wanted = @model.orders[place].asked
+    if @model.orders[place].first_span() is some(first) and first.has(weight) {
+      given_first_range.push(place)
+      wanted = first
+    }
+
+    expect not spare.any((_, other) => wanted.has(other) and other < weight)
+  }
+
+  expect given_first_range.sorted() == @model.given_first_range()
   for left in @board.left_over {
     asked = @model.orders[@place_of(left.order)].asked
     expect left.lighter?.weight.units == spare.values().filter(it => it < asked.low).max()
@@ -330,6 +343,21 @@ fn morning_with_questions() -> Day {
   day
 }
 
+// The morning goes on until Bo (0) and Ann (1) have both said yes to a lighter bird. Bird 5 is then
+// the only one in their first ranges, and Ann is proposed it.
+fn morning_with_yeses() -> Day {
+  var day = morning()
+  deeds: List<Deed> = [
+    :cancel(:butcher, 0), :cancel(:bo, 1), :order(:ann, 3, 5), :order(:bo, 3, 4), :reweigh(4, 1),
+    :ask(false, 3), :answer(:bo, 0, true), :answer(:butcher, 1, true), :deliver(5, 4),
+  ]
+
+  for deed in deeds { day.act(deed) }
+  expect day.board.proposed.map(it => "{it.order.details.name} {it.offer.tag}")
+    == ["bo T4", "ann T5"]
+  day
+}
+
 type Deeds = List<Deed> where it.size <= 25
 
 test "whatever anyone does, the server agrees with a plain book" (deeds: Deeds) with scenarios {
@@ -349,6 +377,15 @@ test "whatever follows some questions, the server agrees with a plain book" (dee
 
     // By now each question is either open or has ended for good.
     for order in 0..=5 { day.act(:answer(:butcher, order, true)) }
+  })
+}
+
+test "whatever follows some yeses, the server agrees with a plain book" (deeds: Deeds)
+    with scenarios {
+  set_time_limit(2m)
+  play(() => {
+    var day = morning_with_yeses()
+    for deed in deeds { day.act(deed) }
   })
 }
 

@@ -319,6 +319,30 @@ pub fn PlainBook.fillable(self) -> List<Int> {
   filled
 }
 
+// What it had when it was asked, while its range is the one that it said yes to.
+pub fn PlainOrder.first_span(self) -> Span? {
+  question = try @question
+  if question.outcome.starts_with("yes") and @asked == question.to { question.from } else { none }
+}
+
+// The places of the orders whose bird has to be in their first range. Oldest first, each is held to
+// that range in a copy of the book, unless that changes who is filled.
+pub fn PlainBook.given_first_range(self) -> List<Int> {
+  filled = @fillable()
+  var supposed = copy self, given = List<Int>()
+  for place in filled {
+    first = @orders[place].first_span() else continue
+    var narrowed = copy supposed
+    narrowed.orders[place].asked = first
+    if narrowed.fillable() == filled {
+      supposed = narrowed
+      given.push(place)
+    }
+  }
+
+  given
+}
+
 // `asks` has the place of each order that's asked, and its wider span.
 pub data PlainPlan { asks: List<(Int, Span)>, left_over_now: Int, left_over_after: Int }
 
