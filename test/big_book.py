@@ -1,7 +1,8 @@
 #!/usr/bin/env python3
 """Runs a book of 2,000 orders and 2,000 birds through the built server.
 
-It asks for more room, confirms the birds and closes the holiday.
+It asks for more room, confirms the birds and closes the holiday. A second book of that size has 500
+orders with a first range.
 """
 import datetime
 import http.client
@@ -91,7 +92,7 @@ def ends_of(wanted):
     return float(wanted["lightest"]), float(wanted["heaviest"])
 
 
-def check():
+def check_holiday():
     draw = random.Random(1)
     ranges = [(low, low + draw.randint(1, 6)) for low in draw.choices(range(8, 22), k=SIZE)]
     weights = [draw.randint(1000, 2800) / 100 for _ in range(SIZE)]
@@ -121,11 +122,49 @@ def check():
     assert {it["ticket"]["tag"] for it in call("orders/book") if it["stage"] == "past_sale"} == tags
 
 
-with tempfile.TemporaryDirectory() as data:
-    settings = {"DATA": data, "ADMIN_EMAIL": LOGIN["email"], "ADMIN_PASSWORD": LOGIN["password"]}
-    server = subprocess.Popen([os.environ["PROGRAM"]], env={**os.environ, **settings})
-    try:
-        check()
-    finally:
-        server.kill()
-        server.wait()
+def check_first_ranges():
+    draw = random.Random(2)
+    ranges = [(low, low + draw.randint(1, 6)) for low in draw.choices(range(12, 22), k=SIZE)]
+    weights = sorted(draw.randint(800, 2200) / 100 for _ in range(SIZE))
+    sign_in_once_started()
+    fill_book(ranges, weights)
+    plan = call("asking/preview", room={"direction": "lighter", "amount": 4})["plan"]
+    call("asking/send", seen=plan)
+    firsts = {ask["order_id"]: ends_of(ask["range"]) for ask in plan["asks"][: SIZE // 4]}
+    assert len(firsts) == SIZE // 4
+    for order_id in firsts:
+        call("asking/answer", order_id=order_id, is_yes=True)
+
+    # Some of the light birds turn out to be heavier, so not every yes is needed any more.
+    for bird in call("birds/list"):
+        number = int(bird["tag"][1:])
+        if number < SIZE // 4 and number % 2 == 0:
+            weights[number] = draw.randint(1200, 2600) / 100
+            change = {"was": bird["weight"], "now": weights[number]}
+            call("birds/reweigh", tag=bird["tag"], delivery_id=bird["delivery_id"], weight=change)
+
+    started = time.monotonic()
+    proposed = call("board/current")["proposed"]
+    seconds = time.monotonic() - started
+    print(f"Proposed {len(proposed)} birds after {len(firsts)} yeses in {seconds:.2f} s.")
+    assert seconds < 1
+
+    ranges = [ends_of(it["details"]["range"]) for it in call("orders/book")]
+    assert len(proposed) == most_that_can_be_filled(ranges, weights)
+    spare = [float(it["weight"]) for it in call("birds/list") if it["status"] == "spare"]
+    given = {it["order"]["id"]: float(it["offer"]["weight"]) for it in proposed}
+    missed = [(low, high) for key, (low, high) in firsts.items() if given.get(key, low) < low]
+    print(f"{len(missed)} are in their extra room, and {len(spare)} birds are spare.")
+    assert 0 < len(missed) < len(firsts) and spare
+    assert not any(low <= weight <= high for low, high in missed for weight in spare)
+
+
+for check in [check_holiday, check_first_ranges]:
+    with tempfile.TemporaryDirectory() as data:
+        settings = {"DATA": data, "ADMIN_EMAIL": LOGIN["email"], "ADMIN_PASSWORD": LOGIN["password"]}
+        server = subprocess.Popen([os.environ["PROGRAM"]], env={**os.environ, **settings})
+        try:
+            check()
+        finally:
+            server.kill()
+            server.wait()
