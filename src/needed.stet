@@ -49,6 +49,7 @@ pub fn needed_yeses(
       found.ranges[it] == own[it] or is_needed(found, own, weights, it)
     }
 
+    if own[order] == wider[order] { continue }
     found.ranges[order] = own[order]
     if most_filled(found.ranges, weights) < found.filled { found.ranges[order] = wider[order] }
   }
