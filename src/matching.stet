@@ -28,6 +28,11 @@ pub fn best_matching(ranges: [WeightRange], weights: [Weight]) -> List<Int?> {
     }
   }
 
+  // And it couldn't be filled without leaving an older order over.
+  claim every order in 0..ranges.size {
+    result.has(some(order)) or is_crowded_out(ranges, weights, result, order)
+  }
+
   // No order passes over a lighter bird that suits it and ends up spare.
   claim every bird in 0..weights.size {
     every lighter in 0..bird {
@@ -50,7 +55,21 @@ pub fn best_matching(ranges: [WeightRange], weights: [Weight]) -> List<Int?> {
         or any limit: Weight { is_shut_out(ranges, weights, takers, older, limit) }
     }
 
-    if make_room(ranges, weights, takers, order) is some(moved) { takers = moved }
+    invariant every older in 0..order {
+      takers.has(some(older)) or is_crowded_out(ranges, weights, takers, older)
+    }
+
+    if make_room(ranges, weights, takers, order) is some(moved) {
+      takers = moved
+    } else {
+      prove every rival: List<Int?> {
+        if is_matching(ranges, weights, rival) and rival.has(some(order)) {
+          drops_older(takers, rival, order)
+        }
+      } by {
+        rival_drops_someone(ranges, weights, takers, order, rival)
+      }
+    }
   }
 
   takers

@@ -24,6 +24,25 @@ pub spec fn taken_birds(takers: [Int?]) -> [Int] {
 
 // ## Why an order is left over
 
+// The rival leaves over someone who is older than this order, and whom `takers` fills.
+pub spec fn drops_older(takers: [Int?], rival: [Int?], order: Int) -> Bool {
+  any older in 0..order { takers.has(some(older)) and not rival.has(some(older)) }
+}
+
+// This order could only be filled in place of an older one.
+pub spec fn is_crowded_out(
+  ranges: [WeightRange],
+  weights: [Weight],
+  takers: [Int?],
+  order: Int,
+) -> Bool {
+  every rival: List<Int?> {
+    if is_matching(ranges, weights, rival) and rival.has(some(order)) {
+      drops_older(takers, rival, order)
+    }
+  }
+}
+
 // There is a taker, and it wouldn't accept anything over `limit`.
 spec fn is_capped(ranges: [WeightRange], taker: Int?, limit: Weight) -> Bool {
   taker is some(order) and 0 <= order < ranges.size and ranges[order].heaviest <= limit
@@ -158,6 +177,52 @@ proof fn no_rival_fills_more(
     bird => counterpart(ranges, weights, takers, rival, bird),
     taken_birds(takers),
   )
+}
+
+// ## No rival fills a newcomer too
+
+// The hemmed-in orders can only have each other's birds, and the newcomer is one too many for
+// those.
+proof fn rival_drops_someone(
+  ranges: [WeightRange],
+  weights: [Weight],
+  takers: [Int?],
+  newcomer: Int,
+  rival: [Int?],
+) {
+  require is_lightest_first(weights), is_settled(ranges, weights, takers)
+  require is_hemmed_in(ranges, weights, takers, newcomer)
+  require every taker in takers {
+    if taker is some(older) { older < newcomer }
+  }
+
+  require is_matching(ranges, weights, rival), rival.has(some(newcomer))
+  claim drops_older(takers, rival, newcomer)
+
+  if not drops_older(takers, rival, newcomer) {
+    hemmed = range_list(0, newcomer + 1)
+      .filter(order => rival.has(some(order)) and is_hemmed_in(ranges, weights, takers, order))
+    prove every order in hemmed {
+      displaced_by(takers, rival, order) < newcomer
+        and hemmed.has(displaced_by(takers, rival, order))
+    } by {
+      bird = rival.find(some(order)) else 0
+      other = displaced_by(takers, rival, order)
+      hemming_spreads(ranges, weights, takers, order, bird)
+      prove takers[bird] == some(other) and 0 <= other < newcomer
+      prove rival.has(some(other)) and is_hemmed_in(ranges, weights, takers, other)
+      prove range_list(0, newcomer + 1)[other] == other
+    }
+
+    pigeonhole(hemmed, order => displaced_by(takers, rival, order), hemmed)
+    prove hemmed.has(newcomer)
+  }
+}
+
+// Who has, in `takers`, the bird that the rival gives to this order.
+spec fn displaced_by(takers: [Int?], rival: [Int?], order: Int) -> Int {
+  bird = rival.find(some(order)) else return order
+  if bird < takers.size { takers[bird] else order } else { order }
 }
 
 // ## The quick count
