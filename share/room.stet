@@ -39,6 +39,10 @@ pub fn is_open(question: Question?) -> Bool { question is some(it) and it.ending
 
 // What an order had when it was asked, for as long as its `range` is the one that it said yes to.
 pub fn first_range(range: WeightRange, question: Question?) -> WeightRange? {
+  // The proposal and its claims both call this, so only this claim would notice a mistake in it.
+  spec is_yes = question?.ending is some(:yes(:customer) | :yes(:shop))
+  claim result == if is_yes and question?.wider == range { question?.range } else { none }
+
   asked = try question
   if asked.ending is some(:yes(_)) and asked.wider == range { asked.range } else { none }
 }

@@ -4,7 +4,7 @@ import server/backend { Staff, User }
 import ../share/measures { Dollars, next_price_per_pound, price_of, Weight }
 import ../share/room
 import ./orders { ShownOrder }
-import ./proposal { FreeBird, nearest_above, nearest_below, Request }
+import ./proposal { FreeBird, improves_on, nearest_above, nearest_below, Request }
 import ./state { State }
 
 // A bird, and what it would cost one order if it were confirmed now.
@@ -58,6 +58,27 @@ export query current(staff: Staff, db: State) -> Board {
     }
   }
 
+  // Nobody is proposed a bird in their extra room while one in their first range is spare.
+  claim if succeeds {
+    every (request, given) in result.pairs() {
+      every bird: FreeBird {
+        if request.first_range is some(first)
+            and is_spare(db, result, bird)
+            and first.accepts(bird.weight) {
+          first.accepts(given.weight)
+        }
+      }
+    }
+  }
+
+  // Nor if moving others would do, unless that cost someone their bird or an older order its first
+  // range.
+  claim if succeeds {
+    every rival: List<(Request, FreeBird)> {
+      if db.could_confirm(rival) { not improves_on(rival, result.pairs()) }
+    }
+  }
+
   // Beside each order that's left over are the spare birds nearest to either end of its range.
   claim if succeeds {
     every left in result.left_over {
@@ -85,7 +106,9 @@ export query current(staff: Staff, db: State) -> Board {
     board.proposed.push(Proposed { order, offer: offer(db, request.order_id, bird) })
   }
 
-  for request in plan.left_over {
+  for done, request in plan.left_over {
+    invariant board.left_over.size == done
+    invariant every i, left in board.left_over { request_of(left.order) == plan.left_over[i] }
     invariant every left in board.left_over {
       left.lighter.map(it => it.bird())
           == nearest_below(plan.spare, left.order.details.range.lightest)

@@ -43,6 +43,31 @@ pub spec fn is_possible(
     }
 }
 
+// The order has a bird, and it isn't in any extra room.
+pub spec fn gives_preferred(pairs: [(Request, FreeBird)], request: Request) -> Bool {
+  any (it, bird) in pairs {
+    it == request and if request.first_range is some(first) { first.accepts(bird.weight) }
+  }
+}
+
+// The rival fills all the same orders, and brings one into its first range without taking an older
+// one out of its own.
+pub spec fn improves_on(rival: [(Request, FreeBird)], pairs: [(Request, FreeBird)]) -> Bool {
+  fills_same = every (request, _) in pairs {
+    any (it, _) in rival { it == request }
+  }
+
+  fills_same and any (request, _) in pairs {
+    gives_preferred(rival, request)
+      and not gives_preferred(pairs, request)
+      and every (older, _) in pairs {
+        if older.order_id < request.order_id and gives_preferred(pairs, older) {
+          gives_preferred(rival, older)
+        }
+      }
+  }
+}
+
 // An older order has a lower id.
 pub spec fn is_oldest_first(requests: [Request]) -> Bool {
   every later in 0..requests.size {
@@ -52,6 +77,11 @@ pub spec fn is_oldest_first(requests: [Request]) -> Bool {
 
 pub fn propose(requests: [Request], free: [FreeBird]) -> Proposal {
   proved require is_oldest_first(requests) and free.all_distinct(bird => bird.tag)
+
+  // A question only ever widens a range.
+  require requests.all(
+    it => it.range.accepts(it.preferred().lightest) and it.range.accepts(it.preferred().heaviest)
+  )
   claim is_possible(result.pairs, requests, free)
 
   // No other matching fills more orders.
@@ -83,12 +113,29 @@ pub fn propose(requests: [Request], free: [FreeBird]) -> Proposal {
     }
   }
 
+  // Nobody is proposed a bird in their extra room while one in their first range is spare.
+  claim every (request, bird) in result.pairs {
+    every other in result.spare {
+      if request.first_range is some(first) and first.accepts(other.weight) {
+        first.accepts(bird.weight)
+      }
+    }
+  }
+
+  // Nor if moving others would do, unless that cost someone their bird or an older order its first
+  // range.
+  claim every rival: List<(Request, FreeBird)> {
+    if is_possible(rival, requests, free) { not improves_on(rival, result.pairs) }
+  }
+
   // Nobody is proposed a heavier bird, which costs more, while a lighter one that suits is spare,
   // unless the lighter one would take them out of their first range.
   claim every (request, bird) in result.pairs {
     every other in result.spare {
       if request.range.accepts(other.weight) and other.weight < bird.weight {
-        request.first_range is some(first) and first.accepts(bird.weight) and not first.accepts(other.weight)
+        request.first_range is some(first)
+          and first.accepts(bird.weight)
+          and not first.accepts(other.weight)
       }
     }
   }
@@ -102,7 +149,14 @@ pub fn propose(requests: [Request], free: [FreeBird]) -> Proposal {
     rival_has_takers(rival, requests, birds, ranges, weights)
   }
 
-  list_out(requests, birds, takers)
+  plan = list_out(requests, birds, takers)
+  prove every rival: List<(Request, FreeBird)> {
+    if is_possible(rival, requests, free) { not improves_on(rival, plan.pairs) }
+  } by {
+    no_rival_improves(rival, plan.pairs, requests, birds, takers)
+  }
+
+  plan
 }
 
 // `takers` has the place in `requests` of the order that takes each bird.

@@ -83,3 +83,80 @@ pub proof fn takers_have_pairs(takers: [Int?], requests: [Request], birds: [Free
   pairs = matching.taken_birds(takers).map(bird => (requests[takers[bird] else 0], birds[bird]))
   prove is_possible(pairs, requests, birds)
 }
+
+// ## First ranges
+
+// `pairs` and `takers` are the same matching.
+spec fn are_same_matching(
+  pairs: [(Request, FreeBird)],
+  takers: [Int?],
+  requests: [Request],
+  birds: [FreeBird],
+) -> Bool {
+  matching.is_matching(requests.map(it => it.range), birds.map(it => it.weight), takers)
+    and (every index, bird in birds {
+      if takers[index] is some(order) { pairs.has((requests[order], bird)) }
+    })
+    and every pair in pairs {
+      any index, bird in birds {
+        takers[index] is some(order) and pair == (requests[order], bird)
+      }
+    }
+}
+
+// The two ways to write a matching agree on whether an order is filled, and in its first range.
+proof fn both_ways_agree(
+  pairs: [(Request, FreeBird)],
+  takers: [Int?],
+  requests: [Request],
+  birds: [FreeBird],
+  order: Int,
+) {
+  require are_same_matching(pairs, takers, requests, birds),
+    is_oldest_first(requests),
+    0 <= order < requests.size
+  claim takers.has(some(order)) == any (it, _) in pairs { it == requests[order] }
+  claim gives_preferred(pairs, requests[order])
+    == (takers.has(some(order))
+      and preferring.keeps_to(
+        requests.map(it => it.preferred()),
+        birds.map(it => it.weight),
+        takers,
+        order,
+      ))
+}
+
+proof fn no_rival_improves(
+  rival: [(Request, FreeBird)],
+  pairs: [(Request, FreeBird)],
+  requests: [Request],
+  birds: [FreeBird],
+  takers: [Int?],
+) {
+  require is_oldest_first(requests), birds.all_distinct(bird => bird.tag)
+  require is_possible(rival, requests, birds), are_same_matching(pairs, takers, requests, birds)
+  require preferring.uses_extra_room_last(
+    requests.map(it => it.range),
+    requests.map(it => it.preferred()),
+    birds.map(it => it.weight),
+    takers,
+  )
+  claim not improves_on(rival, pairs)
+
+  (firsts, weights) = (requests.map(it => it.preferred()), birds.map(it => it.weight))
+  others = birds.map(bird => taker_of(rival, requests, bird))
+  prove are_same_matching(rival, others, requests, birds)
+  prove every order, request in requests {
+    takers.has(some(order)) == (any (it, _) in pairs { it == request })
+      and others.has(some(order)) == (any (it, _) in rival { it == request })
+      and gives_preferred(pairs, request)
+        == (takers.has(some(order)) and preferring.keeps_to(firsts, weights, takers, order))
+      and gives_preferred(rival, request)
+        == (others.has(some(order)) and preferring.keeps_to(firsts, weights, others, order))
+  } by {
+    both_ways_agree(pairs, takers, requests, birds, order)
+    both_ways_agree(rival, others, requests, birds, order)
+  }
+
+  prove if improves_on(rival, pairs) { preferring.fills_same(takers, others) }
+}

@@ -94,7 +94,9 @@ view QuestionBox(order: ShownOrder, question: Question, shop: Shop) {
     <h3>"Could you give us a little more room?"</h3>
     for i, pieces in question.paragraphs(@per_pound) key i {
       <p>
-        for j, piece in pieces key j { <span class.one-line={piece.is_range}>{piece.text}</span> }
+        for j, piece in pieces key j {
+          <span class.one-line={piece.is_range}>{piece.text}</span>
+        }
       </p>
     }
     <div class="row">
