@@ -35,3 +35,42 @@ Each of these was tried. They follow NOTES.md or the ticket, but could hurt some
 - **The page:** dialogs and edits left open while the order changed, double clicks, sorting and searching, German and Arabic, far time zones, and phones down to 280 pixels.
 - **Slips planted in a copy,** which all passed `stet prove`: a release from an old screen taking the order's newer bird, the wrong range in the rows of the list to ask, and no owner's check on changing a role. The committed code has none of them, and README.md now says that these aren't proved.
 - Not tried: damaged data files, upgrades from an earlier release, and browsers other than Chromium.
+
+## 2027-01-08, a second review, of 9128354
+This looked where the first didn't, and found three more bugs, all small: two in the mail, and one in the butcher's tables. None was found in the saved orders and birds, or in accounts. The code hasn't changed, so the first review's two are still open.
+
+### Bugs
+**1. With a slow mail relay, a customer is told that a released bird is theirs.**
+- Input: the relay takes 20 seconds to greet one connection, and is quick after that. Confirm bird A for Al, and release it as unfit 5 seconds later.
+- Right: he gets only the release's mail, as he does if the relay is down. NOTES.md says that a mail "tells how things stand when it's sent", and README.md that it's true then, "even if it was held up".
+- Seen: he first gets "bird A wasn't fit to sell". Some 15 seconds after the release, the server hands the relay "Your turkey is confirmed": "Your turkey is tagged A… Please pay when you collect it". So his newest mail sends him to collect a bird that has left the book. His order is rightly waiting.
+- A question does the same. One was handed to the relay 15 seconds after a butcher had recorded a no, though NOTES.md says that one which has ended isn't mailed.
+
+**2. A table that's left open overnight doesn't mark an order whose day has passed.**
+- Input: Ann's waiting order is for March 4. A butcher opens Matching and Orders at 17:00 that day, and leaves them open. At 13:00 on March 5, another order comes in, and both tables show it.
+- Right: Ann's row says "Was due Thu, Mar 4". NOTES.md says that the tables mark such an order "by the date on their device, and Confirm all counts those".
+- Seen, in a scene: neither table marks her, so nothing warns a butcher who presses her Confirm. Confirm all says "The pickup day has passed for 1 of them", with no row to say which. A newly opened tab marks her.
+
+**3. Upgrading from the first release drops a release's mail that's still waiting.**
+- Input: on a build of bc6905c, confirm bird B for Bo, who is mailed. While the relay answers "451", release B as unfit. Stop the server, let the relay recover, and start today's build on the same data.
+- Right: he's mailed that B wasn't fit to sell. NOTES.md says "Each release is explained by mail", and restarting the old build does send it.
+- Seen: he's sent nothing, and the log says that the queue has recovered. His last mail says that B is his, though his page is right. This doesn't happen from e21b1e1, so it only matters to a shop that hasn't upgraded that far.
+
+### For the owner to decide
+Each of these was tried. They follow NOTES.md, or it doesn't say, but they could hurt someone.
+- **Moving the shop's days leaves orders on a day with no pickup.** The days moved from January 8–15 to 20–22. Al's bird was then confirmed, and he was mailed to collect it on January 15. Orders doesn't mark him. When a butcher moved him to January 21, that wasn't mailed.
+- **A mistyped price can't be put right.** A 14 lb bird was confirmed at $0.42 a pound, for $4.25. After the price was corrected and the bird released as a mistake, it still cost $5.88. Only a new order would end that, at the back of the queue.
+- **Disabling an account doesn't free its birds.** One mailbox joined as z+0@, z+1@ and z+2@, and placed 15 orders. With all three disabled, they were still proposed all 15 birds, and a later customer was left over. Each order has to be canceled by hand.
+- **The butcher isn't told when a mail fails.** One that the relay refuses as "no such user" is given up at once, which only the log says. With no mail settings, or no SITE_URL, the server starts, confirms birds and mails nobody. Confirm all promises that each customer will be told.
+- **Closing right after the last day misses that day's orders.** At 11:00 UTC on March 5, Orders marked one for March 4 "Was due", but a closing would have canceled none. Such an order stays at the head of the next holiday's queue.
+- **Counter finds a phone number only as it's punctuated.** "(555) 010-0012" is found by "555 010 0012", but not by "555-010-0012" or "5550100012".
+- **An unfinished copy of the data can start as an older book.** After a kill, the journal was cut in half. The server started with 11 of 20 orders and no birds, even with DATA_THERE=1, and said so only in its log. That's Stet's store, and README.md already warns against cp.
+
+### What was tried
+- **Upgrades** from bc6905c, e21b1e1 and 89ba9cf, with sales, releases, a stretched range and open tabs. Every order came through, and an old tab is told to reload. Mail that the first two had left waiting was sent, but for bug 3. Going back either kept the data or refused to start.
+- **Data files:** each one removed, emptied, cut short or with a bit flipped, after a kill and after a clean stop. Apart from the case above, the book was whole or the server refused to start. Also two servers on one folder, a linked folder, a folder moved while in use, and a stop during 800 writes.
+- **Mail:** ten full, unknown or hanging mailboxes among twenty good ones, which held those up for a minute at most. Seven refusals for a quota or a limit were each tried again, and arrived.
+- **Accounts:** two owners demoting each other at once, 60 times, a butcher acting on an invitation, joining with a taken address, used and disabled links, and restarts with another ADMIN_EMAIL. Also calls from another site's page, Back after signing out, and 16 orders at once against the limit of five.
+- **The page in Chromium, with 2,000 orders and birds and 500 yeses.** Matching, Orders, Birds and Counter each opened within 0.4 s. Sending 1,084 questions and Confirm all each took under 0.6 s.
+- **Typing:** birds entered without a pause on a line with up to 2 s of delay, odd numbers and pasted lists, markup in names, and an open editor across a stretch, a release and a yes.
+- Not tried: `stet release`, Docker and out/backup, a relay with TLS or a login, a full disk, and browsers other than Chromium.
