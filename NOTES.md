@@ -1,8 +1,7 @@
 # Notes
 
 ## Open questions
-- **May a first range change who goes without?** It doesn't. Say that Ed could have Jo's only bird, and a newer order could then have his. Just as many would be filled, but Jo would lose her turn, so Ed keeps the bird in his extra room. The alternative is to put first ranges before the queue.
-- **Does one older order's first range come before those of two newer ones?** It does, as it would if they wanted the same bird. The alternative is to give as many orders their first range as possible, whatever their age.
+None.
 
 ## Rules that always hold
 ### Who may see and do what
@@ -63,7 +62,7 @@
 - A tag has up to 12 letters, digits and hyphens, and is saved in capitals. Weights run from 2 to 60 lb.
 - A delivery is saved whole or not at all, and has up to 500 birds.
 - An order's first range is the one that it had when it was asked, with both ends, and the rest of its range is its extra room. It has one only while its range is the one that it said yes to, whoever gave the yes and whenever. An edit never makes one.
-- An order is proposed a bird in its first range wherever the same orders can still be filled, even one that would have gone to another order. If two can't both have that, the older does.
+- An order is proposed a bird in its first range wherever the same orders can still be filled, even one that would have gone to another order. If two can't both have that, the older does, even if that costs two newer orders theirs. A first range never changes who goes without.
 - After that, the proposal gives each order the lightest bird that it can. Confirming part of it leaves the rest as it was.
 - Matching marks a proposed bird that's outside its order's first range "extra room", and shows that range beside it. A customer is shown neither.
 - Matching opens within about a second for 2,000 orders and birds, 500 of them with a yes.
