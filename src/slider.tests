@@ -69,3 +69,73 @@ test "a lightest weight that's typed above the heaviest is refused" with scenari
     expect butcher.send(Server.orders.book()).is_empty()
   })
 }
+
+// ## Any mix of typing and sliding
+
+type End = lightest | heaviest
+type Notch = Int where 6 <= it <= 32
+
+// These go past both the slider's ends and the limits of a weight.
+type Tenths = Int where 0 <= it <= 650
+
+type Step = type_weight(End, Tenths) | empty(End) | type_word(End) | slide(End, Notch)
+type Steps = List<Step> where it.size <= 12
+
+// What a field should show, and the weight that it then holds.
+data Entry { text: Text, tenths: Int? }
+
+fn field_for(end: End) -> Str {
+  if end == :lightest { "Lightest (lb)" } else { "Heaviest (lb)" }
+}
+
+fn thumb_for(end: End) -> Str {
+  if end == :lightest { "Minimum" } else { "Maximum" }
+}
+
+fn position_of(tab: BrowserTab, end: End) -> Int {
+  tab.value(thumb_for(end)).to_int() else panic("a thumb is on a whole pound")
+}
+
+// Returns the end that was acted on, and what was entered there, if anything.
+fn take_step(tab: BrowserTab, step: Step) -> (End, Entry?) {
+  (end, entry) = match step {
+    :type_weight(end, tenths) => (end, Entry { text: "{tenths / 10}.{tenths % 10}", tenths })
+    :empty(end) => (end, Entry { text: "", tenths: none })
+    :type_word(end) => (end, Entry { text: "big", tenths: none })
+    :slide(end, wanted) => {
+      // A thumb stops when it meets the other.
+      (low, high) = (position_of(tab, :lightest), position_of(tab, :heaviest))
+      reached = if end == :lightest { min(wanted, high) } else { max(wanted, low) }
+      if reached == position_of(tab, end) { return (end, none) }
+      tab.type(thumb_for(end), "{reached}")
+      return (end, Entry { text: "{reached}.00", tenths: reached * 10 })
+    }
+  }
+
+  tab.type(field_for(end), entry.text)
+  (end, entry)
+}
+
+test "each field holds what was last entered at its own end, and the thumbs show any range" (
+  steps: Steps,
+) with scenarios, test_tabs {
+  set_time_limit(2m)
+  play(() => {
+    (_, tab) = (open_shop(), joined("Ann").open_tab("/"))
+    var lightest = Entry { text: "12.00", tenths: 120 }
+    var heaviest = Entry { text: "16.00", tenths: 160 }
+    for step in steps {
+      if take_step(tab, step) is (end, some(entry)) {
+        if end == :lightest { lightest = entry } else { heaviest = entry }
+      }
+
+      expect weights(tab) == (lightest.text, heaviest.text)
+      if (lightest.tenths, heaviest.tenths) is (some(low), some(high))
+          and 20 <= low <= high <= 600 {
+        expect thumbs(tab) == (nearest_notch(low), nearest_notch(high))
+      }
+    }
+  })
+}
+
+fn nearest_notch(tenths: Int) -> Text { "{((tenths + 5) / 10).clamp(6, 32)}" }
