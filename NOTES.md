@@ -13,6 +13,7 @@ None.
 ### Orders
 - An order stays in the book with the same customer, and a canceled one can't be brought back.
 - An order that has a bird keeps its range.
+- Moving one end of the order form's slider never changes the other weight, whatever that field holds.
 - A range is stretched only if the butcher says that the customer agreed, and only as far as the bird that's being confirmed. It goes back if that bird is released.
 
 ### Matching
@@ -52,6 +53,7 @@ None.
 - Nobody can order until a butcher has set up the shop.
 - An order is for one bird. A customer can have up to five waiting at once, and place up to 20 in 24 hours. The limits are for each account.
 - Weights are in pounds and prices in US dollars, each to two decimal places. There's no tax and no deposit, and customers pay at the counter.
+- The slider runs from 6 to 32 lb in whole pounds, and any other weight can be typed. Its thumbs show the two fields once those make a range, and otherwise stay where they were.
 - An order's first bird has the shop's price per pound when it's confirmed. Until then the page gives an estimate, and a rise isn't mailed.
 - Changing an order keeps its place in the queue. If there are too few birds, whoever ordered last goes without.
 - Any butcher may edit a waiting order's range, with no tick for the customer's agreement.

@@ -13,6 +13,7 @@ const pounds_per_guest: Pounds = 1.25
 
 pub view RangeFields(edit range: Draft<WeightRange>, price_per_pound: PricePerPound) {
   var thumbs = range_slider.Range { low: slider_min, high: slider_max }
+  var thumbs_before = @thumbs  // The slider doesn't say which thumb has moved.
   live chosen = @range.value()
 
   task follow_fields {
@@ -20,18 +21,15 @@ pub view RangeFields(edit range: Draft<WeightRange>, price_per_pound: PricePerPo
 
     if @chosen is some(chosen) {
       @thumbs = range_slider.Range { low: notch(chosen.lightest), high: notch(chosen.heaviest) }
+      @thumbs_before = @thumbs
     }
   }
 
-  // A thumb that hasn't moved leaves its field alone, since that may have decimals.
+  // A thumb that hasn't moved leaves its field alone, since that may hold anything.
   fn follow_slider() {
-    if @range.lightest.value().map(notch) != @thumbs.low {
-      @range.lightest.set(weight_at(@thumbs.low))
-    }
-
-    if @range.heaviest.value().map(notch) != @thumbs.high {
-      @range.heaviest.set(weight_at(@thumbs.high))
-    }
+    if @thumbs.low != @thumbs_before.low { @range.lightest.set(weight_at(@thumbs.low)) }
+    if @thumbs.high != @thumbs_before.high { @range.heaviest.set(weight_at(@thumbs.high)) }
+    @thumbs_before = @thumbs
   }
 
   <div class="pair">
