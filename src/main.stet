@@ -10,10 +10,12 @@ import server/compression
 import server/config
 import server/earlier_pages
 import server/http
+import server/mail
 import server/private_rows
 import server/saved_state
 import ../share/measures
 import ./access
+import ./account_mail
 import ./people
 import ./privacy
 import ./routes
@@ -29,6 +31,10 @@ claim never uses measures.WeightRange.stretched_to except [
   sales.confirm_spare,
   rules.ranges_stretch_only_to_new_birds,
 ]
+
+// An order can change while its mail is on the way, so that mail needs `mail.try_send_smtp_if`.
+claim never uses mail.try_send except [account_mail.send_codes, account_mail.send_links]
+claim never uses mail.try_send_smtp except [account_mail.send_codes, account_mail.send_links]
 
 fn main() {
   system.private_file_modes()  // so that this machine's other users can't read what it saves

@@ -1,12 +1,17 @@
 // The scenes' own relay can only be slow once it has the whole mail. These play the relay by hand,
 // so that an order can change while its mail is on the way.
-import server/scenarios { close, listen_at, start, wait, write_bytes }
+import calls { Seen }
+import server/scenarios { TestClient, listen_at, move_clock, start, wait, write_bytes }
+import ../share/measures { Dollars, PricePerPound }
+import ../share/releases { Reason }
+import ../share/room
 import ./asking { asking_for, heavier }
 import ./birds { deliver }
+import ./counter { collect_for }
 import ./main { play }
-import ./orders { customer, order_of }
+import ./orders { between, change_order, customer, order_of, OrderForm, ShownOrder }
 import ./sales { confirming_all, release_from }
-import ./shop { open_shop }
+import ./shop { march, open_shop, set_price }
 
 const relay_port = 2525
 
@@ -117,5 +122,130 @@ test "a slow relay isn't handed a question that has been answered meanwhile" wit
     answering = Server.asking.answer(order_of(al).id, false)
     mails = mails_when_slow(:greeting, () => if is_answered { butcher.send(answering) })
     expect mails.size == if is_answered { 0 } else { 1 }
+  })
+}
+
+// ## Whatever changes while a mail is on the way
+
+type Held = confirmation | release(Reason) | cancellation | question
+
+type Change =
+  | confirm
+  | release(Reason)
+  | collect
+  | shop_cancels
+  | customer_cancels
+  | answer(is_yes: Bool)
+  | widen_range
+  | move_pickup
+  | raise_price
+  | days_pass
+
+type Changes = List<Change> where it.size <= 4
+
+data Story {
+  butcher: TestClient,
+  al: TestClient,
+  price_per_pound: PricePerPound = 4.25,
+  is_past_day: Bool = false,
+  release_count: Int = 0,
+}
+
+// Does nothing if the order is in no state for that change.
+fn Story.make(edit self, change: Change) {
+  order = order_of(@al)
+  match (change, order.stage) {
+    (:confirm, :waiting) => {
+      deliver(@butcher, "T{@release_count} 12")
+      @butcher.send(confirming_all(@butcher))
+    }
+    (:release(reason), :confirmed) => {
+      @release_count += 1
+      release_from(@al, @butcher, reason)
+    }
+    (:collect, :confirmed) => collect_for(@al, @butcher)
+    (:shop_cancels, :waiting) => @butcher.send(Server.orders.cancel(Seen.of(order)))
+    (:customer_cancels, :waiting) => @al.send(Server.orders.cancel(Seen.of(order)))
+    (:answer(is_yes), :waiting) if room.is_open(order.question) =>
+      @al.send(Server.asking.answer(order.id, is_yes))
+    (:widen_range, :waiting) => change_order(@al, order, it => { it.range = between(9, 14) })
+    (:move_pickup, :waiting | :confirmed) if not @is_past_day =>
+      change_order(@al, order, it => { it.pickup_day = march(5) })
+    (:raise_price, _) => {
+      @price_per_pound = 5
+      set_price(@butcher, 5)
+    }
+    (:days_pass, _) if not @is_past_day => {
+      @is_past_day = true
+      move_clock(240h)
+    }
+    else => {}
+  }
+}
+
+// Whatever the mail says has to be so now.
+fn Story.check_true(self, mail: Str) {
+  order = order_of(@al)
+  OrderForm { range, pickup_day, .. } = order.details
+  expect mail.contains("your order for {range.lightest} to {range.heaviest} lb")
+  if mail.contains("keep your place") { expect order.stage == :waiting }
+  if mail.contains("canceled") { expect order.stage == :canceled }
+  if mail.contains("day has passed") { expect @is_past_day }
+  if mail.contains("collect it, on") {
+    expect not @is_past_day and mail.contains(", Mar {pickup_day.day}.")
+  }
+
+  if mail.contains("is tagged") { expect order.stage == :confirmed and tells_of(order, mail) }
+  if mail.contains("Could you take") {
+    expect room.is_open(order.question)
+    expect mail.contains("up to ${Dollars.units(@price_per_pound.units * 15)}.")
+  }
+}
+
+fn tells_of(order: ShownOrder, mail: Str) -> Bool {
+  order.ticket is some(it)
+    and mail.contains("tagged {it.tag}. It weighs {it.weight} lb and costs ${it.price}.")
+}
+
+test "each mail is true as the relay gets the last of it, and none that's owed is lost" (
+  held: Held,
+  late: Step,
+  changes: Changes,
+) with scenarios {
+  set_time_limit(2m)
+  play(() => {
+    var story = Story { butcher: open_shop(), al: customer("Al", 10, 14) }
+    if held is :release(_) { story.make(:confirm) }
+    take_over_relay()
+    match held {
+      :confirmation => story.make(:confirm)
+      :release(reason) => story.make(:release(reason))
+      :cancellation => story.make(:shop_cancels)
+      :question => {
+        deliver(story.butcher, "Heavy 14.5")
+        story.butcher.send(asking_for(story.butcher, heavier(1)))
+      }
+    }
+
+    hold_call(late)
+    var mails = List<Text>()
+    for change in changes {
+      story.make(change)
+      for mail in answer_quickly() {
+        story.check_true(mail)
+        mails.push(mail)
+      }
+    }
+
+    for mail in finish_held_call(late) {
+      story.check_true(mail)
+      mails.push(mail)
+    }
+
+    order = order_of(story.al)
+    expect mails.count(mail => mail.contains("bird T")) == story.release_count
+    if order.stage == :confirmed { expect mails.any(mail => tells_of(order, mail)) }
+    if order.is_canceled_by_shop { expect mails.any(mail => mail.contains("canceled")) }
+    if room.is_open(order.question) { expect mails.size == 1 }
   })
 }
