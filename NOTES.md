@@ -49,6 +49,9 @@ None.
 - A past sale's tag is free for a new bird. Nothing done to the one touches the other, even from a screen that's out of date.
 - A closing cancels every waiting order whose pickup day has passed, and no other. The rest keep their places.
 
+### Mail
+- Every mail about an order is true when the last of it is handed to the relay, however slow the relay has been. If things have changed by then, the customer gets what's true now, or nothing if no mail is owed.
+
 ## Other rules that you'd notice
 - Nobody can order until a butcher has set up the shop.
 - An order is for one bird. A customer can have up to five waiting at once, and place up to 20 in 24 hours. The limits are for each account.
@@ -80,8 +83,8 @@ None.
 - A confirmed bird can be collected on any day. Until its holiday is closed, a butcher can undo the mark, and the bird stays its customer's.
 - Any butcher may release a bird. Releasing one that won't be collected cancels its order. Releasing one that's unfit removes it from the book. Otherwise both go back into the matching, and the order keeps its place.
 - A release from before prices were saved with them promises nothing, so the shop's price applies.
-- A customer is mailed when the shop confirms or releases their bird, or cancels their order. The mail names the order by its range, and tells how things stand when it's sent. If the pickup day has passed, it asks them to call. It's given up if it can't be sent for three days.
-- A question is mailed too, unless it has ended by the time that the mail can be sent.
+- A customer is mailed when the shop confirms or releases their bird, or cancels their order. The mail names the order by its range. If the pickup day has passed, it asks them to call. It's given up if it can't be sent for three days.
+- A question is mailed too, unless it has ended by the time that the relay would have all of it.
 - A mail writes a day as the page does in English, as in "Thu, Mar 4".
 - Each release is explained by mail, even if the order has another bird or is canceled by then, also by a closing.
 - A customer with no account, or a disabled one, isn't mailed. The butcher's tables mark them "phone only", and Confirm all says how many need a call.

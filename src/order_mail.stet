@@ -34,6 +34,7 @@ Questions is jobs.Queue { name = "order_questions" }
 type Topic = update | release(Released) | question
 
 data News { subject: Text, text: Text }
+data Letter { to: Text, subject: Text, text: Text }
 
 const canceled_subject = "Your turkey order is canceled"
 
@@ -60,34 +61,53 @@ pub fn send_questions() {
   Questions {}.run_calls(database, :one_peer, job => send(job.value, :question))
 }
 
+// The relay may be slow, so the letter is written again just before its last line is sent. If it
+// has changed, the relay discards what it has, and the job starts over.
 fn send(order_id: Str, topic: Topic) {
+  letter = letter_now(order_id, topic) else return
+  mailer = mail_settings.mailer()
+  address =
+    smtp.Address.parse_international(letter.to) else fail jobs.give_up(error.other("bad address"))
+  message = smtp.Mail {
+    sender: smtp.Mailbox { name: "", address: mailer.sender },
+    to: [smtp.Mailbox { name: "", address }],
+    subject: letter.subject,
+    text: letter.text,
+  }
+
+  var has_changed = false
+  verdict = mail.try_send_smtp_if(mailer.relay, "", message, () => {
+    has_changed = letter_now(order_id, topic) != letter
+    not has_changed
+  })
+
+  if has_changed { fail jobs.again_in(0s) }
+  jobs.require_sent(verdict)
+}
+
+// Returns none if no mail is owed, as things stand.
+fn letter_now(order_id: Str, topic: Topic) -> Letter? {
   db = database.state()
   order = db.orders.get(order_id) else panic("orders are never removed")
-  account = database.members().get(order.customer_id else return) else return
-  if account.disabled { return }
+  account = try database.members().get(try order.customer_id)
+  if account.disabled { return none }
 
   ticket = orders.ticket_for(db, order_id)
   news = with Intl = messages.English {} {
     match topic {
-      :update => news_of(order, ticket) else return
+      :update => try news_of(order, ticket)
       :release(lost) => news_of_release(lost, order, ticket)
-      :question => news_of_question(db, order_id, order) else return
+      :question => try news_of_question(db, order_id, order)
     }
   }
 
   about = "This is about your order for {order.range.lightest} to {order.range.heaviest} lb."
   signature = "{db.shop?.name else ""}\n{db.shop?.directions else ""}\n{mail_settings.site_url()}"
-  mailer = mail_settings.mailer()
-  address = smtp.Address.parse_international(account.name)
-    else fail jobs.give_up(error.other("bad address"))
-  message = smtp.Mail {
-    sender: smtp.Mailbox { name: "", address: mailer.sender },
-    to: [smtp.Mailbox { name: "", address }],
+  Letter {
+    to: account.name,
     subject: news.subject,
     text: "{news.text}\n\n{about}\n\n{signature}\n",
   }
-
-  with mail.Transport = mailer.relay { jobs.require_sent(mail.try_send("", message)) }
 }
 
 // Mails can arrive in any order, so this also says if the order has a bird again.
