@@ -91,6 +91,43 @@ test "a mail that's held up over a closing doesn't tell of its cancellation" wit
   })
 }
 
+// ## Releases after the pickup day
+
+test "a release after the pickup day gives its reason, and asks for a call" with scenarios {
+  reason = each(Reason.not_wanted, :unfit, :mistake)
+  play(() => {
+    (butcher, ann) = one_sale()
+    wait(1m)
+    move_clock(124h)  // to 13:00 UTC on March 6
+    since = checkpoint()
+    release_from(ann, butcher, reason)
+    wait(1m)
+    [mail] = since.outgoing_calls("MAIL Ann").map(sent => sent.body) else panic("one is owed")
+    expect mail.contains(words_for(reason, "A1")) and mail.contains("please call us")
+    expect not mail.contains("keep your place")
+
+    // Her order and her page are as they'd be on any other day.
+    expect order_of(ann).stage == if reason == :not_wanted { :canceled } else { :waiting }
+    expect order_of(ann).release_notice?.contains("keep your place") == (reason != :not_wanted)
+  })
+}
+
+test "a release on the pickup day still says that the order keeps its place" with scenarios {
+  // These are 13:00 UTC on March 4, and the last minutes of that day anywhere.
+  later = each(76h, 98h + 55m)
+  play(() => {
+    (butcher, ann) = one_sale()
+    wait(1m)
+    move_clock(later)
+    since = checkpoint()
+    release_from(ann, butcher, :unfit)
+    wait(1m)
+    expect mail_to("Ann", since)
+      == ["We're sorry, but bird A1 wasn't fit to sell. You keep your place in the queue."]
+    expect not since.outgoing_calls("MAIL Ann")[0].body.contains("call us")
+  })
+}
+
 // ## Questions
 
 test "each customer who's asked gets one mail, which tells only of their own order" with scenarios {
