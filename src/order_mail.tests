@@ -200,6 +200,9 @@ test "a question that ends while its mail is held up isn't mailed" with scenario
 data Round { is_held_up: Bool, reason: Reason }
 type Rounds = List<Round> where it.size <= 4
 
+// The pickup day ends as this round begins, or else after the last, unless it's none.
+type LateRound = Int where 0 <= it <= 4
+
 type Ending =
   | left_waiting
   | confirmed
@@ -207,6 +210,7 @@ type Ending =
   | past_sale
   | canceled_by_shop
   | canceled_by_customer
+  | closed
 
 table words_for(reason: Reason, tag: Str) -> Text {
   :not_wanted | _ => "won't be collecting bird {tag}"
@@ -215,7 +219,7 @@ table words_for(reason: Reason, tag: Str) -> Text {
 }
 
 // Lets any mail through that's held up. What it says of the order has to be so now.
-fn read_held_mail(order: ShownOrder) -> List<Text> {
+fn read_held_mail(order: ShownOrder, is_late: Bool, is_closed: Bool = false) -> List<Text> {
   wait(1m)
   since = checkpoint()
   set_peer("smtp", :ok)
@@ -223,23 +227,33 @@ fn read_held_mail(order: ShownOrder) -> List<Text> {
   set_peer("smtp", :down)
   mails = since.outgoing_calls("MAIL Ann").map(sent => sent.body)
   for text in mails {
-    if text.contains("You keep your place") { expect order.stage == :waiting }
+    if text.contains("You keep your place") { expect order.stage == :waiting and not is_late }
     if text.contains("canceled") { expect order.stage == :canceled }
     expect text.contains("is tagged") == (order.stage == :confirmed)
     if order.stage == :confirmed and order.ticket is some(it) {
       expect text.contains("tagged {it.tag}. It weighs {it.weight} lb and costs ${it.price}.")
     }
 
+    // Once her day has passed, nobody who may still want a turkey is left to wait for it.
+    if not is_late { expect not text.contains("day has passed") }
+    if is_late and (order.stage is :waiting | :confirmed or order.is_canceled_by_shop) {
+      expect text.contains("please call us")
+    }
+
     // She has another order, so she has to be able to tell which is meant.
     expect text.contains("10.00 to 20.00 lb")
   }
 
-  if order.stage == :confirmed or order.is_canceled_by_shop { expect not mails.is_empty() }
+  if order.stage == :confirmed or (order.is_canceled_by_shop and not is_closed) {
+    expect not mails.is_empty()
+  }
+
   mails
 }
 
 test "each release is explained, and no mail is out of date or could mean another order" (
   rounds: Rounds,
+  late_round: LateRound?,
   ending: Ending,
 ) with scenarios {
   set_time_limit(2m)
@@ -247,27 +261,40 @@ test "each release is explained, and no mail is out of date or could mean anothe
     (butcher, ann) = (open_shop(), customer("Ann", 10, 20))
     _ = ann.send(Server.orders.reserve(form_for("Ann", 30, 31)))
     deliver(butcher, "A1 11 / A2 12 / A3 13 / A4 14 / A5 15")
+    move_clock(87h)  // to 12 hours before her pickup day has ended everywhere
     set_peer("smtp", :down)
-    var mails = List<Text>(), owed = List<Text>()
-    for round in rounds {
+    var mails = List<Text>(), owed = List<Text>(), is_late = false
+    for number, round in rounds {
+      if number == late_round {
+        move_clock(24h)
+        is_late = true
+      }
+
       butcher.send(confirming_all(butcher))
-      if not round.is_held_up { mails += read_held_mail(order_of(ann)) }
+      if not round.is_held_up { mails += read_held_mail(order_of(ann), is_late) }
       owed.push(words_for(round.reason, order_of(ann).ticket?.tag else panic("it has a bird")))
       butcher.send(Server.counter.release(Seen.of(order_of(ann)), round.reason))
       if round.reason == :not_wanted { break }
-      if not round.is_held_up { mails += read_held_mail(order_of(ann)) }
+      if not round.is_held_up { mails += read_held_mail(order_of(ann), is_late) }
+    }
+
+    if late_round is not none and not is_late {
+      move_clock(24h)
+      is_late = true
     }
 
     if order_of(ann).stage == :waiting {
       if ending is :confirmed | :collected | :past_sale { butcher.send(confirming_all(butcher)) }
       seen = Seen.of(order_of(ann))
       if ending is :collected | :past_sale { butcher.send(Server.counter.collect(seen)) }
-      if ending == :past_sale { butcher.send(closing_now(butcher)) }
+      if ending is :past_sale | :closed { butcher.send(closing_now(butcher)) }
       if ending == :canceled_by_shop { butcher.send(Server.orders.cancel(seen)) }
       if ending == :canceled_by_customer { ann.send(Server.orders.cancel(seen)) }
     }
 
-    mails += read_held_mail(order_of(ann))
+    // A closing's cancellation isn't mailed.
+    is_closed = ending == :closed and not rounds.any(round => round.reason == :not_wanted)
+    mails += read_held_mail(order_of(ann), is_late, is_closed: is_closed)
     expect owed.filter(words => not mails.any(text => text.contains(words))) == []
   })
 }

@@ -189,6 +189,7 @@ fn Story.check_true(self, mail: Str) {
   OrderForm { range, pickup_day, .. } = order.details
   expect mail.contains("your order for {range.lightest} to {range.heaviest} lb")
   if mail.contains("keep your place") { expect order.stage == :waiting }
+  if mail.contains("You keep your place") { expect not @is_past_day }
   if mail.contains("canceled") { expect order.stage == :canceled }
   if mail.contains("day has passed") { expect @is_past_day }
   if mail.contains("collect it, on") {
