@@ -83,7 +83,8 @@ None.
 - A confirmed bird can be collected on any day. Until its holiday is closed, a butcher can undo the mark, and the bird stays its customer's.
 - Any butcher may release a bird. Releasing one that won't be collected cancels its order. Releasing one that's unfit removes it from the book. Otherwise both go back into the matching, and the order keeps its place.
 - A release from before prices were saved with them promises nothing, so the shop's price applies.
-- A customer is mailed when the shop confirms or releases their bird, or cancels their order. The mail names the order by its range. If the pickup day has passed, it asks them to call. It's given up if it can't be sent for three days.
+- A customer is mailed when the shop confirms or releases their bird, or cancels their order. The mail names the order by its range. It's given up if it can't be sent for three days.
+- Once the pickup day has passed, such a mail asks them to call. A release's does so whatever the reason, and doesn't say that they keep their place, though their page still does. It doesn't ask someone who has since collected another bird, or canceled the order themselves.
 - A question is mailed too, unless it has ended by the time that the relay would have all of it.
 - A mail writes a day as the page does in English, as in "Thu, Mar 4".
 - Each release is explained by mail, even if the order has another bird or is canceled by then, also by a closing.

@@ -113,13 +113,19 @@ fn letter_now(order_id: Str, topic: Topic) -> Letter? {
 // Mails can arrive in any order, so this also says if the order has a bird again.
 fn news_of_release(lost: Released, order: Order, ticket: Ticket?) -> News {
   subject = if lost.reason == :not_wanted { canceled_subject } else { "A change to your turkey" }
-  if ticket is none and order.canceled_by is none {
+  is_late = is_past_its_day(order)
+  if ticket is none and order.canceled_by is none and not is_late {
     return News { subject, text: releases.explain(lost.reason, lost.tag) }
   }
 
   var text = releases.what_happened(lost.reason, lost.tag)
   if ticket is not none and news_of(order, ticket) is some(since) {
     text += "\nWe've confirmed a bird for you since then.\n\n{since.text}"
+  }
+
+  // A closing cancels such an order with no mail, so this may be the last that they hear.
+  if ticket is none and order.canceled_by != :customer and is_late {
+    text += "\nYour pickup day has passed, so please call us about your order."
   }
 
   News { subject, text }
@@ -129,7 +135,7 @@ fn news_of_release(lost: Released, order: Order, ticket: Ticket?) -> News {
 fn news_of(order: Order, ticket: Ticket?) -> News? {
   if ticket is some(bird) {
     if bird.collected_at is not none { return none }
-    pickup = if order.pickup_day < orders.earliest_today(Clock.now()) {
+    pickup = if is_past_its_day(order) {
       "Your pickup day has passed, so please call us to arrange another, or if you don't want it."
     } else {
       "Please pay when you collect it, on {wording.day(order.pickup_day)}."
@@ -157,3 +163,5 @@ fn news_of_question(db: State, order_id: Str, order: Order) -> News? {
     text: "{text}\nPlease answer yes or no on your page, at the link below, or call us.",
   }
 }
+
+fn is_past_its_day(order: Order) -> Bool { order.pickup_day < orders.earliest_today(Clock.now()) }
