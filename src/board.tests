@@ -237,3 +237,21 @@ test "at any hour, just the orders whose day has passed are flagged, and not sen
     }
   })
 }
+
+test "tables that are left open overnight mark an order within a minute of midnight"
+    with scenarios, test_tabs {
+  play(() => {
+    (butcher, _) = (open_shop(), customer("Ann", 10, 20))
+    for_friday = OrderForm { ..form_for("Cy", 10, 20), pickup_day: march(5) }
+    _ = butcher.send(Server.orders.write_in(for_friday))
+    wait(80h)  // to 17:00 on March 4
+    tabs = ["/matching", "/orders"].map(address => butcher.open_tab(address))
+    wait(6h + 59m)
+    for tab in tabs { expect not tab.screen().contains("Was due") }
+    wait(110s)
+    for tab in tabs {
+      [ann, cy] = column(tab, 1) else panic("there are two orders")
+      expect ann.contains("Was due Thu, Mar 4") and not cy.contains("Was due")
+    }
+  })
+}
