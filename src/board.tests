@@ -3,6 +3,7 @@ import test_tabs { BrowserTab, css }
 import server/scenarios { TestClient, checkpoint, wait }
 import ../share/shop_details { PickupDays }
 import ./account { joined, signed_in }
+import ./asking { asking_for, heavier }
 import ./birds { column, deliver }
 import ./main { play }
 import ./orders { between, change_order, customer, form_for, order_of, OrderForm }
@@ -246,12 +247,55 @@ test "tables that are left open overnight mark an order within a minute of midni
     _ = butcher.send(Server.orders.write_in(for_friday))
     wait(80h)  // to 17:00 on March 4
     tabs = ["/matching", "/orders"].map(address => butcher.open_tab(address))
-    wait(6h + 59m)
+    wait(6h + 59m, jumps: 10)
     for tab in tabs { expect not tab.screen().contains("Was due") }
     wait(110s)
     for tab in tabs {
       [ann, cy] = column(tab, 1) else panic("there are two orders")
       expect ann.contains("Was due Thu, Mar 4") and not cy.contains("Was due")
     }
+  })
+}
+
+type Screen = proposed | left_over | asked | list_to_ask | orders | phone_order | own_order
+
+fn open_screen(client: TestClient, screen: Screen, device: Str) -> BrowserTab {
+  address = match screen {
+    :orders | :phone_order => "/orders"
+    :own_order => "/"
+    else => "/matching"
+  }
+
+  tab = client.open_tab(address, browser: device)
+  match screen {
+    :left_over => tab.click("Left over (3)")
+    :asked => tab.click("Asked (1)")
+    :list_to_ask => tab.click("Ask for more room")
+    :phone_order => tab.click("Take an order")
+    else => {}
+  }
+
+  tab
+}
+
+test "a minute after any midnight, any open screen shows what a new one does"
+    with scenarios, test_tabs {
+  set_time_limit(2m)
+
+  // The shop's days are March 3 to 5, and these orders are for March 4.
+  (screen, day) = (each(Screen.all), each(3..=5))
+  play(() => {
+    (butcher, _, _) = (open_shop(), customer("Ann", 10, 12), customer("Bo", 20, 22))
+    deliver(butcher, "A 11 / B 22.5")
+    butcher.send(asking_for(butcher, heavier(1)))
+    _ = (customer("Cy", 30, 32), customer("Di", 40, 42))
+    deliver(butcher, "C 32.5")
+    client = if screen == :own_order { joined("Ed") } else { copy butcher }
+
+    wait(24h * day - 9h - 1m, jumps: 5)  // to 23:59 on that day
+    left_open = open_screen(client, screen, "counter")
+    wait(110s)
+    expect left_open.screen() == open_screen(client, screen, "phone").screen()
+    if screen != :own_order { expect left_open.screen().contains("Was due") == (day >= 4) }
   })
 }
