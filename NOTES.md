@@ -90,6 +90,7 @@ None.
 - Each release is explained by mail, even if the order has another bird or is canceled by then, also by a closing.
 - A customer with no account, or a disabled one, isn't mailed. The butcher's tables mark them "phone only", and Confirm all says how many need a call.
 - The butcher's tables mark a waiting order whose pickup day has passed, by the date on their device, and Confirm all counts those.
+- An open page follows that date within a minute of its changing, with no reload. So an order form stops offering a day that has ended, and if that was chosen, asks for another.
 - Before a closing, the owner is shown the number and total price of the sales to be closed, and the numbers of orders to be canceled, of unconfirmed birds and of birds still to be collected. If any of those five is out of date when they go ahead, nothing is closed.
 - A closing removes all the unconfirmed birds if the owner ticks a box, which starts unticked, and otherwise none. The shop's settings and people stay.
 - An order that a closing cancels shows as canceled by the shop, and that isn't mailed.

@@ -172,6 +172,24 @@ test "the form offers only the days that are left, and goes after the last"
   })
 }
 
+test "a day that ends while the form is open has to be chosen again, and the rest is kept"
+    with scenarios, test_tabs {
+  play(() => {
+    (_, ann) = (open_shop(), joined("Ann"))
+    wait(62h + 59m)  // to 23:59 on March 3
+    tab = ann.open_tab("/")
+    tab.type("Lightest (lb)", "12.5")
+    tab.type("Pickup day", "2027-03-03")
+    tab.type("Phone", "555-0100")
+    wait(2m)
+    tab.click("Reserve")
+    expect tab.is_visible("Choose one of the options.")
+    tab.type("Pickup day", "2027-03-04")
+    tab.click("Reserve")
+    expect order_of(ann).details == form_for("Ann", 12.5, 16)
+  })
+}
+
 test "a butcher takes an order by phone, changes it and cancels it" with scenarios, test_tabs {
   play(() => {
     (butcher, _) = one_sale()

@@ -6,7 +6,8 @@ import ../../src/orders
 import ../../src/shop
 import ./layout { Shell }
 import ./order_card { OrderCard }
-import ./order_forms { NewOrderForm, today }
+import ./order_forms { NewOrderForm }
+import ./today
 import ./welcome { ShopFacts }
 
 view HomeScreen() at "/" in Shell {
@@ -38,10 +39,9 @@ view HomeScreen() at "/" in Shell {
 
 // A newcomer gets the form at once, and anyone else a button that opens it.
 view Reserve(details: Shop, name: Str, is_first: Bool) {
-  var opened_on = today()
   var is_adding = false
 
-  if not details.is_taking_orders or details.pickup.last < @opened_on {
+  if not details.is_taking_orders or details.pickup.last < today.date {
     if is_first {
       <p class="empty">"The order book has closed. Call the shop to ask about a spare bird."</p>
     }

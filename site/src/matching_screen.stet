@@ -16,10 +16,10 @@ import ./ask_dialog { AskDialog }
 import ./layout { Shell, Stat }
 import ./matching_tables { LeftOverTable, pairing_of, ProposedTable }
 import ./order_cells { needs_call }
-import ./order_forms { today }
 import ./pick_dialog { PickDialog, Picking }
 import ./question_table { QuestionTable }
 import ./range_bar { Scale }
+import ./today
 
 type Part = proposed | left_over | asked
 
@@ -128,7 +128,7 @@ view ConfirmAll(proposed: List<Proposed>, locked_out: List<Text>) {
     // allow(unchecked-edit): The answer is about the pairs that were counted in the question, whatever arrives meanwhile.
     seen = calls.Seen.of(proposed.map(pairing_of))
     count = proposed.size.with_noun("bird", "birds")
-    detail = consequences(proposed, locked_out, today())
+    detail = consequences(proposed, locked_out, today.date)
     if await dialog.confirm("Confirm {count}?", detail: detail, accept: "Yes, confirm") {
       await Server.sales.confirm(seen)
       toasts.show("Confirmed {count}.", kind: :success)

@@ -4,7 +4,7 @@ import extra/data_table { column }
 import ../../share/room { Ending, Question }
 import ../../share/wording
 import ../../src/orders { ShownOrder, Stage }
-import ./order_forms { today }
+import ./today
 
 pub view OrderCell(order: ShownOrder, field: Str) {
   match (field, order.ticket) {
@@ -68,7 +68,6 @@ pub fn needs_call(order: ShownOrder, locked_out: [Text]) -> Bool {
 
 pub view CustomerCell(order: ShownOrder) {
   live locked_out = Server.orders.locked_out()
-  var drawn_on = today()
 
   details = order.details
 
@@ -80,7 +79,7 @@ pub view CustomerCell(order: ShownOrder) {
       if @locked_out?.has(order.id) == true { " (phone only: account disabled)" }
       if not details.note.is_blank() { <em>" · {details.note}"</em> }
     </small>
-    if order.stage == :waiting and details.pickup_day < @drawn_on {
+    if order.stage == :waiting and details.pickup_day < today.date {
       <span class="badge warning">"Was due {wording.day(details.pickup_day)}"</span>
     }
   </span>

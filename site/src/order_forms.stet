@@ -1,6 +1,5 @@
 // The forms that place, change and cancel an order, for customers and butchers alike.
 import editing { Draft }
-import locale
 import time
 import widgets/dialog
 import ../../share/measures { next_price_per_pound, WeightRange }
@@ -9,6 +8,7 @@ import ../../share/wording
 import ../../src/orders { OrderForm, ShownOrder }
 import ./layout { Field }
 import ./range_fields { RangeFields }
+import ./today
 
 const usual_range = WeightRange { lightest: 12, heaviest: 16 }
 
@@ -70,8 +70,7 @@ pub view OrderEditor(order: ShownOrder, shop: Shop, on.close) {
 
 // An order can keep its `saved_day`, even if that's no longer offered.
 view PickupFields(edit draft: Draft<OrderForm>, shop: Shop, saved_day: time.Date? = none) {
-  var opened_on = today()
-  live days = shop.pickup.left_on(@opened_on)
+  live days = shop.pickup.left_on(today.date)
 
   <div>
     <label>
@@ -91,8 +90,6 @@ view PickupFields(edit draft: Draft<OrderForm>, shop: Shop, saved_day: time.Date
   </div>
   <Field label="Note for the butcher (optional)" value={edit @draft.note}/>
 }
-
-pub fn today() -> time.Date { locale.local_date(Clock.now()) else time.date(Clock.now()) }
 
 pub fn ask_to_cancel(order: ShownOrder) -> Bool {
   await dialog.confirm(
