@@ -1,7 +1,7 @@
 # Notes
 
 ## Open questions
-None.
+- **What if the first version (bc6905c) released two birds from one order, and mailed neither?** It saved only the later release, so only that one can be explained after an upgrade. The customer is told how their order stands, but not why they lost the earlier bird. The alternative is a mail that names no bird and no reason.
 
 ## Rules that always hold
 ### Who may see and do what
@@ -51,6 +51,7 @@ None.
 
 ### Mail
 - Every mail about an order is true when the last of it is handed to the relay, however slow the relay has been. If things have changed by then, the customer gets what's true now, or nothing if no mail is owed.
+- Each release is explained by mail, even over an upgrade, and even if the order has another bird or is canceled by then, also by a closing. An upgrade repeats no mail that had gone.
 
 ## Other rules that you'd notice
 - Nobody can order until a butcher has set up the shop.
@@ -87,7 +88,6 @@ None.
 - Once the pickup day has passed, such a mail asks them to call. A release's does so whatever the reason, and doesn't say that they keep their place, though their page still does. It doesn't ask someone who has since collected another bird, or canceled the order themselves.
 - A question is mailed too, unless it has ended by the time that the relay would have all of it.
 - A mail writes a day as the page does in English, as in "Thu, Mar 4".
-- Each release is explained by mail, even if the order has another bird or is canceled by then, also by a closing.
 - A customer with no account, or a disabled one, isn't mailed. The butcher's tables mark them "phone only", and Confirm all says how many need a call.
 - The butcher's tables mark a waiting order whose pickup day has passed, by the date on their device, and Confirm all counts those.
 - An open page follows that date within a minute of its changing, with no reload. So an order form stops offering a day that has ended, and if that was chosen, asks for another.

@@ -25,9 +25,12 @@ DAY = str(datetime.date.today() + datetime.timedelta(days=7))
 
 class Relay(socketserver.StreamRequestHandler):
     is_putting_off = False
+    is_down = False
     mails = []  # each one's recipient and first line
 
     def handle(self):
+        if Relay.is_down:
+            return
         self.say("220 relay")
         for command in self.rfile:
             if command.startswith(b"RCPT") and Relay.is_putting_off:
@@ -125,7 +128,6 @@ def release(owner, name, reason):
 
 def leave_a_release_unsent(first, data):
     """Bo is told that he has lost B, but the relay puts off Al's mail about A."""
-    Relay.is_putting_off = False
     with serving(first, data) as owner:
         shop = {"name": "Shop", "price_per_pound": 4.25, "pickup": {"first": DAY, "last": DAY}}
         owner.call("shop/save", change={"now": shop})
@@ -138,6 +140,7 @@ def leave_a_release_unsent(first, data):
         Relay.is_putting_off = True
         release(owner, "al", "unfit")
         assert new_mail() == []
+    Relay.is_putting_off = False
 
 
 def unfit(tag):
@@ -146,7 +149,6 @@ def unfit(tag):
 
 def check_release_is_mailed_once(first, today, data):
     leave_a_release_unsent(first, data)
-    Relay.is_putting_off = False
     for owed in [[("al", unfit("A"))], []]:
         with serving(today, data):
             mails = new_mail(20)
@@ -155,10 +157,11 @@ def check_release_is_mailed_once(first, today, data):
 
 def check_release_outlasts_the_next(first, today, data):
     leave_a_release_unsent(first, data)
+    Relay.is_down = True  # A mail that's put off isn't tried again for five minutes.
     with serving(today, data) as owner:
         confirm(owner, C=13)
         release(owner, "al", "unfit")
-        Relay.is_putting_off = False
+        Relay.is_down = False
         mails = new_mail(20)
         assert mails == [("al", unfit("A")), ("al", unfit("C"))], mails
 

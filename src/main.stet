@@ -16,6 +16,7 @@ import server/saved_state
 import ../share/measures
 import ./access
 import ./account_mail
+import ./order_mail
 import ./people
 import ./privacy
 import ./routes
@@ -46,6 +47,7 @@ fn main() {
     // After a deploy, a returning visitor then downloads only what has changed in the scripts.
     earlier_pages.remember(edit page, database.upload_folder().path)
     people.add_first_admin()
+    order_mail.upgrade_queue()
 
     // Up to four cores serve requests. They share what's provided above, and each has its own
     // copy of anything that's created inside this call (stet doc SERVICE.cores).

@@ -7,11 +7,12 @@ import smtp
 import server/backend { Tx }
 import server/jobs
 import server/mail
+import server/rules
 import ../share/releases { Reason }
 import ../share/wording
 import ./mail_settings
 import ./orders { Ticket }
-import ./rows { Order }
+import ./rows { Order, Release }
 import ./state { database, State }
 
 data Updates {}
@@ -47,6 +48,44 @@ pub fn queue_release(edit tx: Tx, order_id: Str, tag: Str, reason: Reason) {
 }
 
 pub fn queue_question(edit tx: Tx, order_id: Str) { Questions {}.add(edit tx, "shop", order_id) }
+
+// The first version queued a release as an update. This gives each one that's unsent a job of its
+// own, so call it before serving, while the order's last release is still that one.
+pub fn upgrade_queue() {
+  database.change(rules.no_caller(), (db, tx) => {
+    var has_upgraded = false
+    for job in take_updates(edit tx) {
+      release = early_release(db, job.value)
+      if release is some(early) and job.added_at <= early.at {
+        // An older job is dropped, since all that has happened after it has a mail of its own.
+        if job.added_at == early.at { queue_release(edit tx, job.value, early.tag, early.reason) }
+        has_upgraded = true
+      } else {
+        queue(edit tx, job.value)
+      }
+    }
+
+    // Otherwise each restart would give the jobs another three days.
+    if not has_upgraded { tx.rollback() }
+  })
+}
+
+// A queue only shows its first job, so they have to be taken out to be read.
+fn take_updates(edit tx: Tx) -> List<jobs.Job<Text>> {
+  var taken = List<jobs.Job<Text>>()
+  while Updates {}.first_for(tx, "shop") is some(job) {
+    Updates {}.cancel(edit tx, job)
+    taken.push(job)
+  }
+
+  taken
+}
+
+// Only the early versions saved a release without its price.
+fn early_release(db: State, order_id: Str) -> Release? {
+  release = try db.orders.get(order_id)?.last_release
+  if release.price_per_pound is none { release } else { none }
+}
 
 // These run until the server stops.
 pub fn send_updates() {

@@ -7,17 +7,17 @@ import server/members
 import server/private_rows { Private }
 import server/rules
 import server/saved_state { Tx }
-import server/scenarios { checkpoint, kill, set_peer, start, wait }
+import server/scenarios { checkpoint, kill, move_clock, set_peer, start, wait }
 import server/store
 import ../share/releases { Reason }
 import ../share/shop_details { Shop }
 import ./account { signed_in }
 import ./birds { deliver }
 import ./main { play }
-import ./orders { between }
+import ./orders { between, customer }
 import ./rows { Bird, BirdIndexes, Contact, Order, OrderIndexes, Release, Sale }
-import ./sales { confirming_all }
-import ./shop { march, sample_shop }
+import ./sales { confirming_all, one_sale, release_from }
+import ./shop { march, open_shop, sample_shop }
 import ./state { UserName }
 import ./counter
 
@@ -145,9 +145,9 @@ test "an upgrade sends the mail that's owed, once, and none that had gone" (
 
     var owed = lost_tags.map(tag => "bird {tag}")
     if not is_canceled and last is some((deed, is_put_off)) {
-      do_as(version, if deed == :confirm { :confirm("Last") } else { :cancel }, is_put_off)
+      do_as(version, if deed == :confirm { :confirm("LAST") } else { :cancel }, is_put_off)
       if is_put_off {
-        owed.push(if deed == :confirm { "tagged Last" } else { "If that's a surprise" })
+        owed.push(if deed == :confirm { "tagged LAST" } else { "If that's a surprise" })
       }
     }
 
@@ -157,10 +157,10 @@ test "an upgrade sends the mail that's owed, once, and none that had gone" (
     start(["DATA=early"])
     butcher = signed_in("admin")
     if is_released_again and butcher.send(Server.orders.book())[0].stage == :waiting {
-      deliver(butcher, "New 12")
+      deliver(butcher, "NEW 12")
       butcher.send(confirming_all(butcher))
       butcher.send(Server.counter.release(Seen.of(butcher.send(Server.orders.book())[0]), :unfit))
-      owed.push("bird New")
+      owed.push("bird NEW")
     }
 
     kill()
@@ -172,5 +172,39 @@ test "an upgrade sends the mail that's owed, once, and none that had gone" (
     first_lines = since.outgoing_calls("MAIL").map(sent => Text(sent.body.lines()[0]))
     expect owed.filter(words => first_lines.count(line => line.contains(words)) != 1) == []
     expect first_lines.size == owed.size
+  })
+}
+
+// ## A start that isn't an upgrade
+
+test "a restart keeps a mail that was queued while the clock was set back" with scenarios {
+  play(() => {
+    (butcher, ann) = one_sale()
+    release_from(ann, butcher, :mistake)
+    wait(1m)
+    set_peer("smtp", :down)
+    move_clock(-1h)
+    butcher.send(confirming_all(butcher))
+    start([])
+    since = checkpoint()
+    set_peer("smtp", :ok)
+    wait(1m)
+    expect since.outgoing_calls("MAIL").map(sent => sent.contains("is tagged A1")) == [true]
+  })
+}
+
+test "a restart doesn't give a mail another three days" with scenarios {
+  play(() => {
+    (butcher, _) = (open_shop(), customer("Ann", 10, 20))
+    deliver(butcher, "A1 12")
+    set_peer("smtp", :down)
+    butcher.send(confirming_all(butcher))
+    wait(48h, jumps: 10)
+    start([])
+    wait(48h, jumps: 10)
+    since = checkpoint()
+    set_peer("smtp", :ok, optional: true)
+    wait(15m, jumps: 10)
+    expect since.outgoing_calls("MAIL").is_empty()
   })
 }
