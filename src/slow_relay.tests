@@ -95,6 +95,18 @@ test "a slow relay isn't handed a bird that has been released meanwhile" with sc
   })
 }
 
+test "a confirmation that's overtaken by a release doesn't turn into a second cancellation"
+    with scenarios {
+  play(() => {
+    (butcher, al) = (open_shop(), customer("Al", 10, 14))
+    take_over_relay()
+    deliver(butcher, "A 12")
+    butcher.send(confirming_all(butcher))
+    mails = mails_when_slow(:greeting, () => release_from(al, butcher, :not_wanted))
+    expect first_lines(mails) == ["As you won't be collecting bird A, we've canceled your order."]
+  })
+}
+
 test "a slow relay isn't handed a place in the queue, once there's another bird" with scenarios {
   play(() => {
     (butcher, al) = (open_shop(), customer("Al", 10, 14))
