@@ -185,8 +185,8 @@ fn news_of(order: Order, ticket: Ticket?) -> News? {
     return News { subject: "Your turkey is confirmed", text }
   }
 
-  // A job from before a closing mustn't tell of what that canceled.
-  if order.canceled_by != :shop { return none }
+  // A job from before a closing or a release mustn't tell of what that canceled.
+  if order.canceled_by != :shop or order.last_release?.reason == :not_wanted { return none }
   News {
     subject: canceled_subject,
     text: "We've canceled your order. If that's a surprise, please call us.",
