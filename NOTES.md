@@ -1,7 +1,7 @@
 # Notes
 
 ## Open questions
-- **What if the first version (bc6905c) released two birds from one order, and mailed neither?** It saved only the later release, so only that one can be explained after an upgrade. The customer is told how their order stands, but not why they lost the earlier bird. The alternative is a mail that names no bird and no reason.
+- **What if the first version (bc6905c) released an order's second bird before the first release's mail had gone?** It saved only the later release, so only that one can be explained after an upgrade. The customer is told how their order stands, but not why they lost the earlier bird. The alternative is a mail that names no bird and no reason.
 
 ## Rules that always hold
 ### Who may see and do what

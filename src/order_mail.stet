@@ -57,7 +57,7 @@ pub fn upgrade_queue() {
     for job in take_updates(edit tx) {
       release = early_release(db, job.value)
       if release is some(early) and job.added_at <= early.at {
-        // An older job is dropped, since all that has happened after it has a mail of its own.
+        // The release's own job has its time. An older one could only repeat a later job's mail.
         if job.added_at == early.at { queue_release(edit tx, job.value, early.tag, early.reason) }
         has_upgraded = true
       } else {
