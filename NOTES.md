@@ -2,6 +2,7 @@
 
 ## Open questions
 - **What if the first version (bc6905c) released an order's second bird before the first release's mail had gone?** It saved only the later release, so only that one can be explained after an upgrade. The customer is told how their order stands, but not why they lost the earlier bird. The alternative is a mail that names no bird and no reason.
+- **What if the first version told of a release twice?** Its held-up confirmation turned into a copy of the release's mail. If that copy had gone and the release's own mail hadn't, the data looks as if the customer was never told, so an upgrade sends it, as that version would have. The alternative is to leave some releases unexplained.
 
 ## Rules that always hold
 ### Who may see and do what
