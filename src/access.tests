@@ -5,19 +5,18 @@ import server/two_worlds
 import ../share/delivery { Arrival }
 import ../share/measures { Weight }
 import ../share/shop_details { Shop }
-import ./account { joined, signed_in }
-import ./asking { asking_for, heavier, say }
+import ./asking { asking_for, say }
 import ./birds { deliver, delivery_of }
 import ./board { Offer }
 import ./closing { closing_now, Figures }
 import ./counter { collect_for }
+import ./helpers/accounts { invited, joined, signed_in }
+import ./helpers/samples { between, form_for, heavier, sample_shop }
 import ./main { play }
-import ./orders {
-  between, change_order, form_for, customer, order_of, OrderForm, ShownOrder, Ticket,
-}
-import ./people { invited }
+import ./orders { change_order, customer, order_of, OrderForm, ShownOrder }
+import ./people
 import ./sales { confirming_all, Pairing, Pick }
-import ./shop { open_shop, sample_shop, set_shop }
+import ./shop { open_shop, set_shop }
 
 // This fails if a user can see or change what's another's, or use what's only for staff. It finds
 // each export by itself, so keep it when you replace the example. If the app is meant to share

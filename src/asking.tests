@@ -5,22 +5,20 @@ import ../share/measures { Pounds }
 import ../share/room { Amount }
 import ../share/shop_details { Shop }
 import ../share/wording
-import ./account { signed_in }
 import ./birds { column, deliver }
 import ./board { left_over, proposed }
 import ./closing { closing_now }
+import ./helpers/accounts { invited, signed_in }
+import ./helpers/samples { between, form_for, heavier, lighter, march, sample_shop }
 import ./main { play }
-import ./orders { between, change_order, customer, form_for, order_of, OrderForm }
-import ./people { invited }
+import ./orders { change_order, customer, order_of, OrderForm }
+import ./people
 import ./plain_book {
   amount_of, PlainBook, PlainOrder, PlainQuestion, Small, Span, span_of, weight_of,
 }
 import ./rows { Bird, Order }
 import ./sales { bird_of, confirming_all, release_from }
-import ./shop { march, open_shop, sample_shop, set_price, set_shop }
-
-pub fn heavier(amount: Amount) -> Room { Room { direction: :heavier, amount } }
-pub fn lighter(amount: Amount) -> Room { Room { direction: :lighter, amount } }
+import ./shop { open_shop, set_price, set_shop }
 
 // Returns the butcher, Ann, Bo and Cy. Bo is proposed A, Cy is proposed C, and Ann is left over.
 pub fn usual_book() -> (TestClient, TestClient, TestClient, TestClient) {

@@ -1,6 +1,6 @@
 import test_tabs { BrowserTab, css }
 import server/scenarios { TestClient, wait }
-import ./account { joined }
+import ./helpers/accounts { joined }
 import ./main { play }
 import ./orders { customer }
 import ./sales { one_sale }

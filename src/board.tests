@@ -2,14 +2,15 @@ import calls { Seen }
 import test_tabs { BrowserTab, css }
 import server/scenarios { TestClient, checkpoint, wait }
 import ../share/shop_details { PickupDays }
-import ./account { joined, signed_in }
-import ./asking { asking_for, heavier }
+import ./asking { asking_for }
 import ./birds { column, deliver }
+import ./helpers/accounts { invited, joined, signed_in }
+import ./helpers/samples { between, form_for, heavier, march, sample_shop }
 import ./main { play }
-import ./orders { between, change_order, customer, form_for, order_of, OrderForm }
-import ./people { invited }
+import ./orders { change_order, customer, order_of, OrderForm }
+import ./people
 import ./sales { confirming_all }
-import ./shop { march, open_shop, sample_shop, set_shop }
+import ./shop { open_shop, set_shop }
 
 // Each proposed pair, as in "Ann A1".
 pub fn proposed(butcher: TestClient) -> List<Text> {

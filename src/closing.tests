@@ -4,15 +4,15 @@ import time
 import server/scenarios { TestClient, anonymous, checkpoint, kill, move_clock, start, wait }
 import ../share/measures { Weight }
 import ../share/shop_details { PickupDays, Shop }
-import ./account { joined, signed_in }
 import ./birds { column, deliver, ListedBird, stock }
 import ./board { left_over, proposed }
 import ./counter { collect_for }
+import ./helpers/accounts { invited, joined, signed_in }
+import ./helpers/samples { between, form_for, sample_shop }
 import ./main { play }
-import ./orders { between, change_order, customer, form_for, order_of, OrderForm, ShownOrder }
-import ./people { invited }
+import ./orders { change_order, customer, order_of, OrderForm, ShownOrder }
 import ./sales { bird_of, confirming_all, one_sale }
-import ./shop { open_shop, sample_shop, set_shop }
+import ./shop { open_shop, set_shop }
 
 fn november(day: Int) -> time.Date { time.Date.of(2027, 11, day) else panic("no such day") }
 fn december(day: Int) -> time.Date { time.Date.of(2027, 12, day) else panic("no such day") }

@@ -2,10 +2,11 @@ import test_tabs { css }
 import server/scenarios { TestClient, wait }
 import ./birds { column, deliver }
 import ./board { proposed }
+import ./helpers/samples { between, march }
 import ./main { play }
-import ./orders { between, change_order, customer, order_of }
+import ./orders { change_order, customer, order_of }
 import ./sales { confirming_all, one_sale }
-import ./shop { march, open_shop }
+import ./shop { open_shop }
 
 pub fn collect_for(client: TestClient, butcher: TestClient) {
   butcher.send(Server.counter.collect(Seen.of(order_of(client))))

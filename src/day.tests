@@ -8,20 +8,21 @@ import ../share/delivery { Arrival }
 import ../share/measures { Dollars, Pounds, Weight, WeightRange }
 import ../share/room { Ending, Room }
 import ../share/shop_details { PickupDays, Shop }
-import ./account { joined, signed_in }
 import ./asking { Ask, Plan }
 import ./birds { ListedBird }
 import ./board { Board, Offer }
 import ./closing { closing_now, Figures }
 import ./counter
+import ./helpers/accounts { joined, signed_in }
+import ./helpers/samples { between, form_for, march }
 import ./main { play }
-import ./orders { between, change_order, form_for, OrderForm, ShownOrder }
+import ./orders { change_order, OrderForm, ShownOrder }
 import ./plain_book {
   amount_of, cents_per_pound_of, Deed, Held, Person, PlainBook, Small, Span, span_of, tag_of,
   weight_of,
 }
 import ./sales { confirming_all, Pairing, Pick }
-import ./shop { march, open_shop, sample_shop }
+import ./shop { open_shop }
 
 // `book`, `stock` and `board` are the butcher's screens, as they were after the last deed.
 type Day {

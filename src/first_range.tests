@@ -2,10 +2,11 @@
 import calls { Seen }
 import test_tabs { css }
 import server/scenarios { TestClient, kill, start, wait }
-import ./asking { asking_for, heavier, lighter, say }
+import ./asking { asking_for, say }
 import ./birds { column, deliver }
+import ./helpers/samples { between, heavier, lighter }
 import ./main { play }
-import ./orders { between, change_order, customer, order_of }
+import ./orders { change_order, customer, order_of }
 import ./sales { bird_of, confirming_all, Pairing, release_from }
 import ./shop { open_shop, set_price }
 import ./board

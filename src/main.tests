@@ -6,16 +6,16 @@ import test_tabs { css }
 import server/scenarios { checkpoint, kill, move_clock, power_loss, start, wait }
 import ../share/delivery { Arrival }
 import ../share/shop_details { Shop }
-import ./account { joined }
-import ./asking { asked_book, asking_for, heavier, usual_book }
+import ./asking { asked_book, asking_for, usual_book }
 import ./birds { deliver, stock }
 import ./board { left_over, proposed }
 import ./closing { closing_now }
 import ./counter { collect_for }
-import ./orders { between, customer, form_for, order_of, Ticket }
-import ./people { invited }
+import ./helpers/accounts { invited, joined }
+import ./helpers/samples { between, form_for, heavier, sample_shop }
+import ./orders { customer, order_of, Ticket }
 import ./sales { bird_of, confirming_all, one_sale }
-import ./shop { open_shop, sample_shop }
+import ./shop { open_shop }
 
 // Starts the server and runs a scene. Put any settings that the server needs here, as in "LIMIT=5".
 pub fn play(scene: fn()) {

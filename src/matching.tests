@@ -1,4 +1,4 @@
-import ./orders { between }
+import ./helpers/samples { between }
 
 expect best_matching([], [12]) == [none]
 expect best_matching([between(10, 12)], []) == []

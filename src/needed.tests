@@ -1,5 +1,5 @@
 import ../share/measures { Pounds }
-import ./orders { between }
+import ./helpers/samples { between }
 
 expect needed_yeses([], [], [], [12]) == Needed { ranges: [], filled: 0 }
 

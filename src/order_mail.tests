@@ -1,12 +1,13 @@
 import calls { Seen }
 import server/scenarios { Checkpoint, checkpoint, move_clock, set_peer, wait }
 import ../share/releases { Reason }
-import ./asking { asking_for, heavier, promised_book, say, usual_book }
+import ./asking { asking_for, promised_book, say, usual_book }
 import ./birds { deliver }
 import ./closing { closing_now }
 import ./counter
+import ./helpers/samples { between, form_for, heavier }
 import ./main { play }
-import ./orders { between, change_order, customer, form_for, order_of, ShownOrder }
+import ./orders { change_order, customer, order_of, ShownOrder }
 import ./sales { confirming_all, one_sale, release_from }
 import ./shop { open_shop }
 

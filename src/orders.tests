@@ -1,19 +1,12 @@
 import test_tabs { css }
 import server/scenarios { TestClient, anonymous, wait }
 import ../share/measures { Weight }
-import ./account { joined }
 import ./birds { column }
+import ./helpers/accounts { joined }
+import ./helpers/samples { between, form_for, march, sample_shop }
 import ./main { play }
 import ./sales { one_sale }
-import ./shop { march, open_shop, sample_shop, set_shop }
-
-pub fn between(lightest: Weight, heaviest: Weight) -> WeightRange {
-  WeightRange { lightest, heaviest }
-}
-
-pub fn form_for(name: Str, lightest: Weight, heaviest: Weight) -> OrderForm {
-  OrderForm { range: between(lightest, heaviest), pickup_day: march(4), name, phone: "555-0100" }
-}
+import ./shop { open_shop, set_shop }
 
 // Has someone join and reserve a turkey.
 pub fn customer(name: Str, lightest: Weight, heaviest: Weight) -> TestClient {

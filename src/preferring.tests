@@ -1,4 +1,4 @@
-import ./orders { between }
+import ./helpers/samples { between }
 
 test "both ends of a first range count, and nothing beyond them" {
   expect preferred_matching([between(13, 16)], [between(14, 16)], [13.99, 14]) == [none, some(0)]

@@ -8,9 +8,10 @@ import ../share/shop_details { Shop }
 import ./birds { column, deliver, delivery_of }
 import ./board { left_over, proposed }
 import ./counter
+import ./helpers/samples { between, form_for, march, sample_shop }
 import ./main { play }
-import ./orders { between, change_order, customer, form_for, order_of, Ticket }
-import ./shop { march, open_shop, sample_shop, set_price, set_shop }
+import ./orders { change_order, customer, order_of, Ticket }
+import ./shop { open_shop, set_price, set_shop }
 
 // The call that confirms the whole proposal, as it stands now.
 pub fn confirming_all(butcher: TestClient) -> ExportCall<()> {

@@ -1,22 +1,9 @@
 import test_tabs { css, open_tab }
-import time
 import server/scenarios { TestClient }
 import ../share/measures { PricePerPound }
-import ../share/shop_details { PickupDays }
-import ./account { joined, signed_in }
+import ./helpers/accounts { joined, signed_in }
+import ./helpers/samples { sample_shop }
 import ./main { play }
-
-// A scene starts on Monday, March 1.
-pub fn march(day: Int) -> time.Date { time.Date.of(2027, 3, day) else panic("no such day") }
-
-pub fn sample_shop() -> Shop {
-  Shop {
-    name: "Hartley & Daughters",
-    price_per_pound: 4.25,
-    pickup: PickupDays { first: march(3), last: march(5) },
-    directions: "12 Market Street, 8 am to 5 pm.",
-  }
-}
 
 // Sets up the shop, and returns its butcher.
 pub fn open_shop() -> TestClient {

@@ -1,10 +1,11 @@
 // The order form's slider, beside the two weights that can also be typed.
 import test_tabs { BrowserTab }
 import server/scenarios
-import ./account { joined }
 import ./birds { deliver }
+import ./helpers/accounts { joined }
+import ./helpers/samples { between }
 import ./main { play }
-import ./orders { between, customer }
+import ./orders { customer }
 import ./shop { open_shop }
 import ./board
 

@@ -5,13 +5,14 @@ import server/scenarios { TestClient, listen_at, move_clock, start, wait, write_
 import ../share/measures { Dollars, PricePerPound }
 import ../share/releases { Reason }
 import ../share/room
-import ./asking { asking_for, heavier }
+import ./asking { asking_for }
 import ./birds { deliver }
 import ./counter { collect_for }
+import ./helpers/samples { between, heavier, march }
 import ./main { play }
-import ./orders { between, change_order, customer, order_of, OrderForm, ShownOrder }
+import ./orders { change_order, customer, order_of, OrderForm, ShownOrder }
 import ./sales { confirming_all, release_from }
-import ./shop { march, open_shop, set_price }
+import ./shop { open_shop, set_price }
 
 const relay_port = 2525
 

@@ -3,9 +3,8 @@
 import time
 import ../share/measures { Dollars, PricePerPound, Weight, WeightRange }
 import ../share/room { Ending, Question }
-import ./orders { between }
+import ./helpers/samples { between, march, sample_shop }
 import ./rows { PastSale, Release, Sale }
-import ./shop { march, sample_shop }
 
 fn order_for(customer_id: Str) -> Order {
   Order { customer_id, range: between(12, 15), pickup_day: march(4), placed_at: Moment.epoch() }

@@ -11,13 +11,14 @@ import server/scenarios { checkpoint, kill, move_clock, set_peer, start, wait }
 import server/store
 import ../share/releases { Reason }
 import ../share/shop_details { Shop }
-import ./account { signed_in }
 import ./birds { deliver }
+import ./helpers/accounts { signed_in }
+import ./helpers/samples { between, march, sample_shop }
 import ./main { play }
-import ./orders { between, customer }
+import ./orders { customer }
 import ./rows { Bird, BirdIndexes, Contact, Order, OrderIndexes, Release, Sale }
 import ./sales { confirming_all, one_sale, release_from }
-import ./shop { march, open_shop, sample_shop }
+import ./shop { open_shop }
 import ./state { UserName }
 import ./counter
 
