@@ -5,18 +5,22 @@ import server/two_worlds
 import ../share/delivery { Arrival }
 import ../share/measures { Weight }
 import ../share/shop_details { Shop }
-import ./asking { asking_for, say }
-import ./birds { deliver, delivery_of }
+import ./asking
+import ./birds
 import ./board { Offer }
-import ./closing { closing_now, Figures }
-import ./counter { collect_for }
+import ./closing { Figures }
+import ./counter
 import ./helpers/accounts { invited, joined, signed_in }
+import ./helpers/actions {
+  asking_for, change_order, closing_now, collect_for, confirming_all, customer, deliver,
+  give_answer, open_shop, set_shop,
+}
+import ./helpers/readings { delivery_of, order_of }
 import ./helpers/samples { between, form_for, heavier, sample_shop }
 import ./main { play }
-import ./orders { change_order, customer, order_of, OrderForm, ShownOrder }
+import ./orders { OrderForm, ShownOrder }
 import ./people
-import ./sales { confirming_all, Pairing, Pick }
-import ./shop { open_shop, set_shop }
+import ./sales { Pairing, Pick }
 
 // This fails if a user can see or change what's another's, or use what's only for staff. It finds
 // each export by itself, so keep it when you replace the example. If the app is meant to share
@@ -256,7 +260,7 @@ fn fill_book(butcher: TestClient, user: TestClient, name: Str) {
   tag = "{name}-5".upper_ascii()
   deliver(butcher, "{tag} 41.5")
   butcher.send(asking_for(butcher, heavier(0.5)))
-  say(user, is_yes: false)
+  give_answer(user, is_yes: false)
   butcher.send(Server.birds.remove(tag, delivery_of(butcher, tag), Seen<Weight>.of(41.5)))
   change_order(user, order_of(user), it => { it.range = between(7, 9) })
 }

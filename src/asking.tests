@@ -1,41 +1,34 @@
-import calls { ExportCall }
 import test_tabs { css }
 import server/scenarios { TestClient, anonymous, kill, move_clock, start, wait }
 import ../share/measures { Pounds }
 import ../share/room { Amount }
 import ../share/shop_details { Shop }
 import ../share/wording
-import ./birds { column, deliver }
-import ./board { left_over, proposed }
-import ./closing { closing_now }
+import ./board
 import ./helpers/accounts { invited, signed_in }
+import ./helpers/actions {
+  asking_for, change_order, closing_now, confirming_all, customer, deliver, give_answer, open_shop,
+  release_from, set_price, set_shop,
+}
+import ./helpers/books { asked_book, promised_book, usual_book }
+import ./helpers/readings { bird_of, column, left_over, order_of, proposed }
 import ./helpers/samples { between, form_for, heavier, lighter, march, sample_shop }
 import ./main { play }
-import ./orders { change_order, customer, order_of, OrderForm }
+import ./orders { OrderForm }
 import ./people
 import ./plain_book {
   amount_of, PlainBook, PlainOrder, PlainQuestion, Small, Span, span_of, weight_of,
 }
 import ./rows { Bird, Order }
-import ./sales { bird_of, confirming_all, release_from }
-import ./shop { open_shop, set_price, set_shop }
-
-// Returns the butcher, Ann, Bo and Cy. Bo is proposed A, Cy is proposed C, and Ann is left over.
-pub fn usual_book() -> (TestClient, TestClient, TestClient, TestClient) {
-  butcher = open_shop()
-  (ann, bo, cy) = (customer("Ann", 10, 12), customer("Bo", 12, 14), customer("Cy", 20, 22))
-  deliver(butcher, "A 12.5 / B 14.8 / C 21")
-  (butcher, ann, bo, cy)
-}
 
 // Each order that would be asked, as in "Ann 10–13 lb".
-pub fn listed(butcher: TestClient, room: Room) -> List<Text> {
+fn listed(butcher: TestClient, room: Room) -> List<Text> {
   butcher.send(Server.asking.preview(room)).listed
     .map(it => "{it.order.details.name} {wording.range(it.wider)}")
 }
 
 // How many are left over now, and how many would be after every yes.
-pub fn left_over_counts(butcher: TestClient, room: Room) -> (Int, Int) {
+fn left_over_counts(butcher: TestClient, room: Room) -> (Int, Int) {
   plan = butcher.send(Server.asking.preview(room)).plan
   (plan.left_over_now, plan.left_over_after)
 }
@@ -156,22 +149,6 @@ test "the list is the one that a plain book would give" (
 
 // ## Questions and answers
 
-// The call that sends the list, as it stands now.
-pub fn asking_for(butcher: TestClient, room: Room) -> ExportCall<()> {
-  Server.asking.send(Seen.of(butcher.send(Server.asking.preview(room)).plan))
-}
-
-// The usual book, once Ann has been asked for 10–13 lb and Bo for 12–15 lb.
-pub fn asked_book() -> (TestClient, TestClient, TestClient, TestClient) {
-  (butcher, ann, bo, cy) = usual_book()
-  butcher.send(asking_for(butcher, heavier(1)))
-  (butcher, ann, bo, cy)
-}
-
-pub fn say(client: TestClient, is_yes: Bool) {
-  client.send(Server.asking.answer(order_of(client).id, is_yes))
-}
-
 fn range_of(client: TestClient) -> Text { wording.range(order_of(client).details.range) }
 
 test "a question changes no proposal, and counts as a yes in the next list" with scenarios {
@@ -192,11 +169,11 @@ test "each yes widens a range, even with online orders off, and a release doesn'
   play(() => {
     (butcher, ann, bo, cy) = asked_book()
     set_shop(butcher, Shop { ..sample_shop(), is_taking_orders: false })
-    say(bo, is_yes: true)
+    give_answer(bo, is_yes: true)
     expect proposed(butcher) == ["Bo A", "Cy C"]
     kill()
     start([])
-    say(ann, is_yes: true)
+    give_answer(ann, is_yes: true)
     butcher.send(confirming_all(butcher))
     expect [ann, bo, cy].map(bird_of)
       == ["A 12.50 lb $53.13", "B 14.80 lb $62.90", "C 21.00 lb $89.25"]
@@ -209,11 +186,12 @@ test "a no is final and keeps the order's place, but an older yes may take its b
     with scenarios {
   play(() => {
     (butcher, ann, bo, _) = asked_book()
-    say(ann, is_yes: true)
-    say(bo, is_yes: false)
+    give_answer(ann, is_yes: true)
+    give_answer(bo, is_yes: false)
     expect proposed(butcher) == ["Ann A", "Cy C"] and left_over(butcher) == ["- Bo B"]
-    expect say(bo, is_yes: true) fails e and e.message.contains("already been answered no")
-    expect say(ann, is_yes: false) fails e and e.message.contains("already been answered yes")
+    expect give_answer(bo, is_yes: true) fails e and e.message.contains("already been answered no")
+    expect give_answer(ann, is_yes: false) fails e
+      and e.message.contains("already been answered yes")
     expect range_of(bo) == "12–14 lb" and listed(butcher, heavier(1)) == []
     deliver(butcher, "D 13")
     expect proposed(butcher) == ["Ann A", "Bo D", "Cy C"]
@@ -231,13 +209,13 @@ test "a new range or a confirmed bird ends a question for good, and other edits 
 
     change_order(ann, order_of(ann), it => { it.range = between(9, 12) })
     change_order(ann, order_of(ann), it => { it.range = between(10, 12) })
-    expect say(ann, is_yes: true) fails e and e.message.contains("range was changed")
+    expect give_answer(ann, is_yes: true) fails e and e.message.contains("range was changed")
 
     butcher.send(confirming_all(butcher))
     expect bird_of(bo) == "A 12.50 lb $53.13"
-    expect say(bo, is_yes: true) fails e and e.message.contains("a bird was confirmed")
+    expect give_answer(bo, is_yes: true) fails e and e.message.contains("a bird was confirmed")
     release_from(bo, butcher, :mistake)
-    expect say(bo, is_yes: true) fails e and e.message.contains("a bird was confirmed")
+    expect give_answer(bo, is_yes: true) fails e and e.message.contains("a bird was confirmed")
     expect range_of(bo) == "12–14 lb" and listed(butcher, heavier(1)) == []
   })
 }
@@ -250,7 +228,7 @@ test "after a no the next in line is asked, and a butcher records her yes" with 
     expect listed(butcher, lighter(1)) == ["Ed 13–16 lb"]
     expect left_over_counts(butcher, lighter(1)) == (2, 1)
     butcher.send(asking_for(butcher, lighter(1)))
-    say(ed, is_yes: false)
+    give_answer(ed, is_yes: false)
 
     expect listed(butcher, lighter(1)) == ["Flo 13–16 lb"]
     butcher.send(asking_for(butcher, lighter(1)))
@@ -286,19 +264,9 @@ test "an answer for someone else's order is refused as if it didn't exist" with 
 
     expect real.status() == 404 and made_up.status() == 404 and real.body == made_up.body
     expect room.is_open(order_of(ann).question)
-    expect say(cy, is_yes: true) fails e and e.message == "This order hasn't been asked anything."
+    expect give_answer(cy, is_yes: true) fails e
+      and e.message == "This order hasn't been asked anything."
   })
-}
-
-// Returns the butcher and Gus, who was promised $4.25 a pound. It's now $9, and bird G is 60 lb.
-pub fn promised_book() -> (TestClient, TestClient) {
-  (butcher, gus) = (open_shop(), customer("Gus", 57, 59))
-  deliver(butcher, "F 58")
-  butcher.send(confirming_all(butcher))
-  set_price(butcher, 9)
-  release_from(gus, butcher, :unfit)
-  deliver(butcher, "G 60")
-  (butcher, gus)
 }
 
 test "a yes keeps a promised price" with scenarios {
@@ -306,7 +274,7 @@ test "a yes keeps a promised price" with scenarios {
     (butcher, gus) = promised_book()
     expect listed(butcher, heavier(4)) == ["Gus 57–60 lb"]
     butcher.send(asking_for(butcher, heavier(4)))
-    say(gus, is_yes: true)
+    give_answer(gus, is_yes: true)
     butcher.send(confirming_all(butcher))
     expect bird_of(gus) == "G 60.00 lb $255.00"
   })
@@ -319,7 +287,8 @@ test "a question outlasts its pickup day, but not a closing" with scenarios {
     expect [ann, bo].all(it => room.is_open(order_of(it).question))
     owner.send(closing_now(owner))
     for client in [ann, bo] {
-      expect say(client, is_yes: true) fails e and e.message.contains("the order was canceled")
+      expect give_answer(client, is_yes: true) fails e
+        and e.message.contains("the order was canceled")
     }
   })
 }
@@ -330,7 +299,7 @@ test "a customer can cancel from a screen that was drawn before they were asked"
     seen = Seen.of(order_of(ann))
     butcher.send(asking_for(butcher, heavier(1)))
     ann.send(Server.orders.cancel(seen))
-    expect say(ann, is_yes: true) fails e and e.message.contains("the order was canceled")
+    expect give_answer(ann, is_yes: true) fails e and e.message.contains("the order was canceled")
   })
 }
 
@@ -485,7 +454,7 @@ test "Matching lists the open questions, and Orders shows who gave each answer"
     expect column(tab, 3) == ["13–16 lb", "13–17 lb", "13–18 lb"]
     expect column(tab, 4) == ["$68.00", "$72.25", "$76.50"]
 
-    say(signed_in("Di"), is_yes: true)
+    give_answer(signed_in("Di"), is_yes: true)
     tab.click("Flo said yes")
     expect tab.is_visible("Flo said yes to 13–18 lb?")
     tab.click("Record it")
@@ -512,7 +481,7 @@ test "Confirm all counts just its own orders that have yet to answer" with scena
     tab.visit("/orders")
     expect tab.texts(css(".answer")) == ["No answer yet", "Unanswered: a bird was confirmed"]
 
-    say(ann, is_yes: false)
+    give_answer(ann, is_yes: false)
     deliver(butcher, "D 11")
     tab.visit("/matching")
     tab.click("Confirm all")

@@ -1,26 +1,10 @@
-import test_tabs { BrowserTab, css }
-import server/scenarios { TestClient, wait }
+import test_tabs { css }
+import server/scenarios { wait }
 import ./helpers/accounts { joined }
+import ./helpers/actions { customer, deliver, open_shop }
+import ./helpers/books { one_sale }
+import ./helpers/readings { column, delivery_of, stock }
 import ./main { play }
-import ./orders { customer }
-import ./sales { one_sale }
-import ./shop { open_shop }
-
-// Enters birds that are written as in "A1 14.2 / A2 9".
-pub fn deliver(butcher: TestClient, birds: Str) {
-  pasted = delivery.read_list(birds.replace("/", "\n"))
-  expect pasted.problems.is_empty()
-  butcher.send(Server.birds.receive(pasted.arrivals))
-}
-
-pub fn delivery_of(butcher: TestClient, tag: Str) -> Text {
-  butcher.send(Server.birds.list()).first_where(it => it.tag == tag)?.delivery_id
-    else "no such bird"
-}
-
-pub fn stock(butcher: TestClient) -> List<Text> {
-  butcher.send(Server.birds.list()).map(bird => "{bird.tag} {bird.weight}")
-}
 
 test "a delivery that repeats a tag is refused whole, however it's spelled" with scenarios {
   play(() => {
@@ -53,11 +37,6 @@ test "a bird is reweighed or removed only by a butcher who has seen its weight" 
 }
 
 // ## Through the page
-
-// The cells in one column of the screen's table, counting from 1.
-pub fn column(tab: BrowserTab, number: Int) -> List<Text> {
-  tab.texts(css("tbody tr > :nth-child({number})"))
-}
 
 test "a butcher enters birds one at a time, and corrects them" with scenarios, test_tabs {
   play(() => {

@@ -2,27 +2,15 @@ import calls { Seen }
 import test_tabs { BrowserTab, css }
 import server/scenarios { TestClient, checkpoint, wait }
 import ../share/shop_details { PickupDays }
-import ./asking { asking_for }
-import ./birds { column, deliver }
 import ./helpers/accounts { invited, joined, signed_in }
+import ./helpers/actions {
+  asking_for, change_order, confirming_all, customer, deliver, open_shop, set_shop,
+}
+import ./helpers/readings { column, left_over, order_of, proposed }
 import ./helpers/samples { between, form_for, heavier, march, sample_shop }
 import ./main { play }
-import ./orders { change_order, customer, order_of, OrderForm }
+import ./orders { OrderForm }
 import ./people
-import ./sales { confirming_all }
-import ./shop { open_shop, set_shop }
-
-// Each proposed pair, as in "Ann A1".
-pub fn proposed(butcher: TestClient) -> List<Text> {
-  butcher.send(Server.board.current()).proposed.map(it => "{it.order.details.name} {it.offer.tag}")
-}
-
-// Each order that's left over, between its nearest spare birds, as in "A1 Ann -".
-pub fn left_over(butcher: TestClient) -> List<Text> {
-  butcher.send(Server.board.current()).left_over.map(it => {
-    "{it.lighter?.tag else "-"} {it.order.details.name} {it.heavier?.tag else "-"}"
-  })
-}
 
 test "the nearest weights leave out the birds that are proposed to others" with scenarios {
   play(() => {

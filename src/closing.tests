@@ -1,18 +1,22 @@
-import calls { ExportCall }
 import test_tabs { BrowserTab, css }
 import time
 import server/scenarios { TestClient, anonymous, checkpoint, kill, move_clock, start, wait }
 import ../share/measures { Weight }
 import ../share/shop_details { PickupDays, Shop }
-import ./birds { column, deliver, ListedBird, stock }
-import ./board { left_over, proposed }
-import ./counter { collect_for }
+import ./birds { ListedBird }
+import ./board
+import ./counter
 import ./helpers/accounts { invited, joined, signed_in }
+import ./helpers/actions {
+  change_order, closing_now, collect_for, confirming_all, customer, deliver, open_shop, set_shop,
+}
+import ./helpers/books { one_sale }
+import ./helpers/readings { bird_of, column, left_over, order_of, proposed, stock }
 import ./helpers/samples { between, form_for, sample_shop }
 import ./main { play }
-import ./orders { change_order, customer, order_of, OrderForm, ShownOrder }
-import ./sales { bird_of, confirming_all, one_sale }
-import ./shop { open_shop, set_shop }
+import ./orders { OrderForm, ShownOrder }
+import ./sales
+import ./shop
 
 fn november(day: Int) -> time.Date { time.Date.of(2027, 11, day) else panic("no such day") }
 fn december(day: Int) -> time.Date { time.Date.of(2027, 12, day) else panic("no such day") }
@@ -51,11 +55,6 @@ fn run_first_holiday(owner: TestClient) -> (TestClient, TestClient, TestClient) 
   move_clock(24h * 11)
   set_pickup(owner, december(22), december(24))
   (ann, bo, customer_for(december(23), "Cy", 20, 22))
-}
-
-// The call that closes the holiday, with the figures as they stand now.
-pub fn closing_now(owner: TestClient, removes_unconfirmed: Bool = true) -> ExportCall<()> {
-  Server.closing.close(Seen.of(owner.send(Server.closing.figures())), removes_unconfirmed)
 }
 
 fn whole_book(butcher: TestClient) -> (List<ShownOrder>, List<ListedBird>) {

@@ -1,16 +1,12 @@
 import test_tabs { css }
-import server/scenarios { TestClient, wait }
-import ./birds { column, deliver }
-import ./board { proposed }
+import server/scenarios { wait }
+import ./helpers/actions { change_order, confirming_all, customer, deliver, open_shop }
+import ./helpers/books { one_sale }
+import ./helpers/readings { column, order_of, proposed }
 import ./helpers/samples { between, march }
 import ./main { play }
-import ./orders { change_order, customer, order_of }
-import ./sales { confirming_all, one_sale }
-import ./shop { open_shop }
-
-pub fn collect_for(client: TestClient, butcher: TestClient) {
-  butcher.send(Server.counter.collect(Seen.of(order_of(client))))
-}
+import ./orders
+import ./sales
 
 test "only a butcher marks a bird collected, and only once" with scenarios {
   play(() => {

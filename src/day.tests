@@ -11,18 +11,19 @@ import ../share/shop_details { PickupDays, Shop }
 import ./asking { Ask, Plan }
 import ./birds { ListedBird }
 import ./board { Board, Offer }
-import ./closing { closing_now, Figures }
+import ./closing { Figures }
 import ./counter
 import ./helpers/accounts { joined, signed_in }
+import ./helpers/actions { change_order, closing_now, confirming_all, open_shop }
 import ./helpers/samples { between, form_for, march }
 import ./main { play }
-import ./orders { change_order, OrderForm, ShownOrder }
+import ./orders { OrderForm, ShownOrder }
 import ./plain_book {
   amount_of, cents_per_pound_of, Deed, Held, Person, PlainBook, Small, Span, span_of, tag_of,
   weight_of,
 }
-import ./sales { confirming_all, Pairing, Pick }
-import ./shop { open_shop }
+import ./sales { Pairing, Pick }
+import ./shop
 
 // `book`, `stock` and `board` are the butcher's screens, as they were after the last deed.
 type Day {

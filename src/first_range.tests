@@ -2,13 +2,16 @@
 import calls { Seen }
 import test_tabs { css }
 import server/scenarios { TestClient, kill, start, wait }
-import ./asking { asking_for, say }
-import ./birds { column, deliver }
+import ./asking
+import ./birds
+import ./helpers/actions {
+  asking_for, change_order, confirming_all, customer, deliver, give_answer, open_shop, release_from,
+  set_price,
+}
+import ./helpers/readings { bird_of, column, order_of }
 import ./helpers/samples { between, heavier, lighter }
 import ./main { play }
-import ./orders { change_order, customer, order_of }
-import ./sales { bird_of, confirming_all, Pairing, release_from }
-import ./shop { open_shop, set_price }
+import ./sales { Pairing }
 import ./board
 
 // Returns the butcher and Ed, who wants 14–16 lb and has been asked for 13–16 lb to reach bird F.
@@ -21,7 +24,7 @@ fn ed_is_asked() -> (TestClient, TestClient) {
 
 fn eds_book() -> (TestClient, TestClient) {
   (butcher, ed) = ed_is_asked()
-  say(ed, is_yes: true)
+  give_answer(ed, is_yes: true)
   (butcher, ed)
 }
 
@@ -88,12 +91,12 @@ test "a first range takes a bird from another order, and either can be confirmed
 }
 
 // Returns the butcher. Ed and Flo have both gone from 14–16 lb to 13–16 lb, and then G has come.
-pub fn two_want_one_bird() -> TestClient {
+fn two_want_one_bird() -> TestClient {
   (butcher, ed, flo) = (open_shop(), customer("Ed", 14, 16), customer("Flo", 14, 16))
   deliver(butcher, "F 13.5 / K 13.2")
   butcher.send(asking_for(butcher, lighter(1)))
-  say(flo, is_yes: true)
-  say(ed, is_yes: true)
+  give_answer(flo, is_yes: true)
+  give_answer(ed, is_yes: true)
   deliver(butcher, "G 15")
   butcher
 }
@@ -111,7 +114,7 @@ test "someone who went heavier is given their first range too" with scenarios {
     (butcher, ann) = (open_shop(), customer("Ann", 10, 12))
     deliver(butcher, "A 12.5")
     butcher.send(asking_for(butcher, heavier(1)))
-    say(ann, is_yes: true)
+    give_answer(ann, is_yes: true)
     _ = customer("Bo", 11, 12.5)
     deliver(butcher, "B 11.5")
     expect offers(butcher) == ["Ann B $48.88", "Bo A $53.13"]
@@ -144,7 +147,7 @@ test "nor has one that was edited to what was asked, after a no or no answer" wi
   has_said_no = each(false, true)
   play(() => {
     (butcher, ed) = ed_is_asked()
-    if has_said_no { say(ed, is_yes: false) }
+    if has_said_no { give_answer(ed, is_yes: false) }
     change_order(ed, order_of(ed), it => { it.range = between(13, 16) })
     deliver(butcher, "G 15")
     expect offers(butcher) == ["Ed F $57.38"]
@@ -198,7 +201,7 @@ test "a bird over a first range is marked too" with scenarios, test_tabs {
     (butcher, ann) = (open_shop(), customer("Ann", 10, 12))
     deliver(butcher, "A 12.5")
     butcher.send(asking_for(butcher, heavier(1)))
-    say(ann, is_yes: true)
+    give_answer(ann, is_yes: true)
     expect column(butcher.open_tab("/matching"), 3) == ["A extra room first range 10–12 lb"]
   })
 }

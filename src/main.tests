@@ -6,16 +6,19 @@ import test_tabs { css }
 import server/scenarios { checkpoint, kill, move_clock, power_loss, start, wait }
 import ../share/delivery { Arrival }
 import ../share/shop_details { Shop }
-import ./asking { asked_book, asking_for, usual_book }
-import ./birds { deliver, stock }
-import ./board { left_over, proposed }
-import ./closing { closing_now }
-import ./counter { collect_for }
+import ./asking
+import ./birds
+import ./counter
 import ./helpers/accounts { invited, joined }
+import ./helpers/actions {
+  asking_for, closing_now, collect_for, confirming_all, customer, deliver, open_shop,
+}
+import ./helpers/books { asked_book, one_sale, usual_book }
+import ./helpers/readings { bird_of, left_over, order_of, proposed, stock }
 import ./helpers/samples { between, form_for, heavier, sample_shop }
-import ./orders { customer, order_of, Ticket }
-import ./sales { bird_of, confirming_all, one_sale }
-import ./shop { open_shop }
+import ./orders { Ticket }
+import ./sales
+import ./shop
 
 // Starts the server and runs a scene. Put any settings that the server needs here, as in "LIMIT=5".
 pub fn play(scene: fn()) {

@@ -1,15 +1,16 @@
 import calls { Seen }
 import server/scenarios { Checkpoint, checkpoint, move_clock, set_peer, wait }
 import ../share/releases { Reason }
-import ./asking { asking_for, promised_book, say, usual_book }
-import ./birds { deliver }
-import ./closing { closing_now }
 import ./counter
+import ./helpers/actions {
+  asking_for, change_order, closing_now, confirming_all, customer, deliver, give_answer, open_shop,
+  release_from,
+}
+import ./helpers/books { one_sale, promised_book, usual_book }
+import ./helpers/readings { order_of }
 import ./helpers/samples { between, form_for, heavier }
 import ./main { play }
-import ./orders { change_order, customer, order_of, ShownOrder }
-import ./sales { confirming_all, one_sale, release_from }
-import ./shop { open_shop }
+import ./orders { ShownOrder }
 
 // The first line of each mail to them.
 fn mail_to(name: Str, since: Checkpoint) -> List<Text> {
@@ -183,7 +184,7 @@ test "a question that ends while its mail is held up isn't mailed" with scenario
     butcher.send(asking_for(butcher, heavier(1)))
     match what_ann_does {
       "cancels" => ann.send(Server.orders.cancel(Seen.of(order_of(ann))))
-      "answers" => say(ann, is_yes: false)
+      "answers" => give_answer(ann, is_yes: false)
       else => change_order(ann, order_of(ann), it => { it.range = between(9, 12) })
     }
 

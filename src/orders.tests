@@ -1,27 +1,11 @@
 import test_tabs { css }
-import server/scenarios { TestClient, anonymous, wait }
-import ../share/measures { Weight }
-import ./birds { column }
+import server/scenarios { anonymous, wait }
 import ./helpers/accounts { joined }
+import ./helpers/actions { change_order, customer, open_shop, set_shop }
+import ./helpers/books { one_sale }
+import ./helpers/readings { column, order_of }
 import ./helpers/samples { between, form_for, march, sample_shop }
 import ./main { play }
-import ./sales { one_sale }
-import ./shop { open_shop, set_shop }
-
-// Has someone join and reserve a turkey.
-pub fn customer(name: Str, lightest: Weight, heaviest: Weight) -> TestClient {
-  client = joined(name)
-  _ = client.send(Server.orders.reserve(form_for(name, lightest, heaviest)))
-  client
-}
-
-pub fn order_of(client: TestClient) -> ShownOrder { copy client.send(Server.orders.mine())[0] }
-
-pub fn change_order(client: TestClient, seen: ShownOrder, make_edit: fn(edit OrderForm)) {
-  var wanted = copy seen.details
-  make_edit(edit wanted)
-  _ = client.send(Server.orders.change(seen.id, Edit.of(seen.details, wanted)))
-}
 
 test "only its customer or a butcher can touch an order" with scenarios {
   play(() => {

@@ -2,7 +2,6 @@ import test_tabs
 import server/scenarios { anonymous, checkpoint }
 import ./helpers/accounts { id_of, invited, mailed_code, signed_in }
 import ./main { play }
-import ./people
 import ./reset
 
 test "an admin invites someone as staff, demotes them, and disables them"

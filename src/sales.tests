@@ -1,31 +1,19 @@
-import calls { Edit, ExportCall }
+import calls { Edit }
 import test_tabs { css }
-import server/scenarios { TestClient, becomes_true, checkpoint, wait }
+import server/scenarios { becomes_true, checkpoint, wait }
 import ../share/delivery { Arrival }
 import ../share/measures { Pounds, PricePerPound, Weight }
-import ../share/releases { Reason }
 import ../share/shop_details { Shop }
-import ./birds { column, deliver, delivery_of }
-import ./board { left_over, proposed }
-import ./counter
+import ./birds
+import ./board
+import ./helpers/actions {
+  change_order, confirming_all, customer, deliver, open_shop, release_from, set_price, set_shop,
+}
+import ./helpers/books { one_sale }
+import ./helpers/readings { bird_of, column, delivery_of, left_over, order_of, proposed }
 import ./helpers/samples { between, form_for, march, sample_shop }
 import ./main { play }
-import ./orders { change_order, customer, order_of, Ticket }
-import ./shop { open_shop, set_price, set_shop }
-
-// The call that confirms the whole proposal, as it stands now.
-pub fn confirming_all(butcher: TestClient) -> ExportCall<()> {
-  pairs = butcher.send(Server.board.current()).proposed
-  Server.sales.confirm(Seen.of(pairs.map(it => Pairing { order_id: it.order.id, offer: it.offer })))
-}
-
-// Returns the butcher and Ann, for whom bird A1 has been confirmed.
-pub fn one_sale() -> (TestClient, TestClient) {
-  (butcher, ann) = (open_shop(), customer("Ann", 10, 20))
-  deliver(butcher, "A1 12.34")
-  butcher.send(confirming_all(butcher))
-  (butcher, ann)
-}
+import ./orders { Ticket }
 
 test "a confirmed bird outlasts a delivery, another's edit and a new price" with scenarios {
   play(() => {
@@ -98,16 +86,6 @@ test "a spare bird is confirmed only as it was seen, and while it's spare" with 
 }
 
 // ## The price after a release
-
-pub fn release_from(client: TestClient, butcher: TestClient, reason: Reason) {
-  butcher.send(Server.counter.release(Seen.of(order_of(client)), reason))
-}
-
-// The bird on a customer's first order, as in "A1 12.34 lb $52.45".
-pub fn bird_of(client: TestClient) -> Text {
-  ticket = order_of(client).ticket else return "no bird"
-  "{ticket.tag} {ticket.weight} lb ${ticket.price}"
-}
 
 test "an order keeps its price through each release, and others pay the shop's" with scenarios {
   play(() => {

@@ -1,24 +1,9 @@
 import test_tabs { css, open_tab }
-import server/scenarios { TestClient }
-import ../share/measures { PricePerPound }
+import server/scenarios
 import ./helpers/accounts { joined, signed_in }
+import ./helpers/actions { open_shop, set_shop }
 import ./helpers/samples { sample_shop }
 import ./main { play }
-
-// Sets up the shop, and returns its butcher.
-pub fn open_shop() -> TestClient {
-  butcher = signed_in("admin")
-  set_shop(butcher, sample_shop())
-  butcher
-}
-
-pub fn set_shop(butcher: TestClient, wanted: Shop) {
-  _ = butcher.send(Server.shop.save(Edit.of(butcher.send(Server.shop.details()), some(wanted))))
-}
-
-pub fn set_price(butcher: TestClient, price_per_pound: PricePerPound) {
-  set_shop(butcher, Shop { ..sample_shop(), price_per_pound })
-}
 
 test "a butcher sets up the shop, and a visitor sees its details" with scenarios, test_tabs {
   play(() => {

@@ -1,12 +1,11 @@
 // The order form's slider, beside the two weights that can also be typed.
 import test_tabs { BrowserTab }
 import server/scenarios
-import ./birds { deliver }
 import ./helpers/accounts { joined }
+import ./helpers/actions { customer, deliver, open_shop }
 import ./helpers/samples { between }
 import ./main { play }
-import ./orders { customer }
-import ./shop { open_shop }
+import ./orders
 import ./board
 
 fn weights(tab: BrowserTab) -> (Text, Text) {

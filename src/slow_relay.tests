@@ -5,14 +5,15 @@ import server/scenarios { TestClient, listen_at, move_clock, start, wait, write_
 import ../share/measures { Dollars, PricePerPound }
 import ../share/releases { Reason }
 import ../share/room
-import ./asking { asking_for }
-import ./birds { deliver }
-import ./counter { collect_for }
+import ./asking
+import ./helpers/actions {
+  asking_for, change_order, collect_for, confirming_all, customer, deliver, open_shop, release_from,
+  set_price,
+}
+import ./helpers/readings { order_of }
 import ./helpers/samples { between, heavier, march }
 import ./main { play }
-import ./orders { change_order, customer, order_of, OrderForm, ShownOrder }
-import ./sales { confirming_all, release_from }
-import ./shop { open_shop, set_price }
+import ./orders { OrderForm, ShownOrder }
 
 const relay_port = 2525
 

@@ -11,14 +11,13 @@ import server/scenarios { checkpoint, kill, move_clock, set_peer, start, wait }
 import server/store
 import ../share/releases { Reason }
 import ../share/shop_details { Shop }
-import ./birds { deliver }
 import ./helpers/accounts { signed_in }
+import ./helpers/actions { confirming_all, customer, deliver, open_shop, release_from }
+import ./helpers/books { one_sale }
 import ./helpers/samples { between, march, sample_shop }
 import ./main { play }
-import ./orders { customer }
+import ./orders
 import ./rows { Bird, BirdIndexes, Contact, Order, OrderIndexes, Release, Sale }
-import ./sales { confirming_all, one_sale, release_from }
-import ./shop { open_shop }
 import ./state { UserName }
 import ./counter
 
