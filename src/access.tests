@@ -13,7 +13,7 @@ import ./counter
 import ./helpers/accounts { invited, joined, signed_in }
 import ./helpers/actions {
   asking_for, change_order, closing_now, collect_for, confirming_all, customer, deliver,
-  give_answer, open_shop, set_shop,
+  give_answer, open_shop, release_from, set_shop,
 }
 import ./helpers/readings { delivery_of, order_of }
 import ./helpers/samples { between, form_for, heavier, sample_shop }
@@ -244,16 +244,16 @@ fn fill_book(butcher: TestClient, user: TestClient, name: Str) {
 
   picks = butcher.send(Server.sales.picks(order_of(user).id))
   butcher.send(Server.sales.confirm_spare(Seen.of(picks[0]), true))
-  butcher.send(Server.counter.collect(Seen.of(order_of(user))))
+  collect_for(user, butcher)
   butcher.send(Server.counter.undo_collect(Seen.of(order_of(user))))
-  butcher.send(Server.counter.release(Seen.of(order_of(user)), :unfit))
+  release_from(user, butcher, :unfit)
 
   // A spare bird that's in range needs no agreement.
   change_order(user, order_of(user), it => { it.range = between(30, 33) })
   deliver(butcher, "{name}-4 32")
   in_range = butcher.send(Server.sales.picks(order_of(user).id))
   butcher.send(Server.sales.confirm_spare(Seen.of(in_range[0]), false))
-  butcher.send(Server.counter.release(Seen.of(order_of(user)), :unfit))
+  release_from(user, butcher, :unfit)
 
   // No other order is near this size, so this one is asked.
   change_order(user, order_of(user), it => { it.range = between(40, 41) })

@@ -1,6 +1,8 @@
 import test_tabs { css }
 import server/scenarios { wait }
-import ./helpers/actions { change_order, confirming_all, customer, deliver, open_shop }
+import ./helpers/actions {
+  change_order, collect_for, confirming_all, customer, deliver, open_shop, release_from,
+}
 import ./helpers/books { one_sale }
 import ./helpers/readings { column, order_of, proposed }
 import ./helpers/samples { between, march }
@@ -11,8 +13,7 @@ import ./sales
 test "only a butcher marks a bird collected, and only once" with scenarios {
   play(() => {
     ((butcher, ann), bo) = (one_sale(), customer("Bo", 8, 9))
-    expect butcher.send(Server.counter.collect(Seen.of(order_of(bo)))) fails e
-      and e.message == "This order has no confirmed bird."
+    expect collect_for(bo, butcher) fails e and e.message == "This order has no confirmed bird."
 
     collecting = Server.counter.collect(Seen.of(order_of(ann)))
     expect ann.send(collecting) fails e and e.kind is :forbidden
@@ -26,11 +27,11 @@ test "only a butcher marks a bird collected, and only once" with scenarios {
 test "a late Undo doesn't undo a newer collection" with scenarios {
   play(() => {
     (butcher, ann) = one_sale()
-    butcher.send(Server.counter.collect(Seen.of(order_of(ann))))
+    collect_for(ann, butcher)
     undoing = Server.counter.undo_collect(Seen.of(order_of(ann)))
     butcher.send(undoing)
     wait(1m)
-    butcher.send(Server.counter.collect(Seen.of(order_of(ann))))
+    collect_for(ann, butcher)
     expect butcher.send(undoing) fails e and e.code == "changed_elsewhere"
   })
 }
@@ -44,7 +45,7 @@ test "the reason for a release decides what becomes of the bird and the order" w
       (Reason.unfit, "Ann B1"),
       (Reason.not_wanted, "Bo A1"),
     )
-    butcher.send(Server.counter.release(Seen.of(order_of(ann)), reason))
+    release_from(ann, butcher, reason)
     expect proposed(butcher).join(", ") == wanted
     expect order_of(ann).is_canceled_by_shop == (reason == :not_wanted)
   })
@@ -55,7 +56,7 @@ test "a bird can't be released by its customer, or once it's collected" with sce
     (butcher, ann) = one_sale()
     releasing = Server.counter.release(Seen.of(order_of(ann)), :not_wanted)
     expect ann.send(releasing) fails e and e.kind is :forbidden
-    butcher.send(Server.counter.collect(Seen.of(order_of(ann))))
+    collect_for(ann, butcher)
     expect butcher.send(releasing) fails e and e.message == "Bird A1 has already been collected."
   })
 }
@@ -67,7 +68,7 @@ test "a release undoes a stretched range, and its notice goes if the order is ca
     deliver(butcher, "A1 20")
     picks = butcher.send(Server.sales.picks(order_of(ann).id))
     butcher.send(Server.sales.confirm_spare(Seen.of(picks[0]), true))
-    butcher.send(Server.counter.release(Seen.of(order_of(ann)), :mistake))
+    release_from(ann, butcher, :mistake)
     expect order_of(ann).details.range == between(10, 12) and proposed(butcher).is_empty()
     ann.send(Server.orders.cancel(Seen.of(order_of(ann))))
     expect order_of(ann).release_notice is none
@@ -140,7 +141,7 @@ test "a release is stopped once if the order changes meanwhile, and for good if 
     office.click("Release the bird")
     change_order(ann, order_of(ann), it => { it.name = "Amy" })
     if is_bird_replaced {
-      butcher.send(Server.counter.release(Seen.of(order_of(ann)), :unfit))
+      release_from(ann, butcher, :unfit)
       deliver(butcher, "B1 19")
       butcher.send(confirming_all(butcher))
     }

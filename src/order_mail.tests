@@ -1,10 +1,9 @@
 import calls { Seen }
 import server/scenarios { Checkpoint, checkpoint, move_clock, set_peer, wait }
 import ../share/releases { Reason }
-import ./counter
 import ./helpers/actions {
-  asking_for, change_order, closing_now, confirming_all, customer, deliver, give_answer, open_shop,
-  release_from,
+  asking_for, change_order, closing_now, collect_for, confirming_all, customer, deliver,
+  give_answer, open_shop, release_from,
 }
 import ./helpers/books { one_sale, promised_book, usual_book }
 import ./helpers/readings { order_of }
@@ -33,7 +32,7 @@ test "each customer is mailed about their own order alone" with scenarios {
     expect since.outgoing_calls("MAIL").size == 2
 
     later = checkpoint()
-    butcher.send(Server.counter.release(Seen.of(order_of(ann)), :mistake))
+    release_from(ann, butcher, :mistake)
     wait(1m)
     expect mail_to("Ann", later)
       == ["We're sorry, but we confirmed bird A1 by mistake. You keep your place in the queue."]
@@ -47,7 +46,7 @@ test "a mail that's held up doesn't promise a bird that has been released" with 
     set_peer("smtp", :down)
     butcher.send(confirming_all(butcher))
     wait(1m)
-    butcher.send(Server.counter.release(Seen.of(order_of(ann)), :unfit))
+    release_from(ann, butcher, :unfit)
     since = checkpoint()
     set_peer("smtp", :ok)
     wait(15m)
@@ -61,7 +60,7 @@ test "a customer is told why they lost a bird, even if they have another by then
     (butcher, ann) = one_sale()
     wait(1m)
     set_peer("smtp", :down)
-    butcher.send(Server.counter.release(Seen.of(order_of(ann)), :unfit))
+    release_from(ann, butcher, :unfit)
     deliver(butcher, "B1 19")
     butcher.send(confirming_all(butcher))
     wait(1m)
@@ -275,7 +274,7 @@ test "each release is explained, and no mail is out of date or could mean anothe
       butcher.send(confirming_all(butcher))
       if not round.is_held_up { mails += read_held_mail(order_of(ann), is_late) }
       owed.push(words_for(round.reason, order_of(ann).ticket?.tag else panic("it has a bird")))
-      butcher.send(Server.counter.release(Seen.of(order_of(ann)), round.reason))
+      release_from(ann, butcher, round.reason)
       if round.reason == :not_wanted { break }
       if not round.is_held_up { mails += read_held_mail(order_of(ann), is_late) }
     }
@@ -288,7 +287,7 @@ test "each release is explained, and no mail is out of date or could mean anothe
     if order_of(ann).stage == :waiting {
       if ending is :confirmed | :collected | :past_sale { butcher.send(confirming_all(butcher)) }
       seen = Seen.of(order_of(ann))
-      if ending is :collected | :past_sale { butcher.send(Server.counter.collect(seen)) }
+      if ending is :collected | :past_sale { collect_for(ann, butcher) }
       if ending is :past_sale | :closed { butcher.send(closing_now(butcher)) }
       if ending == :canceled_by_shop { butcher.send(Server.orders.cancel(seen)) }
       if ending == :canceled_by_customer { ann.send(Server.orders.cancel(seen)) }
