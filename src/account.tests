@@ -1,6 +1,7 @@
 import test_tabs { open_tab }
 import server/scenarios { anonymous, checkpoint }
-import ./helpers/accounts { joined, mailed_code, post_join, sign_in_by_form }
+import ./helpers/accounts { joined, post_join, sign_in_by_form }
+import ./helpers/mailbox { mailed_code }
 import ./main { play }
 
 test "signing in takes the right password, which its owner can change" with scenarios, test_tabs {

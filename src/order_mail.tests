@@ -1,20 +1,16 @@
 import calls { Seen }
-import server/scenarios { Checkpoint, checkpoint, move_clock, set_peer, wait }
+import server/scenarios { checkpoint, move_clock, wait }
 import ../share/releases { Reason }
 import ./helpers/actions {
   asking_for, change_order, closing_now, collect_for, confirming_all, customer, deliver,
   give_answer, open_shop, release_from,
 }
 import ./helpers/books { one_sale, promised_book, usual_book }
+import ./helpers/mailbox { first_lines, hold_mail, let_mail_through, mails_to }
 import ./helpers/readings { order_of }
 import ./helpers/samples { between, form_for, heavier }
 import ./main { play }
 import ./orders { ShownOrder }
-
-// The first line of each mail to them.
-fn mail_to(name: Str, since: Checkpoint) -> List<Text> {
-  since.outgoing_calls("MAIL {name}").map(sent => Text(sent.body.lines()[0]))
-}
 
 test "each customer is mailed about their own order alone" with scenarios {
   play(() => {
@@ -25,16 +21,16 @@ test "each customer is mailed about their own order alone" with scenarios {
     butcher.send(confirming_all(butcher))
     butcher.send(Server.orders.cancel(Seen.of(order_of(bo))))
     wait(1m)
-    expect mail_to("Ann", since)
+    expect first_lines(mails_to("Ann", since))
       == ["Your turkey is tagged A1. It weighs 12.34 lb and costs $52.45."]
-    expect mail_to("Bo", since)
+    expect first_lines(mails_to("Bo", since))
       == ["We've canceled your order. If that's a surprise, please call us."]
     expect since.outgoing_calls("MAIL").size == 2
 
     later = checkpoint()
     release_from(ann, butcher, :mistake)
     wait(1m)
-    expect mail_to("Ann", later)
+    expect first_lines(mails_to("Ann", later))
       == ["We're sorry, but we confirmed bird A1 by mistake. You keep your place in the queue."]
   })
 }
@@ -43,14 +39,12 @@ test "a mail that's held up doesn't promise a bird that has been released" with 
   play(() => {
     (butcher, ann) = (open_shop(), customer("Ann", 10, 20))
     deliver(butcher, "A1 12.34")
-    set_peer("smtp", :down)
+    hold_mail()
     butcher.send(confirming_all(butcher))
     wait(1m)
     release_from(ann, butcher, :unfit)
-    since = checkpoint()
-    set_peer("smtp", :ok)
-    wait(15m)
-    sent = mail_to("Ann", since)
+    since = let_mail_through(after: 0s)
+    sent = first_lines(mails_to("Ann", since))
     expect not sent.is_empty() and sent.all(line => line.contains("bird A1 wasn't fit to sell"))
   })
 }
@@ -59,15 +53,12 @@ test "a customer is told why they lost a bird, even if they have another by then
   play(() => {
     (butcher, ann) = one_sale()
     wait(1m)
-    set_peer("smtp", :down)
+    hold_mail()
     release_from(ann, butcher, :unfit)
     deliver(butcher, "B1 19")
     butcher.send(confirming_all(butcher))
-    wait(1m)
-    since = checkpoint()
-    set_peer("smtp", :ok)
-    wait(15m)
-    expect mail_to("Ann", since).sorted() == [
+    since = let_mail_through()
+    expect first_lines(mails_to("Ann", since)).sorted() == [
       "We're sorry, but bird A1 wasn't fit to sell.",
       "Your turkey is tagged B1. It weighs 19.00 lb and costs $80.75.",
     ]
@@ -78,17 +69,14 @@ test "a mail that's held up over a closing doesn't tell of its cancellation" wit
   play(() => {
     (butcher, ann) = (open_shop(), customer("Ann", 10, 20))
     move_clock(240h)
-    set_peer("smtp", :down)
+    hold_mail()
     deliver(butcher, "A1 12.34")
     butcher.send(confirming_all(butcher))
     release_from(ann, butcher, :unfit)
     butcher.send(closing_now(butcher))
-    wait(1m)
-    since = checkpoint()
-    set_peer("smtp", :ok)
-    wait(15m)
+    since = let_mail_through()
     expect order_of(ann).is_canceled_by_shop
-    expect mail_to("Ann", since) == ["We're sorry, but bird A1 wasn't fit to sell."]
+    expect first_lines(mails_to("Ann", since)) == ["We're sorry, but bird A1 wasn't fit to sell."]
   })
 }
 
@@ -103,7 +91,7 @@ test "a release after the pickup day gives its reason, and asks for a call" with
     since = checkpoint()
     release_from(ann, butcher, reason)
     wait(1m)
-    [mail] = since.outgoing_calls("MAIL Ann").map(sent => sent.body) else panic("one is owed")
+    [mail] = mails_to("Ann", since) else panic("one is owed")
     expect mail.contains(words_for(reason, "A1")) and mail.contains("please call us")
     expect not mail.contains("keep your place")
 
@@ -123,9 +111,9 @@ test "a release on the pickup day still says that the order keeps its place" wit
     since = checkpoint()
     release_from(ann, butcher, :unfit)
     wait(1m)
-    expect mail_to("Ann", since)
+    expect first_lines(mails_to("Ann", since))
       == ["We're sorry, but bird A1 wasn't fit to sell. You keep your place in the queue."]
-    expect not since.outgoing_calls("MAIL Ann")[0].body.contains("call us")
+    expect not mails_to("Ann", since)[0].contains("call us")
   })
 }
 
@@ -138,14 +126,14 @@ test "each customer who's asked gets one mail, which tells only of their own ord
     butcher.send(asking_for(butcher, heavier(1)))
     wait(15m)
     expect since.outgoing_calls("MAIL").size == 2
-    expect since.outgoing_calls("MAIL Ann")[0].body.lines()[..5].join("\n") == """
+    expect mails_to("Ann", since)[0].lines()[..5].join("\n") == """
       You asked for 10–12 lb. Could you take 10–13 lb? At your price today, that would cost up to $55.25.
       Neither answer promises you a bird, and you keep your place in the queue either way.
       Please answer yes or no on your page, at the link below, or call us.
 
       This is about your order for 10.00 to 12.00 lb.
       """
-    expect mail_to("Bo", since) == [
+    expect first_lines(mails_to("Bo", since)) == [
       "You asked for 12–14 lb. Could you take 12–15 lb? At your price today, that would cost up to $63.75.",
     ]
   })
@@ -158,7 +146,7 @@ test "a question's mail has the price that its order was promised" with scenario
     since = checkpoint()
     butcher.send(asking_for(butcher, heavier(4)))
     wait(1m)
-    expect mail_to("Gus", since) == [
+    expect first_lines(mails_to("Gus", since)) == [
       "You asked for 57–59 lb. Could you take 57–60 lb? At your price today, that would cost up to $255.00.",
     ]
   })
@@ -179,7 +167,7 @@ test "a question that ends while its mail is held up isn't mailed" with scenario
   what_ann_does = each("cancels", "answers", "changes her range")
   play(() => {
     (butcher, ann, _, _) = usual_book()
-    set_peer("smtp", :down)
+    hold_mail()
     butcher.send(asking_for(butcher, heavier(1)))
     match what_ann_does {
       "cancels" => ann.send(Server.orders.cancel(Seen.of(order_of(ann))))
@@ -187,11 +175,8 @@ test "a question that ends while its mail is held up isn't mailed" with scenario
       else => change_order(ann, order_of(ann), it => { it.range = between(9, 12) })
     }
 
-    wait(1m)
-    since = checkpoint()
-    set_peer("smtp", :ok)
-    wait(15m)
-    expect mail_to("Bo", since).size == 1 and since.outgoing_calls("MAIL").size == 1
+    since = let_mail_through()
+    expect mails_to("Bo", since).size == 1 and since.outgoing_calls("MAIL").size == 1
   })
 }
 
@@ -221,12 +206,8 @@ table words_for(reason: Reason, tag: Str) -> Text {
 
 // Lets any mail through that's held up. What it says of the order has to be so now.
 fn read_held_mail(order: ShownOrder, is_late: Bool, is_closed: Bool = false) -> List<Text> {
-  wait(1m)
-  since = checkpoint()
-  set_peer("smtp", :ok)
-  wait(15m)
-  set_peer("smtp", :down)
-  mails = since.outgoing_calls("MAIL Ann").map(sent => sent.body)
+  mails = mails_to("Ann", let_mail_through())
+  hold_mail()
   for text in mails {
     if text.contains("You keep your place") { expect order.stage == :waiting and not is_late }
     if text.contains("canceled") { expect order.stage == :canceled }
@@ -263,7 +244,7 @@ test "each release is explained, and no mail is out of date or could mean anothe
     _ = ann.send(Server.orders.reserve(form_for("Ann", 30, 31)))
     deliver(butcher, "A1 11 / A2 12 / A3 13 / A4 14 / A5 15")
     move_clock(87h)  // to 12 hours before her pickup day has ended everywhere
-    set_peer("smtp", :down)
+    hold_mail()
     var mails = List<Text>(), owed = List<Text>(), is_late = false
     for number, round in rounds {
       if number == late_round {

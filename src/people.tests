@@ -1,6 +1,7 @@
 import test_tabs
 import server/scenarios { anonymous, checkpoint }
-import ./helpers/accounts { id_of, invited, mailed_code, signed_in }
+import ./helpers/accounts { id_of, invited, signed_in }
+import ./helpers/mailbox { mailed_code }
 import ./main { play }
 import ./reset
 

@@ -1,7 +1,8 @@
 import test_tabs { open_tab }
 import server/scenarios { anonymous, checkpoint }
 import ./account
-import ./helpers/accounts { joined, mailed_code, sign_in_by_form }
+import ./helpers/accounts { joined, sign_in_by_form }
+import ./helpers/mailbox { mailed_code }
 import ./main { play }
 
 test "a mailed link replaces a forgotten password, and works once" with scenarios, test_tabs {

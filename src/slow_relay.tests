@@ -10,6 +10,7 @@ import ./helpers/actions {
   asking_for, change_order, collect_for, confirming_all, customer, deliver, open_shop, release_from,
   set_price,
 }
+import ./helpers/mailbox { first_lines }
 import ./helpers/readings { order_of }
 import ./helpers/samples { between, heavier, march }
 import ./main { play }
@@ -77,8 +78,6 @@ fn mails_when_slow(late: Step, meanwhile: fn()) -> List<Text> {
   wait(10s)
   quick + finish_held_call(late)
 }
-
-fn first_lines(mails: [Text]) -> List<Text> { mails.map(mail => Text(mail.lines()[0])) }
 
 test "a slow relay isn't handed a bird that has been released meanwhile" with scenarios {
   (late, is_released) = (each(Step.greeting, :address), each(false, true))

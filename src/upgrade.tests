@@ -14,6 +14,7 @@ import ../share/shop_details { Shop }
 import ./helpers/accounts { signed_in }
 import ./helpers/actions { confirming_all, customer, deliver, open_shop, release_from }
 import ./helpers/books { one_sale }
+import ./helpers/mailbox { first_lines, hold_mail }
 import ./helpers/samples { between, march, sample_shop }
 import ./main { play }
 import ./orders
@@ -169,9 +170,9 @@ test "an upgrade sends the mail that's owed, once, and none that had gone" (
     wait(1m)
     start([])
     wait(1m)
-    first_lines = since.outgoing_calls("MAIL").map(sent => Text(sent.body.lines()[0]))
-    expect owed.filter(words => first_lines.count(line => line.contains(words)) != 1) == []
-    expect first_lines.size == owed.size
+    lines = first_lines(since.outgoing_calls("MAIL").map(sent => sent.body))
+    expect owed.filter(words => lines.count(line => line.contains(words)) != 1) == []
+    expect lines.size == owed.size
   })
 }
 
@@ -182,7 +183,7 @@ test "a restart keeps a mail that was queued while the clock was set back" with 
     (butcher, ann) = one_sale()
     release_from(ann, butcher, :mistake)
     wait(1m)
-    set_peer("smtp", :down)
+    hold_mail()
     move_clock(-1h)
     butcher.send(confirming_all(butcher))
     start([])
@@ -197,7 +198,7 @@ test "a restart doesn't give a mail another three days" with scenarios {
   play(() => {
     (butcher, _) = (open_shop(), customer("Ann", 10, 20))
     deliver(butcher, "A1 12")
-    set_peer("smtp", :down)
+    hold_mail()
     butcher.send(confirming_all(butcher))
     wait(48h, jumps: 10)
     start([])

@@ -1,13 +1,12 @@
 // The people in a scene. Each is a client, whose `send` makes a call as the page would, and returns
 // its result or fails. Its `post_call` returns the whole reply.
 import test_tabs { BrowserTab }
-import server/scenarios {
-  Checkpoint, Reply, TestClient, anonymous, as_user, becomes_true, checkpoint, last_as_reply,
-}
+import server/scenarios { Reply, TestClient, anonymous, as_user, checkpoint }
 import ../account
 import ../people
 import ../reset
 import ../roles { Role }
+import ./mailbox { mailed_code }
 
 pub fn joined(name: Str) -> TestClient {
   since = checkpoint()
@@ -42,13 +41,4 @@ pub fn sign_in_by_form(tab: BrowserTab, name: Str, password: Str) {
   tab.type("Email", "{name}@example.com")
   tab.type("Password", password)
   tab.click("Sign in")
-}
-
-// Returns the code in the newest mail to them, which starts with that or with a link that ends in
-// it.
-pub fn mailed_code(name: Str, since: Checkpoint) -> Text {
-  to_them: Text = "MAIL {name.lower_ascii()}@example.com"
-  expect becomes_true(20s, () => not since.outgoing_calls(to_them).is_empty())
-  line = copy last_as_reply(since.outgoing_calls(to_them)).body.lines()[0]
-  Text(line.cut('#').1 else line)
 }
