@@ -13,6 +13,7 @@ import ./helpers/actions {
 import ./helpers/books { asked_book, promised_book, usual_book }
 import ./helpers/readings { bird_of, column, left_over, order_of, proposed }
 import ./helpers/samples { between, form_for, heavier, lighter, march, sample_shop }
+import ./helpers/weights { range_of }
 import ./main { play }
 import ./orders { OrderForm }
 import ./people
@@ -93,15 +94,13 @@ data Drawn { from: Small, to: Small, history: History }
 type DrawnOrders = List<Drawn> where it.size <= 9
 type DrawnBirds = List<Small> where it.size <= 9
 
-fn range_for(span: Span) -> WeightRange { between(Pounds.units(span.low), Pounds.units(span.high)) }
-
 // Adds the same order to both books.
 fn add_drawn(edit db: State, edit model: PlainBook, drawn: Drawn) {
   from = span_of(drawn.from, drawn.to)
   var plain = PlainOrder { placed_by: :butcher, holiday: 0, asked: from }
   var order = Order {
     customer_id: none,
-    range: range_for(from),
+    range: range_of(from),
     pickup_day: march(4),
     placed_at: Moment.epoch(),
   }
@@ -115,7 +114,7 @@ fn add_drawn(edit db: State, edit model: PlainBook, drawn: Drawn) {
       outcome: if is_open { "open" } else { "no by shop" },
     }
 
-    order.question = Question { range: order.range, wider: range_for(to) }
+    order.question = Question { range: order.range, wider: range_of(to) }
     if not is_open { order.end_question(:no(:shop)) }
   }
 
@@ -142,14 +141,14 @@ test "the list is the one that a plain book would give" (
   room = if is_heavier { heavier(amount) } else { lighter(amount) }
   (plan, wanted) = (plan_for(db, room, march(3).start_of_day()), model.plan(is_heavier, level))
   expect plan.asks.map(it => (it.order_id, it.wider))
-    == wanted.asks.map(((place, to)) => ("{place}", range_for(to)))
+    == wanted.asks.map(((place, to)) => ("{place}", range_of(to)))
   expect (plan.left_over_now, plan.left_over_after)
     == (wanted.left_over_now, wanted.left_over_after)
 }
 
 // ## Questions and answers
 
-fn range_of(client: TestClient) -> Text { wording.range(order_of(client).details.range) }
+fn range_shown_to(client: TestClient) -> Text { wording.range(order_of(client).details.range) }
 
 test "a question changes no proposal, and counts as a yes in the next list" with scenarios {
   play(() => {
@@ -178,7 +177,7 @@ test "each yes widens a range, even with online orders off, and a release doesn'
     expect [ann, bo, cy].map(bird_of)
       == ["A 12.50 lb $53.13", "B 14.80 lb $62.90", "C 21.00 lb $89.25"]
     release_from(bo, butcher, :mistake)
-    expect range_of(bo) == "12–15 lb" and order_of(bo).question?.ending == :yes(:customer)
+    expect range_shown_to(bo) == "12–15 lb" and order_of(bo).question?.ending == :yes(:customer)
   })
 }
 
@@ -192,7 +191,7 @@ test "a no is final and keeps the order's place, but an older yes may take its b
     expect give_answer(bo, is_yes: true) fails e and e.message.contains("already been answered no")
     expect give_answer(ann, is_yes: false) fails e
       and e.message.contains("already been answered yes")
-    expect range_of(bo) == "12–14 lb" and listed(butcher, heavier(1)) == []
+    expect range_shown_to(bo) == "12–14 lb" and listed(butcher, heavier(1)) == []
     deliver(butcher, "D 13")
     expect proposed(butcher) == ["Ann A", "Bo D", "Cy C"]
     expect butcher.send(Server.board.current()).proposed[1].offer.price == 55.25
@@ -216,7 +215,7 @@ test "a new range or a confirmed bird ends a question for good, and other edits 
     expect give_answer(bo, is_yes: true) fails e and e.message.contains("a bird was confirmed")
     release_from(bo, butcher, :mistake)
     expect give_answer(bo, is_yes: true) fails e and e.message.contains("a bird was confirmed")
-    expect range_of(bo) == "12–14 lb" and listed(butcher, heavier(1)) == []
+    expect range_shown_to(bo) == "12–14 lb" and listed(butcher, heavier(1)) == []
   })
 }
 
@@ -358,7 +357,7 @@ test "a yes that arrives after its question has ended is refused, with the reaso
     butcher.send(confirming_all(butcher))
     wait(7s)
     expect tab.screen().contains("This question ended when a bird was confirmed for the order.")
-    expect range_of(bo) == "12–14 lb"
+    expect range_shown_to(bo) == "12–14 lb"
   })
 }
 

@@ -5,7 +5,7 @@ import calls { Edit, ExportCall, Seen }
 import time
 import server/scenarios { TestClient, kill, move_clock, start }
 import ../share/delivery { Arrival }
-import ../share/measures { Dollars, Pounds, Weight, WeightRange }
+import ../share/measures { Dollars, Pounds, Weight }
 import ../share/room { Ending, Room }
 import ../share/shop_details { PickupDays, Shop }
 import ./asking { Ask, Plan }
@@ -15,12 +15,12 @@ import ./closing { Figures }
 import ./counter
 import ./helpers/accounts { joined, signed_in }
 import ./helpers/actions { change_order, closing_now, confirming_all, open_shop }
-import ./helpers/samples { between, form_for, march }
+import ./helpers/samples { form_for, march }
+import ./helpers/weights { pounds, range_of }
 import ./main { play }
 import ./orders { OrderForm, ShownOrder }
 import ./plain_book {
-  amount_of, cents_per_pound_of, Deed, Held, Person, PlainBook, Small, Span, span_of, tag_of,
-  weight_of,
+  amount_of, cents_per_pound_of, Deed, Held, Person, PlainBook, Small, span_of, tag_of, weight_of,
 }
 import ./sales { Pairing, Pick }
 import ./shop
@@ -35,10 +35,6 @@ type Day {
 }
 
 fn Day.client(self, who: Person) -> TestClient { @clients[Int(who)] }
-
-fn pounds(hundredths: Int) -> Weight { Pounds.units(hundredths) }
-
-fn range_of(span: Span) -> WeightRange { between(pounds(span.low), pounds(span.high)) }
 
 const days_between_holidays = 5
 

@@ -1,4 +1,5 @@
 import ./helpers/samples { between }
+import ./helpers/weights { weight_at, WeightStep }
 
 expect best_matching([], [12]) == [none]
 expect best_matching([between(10, 12)], []) == []
@@ -18,16 +19,12 @@ test "the last bird goes to the older order, however narrow the newer one is" {
 }
 
 // ## Against a slow model
-// The numbers are small, so that ties and shortages are common.
 
-type Step = Int where 0 <= it <= 5
-type Steps = List<Step> where it.size <= 6
-type Spans = List<(Step, Step)> where it.size <= 6
-
-fn weight_of(step: Step) -> Weight { measures.Pounds.units(1000 + step * 50) }
+type WeightSteps = List<WeightStep> where it.size <= 6
+type Spans = List<(WeightStep, WeightStep)> where it.size <= 6
 
 fn ranges_of(spans: Spans) -> List<WeightRange> {
-  spans.map(((a, b)) => between(weight_of(min(a, b)), weight_of(max(a, b))))
+  spans.map(((a, b)) => between(weight_at(min(a, b)), weight_at(max(a, b))))
 }
 
 // Tries every matching, and returns which orders the best one fills. That's the one that fills the
@@ -43,14 +40,14 @@ fn filled_at_best(ranges: [WeightRange], weights: [Weight]) -> List<Bool> {
   outcomes.max_by(filled => (filled.count(it => it), copy filled)) else never
 }
 
-test "it fills the same orders as trying every matching" (spans: Spans, steps: Steps) {
-  (ranges, weights) = (ranges_of(spans), steps.map(weight_of).sorted())
+test "it fills the same orders as trying every matching" (spans: Spans, steps: WeightSteps) {
+  (ranges, weights) = (ranges_of(spans), steps.map(weight_at).sorted())
   takers = best_matching(ranges, weights)
   expect List.filled_by(ranges.size, order => takers.has(order)) == filled_at_best(ranges, weights)
 }
 
-test "the quick count is that of trying every matching" (spans: Spans, steps: Steps) {
-  (ranges, weights) = (ranges_of(spans), steps.map(weight_of).sorted())
+test "the quick count is that of trying every matching" (spans: Spans, steps: WeightSteps) {
+  (ranges, weights) = (ranges_of(spans), steps.map(weight_at).sorted())
   expect most_filled(ranges, weights) == filled_at_best(ranges, weights).count(it => it)
 }
 
@@ -60,8 +57,8 @@ fn matching_without(ranges: [WeightRange], weights: [Weight], order: Int, bird: 
   rest.map(taker => taker.map(other => if other < order { other } else { other + 1 }))
 }
 
-test "confirming one pair leaves the others as they were" (spans: Spans, steps: Steps) {
-  (ranges, weights) = (ranges_of(spans), steps.map(weight_of).sorted())
+test "confirming one pair leaves the others as they were" (spans: Spans, steps: WeightSteps) {
+  (ranges, weights) = (ranges_of(spans), steps.map(weight_at).sorted())
   takers = best_matching(ranges, weights)
   for bird, taker in takers {
     order = taker else continue
@@ -69,8 +66,8 @@ test "confirming one pair leaves the others as they were" (spans: Spans, steps: 
   }
 }
 
-test "giving someone a spare bird costs nobody else theirs" (spans: Spans, steps: Steps) {
-  (ranges, weights) = (ranges_of(spans), steps.map(weight_of).sorted())
+test "giving someone a spare bird costs nobody else theirs" (spans: Spans, steps: WeightSteps) {
+  (ranges, weights) = (ranges_of(spans), steps.map(weight_at).sorted())
   takers = best_matching(ranges, weights)
   for bird, taker in takers {
     if taker is not none { continue }

@@ -1,5 +1,5 @@
-import ../share/measures { Pounds }
 import ./helpers/samples { between }
+import ./helpers/weights { weight_at, WeightStep }
 
 expect needed_yeses([], [], [], [12]) == Needed { ranges: [], filled: 0 }
 
@@ -14,13 +14,16 @@ test "of two yeses that would each do, the one whose turn is first is left out" 
   expect needed_yeses(own, wider, [1, 0], [13.5]).ranges == [wider[0], own[1]]
 }
 
-// The numbers are small, so that ties and shortages are common.
-type Step = Int where 0 <= it <= 5
-data Wish { from: Step, width: Step, lighter: Step, heavier: Step, turn: Step }
-type Wishes = List<Wish> where it.size <= 8
-type Steps = List<Step> where it.size <= 8
+data Wish {
+  from: WeightStep,
+  width: WeightStep,
+  lighter: WeightStep,
+  heavier: WeightStep,
+  turn: WeightStep,
+}
 
-fn weight_of(step: Int) -> Weight { Pounds.units(1000 + step * 50) }
+type Wishes = List<Wish> where it.size <= 8
+type WeightSteps = List<WeightStep> where it.size <= 8
 
 fn proposed_count(ranges: [WeightRange], weights: [Weight]) -> Int {
   matching.best_matching(ranges, weights).count(taker => taker is not none)
@@ -28,12 +31,12 @@ fn proposed_count(ranges: [WeightRange], weights: [Weight]) -> Int {
 
 test "the yeses that are kept fill as many as all would, and each is needed for that" (
   wishes: Wishes,
-  steps: Steps,
+  steps: WeightSteps,
 ) {
-  weights = steps.map(step => weight_of(step * 2)).sorted()
-  own = wishes.map(it => between(weight_of(it.from), weight_of(it.from + it.width)))
+  weights = steps.map(step => weight_at(step * 2)).sorted()
+  own = wishes.map(it => between(weight_at(it.from), weight_at(it.from + it.width)))
   wider = wishes.map(it => {
-    between(weight_of(it.from - it.lighter), weight_of(it.from + it.width + it.heavier))
+    between(weight_at(it.from - it.lighter), weight_at(it.from + it.width + it.heavier))
   })
 
   turns = List.filled_by(wishes.size, order => order).sorted_by(order => wishes[order].turn)

@@ -1,4 +1,5 @@
 import ./helpers/samples { between }
+import ./helpers/weights { weight_at, WeightStep }
 
 test "both ends of a first range count, and nothing beyond them" {
   expect preferred_matching([between(13, 16)], [between(14, 16)], [13.99, 14]) == [none, some(0)]
@@ -25,26 +26,22 @@ test "an older order's first range comes before those of two newer ones" {
 }
 
 // ## Against a slow model
-// The numbers are small, so that ties and shortages are common.
 
-type Step = Int where 0 <= it <= 5
-type Steps = List<Step> where it.size <= 6
+type WeightSteps = List<WeightStep> where it.size <= 6
 
 // An order whose first range is from `a` to `b`, and which has given that many steps of room.
-data Drawn { a: Step, b: Step, room: Step, is_heavier: Bool }
+data Drawn { a: WeightStep, b: WeightStep, room: WeightStep, is_heavier: Bool }
 type DrawnOrders = List<Drawn> where it.size <= 6
 
 data Book { ranges: List<WeightRange>, firsts: List<WeightRange>, weights: List<Weight> }
 
-fn weight_of(step: Int) -> Weight { measures.Pounds.units(1000 + step * 50) }
-
-fn book_of(drawn: DrawnOrders, steps: Steps) -> Book {
-  var book = Book { ranges: [], firsts: [], weights: steps.map(it => weight_of(it)).sorted() }
+fn book_of(drawn: DrawnOrders, steps: WeightSteps) -> Book {
+  var book = Book { ranges: [], firsts: [], weights: steps.map(it => weight_at(it)).sorted() }
   for order in drawn {
     (low, high) = (min(order.a, order.b), max(order.a, order.b))
     (down, up) = if order.is_heavier { (0, order.room) } else { (order.room, 0) }
-    book.firsts.push(between(weight_of(low), weight_of(high)))
-    book.ranges.push(between(weight_of(low - down), weight_of(high + up)))
+    book.firsts.push(between(weight_at(low), weight_at(high)))
+    book.ranges.push(between(weight_at(low - down), weight_at(high + up)))
   }
 
   book
@@ -85,7 +82,7 @@ fn Book.best_outcome(self) -> Outcome {
 
 test "the same orders get their first ranges as by trying every matching" (
   drawn: DrawnOrders,
-  steps: Steps,
+  steps: WeightSteps,
 ) {
   book = book_of(drawn, steps)
   (takers, wanted) = (book.takers(), book.best_outcome())
@@ -96,7 +93,7 @@ test "the same orders get their first ranges as by trying every matching" (
   }
 }
 
-test "nobody would rather have a spare bird" (drawn: DrawnOrders, steps: Steps) {
+test "nobody would rather have a spare bird" (drawn: DrawnOrders, steps: WeightSteps) {
   book = book_of(drawn, steps)
   takers = book.takers()
   for bird, taker in takers {
@@ -110,7 +107,7 @@ test "nobody would rather have a spare bird" (drawn: DrawnOrders, steps: Steps) 
   }
 }
 
-test "with no first ranges, it's the plain matching" (drawn: DrawnOrders, steps: Steps) {
+test "with no first ranges, it's the plain matching" (drawn: DrawnOrders, steps: WeightSteps) {
   Book { ranges, weights, .. } = book_of(drawn, steps)
   expect preferred_matching(ranges, ranges, weights) == best_matching(ranges, weights)
 }
@@ -121,7 +118,7 @@ fn Book.takers_without(self, order: Int, bird: Int) -> List<Int?> {
   rest.map(taker => taker.map(other => if other < order { other } else { other + 1 }))
 }
 
-test "confirming one pair leaves the others as they were" (drawn: DrawnOrders, steps: Steps) {
+test "confirming one pair leaves the others as they were" (drawn: DrawnOrders, steps: WeightSteps) {
   book = book_of(drawn, steps)
   takers = book.takers()
   for bird, taker in takers {
@@ -130,7 +127,10 @@ test "confirming one pair leaves the others as they were" (drawn: DrawnOrders, s
   }
 }
 
-test "giving someone a spare bird costs nobody else theirs" (drawn: DrawnOrders, steps: Steps) {
+test "giving someone a spare bird costs nobody else theirs" (
+  drawn: DrawnOrders,
+  steps: WeightSteps,
+) {
   book = book_of(drawn, steps)
   takers = book.takers()
   for bird, taker in takers {
