@@ -470,6 +470,31 @@ test "Matching lists the open questions, and Orders shows who gave each answer"
   })
 }
 
+test "the Asked tab has each order's own price, and Orders says what ended a question"
+    with scenarios, test_tabs {
+  play(() => {
+    (butcher, al) = (open_shop(), customer("Al", 10, 14))
+    deliver(butcher, "A 12")
+    butcher.send(confirming_all(butcher))
+    release_from(al, butcher, :unfit)
+    set_price(butcher, 5)
+    bo = customer("Bo", 20, 22)
+    deliver(butcher, "B 14.5 / C 22.5")
+    butcher.send(asking_for(butcher, heavier(1)))
+    tab = butcher.open_tab("/matching")
+    tab.click("Asked (2)")
+    expect tab.texts(css(".customer")) == ["Al", "Bo"]
+    expect column(tab, 3) == ["10–15 lb", "20–23 lb"] and column(tab, 4) == ["$63.75", "$115.00"]
+
+    change_order(al, order_of(al), it => { it.range = between(9, 14) })
+    bo.send(Server.orders.cancel(Seen.of(order_of(bo))))
+    tab.visit("/orders")
+    expect tab.texts(css(".customer")) == ["Al", "Bo"]
+    expect tab.texts(css(".answer"))
+      == ["Unanswered: the range was changed", "Unanswered: the order was canceled"]
+  })
+}
+
 test "Confirm all counts just its own orders that have yet to answer" with scenarios, test_tabs {
   play(() => {
     (butcher, ann, _, _) = asked_book()

@@ -19,6 +19,17 @@ test "a delivery that repeats a tag is refused whole, however it's spelled" with
   })
 }
 
+test "a delivery has up to 500 birds" with scenarios {
+  play(() => {
+    (butcher, arrivals) =
+      (open_shop(), List.filled_by(501, i => Arrival { tag: "T{i}", weight: 12 }))
+    expect butcher.send(Server.birds.receive(arrivals)) fails e
+      and e.message == "Enter from 1 to 500 birds at a time."
+    butcher.send(Server.birds.receive(arrivals[..500]))
+    expect stock(butcher).size == 500
+  })
+}
+
 test "a bird is reweighed or removed only by a butcher who has seen its weight" with scenarios {
   play(() => {
     (butcher, ann) = (open_shop(), joined("Ann"))

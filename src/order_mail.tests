@@ -1,5 +1,6 @@
 import calls { Seen }
-import server/scenarios { checkpoint, move_clock, wait }
+import test_tabs { css }
+import server/scenarios { checkpoint, move_clock, TestClient, wait }
 import ../share/releases { Reason }
 import ./helpers/actions {
   asking_for, change_order, closing_now, collect_for, confirming_all, customer, deliver,
@@ -8,7 +9,7 @@ import ./helpers/actions {
 import ./helpers/books { one_sale, promised_book, usual_book }
 import ./helpers/mailbox { first_lines, hold_mail, let_mail_through, mails_to }
 import ./helpers/readings { order_of }
-import ./helpers/samples { between, form_for, heavier }
+import ./helpers/samples { between, form_for, heavier, march }
 import ./main { play }
 import ./orders { ShownOrder }
 
@@ -32,6 +33,49 @@ test "each customer is mailed about their own order alone" with scenarios {
     wait(1m)
     expect first_lines(mails_to("Ann", later))
       == ["We're sorry, but we confirmed bird A1 by mistake. You keep your place in the queue."]
+  })
+}
+
+test "each kind of mail has its subject, and ends with the shop and the site" with scenarios {
+  (event, subject) = each(
+    ("confirmed", "Your turkey is confirmed"),
+    ("unfit", "A change to your turkey"),
+    ("asked", "A question about your turkey"),
+    ("not wanted", "Your turkey order is canceled"),
+    ("canceled", "Your turkey order is canceled"),
+  )
+
+  play(() => {
+    (butcher, al) = (open_shop(), customer("Al", 10, 14))
+    deliver(butcher, if event == "asked" { "A 14.5" } else { "A 12" })
+    if event is "unfit" | "not wanted" { butcher.send(confirming_all(butcher)) }
+    wait(1m)
+    since = checkpoint()
+    match event {
+      "confirmed" => butcher.send(confirming_all(butcher))
+      "unfit" => release_from(al, butcher, :unfit)
+      "asked" => butcher.send(asking_for(butcher, heavier(1)))
+      "not wanted" => release_from(al, butcher, :not_wanted)
+      else => butcher.send(Server.orders.cancel(Seen.of(order_of(al))))
+    }
+
+    wait(1m)
+    [mail] = since.outgoing_calls("MAIL") else panic("one is owed")
+    expect mail.header("Subject") == subject
+    expect mail.body.ends_with(
+      "\nHartley & Daughters\n12 Market Street, 8 am to 5 pm.\nhttps://app.example\n"
+    )
+  })
+}
+
+test "a butcher's edit is on the customer's page, and isn't mailed" with scenarios, test_tabs {
+  play(() => {
+    (butcher, al, since) = (open_shop(), customer("Al", 10, 14), checkpoint())
+    change_order(butcher, order_of(al), it => { it.range = between(10, 18) })
+    change_order(butcher, order_of(al), it => { it.pickup_day = march(5) })
+    wait(15m)
+    expect al.open_tab("/").texts(css(".order dd")) == ["10–18 lb", "Fri, Mar 5", "Al"]
+    expect since.outgoing_calls("MAIL").is_empty()
   })
 }
 
@@ -114,6 +158,58 @@ test "a release on the pickup day still says that the order keeps its place" wit
     expect first_lines(mails_to("Ann", since))
       == ["We're sorry, but bird A1 wasn't fit to sell. You keep your place in the queue."]
     expect not mails_to("Ann", since)[0].contains("call us")
+  })
+}
+
+// Returns the butcher and Al, who was mailed about bird A. It has been released as unfit at 13:00
+// UTC on March 6, and that mail is held up.
+fn late_release() -> (TestClient, TestClient) {
+  (butcher, al) = (open_shop(), customer("Al", 10, 14))
+  deliver(butcher, "A 12")
+  butcher.send(confirming_all(butcher))
+  wait(1m)
+  move_clock(124h - 1m)
+  hold_mail()
+  release_from(al, butcher, :unfit)
+  (butcher, al)
+}
+
+test "a late release only gives its reason to someone who has since canceled or collected"
+    with scenarios {
+  has_canceled = each(true, false)
+  play(() => {
+    (butcher, al) = late_release()
+    if has_canceled {
+      al.send(Server.orders.cancel(Seen.of(order_of(al))))
+    } else {
+      deliver(butcher, "B 13")
+      butcher.send(confirming_all(butcher))
+      collect_for(al, butcher)
+    }
+
+    [mail] = mails_to("Al", let_mail_through()) else panic("one is owed")
+    expect mail.starts_with("We're sorry, but bird A wasn't fit to sell.\n\nThis is about")
+    expect not mail.contains("call") and not mail.contains("keep your place")
+  })
+}
+
+test "after a late release and another bird, both mails give that bird and ask for a call"
+    with scenarios {
+  play(() => {
+    (butcher, _) = late_release()
+    deliver(butcher, "B 13")
+    butcher.send(confirming_all(butcher))
+    [release, confirmation] = mails_to("Al", let_mail_through()).sorted() else panic("two are owed")
+    expect confirmation.starts_with("""
+      Your turkey is tagged B. It weighs 13.00 lb and costs $55.25.
+      Your pickup day has passed, so please call us to arrange another, or if you don't want it.
+      """)
+    expect release == """
+      We're sorry, but bird A wasn't fit to sell.
+      We've confirmed a bird for you since then.
+
+      {confirmation}
+      """
   })
 }
 

@@ -1,7 +1,8 @@
-import test_tabs
+import test_tabs { open_tab }
 import server/scenarios { anonymous, checkpoint }
 import ./helpers/accounts { id_of, invited, signed_in }
 import ./helpers/mailbox { mailed_code }
+import ./helpers/readings { column }
 import ./main { play }
 import ./reset
 
@@ -22,6 +23,26 @@ test "an admin invites someone as staff, demotes them, and disables them"
     expect ann.send(Server.people.list()) fails e and e.kind is :forbidden
     office.click("Disable ann@example.com")
     expect ann.send(Server.people.list()) fails e and e.kind is :signed_out
+  })
+}
+
+test "an invitation that's deleted leaves the list, and its link is refused"
+    with scenarios, test_tabs {
+  play(() => {
+    (office, since) = (signed_in("admin").open_tab("/people"), checkpoint())
+    office.type("Their name", "Di")
+    office.type("Their email", "di@example.com")
+    office.type("Their role", "butcher")
+    office.click("Invite")
+    code = mailed_code("di", since)
+    expect column(office, 1) == ["Owner", "Di"]
+    office.click("Delete di@example.com")
+    expect column(office, 1) == ["Owner"]
+
+    tab = open_tab("/reset#{code}", browser: "phone")
+    tab.type("Password", "a-password")
+    tab.click("Set password")
+    expect tab.is_visible("This link has been used or has expired.")
   })
 }
 

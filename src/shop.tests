@@ -27,6 +27,23 @@ test "a butcher sets up the shop, and a visitor sees its details" with scenarios
   })
 }
 
+test "pickup lasts from 1 to 31 days" with scenarios, test_tabs {
+  (last_day, is_refused, shown) = each(
+    ("2027-04-04", true, "Mar 3 to Mar 5"),
+    ("2027-04-03", false, "Mar 4 to Apr 3"),
+    ("2027-03-04", false, "Mar 4"),
+  )
+
+  play(() => {
+    tab = open_shop().open_tab("/shop")
+    tab.type("First pickup day", "2027-03-04")
+    tab.type("Last pickup day", last_day)
+    tab.click("Save")
+    expect tab.is_visible("Pickup has to last from 1 to 31 days.") == is_refused
+    expect open_tab("/", browser: "phone").texts(css("dd"))[1] == shown
+  })
+}
+
 test "a customer can't change the shop, and a butcher can't erase it" with scenarios {
   play(() => {
     butcher = open_shop()

@@ -60,6 +60,17 @@ test "a thumb leaves the other weight as it was typed" with scenarios, test_tabs
   })
 }
 
+test "a typed weight outlasts an empty field and a move of each thumb" with scenarios, test_tabs {
+  play(() => {
+    (_, tab) = (open_shop(), joined("Ann").open_tab("/"))
+    tab.type("Lightest (lb)", "")
+    tab.type("Maximum", "18")
+    tab.type("Heaviest (lb)", "20.5")
+    tab.type("Minimum", "10")
+    expect weights(tab) == ("10.00", "20.5") and thumbs(tab) == ("10", "21")
+  })
+}
+
 test "a lightest weight that's typed above the heaviest is refused" with scenarios, test_tabs {
   play(() => {
     (butcher, tab) = (open_shop(), joined("Ann").open_tab("/"))
