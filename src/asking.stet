@@ -7,10 +7,11 @@ import server/backend { Now, Staff, Tx, User }
 import ../share/measures { WeightRange }
 import ../share/room { Answerer, Ending, Question, Room }
 import ./access
+import ./calendar { earliest_today }
 import ./matching { is_matching, taken_birds }
 import ./needed { fills_at_most, is_needed, is_within, Needed, needed_yeses }
 import ./order_mail
-import ./orders { earliest_today, ShownOrder }
+import ./orders { ShownOrder }
 import ./proposal { FreeBird, Request }
 import ./roles { Role }
 import ./rows { Order }
@@ -128,7 +129,7 @@ fn asks_for(waiting: [Request], own: [WeightRange], wanted: [WeightRange]) -> Li
 fn may_be_asked(db: State, order_id: Str, now: Moment) -> Bool {
   db.orders.get(order_id) is some(order)
     and order.question is none
-    and order.pickup_day >= earliest_today(now)
+    and not order.is_past_its_day(now)
 }
 
 // The places in `waiting`, in the order that they're left out. Those who are proposed a bird go

@@ -2,7 +2,7 @@
 import calls { Seen }
 import server/backend { Now, Staff, Tx }
 import ../share/measures { Dollars }
-import ./orders { earliest_today }
+import ./calendar { earliest_today }
 import ./roles
 import ./rows { Order, PastSale, Sale }
 import ./rules
@@ -46,10 +46,8 @@ spec fn is_overdue(db: State, id: Str, now: Moment) -> Bool {
 fn overdue_orders(db: State, now: Moment) -> List<Text> {
   claim every id: Text { result.has(id) == is_overdue(db, id, now) }
 
-  today = earliest_today(now)
   db.orders.all().to_list().filter_map(((id, order)) => {
-    is_waiting = order.is_open() and db.bird_for(id) is none
-    if is_waiting and order.pickup_day < today { copy id } else { none }
+    if db.awaits_bird(id, order) and order.is_past_its_day(now) { copy id } else { none }
   })
 }
 

@@ -152,7 +152,7 @@ fn letter_now(order_id: Str, topic: Topic) -> Letter? {
 // Mails can arrive in any order, so this also says if the order has a bird again.
 fn news_of_release(lost: Released, order: Order, ticket: Ticket?) -> News {
   subject = if lost.reason == :not_wanted { canceled_subject } else { "A change to your turkey" }
-  is_late = is_past_its_day(order)
+  is_late = order.is_past_its_day(Clock.now())
   if ticket is none and order.canceled_by is none and not is_late {
     return News { subject, text: releases.explain(lost.reason, lost.tag) }
   }
@@ -174,7 +174,7 @@ fn news_of_release(lost: Released, order: Order, ticket: Ticket?) -> News {
 fn news_of(order: Order, ticket: Ticket?) -> News? {
   if ticket is some(bird) {
     if bird.collected_at is not none { return none }
-    pickup = if is_past_its_day(order) {
+    pickup = if order.is_past_its_day(Clock.now()) {
       "Your pickup day has passed, so please call us to arrange another, or if you don't want it."
     } else {
       "Please pay when you collect it, on {wording.day(order.pickup_day)}."
@@ -202,5 +202,3 @@ fn news_of_question(db: State, order_id: Str, order: Order) -> News? {
     text: "{text}\nPlease answer yes or no on your page, at the link below, or call us.",
   }
 }
-
-fn is_past_its_day(order: Order) -> Bool { order.pickup_day < orders.earliest_today(Clock.now()) }

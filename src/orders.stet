@@ -9,6 +9,7 @@ import ../share/releases
 import ../share/room { Question }
 import ../share/shop_details { Shop }
 import ./access
+import ./calendar { earliest_today }
 import ./order_mail
 import ./rows { Contact, Note, Order, PastSale, Phone, PickupName, Sale }
 import ./state { database, State }
@@ -369,6 +370,3 @@ fn check_pickup_day(shop: Shop, day: time.Date, now: Moment) {
     fail calls.invalid("That isn't one of the pickup days that are left. Please choose another.")
   }
 }
-
-// No time zone is more than 12 hours behind UTC, so the shop's own today is never before this.
-pub fn earliest_today(now: Moment) -> time.Date { time.date(now - 12h) }

@@ -4,6 +4,7 @@ import server/store
 import ../share/measures { Dollars, price_of, PricePerPound, Weight, WeightRange }
 import ../share/releases { Reason }
 import ../share/room { Ending, Question }
+import ./calendar { earliest_today }
 
 // ## Orders
 
@@ -41,6 +42,8 @@ pub data Order {
 
 // An open order is either waiting, or has a bird that's in the book.
 pub fn Order.is_open(self) -> Bool { @canceled_by is none and @past_sale is none }
+
+pub fn Order.is_past_its_day(self, now: Moment) -> Bool { @pickup_day < earliest_today(now) }
 
 // The most that its next bird may cost for each pound.
 pub fn Order.promised_per_pound(self) -> PricePerPound? { @last_release?.price_per_pound }

@@ -2,7 +2,7 @@
 // with the data after it, and reads only the rows that differ.
 import ../share/measures { next_price_per_pound, price_of, Weight }
 import ../share/room { Answerer, Question }
-import ./orders { earliest_today }
+import ./calendar { earliest_today }
 import ./rows { Bird, Order, PastSale, Sale }
 import ./state { State }
 

@@ -202,6 +202,11 @@ pub fn State.required_shop(self) -> Shop {
   @shop else fail calls.invalid("The shop's price and pickup days haven't been set yet.")
 }
 
+// Whether the order is waiting: it's still open, and no bird is confirmed for it.
+pub fn State.awaits_bird(self, order_id: Str, order: Order) -> Bool {
+  order.is_open() and @bird_for(order_id) is none
+}
+
 // What this order would pay for each pound of a bird that was confirmed now.
 pub fn State.price_per_pound_for(self, order_id: Str) -> PricePerPound {
   promised = @orders.get(order_id)?.promised_per_pound()
@@ -260,9 +265,9 @@ pub fn State.requests(self) -> List<Request> {
   claim is_oldest_first(result)
 
   @orders.all().to_list().filter_map(((order_id, order)) => {
-    is_waiting = order.is_open() and @bird_for(order_id) is none
+    if not @awaits_bird(order_id, order) { return none }
     first_range = room.first_range(order.range, order.question)
-    if is_waiting { Request { order_id, range: order.range, first_range } } else { none }
+    Request { order_id, range: order.range, first_range }
   })
 }
 
