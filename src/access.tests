@@ -18,9 +18,10 @@ import ./helpers/actions {
 import ./helpers/readings { delivery_of, order_of }
 import ./helpers/samples { between, form_for, heavier, sample_shop }
 import ./main { play }
-import ./orders { OrderForm, ShownOrder }
+import ./orders
 import ./people
 import ./sales { Pairing, Pick }
+import ./shown_orders { OrderForm, ShownOrder }
 
 // This fails if a user can see or change what's another's, or use what's only for staff. It finds
 // each export by itself, so keep it when you replace the example. If the app is meant to share

@@ -10,11 +10,12 @@ import ./access
 import ./calendar { earliest_today }
 import ./matching { is_matching, taken_birds }
 import ./needed { fills_at_most, is_needed, is_within, Needed, needed_yeses }
+import ./order_checks
 import ./order_mail
-import ./orders { ShownOrder }
 import ./proposal { FreeBird, Request }
 import ./roles { Role }
 import ./rows { Order }
+import ./shown_orders { ShownOrder }
 import ./state { State }
 
 pub data Ask { order_id: Text, range: WeightRange, wider: WeightRange }
@@ -37,7 +38,7 @@ export query preview(staff: Staff, db: State, now: Now, room: Room) -> Preview {
 
   plan = plan_for(db, room, now)
   listed = plan.asks.map(ask => {
-    Listed { order: orders.find(db, User.of_staff(staff), ask.order_id), wider: ask.wider }
+    Listed { order: shown_orders.find(db, User.of_staff(staff), ask.order_id), wider: ask.wider }
   })
 
   Preview { plan, listed }
@@ -170,7 +171,7 @@ export mutation answer(user: User, edit db: State, order_id: Text, is_yes: Bool)
     else fail calls.invalid("This order hasn't been asked anything.")
   if question.ending is some(ending) { fail calls.invalid(why_too_late(ending)) }
 
-  var order = orders.waiting(db, order_id)
+  var order = order_checks.waiting_order(db, order_id)
   answerer: Answerer = if order.customer_id == user.id { :customer } else { :shop }
   order.end_question(if is_yes { :yes(answerer) } else { :no(answerer) })
   if is_yes { order.range = question.wider }

@@ -15,12 +15,13 @@ import ./helpers/readings { bird_of, column, left_over, order_of, proposed }
 import ./helpers/samples { between, form_for, heavier, lighter, march, sample_shop }
 import ./helpers/weights { range_of }
 import ./main { play }
-import ./orders { OrderForm }
+import ./orders
 import ./people
 import ./plain_book {
   amount_of, PlainBook, PlainOrder, PlainQuestion, Small, Span, span_of, weight_of,
 }
 import ./rows { Bird, Order }
+import ./shown_orders { OrderForm }
 
 // Each order that would be asked, as in "Ann 10–13 lb".
 fn listed(butcher: TestClient, room: Room) -> List<Text> {

@@ -3,8 +3,8 @@ import fields
 import server/backend { Staff, User }
 import ../share/measures { Dollars, next_price_per_pound, price_of, Weight }
 import ../share/room
-import ./orders { ShownOrder }
 import ./proposal { FreeBird, improves_on, nearest_above, nearest_below, Request }
+import ./shown_orders { ShownOrder }
 import ./state { State }
 
 // A bird, and what it would cost one order if it were confirmed now.
@@ -102,7 +102,7 @@ export query current(staff: Staff, db: State) -> Board {
   (user, plan) = (User.of_staff(staff), db.proposal())
   var board = Board { spare_count: plan.spare.size }
   for (request, bird) in plan.pairs {
-    order = orders.find(db, user, request.order_id)
+    order = shown_orders.find(db, user, request.order_id)
     board.proposed.push(Proposed { order, offer: offer(db, request.order_id, bird) })
   }
 
@@ -118,7 +118,7 @@ export query current(staff: Staff, db: State) -> Board {
 
     id = request.order_id
     board.left_over.push(LeftOver {
-      order: orders.find(db, user, id),
+      order: shown_orders.find(db, user, id),
       lighter: nearest_below(plan.spare, request.range.lightest).map(bird => offer(db, id, bird)),
       heavier: nearest_above(plan.spare, request.range.heaviest).map(bird => offer(db, id, bird)),
     })

@@ -9,8 +9,9 @@ import ./helpers/actions {
 import ./helpers/readings { column, left_over, order_of, proposed }
 import ./helpers/samples { between, form_for, heavier, march, sample_shop }
 import ./main { play }
-import ./orders { OrderForm }
+import ./orders
 import ./people
+import ./shown_orders { OrderForm }
 
 test "the nearest weights leave out the birds that are proposed to others" with scenarios {
   play(() => {

@@ -1,4 +1,4 @@
-// Which days have passed. The shop has no time zone, so a day only has once it's ended everywhere.
+// The shop has no time zone, so the server counts a day as passed once it has ended everywhere.
 import time
 
 // No time zone is more than 12 hours behind UTC, so the shop's own today is never before this.

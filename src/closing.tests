@@ -14,9 +14,10 @@ import ./helpers/books { one_sale }
 import ./helpers/readings { bird_of, column, left_over, order_of, proposed, stock }
 import ./helpers/samples { between, form_for, sample_shop }
 import ./main { play }
-import ./orders { OrderForm, ShownOrder }
+import ./orders
 import ./sales
 import ./shop
+import ./shown_orders { OrderForm, ShownOrder }
 
 fn november(day: Int) -> time.Date { time.Date.of(2027, 11, day) else panic("no such day") }
 fn december(day: Int) -> time.Date { time.Date.of(2027, 12, day) else panic("no such day") }

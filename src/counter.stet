@@ -3,9 +3,10 @@ import calls { Seen }
 import server/backend { Staff, Tx, User }
 import ../share/releases { Reason }
 import ./access
+import ./order_checks
 import ./order_mail
-import ./orders { ShownOrder, Ticket }
 import ./rows { Release }
+import ./shown_orders { ShownOrder, Ticket }
 import ./state { State }
 
 // No other order has changed, and no bird but this order's.
@@ -31,8 +32,8 @@ export mutation undo_collect(staff: Staff, edit db: State, seen: Seen<ShownOrder
   claim every tag: Text { db.buyer_of(tag) == (old db).buyer_of(tag) }
 
   (user, id) = (User.of_staff(staff), seen.value.id)
-  orders.check_not_past_sale(access.order(db, user, id))
-  order = orders.find(db, user, id)
+  order_checks.check_not_past_sale(access.order(db, user, id))
+  order = shown_orders.find(db, user, id)
   if order.ticket is some(ticket) and order.stage == :collected {
     seen.check_unchanged(order)
     set_collected(edit db, ticket.tag, none)
@@ -77,7 +78,7 @@ export mutation release(
 }
 
 fn uncollected_ticket(db: State, staff: Staff, seen: Seen<ShownOrder>) -> Ticket {
-  order = orders.find(db, User.of_staff(staff), seen.value.id)
+  order = shown_orders.find(db, User.of_staff(staff), seen.value.id)
   ticket = order.ticket else fail calls.invalid("This order has no confirmed bird.")
   if ticket.collected_at is not none {
     fail calls.invalid("Bird {ticket.tag} has already been collected.")

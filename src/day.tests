@@ -18,12 +18,13 @@ import ./helpers/actions { change_order, closing_now, confirming_all, open_shop 
 import ./helpers/samples { form_for, march }
 import ./helpers/weights { pounds, range_of }
 import ./main { play }
-import ./orders { OrderForm, ShownOrder }
+import ./orders
 import ./plain_book {
   amount_of, cents_per_pound_of, Deed, Held, Person, PlainBook, Small, span_of, tag_of, weight_of,
 }
 import ./sales { Pairing, Pick }
 import ./shop
+import ./shown_orders { OrderForm, ShownOrder }
 
 // `book`, `stock` and `board` are the butcher's screens, as they were after the last deed.
 type Day {

@@ -16,9 +16,10 @@ import ./helpers/actions {
 import ./helpers/books { asked_book, one_sale, usual_book }
 import ./helpers/readings { bird_of, left_over, order_of, proposed, stock }
 import ./helpers/samples { between, form_for, heavier, sample_shop }
-import ./orders { Ticket }
+import ./orders
 import ./sales
 import ./shop
+import ./shown_orders { Ticket }
 
 // Starts the server and runs a scene. Put any settings that the server needs here, as in "LIMIT=5".
 pub fn play(scene: fn()) {

@@ -11,8 +11,8 @@ import server/rules
 import ../share/releases { Reason }
 import ../share/wording
 import ./mail_settings
-import ./orders { Ticket }
 import ./rows { Order, Release }
+import ./shown_orders { Ticket }
 import ./state { database, State }
 
 data Updates {}
@@ -131,7 +131,7 @@ fn letter_now(order_id: Str, topic: Topic) -> Letter? {
   account = try database.members().get(try order.customer_id)
   if account.disabled { return none }
 
-  ticket = orders.ticket_for(db, order_id)
+  ticket = shown_orders.ticket_for(db, order_id)
   news = with Intl = messages.English {} {
     match topic {
       :update => try news_of(order, ticket)

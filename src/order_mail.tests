@@ -11,7 +11,8 @@ import ./helpers/mailbox { first_lines, hold_mail, let_mail_through, mails_to }
 import ./helpers/readings { order_of }
 import ./helpers/samples { between, form_for, heavier, march }
 import ./main { play }
-import ./orders { ShownOrder }
+import ./orders
+import ./shown_orders { ShownOrder }
 
 test "each customer is mailed about their own order alone" with scenarios {
   play(() => {

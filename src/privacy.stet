@@ -4,9 +4,10 @@ import calls { Edit, Seen }
 import server/backend { Tx, User }
 import ./access
 import ./asking
-import ./orders { OrderForm, ShownOrder }
+import ./orders
 import ./roles { Role }
 import ./rows { Bird }
+import ./shown_orders { OrderForm, ShownOrder }
 import ./state { State }
 
 type Outcome<T, E> = replied(T) | refused(E)
@@ -99,7 +100,7 @@ pub fn hidden_bird_changes_no_refusal(
   // The limit on waiting orders counts only their own.
   spec own = access.own_orders(db, user)
   prove every (id, _) in own { db.has_bird(id) == earlier.has_bird(id) }
-  prove orders.count_waiting(db, own) == orders.count_waiting(earlier, own)
+  prove shown_orders.count_waiting(db, own) == shown_orders.count_waiting(earlier, own)
   after = outcome(() => attempt(db, tx, user, write))
 
   // Each kind of write is taken in turn.

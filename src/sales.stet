@@ -4,8 +4,8 @@ import server/backend { Staff, Tx }
 import ../share/measures { next_price_per_pound, price_of, WeightRange }
 import ./birds
 import ./board { Offer, offer }
+import ./order_checks
 import ./order_mail
-import ./orders
 import ./rows { Bird, Sale }
 import ./state { State }
 
@@ -130,7 +130,7 @@ export mutation confirm_spare(
   }
 
   (order_id, tag) = (seen.value.order_id, seen.value.offer.tag)
-  var order = orders.waiting(db, order_id)
+  var order = order_checks.waiting_order(db, order_id)
   pick = picks_for(db, order_id).first_where(it => it.offer.tag == tag)
     else fail calls.invalid("That bird is no longer spare.")
   seen.check_unchanged(pick)
@@ -146,7 +146,7 @@ export mutation confirm_spare(
 
 fn sell(edit db: State, edit tx: Tx, order_id: Str, offered: Offer) {
   tag = offered.tag
-  var order = orders.waiting(db, order_id)
+  var order = order_checks.waiting_order(db, order_id)
   bird = birds.unsold(db, tag, offered.delivery_id)
   if not order.range.accepts(bird.weight) {
     fail calls.invalid("Bird {tag} is outside this order's range.")

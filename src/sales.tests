@@ -13,7 +13,8 @@ import ./helpers/books { one_sale }
 import ./helpers/readings { bird_of, column, delivery_of, left_over, order_of, proposed }
 import ./helpers/samples { between, form_for, march, sample_shop }
 import ./main { play }
-import ./orders { Ticket }
+import ./orders
+import ./shown_orders { Ticket }
 
 test "a confirmed bird outlasts a delivery, another's edit and a new price" with scenarios {
   play(() => {

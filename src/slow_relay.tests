@@ -14,7 +14,8 @@ import ./helpers/mailbox { first_lines }
 import ./helpers/readings { order_of }
 import ./helpers/samples { between, heavier, march }
 import ./main { play }
-import ./orders { OrderForm, ShownOrder }
+import ./orders
+import ./shown_orders { OrderForm, ShownOrder }
 
 const relay_port = 2525
 

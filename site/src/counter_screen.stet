@@ -5,7 +5,8 @@ import widgets/tabs
 import widgets/toasts
 import ../../share/wording
 import ../../src/counter
-import ../../src/orders { ShownOrder, Stage }
+import ../../src/orders
+import ../../src/shown_orders { ShownOrder, Stage }
 import ./layout { Shell, Stat }
 import ./order_cells { OrderCell }
 

@@ -9,9 +9,10 @@ import ../../share/room
 import ../../share/wording
 import ../../src/asking { Listed }
 import ../../src/board { Board, Proposed }
-import ../../src/orders { ShownOrder }
+import ../../src/orders
 import ../../src/sales
 import ../../src/shop
+import ../../src/shown_orders { ShownOrder }
 import ./ask_dialog { AskDialog }
 import ./layout { Shell, Stat }
 import ./matching_tables { LeftOverTable, pairing_of, ProposedTable }

@@ -6,7 +6,8 @@ import ../../share/room { Question }
 import ../../share/shop_details { Shop }
 import ../../share/wording
 import ../../src/asking
-import ../../src/orders { ShownOrder, Ticket }
+import ../../src/orders
+import ../../src/shown_orders { ShownOrder, Ticket }
 import ./order_forms { ask_to_cancel, OrderEditor }
 import ./range_fields { estimate }
 

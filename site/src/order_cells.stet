@@ -3,7 +3,8 @@ import locale
 import extra/data_table { column }
 import ../../share/room { Ending, Question }
 import ../../share/wording
-import ../../src/orders { ShownOrder, Stage }
+import ../../src/orders
+import ../../src/shown_orders { ShownOrder, Stage }
 import ./today
 
 pub view OrderCell(order: ShownOrder, field: Str) {

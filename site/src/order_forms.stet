@@ -5,7 +5,8 @@ import widgets/dialog
 import ../../share/measures { next_price_per_pound, WeightRange }
 import ../../share/shop_details { Shop }
 import ../../share/wording
-import ../../src/orders { OrderForm, ShownOrder }
+import ../../src/orders
+import ../../src/shown_orders { OrderForm, ShownOrder }
 import ./layout { Field }
 import ./range_fields { RangeFields }
 import ./today

@@ -6,8 +6,9 @@ import widgets/dialog
 import widgets/menus
 import widgets/toasts
 import ../../share/shop_details { Shop }
-import ../../src/orders { ShownOrder }
+import ../../src/orders
 import ../../src/shop
+import ../../src/shown_orders { ShownOrder }
 import ./layout { Shell }
 import ./order_cells { OrderCell }
 import ./order_forms { ask_to_cancel, NewOrderForm, OrderEditor }

@@ -3,8 +3,8 @@ import calls
 import widgets/dialog
 import widgets/toasts
 import ../../share/wording
-import ../../src/orders { ShownOrder }
 import ../../src/sales { Pick }
+import ../../src/shown_orders { ShownOrder }
 
 // `tag` is the bird to start on. Without one, that's the closest.
 pub data Picking { order: ShownOrder, tag: Text? = none }

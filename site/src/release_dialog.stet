@@ -3,7 +3,7 @@ import calls
 import widgets/dialog
 import ../../share/releases { explain, Reason }
 import ../../src/counter
-import ../../src/orders { ShownOrder }
+import ../../src/shown_orders { ShownOrder }
 
 table label(reason: Reason) -> Str {
   :not_wanted => "They won't be collecting it"

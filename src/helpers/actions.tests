@@ -13,9 +13,10 @@ import ../birds
 import ../board
 import ../closing
 import ../counter
-import ../orders { OrderForm, ShownOrder }
+import ../orders
 import ../sales { Pairing }
 import ../shop
+import ../shown_orders { OrderForm, ShownOrder }
 import ./accounts { joined, signed_in }
 import ./readings { order_of }
 import ./samples { form_for, sample_shop }

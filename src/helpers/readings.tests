@@ -3,7 +3,8 @@ import test_tabs { BrowserTab, css }
 import server/scenarios { TestClient }
 import ../birds
 import ../board
-import ../orders { ShownOrder }
+import ../orders
+import ../shown_orders { ShownOrder }
 
 pub fn order_of(client: TestClient) -> ShownOrder { copy client.send(Server.orders.mine())[0] }
 

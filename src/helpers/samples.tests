@@ -3,7 +3,7 @@ import time
 import ../../share/measures { Weight, WeightRange }
 import ../../share/room { Amount, Room }
 import ../../share/shop_details { PickupDays, Shop }
-import ../orders { OrderForm }
+import ../shown_orders { OrderForm }
 
 pub fn between(lightest: Weight, heaviest: Weight) -> WeightRange {
   WeightRange { lightest, heaviest }
