@@ -16,13 +16,13 @@ import server/saved_state
 import ../share/measures
 import ./access
 import ./account_mail
-import ./order_mail
 import ./people
 import ./privacy
 import ./routes
 import ./rules
 import ./sales
 import ./state { database }
+import ./upgrade
 
 // Only access.read_private can look at a customer's name, phone number or note.
 claim never uses private_rows.read_as except [access.read_private]
@@ -47,7 +47,7 @@ fn main() {
     // After a deploy, a returning visitor then downloads only what has changed in the scripts.
     earlier_pages.remember(edit page, database.upload_folder().path)
     people.add_first_admin()
-    order_mail.upgrade_queue()
+    upgrade.requeue_early_releases()
 
     // Up to four cores serve requests. They share what's provided above, and each has its own
     // copy of anything that's created inside this call (stet doc SERVICE.cores).

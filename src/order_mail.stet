@@ -1,20 +1,19 @@
-// Tells a customer by mail when the shop confirms or releases their bird, cancels their order, or
-// asks them for more room.
+// Queues and sends the mail about an order. letters.stet says which is owed, and words it.
 import error
 import json { Json }
 import smtp
 import server/backend { Tx }
 import server/jobs
 import server/mail
-import server/rules
 import ../share/releases { Reason }
 import ./letters { Letter, Topic }
 import ./mail_settings
-import ./rows { Release }
-import ./state { database, State }
+import ./state { database }
 
-data Updates {}
-Updates is jobs.Queue { name = "order_updates" }
+// A job holds only the order's id, so a mail that's been held up never tells of a bird that has
+// since been released. Saved jobs are found by the queue's name, so that can't change.
+pub data ConfirmationsAndCancellations {}
+pub ConfirmationsAndCancellations is jobs.Queue { name = "order_updates" }
 
 // An order keeps only its last release, so each one's job has to hold what's to be said of it.
 data Released { order_id: Text, tag: Text, reason: Reason }
@@ -30,57 +29,24 @@ Releases is jobs.Queue {
 data Questions {}
 Questions is jobs.Queue { name = "order_questions" }
 
-// A job holds only the order's id, so a mail that's been held up never tells of a bird that has
-// since been released.
-pub fn queue(edit tx: Tx, order_id: Str) { Updates {}.add(edit tx, "shop", order_id) }
+// Every job has this owner, so they all wait in one line.
+pub const job_owner = "shop"
+
+pub fn queue_confirmation_or_cancellation(edit tx: Tx, order_id: Str) {
+  ConfirmationsAndCancellations {}.add(edit tx, job_owner, order_id)
+}
 
 pub fn queue_release(edit tx: Tx, order_id: Str, tag: Str, reason: Reason) {
-  Releases {}.add(edit tx, "shop", Released { order_id, tag, reason })
+  Releases {}.add(edit tx, job_owner, Released { order_id, tag, reason })
 }
 
-pub fn queue_question(edit tx: Tx, order_id: Str) { Questions {}.add(edit tx, "shop", order_id) }
-
-// The first version queued a release as an update. This gives each one that's unsent a job of its
-// own, so call it before serving, while the order's last release is still that one.
-pub fn upgrade_queue() {
-  database.change(rules.no_caller(), (db, tx) => {
-    var has_upgraded = false
-    for job in take_updates(edit tx) {
-      release = early_release(db, job.value)
-      if release is some(early) and job.added_at <= early.at {
-        // The release's own job has its time. An older one could only repeat a later job's mail.
-        if job.added_at == early.at { queue_release(edit tx, job.value, early.tag, early.reason) }
-        has_upgraded = true
-      } else {
-        queue(edit tx, job.value)
-      }
-    }
-
-    // Otherwise each restart would give the jobs another three days.
-    if not has_upgraded { tx.rollback() }
-  })
-}
-
-// A queue only shows its first job, so they have to be taken out to be read.
-fn take_updates(edit tx: Tx) -> List<jobs.Job<Text>> {
-  var taken = List<jobs.Job<Text>>()
-  while Updates {}.first_for(tx, "shop") is some(job) {
-    Updates {}.cancel(edit tx, job)
-    taken.push(job)
-  }
-
-  taken
-}
-
-// Only the early versions saved a release without its price.
-fn early_release(db: State, order_id: Str) -> Release? {
-  release = try db.orders.get(order_id)?.last_release
-  if release.price_per_pound is none { release } else { none }
-}
+pub fn queue_question(edit tx: Tx, order_id: Str) { Questions {}.add(edit tx, job_owner, order_id) }
 
 // These run until the server stops.
-pub fn send_updates() {
-  Updates {}.run_calls(database, :one_peer, job => send(job.value, :confirmation_or_cancellation))
+pub fn send_confirmations_and_cancellations() {
+  ConfirmationsAndCancellations {}.run_calls(database, :one_peer, job => {
+    send(job.value, :confirmation_or_cancellation)
+  })
 }
 
 pub fn send_releases() {

@@ -186,7 +186,7 @@ export mutation cancel(user: User, edit db: State, edit tx: Tx, seen: Seen<Shown
   order.canceled_by = if order.customer_id == user.id { :customer } else { :shop }
   order.end_question(:canceled)
   db.orders.put(id, order)
-  if order.canceled_by == :shop { order_mail.queue(edit tx, id) }
+  if order.canceled_by == :shop { order_mail.queue_confirmation_or_cancellation(edit tx, id) }
 }
 
 // No account has the id "", so only a butcher can read the contact of an order that has none.

@@ -39,7 +39,7 @@ pub fn add(edit router: backend.Router) {
   backend.add_sign_out(edit router, database)
   router.background(() => account_mail.send_codes(database))
   router.background(() => account_mail.send_links(database))
-  router.background(() => order_mail.send_updates())
+  router.background(() => order_mail.send_confirmations_and_cancellations())
   router.background(() => order_mail.send_releases())
   router.background(() => order_mail.send_questions())
 }

@@ -157,5 +157,5 @@ fn sell(edit db: State, edit tx: Tx, order_id: Str, offered: Offer) {
   db.birds.put(tag, Bird { ..bird, sale: Sale { order_id, price_per_pound, price } })
   order.end_question(:bird_confirmed)
   db.orders.put(order_id, order)
-  order_mail.queue(edit tx, order_id)
+  order_mail.queue_confirmation_or_cancellation(edit tx, order_id)
 }
