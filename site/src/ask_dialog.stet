@@ -6,7 +6,8 @@ import widgets/toasts
 import ../../share/room { Amount, Direction, Room }
 import ../../share/wording
 import ../../src/asking { Preview }
-import ./order_cells { customer_column, CustomerCell, needs_call }
+import ./order_cells { customer_column, CustomerCell }
+import ./order_facts { needs_call }
 
 const amounts: List<Amount> = [0.5, 1, 1.5, 2, 2.5, 3, 3.5, 4]
 

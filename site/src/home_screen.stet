@@ -6,6 +6,7 @@ import ../../src/orders
 import ../../src/shop
 import ./layout { Shell }
 import ./order_card { OrderCard }
+import ./order_facts { current_first }
 import ./order_forms { NewOrderForm }
 import ./today
 import ./welcome { ShopFacts }
@@ -27,7 +28,7 @@ view HomeScreen() at "/" in Shell {
   <div class="home">
     if @details is some(details) {
       <div class="stack">
-        for order in @mine.sorted_by(it => (it.stage == :canceled, it.stage == :past_sale)) {
+        for order in current_first(@mine) {
           <OrderCard order={order} shop={details}/>
         }
         <Reserve details={details} name={@name} is_first={@mine.is_empty()}/>

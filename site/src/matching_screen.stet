@@ -16,7 +16,7 @@ import ../../src/shown_orders { ShownOrder }
 import ./ask_dialog { AskDialog }
 import ./layout { Shell, Stat }
 import ./matching_tables { LeftOverTable, pairing_of, ProposedTable }
-import ./order_cells { needs_call }
+import ./order_facts { needs_call }
 import ./pick_dialog { PickDialog, Picking }
 import ./question_table { QuestionTable }
 import ./range_bar { Scale }

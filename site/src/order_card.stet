@@ -1,13 +1,13 @@
 // One of a customer's orders, as they see it.
 import calls
 import widgets/toasts
-import ../../share/measures { next_price_per_pound }
 import ../../share/room { Question }
 import ../../share/shop_details { Shop }
 import ../../share/wording
 import ../../src/asking
 import ../../src/orders
 import ../../src/shown_orders { ShownOrder, Ticket }
+import ./order_facts { price_per_pound_for }
 import ./order_forms { ask_to_cancel, OrderEditor }
 import ./range_fields { estimate }
 
@@ -56,7 +56,7 @@ view Progress(order: ShownOrder, shop: Shop) {
   <hgroup>
     match order.stage {
       :waiting => {
-        per_pound = next_price_per_pound(shop.price_per_pound, order.promised_per_pound)
+        per_pound = price_per_pound_for(order, shop)
         <h2>"You're in the book"</h2>
         <p>
           "Your tag and exact price will be here once we've confirmed a bird. "
@@ -83,7 +83,7 @@ view Progress(order: ShownOrder, shop: Shop) {
 }
 
 view QuestionBox(order: ShownOrder, question: Question, shop: Shop) {
-  live per_pound = next_price_per_pound(shop.price_per_pound, order.promised_per_pound)
+  live per_pound = price_per_pound_for(order, shop)
 
   fn answer(is_yes: Bool) {
     range = wording.range(if is_yes { question.wider } else { question.range })

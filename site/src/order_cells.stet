@@ -5,6 +5,7 @@ import ../../share/room { Ending, Question }
 import ../../share/wording
 import ../../src/orders
 import ../../src/shown_orders { ShownOrder, Stage }
+import ./order_facts { needs_call }
 import ./today
 
 pub view OrderCell(order: ShownOrder, field: Str) {
@@ -63,10 +64,6 @@ pub fn customer_column() -> data_table.Column {
   ])
 }
 
-pub fn needs_call(order: ShownOrder, locked_out: [Text]) -> Bool {
-  not order.has_account or locked_out.has(order.id)
-}
-
 pub view CustomerCell(order: ShownOrder) {
   live locked_out = Server.orders.locked_out()
 
@@ -76,8 +73,9 @@ pub view CustomerCell(order: ShownOrder) {
     <strong class="customer">{details.name}</strong>
     <small>
       {details.phone}
-      if not order.has_account { " (phone only)" }
-      if @locked_out?.has(order.id) == true { " (phone only: account disabled)" }
+      if needs_call(order, @locked_out else []) {
+        if order.has_account { " (phone only: account disabled)" } else { " (phone only)" }
+      }
       if not details.note.is_blank() { <em>" · {details.note}"</em> }
     </small>
     if order.stage == :waiting and details.pickup_day < today.date {

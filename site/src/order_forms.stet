@@ -2,12 +2,13 @@
 import editing { Draft }
 import time
 import widgets/dialog
-import ../../share/measures { next_price_per_pound, WeightRange }
+import ../../share/measures { WeightRange }
 import ../../share/shop_details { Shop }
 import ../../share/wording
 import ../../src/orders
 import ../../src/shown_orders { OrderForm, ShownOrder }
 import ./layout { Field }
+import ./order_facts { price_per_pound_for }
 import ./range_fields { RangeFields }
 import ./today
 
@@ -57,7 +58,7 @@ pub view OrderEditor(order: ShownOrder, shop: Shop, on.close) {
       if order.ticket is some(ticket) {
         <p class="muted">"Bird {ticket.tag} is confirmed, so the weight can't change."</p>
       } else {
-        per_pound = next_price_per_pound(shop.price_per_pound, order.promised_per_pound)
+        per_pound = price_per_pound_for(order, shop)
         <RangeFields range={edit @draft.range} price_per_pound={per_pound}/>
       }
       <PickupFields draft={edit @draft} shop={shop} saved_day={order.details.pickup_day}/>

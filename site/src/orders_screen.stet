@@ -11,6 +11,7 @@ import ../../src/shop
 import ../../src/shown_orders { ShownOrder }
 import ./layout { Shell }
 import ./order_cells { OrderCell }
+import ./order_facts { current_first }
 import ./order_forms { ask_to_cancel, NewOrderForm, OrderEditor }
 import ./release_dialog { ReleaseDialog }
 
@@ -71,7 +72,7 @@ view OrderTable(book: List<ShownOrder>, details: Shop) {
     column("ticket.price", "Price"),
     data_table.actions_column("Actions"),
   ]
-  live rows = book.sorted_by(it => (it.stage == :canceled, it.stage == :past_sale))
+  live rows = current_first(book)
   live table = data_table.table(@rows, order => order.id, @columns)
   var releasing: ShownOrder? = none
   var editing_id: Text? = none

@@ -2,11 +2,12 @@
 import extra/data_table { column, DataTable }
 import widgets/dialog
 import widgets/toasts
-import ../../share/measures { next_price_per_pound, price_of }
+import ../../share/measures { price_of }
 import ../../share/shop_details { Shop }
 import ../../share/wording
 import ../../src/asking { Listed }
 import ./order_cells { customer_column, CustomerCell }
+import ./order_facts { price_per_pound_for }
 
 pub view QuestionTable(rows: List<Listed>, shop: Shop?) {
   live columns = [
@@ -25,7 +26,7 @@ pub view QuestionTable(rows: List<Listed>, shop: Shop?) {
         "order.details.range" => "{wording.range(row.order.details.range)}"
         "wider" => <strong>{wording.range(row.wider)}</strong>
         "price" => if shop is some(details) {
-          per_pound = next_price_per_pound(details.price_per_pound, row.order.promised_per_pound)
+          per_pound = price_per_pound_for(row.order, details)
           "{wording.money(price_of(row.wider.heaviest, per_pound))}"
         }
         else => <span class="row-buttons">
