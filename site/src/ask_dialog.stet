@@ -1,13 +1,13 @@
 // Where a butcher chooses how much more room to ask for, sees who would be asked, and asks them.
 import calls
-import extra/data_table { column }
+import extra/data_table
 import widgets/dialog
 import widgets/toasts
 import ../../share/room { Amount, Direction, Room }
 import ../../share/wording
 import ../../src/asking { Preview }
-import ./order_cells { customer_column, CustomerCell }
 import ./order_facts { needs_call }
+import ./question_cells { question_columns, QuestionCell }
 
 const amounts: List<Amount> = [0.5, 1, 1.5, 2, 2.5, 3, 3.5, 4]
 
@@ -66,11 +66,7 @@ view AskList(preview: Preview, locked_out: List<Text>, on.close) {
   live decision = calls.deciding_on(preview.plan)
   live count = preview.listed.size.with_noun("question", "questions")
   live to_call = preview.listed.count(it => needs_call(it.order, locked_out))
-  live columns = [
-    customer_column(),
-    column("order.details.range", "Asked for", has_data: false),
-    column("wider", "Wider range", has_data: false),
-  ]
+  live columns = question_columns()
   live table = data_table.table(preview.listed, row => row.order.id, @columns)
 
   fn send() {
@@ -81,15 +77,7 @@ view AskList(preview: Preview, locked_out: List<Text>, on.close) {
   }
 
   // There's no search box, which might suggest that only the rows it found would be asked.
-  <data_table.Table table={@table} label="Orders to ask">
-    view cell(row, field) {
-      match field {
-        "order.details.name" => <CustomerCell order={row.order}/>
-        "wider" => <strong>{wording.range(row.wider)}</strong>
-        else => "{wording.range(row.order.details.range)}"
-      }
-    }
-  </data_table.Table>
+  <data_table.Table table={@table} label="Orders to ask" cell={QuestionCell}/>
   <data_table.Footer table={@table}/>
   <p class="telling">
     if @to_call == 0 {

@@ -8,7 +8,7 @@ import ../../src/counter
 import ../../src/orders
 import ../../src/shown_orders { ShownOrder, Stage }
 import ./layout { Shell, Stat }
-import ./order_cells { OrderCell }
+import ./order_cells { customer_column, OrderCell }
 
 view CounterScreen() at "/counter" in Shell {
   live book = await Server.orders.book()
@@ -50,9 +50,7 @@ fn total(sold: [ShownOrder]) -> Text {
 
 fn columns_with(time_column: data_table.Column) -> List<data_table.Column> {
   [
-    column("details.name", "Customer", cell_class: "wrap", also_shows: [
-      "details.phone", "details.note",
-    ]),
+    customer_column("details"),
     column("ticket.tag", "Bird", cell_class: "card-top"),
     time_column,
     column("ticket.weight", "Weight", searchable: false),

@@ -14,7 +14,7 @@ pub fn pairing_of(row: Proposed) -> Pairing { Pairing { order_id: row.order.id, 
 
 pub view ProposedTable(rows: List<Proposed>, scale: Scale, on.pick: Picking) {
   live columns = [
-    customer_column(),
+    customer_column("order.details"),
     column("order.details.range", "Asked for", has_data: false),
     column("offer.tag", "Bird"),
     column("offer.weight", "Weight"),
@@ -81,7 +81,7 @@ view ConfirmButton(row: Proposed) {
 
 pub view LeftOverTable(rows: List<LeftOver>, scale: Scale, on.pick: Picking) {
   live columns = [
-    customer_column(),
+    customer_column("order.details"),
     column("order.details.range", "Asked for", has_data: false),
     column("lighter", "Nearest lighter", has_data: false),
     column("heavier", "Nearest heavier", has_data: false),

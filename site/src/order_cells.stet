@@ -57,10 +57,11 @@ view StageBadge(stage: Stage) {
   }
 }
 
-// For a row that has an `order`.
-pub fn customer_column() -> data_table.Column {
-  column("order.details.name", "Customer", cell_class: "wrap", also_shows: [
-    "order.details.phone", "order.details.note",
+// The column for a CustomerCell. `details_field` is where each row has its order's details.
+pub fn customer_column(details_field: Str) -> data_table.Column {
+  column("{details_field}.name", "Customer", cell_class: "wrap", also_shows: [
+    "{details_field}.phone",
+    "{details_field}.note",
   ])
 }
 

@@ -10,7 +10,7 @@ import ../../src/orders
 import ../../src/shop
 import ../../src/shown_orders { ShownOrder }
 import ./layout { Shell }
-import ./order_cells { OrderCell }
+import ./order_cells { customer_column, OrderCell }
 import ./order_facts { current_first }
 import ./order_forms { ask_to_cancel, NewOrderForm, OrderEditor }
 import ./release_dialog { ReleaseDialog }
@@ -61,9 +61,7 @@ view NewOrderDialog(details: Shop, on.close) {
 
 view OrderTable(book: List<ShownOrder>, details: Shop) {
   live columns = [
-    column("details.name", "Customer", cell_class: "wrap", also_shows: [
-      "details.phone", "details.note",
-    ]),
+    customer_column("details"),
     column("stage", "Status", filter: true, cell_class: "card-top"),
     column("details.range", "Asked for", has_data: false),
     column("details.pickup_day", "Pickup"),

@@ -6,14 +6,11 @@ import ../../share/measures { price_of }
 import ../../share/shop_details { Shop }
 import ../../share/wording
 import ../../src/asking { Listed }
-import ./order_cells { customer_column, CustomerCell }
 import ./order_facts { price_per_pound_for }
+import ./question_cells { question_columns, QuestionCell }
 
 pub view QuestionTable(rows: List<Listed>, shop: Shop?) {
-  live columns = [
-    customer_column(),
-    column("order.details.range", "Asked for", has_data: false),
-    column("wider", "Wider range", has_data: false),
+  live columns = question_columns() + [
     column("price", "Up to", numeric: true, has_data: false),
     data_table.actions_column("Answer", width: 176),
   ]
@@ -22,17 +19,15 @@ pub view QuestionTable(rows: List<Listed>, shop: Shop?) {
   <DataTable table={@table} label="Open questions" empty="No questions are open.">
     view cell(row, field) {
       match field {
-        "order.details.name" => <CustomerCell order={row.order}/>
-        "order.details.range" => "{wording.range(row.order.details.range)}"
-        "wider" => <strong>{wording.range(row.wider)}</strong>
         "price" => if shop is some(details) {
           per_pound = price_per_pound_for(row.order, details)
           "{wording.money(price_of(row.wider.heaviest, per_pound))}"
         }
-        else => <span class="row-buttons">
+        "actions" => <span class="row-buttons">
           <AnswerButton row={row} is_yes={true}/>
           <AnswerButton row={row} is_yes={false}/>
         </span>
+        else => <QuestionCell row={row} field={field}/>
       }
     }
   </DataTable>
