@@ -12,7 +12,7 @@ import ./today
 import ./welcome { ShopFacts }
 
 view HomeScreen() at "/" in Shell {
-  live details = await Server.shop.details()
+  live shop = await Server.shop.details()
   live mine = await Server.orders.mine()
   live name = await Server.account.my_name()
   live is_staff = await Server.account.is_staff()
@@ -20,29 +20,29 @@ view HomeScreen() at "/" in Shell {
   task send_butcher_to_work {
     run while @is_staff
 
-    if @details is none { router.replace("/shop") } else { router.replace("/matching") }
+    if @shop is none { router.replace("/shop") } else { router.replace("/matching") }
   }
 
   if @is_staff { return }
   <h1>"Your holiday turkey"</h1>
   <div class="home">
-    if @details is some(details) {
+    if @shop is some(shop) {
       <div class="stack">
         for order in current_first(@mine) {
-          <OrderCard order={order} shop={details}/>
+          <OrderCard order={order} shop={shop}/>
         }
-        <Reserve details={details} name={@name} is_first={@mine.is_empty()}/>
+        <Reserve shop={shop} name={@name} is_first={@mine.is_empty()}/>
       </div>
     }
-    <ShopFacts details={@details}/>
+    <ShopFacts shop={@shop}/>
   </div>
 }
 
 // A newcomer gets the form at once, and anyone else a button that opens it.
-view Reserve(details: Shop, name: Str, is_first: Bool) {
+view Reserve(shop: Shop, name: Str, is_first: Bool) {
   var is_adding = false
 
-  if not details.is_taking_orders or details.pickup.last < today.date {
+  if not shop.is_taking_orders or shop.pickup.last < today.date {
     if is_first {
       <p class="empty">"The order book has closed. Call the shop to ask about a spare bird."</p>
     }
@@ -50,7 +50,7 @@ view Reserve(details: Shop, name: Str, is_first: Bool) {
     <div class="card stack">
       <h2>"What size would suit?"</h2>
       <NewOrderForm
-        shop={details}
+        shop={shop}
         name={name}
         on.reserve={
           _ = await Server.orders.reserve(value)

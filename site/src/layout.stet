@@ -30,7 +30,7 @@ pub view Plain(children: view()) in Layout { <main class="flow narrow">children(
 pub view Shell(children: view()) in Layout {
   live name = await Server.account.my_name()
   live is_staff = await Server.account.is_staff()
-  live details = await Server.shop.details()
+  live shop = await Server.shop.details()
 
   task live { await Server.follow_changes() }
 
@@ -38,7 +38,7 @@ pub view Shell(children: view()) in Layout {
     <header>
       <a class="brand" href="/">
         <Icon name={icons.drumstick}/>
-        <span>{@details?.name else "Holiday turkeys"}</span>
+        <span>{@shop?.name else "Holiday turkeys"}</span>
       </a>
       if @is_staff { <ButcherNav/> }
       <div class="row end">

@@ -27,7 +27,7 @@ type Part = proposed | left_over | asked
 view MatchingScreen() at "/matching" in Shell {
   live current = await Server.board.current()
   live locked_out = await Server.orders.locked_out()
-  live details = await Server.shop.details()
+  live shop = await Server.shop.details()
   live scale = scale_of(@current)
   live unanswered = open_questions(@current)
   var is_asking = false
@@ -82,7 +82,7 @@ view MatchingScreen() at "/matching" in Shell {
         scale={@scale}
         on.pick={@picking = value}
       />
-      :asked => <QuestionTable rows={@unanswered} shop={@details}/>
+      :asked => <QuestionTable rows={@unanswered} shop={@shop}/>
     }
   </tabs.Panel>
   if @is_asking {

@@ -17,7 +17,7 @@ import ./release_dialog { ReleaseDialog }
 
 view OrdersScreen() at "/orders" in Shell {
   live book = await Server.orders.book()
-  live details = await Server.shop.details()
+  live shop = await Server.shop.details()
   var is_adding = false
 
   <title>"Orders"</title>
@@ -26,28 +26,28 @@ view OrdersScreen() at "/orders" in Shell {
       <h1>"Orders"</h1>
       <p>"The whole book, oldest first. Past sales and canceled orders come last."</p>
     </hgroup>
-    if @details is not none {
+    if @shop is not none {
       <button class="primary" on.click={@is_adding = true}>"Take an order"</button>
     }
   </header>
-  if @details is some(details) {
-    <OrderTable book={@book} details={details}/>
+  if @shop is some(shop) {
+    <OrderTable book={@book} shop={shop}/>
     if @is_adding {
-      <NewOrderDialog details={details} on.close={@is_adding = false}/>
+      <NewOrderDialog shop={shop} on.close={@is_adding = false}/>
     }
   } else {
     <p class="empty"><a href="/shop">"Set your price and pickup days to open the book."</a></p>
   }
 }
 
-view NewOrderDialog(details: Shop, on.close) {
+view NewOrderDialog(shop: Shop, on.close) {
   <dialog.AlertDialog aria-label="New order" class="stack" on.close={on.close()}>
     <hgroup>
       <h2>"New order"</h2>
       <p>"They won't have an account, so call them with their tag and price."</p>
     </hgroup>
     <NewOrderForm
-      shop={details}
+      shop={shop}
       on.reserve={
         _ = await Server.orders.write_in(value)
         toasts.show("{value.name} is in the book.", kind: :success)
@@ -59,7 +59,7 @@ view NewOrderDialog(details: Shop, on.close) {
   </dialog.AlertDialog>
 }
 
-view OrderTable(book: List<ShownOrder>, details: Shop) {
+view OrderTable(book: List<ShownOrder>, shop: Shop) {
   live columns = [
     customer_column("details"),
     column("stage", "Status", filter: true, cell_class: "card-top"),
@@ -85,7 +85,7 @@ view OrderTable(book: List<ShownOrder>, details: Shop) {
     }
   </DataTable>
   if book.first_where(it => it.id == @editing_id) is some(order) {
-    <OrderEditor key={order.id} order={order} shop={details} on.close={@editing_id = none}/>
+    <OrderEditor key={order.id} order={order} shop={shop} on.close={@editing_id = none}/>
   }
   if @releasing is some(opened) {
     // The dialog follows the order only while it has that bird, so it can't release another.

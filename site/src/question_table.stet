@@ -19,8 +19,8 @@ pub view QuestionTable(rows: List<Listed>, shop: Shop?) {
   <DataTable table={@table} label="Open questions" empty="No questions are open.">
     view cell(row, field) {
       match field {
-        "price" => if shop is some(details) {
-          per_pound = price_per_pound_for(row.order, details)
+        "price" => if shop is some(known) {
+          per_pound = price_per_pound_for(row.order, known)
           "{wording.money(price_of(row.wider.heaviest, per_pound))}"
         }
         "actions" => <span class="row-buttons">

@@ -7,9 +7,9 @@ import ./closing_dialog { ClosingDialog }
 import ./layout { Field, Shell }
 
 view ShopScreen() at "/shop" in Shell {
-  live details = await Server.shop.settings()
+  live shop = await Server.shop.settings()
   live is_owner = await Server.account.is_admin()
-  var draft = Draft.of(@details)
+  var draft = Draft.of(@shop)
 
   <title>"Shop"</title>
   <header>
@@ -49,7 +49,7 @@ view ShopScreen() at "/shop" in Shell {
     </label>
     <footer><button class="primary">"Save"</button></footer>
   </form>
-  if @is_owner and @details is not none { <EndOfHoliday/> }
+  if @is_owner and @shop is not none { <EndOfHoliday/> }
 }
 
 view EndOfHoliday() {

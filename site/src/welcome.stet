@@ -10,8 +10,8 @@ pub view Welcome() {
   <div class="awning"></div>
   <main class="welcome">
     <div class="stack">
-      if @loaded is some(details) {
-        <h1>{details?.name else "Holiday turkeys"}</h1>
+      if @loaded is some(shop) {
+        <h1>{shop?.name else "Holiday turkeys"}</h1>
         <p class="lead">
           "No two turkeys weigh the same. Tell us what would suit, and we'll find yours."
         </p>
@@ -20,15 +20,15 @@ pub view Welcome() {
           <li>"When the birds arrive, we weigh each one and pick yours."</li>
           <li>"You get its tag and exact price, and pay when you collect."</li>
         </ol>
-        <ShopFacts details={details}/>
+        <ShopFacts shop={shop}/>
       }
     </div>
     <SignInForm/>
   </main>
 }
 
-pub view ShopFacts(details: Shop?) {
-  if details is some(known) {
+pub view ShopFacts(shop: Shop?) {
+  if shop is some(known) {
     <div class="facts stack">
       <dl class="pair">
         <div><dt>"Price"</dt><dd>"{wording.money(known.price_per_pound)} a pound"</dd></div>
