@@ -8,8 +8,8 @@ import ../share/measures { WeightRange }
 import ../share/room { Answerer, Ending, Question, Room }
 import ./access
 import ./calendar { earliest_today }
-import ./matching { is_matching, taken_birds }
-import ./needed { fills_at_most, is_needed, is_within, Needed, needed_yeses }
+import ./matching { fills_at_most, is_matching, is_within, taken_birds }
+import ./needed { is_needed, Needed, needed_yeses }
 import ./order_checks
 import ./order_mail
 import ./proposal { FreeBird, Request }
@@ -99,7 +99,7 @@ fn plan_for(db: State, room: Room, now: Moment) -> Plan {
   prove every takers: List<Int?> {
     if is_matching(found.ranges, weights, takers) {
       any pairs: List<(Request, FreeBird)> {
-        could_fill(db, room, yeses, pairs) and pairs.size == taken_birds(takers).size
+        could_confirm_after(db, room, yeses, pairs) and pairs.size == taken_birds(takers).size
       }
     }
   } by {

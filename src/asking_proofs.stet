@@ -22,7 +22,12 @@ spec fn supposed(db: State, room: Room, yeses: [Text], request: Request) -> Requ
 }
 
 // These pairs could all be confirmed once those people had said yes.
-spec fn could_fill(db: State, room: Room, yeses: [Text], pairs: [(Request, FreeBird)]) -> Bool {
+spec fn could_confirm_after(
+  db: State,
+  room: Room,
+  yeses: [Text],
+  pairs: [(Request, FreeBird)],
+) -> Bool {
   pairs.all_distinct(pair => pair.0.order_id)
     and pairs.all_distinct(pair => pair.1.tag)
     and every (request, bird) in pairs {
@@ -46,7 +51,7 @@ spec fn Plan.asks_fairly(self, db: State, now: Moment) -> Bool {
 // The plan's yeses fill as many orders as anyone's could, and each of them is needed for that.
 spec fn Plan.asks_just_enough(self, db: State, now: Moment) -> Bool {
   any best: List<(Request, FreeBird)> {
-    could_fill(db, @room, @order_ids(), best)
+    could_confirm_after(db, @room, @order_ids(), best)
       and no_others_fill_more(db, @room, now, best.size)
       and fewer_fill_less(db, @room, @order_ids(), best.size)
   }
@@ -56,7 +61,8 @@ spec fn Plan.asks_just_enough(self, db: State, now: Moment) -> Bool {
 spec fn no_others_fill_more(db: State, room: Room, now: Moment, count: Int) -> Bool {
   every others: List<Text> {
     every rival: List<(Request, FreeBird)> {
-      if others.all(id => is_askable(db, id, now)) and could_fill(db, room, others, rival) {
+      if others.all(id => is_askable(db, id, now))
+          and could_confirm_after(db, room, others, rival) {
         rival.size <= count
       }
     }
@@ -67,7 +73,9 @@ spec fn no_others_fill_more(db: State, room: Room, now: Moment, count: Int) -> B
 spec fn fewer_fill_less(db: State, room: Room, yeses: [Text], count: Int) -> Bool {
   every refuser in yeses {
     every rival: List<(Request, FreeBird)> {
-      if could_fill(db, room, yeses.filter(id => id != refuser), rival) { rival.size < count }
+      if could_confirm_after(db, room, yeses.filter(id => id != refuser), rival) {
+        rival.size < count
+      }
     }
   }
 }
@@ -125,7 +133,7 @@ proof fn filling_has_takers(
   birds: [FreeBird],
   ranges: [WeightRange],
 ) {
-  require lists_book(db, waiting, birds), could_fill(db, room, yeses, rival)
+  require lists_book(db, waiting, birds), could_confirm_after(db, room, yeses, rival)
   require ranges == waiting.map(it => supposed(db, room, yeses, it).range)
   claim any takers: List<Int?> {
     is_matching(ranges, birds.map(it => it.weight), takers)
@@ -151,7 +159,7 @@ proof fn takers_have_filling(
     takers,
   )
   claim any pairs: List<(Request, FreeBird)> {
-    could_fill(db, room, yeses, pairs) and pairs.size == taken_birds(takers).size
+    could_confirm_after(db, room, yeses, pairs) and pairs.size == taken_birds(takers).size
   }
 
   proposal.takers_have_pairs(takers, waiting.map(it => supposed(db, room, yeses, it)), birds)
@@ -182,7 +190,8 @@ proof fn wider_bounds_all(
 
   prove every others: List<Text> {
     every rival: List<(Request, FreeBird)> {
-      if others.all(id => is_askable(db, id, now)) and could_fill(db, room, others, rival) {
+      if others.all(id => is_askable(db, id, now))
+          and could_confirm_after(db, room, others, rival) {
         rival.size <= count
       }
     }
@@ -215,7 +224,7 @@ proof fn each_yes_is_needed(
 
   prove every refuser in yeses {
     every rival: List<(Request, FreeBird)> {
-      if could_fill(db, room, yeses.filter(id => id != refuser), rival) {
+      if could_confirm_after(db, room, yeses.filter(id => id != refuser), rival) {
         rival.size < found.filled
       }
     }

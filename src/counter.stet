@@ -10,14 +10,14 @@ import ./shown_orders { ShownOrder, Ticket }
 import ./state { State }
 
 // No other order has changed, and no bird but this order's.
-spec fn changes_only(order_id: Str, before: State, after: State) -> Bool {
+spec fn changes_only_order_and_bird(order_id: Str, before: State, after: State) -> Bool {
   after.orders.differs_only_at(before.orders, order_id) and every tag: Text {
     before.buyer_of(tag) == order_id or after.birds.row(tag) == before.birds.row(tag)
   }
 }
 
 export mutation collect(staff: Staff, edit db: State, edit tx: Tx, seen: Seen<ShownOrder>) {
-  claim changes_only(seen.value.id, old db, db)
+  claim changes_only_order_and_bird(seen.value.id, old db, db)
   claim if succeeds {
     seen.value.ticket is some(shown) and db.birds.row(shown.tag)?.sale?.collected_at is not none
   }
@@ -28,7 +28,7 @@ export mutation collect(staff: Staff, edit db: State, edit tx: Tx, seen: Seen<Sh
 
 // For a bird that was marked by mistake. It stays its customer's, at the same price.
 export mutation undo_collect(staff: Staff, edit db: State, seen: Seen<ShownOrder>) {
-  claim changes_only(seen.value.id, old db, db)
+  claim changes_only_order_and_bird(seen.value.id, old db, db)
   claim every tag: Text { db.buyer_of(tag) == (old db).buyer_of(tag) }
 
   (user, id) = (User.of_staff(staff), seen.value.id)
@@ -48,7 +48,7 @@ export mutation release(
   seen: Seen<ShownOrder>,
   reason: Reason,
 ) {
-  claim changes_only(seen.value.id, old db, db)
+  claim changes_only_order_and_bird(seen.value.id, old db, db)
 
   // Someone who's told that they keep their place does, and an unfit bird can't be sold again.
   claim if succeeds {
@@ -70,7 +70,7 @@ export mutation release(
   if reason == :not_wanted { order.canceled_by = :shop }
 
   // If the range was stretched, the customer only agreed to this one bird.
-  if order.unstretched_range.take() is some(asked) { order.range = asked }
+  if order.unstretched_range.take() is some(unstretched) { order.range = unstretched }
 
   if reason == :unfit { db.birds.remove(tag) } else { db.birds.put(tag, bird) }
   db.orders.put(sale.order_id, order)

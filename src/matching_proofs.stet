@@ -22,6 +22,20 @@ pub spec fn taken_birds(takers: [Int?]) -> [Int] {
   range_list(0, takers.size).filter(bird => 0 <= bird < takers.size and takers[bird] is not none)
 }
 
+// No matching fills more than `count` orders.
+pub spec fn fills_at_most(ranges: [WeightRange], weights: [Weight], count: Int) -> Bool {
+  every rival: List<Int?> {
+    if is_matching(ranges, weights, rival) { taken_birds(rival).size <= count }
+  }
+}
+
+// Each order's range lies within its range in `wider`.
+pub spec fn is_within(ranges: [WeightRange], wider: [WeightRange]) -> Bool {
+  ranges.size == wider.size and every order, range in ranges {
+    wider[order].lightest <= range.lightest and range.heaviest <= wider[order].heaviest
+  }
+}
+
 // ## Why an order is left over
 
 // The rival leaves over someone who is older than this order, and whom `takers` fills.

@@ -1,7 +1,9 @@
 // Works out which orders have to widen their ranges. As in matching.stet, an order is its place in
 // a list of ranges, and a bird is its place in `weights`, which has the lightest first.
 import ../share/measures { Weight, WeightRange }
-import ./matching { is_lightest_first, is_matching, most_filled, taken_birds }
+import ./matching {
+  fills_at_most, is_lightest_first, is_matching, is_within, most_filled, taken_birds,
+}
 
 // `ranges` has an order's wider range if its yes is needed, and otherwise its own. `filled` is how
 // many orders can be filled with those.
@@ -58,18 +60,6 @@ pub fn needed_yeses(
 }
 
 // ## What the claims mean
-
-pub spec fn is_within(ranges: [WeightRange], wider: [WeightRange]) -> Bool {
-  ranges.size == wider.size and every order, range in ranges {
-    wider[order].lightest <= range.lightest and range.heaviest <= wider[order].heaviest
-  }
-}
-
-pub spec fn fills_at_most(ranges: [WeightRange], weights: [Weight], count: Int) -> Bool {
-  every rival: List<Int?> {
-    if is_matching(ranges, weights, rival) { taken_birds(rival).size <= count }
-  }
-}
 
 // A matching fills fewer orders unless it gives this one a bird that's outside its own range.
 pub spec fn is_needed(found: Needed, own: [WeightRange], weights: [Weight], order: Int) -> Bool {

@@ -63,7 +63,7 @@ spec fn has_details(db: State, id: Str, details: OrderForm) -> Bool {
 }
 
 // No bird has changed, and no order but this one.
-spec fn changes_only(id: Str, before: State, after: State) -> Bool {
+spec fn changes_only_order(id: Str, before: State, after: State) -> Bool {
   identical(after.birds, before.birds)
     and after.orders.differs_only_at(before.orders, id)
     and after.contacts.differs_only_at(before.contacts, id)
@@ -71,7 +71,7 @@ spec fn changes_only(id: Str, before: State, after: State) -> Bool {
 
 export mutation reserve(user: User, edit db: State, edit tx: Tx, details: OrderForm) -> Text {
   claim if succeeds {
-    has_details(db, result, details) and changes_only(result, old db, db)
+    has_details(db, result, details) and changes_only_order(result, old db, db)
   }
 
   claim if succeeds {
@@ -103,7 +103,7 @@ fn check_limits(db: State, user: User, now: Moment) {
 // Adds an order for someone who has no account.
 export mutation write_in(_: Staff, edit db: State, edit tx: Tx, details: OrderForm) -> Text {
   claim if succeeds {
-    has_details(db, result, details) and changes_only(result, old db, db)
+    has_details(db, result, details) and changes_only_order(result, old db, db)
   }
 
   claim if succeeds {
@@ -135,7 +135,7 @@ export mutation change(
   id: Text,
   edited: Edit<OrderForm>,
 ) -> OrderForm {
-  claim changes_only(id, old db, db)
+  claim changes_only_order(id, old db, db)
   claim db.orders.row(id)?.canceled_by == (old db).orders.row(id)?.canceled_by
 
   // What's saved is what was typed.
@@ -168,7 +168,7 @@ export mutation change(
 }
 
 export mutation cancel(user: User, edit db: State, edit tx: Tx, seen: Seen<ShownOrder>) {
-  claim changes_only(seen.value.id, old db, db)
+  claim changes_only_order(seen.value.id, old db, db)
   claim if succeeds { db.orders.row(seen.value.id)?.canceled_by is not none }
 
   id = seen.value.id

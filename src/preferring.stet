@@ -4,17 +4,16 @@ part preferring_proofs
 
 import ../share/measures { Weight, WeightRange }
 import ./matching {
-  best_matching, drops_older, is_crowded_out, is_lightest_first, is_matching, most_filled,
-  taken_birds,
+  best_matching, drops_older, fills_at_most, is_crowded_out, is_lightest_first, is_matching,
+  is_within, most_filled, taken_birds,
 }
-import ./needed { fills_at_most, is_within }
 
 // Returns the order that takes each bird, or none for a bird that's spare. `firsts` has each
 // order's first range, or its whole range if it has none.
 //
 // The whole ranges settle who is filled. Then, oldest first, each of those orders is narrowed to
 // its first range, if they can all still be filled.
-pub fn preferred_matching(
+pub fn first_range_matching(
   ranges: [WeightRange],
   firsts: [WeightRange],
   weights: [Weight],

@@ -2,27 +2,27 @@ import ./helpers/samples { between }
 import ./helpers/weights { weight_at, WeightStep }
 
 test "both ends of a first range count, and nothing beyond them" {
-  expect preferred_matching([between(13, 16)], [between(14, 16)], [13.99, 14]) == [none, some(0)]
+  expect first_range_matching([between(13, 16)], [between(14, 16)], [13.99, 14]) == [none, some(0)]
   (ranges, firsts) = ([between(10, 13), between(11, 12.5)], [between(10, 12), between(11, 12.5)])
-  expect preferred_matching(ranges, firsts, [12, 12.01]) == [some(0), some(1)]
+  expect first_range_matching(ranges, firsts, [12, 12.01]) == [some(0), some(1)]
 }
 
 test "other orders move along to free a bird in a first range" {
   ranges = [between(10, 14), between(10, 12), between(12, 14)]
   firsts = [between(14, 14), between(10, 12), between(12, 14)]
-  expect preferred_matching(ranges, firsts, [10, 12, 14]) == [some(1), some(2), some(0)]
+  expect first_range_matching(ranges, firsts, [10, 12, 14]) == [some(1), some(2), some(0)]
 }
 
 test "a first range costs nobody their bird, even if a newer order could be filled in their place" {
   ranges = [between(13, 16), between(15, 16), between(13, 13.5)]
   firsts = [between(14, 16), between(15, 16), between(13, 13.5)]
-  expect preferred_matching(ranges, firsts, [13.5, 15]) == [some(0), some(1)]
+  expect first_range_matching(ranges, firsts, [13.5, 15]) == [some(0), some(1)]
 }
 
 test "an older order's first range comes before those of two newer ones" {
   ranges = [between(10, 12), between(10, 14), between(11, 13)]
   firsts = [between(11, 12), between(13, 14), between(11, 12)]
-  expect preferred_matching(ranges, firsts, [10, 11, 13]) == [some(1), some(0), some(2)]
+  expect first_range_matching(ranges, firsts, [10, 11, 13]) == [some(1), some(0), some(2)]
 }
 
 // ## Against a slow model
@@ -47,7 +47,7 @@ fn book_of(drawn: DrawnOrders, steps: WeightSteps) -> Book {
   book
 }
 
-fn Book.takers(self) -> List<Int?> { preferred_matching(@ranges, @firsts, @weights) }
+fn Book.takers(self) -> List<Int?> { first_range_matching(@ranges, @firsts, @weights) }
 
 // What's left once `order` has `bird`.
 fn Book.without(self, order: Int, bird: Int) -> Book {
@@ -109,7 +109,7 @@ test "nobody would rather have a spare bird" (drawn: DrawnOrders, steps: WeightS
 
 test "with no first ranges, it's the plain matching" (drawn: DrawnOrders, steps: WeightSteps) {
   Book { ranges, weights, .. } = book_of(drawn, steps)
-  expect preferred_matching(ranges, ranges, weights) == best_matching(ranges, weights)
+  expect first_range_matching(ranges, ranges, weights) == best_matching(ranges, weights)
 }
 
 // Matches what's left once `order` has `bird`. The other orders keep their numbers.

@@ -9,8 +9,7 @@ import ./preferring
 // An order that has said yes to more room would still rather have a bird in its `first_range`.
 pub data Request { order_id: Text, range: WeightRange, first_range: WeightRange? = none }
 
-// What the order would rather have.
-pub fn Request.preferred(self) -> WeightRange { @first_range else @range }
+pub fn Request.first_or_whole_range(self) -> WeightRange { @first_range else @range }
 
 pub data FreeBird { tag: Text, weight: Weight }
 
@@ -43,8 +42,8 @@ pub spec fn is_possible(
     }
 }
 
-// The order has a bird, and it isn't in any extra room.
-pub spec fn gives_preferred(pairs: [(Request, FreeBird)], request: Request) -> Bool {
+// The order has a bird, which is in its first range if it has one.
+pub spec fn gives_first_range(pairs: [(Request, FreeBird)], request: Request) -> Bool {
   any (it, bird) in pairs {
     it == request and if request.first_range is some(first) { first.accepts(bird.weight) }
   }
@@ -58,11 +57,11 @@ pub spec fn improves_on(rival: [(Request, FreeBird)], pairs: [(Request, FreeBird
   }
 
   fills_same and any (request, _) in pairs {
-    gives_preferred(rival, request)
-      and not gives_preferred(pairs, request)
+    gives_first_range(rival, request)
+      and not gives_first_range(pairs, request)
       and every (older, _) in pairs {
-        if older.order_id < request.order_id and gives_preferred(pairs, older) {
-          gives_preferred(rival, older)
+        if older.order_id < request.order_id and gives_first_range(pairs, older) {
+          gives_first_range(rival, older)
         }
       }
   }
@@ -79,9 +78,11 @@ pub fn propose(requests: [Request], free: [FreeBird]) -> Proposal {
   proved require is_oldest_first(requests) and free.all_distinct(bird => bird.tag)
 
   // A question only ever widens a range.
-  require requests.all(
-    it => it.range.accepts(it.preferred().lightest) and it.range.accepts(it.preferred().heaviest)
-  )
+  require requests.all(it => {
+    first = it.first_or_whole_range()
+    it.range.accepts(first.lightest) and it.range.accepts(first.heaviest)
+  })
+
   claim is_possible(result.pairs, requests, free)
 
   // No other matching fills more orders.
@@ -142,7 +143,8 @@ pub fn propose(requests: [Request], free: [FreeBird]) -> Proposal {
 
   birds = free.sorted_by(bird => bird.weight)
   (ranges, weights) = (requests.map(it => it.range), birds.map(it => it.weight))
-  takers = preferring.preferred_matching(ranges, requests.map(it => it.preferred()), weights)
+  takers =
+    preferring.first_range_matching(ranges, requests.map(it => it.first_or_whole_range()), weights)
   prove every rival: List<(Request, FreeBird)> {
     if is_possible(rival, requests, free) { rival.size <= matching.taken_birds(takers).size }
   } by {

@@ -116,10 +116,10 @@ proof fn both_ways_agree(
     is_oldest_first(requests),
     0 <= order < requests.size
   claim takers.has(some(order)) == any (it, _) in pairs { it == requests[order] }
-  claim gives_preferred(pairs, requests[order])
+  claim gives_first_range(pairs, requests[order])
     == (takers.has(some(order))
       and preferring.keeps_to(
-        requests.map(it => it.preferred()),
+        requests.map(it => it.first_or_whole_range()),
         birds.map(it => it.weight),
         takers,
         order,
@@ -137,21 +137,21 @@ proof fn no_rival_improves(
   require is_possible(rival, requests, birds), are_same_matching(pairs, takers, requests, birds)
   require preferring.uses_extra_room_last(
     requests.map(it => it.range),
-    requests.map(it => it.preferred()),
+    requests.map(it => it.first_or_whole_range()),
     birds.map(it => it.weight),
     takers,
   )
   claim not improves_on(rival, pairs)
 
-  (firsts, weights) = (requests.map(it => it.preferred()), birds.map(it => it.weight))
+  (firsts, weights) = (requests.map(it => it.first_or_whole_range()), birds.map(it => it.weight))
   others = birds.map(bird => taker_of(rival, requests, bird))
   prove are_same_matching(rival, others, requests, birds)
   prove every order, request in requests {
     takers.has(some(order)) == (any (it, _) in pairs { it == request })
       and others.has(some(order)) == (any (it, _) in rival { it == request })
-      and gives_preferred(pairs, request)
+      and gives_first_range(pairs, request)
         == (takers.has(some(order)) and preferring.keeps_to(firsts, weights, takers, order))
-      and gives_preferred(rival, request)
+      and gives_first_range(rival, request)
         == (others.has(some(order)) and preferring.keeps_to(firsts, weights, others, order))
   } by {
     both_ways_agree(pairs, takers, requests, birds, order)

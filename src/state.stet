@@ -91,11 +91,11 @@ pub State is saved_state.Stored {
     )
     proved require kept_ranges
 
-    kept_asked_ranges = tx.keeps_rule(
+    kept_unstretched_ranges = tx.keeps_rule(
       "a release puts a stretched range back",
       rules.releases_put_ranges_back(before, after),
     )
-    proved require kept_asked_ranges
+    proved require kept_unstretched_ranges
 
     kept_pricing = tx.keeps_rule(
       "a bird is priced by its weight and the day's price per pound, or a lower one that was promised",
@@ -251,10 +251,8 @@ pub spec fn State.could_confirm(self, pairs: [(Request, FreeBird)]) -> Bool {
 // ## The proposal
 
 pub fn State.proposal(self) -> Proposal {
-  claim @could_confirm(result.pairs)
-
   // A confirmed bird is never offered again, in a pair or as a spare.
-  claim every (_, bird) in result.pairs { @buyer_of(bird.tag) is none }
+  claim @could_confirm(result.pairs)
   claim every bird in result.spare { @buyer_of(bird.tag) is none }
 
   propose(@requests(), @free_birds())
