@@ -23,9 +23,8 @@ import ./people
 import ./sales { Pairing, Pick }
 import ./shown_orders { OrderForm, ShownOrder }
 
-// This fails if a user can see or change what's another's, or use what's only for staff. It finds
-// each export by itself, so keep it when you replace the example. If the app is meant to share
-// something, list that here.
+// This fails if a customer can see or change what's another's, or use what's only for butchers. It
+// finds each export by itself, and those that are listed here are meant for everyone.
 test "each route keeps users apart" with scenarios {
   set_time_limit(5m)
   access_test.run(play, set_up_users, [
@@ -36,8 +35,8 @@ test "each route keeps users apart" with scenarios {
 }
 
 // The test above lets a `:shared` route send anything. This one plays a scene twice, changing only
-// a secret, and fails if any route then sends an outsider something different. Copy it for each
-// thing that your app hides, such as a private title or a bid.
+// a secret, and fails if any route then sends an outsider something different. The tests after it
+// do the same for the book's other secrets.
 test "only staff can tell what a member's email address is" with scenarios {
   set_time_limit(5m)
   two_worlds.run(play, worlds => {
@@ -206,14 +205,14 @@ test "a customer can't tell what's proposed for anyone, or confirmed for another
 
 // ## The set-up for the first test
 
-// List what a lower role may use after `except`, so that a route that's added later is refused too.
+// What a butcher may use comes after `except`, so a route that's added later is taken to be for
+// owners.
 const only_for_admins = """
   /_calls/closing/* /_calls/people/* except /_calls/people/list /_calls/people/invite /_calls/people/withdraw
   /_calls/people/set_disabled
   """
 
-// This is called for each of two users, on one server. If the test can't make an export work, it
-// prints a line to add here, and a release waits for that.
+// This is called for each of two customers, on one server.
 fn set_up_users(name: Str) -> Customer {
   (user, signed_out, admin) = (joined(name), joined("old-{name}"), signed_in("admin"))
   expect signed_out.post("/_calls/sign_out", "").status() == 204

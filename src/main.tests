@@ -21,7 +21,7 @@ import ./sales
 import ./shop
 import ./shown_orders { Ticket }
 
-// Starts the server and runs a scene. Put any settings that the server needs here, as in "LIMIT=5".
+// Starts the server and runs a scene. It's not in helpers/, since only this file can see `main`.
 pub fn play(scene: fn()) {
   settings: [Str] = [
     "ADMIN_EMAIL=admin@example.com",

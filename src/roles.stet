@@ -1,11 +1,11 @@
 // Each account has one role, which is saved as its rank (`user.role`). An export that takes `Staff`
-// in place of `User` refuses anyone whose rank is below the staff's.
+// in place of `User` is for butchers, owners included. That name is Stet's.
 import calls
 
-// Butchers and owners are the staff, and owners are the admins.
+// An owner can do all that a butcher can.
 pub type Role = customer | butcher | owner
 
-// The gap is for roles that you add later, since a saved rank can't change its meaning.
+// Ranks are saved with the accounts, so these numbers can't change.
 pub table Role.rank(self) -> Int {
   :customer => 0
   :butcher  => 1

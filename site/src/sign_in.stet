@@ -1,6 +1,5 @@
 // Signing in and joining. Either one loads the page afresh, at the same address.
 import calls
-import ../../share/joining { anyone_may_join }
 import ../../src/account
 import ./layout { Field }
 
@@ -26,11 +25,9 @@ pub view SignInForm() {
         <a href="/forgot-password" rel="external">"Forgot your password?"</a>
       </form>
     }
-    if anyone_may_join {
-      <button on.click={@is_joining = not @is_joining}>
-        if @is_joining { "Back" } else { "Create an account" }
-      </button>
-    }
+    <button on.click={@is_joining = not @is_joining}>
+      if @is_joining { "Back" } else { "Create an account" }
+    </button>
   </div>
 }
 
@@ -74,7 +71,7 @@ view JoinForm() {
   </form>
 }
 
-// For a session that ends while a screen is open. The same member signs in with no reload.
+// For a session that ends while a screen is open. The same person signs in with no reload.
 pub view SignInAgain() {
   // Escape does nothing, since there's no screen to go back to.
   <dialog aria-label="Sign in again" class="sign-in-again" on.cancel={}>
