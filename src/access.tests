@@ -37,16 +37,16 @@ test "each route keeps users apart" with scenarios {
 // The test above lets a `:shared` route send anything. This one plays a scene twice, changing only
 // a secret, and fails if any route then sends an outsider something different. The tests after it
 // do the same for the book's other secrets.
-test "only staff can tell what a member's email address is" with scenarios {
+test "only a butcher can tell what a customer's email address is" with scenarios {
   set_time_limit(5m)
   two_worlds.run(play, worlds => {
-    (admin, (bo, _)) = (open_shop(), invited("bo"))
+    (owner, (bo, _)) = (open_shop(), invited("bo"))
     _ = bo.send(Server.orders.reserve(form_for("Bo", 13, 17)))
     _ = worlds.secretly_either(
-      owner: admin,
+      owner: owner,
       outsiders: [bo, anonymous()],
-      () => admin.post_call(Server.people.invite("Ann", "ann@example.com", :customer)),
-      () => admin.post_call(Server.people.invite("Ann", "amy@example.com", :customer)),
+      () => owner.post_call(Server.people.invite("Ann", "ann@example.com", :customer)),
+      () => owner.post_call(Server.people.invite("Ann", "amy@example.com", :customer)),
     )
     order = order_of(bo)
     for outsider in [anonymous(), bo] { pry(outsider, order, "") }
@@ -207,30 +207,30 @@ test "a customer can't tell what's proposed for anyone, or confirmed for another
 
 // What a butcher may use comes after `except`, so a route that's added later is taken to be for
 // owners.
-const only_for_admins = """
+const only_for_owners = """
   /_calls/closing/* /_calls/people/* except /_calls/people/list /_calls/people/invite /_calls/people/withdraw
   /_calls/people/set_disabled
   """
 
 // This is called for each of two customers, on one server.
 fn set_up_users(name: Str) -> Customer {
-  (user, signed_out, admin) = (joined(name), joined("old-{name}"), signed_in("admin"))
+  (user, signed_out, owner) = (joined(name), joined("old-{name}"), signed_in("owner"))
   expect signed_out.post("/_calls/sign_out", "").status() == 204
-  ((clerk, _), (leaver, leaver_id)) =
-    (invited("clerk-{name}", :butcher), invited("left-{name}", :butcher))
-  set_shop(admin, Shop { ..sample_shop(), directions: "Ask for {name}." })
-  fill_book(admin, user, name)
+  ((butcher, _), (leaver, leaver_id)) =
+    (invited("butcher-{name}", :butcher), invited("left-{name}", :butcher))
+  set_shop(owner, Shop { ..sample_shop(), directions: "Ask for {name}." })
+  fill_book(owner, user, name)
   Customer {
     people: [user],
-    staff: [copy admin, copy clerk],  // They may see every user's data.
+    staff: [copy owner, copy butcher],  // They may see every user's data.
     staff_only: [
       "/_calls/asking/preview", "/_calls/asking/send", "/_calls/birds/*", "/_calls/board/*",
       "/_calls/closing/*", "/_calls/counter/*", "/_calls/orders/book", "/_calls/orders/locked_out",
       "/_calls/orders/write_in", "/_calls/people/*", "/_calls/sales/*", "/_calls/shop/settings",
       "/_calls/shop/save",
     ],
-    refused: [(signed_out, "/_calls/account/my_name"), (clerk, only_for_admins)],
-    leavers: [(leaver, admin.new_call(Server.people.set_disabled(leaver_id, true)))],
+    refused: [(signed_out, "/_calls/account/my_name"), (butcher, only_for_owners)],
+    leavers: [(leaver, owner.new_call(Server.people.set_disabled(leaver_id, true)))],
   }
 }
 

@@ -11,8 +11,8 @@ pub fn name_of(db: State, user_id: Str) -> Text { db.names.get(user_id) else "" 
 
 export query my_name(user: User, db: State) -> Text { name_of(db, user.id) }
 
-export query is_staff(user: User) -> Bool { user.role >= Role.butcher.rank() }
-export query is_admin(user: User) -> Bool { user.role >= Role.owner.rank() }
+export query is_butcher(user: User) -> Bool { user.role >= Role.butcher.rank() }
+export query is_owner(user: User) -> Bool { user.role >= Role.owner.rank() }
 
 // The page calls this twice: the first call mails a code, and the second brings it. Without that, a
 // stranger could take someone's address, and pass for them with a butcher who goes by it.

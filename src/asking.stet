@@ -29,7 +29,7 @@ pub Listed is fields.Fields
 // `listed` has a row for each of the plan's asks.
 pub data Preview { plan: Plan, listed: List<Listed> }
 
-export query preview(staff: Staff, db: State, now: Now, room: Room) -> Preview {
+export query preview(butcher: Staff, db: State, now: Now, room: Room) -> Preview {
   claim if succeeds {
     result.plan.room == room
       and result.plan.asks_fairly(db, now)
@@ -38,7 +38,7 @@ export query preview(staff: Staff, db: State, now: Now, room: Room) -> Preview {
 
   plan = plan_for(db, room, now)
   listed = plan.asks.map(ask => {
-    Listed { order: shown_orders.find(db, User.of_staff(staff), ask.order_id), wider: ask.wider }
+    Listed { order: shown_orders.find(db, User.of_staff(butcher), ask.order_id), wider: ask.wider }
   })
 
   Preview { plan, listed }

@@ -24,7 +24,7 @@ pub data ListedBird {
 
 pub ListedBird is fields.Fields
 
-export query list(staff: Staff, db: State) -> List<ListedBird> {
+export query list(butcher: Staff, db: State) -> List<ListedBird> {
   plan = db.proposal()
   proposed_for = Map.of(plan.pairs, ((request, bird)) => (bird.tag, request.order_id))
   db.birds.all().to_list().map(((tag, bird)) => {
@@ -35,7 +35,7 @@ export query list(staff: Staff, db: State) -> List<ListedBird> {
       weight: bird.weight,
       arrived_at: bird.arrived_at,
       status: status_of(bird, is_proposed: proposed_for.has(tag)),
-      customer: order_id.map(id => access.contact(db, User.of_staff(staff), id).name),
+      customer: order_id.map(id => access.contact(db, User.of_staff(butcher), id).name),
     }
   })
 }

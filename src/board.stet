@@ -28,7 +28,7 @@ pub fn offer(db: State, order_id: Str, bird: FreeBird) -> Offer {
   Offer { tag: bird.tag, delivery_id, weight: bird.weight, price }
 }
 
-export query current(staff: Staff, db: State) -> Board {
+export query current(butcher: Staff, db: State) -> Board {
   // What's proposed could all be confirmed, and no other matching fills more orders.
   claim if succeeds { db.could_confirm(result.pairs()) }
   claim if succeeds {
@@ -99,7 +99,7 @@ export query current(staff: Staff, db: State) -> Board {
     }
   }
 
-  (user, plan) = (User.of_staff(staff), db.proposal())
+  (user, plan) = (User.of_staff(butcher), db.proposal())
   var board = Board { spare_count: plan.spare.size }
   for (request, bird) in plan.pairs {
     order = shown_orders.find(db, user, request.order_id)

@@ -41,7 +41,7 @@ test "an order keeps its place when it's changed, and gives it up when it's canc
 
 test "a butcher starts at the proposal, which a customer can't open" with scenarios, test_tabs {
   play(() => {
-    expect signed_in("admin").open_tab("/").address() == "/shop"
+    expect signed_in("owner").open_tab("/").address() == "/shop"
     tab = open_shop().open_tab("/")
     expect tab.address() == "/matching" and tab.texts(css(".stats dd")) == ["0", "0", "0", "0"]
     expect not tab.is_visible("Confirm all")

@@ -17,8 +17,8 @@ pub data Figures {
   uncollected_count: Int,
 }
 
-export query figures(staff: Staff, db: State, now: Now) -> Figures {
-  roles.check_at_least(staff.role, :owner)
+export query figures(butcher: Staff, db: State, now: Now) -> Figures {
+  roles.check_at_least(butcher.role, :owner)
   figures_at(db, now)
 }
 
@@ -52,7 +52,7 @@ fn overdue_orders(db: State, now: Moment) -> List<Text> {
 }
 
 export mutation close(
-  staff: Staff,
+  butcher: Staff,
   edit db: State,
   edit tx: Tx,
   seen: Seen<Figures>,
@@ -98,7 +98,7 @@ export mutation close(
 
   claim db.shop == old db.shop and identical(db.contacts, old db.contacts)
 
-  roles.check_at_least(staff.role, :owner)
+  roles.check_at_least(butcher.role, :owner)
   seen.check_unchanged(
     figures_at(db, tx.now),
     message: "The figures have changed, so nothing was closed. Please look at them again.",

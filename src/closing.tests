@@ -41,7 +41,7 @@ fn customer_for(
 // Returns the shop's owner, on November 20.
 fn open_in_november() -> TestClient {
   move_clock(24h * 264)
-  owner = signed_in("admin")
+  owner = signed_in("owner")
   set_pickup(owner, november(22), november(24))
   owner
 }

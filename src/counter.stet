@@ -16,22 +16,22 @@ spec fn changes_only_order_and_bird(order_id: Str, before: State, after: State) 
   }
 }
 
-export mutation collect(staff: Staff, edit db: State, edit tx: Tx, seen: Seen<ShownOrder>) {
+export mutation collect(butcher: Staff, edit db: State, edit tx: Tx, seen: Seen<ShownOrder>) {
   claim changes_only_order_and_bird(seen.value.id, old db, db)
   claim if succeeds {
     seen.value.ticket is some(shown) and db.birds.row(shown.tag)?.sale?.collected_at is not none
   }
 
-  ticket = uncollected_ticket(db, staff, seen)
+  ticket = uncollected_ticket(db, butcher, seen)
   set_collected(edit db, ticket.tag, tx.now)
 }
 
 // For a bird that was marked by mistake. It stays its customer's, at the same price.
-export mutation undo_collect(staff: Staff, edit db: State, seen: Seen<ShownOrder>) {
+export mutation undo_collect(butcher: Staff, edit db: State, seen: Seen<ShownOrder>) {
   claim changes_only_order_and_bird(seen.value.id, old db, db)
   claim every tag: Text { db.buyer_of(tag) == (old db).buyer_of(tag) }
 
-  (user, id) = (User.of_staff(staff), seen.value.id)
+  (user, id) = (User.of_staff(butcher), seen.value.id)
   order_checks.check_not_past_sale(access.order(db, user, id))
   order = shown_orders.find(db, user, id)
   if order.ticket is some(ticket) and order.stage == :collected {
@@ -42,7 +42,7 @@ export mutation undo_collect(staff: Staff, edit db: State, seen: Seen<ShownOrder
 
 // This is the only way that a customer can lose a confirmed bird.
 export mutation release(
-  staff: Staff,
+  butcher: Staff,
   edit db: State,
   edit tx: Tx,
   seen: Seen<ShownOrder>,
@@ -62,7 +62,7 @@ export mutation release(
       and (db.birds.row(shown.tag) is none) == (reason == :unfit)
   }
 
-  tag = uncollected_ticket(db, staff, seen).tag
+  tag = uncollected_ticket(db, butcher, seen).tag
   var bird = db.birds.get(tag) else panic("a ticket is made from its bird")
   sale = bird.sale.take() else panic("a ticket is made from its sale")
   var order = db.orders.get(sale.order_id) else panic("orders are never removed")
@@ -77,8 +77,8 @@ export mutation release(
   order_mail.queue_release(edit tx, sale.order_id, tag, reason)
 }
 
-fn uncollected_ticket(db: State, staff: Staff, seen: Seen<ShownOrder>) -> Ticket {
-  order = shown_orders.find(db, User.of_staff(staff), seen.value.id)
+fn uncollected_ticket(db: State, butcher: Staff, seen: Seen<ShownOrder>) -> Ticket {
+  order = shown_orders.find(db, User.of_staff(butcher), seen.value.id)
   ticket = order.ticket else fail calls.invalid("This order has no confirmed bird.")
   if ticket.collected_at is not none {
     fail calls.invalid("Bird {ticket.tag} has already been collected.")

@@ -142,7 +142,7 @@ fn Day.send_as_butcher<T: Owned>(self, call: ExportCall<T>) {
 // Everyone signs in again, or their sessions would run out after a few holidays.
 fn Day.pass_pickup_days(edit self) {
   move_clock(24h * days_between_holidays)
-  @clients = ["admin", "Ann", "Bo"].map(name => signed_in(name))
+  @clients = ["owner", "Ann", "Bo"].map(name => signed_in(name))
 }
 
 // These are the model's, so a closing is refused unless the server's agree.

@@ -24,7 +24,7 @@ import ./shown_orders { Ticket }
 // Starts the server and runs a scene. It's not in helpers/, since only this file can see `main`.
 pub fn play(scene: fn()) {
   settings: [Str] = [
-    "ADMIN_EMAIL=admin@example.com",
+    "ADMIN_EMAIL=owner@example.com",
     "ADMIN_PASSWORD=a-password",
     "SMTP={scenarios.mail_relay_address("smtp")}",
     "MAIL_FROM=app@example.com",

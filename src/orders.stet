@@ -32,7 +32,7 @@ export query mine(user: User, db: State) -> List<ShownOrder> {
   shown_to_customer(db, user)
 }
 
-export query book(staff: Staff, db: State) -> List<ShownOrder> {
+export query book(butcher: Staff, db: State) -> List<ShownOrder> {
   // So the counter asks for the price that the customer was told.
   claim if succeeds {
     every order in result { order.is_true_to(db) }
@@ -44,7 +44,7 @@ export query book(staff: Staff, db: State) -> List<ShownOrder> {
     }
   }
 
-  db.orders.all().to_list().map(((id, order)) => shown(db, User.of_staff(staff), id, order))
+  db.orders.all().to_list().map(((id, order)) => shown(db, User.of_staff(butcher), id, order))
 }
 
 // The ids of the orders whose customer is disabled, and so can neither sign in nor be mailed.

@@ -6,10 +6,10 @@ import ./helpers/readings { column }
 import ./main { play }
 import ./reset
 
-test "an admin invites someone as staff, demotes them, and disables them"
+test "an owner invites someone as a butcher, demotes them, and disables them"
     with scenarios, test_tabs {
   play(() => {
-    (office, since) = (signed_in("admin").open_tab("/account"), checkpoint())
+    (office, since) = (signed_in("owner").open_tab("/account"), checkpoint())
     office.click("People")
     office.type("Their name", "ann")
     office.type("Their email", "ann@example.com")
@@ -29,7 +29,7 @@ test "an admin invites someone as staff, demotes them, and disables them"
 test "an invitation that's deleted leaves the list, and its link is refused"
     with scenarios, test_tabs {
   play(() => {
-    (office, since) = (signed_in("admin").open_tab("/people"), checkpoint())
+    (office, since) = (signed_in("owner").open_tab("/people"), checkpoint())
     office.type("Their name", "Di")
     office.type("Their email", "di@example.com")
     office.type("Their role", "butcher")
@@ -46,7 +46,7 @@ test "an invitation that's deleted leaves the list, and its link is refused"
   })
 }
 
-test "staff can't give a role, or change their equals or an admin" with scenarios {
+test "a butcher can't give a role, or change another butcher or an owner" with scenarios {
   play(() => {
     ((ann, _), _) = (invited("ann", :butcher), invited("bo", :butcher))
     inviting = Server.people.invite("cy", "cy@example.com", :butcher)
@@ -57,10 +57,10 @@ test "staff can't give a role, or change their equals or an admin" with scenario
   })
 }
 
-test "an admin can disable another, even the first, but not themselves" with scenarios {
+test "an owner can disable another, even the first, but not themselves" with scenarios {
   play(() => {
-    ((ann, ann_id), first) = (invited("ann", :owner), signed_in("admin"))
-    ann.send(Server.people.set_disabled(id_of(ann, "admin"), true))
+    ((ann, ann_id), first) = (invited("ann", :owner), signed_in("owner"))
+    ann.send(Server.people.set_disabled(id_of(ann, "owner"), true))
     expect first.send(Server.people.list()) fails e and e.kind is :signed_out
     expect ann.send(Server.people.set_disabled(ann_id, true)) fails e and e.kind is :forbidden
   })

@@ -10,7 +10,7 @@ test "a butcher sets up the shop, and a visitor sees its details" with scenarios
     visitor = open_tab("/", browser: "phone")
     expect visitor.is_visible("The order book isn't open yet.")
 
-    tab = signed_in("admin").open_tab("/shop")
+    tab = signed_in("owner").open_tab("/shop")
     tab.type("Shop name", "Hartley's")
     tab.type("Price per pound ($)", "4.25")
     tab.type("First pickup day", "2027-03-05")

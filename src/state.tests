@@ -70,7 +70,8 @@ fn sample_state() -> State {
   db
 }
 
-// Returns whether the rules let `user_id` make this edit. Only "butcher" and "owner" are staff.
+// Returns whether the rules let `user_id` make this edit. Any but "butcher" and "owner" is a
+// customer.
 fn is_allowed(user_id: Str, make_edit: fn(edit State)) -> Bool {
   is_allowed_at(Moment.epoch(), user_id, make_edit)
 }

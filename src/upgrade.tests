@@ -156,7 +156,7 @@ test "an upgrade sends the mail that's owed, once, and none that had gone" (
     set_peer("smtp", :down, optional: true)
     since = checkpoint()
     start(["DATA=early"])
-    butcher = signed_in("admin")
+    butcher = signed_in("owner")
     if is_released_again and butcher.send(Server.orders.book())[0].stage == :waiting {
       deliver(butcher, "NEW 12")
       butcher.send(confirming_all(butcher))

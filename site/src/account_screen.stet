@@ -3,13 +3,13 @@ import ../../src/account
 import ./layout { Field, Shell }
 
 view AccountScreen() at "/account" in Shell {
-  live is_staff = await Server.account.is_staff()
+  live is_butcher = await Server.account.is_butcher()
   var is_changed = false
 
   <title>"Your account"</title>
   <header>
     <h1>"Your account"</h1>
-    if @is_staff { <a class="button" href="/people">"People"</a> }
+    if @is_butcher { <a class="button" href="/people">"People"</a> }
   </header>
   <form
     class="card short-form"

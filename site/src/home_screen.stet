@@ -15,15 +15,15 @@ view HomeScreen() at "/" in Shell {
   live shop = await Server.shop.details()
   live mine = await Server.orders.mine()
   live name = await Server.account.my_name()
-  live is_staff = await Server.account.is_staff()
+  live is_butcher = await Server.account.is_butcher()
 
   task send_butcher_to_work {
-    run while @is_staff
+    run while @is_butcher
 
     if @shop is none { router.replace("/shop") } else { router.replace("/matching") }
   }
 
-  if @is_staff { return }
+  if @is_butcher { return }
   <h1>"Your holiday turkey"</h1>
   <div class="home">
     if @shop is some(shop) {

@@ -29,7 +29,7 @@ pub view Plain(children: view()) in Layout { <main class="flow narrow">children(
 // Goes around the screens that need an account.
 pub view Shell(children: view()) in Layout {
   live name = await Server.account.my_name()
-  live is_staff = await Server.account.is_staff()
+  live is_butcher = await Server.account.is_butcher()
   live shop = await Server.shop.details()
 
   task live { await Server.follow_changes() }
@@ -40,7 +40,7 @@ pub view Shell(children: view()) in Layout {
         <Icon name={icons.drumstick}/>
         <span>{@shop?.name else "Holiday turkeys"}</span>
       </a>
-      if @is_staff { <ButcherNav/> }
+      if @is_butcher { <ButcherNav/> }
       <div class="row end">
         <a class="button ghost" href="/account" aria-label="Your account">
           <Icon name={icons.circle_user}/>

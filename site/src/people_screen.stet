@@ -1,4 +1,4 @@
-// The staff's list of accounts. For anyone else the query is refused, and they get the error page.
+// The butchers' list of accounts. A customer's query is refused, and they get the error page.
 import extra/data_table { column, DataTable }
 import ../../src/account
 import ../../src/people { Person }
@@ -7,11 +7,11 @@ import ./layout { Field, Shell }
 
 view PeopleScreen() at "/people" in Shell {
   live everyone = await Server.people.list()
-  live is_admin = await Server.account.is_admin()
+  live is_owner = await Server.account.is_owner()
 
   <title>"People"</title>
   <h1>"People"</h1>
-  <PeopleTable everyone={@everyone} is_admin={@is_admin}/>
+  <PeopleTable everyone={@everyone} is_owner={@is_owner}/>
   <h2>"Invite someone"</h2>
   <form
     class="card short-form"
@@ -25,19 +25,19 @@ view PeopleScreen() at "/people" in Shell {
     <label>
       "Their role"
       <select name="role">
-        for role in Role.all.filter(it => @is_admin or it is :customer) key role {
+        for role in Role.all.filter(it => @is_owner or it is :customer) key role {
           <option value={role}>{role.name}</option>
         }
       </select>
     </label>
-    if @is_admin {
+    if @is_owner {
       <p class="muted">"An owner can demote or disable any other owner, including you."</p>
     }
     <button class="primary">"Invite"</button>
   </form>
 }
 
-view PeopleTable(everyone: List<Person>, is_admin: Bool) {
+view PeopleTable(everyone: List<Person>, is_owner: Bool) {
   live columns = [
     column("name", "Name", cell_class: "wrap"),
     column("email", "Email"),
@@ -49,7 +49,7 @@ view PeopleTable(everyone: List<Person>, is_admin: Bool) {
   <DataTable table={@table} label="Accounts">
     view cell(person, field) {
       match field {
-        "changes" => <PersonButtons person={person} is_admin={is_admin}/>
+        "changes" => <PersonButtons person={person} is_owner={is_owner}/>
         "role" if person.is_invited => "{@table.cell_text(person, field)}, invited"
         else => "{@table.cell_text(person, field)}"
       }
@@ -57,10 +57,10 @@ view PeopleTable(everyone: List<Person>, is_admin: Bool) {
   </DataTable>
 }
 
-view PersonButtons(person: Person, is_admin: Bool) {
+view PersonButtons(person: Person, is_owner: Bool) {
   <div class="row" tabindex="-1">
     if person.may_change {
-      for role in Role.all.filter(it => is_admin and it != person.role) key role {
+      for role in Role.all.filter(it => is_owner and it != person.role) key role {
         <button
           class="small"
           aria-label="Make {person.email} {role.name}"

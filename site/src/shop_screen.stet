@@ -8,7 +8,7 @@ import ./layout { Field, Shell }
 
 view ShopScreen() at "/shop" in Shell {
   live shop = await Server.shop.settings()
-  live is_owner = await Server.account.is_admin()
+  live is_owner = await Server.account.is_owner()
   var draft = Draft.of(@shop)
 
   <title>"Shop"</title>

@@ -23,7 +23,7 @@ import ./samples { form_for, sample_shop }
 
 // Sets up the shop, and returns its butcher.
 pub fn open_shop() -> TestClient {
-  butcher = signed_in("admin")
+  butcher = signed_in("owner")
   set_shop(butcher, sample_shop())
   butcher
 }
