@@ -262,9 +262,9 @@ pub fn State.requests(self) -> List<Request> {
   claim is_oldest_first(result)
 
   @orders.all().to_list().filter_map(((order_id, order)) => {
-    if not @awaits_bird(order_id, order) { return none }
+    is_waiting = @awaits_bird(order_id, order)
     first_range = room.first_range(order.range, order.question)
-    Request { order_id, range: order.range, first_range }
+    if is_waiting { Request { order_id, range: order.range, first_range } } else { none }
   })
 }
 
